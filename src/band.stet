@@ -1,0 +1,93 @@
+// Black and white pictures, with eight pixels in each byte.
+//
+// The leftmost pixel of a byte is its highest bit, and 1 is black. x counts columns from the left
+// of the page, and y counts rows from its top.
+
+pub data Pixel { x: Int, y: Int }
+
+// Returns the number of bytes in a row of `width` pixels.
+pub fn row_size(width: Size) -> Size { (width + 7) / 8 }
+
+fn bit_for(x: Size) -> u8 { u8(0x80) >> (x % 8) }
+
+// Everything beyond the ends of a row is white.
+pub fn is_black_at(row: [u8], x: Int) -> Bool {
+  0 <= x and x / 8 < row.size and (row[x / 8] & bit_for(x)) != 0
+}
+
+pub fn flip(edit row: [u8], x: Size) { row[x / 8] ^= bit_for(x) }
+
+// Some consecutive rows of a page. Everything above and below them counts as white.
+pub data Band { top: Int = 0, rows: List<List<u8>> = [] }
+
+// Returns the first row after the band.
+pub fn Band.bottom(self) -> Int { @top + @rows.size }
+
+pub fn Band.is_black(self, x: Int, y: Int) -> Bool {
+  @top <= y < @bottom() and is_black_at(@rows[y - @top], x)
+}
+
+// Calls `visit` with the x and y of each black pixel from row `top` up to row `bottom`.
+pub fn Band.each_black(self, top: Int, bottom: Int, visit: fn(Int, Int)) {
+  for y in max(top, @top)..min(bottom, @bottom()) {
+    row = @rows[y - @top]
+    for at, byte in row {
+      if byte == 0 { continue }
+      for x in at * 8..at * 8 + 8 {
+        if is_black_at(row, x) { visit(x, y) }
+      }
+    }
+  }
+}
+
+// Divides a page in two. The upper side has all that's above `mask`, and the pixels that are black
+// in it, so the boundary can have any shape.
+pub data Cut { mask: Band }
+
+pub fn Cut.straight(y: Int) -> Cut { Cut { mask: Band { top: y } } }
+
+pub fn Cut.is_above(self, x: Int, y: Int) -> Bool { y < @mask.top or @mask.is_black(x, y) }
+
+// Removes the ink that's above the cut, and returns it.
+pub fn Band.remove_above(edit self, cut: Cut) -> Band {
+  whole_rows = (cut.mask.top - @top).clamp(0, @rows.size)
+  lower_rows = @rows.split_off(whole_rows)
+  var upper = replace(edit self, Band { top: @top + whole_rows, rows: lower_rows })
+
+  for at in 0..min(cut.mask.bottom() - @top, @rows.size) {
+    upper.rows.push(remove_masked(edit @rows[at], cut.mask.rows[@top + at - cut.mask.top]))
+  }
+
+  upper
+}
+
+// Removes the pixels that are black in `mask` from `row`, and returns them.
+fn remove_masked(edit row: [u8], mask: [u8]) -> List<u8> {
+  require mask.size == row.size
+
+  var removed = List.filled(row.size, u8(0))
+  for at in 0..row.size {
+    removed[at] = row[at] & mask[at]
+    row[at] &= ~mask[at]
+  }
+
+  removed
+}
+
+// Returns this band's black pixels that touch one of `other`'s, by a side or by a corner.
+pub fn Band.pixels_touching(self, other: Band) -> List<Pixel> {
+  var touching = List<Pixel>()
+  @each_black(other.top - 1, other.bottom() + 1, (x, y) => {
+    if other.has_ink_around(x, y) { touching.push(Pixel { x, y }) }
+  })
+
+  touching
+}
+
+fn Band.has_ink_around(self, x: Int, y: Int) -> Bool {
+  @has_ink_beside(x, y - 1) or @has_ink_beside(x, y) or @has_ink_beside(x, y + 1)
+}
+
+fn Band.has_ink_beside(self, x: Int, y: Int) -> Bool {
+  @is_black(x - 1, y) or @is_black(x, y) or @is_black(x + 1, y)
+}
