@@ -1,1 +1,41 @@
 // Cuts scanned sheet music into whole lines of music as its rows of pixels arrive.
+
+import ./src/band
+import ./src/sheet { Sheet }
+import ./src/strip { Strip }
+
+// The widest page, in pixels, for which the cost of any cut fits in 64 bits.
+export const max_width = 1 << 20
+
+pub type Problem = width_out_of_range | wrong_row_size
+
+// Cuts one page after another, all of the same width.
+pub type Cutter { sheet: Sheet }
+
+// Fails unless the width, in pixels, is from 1 to max_width.
+export fn Cutter.new(width: Int) -> Cutter fails Problem {
+  if not (1 <= width <= max_width) { fail :width_out_of_range }
+  Cutter { sheet: Sheet.new(width) }
+}
+
+// Returns the number of bytes in a row.
+export fn Cutter.row_size(self) -> Int { band.row_size(@sheet.width) }
+
+// Takes the page's next row, and returns the strips that it completes, from top to bottom. For most
+// rows there are none.
+//
+// The leftmost pixel of a byte is its highest bit, 1 is black, and any bits after the last pixel
+// are ignored. A row of the wrong size fails, and changes nothing.
+export fn Cutter.push_row(edit self, row: [u8]) -> List<Strip> fails Problem {
+  if row.size != @row_size() { fail :wrong_row_size }
+  @sheet.add_row(row)
+  []
+}
+
+// Returns the page's remaining strips, from top to bottom. The next row starts a new page.
+export fn Cutter.end_page(edit self) -> List<Strip> {
+  var strips = List<Strip>()
+  if @sheet.cut_off_rest(0) is some(strip) { strips.push(strip) }
+  @sheet = Sheet.new(@sheet.width)
+  strips
+}

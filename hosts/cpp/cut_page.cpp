@@ -1,0 +1,80 @@
+// A small caller. It reads a page in binary PBM format from standard input, a row at a time as a
+// scanner would deliver it, and saves each strip as soon as it's complete.
+
+#include <cctype>
+#include <fstream>
+#include <iostream>
+#include <limits>
+
+#include "scorecut.hpp"
+
+namespace {
+
+void skip_comment(std::istream &in) { in.ignore(std::numeric_limits<std::streamsize>::max(), '\n'); }
+
+// Reads a number of the header, and the one space or comment after it.
+std::int64_t read_number(std::istream &in) {
+  while ((in >> std::ws).peek() == '#') skip_comment(in);
+
+  std::int64_t number = -1;
+  in >> number;
+  int next = in.get();
+  if (next == '#') skip_comment(in);
+  if (!in || number < 0 || !(next == '#' || std::isspace(next))) {
+    throw std::runtime_error("the PBM header is damaged");
+  }
+
+  return number;
+}
+
+void save(const scorecut::Strip &strip, const std::string &name) {
+  std::ofstream file(name, std::ios::binary);
+  file << "P4\n" << strip.width << ' ' << strip.height << '\n';
+  file.write(reinterpret_cast<const char *>(strip.pixels.data()),
+             static_cast<std::streamsize>(strip.pixels.size()));
+  file.close();
+  if (!file) throw std::runtime_error("couldn't write " + name);
+
+  std::cout << name << " left=" << strip.left << " top=" << strip.top
+            << " staves=" << strip.staff_count << (strip.is_torn_above ? " torn-above" : "")
+            << (strip.is_torn_below ? " torn-below" : "") << std::endl;
+}
+
+void cut_page(std::istream &in, const std::string &prefix) {
+  if (in.get() != 'P' || in.get() != '4') throw std::runtime_error("the input isn't a binary PBM");
+  std::int64_t width = read_number(in);
+  std::int64_t height = read_number(in);
+
+  int saved = 0;
+  auto save_all = [&](const std::vector<scorecut::Strip> &strips) {
+    for (const auto &strip : strips) save(strip, prefix + "-" + std::to_string(++saved) + ".pbm");
+  };
+
+  scorecut::Cutter cutter(width);
+  std::vector<std::uint8_t> row(cutter.row_size());
+  for (std::int64_t y = 0; y < height; ++y) {
+    if (!in.read(reinterpret_cast<char *>(row.data()), static_cast<std::streamsize>(row.size()))) {
+      throw std::runtime_error("the page is cut short at row " + std::to_string(y));
+    }
+
+    save_all(cutter.push_row(row.data(), row.size()));
+  }
+
+  save_all(cutter.end_page());
+}
+
+}  // namespace
+
+int main(int argc, char **argv) {
+  if (argc != 2) {
+    std::cerr << "usage: cut_page PREFIX < PAGE.pbm\n";
+    return 2;
+  }
+
+  try {
+    cut_page(std::cin, argv[1]);
+  } catch (const std::exception &problem) {
+    std::cerr << "cut_page: " << problem.what() << '\n';
+    return 1;
+  }
+}

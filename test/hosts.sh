@@ -1,0 +1,34 @@
+#!/bin/sh
+# Builds the library, and runs the C++ tests and the small caller against it.
+set -eu
+
+work=$(mktemp -d)
+trap 'rm -rf "$work"' EXIT
+
+stet build --lib c scorecut.stet -o "$work/c"
+cc -O2 -c "$work/c/scorecut_rt.c" -o "$work/c/scorecut_rt.o"
+for program in cutter_test cut_page; do
+  c++ -std=c++17 -O2 -Wall -Wextra -Werror -I "$work/c" "hosts/cpp/$program.cpp" \
+    "$work/c/scorecut_rt.o" "$work/c/libscorecut.a" -pthread -o "$work/$program"
+done
+
+cd "$work"
+./cutter_test
+
+# The caller saves a strip with its position.
+printf 'P4\n# a comment\n16 3\n\0\0\0\201\0\0' | ./cut_page dots > listing
+echo 'dots-1.pbm left=8 top=1 staves=0' | diff - listing
+printf 'P4\n8 1\n\201' | cmp - dots-1.pbm
+
+# It reports bad input.
+refuses() {
+  status=0
+  printf "$1" | ./cut_page bad 2> complaint || status=$?
+  [ "$status" = 1 ]
+  echo "cut_page: $2" | diff - complaint
+}
+
+refuses 'P1\n1 1\n1' "the input isn't a binary PBM"
+refuses 'P4\n8 x\n' 'the PBM header is damaged'
+refuses 'P4\n0 1\n' "a page's width has to be from 1 to 1048576 pixels"
+refuses 'P4\n8 2\n\0' 'the page is cut short at row 1'
