@@ -1,0 +1,176 @@
+// Follows a staff's five lines across the page, and judges whether they really are a staff.
+//
+// A "space" is the distance from one line to the next. Every size here is a number of spaces, so
+// nothing depends on the scanner's resolution or the size of the print.
+
+import ./band { Band }
+
+// A staff is at least this many spaces long.
+const min_length = 8.0
+
+// A staff carries on across a break of up to this many spaces.
+const max_break = 3.0
+
+// Where five lines cross one column of pixels: the row of the middle one, and the size of a space.
+pub data Section { middle: F64, space: F64 }
+
+// Line 0 is the top one, and 4 is the bottom one.
+fn Section.row_of(self, line: F64) -> F64 { @middle + (line - 2.0) * @space }
+
+// Returns how many pixels a line may be from where it's expected.
+pub fn tolerance(space: F64) -> Int { max(1, nearest(space / 6.0)) }
+
+// A beam is half a space thick, and has to be more than this.
+pub fn max_line_thickness(space: F64) -> Int { max(2, nearest(space * 0.36)) }
+
+pub fn nearest(position: F64) -> Int {
+  position.round().to_int() else panic("a position isn't finite")
+}
+
+// It has a section for each column, starting at `left`.
+pub type Staff { pub readonly left: Int, sections: List<Section> } where sections.size > 0
+
+// Returns its last column.
+pub fn Staff.right(self) -> Int { @left + @sections.size - 1 }
+
+pub fn Staff.space(self) -> F64 { @sections[@sections.size / 2].space }
+
+// Returns how many rows it descends in each column.
+pub fn Staff.slope(self) -> F64 {
+  (@sections[@sections.size - 1].middle - @sections[0].middle) / F64(@sections.size)
+}
+
+// Beyond the staff's ends, this is where it would be if it carried straight on.
+pub fn Staff.section(self, x: Int) -> Section {
+  if @left <= x <= @right() { return @sections[x - @left] }
+  end = x.clamp(@left, @right())
+  section = @sections[end - @left]
+  Section { ..section, middle: section.middle + @slope() * F64(x - end) }
+}
+
+// Returns the first row of column x that's part of the staff, allowing for a line's thickness.
+pub fn Staff.top(self, x: Int) -> Int { nearest(@section(x).row_of(-0.2)) }
+
+// Returns the first row of column x that's below the staff.
+pub fn Staff.bottom(self, x: Int) -> Int { nearest(@section(x).row_of(4.2)) + 1 }
+
+// Follows five lines in both directions from column x. They may turn out not to be a staff.
+pub fn trace(ink: Band, page_width: Size, x: Int, start: Section) -> Staff {
+  leftward = follow(ink, x, start, step: -1, columns: x)
+  rightward = follow(ink, x, start, step: 1, columns: page_width - 1 - x)
+  Staff { left: x - leftward.size, sections: leftward.reversed() + [start] + rightward }
+}
+
+// Returns the sections in one direction from `start_x`, as far as the lines go.
+fn follow(ink: Band, start_x: Int, start: Section, step: Int, columns: Int) -> List<Section> {
+  var sections = List<Section>(), section = start, length = 0, last_seen = 0
+  for distance in 1..=columns {
+    // The slope so far carries it through chords and breaks. It counts for little at first.
+    section.middle += (section.middle - start.middle) / (F64(distance) + min_length * start.space)
+    column = look_at_column(ink, start_x + step * distance, section)
+    section = copy column.corrected
+    if (section.space - start.space).abs() > start.space / 4.0 { break }
+    sections.push(section)
+
+    // A brace or a name beyond the end can cover the lines' rows too, so after a break only clear
+    // lines make the staff longer.
+    if column.clear >= 4 or (column.inked >= 4 and length == distance - 1) { length = distance }
+    if column.inked >= 4 { last_seen = distance }
+    if F64(distance - last_seen) > max_break * start.space { break }
+  }
+
+  sections.truncate(length)
+  sections
+}
+
+// How many of the five lines have ink in a column, and how many of those are clear of symbols.
+data Column { inked: Int, clear: Int, corrected: Section }
+
+fn look_at_column(ink: Band, x: Int, section: Section) -> Column {
+  var inked = 0, clear = 0, shift = 0.0, spread = 0.0
+  for line in 0..5 {
+    sight = look_at_line(ink, x, section, line)
+    if sight is not :missing { inked += 1 }
+    if sight is :clear(offset) {
+      clear += 1
+      shift += offset
+      spread += offset * F64(line - 2)
+    }
+  }
+
+  // It only moves part of the way to what it sees, so that a slur can't lead it astray.
+  var corrected = section
+  if clear >= 2 { corrected.middle += shift / F64(clear) / 4.0 }
+  if clear == 5 { corrected.space += spread / 100.0 }
+  Column { inked, clear, corrected }
+}
+
+// A line is hidden if something thicker is there. A clear one says how far below its expected place
+// it is.
+type Sight = missing | hidden | clear(F64)
+
+fn look_at_line(ink: Band, x: Int, section: Section, line: Int) -> Sight {
+  expected = section.row_of(F64(line))
+  row = nearest_black(ink, x, nearest(expected), tolerance(section.space)) else return :missing
+
+  limit = max_line_thickness(section.space)
+  var first = row, last = row
+  while last - first < limit and ink.is_black(x, first - 1) { first -= 1 }
+  while last - first < limit and ink.is_black(x, last + 1) { last += 1 }
+  if last - first >= limit { :hidden } else { :clear(F64(first + last) / 2.0 - expected) }
+}
+
+fn nearest_black(ink: Band, x: Int, y: Int, reach: Int) -> Int? {
+  for distance in 0..=reach {
+    if ink.is_black(x, y - distance) { return y - distance }
+    if ink.is_black(x, y + distance) { return y + distance }
+  }
+
+  none
+}
+
+pub fn Staff.is_long_enough(self) -> Bool { F64(@sections.size) >= min_length * @space() }
+
+// Returns how many of the page's rows have to have arrived before it can be judged.
+pub fn Staff.rows_needed(self) -> Int {
+  var lowest = @sections[0].row_of(7.0)
+  for section in @sections { lowest = max(lowest, section.row_of(7.0)) }
+  nearest(lowest)
+}
+
+// Says whether the lines that were traced are a staff's, and not text, shading or ledger lines.
+pub fn Staff.is_real(self, ink: Band) -> Bool {
+  if not @is_long_enough() { return false }
+
+  // Rows of text are too broken, and noise never leaves the spaces white.
+  own = List.filled_by(5, line => @inked_share(ink, line))
+  average = own.sum() / 5.0
+  if average < 0.75 or own.any(share => share < 0.4) or @bare_share(ink) < 0.03 { return false }
+
+  // If there's a better line just outside, the trace has some ledger lines in place of real ones.
+  (above, below) = (@inked_share(ink, -1), @inked_share(ink, 5))
+  if above > own[4] + 0.05 or below > own[0] + 0.05 { return false }
+
+  // Seven or more equally good lines are shading.
+  outside = [@inked_share(ink, -2), above, below, @inked_share(ink, 6)]
+  outside.count(share => share >= 0.95 * average) < 2
+}
+
+// Returns the share of the staff's columns in which a line has ink.
+fn Staff.inked_share(self, ink: Band, line: Int) -> F64 {
+  @share_of_columns((x, section) => look_at_line(ink, x, section, line) is not :missing)
+}
+
+// Returns the share of the staff's columns that have five clear lines and nothing between them.
+fn Staff.bare_share(self, ink: Band) -> F64 {
+  @share_of_columns((x, section) => {
+    [0.5, 1.5, 2.5, 3.5].all(line => not ink.is_black(x, nearest(section.row_of(line))))
+      and look_at_column(ink, x, section).clear == 5
+  })
+}
+
+fn Staff.share_of_columns(self, is_counted: fn(Int, Section) -> Bool) -> F64 {
+  var count = 0
+  for at, section in @sections { count += Int(is_counted(@left + at, section)) }
+  F64(count) / F64(@sections.size)
+}
