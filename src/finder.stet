@@ -1,0 +1,117 @@
+// Finds staves as the rows arrive.
+//
+// It watches every eighth column for five thin, evenly spaced marks. Tilt makes no difference to
+// those. Each such clue is then traced, to see whether it's part of a staff.
+
+import ./band { Band, is_black_at }
+import ./staff { Section, Staff, max_line_thickness, tolerance, trace }
+
+const column_step = 8
+
+// With fewer pixels to a space than this, lines can't be told from noise.
+const min_space = 4.5
+
+pub type Finder {
+  page_width: Size,
+  columns: List<Column>,
+
+  // The clues that are still to be traced, oldest first.
+  clues: Deque<Clue>,
+
+  // The oldest clue can't be judged until this many rows have arrived.
+  rows_needed: Int,
+}
+
+data Clue { x: Int, seen_at_row: Int, section: Section }
+
+pub fn Finder.new(page_width: Size) -> Finder {
+  columns = List.filled(page_width.ceil_div(column_step), Column {})
+  Finder { page_width, columns, clues: Deque(), rows_needed: 0 }
+}
+
+// Looks at the newest row of `ink`, and returns the staves that can now be told. It has to be
+// called once for each row.
+pub fn Finder.look_at_row(edit self, ink: Band) -> List<Staff> {
+  (y, row) = (ink.bottom() - 1, ink.rows[ink.rows.size - 1][..])
+  for at in 0..@columns.size {
+    x = at * column_step
+    if @columns[at].add_pixel(y, is_black_at(row, x)) is some(section) {
+      @clues.push_back(Clue { x, seen_at_row: y, section })
+    }
+  }
+
+  @follow_clues(ink)
+}
+
+// Says whether a staff that ends above row y might still turn up.
+pub fn Finder.may_find_more_above(self, y: Int) -> Bool {
+  @clues.first() is some(clue) and clue.seen_at_row <= y
+}
+
+pub fn Finder.has_clues(self) -> Bool { not @clues.is_empty() }
+
+fn Finder.follow_clues(edit self, ink: Band) -> List<Staff> {
+  var staves = List<Staff>()
+  while @rows_needed <= ink.bottom() {
+    clue = @clues.first() else break
+    candidate = trace(ink, @page_width, clue.x, clue.section)
+
+    // A tilted staff's low end may not have arrived yet.
+    if candidate.is_long_enough() and candidate.rows_needed() > ink.bottom() {
+      @rows_needed = candidate.rows_needed()
+      break
+    }
+
+    _ = @clues.pop_front()
+    if candidate.is_real(ink) {
+      @clues.retain(other => not other.is_within(candidate, spaces: 4.5))
+      staves.push(candidate)
+    } else if candidate.is_long_enough() {
+      // These would give the same trace again.
+      @clues.retain(other => not other.is_within(candidate, spaces: 0.5))
+    }
+  }
+
+  staves
+}
+
+// Says whether the clue's middle line is within some spaces of the staff's.
+fn Clue.is_within(self, staff: Staff, spaces: F64) -> Bool {
+  if not (staff.left <= @x <= staff.right()) { return false }
+  section = staff.section(@x)
+  (@section.middle - section.middle).abs() < spaces * section.space
+}
+
+// A run of black pixels down a column.
+data Mark { top: Int, thickness: Int }
+
+fn Mark.middle(self) -> F64 { F64(@top) + F64(@thickness - 1) / 2.0 }
+
+// `marks` has the last five that were finished, and `black_since` is the top of an unfinished one.
+data Column { marks: List<Mark> = [], black_since: Int? = none }
+
+// Returns a section if this pixel ends the last of five marks that look like a staff's lines.
+fn Column.add_pixel(edit self, y: Int, is_black: Bool) -> Section? {
+  if is_black {
+    if @black_since is none { @black_since = y }
+    return none
+  }
+
+  top = try @black_since.take()
+  if @marks.size == 5 { _ = @marks.remove(0) }
+  @marks.push(Mark { top, thickness: y - top })
+  if @marks.size == 5 { as_section(@marks) } else { none }
+}
+
+fn as_section(marks: [Mark]) -> Section? {
+  space = (marks[4].middle() - marks[0].middle()) / 4.0
+  if space < min_space { return none }
+  for line, mark in marks {
+    error = mark.middle() - marks[0].middle() - F64(line) * space
+    if mark.thickness > max_line_thickness(space) or error.abs() > F64(tolerance(space)) {
+      return none
+    }
+  }
+
+  Section { middle: marks[0].middle() + 2.0 * space, space }
+}

@@ -1,0 +1,59 @@
+import random
+import /examples/engraver
+import /examples/page { Page, Scanner }
+import /examples/sample { sample_page }
+
+fn find_all(page: Page) -> List<Staff> {
+  var finder = Finder.new(page.width), ink = Band {}, staves = List<Staff>()
+  for row in page.scan().rows {
+    ink.rows.push(row)
+    staves.append(finder.look_at_row(ink))
+  }
+
+  expect not finder.has_clues()
+  staves
+}
+
+test "each staff of the sample page is found once" {
+  (pixels_per_space, tilt_degrees) = each((5.0, 1.0), (6.3, -4.0), (8.0, 0.0), (10.4, 4.0))
+  var page = sample_page(Scanner { pixels_per_space, tilt_degrees }), rng = random.new(1)
+  page.spoil(edit rng, dust: 0.001, holes: 0.03)
+
+  staves = find_all(page)
+  expect staves.size == 8
+  for at, top in [25.0, 38.0, 49.0, 70.0, 81.0, 99.0, 114.0, 133.0] {
+    (x, y) = page.pixel_at(50.0, top + 2.0)
+    expect (staves[at].section(x).middle - F64(y)).abs() <= 1.5
+  }
+}
+
+test "staves of different sizes are found on one page" {
+  var page = Page.new(50.0, 30.0)
+  engraver.lines(edit page, 5.0, 45.0, 3.0)
+  for line in 0..5 {
+    engraver.lines(edit page, 5.0, 45.0, 12.0 + 2.0 * F64(line), 1)
+  }
+
+  expect find_all(page).map(staff => staff.space().round()) == [8.0, 16.0]
+}
+
+test "a staff is found under a run of ledger lines that touch" {
+  var page = Page.new(60.0, 30.0)
+  engraver.lines(edit page, 5.0, 55.0, 12.0)
+  pitch = each(-6.5, 10.5)
+  for note in 0..22 {
+    engraver.note_head(edit page, 12.0 + 1.8 * F64(note), 12.0, pitch)
+  }
+
+  expect find_all(page).map(staff => (staff.section(200).middle / 8.0).round()) == [14.0]
+}
+
+test "rows of text aren't staves" {
+  var page = Page.new(60.0, 60.0), rng = random.new(1)
+  size = each(0.5, 0.8, 1.5)
+  for line in 0..12 {
+    engraver.words(edit page, edit rng, 3.0, 57.0, 4.0 + 2.2 * size * F64(line), size)
+  }
+
+  expect find_all(page).is_empty()
+}
