@@ -1,0 +1,30 @@
+import ./sketch { sketch }
+import ./staff { Section, trace }
+import /examples/engraver
+import /examples/page { Page, Scanner }
+
+fn is_line(lines: [Str]) -> Bool {
+  has_line(sketch(0, lines), Area { left: 0, right: lines[0].size, top: 0, bottom: lines.size })
+}
+
+test "a line may bend, and have a quarter missing" {
+  expect is_line(["..#", ".#.", "#..", ".#."])
+  expect is_line(["#", "#", ".", "#"])
+  expect not is_line(["#", ".", "#"])
+  expect not is_line(["#", ".", ".", "#", "#", "#", "#"])
+}
+
+test "marks that are far apart don't add up to a line" {
+  expect not is_line(["#.....", "#.....", "#.....", ".....#", ".....#", ".....#"])
+}
+
+test "a tilted staff's line is looked for where it has leaned to" {
+  var page = Page.new(40.0, 80.0, Scanner { tilt_degrees: each(-4.0, 4.0) })
+  engraver.lines(edit page, 10.0, 35.0, 5.0)
+  engraver.left_line(edit page, 10.0, 5.0, 70.0)
+
+  (x, y) = page.pixel_at(20.0, 7.0)
+  staff = trace(page.scan(), page.width, x, Section { middle: F64(y), space: 8.0 })
+  expect has_line(page.scan(), area_beside(staff, 500, 560))
+  expect not has_line(page.scan(), area_beside(staff, 570, 630))
+}
