@@ -1,6 +1,7 @@
 // Cuts scanned sheet music into whole lines of music as its rows of pixels arrive.
 
 import ./src/band
+import ./src/layout { Layout }
 import ./src/sheet { Sheet }
 import ./src/strip { Strip }
 
@@ -10,12 +11,12 @@ export const max_width = 1 << 20
 pub type Problem = width_out_of_range | wrong_row_size
 
 // Cuts one page after another, all of the same width.
-pub type Cutter { sheet: Sheet }
+pub type Cutter { sheet: Sheet, layout: Layout }
 
 // Fails unless the width, in pixels, is from 1 to max_width.
 export fn Cutter.new(width: Int) -> Cutter fails Problem {
   if not (1 <= width <= max_width) { fail :width_out_of_range }
-  Cutter { sheet: Sheet.new(width) }
+  Cutter { sheet: Sheet.new(width), layout: Layout.new(width) }
 }
 
 // Returns the number of bytes in a row.
@@ -29,13 +30,32 @@ export fn Cutter.row_size(self) -> Int { band.row_size(@sheet.width) }
 export fn Cutter.push_row(edit self, row: [u8]) -> List<Strip> fails Problem {
   if row.size != @row_size() { fail :wrong_row_size }
   @sheet.add_row(row)
-  []
+  @cut_finished_systems()
 }
 
 // Returns the page's remaining strips, from top to bottom. The next row starts a new page.
 export fn Cutter.end_page(edit self) -> List<Strip> {
+  // Whatever is waiting for more rows is decided as if the paper went on, and were blank.
   var strips = List<Strip>()
-  if @sheet.cut_off_rest(0) is some(strip) { strips.push(strip) }
+  loop {
+    @sheet.add_white_row()
+    strips.append(@cut_finished_systems())
+    if not @layout.needs_more_rows() { break }
+  }
+
+  if @sheet.cut_off_rest(@layout.staff_count) is some(strip) { strips.push(strip) }
   @sheet = Sheet.new(@sheet.width)
+  @layout = Layout.new(@sheet.width)
+  strips
+}
+
+// This has to be called once after each row is added.
+fn Cutter.cut_finished_systems(edit self) -> List<Strip> {
+  var strips = List<Strip>()
+  @layout.look_at_row(@sheet.ink)
+  while @layout.next_parting(@sheet.ink) is some(parting) {
+    if @sheet.cut_off(parting.cut, parting.staff_count) is some(strip) { strips.push(strip) }
+  }
+
   strips
 }

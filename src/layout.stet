@@ -1,0 +1,106 @@
+// Groups staves into systems, and decides when and where to cut between them.
+
+import ./band { Band, Cut }
+import ./finder { Finder }
+import ./left_line { area_beside, has_line }
+import ./route { Gap, find_cut }
+import ./staff { Staff, nearest }
+
+pub type Layout {
+  page_width: Size,
+  finder: Finder,
+
+  // The staves of the system that the next strip will have.
+  system: List<Staff>,
+
+  // How many staves that system has, counting those that stand side by side as one.
+  pub readonly staff_count: Size,
+
+  // Staves that may belong to that system or to a later one, from top to bottom.
+  waiting: List<Staff>,
+}
+
+// A system that's complete, and the cut below it.
+pub data Parting { cut: Cut, staff_count: Size }
+
+pub fn Layout.new(page_width: Size) -> Layout {
+  Layout { page_width, finder: Finder.new(page_width), system: [], staff_count: 0, waiting: [] }
+}
+
+// Looks at the newest row of `ink`. It has to be called once for each row.
+pub fn Layout.look_at_row(edit self, ink: Band) {
+  found = @finder.look_at_row(ink)
+  if found.is_empty() { return }
+
+  // On a tilted page, staves aren't always found in order.
+  center = @page_width / 2
+  @waiting.append(found)
+  @waiting.sort_by(staff => staff.top(center))
+}
+
+// Says whether anything that's been seen can only be decided after more rows.
+pub fn Layout.needs_more_rows(self) -> Bool { @finder.has_clues() or not @waiting.is_empty() }
+
+// Returns the next cut, if the rows so far decide it. It has to be made before this is called
+// again.
+pub fn Layout.next_parting(edit self, ink: Band) -> Parting? {
+  while @waiting.first() is some(first) and @is_settled(first, ink) {
+    level = @take_level()
+    gap = if @system.is_empty() { none } else { gap_between(@system, level, @page_width) }
+    if gap is some(open) and @cut_above(level, open, ink) is some(cut) {
+      parting = Parting { cut, staff_count: @staff_count }
+      @system = level
+      @staff_count = 1
+      return parting
+    }
+
+    if @system.is_empty() or gap is not none { @staff_count += 1 }
+    @system.append(level)
+  }
+
+  none
+}
+
+// Says whether every staff that's above or beside this one has been found.
+fn Layout.is_settled(self, staff: Staff, ink: Band) -> Bool {
+  lowest = max(staff.bottom(0), staff.bottom(@page_width - 1))
+  lowest < ink.bottom() and not @finder.may_find_more_above(lowest)
+}
+
+// Removes the first waiting staff and any that stand beside it, as a coda does, and returns them.
+fn Layout.take_level(edit self) -> List<Staff> {
+  var level: List<Staff> = [@waiting.remove(0)]
+  while not @waiting.is_empty() and gap_between(level, @waiting[..1], @page_width) is none {
+    level.push(@waiting.remove(0))
+  }
+
+  level
+}
+
+// Returns the cut between the system and the staves below it, or none if they belong together.
+fn Layout.cut_above(self, level: [Staff], gap: Gap, ink: Band) -> Cut? {
+  // Any staff's line counts, since it may pass a short staff on its way to one that's farther down.
+  if @system.any(staff => is_joined_across(staff, gap, ink)) { return none }
+  if level.any(staff => is_joined_across(staff, gap, ink)) { return none }
+  find_cut(ink, gap, cell_size: max(1, nearest(level[0].space() / 4.0)))
+}
+
+fn is_joined_across(staff: Staff, gap: Gap, ink: Band) -> Bool {
+  has_line(ink, area_beside(staff, gap.tops[staff.left], gap.bottoms[staff.left]))
+}
+
+// Returns the rows that are below all of `upper` and above all of `lower`, as if each staff ran the
+// whole width of the page. It's none if some column has no such row.
+fn gap_between(upper: [Staff], lower: [Staff], page_width: Size) -> Gap? {
+  var tops = List<Int>(), bottoms = List<Int>()
+  for x in 0..page_width {
+    var top = upper[0].bottom(x), bottom = lower[0].top(x)
+    for staff in upper[1..] { top = max(top, staff.bottom(x)) }
+    for staff in lower[1..] { bottom = min(bottom, staff.top(x)) }
+    if top >= bottom { return none }
+    tops.push(top)
+    bottoms.push(bottom)
+  }
+
+  Gap { tops, bottoms }
+}
