@@ -1,0 +1,124 @@
+// Layouts that are easy to get wrong.
+
+import random
+import ./outcome { summary }
+import /examples/engraver { left_line, lines, note_head, staff, words }
+import /examples/page { Page, Scanner, anybody }
+
+fn tilted_page(height: F64) -> Page {
+  Page.new(80.0, height, Scanner { tilt_degrees: each(-3.0, 0.0, 3.0) })
+}
+
+// Draws a staff from 10 to 70 at each of `tops`, for the system at the same index of `owners`.
+fn draw_staves(edit page: Page, tops: [F64], owners: [u8]) {
+  var rng = random.new(1)
+  for at, top in tops {
+    page.pen = owners[at]
+    staff(edit page, edit rng, 10.0, 70.0, top)
+  }
+}
+
+test "joined staves stay together, even if they're farther apart than the systems are" {
+  var page = tilted_page(70.0)
+  draw_staves(edit page, [6.0, 46.0, 58.0], [1, 1, 2])
+  page.pen = 1
+  left_line(edit page, 10.0, 6.0, 46.0)
+  expect summary(page) == "2 1"
+}
+
+test "a worn left-hand line still joins its staves" {
+  var page = tilted_page(32.0)
+  draw_staves(edit page, [6.0, 20.0], [1, 1])
+  left_line(edit page, 10.0, 6.0, 20.0)
+  page.erase(9.0, 12.0, 11.0, 13.0)
+  page.erase(9.0, 16.0, 11.0, 16.8)
+  expect summary(page) == "2"
+}
+
+test "a brace joins staves without a line" {
+  var page = tilted_page(32.0)
+  draw_staves(edit page, [6.0, 18.0], [1, 1])
+  page.stroke(
+    [(9.5, 6.0), (8.5, 8.0), (9.0, 12.5), (8.0, 14.0), (9.0, 15.5), (8.5, 20.0), (9.5, 22.0)],
+    0.3,
+  )
+  expect summary(page) == "2"
+}
+
+test "staves stay joined if one has lost its left end" {
+  var page = tilted_page(32.0)
+  draw_staves(edit page, [6.0, 20.0], [1, 1])
+  left_line(edit page, 10.0, 6.0, 20.0)
+  top = each(6.0, 20.0)
+  page.erase(10.3, top - 1.0, 20.0, top + 5.0)
+  expect summary(page) == "2"
+}
+
+test "a short staff between two joined ones doesn't part them" {
+  var page = tilted_page(44.0)
+  draw_staves(edit page, [6.0, 32.0], [1, 1])
+  lines(edit page, 45.0, 65.0, 19.0)
+  left_line(edit page, 10.0, 6.0, 32.0)
+  expect summary(page) == "3"
+}
+
+test "a coda stays on the line that it shares" {
+  var page = tilted_page(50.0), rng = random.new(1)
+  draw_staves(edit page, [6.0, 38.0], [1, 3])
+  page.pen = 2
+  staff(edit page, edit rng, 10.0, 40.0, 22.0)
+  staff(edit page, edit rng, 48.0, 70.0, 22.0)
+  expect summary(page) == "1 1 1"
+}
+
+test "a bar number and a rehearsal mark in the margin don't join two systems" {
+  var page = tilted_page(32.0), rng = random.new(1)
+  draw_staves(edit page, [6.0, 19.0], [1, 2])
+  words(edit page, edit rng, 9.0, 11.5, 18.3)
+  page.stroke([(8.0, 14.0), (10.5, 14.0), (10.5, 16.4), (8.0, 16.4), (8.0, 14.0)])
+  expect summary(page) == "1 1"
+}
+
+test "a line of lyrics stays with its staff, though a note from below comes closer" {
+  var page = tilted_page(36.0), rng = random.new(1)
+  lines(edit page, 10.0, 70.0, 6.0)
+  words(edit page, edit rng, 12.0, 68.0, 13.3)
+  page.pen = 2
+  lines(edit page, 10.0, 70.0, 19.0)
+  note_head(edit page, 40.0, 19.0, -3.5)
+  page.stroke([(39.4, 15.5), (39.4, 21.0)])
+  expect summary(page) == "1 1"
+}
+
+test "a pencil mark that's attached to one system goes with it, however far it reaches" {
+  var page = tilted_page(36.0)
+  lines(edit page, 10.0, 70.0, 6.0)
+  page.stroke([(30.0, 8.0), (30.0, 20.5), (45.0, 20.5), (45.0, 17.0)], 0.3)
+  page.pen = 2
+  lines(edit page, 10.0, 70.0, 22.0)
+  page.stroke([(50.0, 24.0), (50.0, 13.0), (37.0, 13.0), (37.0, 18.0)], 0.3)
+  expect summary(page) == "1 1"
+}
+
+test "a black border is torn at each cut, and doesn't join the systems" {
+  var page = tilted_page(50.0)
+  draw_staves(edit page, [6.0, 22.0, 38.0], [1, 2, 3])
+  page.pen = anybody
+  page.box(-5.0, -5.0, 3.0, 55.0)
+  expect summary(page) == "1~ ~1~ ~1"
+}
+
+test "staves may run off every edge of the page" {
+  var page = Page.new(40.0, 14.25)
+  lines(edit page, -1.0, 41.0, 0.1)
+  page.pen = 2
+  lines(edit page, -1.0, 41.0, 10.15)
+  expect summary(page) == "1 1"
+}
+
+test "a page without staves is one strip" {
+  var page = tilted_page(40.0), rng = random.new(1)
+  words(edit page, edit rng, 10.0, 70.0, 10.0, size: 3.0)
+  words(edit page, edit rng, 10.0, 70.0, 30.0)
+  expect summary(page) == "0"
+}
