@@ -2,7 +2,7 @@
 
 import ./band { Band, Cut }
 import ./finder { Finder }
-import ./left_line { area_beside, has_line }
+import ./left_line { Area, Edge, area_beside, has_line, line_length }
 import ./route { Gap, find_cut }
 import ./staff { Staff, nearest }
 
@@ -80,13 +80,29 @@ fn Layout.take_level(edit self) -> List<Staff> {
 // Returns the cut between the system and the staves below it, or none if they belong together.
 fn Layout.cut_above(self, level: [Staff], gap: Gap, ink: Band) -> Cut? {
   // Any staff's line counts, since it may pass a short staff on its way to one that's farther down.
-  if @system.any(staff => is_joined_across(staff, gap, ink)) { return none }
-  if level.any(staff => is_joined_across(staff, gap, ink)) { return none }
-  find_cut(ink, gap, cell_size: max(1, nearest(level[0].space() / 4.0)))
+  if @system.any(staff => has_line(ink, margin(staff, gap))) { return none }
+  if level.any(staff => has_line(ink, margin(staff, gap))) { return none }
+
+  // A line that stops short may lead to a staff that wasn't recognized, such as a drum's one line.
+  spared_above = longest_line(@system, gap, ink, from: :top)
+  spared_below = longest_line(level, gap, ink, from: :bottom)
+  cell_size = max(1, nearest(level[0].space() / 4.0))
+  find_cut(ink, Gap { ..gap, spared_above, spared_below }, cell_size)
 }
 
-fn is_joined_across(staff: Staff, gap: Gap, ink: Band) -> Bool {
-  has_line(ink, area_beside(staff, gap.tops[staff.left], gap.bottoms[staff.left]))
+// Returns the part of a gap that a staff's left-hand line would run through.
+fn margin(staff: Staff, gap: Gap) -> Area {
+  area_beside(staff, gap.tops[staff.left], gap.bottoms[staff.left])
+}
+
+// Returns how many rows the staves' left-hand lines reach into a gap.
+fn longest_line(staves: [Staff], gap: Gap, ink: Band, from: Edge) -> Int {
+  var longest = 0
+  for staff in staves {
+    longest = max(longest, line_length(ink, margin(staff, gap), from, nearest(staff.space())))
+  }
+
+  longest
 }
 
 // Returns the rows that are below all of `upper` and above all of `lower`, as if each staff ran the

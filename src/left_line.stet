@@ -25,14 +25,31 @@ pub fn area_beside(staff: Staff, top: Int, bottom: Int) -> Area {
 // Says whether a line runs down through the area. It may wander by a pixel in each row, and since
 // old print is worn, up to a quarter of it may be missing.
 pub fn has_line(ink: Band, area: Area) -> Bool {
-  // For each column, the fewest white pixels on any line that has come down to it.
   var whites = List.filled(area.right - area.left, 0)
-  for y in area.top..area.bottom {
-    whites = List.filled_by(whites.size, at => {
-      fewest = min(whites[at], min(whites[max(at - 1, 0)], whites[min(at + 1, whites.size - 1)]))
-      fewest + Int(not ink.is_black(area.left + at, y))
-    })
+  for y in area.top..area.bottom { whites = lengthened(whites, ink, area.left, y) }
+  whites.any(count => count <= (area.bottom - area.top) / 4)
+}
+
+pub type Edge = top | bottom
+
+// Returns how many rows a line runs into the area from one edge, before it has too many white
+// pixels.
+pub fn line_length(ink: Band, area: Area, from: Edge, max_whites: Int) -> Int {
+  var whites = List.filled(area.right - area.left, 0)
+  for length in 0..area.bottom - area.top {
+    y = if from is :top { area.top + length } else { area.bottom - 1 - length }
+    whites = lengthened(whites, ink, area.left, y)
+    if whites.all(count => count > max_whites) { return length }
   }
 
-  whites.any(count => count <= (area.bottom - area.top) / 4)
+  area.bottom - area.top
+}
+
+// For each column from `left` on, `whites` has the fewest white pixels of any line that ends there.
+// Returns the same for lines that go on into row y.
+fn lengthened(whites: [Int], ink: Band, left: Int, y: Int) -> List<Int> {
+  List.filled_by(whites.size, at => {
+    fewest = min(whites[at], min(whites[max(at - 1, 0)], whites[min(at + 1, whites.size - 1)]))
+    fewest + Int(not ink.is_black(left + at, y))
+  })
 }

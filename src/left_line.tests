@@ -28,3 +28,10 @@ test "a tilted staff's line is looked for where it has leaned to" {
   expect has_line(page.scan(), area_beside(staff, 500, 560))
   expect not has_line(page.scan(), area_beside(staff, 570, 630))
 }
+
+test "a line that stops short is measured from either edge" {
+  ink = sketch(0, ["#.", ".#", "..", "#.", "..", "..", ".#"])
+  area = Area { left: 0, right: 2, top: 0, bottom: 7 }
+  expect [0, 1, 9].map(whites => line_length(ink, area, :top, whites)) == [2, 4, 7]
+  expect line_length(ink, area, :bottom, 0) == 1
+}

@@ -7,7 +7,10 @@
 import ./band { Band, Cut, flip, row_size }
 
 // In column x, a cut may use the rows from `tops[x]` up to `bottoms[x]`.
-pub data Gap { tops: List<Int>, bottoms: List<Int> } where 0 < tops.size == bottoms.size
+// Ink in the first `spared_above` and the last `spared_below` of those is only torn as a last
+// resort.
+pub data Gap { tops: List<Int>, bottoms: List<Int>, spared_above: Int = 0, spared_below: Int = 0 }
+  where 0 < tops.size == bottoms.size
 
 // Returns none if the gap is closed somewhere.
 //
@@ -30,7 +33,7 @@ pub fn find_cut(ink: Band, gap: Gap, cell_size: Int) -> Cut? {
 }
 
 // A cell is a wall if any of it is outside the gap, or else ink if any of it is black.
-type Cell = white | ink | wall
+type Cell = white | ink | spared_ink | wall
 
 // The gap in square cells, row by row. The first and last rows are all walls.
 type Grid { page_width: Size, top: Int, cell_size: Int, columns: Int, cells: List<Cell> }
@@ -43,7 +46,12 @@ fn Grid.new(ink: Band, gap: Gap, cell_size: Int) -> Grid {
 
   var cells = List.filled(columns * rows, Cell.white)
   ink.each_black(top, bottom, (x, y) => {
-    cells[(y - top) / cell_size * columns + x / cell_size] = :ink
+    is_spared = y < gap.tops[x] + gap.spared_above or y >= gap.bottoms[x] - gap.spared_below
+    cells[(y - top) / cell_size * columns + x / cell_size] = if is_spared {
+      :spared_ink
+    } else {
+      :ink
+    }
   })
 
   for x, first in gap.tops {
@@ -166,7 +174,8 @@ inline fn Search.extend(edit self, from: Tip, heading: Heading) {
       crowding: from.crowding + crowding_cost(@clearances[cell], @rows),
     }
     :ink if @may_cross_ink => Tip { ..from, cell, ink: from.ink + 1 }
-    :ink | :wall => return
+    :spared_ink if @may_cross_ink => Tip { ..from, cell, ink: from.ink + @grid.columns }
+    :ink | :spared_ink | :wall => return
   }
 
   @headings[cell] = heading

@@ -60,6 +60,13 @@ test "ink that can't be avoided is cut at its thinnest" {
   expect result[3] == "..^^^.." and result[5] == "..vvv.."
 }
 
+test "ink that's to be spared isn't torn, even if it's thinner" {
+  ink = sketch(0, ["#######", "...#...", "..###..", "..###..", "...#...", "#######"])
+  cut = find_cut(ink, Gap { ..level_gap(7, 1, 5), spared_above: 1, spared_below: 1 }, 1)
+    else panic("no cut")
+  expect cut.is_above(3, 1) and not cut.is_above(3, 3)
+}
+
 test "a closed gap has no cut" {
   expect find_cut(Band {}, Gap { tops: [0, 3, 0], bottoms: [5, 3, 5] }, each(1, 2)) is none
   expect find_cut(Band {}, Gap { tops: [0, 5], bottoms: [2, 7] }, each(1, 2)) is none

@@ -122,3 +122,20 @@ test "a page without staves is one strip" {
   words(edit page, edit rng, 10.0, 70.0, 30.0)
   expect summary(page) == "0"
 }
+
+test "a one-line staff stays joined, though it's thinner than the pencil mark that has to be cut" {
+  var page = tilted_page(46.0)
+  lines(edit page, 10.0, 70.0, 6.0)
+  page.pen = 2
+  lines(edit page, 10.0, 70.0, 32.0)
+
+  (owner, drum, line, pencil) =
+    each((u8(1), 17.0, (6.0, 14.0), (17.0, 33.0)), (u8(2), 25.0, (24.0, 32.0), (9.0, 25.0)))
+
+  page.pen = owner
+  lines(edit page, 10.0, 70.0, drum, count: 1)
+  left_line(edit page, 10.0, line.0, line.1)
+  page.pen = anybody
+  page.stroke([(40.0, pencil.0), (42.0, pencil.1)], 0.6)
+  expect summary(page) == "1~ ~1"
+}
