@@ -5,18 +5,16 @@ import ./src/layout { Layout }
 import ./src/sheet { Sheet }
 import ./src/strip { Strip }
 
-// The widest page, in pixels, for which the cost of any cut fits in 64 bits.
-export const max_width = 1 << 20
-
 pub type Problem = width_out_of_range | wrong_row_size
 
 // Cuts one page after another, all of the same width.
 pub type Cutter { sheet: Sheet, layout: Layout }
 
-// Fails unless the width, in pixels, is from 1 to max_width.
+// Fails if the width, in pixels, isn't positive or is more than any memory could hold.
 export fn Cutter.new(width: Int) -> Cutter fails Problem {
-  if not (1 <= width <= max_width) { fail :width_out_of_range }
-  Cutter { sheet: Sheet.new(width), layout: Layout.new(width) }
+  if width < 1 { fail :width_out_of_range }
+  size = Size.of(width) else fail :width_out_of_range
+  Cutter { sheet: Sheet.new(size), layout: Layout.new(size) }
 }
 
 // Returns the number of bytes in a row.

@@ -1,5 +1,5 @@
 test "a width that's out of range is refused" {
-  expect Cutter.new(each(Int.min_value(), -1, 0, max_width + 1)) fails :width_out_of_range
+  expect Cutter.new(each(Int.min_value(), -1, 0, Int.max_value())) fails :width_out_of_range
 }
 
 test "a row of the wrong size is refused, and isn't counted" {

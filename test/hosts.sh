@@ -30,5 +30,5 @@ refuses() {
 
 refuses 'P1\n1 1\n1' "the input isn't a binary PBM"
 refuses 'P4\n8 x\n' 'the PBM header is damaged'
-refuses 'P4\n0 1\n' "a page's width has to be from 1 to 1048576 pixels"
+refuses 'P4\n0 1\n' "a page can't be 0 pixels wide"
 refuses 'P4\n8 2\n\0' 'the page is cut short at row 1'

@@ -78,7 +78,7 @@ bool is_refused(Action action) {
 
 void bad_arguments_are_refused() {
   CHECK(is_refused([] { Cutter cutter(0); }));
-  CHECK(is_refused([] { Cutter cutter(scorecut_max_width + 1); }));
+  CHECK(is_refused([] { Cutter cutter(INT64_MAX); }));
 
   Cutter cutter(8);
   const std::uint8_t row[] = {0xff, 0xff};

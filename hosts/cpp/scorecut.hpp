@@ -32,8 +32,7 @@ class Cutter {
     scorecut_CutterOrProblem made;
     call([&] { made = scorecut_Cutter_new(width); });
     if (made.kind != scorecut_CutterOrProblem_ok) {
-      throw std::invalid_argument("a page's width has to be from 1 to " +
-                                  std::to_string(scorecut_max_width) + " pixels");
+      throw std::invalid_argument("a page can't be " + std::to_string(width) + " pixels wide");
     }
 
     cutter_ = made.ok;
