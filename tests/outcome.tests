@@ -2,7 +2,7 @@
 
 import /examples/page { Page, anybody, nobody }
 import /scorecut { Cutter }
-import /src/strip { Strip }
+import /src/strip { Picture, Strip }
 
 // Cuts a page, and checks that each black pixel is in just one strip, which is its own system's.
 pub fn cut_by_system(page: Page) -> List<Strip> {
@@ -32,4 +32,28 @@ pub fn summary(page: Page) -> Text {
       "{above}{strip.staff_count}{below}"
     })
     .join(" ")
+}
+
+// Says for each strip whether its ink touches an earlier strip's, and whether it touches a later
+// one's.
+pub fn true_tears(strips: [Strip]) -> List<(Bool, Bool)> {
+  List.filled_by(strips.size, at => {
+    (
+      strips[..at].any(other => is_touching(strips[at].picture, other.picture)),
+      strips[at + 1..].any(other => is_touching(strips[at].picture, other.picture)),
+    )
+  })
+}
+
+fn is_touching(a: Picture, b: Picture) -> Bool {
+  for y in a.top..a.top + a.height {
+    for x in a.left..a.left + a.width {
+      if not a.is_black(x, y) { continue }
+      for near in 0..9 {
+        if b.is_black(x + near % 3 - 1, y + near / 3 - 1) { return true }
+      }
+    }
+  }
+
+  false
 }
