@@ -4,12 +4,15 @@
 // those. Each such clue is then traced, to see whether it's part of a staff.
 
 import ./band { Band, is_black_at }
-import ./staff { Section, Staff, max_line_thickness, tolerance, trace }
+import ./staff { Section, Staff, tolerance, trace }
 
 const column_step = 8
 
 // With fewer pixels to a space than this, lines can't be told from noise.
 const min_space = 4.5
+
+// Even in heavy print, a line is no thicker than this many spaces.
+const max_thickness = 0.45
 
 pub type Finder {
   page_width: Size,
@@ -67,8 +70,7 @@ fn Finder.follow_clues(edit self, ink: Band) -> List<Staff> {
       @clues.retain(other => not other.is_within(candidate, spaces: 4.5))
       staves.push(candidate)
     } else if candidate.is_long_enough() {
-      // These would give the same trace again.
-      @clues.retain(other => not other.is_within(candidate, spaces: 0.5))
+      @clues.retain(other => not other.would_retrace(candidate))
     }
   }
 
@@ -80,6 +82,15 @@ fn Clue.is_within(self, staff: Staff, spaces: F64) -> Bool {
   if not (staff.left <= @x <= staff.right()) { return false }
   section = staff.section(@x)
   (@section.middle - section.middle).abs() < spaces * section.space
+}
+
+// Says whether the clue would only lead to the same lines again. One with other measurements gets
+// its own try, since the first may have failed because it was measured badly.
+fn Clue.would_retrace(self, staff: Staff) -> Bool {
+  if not @is_within(staff, spaces: 0.5) { return false }
+  traced = staff.section(@x)
+  (@section.space - traced.space).abs() <= 0.25 + traced.space / 50.0
+    and @section.thickness <= traced.thickness
 }
 
 // A run of black pixels down a column.
@@ -108,10 +119,11 @@ fn as_section(marks: [Mark]) -> Section? {
   if space < min_space { return none }
   for line, mark in marks {
     error = mark.middle() - marks[0].middle() - F64(line) * space
-    if mark.thickness > max_line_thickness(space) or error.abs() > F64(tolerance(space)) {
+    if F64(mark.thickness) > max_thickness * space or error.abs() > F64(tolerance(space)) {
       return none
     }
   }
 
-  Section { middle: marks[0].middle() + 2.0 * space, space }
+  thickness = marks.map(mark => mark.thickness).sorted()[2]
+  Section { middle: marks[0].middle() + 2.0 * space, space, thickness }
 }

@@ -57,3 +57,28 @@ test "rows of text aren't staves" {
 
   expect find_all(page).is_empty()
 }
+
+test "five specks in the margin don't make five whole staves into the lines of a huge one" {
+  var page = Page.new(120.0, 90.0)
+  for staff in 0..5 {
+    top = 4.0 + 10.0 * F64(staff)
+    engraver.lines(edit page, 5.0, 115.0, top)
+    page.box(2.9, top + 2.0, 3.2, top + 2.2)
+  }
+
+  expect find_all(page).map(staff => staff.space().round()) == [8.0, 8.0, 8.0, 8.0, 8.0]
+}
+
+test "a badly measured clue doesn't hide the staff that it's on" {
+  // With this seed, the fifth staff's first clue has spaces of 12.4 pixels, and not 14.
+  var rng = random.new(1627)
+  scanner = Scanner {
+    pixels_per_space: 6.0 + 16.0 * rng.float(),
+    tilt_degrees: 8.0 * rng.float() - 4.0,
+  }
+
+  (dust, holes) = (rng.float().powi(3) * 0.003, rng.float().powi(2) * 0.08)
+  var page = sample_page(scanner, 1627)
+  page.spoil(edit rng, dust, holes)
+  expect find_all(page).size == 8
+}

@@ -6,22 +6,20 @@
 import ./band { Band }
 
 // A staff is at least this many spaces long.
-const min_length = 8.0
+const min_length = 10.0
 
 // A staff carries on across a break of up to this many spaces.
 const max_break = 3.0
 
-// Where five lines cross one column of pixels: the row of the middle one, and the size of a space.
-pub data Section { middle: F64, space: F64 }
+// Where five lines cross one column of pixels: the row of the middle one, the size of a space, and
+// how many pixels thick a line is.
+pub data Section { middle: F64, space: F64, thickness: Int }
 
 // Line 0 is the top one, and 4 is the bottom one.
 fn Section.row_of(self, line: F64) -> F64 { @middle + (line - 2.0) * @space }
 
 // Returns how many pixels a line may be from where it's expected.
 pub fn tolerance(space: F64) -> Int { max(1, nearest(space / 6.0)) }
-
-// A beam is half a space thick, and has to be more than this.
-pub fn max_line_thickness(space: F64) -> Int { max(2, nearest(space * 0.36)) }
 
 pub fn nearest(position: F64) -> Int {
   position.round().to_int() else panic("a position isn't finite")
@@ -113,7 +111,7 @@ fn look_at_line(ink: Band, x: Int, section: Section, line: Int) -> Sight {
   expected = section.row_of(F64(line))
   row = nearest_black(ink, x, nearest(expected), tolerance(section.space)) else return :missing
 
-  limit = max_line_thickness(section.space)
+  limit = section.thickness + tolerance(section.space)
   var first = row, last = row
   while last - first < limit and ink.is_black(x, first - 1) { first -= 1 }
   while last - first < limit and ink.is_black(x, last + 1) { last += 1 }
@@ -145,7 +143,11 @@ pub fn Staff.is_real(self, ink: Band) -> Bool {
   // Rows of text are too broken, and noise never leaves the spaces white.
   own = List.filled_by(5, line => @inked_share(ink, line))
   average = own.sum() / 5.0
-  if average < 0.75 or own.any(share => share < 0.4) or @bare_share(ink) < 0.03 { return false }
+  bare = @bare_share(ink)
+  if average < 0.75 or bare < 0.03 { return false }
+
+  // Ledger lines, a slur and a hairpin can line up by chance, but only briefly.
+  if bare * F64(@sections.size) < 2.0 * @space() { return false }
 
   // If there's a better line just outside, the trace has some ledger lines in place of real ones.
   (above, below) = (@inked_share(ink, -1), @inked_share(ink, 5))
@@ -164,9 +166,20 @@ fn Staff.inked_share(self, ink: Band, line: Int) -> F64 {
 // Returns the share of the staff's columns that have five clear lines and nothing between them.
 fn Staff.bare_share(self, ink: Band) -> F64 {
   @share_of_columns((x, section) => {
-    [0.5, 1.5, 2.5, 3.5].all(line => not ink.is_black(x, nearest(section.row_of(line))))
-      and look_at_column(ink, x, section).clear == 5
+    look_at_column(ink, x, section).clear == 5 and mark_count(ink, x, section) == 5
   })
+}
+
+// Returns how many runs of black a column has between just above the staff and just below it.
+fn mark_count(ink: Band, x: Int, section: Section) -> Int {
+  var count = 0, was_black = false
+  for y in nearest(section.row_of(-0.3))..=nearest(section.row_of(4.3)) {
+    is_black = ink.is_black(x, y)
+    count += Int(is_black and not was_black)
+    was_black = is_black
+  }
+
+  count
 }
 
 fn Staff.share_of_columns(self, is_counted: fn(Int, Section) -> Bool) -> F64 {

@@ -5,7 +5,7 @@ import /examples/page { Page, Scanner }
 // Traces from a point on what's taken to be the middle line.
 fn trace_from(page: Page, x: F64, y: F64, space: F64 = 8.0) -> Staff {
   (column, row) = page.pixel_at(x, y)
-  trace(page.scan(), page.width, column, Section { middle: F64(row), space })
+  trace(page.scan(), page.width, column, Section { middle: F64(row), space, thickness: 1 })
 }
 
 test "a staff full of notes is followed from end to end, at any slight tilt" {

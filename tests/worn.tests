@@ -1,0 +1,85 @@
+// Scans that are far from perfect.
+
+import random
+import ./outcome { summary }
+import /examples/engraver { left_line, staff }
+import /examples/page { Page, Scanner }
+import /scorecut { Cutter }
+import /src/band { Band, flip, row_size }
+
+const width = 1120
+
+// A joined pair of staves and then a single one, with 14 pixels to a space.
+fn three_staves(line_thickness: F64 = 0.14) -> Page {
+  var page = Page.new(80.0, 50.0, Scanner { pixels_per_space: 14.0, tilt_degrees: each(-2.0, 0.0) })
+  var rng = random.new(each(1..4))
+  for top in [7.0, 19.0, 37.0] {
+    staff(edit page, edit rng, 6.0, 74.0, top)
+    for line in 0..5 {
+      page.stroke([(6.0, top + F64(line)), (74.0, top + F64(line))], line_thickness)
+    }
+  }
+
+  left_line(edit page, 6.0, 7.0, 19.0)
+  page
+}
+
+fn staff_counts(ink: Band) -> List<Int> {
+  var cutter = Cutter.new(width)
+  strips = ink.rows.flat_map(row => cutter.push_row(row)) + cutter.end_page()
+  strips.map(strip => strip.staff_count)
+}
+
+// Moves each pixel up by the number of rows that `shift` gives for its column and row.
+fn warped(ink: Band, shift: fn(Int, Int) -> Int) -> Band {
+  rows = List.filled_by(ink.rows.size, y => {
+    var row = List.filled(row_size(width), u8(0))
+    for x in 0..width {
+      if ink.is_black(x, y + shift(x, y)) { flip(edit row, x) }
+    }
+
+    row
+  })
+
+  Band { rows }
+}
+
+test "heavy print" {
+  expect staff_counts(three_staves(line_thickness: each(0.25, 0.33, 0.4)).scan()) == [2, 1]
+}
+
+test "faded print and dirty paper" {
+  var page = three_staves(), rng = random.new(1)
+  (dust, holes) = each((0.02, 0.0), (0.0, 0.3), (0.01, 0.2))
+  page.spoil(edit rng, dust, holes)
+  expect staff_counts(page.scan()) == [2, 1]
+}
+
+test "ragged lines" {
+  var rng = random.new(1)
+  expect staff_counts(warped(three_staves().scan(), (_, _) => rng.between(-1, 1))) == [2, 1]
+}
+
+test "a page that curls toward the binding" {
+  side = each(0, width)
+  curled = warped(three_staves().scan(), (x, _) => max(300 - (x - side).abs(), 0).pow(2) / 4500)
+  expect staff_counts(curled) == [2, 1]
+}
+
+test "a staff that has lost most of a line" {
+  var page = three_staves()
+  line = 37.0 + F64(each(0..5))
+  page.erase(10.0, line - 0.2, 60.0, line + 0.2)
+  expect staff_counts(page.scan()) == [2, 1]
+}
+
+test "a staff that's crowded with chords and beams" {
+  var page = three_staves()
+  for chord in 0..32 {
+    for pitch in [0.5, 1.5, 2.5, 3.5] {
+      page.oval(12.0 + 1.9 * F64(chord), 37.0 + pitch, 1.3, 1.05)
+    }
+  }
+
+  expect staff_counts(page.scan()) == [2, 1]
+}
