@@ -1,5 +1,6 @@
 // Tests the built library through its C++ class.
 
+#include <chrono>
 #include <cstdlib>
 #include <iostream>
 #include <random>
@@ -32,10 +33,14 @@ struct Page {
     }
   }
 
-  void scatter(int percent, int top, int bottom) {
+  void staff(int top, int space) {
+    for (int line = 0; line < 5; ++line) fill(width / 12, top + line * space, width * 5 / 6, space / 8);
+  }
+
+  void scatter(int percent, int left, int top, int bottom) {
     std::mt19937 random(1);
     for (int y = top; y < bottom; ++y) {
-      for (int x = 0; x < width; ++x) {
+      for (int x = left; x < width; ++x) {
         if (static_cast<int>(random() % 100) < percent) fill(x, y, 1, 1);
       }
     }
@@ -90,15 +95,74 @@ void bad_arguments_are_refused() {
 void a_page_of_noise_is_one_strip() {
   for (int percent : {1, 10, 25, 40, 50, 90, 100}) {
     Page page(2481, 3508);
-    page.scatter(percent, 0, page.height);
+    page.scatter(percent, 0, 0, page.height);
     auto strips = cut(page);
     CHECK(strips.size() == 1 && strips[0].staff_count == 0);
   }
 }
 
+void fine_patterns_are_not_staves() {
+  // Ruled, slanted, and then dotted as in a printed photograph.
+  for (auto [slant, dash] : {std::pair{0, 6}, {1, 6}, {8, 6}, {0, 3}, {1, 3}}) {
+    Page page(2481, 3508);
+    for (int y = 0; y < page.height; ++y) {
+      for (int x = 0; x < page.width; ++x) {
+        if ((y + x * slant / 8) % 6 < 2 && x % 6 < dash) page.fill(x, y, 1, 1);
+      }
+    }
+
+    auto strips = cut(page);
+    CHECK(strips.size() == 1 && strips[0].staff_count == 0);
+  }
+}
+
+// This is A3 paper at 600 dots per inch. With a black border, every cut takes the slow search.
+void a_large_page_is_cut(bool has_border) {
+  Page page(7016, 9921);
+  for (int system = 0; system < 8; ++system) {
+    int top = 400 + 1150 * system;
+    page.staff(top, 42);
+    page.staff(top + 480, 42);
+    page.fill(page.width / 12, top, 6, 480 + 4 * 42);
+  }
+  if (has_border) page.fill(0, 0, 60, page.height);
+
+  auto strips = cut(page);
+  CHECK(strips.size() == 8);
+  for (std::size_t i = 0; i < strips.size(); ++i) {
+    CHECK(strips[i].staff_count == 2);
+    CHECK(strips[i].is_torn_above == (has_border && i > 0));
+    CHECK(strips[i].is_torn_below == (has_border && i < 7));
+  }
+}
+
+void a_cut_gets_through_a_page_of_noise() {
+  Page page(2481, 3508);
+  page.staff(100, 20);
+  page.staff(3300, 20);
+
+  // It stays clear of their left ends, where so much ink would count as joining them.
+  page.scatter(45, 800, 180, 3300);
+  auto strips = cut(page);
+  CHECK(strips.size() == 2 && strips[0].is_torn_below && strips[1].is_torn_above);
+}
+
+// Runs a test, and prints how long it took.
+template <typename Test>
+void run(const char *name, Test test) {
+  auto start = std::chrono::steady_clock::now();
+  test();
+  std::chrono::duration<double> time = std::chrono::steady_clock::now() - start;
+  std::cout << name << ": " << time.count() << " s" << std::endl;
+}
+
 }  // namespace
 
 int main() {
-  bad_arguments_are_refused();
-  a_page_of_noise_is_one_strip();
+  run("bad arguments", bad_arguments_are_refused);
+  run("noise", a_page_of_noise_is_one_strip);
+  run("patterns", fine_patterns_are_not_staves);
+  run("large page", [] { a_large_page_is_cut(false); });
+  run("large page with a border", [] { a_large_page_is_cut(true); });
+  run("noise between staves", a_cut_gets_through_a_page_of_noise);
 }
