@@ -153,9 +153,17 @@ pub fn Staff.is_real(self, ink: Band) -> Bool {
   (above, below) = (@inked_share(ink, -1), @inked_share(ink, 5))
   if above > own[4] + 0.05 or below > own[0] + 0.05 { return false }
 
-  // Seven or more equally good lines are shading.
-  outside = [@inked_share(ink, -2), above, below, @inked_share(ink, 6)]
-  outside.count(share => share >= 0.95 * average) < 2
+  // Seven or more equally good lines are shading. A black area beside the staff isn't lines.
+  clear_average = [0, 1, 2, 3, 4].sum(line => @clear_share(ink, line)) / 5.0
+  extra_lines = [-2, -1, 5, 6].count(line => {
+    @inked_share(ink, line) >= 0.95 * average and @clear_share(ink, line) >= 0.8 * clear_average
+  })
+
+  extra_lines < 2
+}
+
+fn Staff.clear_share(self, ink: Band, line: Int) -> F64 {
+  @share_of_columns((x, section) => look_at_line(ink, x, section, line) is :clear(_))
 }
 
 // Returns the share of the staff's columns in which a line has ink.

@@ -139,3 +139,12 @@ test "a one-line staff stays joined, though it's thinner than the pencil mark th
   page.stroke([(40.0, pencil.0), (42.0, pencil.1)], 0.6)
   expect summary(page) == "1~ ~1"
 }
+
+test "a staff is found right under the black edge of a tightly cropped scan" {
+  var page = tilted_page(30.0)
+  page.box(-5.0, -5.0, 85.0, 5.4)
+  lines(edit page, 10.0, 70.0, 6.0)
+  page.pen = 2
+  lines(edit page, 10.0, 70.0, 20.0)
+  expect summary(page) == "1 1"
+}
