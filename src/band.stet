@@ -10,8 +10,19 @@ pub fn row_size(width: Size) -> Size { (width + 7) / 8 }
 
 fn bit_for(x: Size) -> u8 { u8(0x80) >> (x % 8) }
 
+// The claims' own statement of the pixel format.
+pub spec fn has_bit(byte: u8, from_left: Int) -> Bool {
+  0 <= from_left < 8 and ((byte >> (7 - from_left)) & 1) == 1
+}
+
+pub spec fn has_pixel(row: [u8], x: Int) -> Bool {
+  0 <= x < 8 * row.size and has_bit(row[x / 8], x % 8)
+}
+
 // Everything beyond the ends of a row is white.
 pub fn is_black_at(row: [u8], x: Int) -> Bool {
+  claim result == has_pixel(row, x)
+
   0 <= x and x / 8 < row.size and (row[x / 8] & bit_for(x)) != 0
 }
 
@@ -23,7 +34,26 @@ pub data Band { top: Int = 0, rows: List<List<u8>> = [] }
 // Returns the first row after the band.
 pub fn Band.bottom(self) -> Int { @top + @rows.size }
 
+pub spec fn Band.has(self, x: Int, y: Int) -> Bool {
+  @top <= y < @top + @rows.size and has_pixel(@rows[y - @top], x)
+}
+
+// Says whether the band has ink at a pixel, or at one of the eight around it.
+pub spec fn Band.touches(self, x: Int, y: Int) -> Bool {
+  @has(x - 1, y - 1)
+    or @has(x, y - 1)
+    or @has(x + 1, y - 1)
+    or @has(x - 1, y)
+    or @has(x, y)
+    or @has(x + 1, y)
+    or @has(x - 1, y + 1)
+    or @has(x, y + 1)
+    or @has(x + 1, y + 1)
+}
+
 pub fn Band.is_black(self, x: Int, y: Int) -> Bool {
+  claim result == @has(x, y)
+
   @top <= y < @bottom() and is_black_at(@rows[y - @top], x)
 }
 
@@ -50,6 +80,14 @@ pub fn Cut.is_above(self, x: Int, y: Int) -> Bool { y < @mask.top or @mask.is_bl
 
 // Removes the ink that's above the cut, and returns it.
 pub fn Band.remove_above(edit self, cut: Cut) -> Band {
+  claim every x: Int, y: Int {
+    is_above = y < cut.mask.top or cut.mask.has(x, y)
+    result.has(x, y) == ((old self).has(x, y) and is_above)
+      and @has(x, y) == ((old self).has(x, y) and not is_above)
+  }
+
+  claim @top + @rows.size == old @top + old @rows.size
+
   whole_rows = (cut.mask.top - @top).clamp(0, @rows.size)
   lower_rows = @rows.split_off(whole_rows)
   var upper = replace(edit self, Band { top: @top + whole_rows, rows: lower_rows })
@@ -65,6 +103,14 @@ pub fn Band.remove_above(edit self, cut: Cut) -> Band {
 fn remove_masked(edit row: [u8], mask: [u8]) -> List<u8> {
   require mask.size == row.size
 
+  claim every x: Int {
+    has_pixel(result, x) == (has_pixel(old row, x) and has_pixel(mask, x))
+  }
+
+  claim every x: Int {
+    has_pixel(row, x) == (has_pixel(old row, x) and not has_pixel(mask, x))
+  }
+
   var removed = List.filled(row.size, u8(0))
   for at in 0..row.size {
     removed[at] = row[at] & mask[at]
@@ -76,15 +122,38 @@ fn remove_masked(edit row: [u8], mask: [u8]) -> List<u8> {
 
 // Returns this band's black pixels that touch one of `other`'s, by a side or by a corner.
 pub fn Band.pixels_touching(self, other: Band) -> List<Pixel> {
+  claim every pixel in result { @has(pixel.x, pixel.y) and other.touches(pixel.x, pixel.y) }
+  claim every pixel: Pixel {
+    if @has(pixel.x, pixel.y) and other.touches(pixel.x, pixel.y) { result.has(pixel) }
+  }
+
   var touching = List<Pixel>()
-  @each_black(other.top - 1, other.bottom() + 1, (x, y) => {
-    if other.has_ink_around(x, y) { touching.push(Pixel { x, y }) }
-  })
+  for y in max(@top, other.top - 1)..min(@bottom(), other.bottom() + 1) {
+    invariant every pixel: Pixel {
+      if pixel.y < y and @has(pixel.x, pixel.y) and other.touches(pixel.x, pixel.y) {
+        touching.has(pixel)
+      }
+    }
+
+    row = @rows[y - @top]
+    for x in 0..8 * row.size {
+      invariant every pixel: Pixel {
+        is_done = pixel.y < y or (pixel.y == y and pixel.x < x)
+        if is_done and @has(pixel.x, pixel.y) and other.touches(pixel.x, pixel.y) {
+          touching.has(pixel)
+        }
+      }
+
+      if is_black_at(row, x) and other.has_ink_around(x, y) { touching.push(Pixel { x, y }) }
+    }
+  }
 
   touching
 }
 
 fn Band.has_ink_around(self, x: Int, y: Int) -> Bool {
+  claim result == @touches(x, y)
+
   @has_ink_beside(x, y - 1) or @has_ink_beside(x, y) or @has_ink_beside(x, y + 1)
 }
 

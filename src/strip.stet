@@ -1,6 +1,6 @@
 // The pictures that the library hands out.
 
-import ./band { Band, is_black_at }
+import ./band { Band, has_bit, has_pixel, is_black_at }
 
 // A black and white picture that's `width` by `height` pixels, whose corner belongs at column
 // `left` and row `top` of the page. `pixels` has its rows one after another, `row_size` bytes each.
@@ -22,6 +22,31 @@ pub data Strip {
   is_torn_below: Bool,
 }
 
+// The claims' own statement of where a picture's pixels belong on the page.
+pub spec fn Picture.has(self, x: Int, y: Int) -> Bool {
+  opaque
+
+  (column, row) = (x - @left, y - @top)
+  at = row * @row_size + column / 8
+  0 <= column < @width
+    and 0 <= row < @height
+    and 0 <= at < @pixels.size
+    and has_bit(@pixels[at], column % 8)
+}
+
+// Says whether the picture has ink at a pixel, or at one of the eight around it.
+pub spec fn Picture.touches(self, x: Int, y: Int) -> Bool {
+  @has(x - 1, y - 1)
+    or @has(x, y - 1)
+    or @has(x + 1, y - 1)
+    or @has(x - 1, y)
+    or @has(x, y)
+    or @has(x + 1, y)
+    or @has(x - 1, y + 1)
+    or @has(x, y + 1)
+    or @has(x + 1, y + 1)
+}
+
 // Says whether the picture has ink at column x and row y of the page.
 pub fn Picture.is_black(self, x: Int, y: Int) -> Bool {
   if not (@top <= y < @top + @height) { return false }
@@ -32,28 +57,65 @@ pub fn Picture.is_black(self, x: Int, y: Int) -> Bool {
 // Returns the smallest picture that has all of the ink and starts at a whole byte, or none if
 // there's no ink.
 pub fn crop(ink: Band, page_width: Size) -> Picture? {
+  proved require every x: Int, y: Int {
+    if ink.has(x, y) { x < page_width }
+  }
+
+  claim every x: Int, y: Int {
+    ink.has(x, y) == (result is some(picture) and picture.has(x, y))
+  }
+
   first_row = try ink.rows.find_where(has_ink)
   last_row = try ink.rows.find_last_where(has_ink)
   rows = ink.rows[first_row..last_row + 1]
   (start, end) = inked_bytes(rows)
 
-  var pixels = List<u8>()
-  for row in rows { pixels.extend(row[start..end]) }
+  picture_of(rows, ink.top + first_row, start, end, page_width)
+}
+
+// Returns the bytes from `start` up to `end` of some rows, the first of which is row `top` of the
+// page.
+fn picture_of(rows: [List<u8>], top: Int, start: Int, end: Int, page_width: Size) -> Picture {
+  proved require 0 <= start
+
+  claim every x: Int, y: Int {
+    is_inside = top <= y < top + rows.size and start * 8 <= x < min(end * 8, page_width)
+    result.has(x, y) == (is_inside and has_pixel(rows[y - top], x))
+  }
 
   Picture {
     left: start * 8,
-    top: ink.top + first_row,
+    top,
     width: min(end * 8, page_width) - start * 8,
     height: rows.size,
     row_size: end - start,
-    pixels,
+    pixels: joined(rows, start, end),
   }
+}
+
+// Returns the bytes from `start` up to `end` of each row, one row after another.
+fn joined(rows: [List<u8>], start: Int, end: Int) -> List<u8> {
+  claim result.size == rows.size * (end - start)
+  claim every y in 0..rows.size, at in start..end {
+    end <= rows[y].size and result[y * (end - start) + at - start] == rows[y][at]
+  }
+
+  var pixels = List<u8>()
+  for row in rows { pixels.extend(row[start..end]) }
+  pixels
 }
 
 fn has_ink(row: [u8]) -> Bool { row.any(byte => byte != 0) }
 
 // Returns the start and the end of the range of bytes that has every row's ink.
 fn inked_bytes(rows: [List<u8>]) -> (Int, Int) {
+  claim result.0 >= 0
+  claim every row in rows {
+    every at, byte in row {
+      if byte != 0 { result.0 <= at < result.1 }
+    }
+  }
+
   var start = rows[0].size, end = 0
   for row in rows {
     if row.find_where(byte => byte != 0) is some(first) { start = min(start, first) }
