@@ -2,16 +2,22 @@
 
 import ./src/band
 import ./src/layout { Layout }
+import ./src/rules { flags_each_tear, has_each_pixel_once, was_scanned }
 import ./src/sheet { Sheet }
 import ./src/strip { Strip }
 
 pub type Problem = width_out_of_range | wrong_row_size
 
 // Cuts one page after another, all of the same width.
-pub type Cutter { sheet: Sheet, layout: Layout }
+pub type Cutter { pub readonly sheet: Sheet, layout: Layout }
+
+pub spec fn Cutter.is_at_top(self) -> Bool { @sheet.rows.is_empty() and @sheet.strips.is_empty() }
 
 // Fails if the width, in pixels, isn't positive or is more than any memory could hold.
 export fn Cutter.new(width: Int) -> Cutter fails Problem {
+  claim fails == not (1 <= width <= 1 << 56)
+  claim if succeeds { result.is_at_top() and result.sheet.width == width }
+
   if width < 1 { fail :width_out_of_range }
   size = Size.of(width) else fail :width_out_of_range
   Cutter { sheet: Sheet.new(size), layout: Layout.new(size) }
@@ -26,6 +32,15 @@ export fn Cutter.row_size(self) -> Int { band.row_size(@sheet.width) }
 // The leftmost pixel of a byte is its highest bit, 1 is black, and any bits after the last pixel
 // are ignored. A row of the wrong size fails, and changes nothing.
 export fn Cutter.push_row(edit self, row: [u8]) -> List<Strip> fails Problem {
+  claim fails == (row.size != @sheet.width.ceil_div(8))
+  claim if fails { identical(self, old self) }
+  claim @sheet.width == old @sheet.width
+
+  // The sheet's history, which end_page's claims are about, is just what went in and came out.
+  claim if succeeds {
+    @sheet.rows == old @sheet.rows + [row] and @sheet.strips == old @sheet.strips + result
+  }
+
   if row.size != @row_size() { fail :wrong_row_size }
   @sheet.add_row(row)
   @cut_finished_systems()
@@ -33,9 +48,19 @@ export fn Cutter.push_row(edit self, row: [u8]) -> List<Strip> fails Problem {
 
 // Returns the page's remaining strips, from top to bottom. The next row starts a new page.
 export fn Cutter.end_page(edit self) -> List<Strip> {
+  claim has_each_pixel_once(old @sheet.strips + result, old @sheet.rows, @sheet.width)
+  claim flags_each_tear(old @sheet.strips + result)
+  claim @is_at_top() and @sheet.width == old @sheet.width
+
   // Whatever is waiting for more rows is decided as if the paper went on, and were blank.
   var strips = List<Strip>()
   loop {
+    invariant @sheet.strips == old @sheet.strips + strips and @sheet.width == old @sheet.width
+    invariant every x: Int, y: Int {
+      was_scanned(@sheet.rows, @sheet.width, x, y)
+        == was_scanned(old @sheet.rows, @sheet.width, x, y)
+    }
+
     @sheet.add_white_row()
     strips.append(@cut_finished_systems())
     if not @layout.needs_more_rows() { break }
@@ -49,9 +74,15 @@ export fn Cutter.end_page(edit self) -> List<Strip> {
 
 // This has to be called once after each row is added.
 fn Cutter.cut_finished_systems(edit self) -> List<Strip> {
+  claim @sheet.strips == old @sheet.strips + result
+  claim @sheet.rows == old @sheet.rows and @sheet.width == old @sheet.width
+
   var strips = List<Strip>()
   @layout.look_at_row(@sheet.ink)
   while @layout.next_parting(@sheet.ink) is some(parting) {
+    invariant @sheet.strips == old @sheet.strips + strips
+    invariant @sheet.rows == old @sheet.rows and @sheet.width == old @sheet.width
+
     if @sheet.cut_off(parting.cut, parting.staff_count) is some(strip) { strips.push(strip) }
   }
 

@@ -3,7 +3,8 @@
 // This is the only module that moves ink. The others just look at it and propose cuts, so no
 // mistake of theirs can lose a pixel or hide a tear.
 
-import ./band { Band, Cut, Pixel, row_size }
+import ./band { Band, Cut, Pixel, has_pixel, row_size }
+import ./rules { copies, flags_each_tear, has_each_pixel_once, was_scanned }
 import ./strip { Strip, crop }
 
 pub type Sheet {
@@ -14,39 +15,134 @@ pub type Sheet {
 
   // The pixels of that ink that touched what was cut off.
   torn_edge: List<Pixel>,
-}
 
-pub fn Sheet.new(width: Size) -> Sheet { Sheet { width, ink: Band {}, torn_edge: [] } }
+  // Every row that was added, and every strip that was handed out. Only the proofs have these.
+  pub readonly rows: ProofOnly<List<List<u8>>> = proof_only([]),
+  pub readonly strips: ProofOnly<List<Strip>> = proof_only([]),
+}
+  claim @ink.top + @ink.rows.size == @rows.size
+
+  // Each black pixel is either still here, or in one strip.
+  claim every x: Int, y: Int {
+    copies(@strips, x, y) + Int(@ink.has(x, y)) == Int(was_scanned(@rows, @width, x, y))
+  }
+
+  claim flags_each_tear(@strips)
+
+  // Ink that's still here and touches a strip is remembered, and no row to come can touch one.
+  claim every strip in @strips, pixel: Pixel {
+    if strip.picture.touches(pixel.x, pixel.y) {
+      pixel.y < @rows.size
+        and if @ink.has(pixel.x, pixel.y) { strip.is_torn_below and @torn_edge.has(pixel) }
+    }
+  }
+
+pub fn Sheet.new(width: Size) -> Sheet {
+  claim result.width == width and result.rows.is_empty() and result.strips.is_empty()
+
+  Sheet { width, ink: Band {}, torn_edge: [] }
+}
 
 // Adds a row at the bottom. Any bits after the last pixel are ignored.
 pub fn Sheet.add_row(edit self, row: [u8]) {
   require row.size == row_size(@width)
 
-  var pixels = copy row
-  if @width % 8 != 0 { pixels[row.size - 1] &= ~(u8(0xff) >> (@width % 8)) }
-  @ink.rows.push(pixels)
+  claim @rows == old @rows + [row] and @strips == old @strips and @width == old @width
+
+  @ink.rows.push(without_padding(row, @width))
+  @rows = proof_only(@rows + [row])
 }
 
-pub fn Sheet.add_white_row(edit self) { @add_row(List.filled(row_size(@width), u8(0))) }
+fn without_padding(row: [u8], width: Size) -> List<u8> {
+  require row.size == row_size(width)
+
+  claim every x: Int { has_pixel(result, x) == (x < width and has_pixel(row, x)) }
+
+  var pixels = copy row
+  if width % 8 != 0 { pixels[row.size - 1] &= ~(u8(0xff) >> (width % 8)) }
+  pixels
+}
+
+pub fn Sheet.add_white_row(edit self) {
+  claim every x: Int, y: Int {
+    was_scanned(@rows, @width, x, y) == was_scanned(old @rows, @width, x, y)
+  }
+
+  claim @rows.size == old @rows.size + 1 and @strips == old @strips and @width == old @width
+
+  @add_row(List.filled(row_size(@width), u8(0)))
+}
 
 // Removes the ink that's above the cut, and returns it as a strip, or none if there's no ink there.
 pub fn Sheet.cut_off(edit self, cut: Cut, staff_count: Int) -> Strip? {
   // A tear can only be seen once the row below the cut has arrived.
   require cut.mask.bottom() < @ink.bottom()
 
+  claim @strips == if result is some(strip) { old @strips + [strip] } else { old @strips }
+  claim @rows == old @rows and @width == old @width
+  claim every x: Int, y: Int {
+    if @ink.has(x, y) { y >= cut.mask.top }
+  }
+
   upper = @ink.remove_above(cut)
   picture = try crop(upper, @width)
-  is_torn_above = @torn_edge.any(pixel => upper.is_black(pixel.x, pixel.y))
-  new_edge = @ink.pixels_touching(upper)
-  is_torn_below = not new_edge.is_empty()
+  (is_torn_above, is_torn_below) = note_tears(edit @torn_edge, upper, @ink)
+  strip = Strip { picture, staff_count, is_torn_above, is_torn_below }
 
-  @torn_edge.retain(pixel => not upper.is_black(pixel.x, pixel.y))
-  @torn_edge.append(new_edge)
-  Strip { picture, staff_count, is_torn_above, is_torn_below }
+  prove every x: Int, y: Int { strip.picture.touches(x, y) == upper.touches(x, y) }
+  prove every x: Int, y: Int {
+    if upper.touches(x, y) { y < @rows.size }
+  }
+
+  prove every earlier in @strips, pixel: Pixel {
+    if strip.picture.has(pixel.x, pixel.y) and earlier.picture.touches(pixel.x, pixel.y) {
+      earlier.is_torn_below and is_torn_above
+    }
+  }
+
+  proof one_more_strip(@strips, strip)
+
+  @strips = proof_only(@strips + [strip])
+  strip
+}
+
+// Brings the torn edge up to date after a cut, and says whether `upper` is torn above and below.
+fn note_tears(edit edge: List<Pixel>, upper: Band, lower: Band) -> (Bool, Bool) {
+  claim result.0 == any pixel in old edge { upper.has(pixel.x, pixel.y) }
+  claim result.1 == any pixel: Pixel {
+    lower.has(pixel.x, pixel.y) and upper.touches(pixel.x, pixel.y)
+  }
+
+  claim every pixel: Pixel {
+    is_kept = (old edge).has(pixel) and not upper.has(pixel.x, pixel.y)
+    edge.has(pixel)
+      == (is_kept or (lower.has(pixel.x, pixel.y) and upper.touches(pixel.x, pixel.y)))
+  }
+
+  is_torn_above = edge.any(pixel => upper.is_black(pixel.x, pixel.y))
+  new_edge = lower.pixels_touching(upper)
+  is_torn_below = not new_edge.is_empty()
+  edge.retain(pixel => not upper.is_black(pixel.x, pixel.y))
+  edge.append(new_edge)
+  (is_torn_above, is_torn_below)
+}
+
+proof fn one_more_strip(strips: [Strip], strip: Strip) {
+  require flags_each_tear(strips)
+  require every earlier in strips, pixel: Pixel {
+    if strip.picture.has(pixel.x, pixel.y) and earlier.picture.touches(pixel.x, pixel.y) {
+      earlier.is_torn_below and strip.is_torn_above
+    }
+  }
+
+  claim flags_each_tear(strips + [strip])
 }
 
 // Ends the page, and returns all the ink that's left as a strip, or none if there's no ink left.
 pub fn Sheet.cut_off_rest(edit self, staff_count: Int) -> Strip? {
+  claim @strips == if result is some(strip) { old @strips + [strip] } else { old @strips }
+  claim has_each_pixel_once(@strips, old @rows, old @width)
+
   end = @ink.bottom()
   @add_white_row()
   @cut_off(Cut.straight(end), staff_count)

@@ -1,0 +1,29 @@
+// What has to be true of a page's strips, in terms that the claims can use.
+
+import ./band { Pixel, has_pixel }
+import ./strip { Strip }
+
+// Says whether the rows that were pushed have ink at a pixel.
+pub spec fn was_scanned(rows: [List<u8>], width: Int, x: Int, y: Int) -> Bool {
+  0 <= y < rows.size and x < width and has_pixel(rows[y], x)
+}
+
+// Returns how many of the strips have ink at a pixel.
+pub spec fn copies(strips: [Strip], x: Int, y: Int) -> Int {
+  strips.count(strip => strip.picture.has(x, y))
+}
+
+// Every black pixel is in exactly one strip, and a white one is in none.
+pub spec fn has_each_pixel_once(strips: [Strip], rows: [List<u8>], width: Int) -> Bool {
+  every x: Int, y: Int { copies(strips, x, y) == Int(was_scanned(rows, width, x, y)) }
+}
+
+// If the ink of two strips touches, each is flagged on the side that faces the other.
+pub spec fn flags_each_tear(strips: [Strip]) -> Bool {
+  every later in 0..strips.size, earlier in 0..later, pixel: Pixel {
+    (x, y) = (pixel.x, pixel.y)
+    if strips[later].picture.has(x, y) and strips[earlier].picture.touches(x, y) {
+      strips[earlier].is_torn_below and strips[later].is_torn_above
+    }
+  }
+}
