@@ -25,9 +25,44 @@ pub fn area_beside(staff: Staff, top: Int, bottom: Int) -> Area {
 // Says whether a line runs down through the area. It may wander by a pixel in each row, and since
 // old print is worn, up to a quarter of it may be missing.
 pub fn has_line(ink: Band, area: Area) -> Bool {
+  // No such line is ever missed.
+  claim every line: List<Int> {
+    if runs_through(line, area) and 4 * whites_on(line, ink, area.top, line.size) <= line.size {
+      result
+    }
+  }
+
   var whites = List.filled(area.right - area.left, 0)
-  for y in area.top..area.bottom { whites = lengthened(whites, ink, area.left, y) }
+  for y in area.top..area.bottom {
+    invariant whites.size == area.right - area.left
+    invariant every line: List<Int> {
+      if runs_through(line, area) {
+        at = if y == area.top { 0 } else { line[y - area.top - 1] - area.left }
+        whites[at] <= whites_on(line, ink, area.top, y - area.top)
+      }
+    }
+
+    invariant if y == area.top {
+      every count in whites { count == 0 }
+    }
+
+    whites = lengthened(whites, ink, area.left, y)
+  }
+
   whites.any(count => count <= (area.bottom - area.top) / 4)
+}
+
+// A line is given as its column in each of the area's rows.
+spec fn runs_through(line: [Int], area: Area) -> Bool {
+  line.size == area.bottom - area.top
+    and every x in line { area.left <= x < area.right }
+    and every at in 1..line.size { -1 <= line[at] - line[at - 1] <= 1 }
+}
+
+// Counts the white pixels in the first `length` rows of a line that starts in row `top`.
+spec fn whites_on(line: [Int], ink: Band, top: Int, length: Int) -> Int {
+  if not (0 < length <= line.size) { return 0 }
+  whites_on(line, ink, top, length - 1) + Int(not ink.has(line[length - 1], top + length - 1))
 }
 
 pub type Edge = top | bottom
@@ -48,6 +83,11 @@ pub fn line_length(ink: Band, area: Area, from: Edge, max_whites: Int) -> Int {
 // For each column from `left` on, `whites` has the fewest white pixels of any line that ends there.
 // Returns the same for lines that go on into row y.
 fn lengthened(whites: [Int], ink: Band, left: Int, y: Int) -> List<Int> {
+  claim result.size == whites.size
+  claim every at in 0..whites.size, from in 0..whites.size {
+    if -1 <= at - from <= 1 { result[at] <= whites[from] + Int(not ink.has(left + at, y)) }
+  }
+
   List.filled_by(whites.size, at => {
     fewest = min(whites[at], min(whites[max(at - 1, 0)], whites[min(at + 1, whites.size - 1)]))
     fewest + Int(not ink.is_black(left + at, y))
