@@ -1,7 +1,7 @@
 // The promises about a whole page, proved of the calls that a host makes.
 
 import ./scorecut { Cutter }
-import ./src/rules { flags_each_tear, has_each_pixel_once }
+import ./src/rules { flags_each_tear, flags_only_tears, has_each_pixel_once }
 import ./src/strip { Strip }
 
 // The cutter may be new, or may have just ended another page.
@@ -12,7 +12,9 @@ pub fn cut_page(edit cutter: Cutter, rows: [List<u8>]) -> List<Strip> {
 
   claim fails == rows.any(row => row.size != width.ceil_div(8))
   claim if succeeds {
-    has_each_pixel_once(result, rows, width) and flags_each_tear(result)
+    has_each_pixel_once(result, rows, width)
+      and flags_each_tear(result)
+      and flags_only_tears(result, rows, width)
   }
 
   var strips = List<Strip>()

@@ -2,7 +2,7 @@
 
 import ./src/band
 import ./src/layout { Layout }
-import ./src/rules { flags_each_tear, has_each_pixel_once, was_scanned }
+import ./src/rules { flags_each_tear, flags_only_tears, has_each_pixel_once, was_scanned }
 import ./src/sheet { Sheet }
 import ./src/strip { Strip }
 
@@ -50,6 +50,7 @@ export fn Cutter.push_row(edit self, row: [u8]) -> List<Strip> fails Problem {
 export fn Cutter.end_page(edit self) -> List<Strip> {
   claim has_each_pixel_once(old @sheet.strips + result, old @sheet.rows, @sheet.width)
   claim flags_each_tear(old @sheet.strips + result)
+  claim flags_only_tears(old @sheet.strips + result, old @sheet.rows, @sheet.width)
   claim @is_at_top() and @sheet.width == old @sheet.width
 
   // Whatever is waiting for more rows is decided as if the paper went on, and were blank.

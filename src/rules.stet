@@ -27,3 +27,31 @@ pub spec fn flags_each_tear(strips: [Strip]) -> Bool {
     }
   }
 }
+
+// A strip is only flagged above if it has ink that touches an earlier strip, and only below if it
+// touches ink that's neither its own nor an earlier strip's.
+pub spec fn flags_only_tears(strips: [Strip], rows: [List<u8>], width: Int) -> Bool {
+  every at, strip in strips { is_rightly_flagged(strip, strips[..at], rows, width) }
+}
+
+pub spec fn is_rightly_flagged(
+  strip: Strip,
+  earlier: [Strip],
+  rows: [List<u8>],
+  width: Int,
+) -> Bool {
+  has_tear_above = any pixel: Pixel {
+    strip.picture.has(pixel.x, pixel.y)
+      and earlier.any(other => other.picture.touches(pixel.x, pixel.y))
+  }
+
+  has_tear_below = any pixel: Pixel {
+    (x, y) = (pixel.x, pixel.y)
+    strip.picture.touches(x, y)
+      and was_scanned(rows, width, x, y)
+      and not strip.picture.has(x, y)
+      and copies(earlier, x, y) == 0
+  }
+
+  (has_tear_above or not strip.is_torn_above) and (has_tear_below or not strip.is_torn_below)
+}

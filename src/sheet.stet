@@ -4,8 +4,10 @@
 // mistake of theirs can lose a pixel or hide a tear.
 
 import ./band { Band, Cut, Pixel, has_pixel, row_size }
-import ./rules { copies, flags_each_tear, has_each_pixel_once, was_scanned }
-import ./strip { Strip, crop }
+import ./rules {
+  copies, flags_each_tear, flags_only_tears, has_each_pixel_once, is_rightly_flagged, was_scanned,
+}
+import ./strip { Picture, Strip, crop }
 
 pub type Sheet {
   pub readonly width: Size,
@@ -28,6 +30,10 @@ pub type Sheet {
   }
 
   claim flags_each_tear(@strips)
+  claim flags_only_tears(@strips, @rows, @width)
+  claim every pixel in @torn_edge {
+    @strips.any(strip => strip.picture.touches(pixel.x, pixel.y))
+  }
 
   // Ink that's still here and touches a strip is remembered, and no row to come can touch one.
   claim every strip in @strips, pixel: Pixel {
@@ -89,7 +95,7 @@ pub fn Sheet.cut_off(edit self, cut: Cut, staff_count: Int) -> Strip? {
   (is_torn_above, is_torn_below) = note_tears(edit @torn_edge, upper, @ink)
   strip = Strip { picture, staff_count, is_torn_above, is_torn_below }
 
-  prove every x: Int, y: Int { strip.picture.touches(x, y) == upper.touches(x, y) }
+  proof same_neighbors(strip.picture, upper)
   prove every x: Int, y: Int {
     if upper.touches(x, y) { y < @rows.size }
   }
@@ -101,6 +107,7 @@ pub fn Sheet.cut_off(edit self, cut: Cut, staff_count: Int) -> Strip? {
   }
 
   proof one_more_strip(@strips, strip)
+  prove is_rightly_flagged(strip, @strips, @rows, @width)
 
   @strips = proof_only(@strips + [strip])
   strip
@@ -127,6 +134,17 @@ fn note_tears(edit edge: List<Pixel>, upper: Band, lower: Band) -> (Bool, Bool) 
   (is_torn_above, is_torn_below)
 }
 
+proof fn same_neighbors(picture: Picture, band: Band) {
+  require every x: Int, y: Int { picture.has(x, y) == band.has(x, y) }
+
+  // An `every` only covers 64 bits, so the pixels just beyond those have to be white.
+  require picture.left + picture.width <= Int.max_value()
+  require picture.top + picture.height <= Int.max_value()
+    and band.top + band.rows.size <= Int.max_value()
+
+  claim every x: Int, y: Int { picture.touches(x, y) == band.touches(x, y) }
+}
+
 proof fn one_more_strip(strips: [Strip], strip: Strip) {
   require flags_each_tear(strips)
   require every earlier in strips, pixel: Pixel {
@@ -136,6 +154,9 @@ proof fn one_more_strip(strips: [Strip], strip: Strip) {
   }
 
   claim flags_each_tear(strips + [strip])
+  claim every x: Int, y: Int {
+    copies(strips + [strip], x, y) == copies(strips, x, y) + Int(strip.picture.has(x, y))
+  }
 }
 
 // Ends the page, and returns all the ink that's left as a strip, or none if there's no ink left.
