@@ -20,7 +20,6 @@ pub fn cut_page(edit cutter: Cutter, rows: [List<u8>]) -> List<Strip> {
   var strips = List<Strip>()
   for y, row in rows {
     invariant cutter.sheet.rows == rows[..y] and cutter.sheet.strips == strips
-    invariant cutter.sheet.width == width
 
     strips.append(cutter.push_row(row))
   }

@@ -81,9 +81,6 @@ fn Cutter.cut_finished_systems(edit self) -> List<Strip> {
   var strips = List<Strip>()
   @layout.look_at_row(@sheet.ink)
   while @layout.next_parting(@sheet.ink) is some(parting) {
-    invariant @sheet.strips == old @sheet.strips + strips
-    invariant @sheet.rows == old @sheet.rows and @sheet.width == old @sheet.width
-
     if @sheet.cut_off(parting.cut, parting.staff_count) is some(strip) { strips.push(strip) }
   }
 

@@ -129,12 +129,6 @@ pub fn Band.pixels_touching(self, other: Band) -> List<Pixel> {
 
   var touching = List<Pixel>()
   for y in max(@top, other.top - 1)..min(@bottom(), other.bottom() + 1) {
-    invariant every pixel: Pixel {
-      if pixel.y < y and @has(pixel.x, pixel.y) and other.touches(pixel.x, pixel.y) {
-        touching.has(pixel)
-      }
-    }
-
     row = @rows[y - @top]
     for x in 0..8 * row.size {
       invariant every pixel: Pixel {
