@@ -7,6 +7,7 @@ trap 'rm -rf "$work"' EXIT
 
 stet build --lib c scorecut.stet -o "$work/c"
 cc -O2 -c "$work/c/scorecut_rt.c" -o "$work/c/scorecut_rt.o"
+stet build examples/write_sample.stet -o "$work/write_sample"
 for program in cutter_test cut_page; do
   c++ -std=c++17 -O2 -Wall -Wextra -Werror -I "$work/c" "hosts/cpp/$program.cpp" \
     "$work/c/scorecut_rt.o" "$work/c/libscorecut.a" -pthread -o "$work/$program"
@@ -20,6 +21,16 @@ printf 'P4\n# a comment\n16 3\n\0\0\0\201\0\0' | ./cut_page dots > listing
 echo 'dots-1.pbm left=8 top=1 staves=0' | diff - listing
 printf 'P4\n8 1\n\201' | cmp - dots-1.pbm
 
+# It cuts the sample page as README.md shows.
+./write_sample | ./cut_page line > listing
+diff - listing <<'END'
+line-1.pbm left=32 top=3 staves=3
+line-2.pbm left=0 top=1221 staves=2
+line-3.pbm left=40 top=1878 staves=1
+line-4.pbm left=160 top=2227 staves=1 torn-below
+line-5.pbm left=152 top=2595 staves=1 torn-above
+END
+
 # It reports bad input.
 refuses() {
   status=0
@@ -32,3 +43,4 @@ refuses 'P1\n1 1\n1' "the input isn't a binary PBM"
 refuses 'P4\n8 x\n' 'the PBM header is damaged'
 refuses 'P4\n0 1\n' "a page can't be 0 pixels wide"
 refuses 'P4\n8 2\n\0' 'the page is cut short at row 1'
+refuses 'P4\n8 1\n\0P4' "there's more input after the page"

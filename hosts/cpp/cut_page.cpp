@@ -61,6 +61,7 @@ void cut_page(std::istream &in, const std::string &prefix) {
   }
 
   save_all(cutter.end_page());
+  if (!(in >> std::ws).eof()) throw std::runtime_error("there's more input after the page");
 }
 
 }  // namespace

@@ -92,6 +92,14 @@ void bad_arguments_are_refused() {
   CHECK(cutter.end_page().at(0).height == 1);
 }
 
+void running_out_of_memory_throws() {
+  try {
+    Cutter cutter(std::int64_t{1} << 55);
+    CHECK(false);
+  } catch (const std::runtime_error &) {
+  }
+}
+
 void a_page_of_noise_is_one_strip() {
   for (int percent : {1, 10, 25, 40, 50, 90, 100}) {
     Page page(2481, 3508);
@@ -160,6 +168,7 @@ void run(const char *name, Test test) {
 
 int main() {
   run("bad arguments", bad_arguments_are_refused);
+  run("out of memory", running_out_of_memory_throws);
   run("noise", a_page_of_noise_is_one_strip);
   run("patterns", fine_patterns_are_not_staves);
   run("large page", [] { a_large_page_is_cut(false); });
