@@ -148,3 +148,19 @@ test "a staff is found right under the black edge of a tightly cropped scan" {
   lines(edit page, 10.0, 70.0, 20.0)
   expect summary(page) == "1 1"
 }
+
+test "bar lines alone don't join staves" {
+  var page = tilted_page(32.0)
+  draw_staves(edit page, [6.0, 20.0], [1, 2])
+  page.pen = anybody
+  page.stroke([(70.0, 6.0), (70.0, 24.0)], 0.18)
+  expect summary(page) == "1~ ~1"
+}
+
+test "six lines of tablature count as a staff" {
+  var page = tilted_page(32.0)
+  lines(edit page, 10.0, 70.0, 6.0, count: 6)
+  page.pen = 2
+  lines(edit page, 10.0, 70.0, 20.0, count: 6)
+  expect summary(page) == "1 1"
+}
