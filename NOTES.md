@@ -1,13 +1,26 @@
 # Notes
 
 ## Open questions
-- **What is the "space between systems" where ink fills it?** A black scanner border, or a frame around the page, runs through every gap. It's ink like any other, so every cut passes through it and every strip is flagged. Should borders be trimmed before the rows are pushed?
+- **Should scanner borders be trimmed before the rows are pushed?** A black border, or a frame around the page, runs through every gap. It's ink like any other, so every cut passes through it and every strip is flagged. If it's within 2.5 spaces of the staves' left ends, it counts as joining them, and the page is one strip.
 - **Does a title deserve a strip of its own?** The spec speaks only of systems, so a title goes with the first system and a footer with the last.
+- **Should an ossia, or another small staff that no line joins to its system, stay with it?** For now it gets a strip of its own.
 
 ## Rules that must always hold
 1. Every black pixel of the page is in exactly one strip, at the place where it was scanned, and no strip has ink that the page didn't.
 2. Staves that are joined by a line at their left are never separated, and no staff is ever cut.
 3. If a cut passes through ink, the strips on both sides of it are flagged, and no others are.
-4. A cut only passes through ink if there's no way around it.
+4. A cut only passes through ink if the gap between the systems has no way around it.
 5. Each system gets a strip of its own, with the markings that lie close to it, even if the page is slightly tilted.
 6. Strips come out from top to bottom while the page is still being scanned.
+
+## Other rules
+A *space* is the distance from one line of a staff to the next.
+- A staff is at least 10 spaces long, with at least 4.5 pixels to a space. Its lines are at most 0.45 spaces thick, and have ink along three quarters of their length on average. It carries on across a break of up to 3 spaces.
+- Six lines count as a staff, as in tablature, and seven or more are shading.
+- A line, bracket or brace joins staves if it's from 2.5 spaces outside to 1 space inside either one's left end, and at least three quarters of it is there. Any other ink that fills so much of that margin joins them too, since two lines of music in one strip do less harm than half a system.
+- Bar lines alone don't join staves. They're cut, and the strips are flagged.
+- Staves that stand side by side, as a coda does, share a strip and count as one staff.
+- A gap runs the whole width of the page, as if each staff did. So a mark that reaches from one staff's level to the next one's is cut, even in the margin.
+- A cut that has to pass through ink crosses as little as it can. But it spares whatever a left-hand line leads to, such as a drum's one-line staff, which isn't counted as a staff.
+- Dust is ink, so it's kept, and it can make a strip's rectangle larger.
+- A page with ink but no staves is one strip, and a blank page has none.
