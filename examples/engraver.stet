@@ -14,6 +14,26 @@ pub fn left_line(edit page: Page, left: F64, first_top: F64, last_top: F64) {
   page.stroke([(left, first_top), (left, last_top + 4.0)], 0.18)
 }
 
+// Draws a bracket just outside a system's left end, with a hook at its top and its bottom.
+pub fn bracket(edit page: Page, left: F64, first_top: F64, last_top: F64) {
+  (x, top, bottom) = (left - 0.8, first_top - 0.3, last_top + 4.3)
+  page.stroke([(x, top), (x, bottom)], 0.5)
+  page.stroke([(x, top), (x + 1.0, top - 0.2), (x + 1.8, top - 0.9)], 0.2)
+  page.stroke([(x, bottom), (x + 1.0, bottom + 0.2), (x + 1.8, bottom + 0.9)], 0.2)
+}
+
+// Draws a brace just outside a system's left end. It's thinnest at its tips and its middle.
+pub fn brace(edit page: Page, left: F64, first_top: F64, last_top: F64) {
+  (middle, reach) = ((first_top + last_top + 4.0) / 2.0, (last_top + 4.0 - first_top) / 2.0)
+
+  // Each point has its distance from the staves, and its share of the way from the middle to a tip.
+  shape = [(2.0, 0.0), (1.2, 0.08), (0.8, 0.3), (1.4, 0.7), (1.0, 0.92), (0.3, 1.0)]
+  for to_tip in [-reach, reach] {
+    points = shape.map(((out, along)) => (left - out, middle + to_tip * along))
+    for at, thickness in [0.1, 0.4, 0.5, 0.3, 0.1] { page.stroke(points[at..at + 2], thickness) }
+  }
+}
+
 // Draws a staff that's full of notes. They have at most two ledger lines, and everything stays
 // within 3 spaces of the staff.
 pub fn staff(edit page: Page, edit rng: Rng, left: F64, right: F64, top: F64) {

@@ -1,0 +1,64 @@
+// Random pages with every way of joining staves, and staves of every length.
+
+import random { Rng }
+import ./outcome { summary }
+import /examples/engraver { brace, bracket, left_line, staff }
+import /examples/page { Page, Scanner }
+
+// Where a system was drawn: its left end, and the top of each staff.
+data System { left: F64, tops: List<F64> }
+
+data Score { page: Page, systems: List<System> }
+
+fn between(edit rng: Rng, low: F64, high: F64) -> F64 { low + (high - low) * rng.float() }
+
+fn random_score(edit rng: Rng, width: F64) -> Score {
+  scanner = Scanner {
+    pixels_per_space: between(edit rng, 7.0, 12.0),
+    tilt_degrees: between(edit rng, -4.0, 4.0),
+  }
+
+  var page = Page.new(width, 80.0, scanner), systems = List<System>(), top = 10.0
+  while top < 42.0 {
+    var system = System { left: between(edit rng, 7.0, 12.0), tops: [top] }
+    for _ in 0..rng.below(3) {
+      top += between(edit rng, 8.0, 12.0)
+      system.tops.push(top)
+    }
+
+    draw(edit page, edit rng, system, right: width - 6.0)
+    systems.push(system)
+    page.pen += 1
+
+    // Any closer, and one system's slur could be nearer to the other's notes.
+    top += between(edit rng, 13.5, 17.0)
+  }
+
+  Score { page, systems }
+}
+
+fn draw(edit page: Page, edit rng: Rng, system: System, right: F64) {
+  (left, first, last) = (system.left, system.tops[0], system.tops[system.tops.size - 1])
+  for top in system.tops {
+    end = if rng.chance(0.5) { right } else { between(edit rng, left + 20.0, right) }
+    staff(edit page, edit rng, left, end, top)
+  }
+
+  if system.tops.size == 1 { return }
+  kind = rng.below(5)
+  if kind <= 2 { left_line(edit page, left, first, last) }
+  if kind is 1 | 3 { brace(edit page, left, first, last) }
+  if kind is 2 | 4 { bracket(edit page, left, first, last) }
+}
+
+// Checks that each system gets one strip, with all of its own ink and no tear.
+fn expect_whole_systems(take score: Score, edit rng: Rng) {
+  var page = take score.page
+  page.spoil(edit rng, dust: between(edit rng, 0.0, 0.0002), holes: between(edit rng, 0.0, 0.01))
+  expect summary(page) == score.systems.map(system => "{system.tops.size}").join(" ")
+}
+
+test "lines, braces and brackets join staves of any length" {
+  var rng = random.new(each(0..40))
+  expect_whole_systems(random_score(edit rng, width: 70.0), edit rng)
+}
