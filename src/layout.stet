@@ -3,21 +3,21 @@
 import ./band { Band, Cut }
 import ./finder { Finder }
 import ./left_line { Area, Edge, area_beside, has_line, line_length }
+import ./outline { Outline }
 import ./route { Gap, find_cut }
-import ./staff { Staff, nearest }
 
 pub type Layout {
   page_width: Size,
   finder: Finder,
 
   // The staves of the system that the next strip will have.
-  system: List<Staff>,
+  system: List<Outline>,
 
   // How many staves that system has, counting those that stand side by side as one.
   pub readonly staff_count: Size,
 
   // Staves that may belong to that system or to a later one, from top to bottom.
-  waiting: List<Staff>,
+  waiting: List<Outline>,
 }
 
 // A system that's complete, and the cut below it.
@@ -34,8 +34,8 @@ pub fn Layout.look_at_row(edit self, ink: Band) {
 
   // On a tilted page, staves aren't always found in order.
   center = @page_width / 2
-  @waiting.append(found)
-  @waiting.sort_by(staff => staff.top(center))
+  @waiting.append(found.map(staff => Outline.of(staff, @page_width)))
+  @waiting.sort_by(staff => staff.tops[center])
 }
 
 // Says whether anything that's been seen can only be decided after more rows.
@@ -62,14 +62,14 @@ pub fn Layout.next_parting(edit self, ink: Band) -> Parting? {
 }
 
 // Says whether every staff that's above or beside this one has been found.
-fn Layout.is_settled(self, staff: Staff, ink: Band) -> Bool {
-  lowest = max(staff.bottom(0), staff.bottom(@page_width - 1))
+fn Layout.is_settled(self, staff: Outline, ink: Band) -> Bool {
+  lowest = max(staff.bottoms[0], staff.bottoms[@page_width - 1])
   lowest < ink.bottom() and not @finder.may_find_more_above(lowest)
 }
 
 // Removes the first waiting staff and any that stand beside it, as a coda does, and returns them.
-fn Layout.take_level(edit self) -> List<Staff> {
-  var level: List<Staff> = [@waiting.remove(0)]
+fn Layout.take_level(edit self) -> List<Outline> {
+  var level: List<Outline> = [@waiting.remove(0)]
   while not @waiting.is_empty() and gap_between(level, @waiting[..1], @page_width) is none {
     level.push(@waiting.remove(0))
   }
@@ -78,7 +78,7 @@ fn Layout.take_level(edit self) -> List<Staff> {
 }
 
 // Returns the cut between the system and the staves below it, or none if they belong together.
-fn Layout.cut_above(self, level: [Staff], gap: Gap, ink: Band) -> Cut? {
+fn Layout.cut_above(self, level: [Outline], gap: Gap, ink: Band) -> Cut? {
   // Any staff's line counts, since it may pass a short staff on its way to one that's farther down.
   if @system.any(staff => has_line(ink, margin(staff, gap))) { return none }
   if level.any(staff => has_line(ink, margin(staff, gap))) { return none }
@@ -86,20 +86,20 @@ fn Layout.cut_above(self, level: [Staff], gap: Gap, ink: Band) -> Cut? {
   // A line that stops short may lead to a staff that wasn't recognized, such as a drum's one line.
   spared_above = longest_line(@system, gap, ink, from: :top)
   spared_below = longest_line(level, gap, ink, from: :bottom)
-  cell_size = max(1, nearest(level[0].space() / 4.0))
+  cell_size = max(1, (level[0].span + 8) / 16)  // This is a quarter of a space.
   find_cut(ink, Gap { ..gap, spared_above, spared_below }, cell_size)
 }
 
 // Returns the part of a gap that a staff's left-hand line would run through.
-fn margin(staff: Staff, gap: Gap) -> Area {
+fn margin(staff: Outline, gap: Gap) -> Area {
   area_beside(staff, gap.tops[staff.left], gap.bottoms[staff.left])
 }
 
 // Returns how many rows the staves' left-hand lines reach into a gap.
-fn longest_line(staves: [Staff], gap: Gap, ink: Band, from: Edge) -> Int {
+fn longest_line(staves: [Outline], gap: Gap, ink: Band, from: Edge) -> Int {
   var longest = 0
   for staff in staves {
-    longest = max(longest, line_length(ink, margin(staff, gap), from, nearest(staff.space())))
+    longest = max(longest, line_length(ink, margin(staff, gap), from, (staff.span + 2) / 4))
   }
 
   longest
@@ -107,12 +107,12 @@ fn longest_line(staves: [Staff], gap: Gap, ink: Band, from: Edge) -> Int {
 
 // Returns the rows that are below all of `upper` and above all of `lower`, as if each staff ran the
 // whole width of the page. It's none if some column has no such row.
-fn gap_between(upper: [Staff], lower: [Staff], page_width: Size) -> Gap? {
+fn gap_between(upper: [Outline], lower: [Outline], page_width: Size) -> Gap? {
   var tops = List<Int>(), bottoms = List<Int>()
   for x in 0..page_width {
-    var top = upper[0].bottom(x), bottom = lower[0].top(x)
-    for staff in upper[1..] { top = max(top, staff.bottom(x)) }
-    for staff in lower[1..] { bottom = min(bottom, staff.top(x)) }
+    var top = upper[0].bottoms[x], bottom = lower[0].tops[x]
+    for staff in upper[1..] { top = max(top, staff.bottoms[x]) }
+    for staff in lower[1..] { bottom = min(bottom, staff.tops[x]) }
     if top >= bottom { return none }
     tops.push(top)
     bottoms.push(bottom)

@@ -1,24 +1,24 @@
 // Looks for the line, bracket or brace that joins staves at their left.
 
 import ./band { Band }
-import ./staff { Staff, nearest }
-
-// How many spaces the line may be outside or inside a staff's left end. That takes in a brace, and
-// leaves out the clef.
-const outer_reach = 2.5
-const inner_reach = 1.0
+import ./outline { Outline, lean_rows }
 
 // The columns from `left` up to `right`, in the rows from `top` up to `bottom`.
 pub data Area { left: Int, right: Int, top: Int, bottom: Int } where left < right and top <= bottom
 
-// Returns where a staff's left-hand line would be in some rows above or below it. It leans as far
-// as the staff does.
-pub fn area_beside(staff: Staff, top: Int, bottom: Int) -> Area {
-  middle = staff.section(staff.left).middle
-  at_top = F64(staff.left) - staff.slope() * (F64(top) - middle)
-  at_bottom = F64(staff.left) - staff.slope() * (F64(bottom) - middle)
-  left = nearest(min(at_top, at_bottom) - outer_reach * staff.space())
-  right = nearest(max(at_top, at_bottom) + inner_reach * staff.space()) + 1
+// Returns where a staff's left-hand line would be in some rows above or below it. That's from 2.5
+// spaces outside its left end to 1 space inside, which takes in a brace and leaves out the clef. It
+// leans as far as the staff does.
+pub fn area_beside(staff: Outline, top: Int, bottom: Int) -> Area {
+  middle = (staff.tops[staff.left] + staff.bottoms[staff.left]) / 2
+
+  // These are all in columns, times `lean_rows`.
+  (at_top, at_bottom) = (staff.lean * (top - middle), staff.lean * (bottom - middle))
+  space = staff.span * lean_rows / 4
+  (outer, inner) = (min(at_top, at_bottom) - 5 * space / 2, max(at_top, at_bottom) + space)
+
+  left = staff.left + outer.floor_div(lean_rows)
+  right = staff.left + inner.ceil_div(lean_rows) + 1
   Area { left, right, top, bottom }
 }
 

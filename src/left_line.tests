@@ -24,7 +24,8 @@ test "a tilted staff's line is looked for where it has leaned to" {
   engraver.left_line(edit page, 10.0, 5.0, 70.0)
 
   (x, y) = page.pixel_at(20.0, 7.0)
-  staff = trace(page.scan(), page.width, x, Section { middle: F64(y), space: 8.0, thickness: 1 })
+  traced = trace(page.scan(), page.width, x, Section { middle: F64(y), space: 8.0, thickness: 1 })
+  staff = Outline.of(traced, page.width)
   expect has_line(page.scan(), area_beside(staff, 500, 560))
   expect not has_line(page.scan(), area_beside(staff, 570, 630))
 }

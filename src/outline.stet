@@ -1,0 +1,31 @@
+// Where a staff is, in whole numbers. Tracing works in floats, and everything after it works from
+// an outline, so that claims can say exactly which pixels belong to a staff and to its margin.
+
+import ./staff { Staff, nearest }
+
+// A lean is the number of columns that an upright line moves to the right in this many rows.
+pub const lean_rows = 1024
+
+// The staff is in the columns from `left` to `right`. In column x, it has the rows from `tops[x]`
+// up to `bottoms[x]`. Those cover the page's whole width, as if the staff carried straight on.
+pub data Outline {
+  left: Size,
+  right: Size,
+  tops: List<Int>,
+  bottoms: List<Int>,
+
+  // The number of rows from its top line to its bottom one, which is four spaces.
+  span: Size,
+  lean: Int,
+} where left <= right < tops.size == bottoms.size
+
+pub fn Outline.of(staff: Staff, page_width: Size) -> Outline {
+  Outline {
+    left: staff.left,
+    right: staff.right(),
+    tops: List.filled_by(page_width, x => staff.top(x)),
+    bottoms: List.filled_by(page_width, x => staff.bottom(x)),
+    span: nearest(4.0 * staff.space()),
+    lean: nearest(-staff.slope() * F64(lean_rows)),
+  }
+}
