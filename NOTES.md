@@ -20,7 +20,7 @@ A *space* is the distance from one line of a staff to the next.
 - A line, bracket or brace joins staves if it's from 2.5 spaces outside to 1 space inside either one's left end, and at least three quarters of it is there. Any other ink that fills so much of that margin joins them too, since two lines of music in one strip do less harm than half a system.
 - Bar lines alone don't join staves. They're cut, and the strips are flagged.
 - Staves that stand side by side, as a coda does, share a strip and count as one staff.
-- A gap runs the whole width of the page, as if each staff did. So a mark that reaches from one staff's level to the next one's is cut, even in the margin.
+- A gap runs the whole width of the page, as if each staff did, and beyond its ends a staff runs parallel to the longest one next to the gap. So a mark that reaches from one staff's level to the next one's is cut, even in the margin.
 - A cut that has to pass through ink crosses as little as it can. But it spares whatever a left-hand line leads to, such as a drum's one-line staff, which isn't counted as a staff.
 - Dust is ink, so it's kept, and it can make a strip's rectangle larger.
 - A page with ink but no staves is one strip, and a blank page has none.

@@ -12,6 +12,8 @@ pub const anybody: u8 = 255  // It's ink that may go in any strip.
 
 pub data Scanner { pixels_per_space: F64 = 8.0, tilt_degrees: F64 = 0.0 }
 
+pub type Side = left | right
+
 pub type Page {
   pub readonly width: Size,
   pub readonly height: Size,
@@ -107,6 +109,20 @@ pub fn Page.stroke(edit self, points: [(F64, F64)], thickness: F64 = 0.14) {
       along = (((x - x0) * dx + (y - y0) * dy) / (dx * dx + dy * dy)).clamp(0.0, 1.0)
       (x - x0 - along * dx).powi(2) + (y - y0 - along * dy).powi(2) <= radius * radius
     })
+  }
+}
+
+// Bends the paper as a binding does. Within `reach` of one side it curves up, by `rise` at the very
+// edge, or down if that's negative.
+pub fn Page.curl(edit self, side: Side, reach: F64, rise: F64) {
+  flat = copy @owners
+  for x in 0..@width {
+    distance = F64(if side is :left { x } else { @width - 1 - x }) / @scale
+    shift = whole(rise * @scale * max(1.0 - distance / reach, 0.0).powi(2) + 0.5)
+    for y in 0..@height {
+      from = y + shift
+      @owners[y * @width + x] = if 0 <= from < @height { flat[from * @width + x] } else { nobody }
+    }
   }
 }
 

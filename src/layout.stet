@@ -45,8 +45,12 @@ pub fn Layout.needs_more_rows(self) -> Bool { @finder.has_clues() or not @waitin
 // again.
 pub fn Layout.next_parting(edit self, ink: Band) -> Parting? {
   while @waiting.first() is some(first) and @is_settled(first, ink) {
-    level = @take_level()
-    gap = if @system.is_empty() { none } else { gap_between(@system, level, @page_width) }
+    size = level_size(@waiting)
+    gap = if @system.is_empty() { none } else { gap_between(@system, @waiting[..size]) }
+    if gap is some(open) and not @has_all_above(open.bottom(), ink) { return none }
+
+    rest = @waiting.split_off(size)
+    level = replace(edit @waiting, rest)
     if gap is some(open) and @cut_above(level, open, ink) is some(cut) {
       parting = Parting { cut, staff_count: @staff_count }
       @system = level
@@ -63,18 +67,22 @@ pub fn Layout.next_parting(edit self, ink: Band) -> Parting? {
 
 // Says whether every staff that's above or beside this one has been found.
 fn Layout.is_settled(self, staff: Outline, ink: Band) -> Bool {
-  lowest = max(staff.bottoms[0], staff.bottoms[@page_width - 1])
-  lowest < ink.bottom() and not @finder.may_find_more_above(lowest)
+  @has_all_above(max(staff.bottoms[0], staff.bottoms[@page_width - 1]), ink)
 }
 
-// Removes the first waiting staff and any that stand beside it, as a coda does, and returns them.
-fn Layout.take_level(edit self) -> List<Outline> {
-  var level: List<Outline> = [@waiting.remove(0)]
-  while not @waiting.is_empty() and gap_between(level, @waiting[..1], @page_width) is none {
-    level.push(@waiting.remove(0))
+// Says whether row y has arrived, and every staff that ends above it has been found.
+fn Layout.has_all_above(self, y: Int, ink: Band) -> Bool {
+  y < ink.bottom() and not @finder.may_find_more_above(y)
+}
+
+// Counts the first staff and any that stand beside it, as a coda does.
+fn level_size(staves: [Outline]) -> Size {
+  var size = 1
+  while size < staves.size and gap_between(staves[..size], staves[size..size + 1]) is none {
+    size += 1
   }
 
-  level
+  size
 }
 
 // Returns the cut between the system and the staves below it, or none if they belong together.
@@ -97,26 +105,33 @@ fn margin(staff: Outline, gap: Gap) -> Area {
 
 // Returns how many rows the staves' left-hand lines reach into a gap.
 fn longest_line(staves: [Outline], gap: Gap, ink: Band, from: Edge) -> Int {
-  var longest = 0
+  var rows = 0
   for staff in staves {
-    longest = max(longest, line_length(ink, margin(staff, gap), from, (staff.span + 2) / 4))
+    rows = max(rows, line_length(ink, margin(staff, gap), from, (staff.span + 2) / 4))
   }
 
-  longest
+  rows
 }
 
 // Returns the rows that are below all of `upper` and above all of `lower`, as if each staff ran the
 // whole width of the page. It's none if some column has no such row.
-fn gap_between(upper: [Outline], lower: [Outline], page_width: Size) -> Gap? {
+fn gap_between(upper: [Outline], lower: [Outline]) -> Gap? {
+  // A short staff's own slope may be that of a curl, so it follows the longest one.
+  (above, below) = (longest(upper), longest(lower))
+  guide = if above.length() >= below.length() { above } else { below }
   var tops = List<Int>(), bottoms = List<Int>()
-  for x in 0..page_width {
-    var top = upper[0].bottoms[x], bottom = lower[0].tops[x]
-    for staff in upper[1..] { top = max(top, staff.bottoms[x]) }
-    for staff in lower[1..] { bottom = min(bottom, staff.tops[x]) }
+  for x in 0..guide.tops.size {
+    var top = upper[0].rows_at(x, guide).1, bottom = lower[0].rows_at(x, guide).0
+    for staff in upper[1..] { top = max(top, staff.rows_at(x, guide).1) }
+    for staff in lower[1..] { bottom = min(bottom, staff.rows_at(x, guide).0) }
     if top >= bottom { return none }
     tops.push(top)
     bottoms.push(bottom)
   }
 
   Gap { tops, bottoms }
+}
+
+fn longest(staves: [Outline]) -> read Outline {
+  staves.max_by(staff => staff.length()) else panic("there's a staff on each side of a gap")
 }

@@ -29,3 +29,12 @@ pub fn Outline.of(staff: Staff, page_width: Size) -> Outline {
     lean: nearest(-staff.slope() * F64(lean_rows)),
   }
 }
+
+pub fn Outline.length(self) -> Int { @right - @left + 1 }
+
+// Returns its top and bottom in column x, if beyond its ends it ran parallel to `guide`.
+pub fn Outline.rows_at(self, x: Size, guide: Outline) -> (Int, Int) {
+  end = x.clamp(@left, @right)
+  drop = guide.tops[x] - guide.tops[end]
+  (@tops[end] + drop, @bottoms[end] + drop)
+}

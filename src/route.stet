@@ -12,6 +12,9 @@ import ./band { Band, Cut, flip, row_size }
 pub data Gap { tops: List<Int>, bottoms: List<Int>, spared_above: Int = 0, spared_below: Int = 0 }
   where 0 < tops.size == bottoms.size
 
+// Returns the first row that's below all of it.
+pub fn Gap.bottom(self) -> Int { @bottoms.max() else panic("a gap has columns") }
+
 // Returns none if the gap is closed somewhere.
 //
 // Most gaps have a white route that's `cell_size` pixels wide, which is far quicker to find. So it
@@ -40,7 +43,7 @@ type Grid { page_width: Size, top: Int, cell_size: Int, columns: Int, cells: Lis
 
 fn Grid.new(ink: Band, gap: Gap, cell_size: Int) -> Grid {
   top = (gap.tops.min() else panic("a gap has columns")) - cell_size
-  bottom = gap.bottoms.max() else panic("a gap has columns")
+  bottom = gap.bottom()
   columns = gap.tops.size.ceil_div(cell_size)
   rows = (bottom - top) / cell_size + 1
 

@@ -3,7 +3,7 @@
 import random { Rng }
 import ./outcome { summary }
 import /examples/engraver { brace, bracket, left_line, staff }
-import /examples/page { Page, Scanner }
+import /examples/page { Page, Scanner, Side }
 
 // Where a system was drawn: its left end, and the top of each staff.
 data System { left: F64, tops: List<F64> }
@@ -51,6 +51,11 @@ fn draw(edit page: Page, edit rng: Rng, system: System, right: F64) {
   if kind is 2 | 4 { bracket(edit page, left, first, last) }
 }
 
+fn curl(edit page: Page, edit rng: Rng) {
+  side = if rng.chance(0.7) { Side.left } else { :right }
+  page.curl(side, reach: between(edit rng, 20.0, 35.0), rise: between(edit rng, -2.0, 2.0))
+}
+
 // Checks that each system gets one strip, with all of its own ink and no tear.
 fn expect_whole_systems(take score: Score, edit rng: Rng) {
   var page = take score.page
@@ -61,4 +66,11 @@ fn expect_whole_systems(take score: Score, edit rng: Rng) {
 test "lines, braces and brackets join staves of any length" {
   var rng = random.new(each(0..40))
   expect_whole_systems(random_score(edit rng, width: 70.0), edit rng)
+}
+
+test "on a wide page that curls, the systems are the same" {
+  var rng = random.new(each(0..40))
+  var score = random_score(edit rng, width: 120.0)
+  curl(edit score.page, edit rng)
+  expect_whole_systems(score, edit rng)
 }

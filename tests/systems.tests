@@ -164,3 +164,15 @@ test "six lines of tablature count as a staff" {
   lines(edit page, 10.0, 70.0, 20.0, count: 6)
   expect summary(page) == "1 1"
 }
+
+test "a short staff in the curl of a page isn't taken to run into its neighbors" {
+  var page = Page.new(140.0, 50.0, Scanner { tilt_degrees: each(-3.0, 0.0, 3.0) })
+  var rng = random.new(1)
+  for at, right in [134.0, 22.0, 134.0] {
+    page.pen = u8(at + 1)
+    staff(edit page, edit rng, 5.0, right, 9.0 + 13.0 * F64(at))
+  }
+
+  page.curl(:left, reach: 28.0, rise: each(-2.5, 2.5))
+  expect summary(page) == "1 1 1"
+}
