@@ -34,7 +34,7 @@ pub fn Layout.look_at_row(edit self, ink: Band) {
 
   // On a tilted page, staves aren't always found in order.
   center = @page_width / 2
-  @waiting.append(found.map(staff => Outline.of(staff, @page_width)))
+  @waiting.append(found.map(staff => Outline.of(staff, ink, @page_width)))
   @waiting.sort_by(staff => staff.tops[center])
 }
 
@@ -88,8 +88,8 @@ fn level_size(staves: [Outline]) -> Size {
 // Returns the cut between the system and the staves below it, or none if they belong together.
 fn Layout.cut_above(self, level: [Outline], gap: Gap, ink: Band) -> Cut? {
   // Any staff's line counts, since it may pass a short staff on its way to one that's farther down.
-  if @system.any(staff => has_line(ink, margin(staff, gap))) { return none }
-  if level.any(staff => has_line(ink, margin(staff, gap))) { return none }
+  if @system.any(staff => has_line_through(gap, staff, ink)) { return none }
+  if level.any(staff => has_line_through(gap, staff, ink)) { return none }
 
   // A line that stops short may lead to a staff that wasn't recognized, such as a drum's one line.
   spared_above = longest_line(@system, gap, ink, from: :top)
@@ -98,16 +98,23 @@ fn Layout.cut_above(self, level: [Outline], gap: Gap, ink: Band) -> Cut? {
   find_cut(ink, Gap { ..gap, spared_above, spared_below }, cell_size)
 }
 
-// Returns the part of a gap that a staff's left-hand line would run through.
-fn margin(staff: Outline, gap: Gap) -> Area {
-  area_beside(staff, gap.tops[staff.left], gap.bottoms[staff.left])
+fn has_line_through(gap: Gap, staff: Outline, ink: Band) -> Bool {
+  staff.left_ends.any(end => has_line(ink, margin(staff, end, gap)))
+}
+
+// Returns the part of a gap that a line at one of a staff's left ends would run through.
+fn margin(staff: Outline, end: Size, gap: Gap) -> Area {
+  area_beside(staff, end, gap.tops[end], gap.bottoms[end])
 }
 
 // Returns how many rows the staves' left-hand lines reach into a gap.
 fn longest_line(staves: [Outline], gap: Gap, ink: Band, from: Edge) -> Int {
   var rows = 0
   for staff in staves {
-    rows = max(rows, line_length(ink, margin(staff, gap), from, (staff.span + 2) / 4))
+    space = (staff.span + 2) / 4
+    for end in staff.left_ends {
+      rows = max(rows, line_length(ink, margin(staff, end, gap), from, max_whites: space))
+    }
   }
 
   rows

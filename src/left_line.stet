@@ -7,18 +7,18 @@ import ./outline { Outline, lean_rows }
 pub data Area { left: Int, right: Int, top: Int, bottom: Int } where left < right and top <= bottom
 
 // Returns where a staff's left-hand line would be in some rows above or below it. That's from 2.5
-// spaces outside its left end to 1 space inside, which takes in a brace and leaves out the clef. It
+// spaces outside column `end` to 1 space inside, which takes in a brace and leaves out the clef. It
 // leans as far as the staff does.
-pub fn area_beside(staff: Outline, top: Int, bottom: Int) -> Area {
-  middle = (staff.tops[staff.left] + staff.bottoms[staff.left]) / 2
+pub fn area_beside(staff: Outline, end: Size, top: Int, bottom: Int) -> Area {
+  middle = (staff.tops[end] + staff.bottoms[end]) / 2
 
   // These are all in columns, times `lean_rows`.
   (at_top, at_bottom) = (staff.lean * (top - middle), staff.lean * (bottom - middle))
   space = staff.span * lean_rows / 4
   (outer, inner) = (min(at_top, at_bottom) - 5 * space / 2, max(at_top, at_bottom) + space)
 
-  left = staff.left + outer.floor_div(lean_rows)
-  right = staff.left + inner.ceil_div(lean_rows) + 1
+  left = end + outer.floor_div(lean_rows)
+  right = end + inner.ceil_div(lean_rows) + 1
   Area { left, right, top, bottom }
 }
 

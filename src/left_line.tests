@@ -25,9 +25,9 @@ test "a tilted staff's line is looked for where it has leaned to" {
 
   (x, y) = page.pixel_at(20.0, 7.0)
   traced = trace(page.scan(), page.width, x, Section { middle: F64(y), space: 8.0, thickness: 1 })
-  staff = Outline.of(traced, page.width)
-  expect has_line(page.scan(), area_beside(staff, 500, 560))
-  expect not has_line(page.scan(), area_beside(staff, 570, 630))
+  staff = Outline.of(traced, page.scan(), page.width)
+  expect has_line(page.scan(), area_beside(staff, staff.left, 500, 560))
+  expect not has_line(page.scan(), area_beside(staff, staff.left, 570, 630))
 }
 
 test "a line that stops short is measured from either edge" {

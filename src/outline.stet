@@ -1,6 +1,7 @@
 // Where a staff is, in whole numbers. Tracing works in floats, and everything after it works from
 // an outline, so that claims can say exactly which pixels belong to a staff and to its margin.
 
+import ./band { Band }
 import ./staff { Staff, nearest }
 
 // A lean is the number of columns that an upright line moves to the right in this many rows.
@@ -14,17 +15,21 @@ pub data Outline {
   tops: List<Int>,
   bottoms: List<Int>,
 
+  // The columns at which a left-hand line could meet it.
+  left_ends: List<Int>,
+
   // The number of rows from its top line to its bottom one, which is four spaces.
   span: Size,
   lean: Int,
 } where left <= right < tops.size == bottoms.size
 
-pub fn Outline.of(staff: Staff, page_width: Size) -> Outline {
+pub fn Outline.of(staff: Staff, ink: Band, page_width: Size) -> Outline {
   Outline {
     left: staff.left,
     right: staff.right(),
     tops: List.filled_by(page_width, x => staff.top(x)),
     bottoms: List.filled_by(page_width, x => staff.bottom(x)),
+    left_ends: staff.left_ends(ink),
     span: nearest(4.0 * staff.space()),
     lean: nearest(-staff.slope() * F64(lean_rows)),
   }

@@ -11,6 +11,9 @@ const min_length = 10.0
 // A staff carries on across a break of up to this many spaces.
 const max_break = 3.0
 
+// A staff's real start is looked for within this many spaces of where its trace ends.
+const left_end_reach = 15.0
+
 // Where five lines cross one column of pixels: the row of the middle one, the size of a space, and
 // how many pixels thick a line is.
 pub data Section { middle: F64, space: F64, thickness: Int }
@@ -171,11 +174,14 @@ fn Staff.inked_share(self, ink: Band, line: Int) -> F64 {
   @share_of_columns((x, section) => look_at_line(ink, x, section, line) is not :missing)
 }
 
-// Returns the share of the staff's columns that have five clear lines and nothing between them.
 fn Staff.bare_share(self, ink: Band) -> F64 {
-  @share_of_columns((x, section) => {
-    look_at_column(ink, x, section).clear == 5 and mark_count(ink, x, section) == 5
-  })
+  @share_of_columns((x, section) => is_bare(ink, x, section))
+}
+
+// Says whether a column has five clear lines and nothing between them.
+fn is_bare(ink: Band, x: Int, section: Section) -> Bool {
+  [0, 1, 2, 3, 4].all(line => look_at_line(ink, x, section, line) is :clear(_))
+    and mark_count(ink, x, section) == 5
 }
 
 // Returns how many runs of black a column has between just above the staff and just below it.
@@ -194,4 +200,45 @@ fn Staff.share_of_columns(self, is_counted: fn(Int, Section) -> Bool) -> F64 {
   var count = 0
   for at, section in @sections { count += Int(is_counted(@left + at, section)) }
   F64(count) / F64(@sections.size)
+}
+
+// Returns the columns at which a left-hand line could meet it. Damage can make its real start
+// uncertain, and then there are several.
+pub fn Staff.left_ends(self, ink: Band) -> List<Int> {
+  (space, reach) = (max(1, nearest(@space())), nearest(left_end_reach * @space()))
+  var ends: List<Int> = [@left], has_been_clear = false, break_size = 0
+  for x in @left + 1..min(@left + reach, @right()) {
+    column = look_at_column(ink, x, @section(x))
+
+    // A blot over its start carries the trace too far, so it could start anywhere under that.
+    if column.clear >= 3 { has_been_clear = true }
+    is_under_blot = not has_been_clear and (x - @left) % space == 0
+
+    // What's before a break may be an incipit, which stands outside the line.
+    is_after_break = column.inked > 1 and 2 * break_size >= space
+    break_size = if column.inked > 1 { 0 } else { break_size + 1 }
+    if is_under_blot or is_after_break { ends.push(x) }
+  }
+
+  // A tear or a sticker can leave its start too far away to be traced.
+  for x in max(@left - reach, 0)..@left {
+    if @has_loose_end_at(ink, x) {
+      ends.push(x)
+      break
+    }
+  }
+
+  ends
+}
+
+// Says whether there are five lines like its own at column x and the next. The paper may have
+// curled since they were lost, so they can be up to a space and a half out of line.
+fn Staff.has_loose_end_at(self, ink: Band, x: Int) -> Bool {
+  expected = @section(x)
+  for sixths in -9..=9 {
+    section = Section { ..expected, middle: expected.middle + F64(sixths) * expected.space / 6.0 }
+    if is_bare(ink, x, section) and is_bare(ink, x + 1, section) { return true }
+  }
+
+  false
 }

@@ -1,4 +1,4 @@
-// Random pages with every way of joining staves, and staves of every length.
+// Random pages with every way of joining staves, staves of every length, curl and large damage.
 
 import random { Rng }
 import ./outcome { summary }
@@ -56,6 +56,36 @@ fn curl(edit page: Page, edit rng: Rng) {
   page.curl(side, reach: between(edit rng, 20.0, 35.0), rise: between(edit rng, -2.0, 2.0))
 }
 
+// A tear takes a band of paper from all of a system's staves. With `lost_end`, one staff has
+// nothing left beside the line.
+type Damage = tear | blots | lost_end | worn_line
+
+fn damage(edit page: Page, edit rng: Rng, system: System, kind: Damage) {
+  (left, tops) = (system.left, system.tops)
+  match kind {
+    :tear => {
+      start = left + between(edit rng, 0.6, 6.0)
+      end = start + between(edit rng, 0.3, min(5.0, left + 9.0 - start))
+      page.erase(start, tops[0] - 4.5, end, tops[tops.size - 1] + 8.5)
+    }
+    :blots => for top in tops {
+      (x, y) = (left + between(edit rng, -1.0, 6.0), top + between(edit rng, 1.0, 3.0))
+      size = between(edit rng, 1.0, 5.0)
+      page.oval(x, y, size, size)
+    }
+    :lost_end => {
+      top = tops[rng.below(tops.size)]
+      page.erase(left + 0.3, top - 1.5, left + between(edit rng, 1.0, 8.0), top + 6.0)
+    }
+    // With fine wear on top, a piece of this size still leaves three quarters of the line.
+    :worn_line => for at in 1..tops.size {
+      (top, length) = (tops[at - 1] + 4.0, tops[at] - tops[at - 1] - 4.0)
+      start = top + 0.88 * length * rng.float()
+      page.erase(left - 2.5, start, left + 0.5, start + 0.12 * length)
+    }
+  }
+}
+
 // Checks that each system gets one strip, with all of its own ink and no tear.
 fn expect_whole_systems(take score: Score, edit rng: Rng) {
   var page = take score.page
@@ -71,6 +101,19 @@ test "lines, braces and brackets join staves of any length" {
 test "on a wide page that curls, the systems are the same" {
   var rng = random.new(each(0..40))
   var score = random_score(edit rng, width: 120.0)
+  curl(edit score.page, edit rng)
+  expect_whole_systems(score, edit rng)
+}
+
+test "damage at the staves' left ends doesn't part them" {
+  kind = each(Damage.all)
+  var rng = random.new(each(0..25))
+  var score = random_score(edit rng, width: 60.0)
+  for at, system in score.systems {
+    score.page.pen = u8(at + 1)
+    damage(edit score.page, edit rng, system, kind)
+  }
+
   curl(edit score.page, edit rng)
   expect_whole_systems(score, edit rng)
 }

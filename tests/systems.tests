@@ -54,6 +54,41 @@ test "staves stay joined if one has lost its left end" {
   expect summary(page) == "2"
 }
 
+test "staves stay joined if a tear has parted them both from their left ends" {
+  var page = tilted_page(32.0)
+  draw_staves(edit page, [6.0, 20.0], [1, 1])
+  left_line(edit page, 10.0, 6.0, 20.0)
+  page.erase(11.0, 0.0, each(15.0, 24.0), 32.0)
+  expect summary(page) == "2"
+}
+
+test "staves stay joined if blots hide their left ends" {
+  var page = tilted_page(32.0)
+  draw_staves(edit page, [6.0, 20.0], [1, 1])
+  left_line(edit page, 10.0, 6.0, 20.0)
+  for top in [6.0, 20.0] { page.box(6.0, top - 0.5, 11.0, top + 4.5) }
+  expect summary(page) == "2"
+}
+
+test "staves stay joined if each has an incipit outside the line" {
+  var page = tilted_page(32.0)
+  draw_staves(edit page, [6.0, 20.0], [1, 1])
+  left_line(edit page, 10.0, 6.0, 20.0)
+  end = each(6.0, 8.0, 9.0)
+  for top in [6.0, 20.0] { lines(edit page, 2.0, end, top) }
+  expect summary(page) == "2"
+}
+
+test "a line only joins staves if it's near their left ends" {
+  var page = tilted_page(32.0)
+  page.pen = anybody
+  lines(edit page, 10.0, 70.0, 6.0)
+  lines(edit page, 10.0, 70.0, 20.0)
+  (x, expected) = each((6.5, "1~ ~1"), (7.6, "2"), (10.9, "2"), (12.0, "1~ ~1"))
+  page.stroke([(x, 0.0), (x, 32.0)])
+  expect summary(page) == expected
+}
+
 test "a short staff between two joined ones doesn't part them" {
   var page = tilted_page(44.0)
   draw_staves(edit page, [6.0, 32.0], [1, 1])
@@ -106,6 +141,19 @@ test "a black border is torn at each cut, and doesn't join the systems" {
   page.pen = anybody
   page.box(-5.0, -5.0, 3.0, 55.0)
   expect summary(page) == "1~ ~1~ ~1"
+}
+
+test "a speckled border isn't taken for loose ends of the staves" {
+  var page = tilted_page(36.0), rng = random.new(1)
+  draw_staves(edit page, [6.0, 22.0], [1, 2])
+  page.pen = anybody
+  page.box(-5.0, -5.0, 2.0, 40.0)
+  for _ in 0..each(300, 1000, 3000) {
+    (x, y) = (2.0 + 3.0 * rng.float(), 36.0 * rng.float())
+    page.box(x, y, x + 0.15, y + 0.15)
+  }
+
+  expect summary(page) == "1~ ~1"
 }
 
 test "staves may run off every edge of the page" {
