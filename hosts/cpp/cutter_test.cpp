@@ -1,5 +1,7 @@
 // Tests the built library through its C++ class.
 
+#include <sys/resource.h>
+
 #include <chrono>
 #include <cstdlib>
 #include <iostream>
@@ -100,6 +102,30 @@ void running_out_of_memory_throws() {
   }
 }
 
+long peak_memory() {
+  rusage usage;
+  CHECK(getrusage(RUSAGE_SELF, &usage) == 0);
+  return usage.ru_maxrss;
+}
+
+// It scans a hundred A4 pages end to end, and then another fifty one by one. That's 160 MB of rows.
+void a_long_scan_takes_no_more_memory_than_a_short_one() {
+  Page page(2481, 3508);
+  for (int system = 0; system < 10; ++system) page.staff(150 + 340 * system, 20);
+
+  Cutter cutter(page.width);
+  std::size_t strips = 0;
+  long early_peak = 0;
+  for (int count = 1; count <= 150; ++count) {
+    for (const auto &row : page.rows) strips += cutter.push_row(row.data(), row.size()).size();
+    if (count >= 100) strips += cutter.end_page().size();
+    if (count == 5) early_peak = peak_memory();
+  }
+
+  CHECK(strips == 1500);
+  CHECK(peak_memory() < 2 * early_peak);
+}
+
 void a_page_of_noise_is_one_strip() {
   for (int percent : {1, 10, 25, 40, 50, 90, 100}) {
     Page page(2481, 3508);
@@ -167,6 +193,8 @@ void run(const char *name, Test test) {
 }  // namespace
 
 int main() {
+  // This has to be first, since it compares the process's peaks.
+  run("long scan", a_long_scan_takes_no_more_memory_than_a_short_one);
   run("bad arguments", bad_arguments_are_refused);
   run("out of memory", running_out_of_memory_throws);
   run("noise", a_page_of_noise_is_one_strip);
