@@ -43,6 +43,7 @@ export fn Cutter.push_row(edit self, row: [u8]) -> List<Strip> fails Problem {
 
   if row.size != @row_size() { fail :wrong_row_size }
   @sheet.add_row(row)
+  @layout.look_at_row(@sheet.ink, is_page_over: false)
   @cut_finished_systems()
 }
 
@@ -53,34 +54,30 @@ export fn Cutter.end_page(edit self) -> List<Strip> {
   claim flags_only_tears(old @sheet.strips + result, old @sheet.rows, @sheet.width)
   claim @is_at_top() and @sheet.width == old @sheet.width
 
-  // Whatever is waiting for more rows is decided as if the paper went on, and were blank.
-  var strips = List<Strip>()
-  loop {
-    invariant @sheet.strips == old @sheet.strips + strips and @sheet.width == old @sheet.width
-    invariant every x: Int, y: Int {
-      was_scanned(@sheet.rows, @sheet.width, x, y)
-        == was_scanned(old @sheet.rows, @sheet.width, x, y)
-    }
-
-    @sheet.add_white_row()
-    strips.append(@cut_finished_systems())
-    if not @layout.needs_more_rows() { break }
-  }
-
+  // A white row finishes any line that's in the last one.
+  @sheet.add_white_row()
+  @layout.look_at_row(@sheet.ink, is_page_over: true)
+  var strips = @cut_finished_systems()
   if @sheet.cut_off_rest(@layout.staff_count) is some(strip) { strips.push(strip) }
   @sheet = Sheet.new(@sheet.width)
   @layout = Layout.new(@sheet.width)
   strips
 }
 
-// This has to be called once after each row is added.
 fn Cutter.cut_finished_systems(edit self) -> List<Strip> {
-  claim @sheet.strips == old @sheet.strips + result
-  claim @sheet.rows == old @sheet.rows and @sheet.width == old @sheet.width
+  claim @sheet.strips == old @sheet.strips + result and @sheet.width == old @sheet.width
+  claim old @layout.is_page_over or @sheet.rows == old @sheet.rows
+  claim every x: Int, y: Int {
+    was_scanned(@sheet.rows, @sheet.width, x, y) == was_scanned(old @sheet.rows, @sheet.width, x, y)
+  }
 
   var strips = List<Strip>()
-  @layout.look_at_row(@sheet.ink)
   while @layout.next_parting(@sheet.ink) is some(parting) {
+    // The last gap of a tilted page may run off its bottom edge.
+    if @layout.is_page_over {
+      for _ in @sheet.ink.bottom()..=parting.cut.mask.bottom() { @sheet.add_white_row() }
+    }
+
     if @sheet.cut_off(parting.cut, parting.staff_count) is some(strip) { strips.push(strip) }
   }
 

@@ -33,8 +33,8 @@ pub fn Finder.new(page_width: Size) -> Finder {
 }
 
 // Looks at the newest row of `ink`, and returns the staves that can now be told. It has to be
-// called once for each row.
-pub fn Finder.look_at_row(edit self, ink: Band) -> List<Staff> {
+// called once for each row. If the page is over, nothing waits for more rows.
+pub fn Finder.look_at_row(edit self, ink: Band, is_page_over: Bool = false) -> List<Staff> {
   (y, row) = (ink.bottom() - 1, ink.rows[ink.rows.size - 1][..])
   for at in 0..@columns.size {
     x = at * column_step
@@ -43,7 +43,7 @@ pub fn Finder.look_at_row(edit self, ink: Band) -> List<Staff> {
     }
   }
 
-  @follow_clues(ink)
+  @follow_clues(ink, is_page_over)
 }
 
 // Says whether a staff that ends above row y might still turn up.
@@ -53,14 +53,14 @@ pub fn Finder.may_find_more_above(self, y: Int) -> Bool {
 
 pub fn Finder.has_clues(self) -> Bool { not @clues.is_empty() }
 
-fn Finder.follow_clues(edit self, ink: Band) -> List<Staff> {
+fn Finder.follow_clues(edit self, ink: Band, is_page_over: Bool) -> List<Staff> {
   var staves = List<Staff>()
-  while @rows_needed <= ink.bottom() {
+  while is_page_over or @rows_needed <= ink.bottom() {
     clue = @clues.first() else break
     candidate = trace(ink, @page_width, clue.x, clue.section)
 
     // A tilted staff's low end may not have arrived yet.
-    if candidate.is_long_enough() and candidate.rows_needed() > ink.bottom() {
+    if not is_page_over and candidate.is_long_enough() and candidate.rows_needed() > ink.bottom() {
       @rows_needed = candidate.rows_needed()
       break
     }

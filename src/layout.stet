@@ -18,6 +18,9 @@ pub type Layout {
 
   // Staves that may belong to that system or to a later one, from top to bottom.
   waiting: List<Outline>,
+
+  // Once this is true, whatever was waiting for rows is decided as if the paper went on, blank.
+  pub readonly is_page_over: Bool = false,
 }
 
 // A system that's complete, and the cut below it.
@@ -28,8 +31,9 @@ pub fn Layout.new(page_width: Size) -> Layout {
 }
 
 // Looks at the newest row of `ink`. It has to be called once for each row.
-pub fn Layout.look_at_row(edit self, ink: Band) {
-  found = @finder.look_at_row(ink)
+pub fn Layout.look_at_row(edit self, ink: Band, is_page_over: Bool) {
+  @is_page_over = is_page_over
+  found = @finder.look_at_row(ink, is_page_over)
   if found.is_empty() { return }
 
   // On a tilted page, staves aren't always found in order.
@@ -37,9 +41,6 @@ pub fn Layout.look_at_row(edit self, ink: Band) {
   @waiting.append(found.map(staff => Outline.of(staff, ink, @page_width)))
   @waiting.sort_by(staff => staff.tops[center])
 }
-
-// Says whether anything that's been seen can only be decided after more rows.
-pub fn Layout.needs_more_rows(self) -> Bool { @finder.has_clues() or not @waiting.is_empty() }
 
 // Returns the next cut, if the rows so far decide it. It has to be made before this is called
 // again.
@@ -72,7 +73,7 @@ fn Layout.is_settled(self, staff: Outline, ink: Band) -> Bool {
 
 // Says whether row y has arrived, and every staff that ends above it has been found.
 fn Layout.has_all_above(self, y: Int, ink: Band) -> Bool {
-  y < ink.bottom() and not @finder.may_find_more_above(y)
+  @is_page_over or (y < ink.bottom() and not @finder.may_find_more_above(y))
 }
 
 // Counts the first staff and any that stand beside it, as a coda does.

@@ -224,3 +224,11 @@ test "a short staff in the curl of a page isn't taken to run into its neighbors"
   page.curl(:left, reach: 28.0, rise: each(-2.5, 2.5))
   expect summary(page) == "1 1 1"
 }
+
+test "the last gap may run off the bottom of a tilted page" {
+  var page = Page.new(240.0, 24.0, Scanner { tilt_degrees: 4.0 })
+  lines(edit page, 5.0, 40.0, 13.0)
+  page.pen = 2
+  lines(edit page, 5.0, 40.0, 24.0)
+  expect summary(page) == "1 1"
+}
