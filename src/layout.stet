@@ -2,9 +2,10 @@
 
 import ./band { Band, Cut }
 import ./finder { Finder }
+import ./grid { Gap }
 import ./left_line { Area, Edge, area_beside, has_line, line_length }
 import ./outline { Outline }
-import ./route { Gap, find_cut }
+import ./route { find_cut }
 
 pub type Layout {
   page_width: Size,
