@@ -26,7 +26,11 @@ pub fn is_black_at(row: [u8], x: Int) -> Bool {
   0 <= x and x / 8 < row.size and (row[x / 8] & bit_for(x)) != 0
 }
 
-pub fn flip(edit row: [u8], x: Size) { row[x / 8] ^= bit_for(x) }
+pub fn flip(edit row: [u8], x: Size) {
+  claim every at: Int { has_pixel(row, at) == (has_pixel(old row, at) != (at == x)) }
+
+  row[x / 8] ^= bit_for(x)
+}
 
 // Some consecutive rows of a page. Everything above and below them counts as white.
 pub data Band { top: Int = 0, rows: List<List<u8>> = [] }
@@ -76,12 +80,14 @@ pub data Cut { mask: Band }
 
 pub fn Cut.straight(y: Int) -> Cut { Cut { mask: Band { top: y } } }
 
+pub spec fn Cut.has_above(self, x: Int, y: Int) -> Bool { y < @mask.top or @mask.has(x, y) }
+
 pub fn Cut.is_above(self, x: Int, y: Int) -> Bool { y < @mask.top or @mask.is_black(x, y) }
 
 // Removes the ink that's above the cut, and returns it.
 pub fn Band.remove_above(edit self, cut: Cut) -> Band {
   claim every x: Int, y: Int {
-    is_above = y < cut.mask.top or cut.mask.has(x, y)
+    is_above = cut.has_above(x, y)
     result.has(x, y) == ((old self).has(x, y) and is_above)
       and @has(x, y) == ((old self).has(x, y) and not is_above)
   }

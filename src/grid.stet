@@ -1,6 +1,6 @@
 // Divides the gap between two systems into cells, and turns a route through them into a cut.
 
-import ./band { Band, Cut, flip, row_size }
+import ./band { Band, Cut, flip, has_pixel, row_size }
 
 // In column x, a cut may use the rows from `tops[x]` up to `bottoms[x]`.
 // Ink in the first `spared_above` and the last `spared_below` of those is only torn as a last
@@ -9,24 +9,66 @@ pub data Gap { tops: List<Int>, bottoms: List<Int>, spared_above: Int = 0, spare
   where 0 < tops.size == bottoms.size
 
 // Returns the first row that's below all of it.
-pub fn Gap.bottom(self) -> Int { @bottoms.max() else panic("a gap has columns") }
+pub fn Gap.bottom(self) -> Int {
+  claim every bottom in @bottoms { bottom <= result }
+
+  @bottoms.max() else panic("a gap has columns")
+}
+
+// Everything above the gap is above the cut, and nothing below the gap is.
+pub spec fn Gap.contains(self, cut: Cut) -> Bool {
+  every x in 0..@tops.size, y: Int {
+    if y < @tops[x] { cut.has_above(x, y) } and if y >= @bottoms[x] { not cut.has_above(x, y) }
+  }
+}
 
 // A cell is a wall if any of it is outside the gap, or else ink if any of it is black.
 pub type Cell = white | ink | spared_ink | wall
 
-// The gap in square cells, row by row. The first and last rows are all walls.
+// The gap in square cells, row by row.
 pub type Grid {
-  page_width: Size,
+  pub readonly gap: read Gap,
   top: Int,
   cell_size: Int,
   pub readonly columns: Size,
   pub readonly cells: List<List<Cell>>,
+} where cell_size >= 1 and columns == gap.tops.size.ceil_div(cell_size)
+  claim every row in @cells { row.size == @columns }
+  claim every x in 0..@gap.tops.size, row in 0..@cells.size {
+    @cells[row][x / @cell_size] is :wall or is_in_gap(@gap, x, @top + row * @cell_size, @cell_size)
+  }
+
+// Says whether `size` pixels of column x, from row `top` down, are all in the gap.
+spec fn is_in_gap(gap: Gap, x: Int, top: Int, size: Int) -> Bool {
+  0 <= x < gap.tops.size and gap.tops[x] <= top and top + size <= gap.bottoms[x]
 }
 
 // Where a cell is in the grid.
 pub data Spot { row: Int, column: Int }
 
+pub spec fn Grid.is_open(self, row: Int, column: Int) -> Bool {
+  0 <= row < @cells.size and 0 <= column < @cells[row].size and @cells[row][column] is not :wall
+}
+
+// A route leads from the right edge to the left one, by steps that are never diagonal.
+pub spec fn Grid.is_route(self, route: [Spot]) -> Bool {
+  route.size > 0
+    and route[0].column == @columns - 1
+    and route[route.size - 1].column == 0
+    and every spot in route { @is_open(spot.row, spot.column) }
+    and every at in 1..route.size { is_step(route[at - 1], route[at]) }
+}
+
+pub spec fn is_step(from: Spot, to: Spot) -> Bool {
+  from.column == to.column or (from.row == to.row and -1 <= to.column - from.column <= 1)
+}
+
+// The first and last rows are all walls.
 pub fn Grid.new(ink: Band, gap: Gap, cell_size: Int) -> Grid {
+  require cell_size >= 1
+
+  claim result.gap == gap
+
   top = (gap.tops.min() else panic("a gap has columns")) - cell_size
   bottom = gap.bottom()
   columns = gap.tops.size.ceil_div(cell_size)
@@ -34,17 +76,38 @@ pub fn Grid.new(ink: Band, gap: Gap, cell_size: Int) -> Grid {
 
   var cells = List.filled(rows, List.filled(columns, Cell.white))
   ink.each_black(top, bottom, (x, y) => {
+    invariant cells.size == rows and every row in cells { row.size == columns }
+
     is_spared = y < gap.tops[x] + gap.spared_above or y >= gap.bottoms[x] - gap.spared_below
     cells[(y - top) / cell_size][x / cell_size] = if is_spared { :spared_ink } else { :ink }
   })
 
   for x, first in gap.tops {
-    column = x / cell_size
-    for row in 0..(first - top).ceil_div(cell_size) { cells[row][column] = :wall }
-    for row in (gap.bottoms[x] - top) / cell_size..rows { cells[row][column] = :wall }
+    invariant cells.size == rows and every row in cells { row.size == columns }
+    invariant every done in 0..x, row in 0..rows {
+      cells[row][done / cell_size] is :wall
+        or is_in_gap(gap, done, top + row * cell_size, cell_size)
+    }
+
+    (start, end) = ((first - top).ceil_div(cell_size), (gap.bottoms[x] - top) / cell_size)
+    prove every row in start..end { is_in_gap(gap, x, top + row * cell_size, cell_size) }
+
+    build_walls(edit cells, x / cell_size, 0, start)
+    build_walls(edit cells, x / cell_size, end, rows)
   }
 
-  Grid { page_width: gap.tops.size, top, cell_size, columns, cells }
+  Grid { gap, top, cell_size, columns, cells }
+}
+
+// Makes walls of one column's cells, from row `start` up to row `end`.
+fn build_walls(edit cells: [List<Cell>], column: Int, start: Int, end: Int) {
+  claim every row in 0..cells.size { cells[row].size == (old cells)[row].size }
+  claim every row in 0..cells.size, at in 0..cells[row].size {
+    cells[row][at]
+      == if at == column and start <= row < end { Cell.wall } else { (old cells)[row][at] }
+  }
+
+  for row in start..end { cells[row][column] = :wall }
 }
 
 // Steps of 3 and 4 make a good whole-number approximation of true distance.
@@ -78,32 +141,129 @@ fn spread(edit row: [Int], next: [Int]) {
 // The boundary runs along the top and left edges of the route's cells. A pixel is above it if the
 // way straight up from that pixel crosses it an even number of times.
 pub fn Grid.cut_along(self, route: [Spot]) -> Cut {
+  proved require @is_route(route)
+
+  claim @gap.contains(result)
+
+  (first_row, crossings) = @crossings_of(route)
+  top = @top + first_row * @cell_size
+  var is_above = List.filled(@columns, true), rows = List<List<u8>>()
+  for at, crossed in crossings {
+    invariant rows.size == at * @cell_size and is_above.size == @columns
+    invariant every column in 0..@columns {
+      is_above[column] == (times_crossed(crossings[..at], column) % 2 == 0)
+    }
+
+    invariant every y in 0..rows.size { parts_gap(@gap, rows[y], top + y) }
+
+    is_above = List.filled_by(@columns, column => is_above[column] != crossed[column])
+    pixels = @pixels_of(is_above)
+    prove every x in 0..@gap.tops.size {
+      if top + at * @cell_size < @gap.tops[x] {
+        times_crossed(crossings[..at + 1], x / @cell_size) == 0
+      }
+    }
+
+    prove every x in 0..@gap.tops.size {
+      if top + (at + 1) * @cell_size > @gap.bottoms[x] {
+        times_crossed(crossings[at + 1..], x / @cell_size) == 0
+      }
+    }
+
+    prove every y in rows.size..rows.size + @cell_size { parts_gap(@gap, pixels, top + y) }
+    rows.grow_by(@cell_size, pixels)
+  }
+
+  // Each column is crossed somewhere in the mask, so the gap doesn't lie wholly above or below it.
+  prove every x in 0..@gap.tops.size {
+    top < @gap.bottoms[x] and @gap.tops[x] < top + rows.size
+  } by {
+    column = x / @cell_size
+    prove 0 <= column < @columns and times_crossed(crossings, column) > 0
+    at = crossings.find_where(row => 0 <= column < row.size and row[column]) else 0
+    prove 0 <= at < crossings.size and @is_open(first_row + at, column)
+    prove is_in_gap(@gap, x, @top + (first_row + at) * @cell_size, @cell_size)
+    prove 0 <= at * @cell_size and (at + 1) * @cell_size <= rows.size
+  }
+
+  Cut { mask: Band { top, rows } }
+}
+
+// Says whether row y of a mask is black wherever it's above the gap, and white wherever it's below.
+spec fn parts_gap(gap: Gap, row: [u8], y: Int) -> Bool {
+  every x in 0..gap.tops.size {
+    if y < gap.tops[x] { has_pixel(row, x) } and if y >= gap.bottoms[x] { not has_pixel(row, x) }
+  }
+}
+
+spec fn times_crossed(crossings: [List<Bool>], column: Int) -> Int {
+  crossings.count(row => 0 <= column < row.size and row[column])
+}
+
+// Returns the route's first row, and for the rows from there to its last, which cells have the
+// boundary along their top edge.
+fn Grid.crossings_of(self, route: [Spot]) -> (Int, List<List<Bool>>) {
+  proved require @is_route(route)
+
+  claim every row in result.1 { row.size == @columns }
+  claim every column in 0..@columns { times_crossed(result.1, column) % 2 == 1 }
+  claim every at in 0..result.1.size, column in 0..@columns {
+    if result.1[at][column] { @is_open(result.0 + at, column) }
+  }
+
   var first_row = route[0].row, last_row = route[0].row
   for spot in route {
     (first_row, last_row) = (min(first_row, spot.row), max(last_row, spot.row))
   }
 
-  // These say which cells have the boundary along their top edge.
   var crossings = List.filled(last_row - first_row + 1, List.filled(@columns, false))
+  var last_column = @columns
   for at, spot in route {
-    if at > 0 and spot.column == route[at - 1].column { continue }
-    column = if at == 0 { spot.column } else { min(spot.column, route[at - 1].column) }
-    crossings[spot.row - first_row][column] = not crossings[spot.row - first_row][column]
+    invariant last_column == if at == 0 { @columns } else { route[at - 1].column }
+    invariant every row in crossings { row.size == @columns }
+    invariant every column in 0..@columns {
+      times_crossed(crossings, column) % 2 == Int(column >= last_column)
+    }
+
+    invariant every row in 0..crossings.size, column in 0..@columns {
+      if crossings[row][column] { @is_open(first_row + row, column) }
+    }
+
+    if spot.column != last_column {
+      toggle(edit crossings, spot.row - first_row, min(spot.column, last_column))
+    }
+
+    last_column = spot.column
   }
 
-  var is_above = List.filled(@columns, true), rows = List<List<u8>>()
-  for crossed in crossings {
-    is_above = List.filled_by(@columns, column => is_above[column] != crossed[column])
-    rows.grow_by(@cell_size, @pixels_of(is_above))
+  (first_row, crossings)
+}
+
+fn toggle(edit crossings: [List<Bool>], row: Int, column: Int) {
+  claim every at in 0..crossings.size { crossings[at].size == (old crossings)[at].size }
+  claim every y in 0..crossings.size, x in 0..crossings[y].size {
+    crossings[y][x] == ((old crossings)[y][x] != (y == row and x == column))
   }
 
-  Cut { mask: Band { top: @top + first_row * @cell_size, rows } }
+  claim every x: Int {
+    times_crossed(crossings, x) % 2 == (times_crossed(old crossings, x) + Int(x == column)) % 2
+  }
+
+  crossings[row][column] = not crossings[row][column]
 }
 
 // Returns a row of pixels that's black in some of the grid's columns.
 fn Grid.pixels_of(self, is_black: [Bool]) -> List<u8> {
-  var row = List.filled(row_size(@page_width), u8(0))
-  for x in 0..@page_width {
+  require is_black.size == @columns
+
+  claim every x in 0..@gap.tops.size { has_pixel(result, x) == is_black[x / @cell_size] }
+
+  var row = List.filled(row_size(@gap.tops.size), u8(0))
+  for x in 0..@gap.tops.size {
+    invariant every at: Int {
+      has_pixel(row, at) == (0 <= at < x and is_black[at / @cell_size])
+    }
+
     if is_black[x / @cell_size] { flip(edit row, x) }
   }
 

@@ -5,7 +5,7 @@
 // farthest from ink, which leaves each loose marking on the side that it's closer to.
 
 import ./band { Band, Cut }
-import ./grid { Gap, Grid, Spot, straight_step }
+import ./grid { Gap, Grid, Spot, is_step, straight_step }
 
 // Returns none if the gap is closed somewhere.
 //
@@ -13,6 +13,8 @@ import ./grid { Gap, Grid, Spot, straight_step }
 // only searches pixel by pixel if there's none.
 pub fn find_cut(ink: Band, gap: Gap, cell_size: Int) -> Cut? {
   require cell_size >= 1
+
+  claim if result is some(cut) { gap.contains(cut) }
 
   for x, top in gap.tops {
     if top >= gap.bottoms[x] { return none }
@@ -59,14 +61,9 @@ table Heading | rows: Int | columns: Int {
 // This is Dijkstra's algorithm. A cell costs the same from every side, so the first route to reach
 // it is the cheapest, and it's only queued once.
 fn cheapest_route(grid: Grid, may_cross_ink: Bool) -> List<Spot>? {
-  var search = Search {
-    grid,
-    may_cross_ink,
-    clearances: grid.clearances(),
-    headings: List.filled(grid.cells.size, List.filled(grid.columns, Heading.unreached)),
-    tips: Heap(),
-  }
+  claim if result is some(route) { grid.is_route(route) }
 
+  var search = Search.new(grid, may_cross_ink)
   for row in 0..grid.cells.size {
     search.extend(Tip { spot: Spot { row, column: -1 }, ink: 0, crowding: 0 }, :right)
   }
@@ -89,8 +86,51 @@ type Search {
   headings: List<List<Heading>>,
   tips: Heap<Tip>,
 }
+  claim @headings.size == @grid.cells.size and every row in @headings { row.size == @grid.columns }
+  claim every tip in @tips.items() { is_reached(@headings, tip.spot) }
+
+  // A cell that's been reached is open, and was entered from the left edge or from another such
+  // cell.
+  claim every spot: Spot {
+    if is_reached(@headings, spot) {
+      @grid.is_open(spot.row, spot.column)
+        and (spot.column == 0 or is_reached(@headings, previous(@headings, spot)))
+    }
+  }
+
+spec fn is_reached(headings: [List<Heading>], spot: Spot) -> Bool {
+  0 <= spot.row < headings.size
+    and 0 <= spot.column < headings[spot.row].size
+    and headings[spot.row][spot.column] is not :unreached
+}
+
+// Returns the cell that the search came from.
+fn previous(headings: [List<Heading>], spot: Spot) -> Spot {
+  heading = headings[spot.row][spot.column]
+  Spot { row: spot.row - heading.rows, column: spot.column - heading.columns }
+}
+
+fn Search.new(grid: Grid, may_cross_ink: Bool) -> Search {
+  claim identical(result.grid, grid)
+
+  Search {
+    grid,
+    may_cross_ink,
+    clearances: grid.clearances(),
+    headings: List.filled(grid.cells.size, List.filled(grid.columns, Heading.unreached)),
+    tips: Heap(),
+  }
+}
 
 inline fn Search.extend(edit self, from: Tip, heading: Heading) {
+  proved require heading is not :unreached
+  proved require from.spot.column + heading.columns == 0 or is_reached(@headings, from.spot)
+
+  claim identical(@grid, old @grid)
+  claim every spot: Spot {
+    if is_reached(old @headings, spot) { is_reached(@headings, spot) }
+  }
+
   (row, column) = (from.spot.row + heading.rows, from.spot.column + heading.columns)
   if @headings[row][column] is not :unreached { return }
 
@@ -107,10 +147,18 @@ inline fn Search.extend(edit self, from: Tip, heading: Heading) {
 }
 
 fn Search.route_back_from(self, end: Spot) -> List<Spot> {
+  proved require is_reached(@headings, end) and end.column == @grid.columns - 1
+
+  claim @grid.is_route(result)
+
   var route: List<Spot> = [end], spot = end
   while spot.column > 0 {
-    heading = @headings[spot.row][spot.column]
-    spot = Spot { row: spot.row - heading.rows, column: spot.column - heading.columns }
+    invariant route.size > 0 and route[0] == end and route[route.size - 1] == spot
+    invariant is_reached(@headings, spot)
+      and every each in route { @grid.is_open(each.row, each.column) }
+    invariant every at in 1..route.size { is_step(route[at - 1], route[at]) }
+
+    spot = previous(@headings, spot)
     route.push(spot)
   }
 
