@@ -3,7 +3,7 @@
 import ./band { Band, Cut }
 import ./finder { Finder }
 import ./grid { Gap }
-import ./left_line { Area, Edge, area_beside, has_line, line_length }
+import ./left_line { Edge, is_joined_across, line_length, margin }
 import ./outline { Outline }
 import ./route { find_cut }
 
@@ -90,23 +90,14 @@ fn level_size(staves: [Outline]) -> Size {
 // Returns the cut between the system and the staves below it, or none if they belong together.
 fn Layout.cut_above(self, level: [Outline], gap: Gap, ink: Band) -> Cut? {
   // Any staff's line counts, since it may pass a short staff on its way to one that's farther down.
-  if @system.any(staff => has_line_through(gap, staff, ink)) { return none }
-  if level.any(staff => has_line_through(gap, staff, ink)) { return none }
+  if @system.any(staff => is_joined_across(gap, staff, ink)) { return none }
+  if level.any(staff => is_joined_across(gap, staff, ink)) { return none }
 
   // A line that stops short may lead to a staff that wasn't recognized, such as a drum's one line.
   spared_above = longest_line(@system, gap, ink, from: :top)
   spared_below = longest_line(level, gap, ink, from: :bottom)
   cell_size = max(1, (level[0].span + 8) / 16)  // This is a quarter of a space.
   find_cut(ink, Gap { ..gap, spared_above, spared_below }, cell_size)
-}
-
-fn has_line_through(gap: Gap, staff: Outline, ink: Band) -> Bool {
-  staff.left_ends.any(end => has_line(ink, margin(staff, end, gap)))
-}
-
-// Returns the part of a gap that a line at one of a staff's left ends would run through.
-fn margin(staff: Outline, end: Size, gap: Gap) -> Area {
-  area_beside(staff, end, gap.tops[end], gap.bottoms[end])
 }
 
 // Returns how many rows the staves' left-hand lines reach into a gap.

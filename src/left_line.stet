@@ -1,15 +1,64 @@
 // Looks for the line, bracket or brace that joins staves at their left.
 
 import ./band { Band }
+import ./grid { Gap }
 import ./outline { Outline, lean_rows }
 
 // The columns from `left` up to `right`, in the rows from `top` up to `bottom`.
 pub data Area { left: Int, right: Int, top: Int, bottom: Int } where left < right and top <= bottom
 
+// A line is given as its column in each row, from row `top` down. It's a staff's left-hand line if
+// it stays in the margin at column `end`, and at least three quarters of it is black.
+pub spec fn is_left_line(line: [Int], top: Int, ink: Band, staff: Outline, end: Int) -> Bool {
+  is_steep(line)
+    and every at, x in line { is_in_margin(x, top + at, staff, end) }
+    and 4 * whites_on(line, ink, top, line.size) <= line.size
+}
+
+// The margin is from 2.5 spaces outside to 1 space inside an upright line through the staff's end.
+spec fn is_in_margin(x: Int, y: Int, staff: Outline, end: Int) -> Bool {
+  if not (0 <= end < staff.tops.size) { return false }
+  middle = (staff.tops[end] + staff.bottoms[end]) / 2
+  inward = (x - end) * lean_rows - staff.lean * (y - middle)
+  four_spaces = staff.span * lean_rows
+  -5 * four_spaces <= 8 * inward <= 2 * four_spaces
+}
+
+// It moves at most a pixel sideways in each row.
+spec fn is_steep(line: [Int]) -> Bool {
+  every at in 1..line.size { -1 <= line[at] - line[at - 1] <= 1 }
+}
+
+// Says whether the staff has no left-hand line that runs from the top of the gap to its bottom.
+pub spec fn is_loose_across(gap: Gap, staff: Outline, ink: Band) -> Bool {
+  every end in staff.left_ends, line: List<Int> {
+    if 0 <= end < gap.tops.size and line.size == gap.bottoms[end] - gap.tops[end] {
+      not is_left_line(line, gap.tops[end], ink, staff, end)
+    }
+  }
+}
+
+// Says whether a line joins the staff to whatever is on the other side of the gap.
+pub fn is_joined_across(gap: Gap, staff: Outline, ink: Band) -> Bool {
+  claim result or is_loose_across(gap, staff, ink)
+
+  staff.left_ends.any(end => has_line(ink, margin(staff, end, gap)))
+}
+
+// Returns the part of a gap that a line at one of a staff's left ends would run through.
+pub fn margin(staff: Outline, end: Size, gap: Gap) -> Area {
+  area_beside(staff, end, gap.tops[end], gap.bottoms[end])
+}
+
 // Returns where a staff's left-hand line would be in some rows above or below it. That's from 2.5
 // spaces outside column `end` to 1 space inside, which takes in a brace and leaves out the clef. It
 // leans as far as the staff does.
 pub fn area_beside(staff: Outline, end: Size, top: Int, bottom: Int) -> Area {
+  claim result.top == top and result.bottom == bottom
+  claim every y in top..bottom, x: Int {
+    if is_in_margin(x, y, staff, end) { result.left <= x < result.right }
+  }
+
   middle = (staff.tops[end] + staff.bottoms[end]) / 2
 
   // These are all in columns, times `lean_rows`.
@@ -56,7 +105,7 @@ pub fn has_line(ink: Band, area: Area) -> Bool {
 spec fn runs_through(line: [Int], area: Area) -> Bool {
   line.size == area.bottom - area.top
     and every x in line { area.left <= x < area.right }
-    and every at in 1..line.size { -1 <= line[at] - line[at - 1] <= 1 }
+    and is_steep(line)
 }
 
 // Counts the white pixels in the first `length` rows of a line that starts in row `top`.

@@ -1,3 +1,4 @@
+import random
 import ./sketch { sketch }
 import ./staff { Section, trace }
 import /examples/engraver
@@ -35,4 +36,32 @@ test "a line that stops short is measured from either edge" {
   area = Area { left: 0, right: 2, top: 0, bottom: 7 }
   expect [0, 1, 9].map(whites => line_length(ink, area, :top, whites)) == [2, 4, 7]
   expect line_length(ink, area, :bottom, 0) == 1
+}
+
+// The plain way: tries every line that starts at a pixel, and returns the fewest white pixels.
+fn fewest_whites(ink: Band, width: Int, x: Int, y: Int) -> Int {
+  if y == ink.bottom() { return 0 }
+  var fewest = ink.bottom()
+  for next in max(x - 1, 0)..min(x + 2, width) {
+    fewest = min(fewest, fewest_whites(ink, width, next, y + 1))
+  }
+
+  fewest + Int(not ink.is_black(x, y))
+}
+
+test "a line is only found where there is one" {
+  var rng = random.new(1), found = 0
+  for _ in 0..500 {
+    (width, height) = (rng.between(1, 5), rng.between(1, 8))
+    lines = List.filled_by(height, _ => {
+      List.filled_by(width, _ => if rng.chance(0.4) { "#" } else { "." }).join("")
+    })
+
+    picture = lines.map(line => line[..])
+    whites = List.filled_by(width, x => fewest_whites(sketch(0, picture), width, x, 0))
+    expect is_line(picture) == whites.any(count => 4 * count <= height)
+    found += Int(is_line(picture))
+  }
+
+  expect 100 < found < 400
 }
