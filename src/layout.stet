@@ -3,7 +3,7 @@
 import ./band { Band, Cut }
 import ./finder { Finder }
 import ./grid { Gap }
-import ./left_line { Edge, is_joined_across, line_length, margin }
+import ./left_line { Edge, is_joined_across, is_loose_across, line_length, margin }
 import ./outline { Outline }
 import ./route { find_cut }
 
@@ -12,20 +12,30 @@ pub type Layout {
   finder: Finder,
 
   // The staves of the system that the next strip will have.
-  system: List<Outline>,
+  pub readonly system: List<Outline>,
 
   // How many staves that system has, counting those that stand side by side as one.
   pub readonly staff_count: Size,
 
   // Staves that may belong to that system or to a later one, from top to bottom.
-  waiting: List<Outline>,
+  pub readonly waiting: List<Outline>,
 
   // Once this is true, whatever was waiting for rows is decided as if the paper went on, blank.
   pub readonly is_page_over: Bool = false,
 }
 
+// The staves that have been found, and aren't yet in a strip.
+pub spec fn Layout.staves(self) -> [Outline] { @system + @waiting }
+
 // A system that's complete, and the cut below it.
-pub data Parting { cut: Cut, staff_count: Size }
+pub data Parting {
+  cut: Cut,
+  staff_count: Size,
+
+  // Its staves, and the gap that the cut runs through. Only the proofs have these.
+  system: ProofOnly<List<Outline>>,
+  gap: ProofOnly<Gap>,
+}
 
 pub fn Layout.new(page_width: Size) -> Layout {
   Layout { page_width, finder: Finder.new(page_width), system: [], staff_count: 0, waiting: [] }
@@ -33,6 +43,9 @@ pub fn Layout.new(page_width: Size) -> Layout {
 
 // Looks at the newest row of `ink`. It has to be called once for each row.
 pub fn Layout.look_at_row(edit self, ink: Band, is_page_over: Bool) {
+  claim @system == old @system and @is_page_over == is_page_over
+  claim every staff in old @waiting { @waiting.has(staff) }
+
   @is_page_over = is_page_over
   found = @finder.look_at_row(ink, is_page_over)
   if found.is_empty() { return }
@@ -46,15 +59,47 @@ pub fn Layout.look_at_row(edit self, ink: Band, is_page_over: Bool) {
 // Returns the next cut, if the rows so far decide it. It has to be made before this is called
 // again.
 pub fn Layout.next_parting(edit self, ink: Band) -> Parting? {
+  claim @is_page_over == old @is_page_over
+
+  // No staff is forgotten or leaves its system, and none is left waiting at the end of the page.
+  claim if result is some(parting) {
+    parting.system + @staves() == (old self).staves() and (old @system).is_prefix_of(parting.system)
+  } else {
+    @staves() == (old self).staves()
+      and (old @system).is_prefix_of(@system)
+      and (@waiting.is_empty() or not @is_page_over)
+  }
+
+  // The cut passes through no staff.
+  claim if result is some(parting) {
+    every staff in parting.system { staff.is_above(parting.cut) }
+      and every staff in @staves() { staff.is_below(parting.cut) }
+  }
+
+  // No left-hand line crosses the gap, from any staff above it or from those just below it.
+  claim if result is some(parting) {
+    is_gap_between(parting.gap, parting.system, @staves())
+      and not @system.is_empty()
+      and every staff in parting.system + @system { is_loose_across(parting.gap, staff, ink) }
+  }
+
   while @waiting.first() is some(first) and @is_settled(first, ink) {
-    size = level_size(@waiting)
-    gap = if @system.is_empty() { none } else { gap_between(@system, @waiting[..size]) }
+    invariant @staves() == (old self).staves() and (old @system).is_prefix_of(@system)
+
+    gap = if @system.is_empty() { none } else { gap_between(@system, @waiting) }
     if gap is some(open) and not @has_all_above(open.bottom(), ink) { return none }
 
-    rest = @waiting.split_off(size)
+    rest = @waiting.split_off(level_size(@waiting))
     level = replace(edit @waiting, rest)
-    if gap is some(open) and @cut_above(level, open, ink) is some(cut) {
-      parting = Parting { cut, staff_count: @staff_count }
+    if gap is some(open) and cut_between(@system, level, open, ink) is some(cut) {
+      proof spares_staves(cut, open, @system, level + @waiting)
+      parting = Parting {
+        cut,
+        staff_count: @staff_count,
+        system: proof_only(@system),
+        gap: proof_only(open),
+      }
+
       @system = level
       @staff_count = 1
       return parting
@@ -65,6 +110,13 @@ pub fn Layout.next_parting(edit self, ink: Band) -> Parting? {
   }
 
   none
+}
+
+proof fn spares_staves(cut: Cut, gap: Gap, upper: [Outline], lower: [Outline]) {
+  require is_gap_between(gap, upper, lower) and gap.contains(cut)
+
+  claim every staff in upper { staff.is_above(cut) }
+  claim every staff in lower { staff.is_below(cut) }
 }
 
 // Says whether every staff that's above or beside this one has been found.
@@ -87,14 +139,18 @@ fn level_size(staves: [Outline]) -> Size {
   size
 }
 
-// Returns the cut between the system and the staves below it, or none if they belong together.
-fn Layout.cut_above(self, level: [Outline], gap: Gap, ink: Band) -> Cut? {
+// Returns the cut between a system and the staves below it, or none if they belong together.
+fn cut_between(system: [Outline], level: [Outline], gap: Gap, ink: Band) -> Cut? {
+  claim if result is some(cut) {
+    gap.contains(cut) and every staff in system + level { is_loose_across(gap, staff, ink) }
+  }
+
   // Any staff's line counts, since it may pass a short staff on its way to one that's farther down.
-  if @system.any(staff => is_joined_across(gap, staff, ink)) { return none }
+  if system.any(staff => is_joined_across(gap, staff, ink)) { return none }
   if level.any(staff => is_joined_across(gap, staff, ink)) { return none }
 
   // A line that stops short may lead to a staff that wasn't recognized, such as a drum's one line.
-  spared_above = longest_line(@system, gap, ink, from: :top)
+  spared_above = longest_line(system, gap, ink, from: :top)
   spared_below = longest_line(level, gap, ink, from: :bottom)
   cell_size = max(1, (level[0].span + 8) / 16)  // This is a quarter of a space.
   find_cut(ink, Gap { ..gap, spared_above, spared_below }, cell_size)
@@ -113,23 +169,65 @@ fn longest_line(staves: [Outline], gap: Gap, ink: Band, from: Edge) -> Int {
   rows
 }
 
-// Returns the rows that are below all of `upper` and above all of `lower`, as if each staff ran the
-// whole width of the page. It's none if some column has no such row.
+// In each column, the gap has all the rows from the lowest of `upper` to the highest of `lower`.
+// Beyond their ends, those run parallel to one of them.
+pub spec fn is_gap_between(gap: Gap, upper: [Outline], lower: [Outline]) -> Bool {
+  every staff in upper + lower { staff.tops.size == gap.tops.size } and any guide in upper + lower {
+    every x in 0..gap.tops.size {
+      is_space_between(gap.tops[x], gap.bottoms[x], upper, lower, x, guide)
+    }
+  }
+}
+
+spec fn is_space_between(
+  top: Int,
+  bottom: Int,
+  upper: [Outline],
+  lower: [Outline],
+  x: Int,
+  guide: Outline,
+) -> Bool {
+  every staff in upper { staff.reach(x, guide).1 <= top }
+    and any staff in upper { staff.reach(x, guide).1 == top }
+    and every staff in lower { staff.reach(x, guide).0 >= bottom }
+    and any staff in lower { staff.reach(x, guide).0 == bottom }
+}
+
+// Returns none if some column has no row that's below all of `upper` and above all of `lower`.
 fn gap_between(upper: [Outline], lower: [Outline]) -> Gap? {
+  claim if result is some(gap) { is_gap_between(gap, upper, lower) }
+
   // A short staff's own slope may be that of a curl, so it follows the longest one.
   (above, below) = (longest(upper), longest(lower))
   guide = if above.length() >= below.length() { above } else { below }
   var tops = List<Int>(), bottoms = List<Int>()
   for x in 0..guide.tops.size {
-    var top = upper[0].rows_at(x, guide).1, bottom = lower[0].rows_at(x, guide).0
-    for staff in upper[1..] { top = max(top, staff.rows_at(x, guide).1) }
-    for staff in lower[1..] { bottom = min(bottom, staff.rows_at(x, guide).0) }
+    invariant tops.size == x and bottoms.size == x
+    invariant every at in 0..x {
+      is_space_between(tops[at], bottoms[at], upper, lower, at, guide)
+    }
+
+    invariant if x > 0 {
+      every staff in upper + lower { staff.tops.size == guide.tops.size }
+    }
+
+    (top, bottom) = space_between(upper, lower, x, guide)
     if top >= bottom { return none }
     tops.push(top)
     bottoms.push(bottom)
   }
 
   Gap { tops, bottoms }
+}
+
+fn space_between(upper: [Outline], lower: [Outline], x: Size, guide: Outline) -> (Int, Int) {
+  claim is_space_between(result.0, result.1, upper, lower, x, guide)
+  claim every staff in upper + lower { staff.tops.size == guide.tops.size }
+
+  var top = upper[0].rows_at(x, guide).1, bottom = lower[0].rows_at(x, guide).0
+  for staff in upper[1..] { top = max(top, staff.rows_at(x, guide).1) }
+  for staff in lower[1..] { bottom = min(bottom, staff.rows_at(x, guide).0) }
+  (top, bottom)
 }
 
 fn longest(staves: [Outline]) -> read Outline {

@@ -1,7 +1,7 @@
 // Where a staff is, in whole numbers. Tracing works in floats, and everything after it works from
 // an outline, so that claims can say exactly which pixels belong to a staff and to its margin.
 
-import ./band { Band }
+import ./band { Band, Cut }
 import ./staff { Staff, nearest }
 
 // A lean is the number of columns that an upright line moves to the right in this many rows.
@@ -24,6 +24,8 @@ pub data Outline {
 } where left <= right < tops.size == bottoms.size
 
 pub fn Outline.of(staff: Staff, ink: Band, page_width: Size) -> Outline {
+  claim result.tops.size == page_width
+
   Outline {
     left: staff.left,
     right: staff.right(),
@@ -35,10 +37,37 @@ pub fn Outline.of(staff: Staff, ink: Band, page_width: Size) -> Outline {
   }
 }
 
+pub spec fn Outline.covers(self, x: Int, y: Int) -> Bool {
+  @left <= x <= @right and @tops[x] <= y < @bottoms[x]
+}
+
+pub spec fn Outline.is_above(self, cut: Cut) -> Bool {
+  every x: Int, y: Int {
+    if @covers(x, y) { cut.has_above(x, y) }
+  }
+}
+
+pub spec fn Outline.is_below(self, cut: Cut) -> Bool {
+  every x: Int, y: Int {
+    if @covers(x, y) { not cut.has_above(x, y) }
+  }
+}
+
+// Its top and bottom in column x, if beyond its ends it ran parallel to `guide`.
+pub spec fn Outline.reach(self, x: Int, guide: Outline) -> (Int, Int) {
+  if not (0 <= x < @tops.size == guide.tops.size) { return (0, 0) }
+  if @left <= x <= @right { return (@tops[x], @bottoms[x]) }
+  end = if x < @left { @left } else { @right }
+  (@tops[end] + guide.tops[x] - guide.tops[end], @bottoms[end] + guide.tops[x] - guide.tops[end])
+}
+
 pub fn Outline.length(self) -> Int { @right - @left + 1 }
 
-// Returns its top and bottom in column x, if beyond its ends it ran parallel to `guide`.
 pub fn Outline.rows_at(self, x: Size, guide: Outline) -> (Int, Int) {
+  require x < @tops.size == guide.tops.size
+
+  claim result.0 == @reach(x, guide).0 and result.1 == @reach(x, guide).1
+
   end = x.clamp(@left, @right)
   drop = guide.tops[x] - guide.tops[end]
   (@tops[end] + drop, @bottoms[end] + drop)
