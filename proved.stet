@@ -1,7 +1,8 @@
 // The promises about a whole page, proved of the calls that a host makes.
 
 import ./scorecut { Cutter }
-import ./src/rules { flags_each_tear, flags_only_tears, has_each_pixel_once }
+import ./src/outline { Outline }
+import ./src/rules { flags_each_tear, flags_only_tears, has_each_pixel_once, strips_sharing }
 import ./src/strip { Strip }
 
 // The cutter may be new, or may have just ended another page.
@@ -20,6 +21,29 @@ pub fn cut_page(edit cutter: Cutter, rows: [List<u8>]) -> List<Strip> {
   var strips = List<Strip>()
   for y, row in rows {
     invariant cutter.sheet.rows == rows[..y] and cutter.sheet.strips == strips
+
+    strips.append(cutter.push_row(row))
+  }
+
+  strips + cutter.end_page()
+}
+
+// Whatever rows follow, no two strips share a staff that's been found, or staves that have been put
+// in one system.
+pub fn finish_page(edit cutter: Cutter, rows: [List<u8>]) -> List<Strip> {
+  claim every staves: List<Outline> {
+    is_uncut = strips_sharing(staves, old cutter.sheet.strips) == 0
+    if succeeds and is_uncut and (old cutter).layout.holds_together(staves) {
+      strips_sharing(staves, result) <= 1
+    }
+  }
+
+  var strips = List<Strip>()
+  for row in rows {
+    invariant cutter.sheet.strips == old cutter.sheet.strips + strips
+    invariant every staves: List<Outline> {
+      if (old cutter).keeps_whole(staves) { cutter.keeps_whole(staves) }
+    }
 
     strips.append(cutter.push_row(row))
   }

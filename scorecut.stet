@@ -2,16 +2,27 @@
 
 import ./src/band
 import ./src/layout { Layout }
-import ./src/rules { flags_each_tear, flags_only_tears, has_each_pixel_once, was_scanned }
+import ./src/outline { Outline }
+import ./src/rules {
+  flags_each_tear, flags_only_tears, has_each_pixel_once, strips_sharing, was_scanned,
+}
 import ./src/sheet { Sheet }
 import ./src/strip { Strip }
 
 pub type Problem = width_out_of_range | wrong_row_size
 
 // Cuts one page after another, all of the same width.
-pub type Cutter { pub readonly sheet: Sheet, layout: Layout }
+pub type Cutter { pub readonly sheet: Sheet, pub readonly layout: Layout }
 
 pub spec fn Cutter.is_at_top(self) -> Bool { @sheet.rows.is_empty() and @sheet.strips.is_empty() }
+
+// Either the staves are waiting together and no strip has any of their ink, or one strip has it
+// all. That starts to hold when a staff is found or joins a system, unless a cut has already
+// crossed it.
+pub spec fn Cutter.keeps_whole(self, staves: [Outline]) -> Bool {
+  count = strips_sharing(staves, @sheet.strips)
+  (@layout.holds_together(staves) and count == 0) or (@sheet.is_done_with(staves) and count <= 1)
+}
 
 // Fails if the width, in pixels, isn't positive or is more than any memory could hold.
 export fn Cutter.new(width: Int) -> Cutter fails Problem {
@@ -41,6 +52,10 @@ export fn Cutter.push_row(edit self, row: [u8]) -> List<Strip> fails Problem {
     @sheet.rows == old @sheet.rows + [row] and @sheet.strips == old @sheet.strips + result
   }
 
+  claim every staves: List<Outline> {
+    if (old self).keeps_whole(staves) { @keeps_whole(staves) }
+  }
+
   if row.size != @row_size() { fail :wrong_row_size }
   @sheet.add_row(row)
   @layout.look_at_row(@sheet.ink, is_page_over: false)
@@ -52,6 +67,10 @@ export fn Cutter.end_page(edit self) -> List<Strip> {
   claim has_each_pixel_once(old @sheet.strips + result, old @sheet.rows, @sheet.width)
   claim flags_each_tear(old @sheet.strips + result)
   claim flags_only_tears(old @sheet.strips + result, old @sheet.rows, @sheet.width)
+  claim every staves: List<Outline> {
+    if (old self).keeps_whole(staves) { strips_sharing(staves, old @sheet.strips + result) <= 1 }
+  }
+
   claim @is_at_top() and @sheet.width == old @sheet.width
 
   // A white row finishes any line that's in the last one.
@@ -71,8 +90,16 @@ fn Cutter.cut_finished_systems(edit self) -> List<Strip> {
     was_scanned(@sheet.rows, @sheet.width, x, y) == was_scanned(old @sheet.rows, @sheet.width, x, y)
   }
 
+  claim every staves: List<Outline> {
+    if (old self).keeps_whole(staves) { @keeps_whole(staves) }
+  }
+
   var strips = List<Strip>()
   while @layout.next_parting(@sheet.ink) is some(parting) {
+    invariant every staves: List<Outline> {
+      if (old self).keeps_whole(staves) { @keeps_whole(staves) }
+    }
+
     // The last gap of a tilted page may run off its bottom edge.
     if @layout.is_page_over {
       for _ in @sheet.ink.bottom()..=parting.cut.mask.bottom() { @sheet.add_white_row() }

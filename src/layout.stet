@@ -27,6 +27,11 @@ pub type Layout {
 // The staves that have been found, and aren't yet in a strip.
 pub spec fn Layout.staves(self) -> [Outline] { @system + @waiting }
 
+// Says whether some of those are bound to share a strip: one alone, or any of the current system's.
+pub spec fn Layout.holds_together(self, staves: [Outline]) -> Bool {
+  every staff in staves { @system.has(staff) } or (staves.size == 1 and @waiting.has(staves[0]))
+}
+
 // A system that's complete, and the cut below it.
 pub data Parting {
   cut: Cut,

@@ -1,6 +1,7 @@
 // What has to be true of a page's strips, in terms that the claims can use.
 
 import ./band { Pixel, has_pixel }
+import ./outline { Outline }
 import ./strip { Strip }
 
 // Says whether the rows that were pushed have ink at a pixel.
@@ -54,4 +55,15 @@ pub spec fn is_rightly_flagged(
   }
 
   (has_tear_above or not strip.is_torn_above) and (has_tear_below or not strip.is_torn_below)
+}
+
+// Returns how many of the strips have ink that lies on any of the staves.
+pub spec fn strips_sharing(staves: [Outline], strips: [Strip]) -> Int {
+  strips.count(strip => has_ink_on(staves, strip))
+}
+
+spec fn has_ink_on(staves: [Outline], strip: Strip) -> Bool {
+  any staff in staves, pixel: Pixel {
+    staff.covers(pixel.x, pixel.y) and strip.picture.has(pixel.x, pixel.y)
+  }
 }

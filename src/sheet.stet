@@ -4,6 +4,7 @@
 // mistake of theirs can lose a pixel or hide a tear.
 
 import ./band { Band, Cut, Pixel, has_pixel, row_size }
+import ./outline { Outline }
 import ./rules {
   copies, flags_each_tear, flags_only_tears, has_each_pixel_once, is_rightly_flagged, was_scanned,
 }
@@ -42,6 +43,13 @@ pub type Sheet {
         and if @ink.has(pixel.x, pixel.y) { strip.is_torn_below and @torn_edge.has(pixel) }
     }
   }
+
+// Says whether the staves have been scanned, and none of their ink is still here.
+pub spec fn Sheet.is_done_with(self, staves: [Outline]) -> Bool {
+  every staff in staves, pixel: Pixel {
+    if staff.covers(pixel.x, pixel.y) { pixel.y < @rows.size and not @ink.has(pixel.x, pixel.y) }
+  }
+}
 
 pub fn Sheet.new(width: Size) -> Sheet {
   claim result.width == width and result.rows.is_empty() and result.strips.is_empty()
@@ -86,6 +94,12 @@ pub fn Sheet.cut_off(edit self, cut: Cut, staff_count: Int) -> Strip? {
 
   claim @strips == if result is some(strip) { old @strips + [strip] } else { old @strips }
   claim @rows == old @rows and @width == old @width
+  claim every x: Int, y: Int {
+    is_taken = result is some(strip) and strip.picture.has(x, y)
+    is_taken == ((old @ink).has(x, y) and cut.has_above(x, y))
+      and @ink.has(x, y) == ((old @ink).has(x, y) and not cut.has_above(x, y))
+  }
+
   claim every x: Int, y: Int {
     if @ink.has(x, y) { y >= cut.mask.top }
   }
@@ -163,6 +177,9 @@ proof fn one_more_strip(strips: [Strip], strip: Strip) {
 pub fn Sheet.cut_off_rest(edit self, staff_count: Int) -> Strip? {
   claim @strips == if result is some(strip) { old @strips + [strip] } else { old @strips }
   claim has_each_pixel_once(@strips, old @rows, old @width)
+  claim every x: Int, y: Int {
+    (result is some(strip) and strip.picture.has(x, y)) == (old @ink).has(x, y)
+  }
 
   end = @ink.bottom()
   @add_white_row()
