@@ -43,6 +43,7 @@ export fn Cutter.row_size(self) -> Int { band.row_size(@sheet.width) }
 // The leftmost pixel of a byte is its highest bit, 1 is black, and any bits after the last pixel
 // are ignored. A row of the wrong size fails, and changes nothing.
 export fn Cutter.push_row(edit self, row: [u8]) -> List<Strip> fails Problem {
+  claim terminates
   claim fails == (row.size != @sheet.width.ceil_div(8))
   claim if fails { identical(self, old self) }
   claim @sheet.width == old @sheet.width
@@ -64,6 +65,7 @@ export fn Cutter.push_row(edit self, row: [u8]) -> List<Strip> fails Problem {
 
 // Returns the page's remaining strips, from top to bottom. The next row starts a new page.
 export fn Cutter.end_page(edit self) -> List<Strip> {
+  claim terminates
   claim has_each_pixel_once(old @sheet.strips + result, old @sheet.rows, @sheet.width)
   claim flags_each_tear(old @sheet.strips + result)
   claim flags_only_tears(old @sheet.strips + result, old @sheet.rows, @sheet.width)
@@ -96,6 +98,7 @@ fn Cutter.cut_finished_systems(edit self) -> List<Strip> {
 
   var strips = List<Strip>()
   while @layout.next_parting(@sheet.ink) is some(parting) {
+    decreases @layout.waiting.size
     invariant every staves: List<Outline> {
       if (old self).keeps_whole(staves) { @keeps_whole(staves) }
     }

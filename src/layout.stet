@@ -65,6 +65,7 @@ pub fn Layout.look_at_row(edit self, ink: Band, is_page_over: Bool) {
 // again.
 pub fn Layout.next_parting(edit self, ink: Band) -> Parting? {
   claim @is_page_over == old @is_page_over
+  claim result is none or @waiting.size < old @waiting.size
 
   // No staff is forgotten or leaves its system, and none is left waiting at the end of the page.
   claim if result is some(parting) {

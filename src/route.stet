@@ -69,6 +69,8 @@ fn cheapest_route(grid: Grid, may_cross_ink: Bool) -> List<Spot>? {
   }
 
   loop {
+    decreases search.work_left()
+
     tip = try search.tips.pop(is_cheaper)
     if tip.spot.column == grid.columns - 1 { return search.route_back_from(tip.spot) }
 
@@ -85,6 +87,9 @@ type Search {
   clearances: List<List<Int>>,
   headings: List<List<Heading>>,
   tips: Heap<Tip>,
+
+  // The cells in the order that they were reached. Only the proofs have this.
+  order: ProofOnly<List<Spot>> = proof_only([]),
 }
   claim @headings.size == @grid.cells.size and every row in @headings { row.size == @grid.columns }
   claim every tip in @tips.items() { is_reached(@headings, tip.spot) }
@@ -97,6 +102,19 @@ type Search {
         and (spot.column == 0 or is_reached(@headings, previous(@headings, spot)))
     }
   }
+
+  // That one was reached earlier, so the way back never goes in a circle.
+  claim every spot: Spot { is_reached(@headings, spot) == @order.has(spot) }
+  claim every spot in @order {
+    spot.column == 0 or turn_of(@order, previous(@headings, spot)) < turn_of(@order, spot)
+  }
+
+spec fn turn_of(order: [Spot], spot: Spot) -> Int { order.find(spot) else order.size }
+
+// Each step of the search makes this smaller.
+spec fn Search.work_left(self) -> Int {
+  @tips.size + @headings.sum(row => row.count(heading => heading is :unreached))
+}
 
 spec fn is_reached(headings: [List<Heading>], spot: Spot) -> Bool {
   0 <= spot.row < headings.size
@@ -126,7 +144,7 @@ inline fn Search.extend(edit self, from: Tip, heading: Heading) {
   proved require heading is not :unreached
   proved require from.spot.column + heading.columns == 0 or is_reached(@headings, from.spot)
 
-  claim identical(@grid, old @grid)
+  claim identical(@grid, old @grid) and @work_left() == (old self).work_left()
   claim every spot: Spot {
     if is_reached(old @headings, spot) { is_reached(@headings, spot) }
   }
@@ -144,6 +162,7 @@ inline fn Search.extend(edit self, from: Tip, heading: Heading) {
 
   @headings[row][column] = heading
   @tips.push(tip, is_cheaper)
+  @order = proof_only(@order + [tip.spot])
 }
 
 fn Search.route_back_from(self, end: Spot) -> List<Spot> {
@@ -153,6 +172,7 @@ fn Search.route_back_from(self, end: Spot) -> List<Spot> {
 
   var route: List<Spot> = [end], spot = end
   while spot.column > 0 {
+    decreases turn_of(@order, spot)
     invariant route.size > 0 and route[0] == end and route[route.size - 1] == spot
     invariant is_reached(@headings, spot)
       and every each in route { @grid.is_open(each.row, each.column) }
