@@ -13,6 +13,7 @@ pub type Problem = width_out_of_range | wrong_row_size
 
 // Cuts one page after another, all of the same width.
 pub type Cutter { pub readonly sheet: Sheet, pub readonly layout: Layout }
+  claim @layout.page_width == @sheet.width
 
 pub spec fn Cutter.is_at_top(self) -> Bool { @sheet.rows.is_empty() and @sheet.strips.is_empty() }
 

@@ -3,6 +3,12 @@
 // The leftmost pixel of a byte is its highest bit, and 1 is black. x counts columns from the left
 // of the page, and y counts rows from its top.
 
+must only panic explicitly
+
+// A row or a column, which may be off the page. The range only leaves room for arithmetic: a
+// million rows a second would take 35 years to reach its end.
+pub type Position = Int where -(1 << 50) <= it <= 1 << 50
+
 pub data Pixel { x: Int, y: Int }
 
 // Returns the number of bytes in a row of `width` pixels.
@@ -27,16 +33,22 @@ pub fn is_black_at(row: [u8], x: Int) -> Bool {
 }
 
 pub fn flip(edit row: [u8], x: Size) {
+  require x < 8 * row.size
+
   claim every at: Int { has_pixel(row, at) == (has_pixel(old row, at) != (at == x)) }
 
   row[x / 8] ^= bit_for(x)
 }
 
 // Some consecutive rows of a page. Everything above and below them counts as white.
-pub data Band { top: Int = 0, rows: List<List<u8>> = [] }
+pub data Band { top: Position = 0, rows: List<List<u8>> = [] }
 
 // Returns the first row after the band.
 pub fn Band.bottom(self) -> Int { @top + @rows.size }
+
+pub spec fn Band.has_rows_of(self, size: Int) -> Bool {
+  every row in @rows { row.size == size }
+}
 
 pub spec fn Band.has(self, x: Int, y: Int) -> Bool {
   @top <= y < @top + @rows.size and has_pixel(@rows[y - @top], x)
@@ -78,7 +90,7 @@ pub fn Band.each_black(self, top: Int, bottom: Int, visit: fn(Int, Int)) {
 // in it, so the boundary can have any shape.
 pub data Cut { mask: Band }
 
-pub fn Cut.straight(y: Int) -> Cut { Cut { mask: Band { top: y } } }
+pub fn Cut.straight(y: Position) -> Cut { Cut { mask: Band { top: y } } }
 
 pub spec fn Cut.has_above(self, x: Int, y: Int) -> Bool { y < @mask.top or @mask.has(x, y) }
 
@@ -86,6 +98,13 @@ pub fn Cut.is_above(self, x: Int, y: Int) -> Bool { y < @mask.top or @mask.is_bl
 
 // Removes the ink that's above the cut, and returns it.
 pub fn Band.remove_above(edit self, cut: Cut) -> Band {
+  proved require @rows.is_empty()
+    or (@has_rows_of(@rows[0].size) and cut.mask.has_rows_of(@rows[0].size))
+
+  claim every size: Int {
+    if (old self).has_rows_of(size) { @has_rows_of(size) and result.has_rows_of(size) }
+  }
+
   claim every x: Int, y: Int {
     is_above = cut.has_above(x, y)
     result.has(x, y) == ((old self).has(x, y) and is_above)
@@ -99,6 +118,17 @@ pub fn Band.remove_above(edit self, cut: Cut) -> Band {
   var upper = replace(edit self, Band { top: @top + whole_rows, rows: lower_rows })
 
   for at in 0..min(cut.mask.bottom() - @top, @rows.size) {
+    invariant upper.rows.size == whole_rows + at and upper.top == old @top
+    invariant every y in 0..@rows.size { @rows[y].size == (old @rows)[whole_rows + y].size }
+    invariant every y in 0..upper.rows.size { upper.rows[y].size == (old @rows)[y].size }
+    invariant every y in at..@rows.size { @rows[y] == (old @rows)[whole_rows + y] }
+    invariant every y in 0..whole_rows { upper.rows[y] == (old @rows)[y] }
+    invariant every y in 0..at, x: Int {
+      was_black = has_pixel((old @rows)[whole_rows + y], x)
+      has_pixel(upper.rows[whole_rows + y], x) == (was_black and cut.mask.has(x, @top + y))
+        and has_pixel(@rows[y], x) == (was_black and not cut.mask.has(x, @top + y))
+    }
+
     upper.rows.push(remove_masked(edit @rows[at], cut.mask.rows[@top + at - cut.mask.top]))
   }
 
@@ -109,6 +139,7 @@ pub fn Band.remove_above(edit self, cut: Cut) -> Band {
 fn remove_masked(edit row: [u8], mask: [u8]) -> List<u8> {
   require mask.size == row.size
 
+  claim result.size == row.size
   claim every x: Int {
     has_pixel(result, x) == (has_pixel(old row, x) and has_pixel(mask, x))
   }
@@ -152,11 +183,15 @@ pub fn Band.pixels_touching(self, other: Band) -> List<Pixel> {
 }
 
 fn Band.has_ink_around(self, x: Int, y: Int) -> Bool {
+  require 0 <= x < Int.max_value() and Int.min_value() < y < Int.max_value()
+
   claim result == @touches(x, y)
 
   @has_ink_beside(x, y - 1) or @has_ink_beside(x, y) or @has_ink_beside(x, y + 1)
 }
 
 fn Band.has_ink_beside(self, x: Int, y: Int) -> Bool {
+  require 0 <= x < Int.max_value()
+
   @is_black(x - 1, y) or @is_black(x, y) or @is_black(x + 1, y)
 }

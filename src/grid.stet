@@ -143,7 +143,7 @@ fn spread(edit row: [Int], next: [Int]) {
 pub fn Grid.cut_along(self, route: [Spot]) -> Cut {
   proved require @is_route(route)
 
-  claim @gap.contains(result)
+  claim @gap.contains(result) and result.mask.has_rows_of(row_size(@gap.tops.size))
 
   (first_row, crossings) = @crossings_of(route)
   top = @top + first_row * @cell_size
@@ -256,6 +256,7 @@ fn toggle(edit crossings: [List<Bool>], row: Int, column: Int) {
 fn Grid.pixels_of(self, is_black: [Bool]) -> List<u8> {
   require is_black.size == @columns
 
+  claim result.size == row_size(@gap.tops.size)
   claim every x in 0..@gap.tops.size { has_pixel(result, x) == is_black[x / @cell_size] }
 
   var row = List.filled(row_size(@gap.tops.size), u8(0))

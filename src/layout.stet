@@ -1,6 +1,6 @@
 // Groups staves into systems, and decides when and where to cut between them.
 
-import ./band { Band, Cut }
+import ./band { Band, Cut, row_size }
 import ./finder { Finder }
 import ./grid { Gap }
 import ./left_line { Edge, is_joined_across, is_loose_across, line_length, margin }
@@ -8,7 +8,7 @@ import ./outline { Outline }
 import ./route { find_cut }
 
 pub type Layout {
-  page_width: Size,
+  pub readonly page_width: Size,
   finder: Finder,
 
   // The staves of the system that the next strip will have.
@@ -23,6 +23,8 @@ pub type Layout {
   // Once this is true, whatever was waiting for rows is decided as if the paper went on, blank.
   pub readonly is_page_over: Bool = false,
 }
+  claim every staff in @system { staff.tops.size == @page_width }
+  claim every staff in @waiting { staff.tops.size == @page_width }
 
 // The staves that have been found, and aren't yet in a strip.
 pub spec fn Layout.staves(self) -> [Outline] { @system + @waiting }
@@ -48,7 +50,7 @@ pub fn Layout.new(page_width: Size) -> Layout {
 
 // Looks at the newest row of `ink`. It has to be called once for each row.
 pub fn Layout.look_at_row(edit self, ink: Band, is_page_over: Bool) {
-  claim @system == old @system and @is_page_over == is_page_over
+  claim @system == old @system and @is_page_over == is_page_over and @page_width == old @page_width
   claim every staff in old @waiting { @waiting.has(staff) }
 
   @is_page_over = is_page_over
@@ -64,7 +66,8 @@ pub fn Layout.look_at_row(edit self, ink: Band, is_page_over: Bool) {
 // Returns the next cut, if the rows so far decide it. It has to be made before this is called
 // again.
 pub fn Layout.next_parting(edit self, ink: Band) -> Parting? {
-  claim @is_page_over == old @is_page_over
+  claim @is_page_over == old @is_page_over and @page_width == old @page_width
+  claim if result is some(parting) { parting.cut.mask.has_rows_of(row_size(@page_width)) }
   claim result is none or @waiting.size < old @waiting.size
 
   // No staff is forgotten or leaves its system, and none is left waiting at the end of the page.
@@ -148,7 +151,9 @@ fn level_size(staves: [Outline]) -> Size {
 // Returns the cut between a system and the staves below it, or none if they belong together.
 fn cut_between(system: [Outline], level: [Outline], gap: Gap, ink: Band) -> Cut? {
   claim if result is some(cut) {
-    gap.contains(cut) and every staff in system + level { is_loose_across(gap, staff, ink) }
+    gap.contains(cut)
+      and cut.mask.has_rows_of(row_size(gap.tops.size))
+      and every staff in system + level { is_loose_across(gap, staff, ink) }
   }
 
   // Any staff's line counts, since it may pass a short staff on its way to one that's farther down.

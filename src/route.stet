@@ -4,7 +4,7 @@
 // detour is cheaper than one pixel of ink. Among white routes, the cheapest is the one that stays
 // farthest from ink, which leaves each loose marking on the side that it's closer to.
 
-import ./band { Band, Cut }
+import ./band { Band, Cut, row_size }
 import ./grid { Gap, Grid, Spot, is_step, straight_step }
 
 // Returns none if the gap is closed somewhere.
@@ -14,7 +14,9 @@ import ./grid { Gap, Grid, Spot, is_step, straight_step }
 pub fn find_cut(ink: Band, gap: Gap, cell_size: Int) -> Cut? {
   require cell_size >= 1
 
-  claim if result is some(cut) { gap.contains(cut) }
+  claim if result is some(cut) {
+    gap.contains(cut) and cut.mask.has_rows_of(row_size(gap.tops.size))
+  }
 
   for x, top in gap.tops {
     if top >= gap.bottoms[x] { return none }

@@ -3,7 +3,9 @@
 // This is the only module that moves ink. The others just look at it and propose cuts, so no
 // mistake of theirs can lose a pixel or hide a tear.
 
-import ./band { Band, Cut, Pixel, has_pixel, row_size }
+must only panic explicitly
+
+import ./band { Band, Cut, Pixel, Position, has_pixel, row_size }
 import ./outline { Outline }
 import ./rules {
   copies, flags_each_tear, flags_only_tears, has_each_pixel_once, is_rightly_flagged, was_scanned,
@@ -24,6 +26,7 @@ pub type Sheet {
   pub readonly strips: ProofOnly<List<Strip>> = proof_only([]),
 }
   claim @ink.top + @ink.rows.size == @rows.size
+  claim @ink.has_rows_of(row_size(@width))
 
   // Each black pixel is either still here, or in one strip.
   claim every x: Int, y: Int {
@@ -70,6 +73,7 @@ pub fn Sheet.add_row(edit self, row: [u8]) {
 fn without_padding(row: [u8], width: Size) -> List<u8> {
   require row.size == row_size(width)
 
+  claim result.size == row.size
   claim every x: Int { has_pixel(result, x) == (x < width and has_pixel(row, x)) }
 
   var pixels = copy row
@@ -91,6 +95,7 @@ pub fn Sheet.add_white_row(edit self) {
 pub fn Sheet.cut_off(edit self, cut: Cut, staff_count: Int) -> Strip? {
   // A tear can only be seen once the row below the cut has arrived.
   require cut.mask.bottom() < @ink.bottom()
+  proved require cut.mask.has_rows_of(row_size(@width))
 
   claim @strips == if result is some(strip) { old @strips + [strip] } else { old @strips }
   claim @rows == old @rows and @width == old @width
@@ -181,7 +186,7 @@ pub fn Sheet.cut_off_rest(edit self, staff_count: Int) -> Strip? {
     (result is some(strip) and strip.picture.has(x, y)) == (old @ink).has(x, y)
   }
 
-  end = @ink.bottom()
+  end = Position.of(@ink.bottom()) else panic("a page has more than 2^50 rows")
   @add_white_row()
   @cut_off(Cut.straight(end), staff_count)
 }

@@ -1,11 +1,19 @@
 // The pictures that the library hands out.
 
-import ./band { Band, has_bit, has_pixel, is_black_at }
+must only panic explicitly
+
+import ./band { Band, has_bit, has_pixel, is_black_at, row_size }
 
 // A black and white picture that's `width` by `height` pixels, whose corner belongs at column
 // `left` and row `top` of the page. `pixels` has its rows one after another, `row_size` bytes each.
 // The leftmost pixel of a byte is its highest bit, and 1 is black. `left` is a multiple of 8.
 pub data Picture { left: Int, top: Int, width: Int, height: Int, row_size: Int, pixels: List<u8> }
+  where 0 <= left
+      and left % 8 == 0
+      and width > 0
+      and height > 0
+      and top <= Int.max_value() - height,
+    row_size == width.ceil_div(8) and pixels.size == row_size * height
 
 // One line of music.
 pub data Strip {
@@ -49,7 +57,7 @@ pub spec fn Picture.touches(self, x: Int, y: Int) -> Bool {
 
 // Says whether the picture has ink at column x and row y of the page.
 pub fn Picture.is_black(self, x: Int, y: Int) -> Bool {
-  if not (@top <= y < @top + @height) { return false }
+  if x < @left or not (@top <= y < @top + @height) { return false }
   start = (y - @top) * @row_size
   is_black_at(@pixels[start..start + @row_size], x - @left)
 }
@@ -57,6 +65,7 @@ pub fn Picture.is_black(self, x: Int, y: Int) -> Bool {
 // Returns the smallest picture that has all of the ink and starts at a whole byte, or none if
 // there's no ink.
 pub fn crop(ink: Band, page_width: Size) -> Picture? {
+  proved require ink.has_rows_of(row_size(page_width))
   proved require every x: Int, y: Int {
     if ink.has(x, y) { x < page_width }
   }
@@ -76,7 +85,8 @@ pub fn crop(ink: Band, page_width: Size) -> Picture? {
 // Returns the bytes from `start` up to `end` of some rows, the first of which is row `top` of the
 // page.
 fn picture_of(rows: [List<u8>], top: Int, start: Int, end: Int, page_width: Size) -> Picture {
-  proved require 0 <= start
+  proved require 0 <= start < end <= row_size(page_width) and rows.size > 0
+  proved require top + rows.size <= Int.max_value() and every row in rows { end <= row.size }
 
   claim every x: Int, y: Int {
     is_inside = top <= y < top + rows.size and start * 8 <= x < min(end * 8, page_width)
@@ -95,6 +105,8 @@ fn picture_of(rows: [List<u8>], top: Int, start: Int, end: Int, page_width: Size
 
 // Returns the bytes from `start` up to `end` of each row, one row after another.
 fn joined(rows: [List<u8>], start: Int, end: Int) -> List<u8> {
+  proved require 0 <= start <= end and every row in rows { end <= row.size }
+
   claim result.size == rows.size * (end - start)
   claim every y in 0..rows.size, at in start..end {
     end <= rows[y].size and result[y * (end - start) + at - start] == rows[y][at]
@@ -109,7 +121,10 @@ fn has_ink(row: [u8]) -> Bool { row.any(byte => byte != 0) }
 
 // Returns the start and the end of the range of bytes that has every row's ink.
 fn inked_bytes(rows: [List<u8>]) -> (Int, Int) {
+  require rows.size > 0
+
   claim result.0 >= 0
+  claim result.1 == 0 or any row in rows { result.1 <= row.size }
   claim every row in rows {
     every at, byte in row {
       if byte != 0 { result.0 <= at < result.1 }

@@ -1,7 +1,6 @@
 // Scans that are far from perfect.
 
 import random
-import ./outcome { summary }
 import /examples/engraver { left_line, staff }
 import /examples/page { Page, Scanner }
 import /scorecut { Cutter }
