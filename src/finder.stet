@@ -3,8 +3,10 @@
 // It watches every eighth column for five thin, evenly spaced marks. Tilt makes no difference to
 // those. Each such clue is then traced, to see whether it's part of a staff.
 
+must only panic explicitly
+
 import ./band { Band, is_black_at }
-import ./staff { Section, Staff, tolerance, trace }
+import ./staff { Section, Staff, nearest, tolerance, trace }
 
 const column_step = 8
 
@@ -15,7 +17,7 @@ const min_space = 4.5
 const max_thickness = 0.45
 
 pub type Finder {
-  page_width: Size,
+  pub readonly page_width: Size,
   columns: List<Column>,
 
   // The clues that are still to be traced, oldest first.
@@ -23,9 +25,10 @@ pub type Finder {
 
   // The oldest clue can't be judged until this many rows have arrived.
   rows_needed: Int,
-}
+} where columns.size == page_width.ceil_div(column_step)
+  claim every clue in @clues { clue.x < @page_width }
 
-data Clue { x: Int, seen_at_row: Int, section: Section }
+data Clue { x: Size, seen_at_row: Int, section: Section }
 
 pub fn Finder.new(page_width: Size) -> Finder {
   columns = List.filled(page_width.ceil_div(column_step), Column {})
@@ -35,6 +38,10 @@ pub fn Finder.new(page_width: Size) -> Finder {
 // Looks at the newest row of `ink`, and returns the staves that can now be told. It has to be
 // called once for each row. If the page is over, nothing waits for more rows.
 pub fn Finder.look_at_row(edit self, ink: Band, is_page_over: Bool = false) -> List<Staff> {
+  require ink.rows.size > 0
+
+  claim @page_width == old @page_width and every staff in result { staff.right() < @page_width }
+
   (y, row) = (ink.bottom() - 1, ink.rows[ink.rows.size - 1][..])
   for at in 0..@columns.size {
     x = at * column_step
@@ -54,6 +61,8 @@ pub fn Finder.may_find_more_above(self, y: Int) -> Bool {
 pub fn Finder.has_clues(self) -> Bool { not @clues.is_empty() }
 
 fn Finder.follow_clues(edit self, ink: Band, is_page_over: Bool) -> List<Staff> {
+  claim @page_width == old @page_width and every staff in result { staff.right() < @page_width }
+
   var staves = List<Staff>()
   while is_page_over or @rows_needed <= ink.bottom() {
     clue = @clues.first() else break
@@ -94,9 +103,7 @@ fn Clue.would_retrace(self, staff: Staff) -> Bool {
 }
 
 // A run of black pixels down a column.
-data Mark { top: Int, thickness: Int }
-
-fn Mark.middle(self) -> F64 { F64(@top) + F64(@thickness - 1) / 2.0 }
+data Mark { middle: F64, thickness: F64 }
 
 // `marks` has the last five that were finished, and `black_since` is the top of an unfinished one.
 data Column { marks: List<Mark> = [], black_since: Int? = none }
@@ -110,20 +117,20 @@ fn Column.add_pixel(edit self, y: Int, is_black: Bool) -> Section? {
 
   top = try @black_since.take()
   if @marks.size == 5 { _ = @marks.remove(0) }
-  @marks.push(Mark { top, thickness: y - top })
+  @marks.push(Mark { middle: (F64(top) + F64(y) - 1.0) / 2.0, thickness: F64(y) - F64(top) })
   if @marks.size == 5 { as_section(@marks) } else { none }
 }
 
 fn as_section(marks: [Mark]) -> Section? {
-  space = (marks[4].middle() - marks[0].middle()) / 4.0
+  require marks.size == 5
+
+  space = (marks[4].middle - marks[0].middle) / 4.0
   if space < min_space { return none }
   for line, mark in marks {
-    error = mark.middle() - marks[0].middle() - F64(line) * space
-    if F64(mark.thickness) > max_thickness * space or error.abs() > F64(tolerance(space)) {
-      return none
-    }
+    error = mark.middle - marks[0].middle - F64(line) * space
+    if mark.thickness > max_thickness * space or error.abs() > F64(tolerance(space)) { return none }
   }
 
-  thickness = marks.map(mark => mark.thickness).sorted()[2]
-  Section { middle: marks[0].middle() + 2.0 * space, space, thickness }
+  thickness = marks.map(mark => nearest(mark.thickness)).sorted()[2]
+  Section { middle: marks[0].middle + 2.0 * space, space, thickness }
 }

@@ -1,12 +1,20 @@
 // Divides the gap between two systems into cells, and turns a route through them into a cut.
 
-import ./band { Band, Cut, flip, has_pixel, row_size }
+import ./band { Band, Cut, Position, flip, has_pixel, row_size }
 
 // In column x, a cut may use the rows from `tops[x]` up to `bottoms[x]`.
 // Ink in the first `spared_above` and the last `spared_below` of those is only torn as a last
 // resort.
-pub data Gap { tops: List<Int>, bottoms: List<Int>, spared_above: Int = 0, spared_below: Int = 0 }
-  where 0 < tops.size == bottoms.size
+pub data Gap {
+  tops: List<Position>,
+  bottoms: List<Position>,
+  spared_above: Size = 0,
+  spared_below: Size = 0,
+} where 0 < tops.size == bottoms.size
+
+pub spec fn Gap.is_open(self) -> Bool {
+  every x in 0..@tops.size { @tops[x] < @bottoms[x] }
+}
 
 // Returns the first row that's below all of it.
 pub fn Gap.bottom(self) -> Int {

@@ -1,6 +1,6 @@
 // Groups staves into systems, and decides when and where to cut between them.
 
-import ./band { Band, Cut, row_size }
+import ./band { Band, Cut, Position, row_size }
 import ./finder { Finder }
 import ./grid { Gap }
 import ./left_line { Edge, is_joined_across, is_loose_across, line_length, margin }
@@ -150,6 +150,9 @@ fn level_size(staves: [Outline]) -> Size {
 
 // Returns the cut between a system and the staves below it, or none if they belong together.
 fn cut_between(system: [Outline], level: [Outline], gap: Gap, ink: Band) -> Cut? {
+  proved require gap.is_open()
+    and every staff in system + level { staff.tops.size == gap.tops.size }
+
   claim if result is some(cut) {
     gap.contains(cut)
       and cut.mask.has_rows_of(row_size(gap.tops.size))
@@ -206,12 +209,12 @@ spec fn is_space_between(
 
 // Returns none if some column has no row that's below all of `upper` and above all of `lower`.
 fn gap_between(upper: [Outline], lower: [Outline]) -> Gap? {
-  claim if result is some(gap) { is_gap_between(gap, upper, lower) }
+  claim if result is some(gap) { gap.is_open() and is_gap_between(gap, upper, lower) }
 
   // A short staff's own slope may be that of a curl, so it follows the longest one.
   (above, below) = (longest(upper), longest(lower))
   guide = if above.length() >= below.length() { above } else { below }
-  var tops = List<Int>(), bottoms = List<Int>()
+  var tops = List<Position>(), bottoms = List<Position>()
   for x in 0..guide.tops.size {
     invariant tops.size == x and bottoms.size == x
     invariant every at in 0..x {
@@ -231,7 +234,12 @@ fn gap_between(upper: [Outline], lower: [Outline]) -> Gap? {
   Gap { tops, bottoms }
 }
 
-fn space_between(upper: [Outline], lower: [Outline], x: Size, guide: Outline) -> (Int, Int) {
+fn space_between(
+  upper: [Outline],
+  lower: [Outline],
+  x: Size,
+  guide: Outline,
+) -> (Position, Position) {
   claim is_space_between(result.0, result.1, upper, lower, x, guide)
   claim every staff in upper + lower { staff.tops.size == guide.tops.size }
 

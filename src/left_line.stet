@@ -1,11 +1,14 @@
 // Looks for the line, bracket or brace that joins staves at their left.
 
-import ./band { Band }
+must only panic explicitly
+
+import ./band { Band, Position }
 import ./grid { Gap }
 import ./outline { Outline, lean_rows }
 
 // The columns from `left` up to `right`, in the rows from `top` up to `bottom`.
-pub data Area { left: Int, right: Int, top: Int, bottom: Int } where left < right and top <= bottom
+pub data Area { left: Int, right: Int, top: Position, bottom: Position }
+  where -(1 << 54) <= left < right <= left + (1 << 54) and left <= 1 << 56 and top <= bottom
 
 // A line is given as its column in each row, from row `top` down. It's a staff's left-hand line if
 // it stays in the margin at column `end`, and at least three quarters of it is black.
@@ -40,6 +43,8 @@ pub spec fn is_loose_across(gap: Gap, staff: Outline, ink: Band) -> Bool {
 
 // Says whether a line joins the staff to whatever is on the other side of the gap.
 pub fn is_joined_across(gap: Gap, staff: Outline, ink: Band) -> Bool {
+  proved require gap.is_open() and gap.tops.size == staff.tops.size
+
   claim result or is_loose_across(gap, staff, ink)
 
   staff.left_ends.any(end => has_line(ink, margin(staff, end, gap)))
@@ -47,13 +52,17 @@ pub fn is_joined_across(gap: Gap, staff: Outline, ink: Band) -> Bool {
 
 // Returns the part of a gap that a line at one of a staff's left ends would run through.
 pub fn margin(staff: Outline, end: Size, gap: Gap) -> Area {
+  require end < staff.tops.size == gap.tops.size and gap.tops[end] <= gap.bottoms[end]
+
   area_beside(staff, end, gap.tops[end], gap.bottoms[end])
 }
 
 // Returns where a staff's left-hand line would be in some rows above or below it. That's from 2.5
 // spaces outside column `end` to 1 space inside, which takes in a brace and leaves out the clef. It
 // leans as far as the staff does.
-pub fn area_beside(staff: Outline, end: Size, top: Int, bottom: Int) -> Area {
+pub fn area_beside(staff: Outline, end: Size, top: Position, bottom: Position) -> Area {
+  require end < staff.tops.size and top <= bottom
+
   claim result.top == top and result.bottom == bottom
   claim every y in top..bottom, x: Int {
     if is_in_margin(x, y, staff, end) { result.left <= x < result.right }
@@ -84,6 +93,7 @@ pub fn has_line(ink: Band, area: Area) -> Bool {
   var whites = List.filled(area.right - area.left, 0)
   for y in area.top..area.bottom {
     invariant whites.size == area.right - area.left
+      and every count in whites { count <= y - area.top }
     invariant every line: List<Int> {
       if runs_through(line, area) {
         at = if y == area.top { 0 } else { line[y - area.top - 1] - area.left }
@@ -118,9 +128,11 @@ pub type Edge = top | bottom
 
 // Returns how many rows a line runs into the area from one edge, before it has too many white
 // pixels.
-pub fn line_length(ink: Band, area: Area, from: Edge, max_whites: Int) -> Int {
+pub fn line_length(ink: Band, area: Area, from: Edge, max_whites: Int) -> Size {
   var whites = List.filled(area.right - area.left, 0)
   for length in 0..area.bottom - area.top {
+    invariant every count in whites { count <= length }
+
     y = if from is :top { area.top + length } else { area.bottom - 1 - length }
     whites = lengthened(whites, ink, area.left, y)
     if whites.all(count => count > max_whites) { return length }
@@ -132,6 +144,12 @@ pub fn line_length(ink: Band, area: Area, from: Edge, max_whites: Int) -> Int {
 // For each column from `left` on, `whites` has the fewest white pixels of any line that ends there.
 // Returns the same for lines that go on into row y.
 fn lengthened(whites: [Int], ink: Band, left: Int, y: Int) -> List<Int> {
+  proved require left <= 1 << 56 and every count in whites { count < Int.max_value() }
+
+  claim every count in result {
+    any before in whites { count <= before + 1 }
+  }
+
   claim result.size == whites.size
   claim every at in 0..whites.size, from in 0..whites.size {
     if -1 <= at - from <= 1 { result[at] <= whites[from] + Int(not ink.has(left + at, y)) }

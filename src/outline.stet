@@ -1,30 +1,41 @@
 // Where a staff is, in whole numbers. Tracing works in floats, and everything after it works from
 // an outline, so that claims can say exactly which pixels belong to a staff and to its margin.
 
-import ./band { Band, Cut }
-import ./staff { Staff, nearest }
+must only panic explicitly
+
+import ./band { Band, Cut, Position }
+import ./staff { Measure, Staff, nearest }
 
 // A lean is the number of columns that an upright line moves to the right in this many rows.
 pub const lean_rows = 1024
+
+// No line is followed that leans by more than 45 degrees.
+type Lean = Int where -lean_rows <= it <= lean_rows
 
 // The staff is in the columns from `left` to `right`. In column x, it has the rows from `tops[x]`
 // up to `bottoms[x]`. Those cover the page's whole width, as if the staff carried straight on.
 pub data Outline {
   left: Size,
   right: Size,
-  tops: List<Int>,
-  bottoms: List<Int>,
+  tops: List<Measure>,
+  bottoms: List<Measure>,
 
   // The columns at which a left-hand line could meet it.
-  left_ends: List<Int>,
+  left_ends: List<Size>,
 
   // The number of rows from its top line to its bottom one, which is four spaces.
-  span: Size,
-  lean: Int,
-} where left <= right < tops.size == bottoms.size
+  span: Measure,
+  lean: Lean,
+}
+  where left <= right < tops.size == bottoms.size and span > 0,
+    left_ends.has(left) and every end in left_ends { end <= right }
 
 pub fn Outline.of(staff: Staff, ink: Band, page_width: Size) -> Outline {
+  require staff.right() < page_width
+
   claim result.tops.size == page_width
+    and result.left == staff.left
+    and result.right == staff.right()
 
   Outline {
     left: staff.left,
@@ -32,8 +43,8 @@ pub fn Outline.of(staff: Staff, ink: Band, page_width: Size) -> Outline {
     tops: List.filled_by(page_width, x => staff.top(x)),
     bottoms: List.filled_by(page_width, x => staff.bottom(x)),
     left_ends: staff.left_ends(ink),
-    span: nearest(4.0 * staff.space()),
-    lean: nearest(-staff.slope() * F64(lean_rows)),
+    span: max(1, nearest(4.0 * staff.space())),
+    lean: nearest(-staff.slope() * F64(lean_rows)).clamp(-lean_rows, lean_rows),
   }
 }
 
@@ -63,7 +74,7 @@ pub spec fn Outline.reach(self, x: Int, guide: Outline) -> (Int, Int) {
 
 pub fn Outline.length(self) -> Int { @right - @left + 1 }
 
-pub fn Outline.rows_at(self, x: Size, guide: Outline) -> (Int, Int) {
+pub fn Outline.rows_at(self, x: Size, guide: Outline) -> (Position, Position) {
   require x < @tops.size == guide.tops.size
 
   claim result.0 == @reach(x, guide).0 and result.1 == @reach(x, guide).1

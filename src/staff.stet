@@ -3,6 +3,8 @@
 // A "space" is the distance from one line to the next. Every size here is a number of spaces, so
 // nothing depends on the scanner's resolution or the size of the print.
 
+must only panic explicitly
+
 import ./band { Band }
 
 // A staff is at least this many spaces long.
@@ -16,20 +18,23 @@ const left_end_reach = 15.0
 
 // Where five lines cross one column of pixels: the row of the middle one, the size of a space, and
 // how many pixels thick a line is.
-pub data Section { middle: F64, space: F64, thickness: Int }
+pub data Section { middle: F64, space: F64, thickness: Measure }
 
 // Line 0 is the top one, and 4 is the bottom one.
 fn Section.row_of(self, line: F64) -> F64 { @middle + (line - 2.0) * @space }
 
 // Returns how many pixels a line may be from where it's expected.
-pub fn tolerance(space: F64) -> Int { max(1, nearest(space / 6.0)) }
+pub fn tolerance(space: F64) -> Size { max(1, nearest(space / 6.0)) }
 
-pub fn nearest(position: F64) -> Int {
-  position.round().to_int() else panic("a position isn't finite")
+// A measurement in pixels. A sum of three of them is still a Position.
+pub type Measure = Int where -(1 << 48) <= it <= 1 << 48
+
+pub fn nearest(position: F64) -> Measure {
+  position.round().to_int(-(1 << 48), 1 << 48) else panic("a measurement is beyond any page")
 }
 
 // It has a section for each column, starting at `left`.
-pub type Staff { pub readonly left: Int, sections: List<Section> } where sections.size > 0
+pub type Staff { pub readonly left: Size, sections: List<Section> } where sections.size > 0
 
 // Returns its last column.
 pub fn Staff.right(self) -> Int { @left + @sections.size - 1 }
@@ -42,7 +47,7 @@ pub fn Staff.slope(self) -> F64 {
 }
 
 // Beyond the staff's ends, this is where it would be if it carried straight on.
-pub fn Staff.section(self, x: Int) -> Section {
+pub fn Staff.section(self, x: Size) -> Section {
   if @left <= x <= @right() { return @sections[x - @left] }
   end = x.clamp(@left, @right())
   section = @sections[end - @left]
@@ -50,20 +55,28 @@ pub fn Staff.section(self, x: Int) -> Section {
 }
 
 // Returns the first row of column x that's part of the staff, allowing for a line's thickness.
-pub fn Staff.top(self, x: Int) -> Int { nearest(@section(x).row_of(-0.2)) }
+pub fn Staff.top(self, x: Size) -> Measure { nearest(@section(x).row_of(-0.2)) }
 
 // Returns the first row of column x that's below the staff.
-pub fn Staff.bottom(self, x: Int) -> Int { nearest(@section(x).row_of(4.2)) + 1 }
+pub fn Staff.bottom(self, x: Size) -> Measure { nearest(@section(x).row_of(4.2) + 1.0) }
 
 // Follows five lines in both directions from column x. They may turn out not to be a staff.
-pub fn trace(ink: Band, page_width: Size, x: Int, start: Section) -> Staff {
+pub fn trace(ink: Band, page_width: Size, x: Size, start: Section) -> Staff {
+  require x < page_width
+
+  claim result.right() < page_width
+
   leftward = follow(ink, x, start, step: -1, columns: x)
   rightward = follow(ink, x, start, step: 1, columns: page_width - 1 - x)
   Staff { left: x - leftward.size, sections: leftward.reversed() + [start] + rightward }
 }
 
 // Returns the sections in one direction from `start_x`, as far as the lines go.
-fn follow(ink: Band, start_x: Int, start: Section, step: Int, columns: Int) -> List<Section> {
+fn follow(ink: Band, start_x: Size, start: Section, step: i8, columns: Size) -> List<Section> {
+  require step is -1 | 1
+
+  claim result.size <= columns
+
   var sections = List<Section>(), section = start, length = 0, last_seen = 0
   for distance in 1..=columns {
     // The slope so far carries it through chords and breaks. It counts for little at first.
@@ -121,7 +134,9 @@ fn look_at_line(ink: Band, x: Int, section: Section, line: Int) -> Sight {
   if last - first >= limit { :hidden } else { :clear(F64(first + last) / 2.0 - expected) }
 }
 
-fn nearest_black(ink: Band, x: Int, y: Int, reach: Int) -> Int? {
+fn nearest_black(ink: Band, x: Int, y: Measure, reach: Size) -> Int? {
+  claim if result is some(row) { y - reach <= row <= y + reach }
+
   for distance in 0..=reach {
     if ink.is_black(x, y - distance) { return y - distance }
     if ink.is_black(x, y + distance) { return y + distance }
@@ -189,7 +204,7 @@ fn mark_count(ink: Band, x: Int, section: Section) -> Int {
   var count = 0, was_black = false
   for y in nearest(section.row_of(-0.3))..=nearest(section.row_of(4.3)) {
     is_black = ink.is_black(x, y)
-    count += Int(is_black and not was_black)
+    if is_black and not was_black { count += 1 }
     was_black = is_black
   }
 
@@ -204,9 +219,13 @@ fn Staff.share_of_columns(self, is_counted: fn(Int, Section) -> Bool) -> F64 {
 
 // Returns the columns at which a left-hand line could meet it. Damage can make its real start
 // uncertain, and then there are several.
-pub fn Staff.left_ends(self, ink: Band) -> List<Int> {
+pub fn Staff.left_ends(self, ink: Band) -> List<Size> {
+  require @right() < 1 << 56
+
+  claim result.has(@left) and every end in result { end <= @right() }
+
   (space, reach) = (max(1, nearest(@space())), nearest(left_end_reach * @space()))
-  var ends: List<Int> = [@left], has_been_clear = false, break_size = 0
+  var ends: List<Size> = [@left], has_been_clear = false, break_size = 0
   for x in @left + 1..min(@left + reach, @right()) {
     column = look_at_column(ink, x, @section(x))
 
@@ -233,7 +252,7 @@ pub fn Staff.left_ends(self, ink: Band) -> List<Int> {
 
 // Says whether there are five lines like its own at column x and the next. The paper may have
 // curled since they were lost, so they can be up to a space and a half out of line.
-fn Staff.has_loose_end_at(self, ink: Band, x: Int) -> Bool {
+fn Staff.has_loose_end_at(self, ink: Band, x: Size) -> Bool {
   expected = @section(x)
   for sixths in -9..=9 {
     section = Section { ..expected, middle: expected.middle + F64(sixths) * expected.space / 6.0 }
