@@ -35,18 +35,19 @@ pub fn find_cut(ink: Band, gap: Gap, cell_size: Int) -> Cut? {
 
 // Passing ink at half the distance costs four times as much. The scale only has to keep the cost
 // well above 0 in the middle of a gap of any size.
-fn crowding_cost(clearance: Int, grid_rows: Int) -> Int {
-  closeness = 4 * straight_step * grid_rows / clearance
+fn crowding_cost(clearance: Size, grid_rows: Size) -> F64 {
+  require clearance > 0
+
+  closeness = F64(4 * straight_step * grid_rows / clearance)
   closeness * closeness
 }
 
-// The end of a route from the left edge, and what the route costs.
-data Tip { spot: Spot, ink: Size, crowding: Int }
+// The end of a route from the left edge, and what the route costs. The costs are whole numbers, but
+// in a very long gap they can be too large for an Int.
+data Tip { spot: Spot, ink: F64, crowding: F64 }
 
 fn is_cheaper(a: Tip, b: Tip) -> Bool {
-  // Crowding breaks a tie in ink. Written like this it has no branch, which the search's speed
-  // needs.
-  a.ink - Int(a.crowding < b.crowding) < b.ink
+  if a.ink == b.ink { a.crowding < b.crowding } else { a.ink < b.ink }
 }
 
 // Which way a route was going when it entered a cell.
@@ -67,7 +68,7 @@ fn cheapest_route(grid: Grid, may_cross_ink: Bool) -> List<Spot>? {
 
   var search = Search.new(grid, may_cross_ink)
   for row in 0..grid.cells.size {
-    search.extend(Tip { spot: Spot { row, column: -1 }, ink: 0, crowding: 0 }, :right)
+    search.extend(Tip { spot: Spot { row, column: -1 }, ink: 0.0, crowding: 0.0 }, :right)
   }
 
   loop {
@@ -157,8 +158,8 @@ inline fn Search.extend(edit self, from: Tip, heading: Heading) {
   var tip = Tip { ..from, spot: Spot { row, column } }
   match @grid.cells[row][column] {
     :white => tip.crowding += crowding_cost(@clearances[row][column], @grid.cells.size)
-    :ink if @may_cross_ink => tip.ink += 1
-    :spared_ink if @may_cross_ink => tip.ink += @grid.columns
+    :ink if @may_cross_ink => tip.ink += 1.0
+    :spared_ink if @may_cross_ink => tip.ink += F64(@grid.columns)
     :ink | :spared_ink | :wall => return
   }
 

@@ -72,6 +72,15 @@ test "a closed gap has no cut" {
   expect find_cut(Band {}, Gap { tops: [0, 5], bottoms: [2, 7] }, each(1, 2)) is none
 }
 
+test "a white route is found even if it's so long and narrow that its cost passes any Int" {
+  height = 900_000
+  var ink = Band { rows: List.filled(height, [u8(0b1010_0000)]) }
+  ink.rows[1] = [0b0010_0000]
+  ink.rows[height - 2] = [0b1000_0000]
+  cut = find_cut(ink, level_gap(3, 1, height - 1), 1) else panic("no cut")
+  expect not cut.is_above(0, 2) and cut.is_above(2, height - 3)
+}
+
 // The plain way to tell that a cut has to tear something: ink leads from the top row to the bottom.
 fn has_bridge(ink: Band, width: Int) -> Bool {
   var reached = Set<(Int, Int)>(), to_visit = List.filled_by(width, x => (x, 0))
