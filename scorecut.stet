@@ -1,5 +1,8 @@
 // Cuts scanned sheet music into whole lines of music as its rows of pixels arrive.
 
+// A panic costs the host its cutter, so every index, sum and contract in the library is proved.
+must only panic explicitly
+
 import ./src/band
 import ./src/layout { Layout }
 import ./src/outline { Outline }

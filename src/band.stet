@@ -3,8 +3,6 @@
 // The leftmost pixel of a byte is its highest bit, and 1 is black. x counts columns from the left
 // of the page, and y counts rows from its top.
 
-must only panic explicitly
-
 // A row or a column, which may be off the page. The range only leaves room for arithmetic: a
 // million rows a second would take 35 years to reach its end.
 pub type Position = Int where -(1 << 50) <= it <= 1 << 50
@@ -50,6 +48,12 @@ pub spec fn Band.has_rows_of(self, size: Int) -> Bool {
   every row in @rows { row.size == size }
 }
 
+pub spec fn Band.is_within(self, width: Int) -> Bool {
+  every x: Int, y: Int {
+    if @has(x, y) { x < width }
+  }
+}
+
 pub spec fn Band.has(self, x: Int, y: Int) -> Bool {
   @top <= y < @top + @rows.size and has_pixel(@rows[y - @top], x)
 }
@@ -71,19 +75,6 @@ pub fn Band.is_black(self, x: Int, y: Int) -> Bool {
   claim result == @has(x, y)
 
   @top <= y < @bottom() and is_black_at(@rows[y - @top], x)
-}
-
-// Calls `visit` with the x and y of each black pixel from row `top` up to row `bottom`.
-pub fn Band.each_black(self, top: Int, bottom: Int, visit: fn(Int, Int)) {
-  for y in max(top, @top)..min(bottom, @bottom()) {
-    row = @rows[y - @top]
-    for at, byte in row {
-      if byte == 0 { continue }
-      for x in at * 8..at * 8 + 8 {
-        if is_black_at(row, x) { visit(x, y) }
-      }
-    }
-  }
 }
 
 // Divides a page in two. The upper side has all that's above `mask`, and the pixels that are black

@@ -3,8 +3,6 @@
 // It watches every eighth column for five thin, evenly spaced marks. Tilt makes no difference to
 // those. Each such clue is then traced, to see whether it's part of a staff.
 
-must only panic explicitly
-
 import ./band { Band, is_black_at }
 import ./staff { Section, Staff, nearest, tolerance, trace }
 

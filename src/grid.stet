@@ -1,6 +1,6 @@
 // Divides the gap between two systems into cells, and turns a route through them into a cut.
 
-import ./band { Band, Cut, Position, flip, has_pixel, row_size }
+import ./band { Band, Cut, Position, flip, has_pixel, is_black_at, row_size }
 
 // In column x, a cut may use the rows from `tops[x]` up to `bottoms[x]`.
 // Ink in the first `spared_above` and the last `spared_below` of those is only torn as a last
@@ -16,11 +16,16 @@ pub spec fn Gap.is_open(self) -> Bool {
   every x in 0..@tops.size { @tops[x] < @bottoms[x] }
 }
 
-// Returns the first row that's below all of it.
-pub fn Gap.bottom(self) -> Int {
-  claim every bottom in @bottoms { bottom <= result }
+// Says whether it goes down as far as row y, in some column.
+pub spec fn Gap.reaches(self, y: Int) -> Bool {
+  any bottom in @bottoms { y <= bottom }
+}
 
-  @bottoms.max() else panic("a gap has columns")
+// Returns the first row that's below all of it.
+pub fn Gap.bottom(self) -> Position {
+  claim @bottoms.has(result) and every bottom in @bottoms { bottom <= result }
+
+  @bottoms.max() else never
 }
 
 // Everything above the gap is above the cut, and nothing below the gap is.
@@ -33,15 +38,24 @@ pub spec fn Gap.contains(self, cut: Cut) -> Bool {
 // A cell is a wall if any of it is outside the gap, or else ink if any of it is black.
 pub type Cell = white | ink | spared_ink | wall
 
+pub type CellSize = Int where 1 <= it <= 1 << 48
+
 // The gap in square cells, row by row.
 pub type Grid {
   pub readonly gap: read Gap,
   top: Int,
-  cell_size: Int,
+  cell_size: CellSize,
   pub readonly columns: Size,
   pub readonly cells: List<List<Cell>>,
-} where cell_size >= 1 and columns == gap.tops.size.ceil_div(cell_size)
+} where -(1 << 52) <= top <= 1 << 52 and columns == gap.tops.size.ceil_div(cell_size)
   claim every row in @cells { row.size == @columns }
+
+  // The first and last rows are all walls, so no step leads out of the grid.
+  claim @cells.size > 0
+  claim every column in 0..@columns {
+    @cells[0][column] is :wall and @cells[@cells.size - 1][column] is :wall
+  }
+
   claim every x in 0..@gap.tops.size, row in 0..@cells.size {
     @cells[row][x / @cell_size] is :wall or is_in_gap(@gap, x, @top + row * @cell_size, @cell_size)
   }
@@ -71,24 +85,27 @@ pub spec fn is_step(from: Spot, to: Spot) -> Bool {
   from.column == to.column or (from.row == to.row and -1 <= to.column - from.column <= 1)
 }
 
-// The first and last rows are all walls.
-pub fn Grid.new(ink: Band, gap: Gap, cell_size: Int) -> Grid {
-  require cell_size >= 1
+pub fn Grid.new(ink: Band, gap: Gap, cell_size: CellSize) -> Grid {
+  proved require gap.is_open() and ink.is_within(gap.tops.size)
 
   claim result.gap == gap
 
-  top = (gap.tops.min() else panic("a gap has columns")) - cell_size
+  top = (gap.tops.min() else never) - cell_size
   bottom = gap.bottom()
   columns = gap.tops.size.ceil_div(cell_size)
   rows = (bottom - top) / cell_size + 1
 
   var cells = List.filled(rows, List.filled(columns, Cell.white))
-  ink.each_black(top, bottom, (x, y) => {
+  for y in max(top, ink.top)..min(bottom, ink.bottom()) {
     invariant cells.size == rows and every row in cells { row.size == columns }
 
-    is_spared = y < gap.tops[x] + gap.spared_above or y >= gap.bottoms[x] - gap.spared_below
-    cells[(y - top) / cell_size][x / cell_size] = if is_spared { :spared_ink } else { :ink }
-  })
+    pixels = ink.rows[y - ink.top]
+    prove every x: Int {
+      if has_pixel(pixels, x) { ink.has(x, y) }
+    }
+
+    mark_ink(edit cells[(y - top) / cell_size], pixels, y, gap, cell_size)
+  }
 
   for x, first in gap.tops {
     invariant cells.size == rows and every row in cells { row.size == columns }
@@ -104,11 +121,39 @@ pub fn Grid.new(ink: Band, gap: Gap, cell_size: Int) -> Grid {
     build_walls(edit cells, x / cell_size, end, rows)
   }
 
+  prove every column in 0..columns {
+    cells[0][column] is :wall and cells[rows - 1][column] is :wall
+  } by {
+    x = column * cell_size
+    prove x < gap.tops.size and x / cell_size == column
+    prove not is_in_gap(gap, x, top + 0 * cell_size, cell_size)
+    prove not is_in_gap(gap, x, top + (rows - 1) * cell_size, cell_size)
+  }
+
   Grid { gap, top, cell_size, columns, cells }
+}
+
+// Marks the cells that have the ink of the page's row y.
+fn mark_ink(edit cells: [Cell], pixels: [u8], y: Int, gap: Gap, cell_size: CellSize) {
+  proved require cells.size == gap.tops.size.ceil_div(cell_size)
+  proved require every x: Int {
+    if has_pixel(pixels, x) { x < gap.tops.size }
+  }
+
+  for at, byte in pixels {
+    if byte == 0 { continue }
+    for x in at * 8..at * 8 + 8 {
+      if not is_black_at(pixels, x) { continue }
+      is_spared = y < gap.tops[x] + gap.spared_above or y >= gap.bottoms[x] - gap.spared_below
+      cells[x / cell_size] = if is_spared { :spared_ink } else { :ink }
+    }
+  }
 }
 
 // Makes walls of one column's cells, from row `start` up to row `end`.
 fn build_walls(edit cells: [List<Cell>], column: Int, start: Int, end: Int) {
+  proved require 0 <= start and end <= cells.size and every row in cells { 0 <= column < row.size }
+
   claim every row in 0..cells.size { cells[row].size == (old cells)[row].size }
   claim every row in 0..cells.size, at in 0..cells[row].size {
     cells[row][at]
@@ -121,18 +166,42 @@ fn build_walls(edit cells: [List<Cell>], column: Int, start: Int, end: Int) {
 // Steps of 3 and 4 make a good whole-number approximation of true distance.
 pub const straight_step = 3
 const diagonal_step = 4
+const far: Size = 1 << 56
 
 // Returns each cell's distance from the nearest ink or wall.
-pub fn Grid.clearances(self) -> List<List<Int>> {
-  far = @cells.size * straight_step
-  var distances = @cells.map(row => row.map(cell => if cell is :white { far } else { 0 }))
-  for row in 1..@cells.size { spread(edit distances[row], distances[row - 1]) }
-  for row in reverse 1..@cells.size { spread(edit distances[row - 1], distances[row]) }
+pub fn Grid.clearances(self) -> List<List<Size>> {
+  claim @has_clearances(result)
+
+  var distances: List<List<Size>> =
+    @cells.map(row => row.map(cell => if cell is :white { far } else { 0 }))
+  for row in 1..@cells.size {
+    invariant @has_clearances(distances)
+
+    spread(edit distances[row], distances[row - 1])
+  }
+
+  for row in reverse 1..@cells.size {
+    invariant @has_clearances(distances)
+
+    spread(edit distances[row - 1], distances[row])
+  }
+
   distances
 }
 
+// There's a distance for each cell, and a white cell's isn't 0.
+pub spec fn Grid.has_clearances(self, distances: [List<Size>]) -> Bool {
+  distances.size == @cells.size and every y, row in distances {
+    row.size == @columns and every x in 0..@columns { row[x] > 0 or @cells[y][x] is not :white }
+  }
+}
+
 // Lowers a row's distances to what they'd be by way of the next row, and then along the row.
-fn spread(edit row: [Int], next: [Int]) {
+fn spread(edit row: [Size], next: [Size]) {
+  require next.size == row.size
+
+  claim every x in 0..row.size { row[x] > 0 or (old row)[x] == 0 }
+
   for x in 0..row.size {
     var best = min(row[x], next[x] + straight_step)
     if x > 0 {
@@ -152,8 +221,18 @@ pub fn Grid.cut_along(self, route: [Spot]) -> Cut {
   proved require @is_route(route)
 
   claim @gap.contains(result) and result.mask.has_rows_of(row_size(@gap.tops.size))
+  claim @gap.reaches(result.mask.top + result.mask.rows.size)
 
   (first_row, crossings) = @crossings_of(route)
+  prove every spot in route {
+    @gap.reaches(@top + (spot.row + 1) * @cell_size)
+      and any first in @gap.tops { first <= @top + spot.row * @cell_size }
+  } by {
+    x = spot.column * @cell_size
+    prove x < @gap.tops.size and x / @cell_size == spot.column
+    prove is_in_gap(@gap, x, @top + spot.row * @cell_size, @cell_size)
+  }
+
   top = @top + first_row * @cell_size
   var is_above = List.filled(@columns, true), rows = List<List<u8>>()
   for at, crossed in crossings {
@@ -213,17 +292,16 @@ spec fn times_crossed(crossings: [List<Bool>], column: Int) -> Int {
 fn Grid.crossings_of(self, route: [Spot]) -> (Int, List<List<Bool>>) {
   proved require @is_route(route)
 
+  claim any spot in route { spot.row == result.0 }
+  claim any spot in route { spot.row == result.0 + result.1.size - 1 }
   claim every row in result.1 { row.size == @columns }
   claim every column in 0..@columns { times_crossed(result.1, column) % 2 == 1 }
   claim every at in 0..result.1.size, column in 0..@columns {
     if result.1[at][column] { @is_open(result.0 + at, column) }
   }
 
-  var first_row = route[0].row, last_row = route[0].row
-  for spot in route {
-    (first_row, last_row) = (min(first_row, spot.row), max(last_row, spot.row))
-  }
-
+  rows = route.map(spot => spot.row)
+  (first_row, last_row) = (rows.min() else never, rows.max() else never)
   var crossings = List.filled(last_row - first_row + 1, List.filled(@columns, false))
   var last_column = @columns
   for at, spot in route {
@@ -248,6 +326,8 @@ fn Grid.crossings_of(self, route: [Spot]) -> (Int, List<List<Bool>>) {
 }
 
 fn toggle(edit crossings: [List<Bool>], row: Int, column: Int) {
+  require 0 <= row < crossings.size and 0 <= column < crossings[row].size
+
   claim every at in 0..crossings.size { crossings[at].size == (old crossings)[at].size }
   claim every y in 0..crossings.size, x in 0..crossings[y].size {
     crossings[y][x] == ((old crossings)[y][x] != (y == row and x == column))

@@ -23,8 +23,8 @@ pub type Layout {
   // Once this is true, whatever was waiting for rows is decided as if the paper went on, blank.
   pub readonly is_page_over: Bool = false,
 }
-  claim every staff in @system { staff.tops.size == @page_width }
-  claim every staff in @waiting { staff.tops.size == @page_width }
+  claim @page_width > 0 and @finder.page_width == @page_width
+  claim have_width(@system, @page_width) and have_width(@waiting, @page_width)
 
 // The staves that have been found, and aren't yet in a strip.
 pub spec fn Layout.staves(self) -> [Outline] { @system + @waiting }
@@ -32,6 +32,10 @@ pub spec fn Layout.staves(self) -> [Outline] { @system + @waiting }
 // Says whether some of those are bound to share a strip: one alone, or any of the current system's.
 pub spec fn Layout.holds_together(self, staves: [Outline]) -> Bool {
   every staff in staves { @system.has(staff) } or (staves.size == 1 and @waiting.has(staves[0]))
+}
+
+spec fn have_width(staves: [Outline], width: Int) -> Bool {
+  every staff in staves { staff.tops.size == width }
 }
 
 // A system that's complete, and the cut below it.
@@ -45,11 +49,15 @@ pub data Parting {
 }
 
 pub fn Layout.new(page_width: Size) -> Layout {
+  require page_width > 0
+
   Layout { page_width, finder: Finder.new(page_width), system: [], staff_count: 0, waiting: [] }
 }
 
 // Looks at the newest row of `ink`. It has to be called once for each row.
 pub fn Layout.look_at_row(edit self, ink: Band, is_page_over: Bool) {
+  require ink.rows.size > 0
+
   claim @system == old @system and @is_page_over == is_page_over and @page_width == old @page_width
   claim every staff in old @waiting { @waiting.has(staff) }
 
@@ -66,8 +74,15 @@ pub fn Layout.look_at_row(edit self, ink: Band, is_page_over: Bool) {
 // Returns the next cut, if the rows so far decide it. It has to be made before this is called
 // again.
 pub fn Layout.next_parting(edit self, ink: Band) -> Parting? {
+  proved require ink.is_within(@page_width)
+
   claim @is_page_over == old @is_page_over and @page_width == old @page_width
-  claim if result is some(parting) { parting.cut.mask.has_rows_of(row_size(@page_width)) }
+  claim if result is some(parting) {
+    parting.cut.mask.has_rows_of(row_size(@page_width))
+      and (@is_page_over
+        or parting.cut.mask.top + parting.cut.mask.rows.size < ink.top + ink.rows.size)
+  }
+
   claim result is none or @waiting.size < old @waiting.size
 
   // No staff is forgotten or leaves its system, and none is left waiting at the end of the page.
@@ -130,7 +145,7 @@ proof fn spares_staves(cut: Cut, gap: Gap, upper: [Outline], lower: [Outline]) {
 
 // Says whether every staff that's above or beside this one has been found.
 fn Layout.is_settled(self, staff: Outline, ink: Band) -> Bool {
-  @has_all_above(max(staff.bottoms[0], staff.bottoms[@page_width - 1]), ink)
+  @has_all_above(max(staff.bottoms[0], staff.bottoms[staff.bottoms.size - 1]), ink)
 }
 
 // Says whether row y has arrived, and every staff that ends above it has been found.
@@ -140,6 +155,10 @@ fn Layout.has_all_above(self, y: Int, ink: Band) -> Bool {
 
 // Counts the first staff and any that stand beside it, as a coda does.
 fn level_size(staves: [Outline]) -> Size {
+  proved require staves.size > 0 and have_width(staves, staves[0].tops.size)
+
+  claim 1 <= result <= staves.size
+
   var size = 1
   while size < staves.size and gap_between(staves[..size], staves[size..size + 1]) is none {
     size += 1
@@ -150,12 +169,13 @@ fn level_size(staves: [Outline]) -> Size {
 
 // Returns the cut between a system and the staves below it, or none if they belong together.
 fn cut_between(system: [Outline], level: [Outline], gap: Gap, ink: Band) -> Cut? {
-  proved require gap.is_open()
-    and every staff in system + level { staff.tops.size == gap.tops.size }
+  proved require gap.is_open() and have_width(system + level, gap.tops.size)
+  proved require level.size > 0 and ink.is_within(gap.tops.size)
 
   claim if result is some(cut) {
     gap.contains(cut)
       and cut.mask.has_rows_of(row_size(gap.tops.size))
+      and gap.reaches(cut.mask.top + cut.mask.rows.size)
       and every staff in system + level { is_loose_across(gap, staff, ink) }
   }
 
@@ -171,7 +191,9 @@ fn cut_between(system: [Outline], level: [Outline], gap: Gap, ink: Band) -> Cut?
 }
 
 // Returns how many rows the staves' left-hand lines reach into a gap.
-fn longest_line(staves: [Outline], gap: Gap, ink: Band, from: Edge) -> Int {
+fn longest_line(staves: [Outline], gap: Gap, ink: Band, from: Edge) -> Size {
+  proved require gap.is_open() and have_width(staves, gap.tops.size)
+
   var rows = 0
   for staff in staves {
     space = (staff.span + 2) / 4
@@ -186,7 +208,7 @@ fn longest_line(staves: [Outline], gap: Gap, ink: Band, from: Edge) -> Int {
 // In each column, the gap has all the rows from the lowest of `upper` to the highest of `lower`.
 // Beyond their ends, those run parallel to one of them.
 pub spec fn is_gap_between(gap: Gap, upper: [Outline], lower: [Outline]) -> Bool {
-  every staff in upper + lower { staff.tops.size == gap.tops.size } and any guide in upper + lower {
+  have_width(upper + lower, gap.tops.size) and any guide in upper + lower {
     every x in 0..gap.tops.size {
       is_space_between(gap.tops[x], gap.bottoms[x], upper, lower, x, guide)
     }
@@ -209,6 +231,8 @@ spec fn is_space_between(
 
 // Returns none if some column has no row that's below all of `upper` and above all of `lower`.
 fn gap_between(upper: [Outline], lower: [Outline]) -> Gap? {
+  proved require upper.size > 0 and lower.size > 0 and have_width(upper + lower, upper[0].tops.size)
+
   claim if result is some(gap) { gap.is_open() and is_gap_between(gap, upper, lower) }
 
   // A short staff's own slope may be that of a curl, so it follows the longest one.
@@ -219,10 +243,6 @@ fn gap_between(upper: [Outline], lower: [Outline]) -> Gap? {
     invariant tops.size == x and bottoms.size == x
     invariant every at in 0..x {
       is_space_between(tops[at], bottoms[at], upper, lower, at, guide)
-    }
-
-    invariant if x > 0 {
-      every staff in upper + lower { staff.tops.size == guide.tops.size }
     }
 
     (top, bottom) = space_between(upper, lower, x, guide)
@@ -240,8 +260,12 @@ fn space_between(
   x: Size,
   guide: Outline,
 ) -> (Position, Position) {
+  proved require upper.size > 0
+    and lower.size > 0
+    and x < guide.tops.size
+    and have_width(upper + lower, guide.tops.size)
+
   claim is_space_between(result.0, result.1, upper, lower, x, guide)
-  claim every staff in upper + lower { staff.tops.size == guide.tops.size }
 
   var top = upper[0].rows_at(x, guide).1, bottom = lower[0].rows_at(x, guide).0
   for staff in upper[1..] { top = max(top, staff.rows_at(x, guide).1) }
@@ -250,5 +274,7 @@ fn space_between(
 }
 
 fn longest(staves: [Outline]) -> read Outline {
-  staves.max_by(staff => staff.length()) else panic("there's a staff on each side of a gap")
+  require staves.size > 0
+
+  staves.max_by(staff => staff.length()) else never
 }

@@ -1,7 +1,5 @@
 // Looks for the line, bracket or brace that joins staves at their left.
 
-must only panic explicitly
-
 import ./band { Band, Position }
 import ./grid { Gap }
 import ./outline { Outline, lean_rows }

@@ -1,8 +1,6 @@
 // Where a staff is, in whole numbers. Tracing works in floats, and everything after it works from
 // an outline, so that claims can say exactly which pixels belong to a staff and to its margin.
 
-must only panic explicitly
-
 import ./band { Band, Cut, Position }
 import ./staff { Measure, Staff, nearest }
 

@@ -5,17 +5,19 @@
 // farthest from ink, which leaves each loose marking on the side that it's closer to.
 
 import ./band { Band, Cut, row_size }
-import ./grid { Gap, Grid, Spot, is_step, straight_step }
+import ./grid { CellSize, Gap, Grid, Spot, is_step, straight_step }
 
 // Returns none if the gap is closed somewhere.
 //
 // Most gaps have a white route that's `cell_size` pixels wide, which is far quicker to find. So it
 // only searches pixel by pixel if there's none.
-pub fn find_cut(ink: Band, gap: Gap, cell_size: Int) -> Cut? {
-  require cell_size >= 1
+pub fn find_cut(ink: Band, gap: Gap, cell_size: CellSize) -> Cut? {
+  proved require ink.is_within(gap.tops.size)
 
   claim if result is some(cut) {
-    gap.contains(cut) and cut.mask.has_rows_of(row_size(gap.tops.size))
+    gap.contains(cut)
+      and cut.mask.has_rows_of(row_size(gap.tops.size))
+      and gap.reaches(cut.mask.top + cut.mask.rows.size)
   }
 
   for x, top in gap.tops {
@@ -87,7 +89,7 @@ fn cheapest_route(grid: Grid, may_cross_ink: Bool) -> List<Spot>? {
 type Search {
   grid: read Grid,
   may_cross_ink: Bool,
-  clearances: List<List<Int>>,
+  clearances: List<List<Size>>,
   headings: List<List<Heading>>,
   tips: Heap<Tip>,
 
@@ -95,6 +97,7 @@ type Search {
   order: ProofOnly<List<Spot>> = proof_only([]),
 }
   claim @headings.size == @grid.cells.size and every row in @headings { row.size == @grid.columns }
+  claim @grid.has_clearances(@clearances)
   claim every tip in @tips.items() { is_reached(@headings, tip.spot) }
 
   // A cell that's been reached is open, and was entered from the left edge or from another such
@@ -127,6 +130,8 @@ spec fn is_reached(headings: [List<Heading>], spot: Spot) -> Bool {
 
 // Returns the cell that the search came from.
 fn previous(headings: [List<Heading>], spot: Spot) -> Spot {
+  require 0 <= spot.row < headings.size and 0 <= spot.column < headings[spot.row].size
+
   heading = headings[spot.row][spot.column]
   Spot { row: spot.row - heading.rows, column: spot.column - heading.columns }
 }
@@ -145,6 +150,8 @@ fn Search.new(grid: Grid, may_cross_ink: Bool) -> Search {
 
 inline fn Search.extend(edit self, from: Tip, heading: Heading) {
   proved require heading is not :unreached
+  proved require 0 <= from.spot.row + heading.rows < @grid.cells.size
+  proved require 0 <= from.spot.column + heading.columns < @grid.columns
   proved require from.spot.column + heading.columns == 0 or is_reached(@headings, from.spot)
 
   claim identical(@grid, old @grid) and @work_left() == (old self).work_left()

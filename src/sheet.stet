@@ -3,8 +3,6 @@
 // This is the only module that moves ink. The others just look at it and propose cuts, so no
 // mistake of theirs can lose a pixel or hide a tear.
 
-must only panic explicitly
-
 import ./band { Band, Cut, Pixel, Position, has_pixel, row_size }
 import ./outline { Outline }
 import ./rules {

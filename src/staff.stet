@@ -3,8 +3,6 @@
 // A "space" is the distance from one line to the next. Every size here is a number of spaces, so
 // nothing depends on the scanner's resolution or the size of the print.
 
-must only panic explicitly
-
 import ./band { Band }
 
 // A staff is at least this many spaces long.

@@ -1,7 +1,5 @@
 // The pictures that the library hands out.
 
-must only panic explicitly
-
 import ./band { Band, has_bit, has_pixel, is_black_at, row_size }
 
 // A black and white picture that's `width` by `height` pixels, whose corner belongs at column
