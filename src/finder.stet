@@ -26,7 +26,7 @@ pub type Finder {
 } where columns.size == page_width.ceil_div(column_step)
   claim every clue in @clues { clue.x < @page_width }
 
-data Clue { x: Size, seen_at_row: Int, section: Section }
+data Clue { x: Size, section: Section }
 
 pub fn Finder.new(page_width: Size) -> Finder {
   columns = List.filled(page_width.ceil_div(column_step), Column {})
@@ -44,16 +44,16 @@ pub fn Finder.look_at_row(edit self, ink: Band, is_page_over: Bool = false) -> L
   for at in 0..@columns.size {
     x = at * column_step
     if @columns[at].add_pixel(y, is_black_at(row, x)) is some(section) {
-      @clues.push_back(Clue { x, seen_at_row: y, section })
+      @clues.push_back(Clue { x, section })
     }
   }
 
   @follow_clues(ink, is_page_over)
 }
 
-// Says whether a staff that ends above row y might still turn up.
+// Says whether there's still a clue to a staff whose top line is above row y.
 pub fn Finder.may_find_more_above(self, y: Int) -> Bool {
-  @clues.first() is some(clue) and clue.seen_at_row <= y
+  @clues.any(clue => clue.section.middle - 2.0 * clue.section.space <= F64(y))
 }
 
 pub fn Finder.has_clues(self) -> Bool { not @clues.is_empty() }

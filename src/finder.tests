@@ -82,3 +82,11 @@ test "a badly measured clue doesn't hide the staff that it's on" {
   page.spoil(edit rng, dust, holes)
   expect find_all(page).size == 8
 }
+
+test "the shortest and the smallest staves are found" {
+  (pixels_per_space, length, count) =
+    each((8.0, 10.5, 1), (8.0, 9.5, 0), (4.6, 30.0, 1), (4.0, 30.0, 0))
+  var page = Page.new(40.0, 16.0, Scanner { pixels_per_space })
+  engraver.lines(edit page, 5.0, 5.0 + length, 4.05)
+  expect find_all(page).size == count
+}

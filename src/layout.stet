@@ -148,7 +148,7 @@ fn Layout.is_settled(self, staff: Outline, ink: Band) -> Bool {
   @has_all_above(max(staff.bottoms[0], staff.bottoms[staff.bottoms.size - 1]), ink)
 }
 
-// Says whether row y has arrived, and every staff that ends above it has been found.
+// Says whether row y has arrived, and no staff that reaches above it is still being traced.
 fn Layout.has_all_above(self, y: Int, ink: Band) -> Bool {
   @is_page_over or (y < ink.bottom() and not @finder.may_find_more_above(y))
 }

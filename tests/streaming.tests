@@ -1,7 +1,8 @@
 // Long scans, whose strips have to come out in order while the rows are still arriving.
 
 import random
-import /examples/engraver { left_line, staff, words }
+import ./outcome { summary }
+import /examples/engraver { left_line, lines, staff, words }
 import /examples/page { Page, Scanner }
 import /scorecut { Cutter }
 
@@ -57,4 +58,17 @@ test "on a long scan, each strip comes out in its turn, and few rows are held" {
 
   expect system == system_count - 1 and cutter.end_page().size == 1
   expect cutter.sheet.ink.rows.is_empty()
+}
+
+test "strips are in order on a page that's so wide and tilted that staves arrive out of order" {
+  var rng = random.new(each(0..12))
+  scanner = Scanner { pixels_per_space: 5.0, tilt_degrees: each(-4.0, 4.0) }
+  var page = Page.new(400.0, 100.0, scanner)
+  for system in 1..=6 {
+    (left, right) = [(8.0, 40.0), (360.0, 392.0), (8.0, 392.0)][rng.below(3)]
+    page.pen = u8(system)
+    lines(edit page, left, right, 13.0 + 10.0 * F64(system))
+  }
+
+  expect summary(page) == "1 1 1 1 1 1"
 }

@@ -106,6 +106,22 @@ test "a coda stays on the line that it shares" {
   expect summary(page) == "1 1 1"
 }
 
+test "a coda doesn't hide the line that joins the staff beside it" {
+  var page = tilted_page(32.0)
+  lines(edit page, 20.0, 70.0, 6.0)
+  lines(edit page, 10.0, 40.0, 20.0)
+  lines(edit page, 48.0, 70.0, each(18.0, 19.5, 20.5, 22.0))
+  left_line(edit page, 10.0, 6.0, 20.0)
+  expect summary(page) == "2"
+}
+
+test "a full score is one system" {
+  var page = tilted_page(150.0)
+  for at in 0..14 { lines(edit page, 10.0, 70.0, 6.0 + 10.0 * F64(at)) }
+  left_line(edit page, 10.0, 6.0, 136.0)
+  expect summary(page) == "14"
+}
+
 test "a bar number and a rehearsal mark in the margin don't join two systems" {
   var page = tilted_page(32.0), rng = random.new(1)
   draw_staves(edit page, [6.0, 19.0], [1, 2])
@@ -164,6 +180,14 @@ test "staves may run off every edge of the page" {
   expect summary(page) == "1 1"
 }
 
+test "a staff is found however soon the page ends after it" {
+  var page = Page.new(40.0, 24.25 + 0.5 * F64(each(0..8)))
+  lines(edit page, 5.0, 35.0, 6.0)
+  page.pen = 2
+  lines(edit page, 5.0, 35.0, 20.0)
+  expect summary(page) == "1 1"
+}
+
 test "a page without staves is one strip" {
   var page = tilted_page(40.0), rng = random.new(1)
   words(edit page, edit rng, 10.0, 70.0, 10.0, size: 3.0)
@@ -214,11 +238,12 @@ test "six lines of tablature count as a staff" {
 }
 
 test "a short staff in the curl of a page isn't taken to run into its neighbors" {
-  var page = Page.new(140.0, 50.0, Scanner { tilt_degrees: each(-3.0, 0.0, 3.0) })
+  width = each(140.0, 260.0)
+  var page = Page.new(width, 60.0, Scanner { tilt_degrees: each(-3.0, 0.0, 3.0) })
   var rng = random.new(1)
-  for at, right in [134.0, 22.0, 134.0] {
+  for at, right in [width - 6.0, 22.0, width - 6.0] {
     page.pen = u8(at + 1)
-    staff(edit page, edit rng, 5.0, right, 9.0 + 13.0 * F64(at))
+    staff(edit page, edit rng, 5.0, right, 14.0 + 13.0 * F64(at))
   }
 
   page.curl(:left, reach: 28.0, rise: each(-2.5, 2.5))
@@ -231,4 +256,15 @@ test "the last gap may run off the bottom of a tilted page" {
   page.pen = 2
   lines(edit page, 5.0, 40.0, 24.0)
   expect summary(page) == "1 1"
+}
+
+test "two short staves in the curl of a page are parted along the long one above them" {
+  var page = Page.new(240.0, 50.0)
+  lines(edit page, 5.0, 234.0, 9.0)
+  lines(edit page, 5.0, 22.0, 18.0)
+  left_line(edit page, 5.0, 9.0, 18.0)
+  page.pen = 2
+  lines(edit page, 5.0, 22.0, 30.0)
+  page.curl(:left, reach: 28.0, rise: each(-2.5, 2.5))
+  expect summary(page) == "2 1"
 }
