@@ -5,9 +5,10 @@ must only panic explicitly
 
 import ./src/band
 import ./src/layout { Layout }
+import ./src/left_line { is_loose_across }
 import ./src/outline { Outline }
 import ./src/rules {
-  flags_each_tear, flags_only_tears, has_each_pixel_once, strips_sharing, was_scanned,
+  flags_each_tear, flags_only_tears, has_each_pixel_once, has_ink_on, strips_sharing, was_scanned,
 }
 import ./src/sheet { Sheet }
 import ./src/strip { Strip }
@@ -20,9 +21,8 @@ pub type Cutter { pub readonly sheet: Sheet, pub readonly layout: Layout }
 
 pub spec fn Cutter.is_at_top(self) -> Bool { @sheet.rows.is_empty() and @sheet.strips.is_empty() }
 
-// Either the staves are waiting together and no strip has any of their ink, or one strip has it
-// all. That starts to hold when a staff is found or joins a system, unless a cut has already
-// crossed it.
+// Either the layout holds the staves together and no strip has any of their ink, or one strip has
+// it all. This starts to hold once a staff is found or joins a system, unless it was cut before.
 pub spec fn Cutter.keeps_whole(self, staves: [Outline]) -> Bool {
   count = strips_sharing(staves, @sheet.strips)
   (@layout.holds_together(staves) and count == 0) or (@sheet.is_done_with(staves) and count <= 1)
@@ -107,12 +107,27 @@ fn Cutter.cut_finished_systems(edit self) -> List<Strip> {
       if (old self).keeps_whole(staves) { @keeps_whole(staves) }
     }
 
+    // It's the sheet's own ink that has no line across the gap.
+    prove every staff in parting.system + @layout.system {
+      is_loose_across(parting.gap, staff, @sheet.ink)
+    }
+
     // The last gap of a tilted page may run off its bottom edge.
     if @layout.is_page_over {
       for _ in @sheet.ink.bottom()..=parting.cut.mask.bottom() { @sheet.add_white_row() }
     }
 
-    if @sheet.cut_off(parting.cut, parting.staff_count) is some(strip) { strips.push(strip) }
+    if @sheet.cut_off(parting.cut, parting.staff_count) is some(strip) {
+      // The strip has none of the staves that remain.
+      prove every staves: List<Outline> {
+        if @layout.holds_together(staves) { not has_ink_on(staves, strip) }
+      }
+
+      strips.push(strip)
+    }
+
+    // And nothing is left of its own.
+    prove @sheet.is_done_with(parting.system)
   }
 
   strips

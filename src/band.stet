@@ -110,15 +110,6 @@ pub fn Band.remove_above(edit self, cut: Cut) -> Band {
 
   for at in 0..min(cut.mask.bottom() - @top, @rows.size) {
     invariant upper.rows.size == whole_rows + at and upper.top == old @top
-    invariant every y in 0..@rows.size { @rows[y].size == (old @rows)[whole_rows + y].size }
-    invariant every y in 0..upper.rows.size { upper.rows[y].size == (old @rows)[y].size }
-    invariant every y in at..@rows.size { @rows[y] == (old @rows)[whole_rows + y] }
-    invariant every y in 0..whole_rows { upper.rows[y] == (old @rows)[y] }
-    invariant every y in 0..at, x: Int {
-      was_black = has_pixel((old @rows)[whole_rows + y], x)
-      has_pixel(upper.rows[whole_rows + y], x) == (was_black and cut.mask.has(x, @top + y))
-        and has_pixel(@rows[y], x) == (was_black and not cut.mask.has(x, @top + y))
-    }
 
     upper.rows.push(remove_masked(edit @rows[at], cut.mask.rows[@top + at - cut.mask.top]))
   }

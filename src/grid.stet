@@ -81,7 +81,7 @@ pub spec fn Grid.is_route(self, route: [Spot]) -> Bool {
     and every at in 1..route.size { is_step(route[at - 1], route[at]) }
 }
 
-pub spec fn is_step(from: Spot, to: Spot) -> Bool {
+spec fn is_step(from: Spot, to: Spot) -> Bool {
   from.column == to.column or (from.row == to.row and -1 <= to.column - from.column <= 1)
 }
 
@@ -100,10 +100,6 @@ pub fn Grid.new(ink: Band, gap: Gap, cell_size: CellSize) -> Grid {
     invariant cells.size == rows and every row in cells { row.size == columns }
 
     pixels = ink.rows[y - ink.top]
-    prove every x: Int {
-      if has_pixel(pixels, x) { ink.has(x, y) }
-    }
-
     mark_ink(edit cells[(y - top) / cell_size], pixels, y, gap, cell_size)
   }
 
@@ -126,7 +122,7 @@ pub fn Grid.new(ink: Band, gap: Gap, cell_size: CellSize) -> Grid {
   } by {
     x = column * cell_size
     prove x < gap.tops.size and x / cell_size == column
-    prove not is_in_gap(gap, x, top + 0 * cell_size, cell_size)
+    prove not is_in_gap(gap, x, top, cell_size)
     prove not is_in_gap(gap, x, top + (rows - 1) * cell_size, cell_size)
   }
 
@@ -166,6 +162,8 @@ fn build_walls(edit cells: [List<Cell>], column: Int, start: Int, end: Int) {
 // Steps of 3 and 4 make a good whole-number approximation of true distance.
 pub const straight_step = 3
 const diagonal_step = 4
+
+// A white cell starts out this far from anything.
 const far: Size = 1 << 56
 
 // Returns each cell's distance from the nearest ink or wall.
@@ -174,18 +172,8 @@ pub fn Grid.clearances(self) -> List<List<Size>> {
 
   var distances: List<List<Size>> =
     @cells.map(row => row.map(cell => if cell is :white { far } else { 0 }))
-  for row in 1..@cells.size {
-    invariant @has_clearances(distances)
-
-    spread(edit distances[row], distances[row - 1])
-  }
-
-  for row in reverse 1..@cells.size {
-    invariant @has_clearances(distances)
-
-    spread(edit distances[row - 1], distances[row])
-  }
-
+  for row in 1..@cells.size { spread(edit distances[row], distances[row - 1]) }
+  for row in reverse 1..@cells.size { spread(edit distances[row - 1], distances[row]) }
   distances
 }
 
@@ -245,6 +233,8 @@ pub fn Grid.cut_along(self, route: [Spot]) -> Cut {
 
     is_above = List.filled_by(@columns, column => is_above[column] != crossed[column])
     pixels = @pixels_of(is_above)
+
+    // No column is crossed above the gap, or below it.
     prove every x in 0..@gap.tops.size {
       if top + at * @cell_size < @gap.tops[x] {
         times_crossed(crossings[..at + 1], x / @cell_size) == 0
@@ -255,6 +245,15 @@ pub fn Grid.cut_along(self, route: [Spot]) -> Cut {
       if top + (at + 1) * @cell_size > @gap.bottoms[x] {
         times_crossed(crossings[at + 1..], x / @cell_size) == 0
       }
+    }
+
+    // So this row of the mask is on the right side wherever it's outside the gap.
+    prove every x in 0..@gap.tops.size {
+      has_pixel(pixels, x) == (times_crossed(crossings[..at + 1], x / @cell_size) % 2 == 0)
+    }
+
+    prove every x in 0..@gap.tops.size {
+      if top + (at + 1) * @cell_size > @gap.bottoms[x] { not has_pixel(pixels, x) }
     }
 
     prove every y in rows.size..rows.size + @cell_size { parts_gap(@gap, pixels, top + y) }

@@ -241,9 +241,6 @@ fn gap_between(upper: [Outline], lower: [Outline]) -> Gap? {
   var tops = List<Position>(), bottoms = List<Position>()
   for x in 0..guide.tops.size {
     invariant tops.size == x and bottoms.size == x
-    invariant every at in 0..x {
-      is_space_between(tops[at], bottoms[at], upper, lower, at, guide)
-    }
 
     (top, bottom) = space_between(upper, lower, x, guide)
     if top >= bottom { return none }

@@ -99,10 +99,6 @@ pub fn has_line(ink: Band, area: Area) -> Bool {
       }
     }
 
-    invariant if y == area.top {
-      every count in whites { count == 0 }
-    }
-
     whites = lengthened(whites, ink, area.left, y)
   }
 

@@ -5,7 +5,7 @@
 // farthest from ink, which leaves each loose marking on the side that it's closer to.
 
 import ./band { Band, Cut, row_size }
-import ./grid { CellSize, Gap, Grid, Spot, is_step, straight_step }
+import ./grid { CellSize, Gap, Grid, Spot, straight_step }
 
 // Returns none if the gap is closed somewhere.
 //
@@ -186,7 +186,6 @@ fn Search.route_back_from(self, end: Spot) -> List<Spot> {
     invariant route.size > 0 and route[0] == end and route[route.size - 1] == spot
     invariant is_reached(@headings, spot)
       and every each in route { @grid.is_open(each.row, each.column) }
-    invariant every at in 1..route.size { is_step(route[at - 1], route[at]) }
 
     spot = previous(@headings, spot)
     route.push(spot)

@@ -62,7 +62,7 @@ pub spec fn strips_sharing(staves: [Outline], strips: [Strip]) -> Int {
   strips.count(strip => has_ink_on(staves, strip))
 }
 
-spec fn has_ink_on(staves: [Outline], strip: Strip) -> Bool {
+pub spec fn has_ink_on(staves: [Outline], strip: Strip) -> Bool {
   any staff in staves, pixel: Pixel {
     staff.covers(pixel.x, pixel.y) and strip.picture.has(pixel.x, pixel.y)
   }
