@@ -4,6 +4,7 @@
 - **Should scanner borders be trimmed before the rows are pushed?** A black border, or a frame around the page, runs through every gap. It's ink like any other, so every cut passes through it and every strip is flagged. If it's within 2.5 spaces of the staves' left ends, it counts as joining them, and the page is one strip.
 - **Does a title deserve a strip of its own?** The spec speaks only of systems, so a title goes with the first system and a footer with the last.
 - **Should an ossia, or another small staff that no line joins to its system, stay with it?** For now it gets a strip of its own.
+- **Should a line still join staves that damage has cut off from it altogether?** If nothing of either staff's five lines shows beside it, and it's more than 2.5 spaces from what's left of them, it can't be told from a border. So it's cut, and the strips are flagged.
 
 ## Rules that must always hold
 1. Every black pixel of the page is in exactly one strip, at the place where it was scanned, and no strip has ink that the page didn't.
@@ -18,10 +19,11 @@ A *space* is the distance from one line of a staff to the next.
 - A staff is at least 10 spaces long, with at least 4.5 pixels to a space. Its lines are at most 0.45 spaces thick, and have ink along three quarters of their length on average. It carries on across a break of up to 3 spaces.
 - Six lines count as a staff, as in tablature, and seven or more are shading.
 - A line, bracket or brace joins staves if it's from 2.5 spaces outside to 1 space inside either one's left end, and at least three quarters of it is there. Any other ink that fills so much of that margin joins them too, since two lines of music in one strip do less harm than half a system.
-- If a staff's left end is in doubt, each possible one counts: under a blot, after a break in its first 15 spaces (as with an incipit), and at a loose piece of its five lines up to 15 spaces farther left. If damage leaves no piece of either staff beside the line, the line is cut, and the strips are flagged.
+- If a staff's left end is in doubt, each possible one counts: under a blot, after a break in its first 15 spaces (as with an incipit), and at a loose piece of its five lines up to 15 spaces farther left.
 - Bar lines alone don't join staves. They're cut, and the strips are flagged.
 - Staves that stand side by side, as a coda does, share a strip and count as one staff.
 - A gap runs the whole width of the page, as if each staff did, and beyond its ends a staff runs parallel to the longest one next to the gap. So a mark that reaches from one staff's level to the next one's is cut, even in the margin.
 - A cut that has to pass through ink crosses as little as it can. But it spares whatever a left-hand line leads to, such as a drum's one-line staff, which isn't counted as a staff.
+- Rows are held until their strip comes out, so a long stretch with no staves, or one very long system, is all held.
 - Dust is ink, so it's kept, and it can make a strip's rectangle larger.
 - A page with ink but no staves is one strip, and a blank page has none.

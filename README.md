@@ -45,17 +45,31 @@ void cut(std::int64_t width, const std::vector<std::vector<std::uint8_t>> &rows)
 The sample page, which is A4 at 300 dpi, takes about 0.13 s, and a hundred of them end to end take under 20 MB. A3 at 600 dpi takes 0.2 s, or 3 s if every cut has to pass through ink.
 
 ## What's proved
-These hold for every page and width, whenever the calls return. src/rules.stet states the first two.
-- Every black pixel is in exactly one strip, at the place where it was scanned, and the strips' pictures have no other ink.
+These hold for every page and width. src/rules.stet and proved.stet state the ones about a whole page.
+
+**Ink and flags**
+- Every black pixel is in exactly one strip, at the place where it was scanned, and the strips' pictures have no other ink. Each picture has just the bytes that its width and height call for.
 - Whenever the ink of two strips touches, by a side or a corner, the earlier one is flagged below and the later one above. No flag is set otherwise.
 - A row is refused just if it has the wrong size, and then nothing changes.
-- The search for a left-hand line misses none in the area that it's given, if the line moves at most a pixel sideways in each row and at least three quarters of it is there. Choosing that area, and acting on the answer, are only tested.
+
+**Staves.** These are about the staves that have been found, as their outlines describe them (src/outline.stet). Finding them in time, and measuring their rows, tilt and left ends, are only tested.
+- No cut passes through a staff that's been found. Unless an earlier cut had already taken some of it, no two strips share its ink. The same goes for staves once they've been put in one system.
+- No cut is made through a gap that a left-hand line crosses, from any staff of the system above or from the first staff below. That's any line from 2.5 spaces outside to 1 space inside one of their left ends, allowing for tilt, that moves at most a pixel sideways in each row and is at least three quarters black across the gap. It's judged on the ink that no earlier strip has taken.
+
+A cutter that never cut at all would keep these too, so it's the tests that show that systems are parted.
+
+**Calls return**
+- `push_row` and `end_page` always come to an end. That says nothing about how soon.
+- No index, sum, division or contract in the library can fail. A call can still stop if memory runs out, or at two checks that are made as it runs: that a page has at most 2^50 rows, and that each measurement of a staff is a number within 2^48 pixels.
+
+The proofs trust Stet's standard library, including one assumed fact about its sort.
 
 ## What's only tested
-- Finding staves, and so that joined staves stay together, no staff is cut and each system gets its own strip.
+- Finding and measuring staves, and so that staves which a reader sees as joined are the ones that the proofs keep together. Random pages try lines, braces and brackets, staves of unequal length, curl, and tears, blots and missing pieces at the left ends.
+- That each system gets its own strip, and that a line is only found where there is one.
 - That a cut goes around ink wherever the gap has a way, and leaves loose markings with the nearer system.
-- The order and timing of the strips, their cropping, their staff counts, and the C++ class.
-- That calls return. Indexes and arithmetic are checked as the library runs, and so is the rule that a cut is only made once the row below it has arrived.
+- That strips come out in order and in time, and that a long scan holds few rows and takes no more memory than a short one.
+- How tightly strips are cropped, their staff counts, and the C++ class.
 
 All the test pages are drawn by a program, with tilt, curl, dust and wear, at 5 to 42 pixels between a staff's lines. None is a real scan, so try it on some of the collection first. NOTES.md lists the thresholds that might need tuning.
 
@@ -63,9 +77,10 @@ All the test pages are drawn by a program, with tilt, curl, dust and wear, at 5 
 | Path | What it has |
 |-|-|
 | scorecut.stet | The exported calls |
+| proved.stet, src/rules.stet | The promises about a whole page |
 | src/sheet.stet, band.stet, strip.stet | The proved code that holds, splits and crops ink |
 | src/finder.stet, staff.stet | Finding and tracing staves |
-| src/layout.stet, left_line.stet | Grouping staves into systems |
-| src/route.stet | The winding cut |
+| src/layout.stet, outline.stet, left_line.stet | Grouping staves into systems |
+| src/route.stet, grid.stet | The winding cut |
 | hosts/cpp/ | The C++ class, the small caller and their tests, which test/hosts.sh runs |
 | examples/, tests/ | The engraver of made-up pages, and the tests of whole pages |

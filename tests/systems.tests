@@ -62,6 +62,15 @@ test "staves stay joined if a tear has parted them both from their left ends" {
   expect summary(page) == "2"
 }
 
+test "if nothing is left of either staff beside the line, the strips are flagged" {
+  var page = tilted_page(32.0)
+  draw_staves(edit page, [6.0, 20.0], [1, 2])
+  page.erase(9.0, 0.0, 15.0, 32.0)
+  page.pen = anybody
+  left_line(edit page, 10.0, 6.0, 20.0)
+  expect summary(page) == "1~ ~1"
+}
+
 test "staves stay joined if blots hide their left ends" {
   var page = tilted_page(32.0)
   draw_staves(edit page, [6.0, 20.0], [1, 1])
