@@ -60,7 +60,7 @@ A cutter that never cut at all would keep these too, so it's the tests that show
 
 **Calls return**
 - `push_row` and `end_page` always come to an end. That says nothing about how soon.
-- No index, sum, division or contract in the library can fail. A call can still stop if memory runs out, or at two checks that are made as it runs: that a page has at most 2^50 rows, and that each measurement of a staff is a number within 2^48 pixels.
+- No index, sum, division or contract in the library can fail, short of a count that goes up one at a time passing 64 bits. A call can still stop if memory runs out, or at two checks that are made as it runs: that a page has at most 2^50 rows, and that each measurement of a staff is a number within 2^48 pixels.
 
 The proofs trust Stet's standard library, including one assumed fact about its sort.
 
