@@ -62,13 +62,41 @@ test "staves stay joined if a tear has parted them both from their left ends" {
   expect summary(page) == "2"
 }
 
-test "if nothing is left of either staff beside the line, the strips are flagged" {
+test "two staves stay joined if nothing is left of either beside the line" {
   var page = tilted_page(32.0)
-  draw_staves(edit page, [6.0, 20.0], [1, 2])
+  draw_staves(edit page, [6.0, 20.0], [1, 1])
   page.erase(9.0, 0.0, 15.0, 32.0)
-  page.pen = anybody
   left_line(edit page, 10.0, 6.0, 20.0)
-  expect summary(page) == "1~ ~1"
+  expect summary(page) == "2"
+}
+
+test "if nothing is left of any of three staves beside the line, the cut through it is flagged" {
+  var page = tilted_page(46.0)
+  draw_staves(edit page, [6.0, 20.0, 34.0], [1, 2, 3])
+  page.erase(9.0, 0.0, 15.0, 46.0)
+  page.pen = anybody
+  left_line(edit page, 10.0, 6.0, 34.0)
+  expect summary(page) == "1~ ~1~ ~1"
+}
+
+test "staves stay joined on ruled paper, whose lines begin before the system does" {
+  var page = tilted_page(32.0)
+  draw_staves(edit page, [6.0, 20.0], [1, 1])
+  left_line(edit page, 10.0, 6.0, 20.0)
+  left = each(8.5, 2.0)
+  for top in [6.0, 20.0] { lines(edit page, left, 10.0, top) }
+  expect summary(page) == "2"
+}
+
+test "staves stay joined after a long incipit" {
+  var page = tilted_page(32.0), rng = random.new(1)
+  for top in [6.0, 20.0] {
+    staff(edit page, edit rng, 3.0, 20.0, top)
+    staff(edit page, edit rng, 22.0, 76.0, top)
+  }
+
+  left_line(edit page, 22.0, 6.0, 20.0)
+  expect summary(page) == "2"
 }
 
 test "staves stay joined if blots hide their left ends" {
