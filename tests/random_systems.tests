@@ -2,7 +2,7 @@
 
 import random { Rng }
 import ./outcome { summary }
-import /examples/engraver { brace, bracket, left_line, staff }
+import /examples/engraver { brace, bracket, left_line, lines, staff, words }
 import /examples/page { Page, Scanner, Side }
 
 // Where a system was drawn: its left end, and the top of each staff.
@@ -116,4 +116,58 @@ test "damage at the staves' left ends doesn't part them" {
 
   curl(edit score.page, edit rng)
   expect_whole_systems(score, edit rng)
+}
+
+// What lies between the left ends of a system's staves and the line that joins them.
+type Opening = ruled_paper | incipit | tear | tear_and_blots
+
+fn draw_opening(edit page: Page, edit rng: Rng, system: System, kind: Opening) {
+  (left, tops) = (system.left, system.tops)
+  (start, pause) = (between(edit rng, 5.0, left), between(edit rng, 0.2, 4.0))
+  match kind {
+    :ruled_paper => for top in tops {
+      lines(edit page, start, left, top)
+      if rng.chance(0.5) {
+        words(edit page, edit rng, start, left - 2.5, top + 2.7, size: 1.5)
+      }
+    }
+    :incipit => for top in tops { staff(edit page, edit rng, 5.0, left - pause, top) }
+    :tear => {
+      end = left + between(edit rng, 1.0, 30.0)
+      page.erase(left + 0.3, tops[0] - 4.5, end, tops[tops.size - 1] + 8.5)
+    }
+    :tear_and_blots => {
+      damage(edit page, edit rng, system, :tear)
+      damage(edit page, edit rng, system, :blots)
+    }
+  }
+}
+
+test "a left-hand line joins its staves wherever their own lines begin" {
+  kind = each(Opening.all)
+  var rng = random.new(each(0..25))
+  scanner = Scanner {
+    pixels_per_space: between(edit rng, 7.0, 12.0),
+    tilt_degrees: between(edit rng, -4.0, 4.0),
+  }
+
+  var page = Page.new(100.0, 90.0, scanner), systems = List<System>(), top = 10.0
+  for _ in 0..2 {
+    // A line that stands alone outside the staves is only known to join two, as NOTES.md says.
+    var system = System { left: between(edit rng, 15.0, 30.0), tops: [top] }
+    for _ in 0..if kind is :tear | :tear_and_blots { 1 } else { rng.between(1, 2) } {
+      top += between(edit rng, 8.0, 12.0)
+      system.tops.push(top)
+    }
+
+    for staff_top in system.tops { staff(edit page, edit rng, system.left, 94.0, staff_top) }
+    left_line(edit page, system.left, system.tops[0], top)
+    if rng.chance(0.3) { bracket(edit page, system.left, system.tops[0], top) }
+    draw_opening(edit page, edit rng, system, kind)
+    systems.push(system)
+    page.pen += 1
+    top += between(edit rng, 14.0, 17.0)
+  }
+
+  expect_whole_systems(Score { page, systems }, edit rng)
 }
