@@ -80,7 +80,7 @@ All the test pages are drawn by a program, with tilt, curl, dust and wear, at 5 
 | proved.stet, src/rules.stet | The promises about a whole page |
 | src/sheet.stet, band.stet, strip.stet | The proved code that holds, splits and crops ink |
 | src/finder.stet, staff.stet | Finding and tracing staves |
-| src/layout.stet, outline.stet, left_line.stet | Grouping staves into systems |
+| src/layout.stet, outline.stet, left_line.stet, trail.stet | Grouping staves into systems |
 | src/route.stet, grid.stet | The winding cut |
 | hosts/cpp/ | The C++ class, the small caller and their tests, which test/hosts.sh runs |
 | examples/, tests/ | The engraver of made-up pages, and the tests of whole pages |

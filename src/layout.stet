@@ -3,7 +3,7 @@
 import ./band { Band, Cut, Position, row_size }
 import ./finder { Finder }
 import ./grid { Gap }
-import ./left_line { Edge, is_joined_across, is_loose_across, line_length, margin }
+import ./left_line { Edge, is_joined_across, is_loose_across, leads_to, line_length, margin }
 import ./outline { Outline }
 import ./route { find_cut }
 
@@ -182,6 +182,7 @@ fn cut_between(system: [Outline], level: [Outline], gap: Gap, ink: Band) -> Cut?
   // Any staff's line counts, since it may pass a short staff on its way to one that's farther down.
   if system.any(staff => is_joined_across(gap, staff, ink)) { return none }
   if level.any(staff => is_joined_across(gap, staff, ink)) { return none }
+  if system.any(staff => leads_to(staff, level[0], gap, ink)) { return none }
 
   // A line that stops short may lead to a staff that wasn't recognized, such as a drum's one line.
   spared_above = longest_line(system, gap, ink, from: :top)
@@ -196,9 +197,8 @@ fn longest_line(staves: [Outline], gap: Gap, ink: Band, from: Edge) -> Size {
 
   var rows = 0
   for staff in staves {
-    space = (staff.span + 2) / 4
     for end in staff.left_ends {
-      rows = max(rows, line_length(ink, margin(staff, end, gap), from, max_whites: space))
+      rows = max(rows, line_length(ink, margin(staff, end, gap), from, max_whites: staff.space()))
     }
   }
 

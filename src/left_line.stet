@@ -3,6 +3,7 @@
 import ./band { Band, Position }
 import ./grid { Gap }
 import ./outline { Outline, lean_rows }
+import ./trail { follow }
 
 // The columns from `left` up to `right`, in the rows from `top` up to `bottom`.
 pub data Area { left: Int, right: Int, top: Position, bottom: Position }
@@ -46,6 +47,24 @@ pub fn is_joined_across(gap: Gap, staff: Outline, ink: Band) -> Bool {
   claim result or is_loose_across(gap, staff, ink)
 
   staff.left_ends.any(end => has_line(ink, margin(staff, end, gap)))
+}
+
+// Says whether a line that begins at the staff's top runs down across the gap and then across
+// `next`. Ruled paper, an incipit or damage can leave such a line far outside the margin.
+pub fn leads_to(staff: Outline, next: Outline, gap: Gap, ink: Band) -> Bool {
+  proved require gap.is_open() and gap.tops.size == staff.tops.size
+
+  space = staff.space()
+  staff.line_starts.any(x => {
+    (next_top, next_bottom) = (gap.bottoms[x], gap.bottoms[x] + next.span)
+    rows = max(next_bottom + 4 * space - staff.bottoms[x], 0)
+    line = follow(ink, x, staff.bottoms[x], :down, rows, space)
+
+    // Outside the staff it has to end there too, or it may be the shadow of the paper's edge.
+    line.is_bare(gap.tops[x], next_top)
+      and line.fills(next_top, next_bottom)
+      and (x >= staff.left or line.ends_near(next_bottom, space))
+  })
 }
 
 // Returns the part of a gap that a line at one of a staff's left ends would run through.

@@ -3,6 +3,7 @@
 
 import ./band { Band, Cut, Position }
 import ./staff { Measure, Staff, nearest }
+import ./trail { follow, leeway }
 
 // A lean is the number of columns that an upright line moves to the right in this many rows.
 pub const lean_rows = 1024
@@ -21,12 +22,17 @@ pub data Outline {
   // The columns at which a left-hand line could meet it.
   left_ends: List<Size>,
 
+  // The columns at which an upright line begins at its top and runs down across it, in its first
+  // third or anywhere to the left. Stems and bar lines are among them, and borders aren't.
+  line_starts: List<Size>,
+
   // The number of rows from its top line to its bottom one, which is four spaces.
   span: Measure,
   lean: Lean,
 }
   where left <= right < tops.size == bottoms.size and span > 0,
-    left_ends.has(left) and every end in left_ends { end <= right }
+    left_ends.has(left) and every end in left_ends { end <= right },
+    every start in line_starts { start <= right }
 
 pub fn Outline.of(staff: Staff, ink: Band, page_width: Size) -> Outline {
   require staff.right() < page_width
@@ -41,9 +47,45 @@ pub fn Outline.of(staff: Staff, ink: Band, page_width: Size) -> Outline {
     tops: List.filled_by(page_width, x => staff.top(x)),
     bottoms: List.filled_by(page_width, x => staff.bottom(x)),
     left_ends: staff.left_ends(ink),
+    line_starts: line_starts(staff, ink),
     span: max(1, nearest(4.0 * staff.space())),
     lean: nearest(-staff.slope() * F64(lean_rows)).clamp(-lean_rows, lean_rows),
   }
+}
+
+// This can't wait until the gap below is judged, since by then a cut may have ended a border just
+// above the staff.
+fn line_starts(staff: Staff, ink: Band) -> List<Size> {
+  require staff.right() < 1 << 56
+
+  claim every start in result { start <= staff.right() }
+
+  space: Measure = max(1, nearest(staff.space()))
+  var starts = List<Size>()
+  for x in 0..(2 * staff.left + staff.right()) / 3 by leeway(space) {
+    (top, bottom) = (staff.top(x), staff.bottom(x))
+    line = follow(ink, x, bottom, :up, rows: 8 * space, space)
+
+    // Outside the staff a line has to fit more closely, since the shadow of the paper's edge comes
+    // and goes.
+    is_fitting = line.fills(top, bottom) and (x >= staff.left or line.ends_near(top, space))
+    if is_fitting and not has_border_near(ink, x, top, space) { starts.push(x) }
+  }
+
+  starts
+}
+
+// Says whether a line runs up from row `top` for four spaces, or as far as the scan does. It may be
+// a space away from column x, since a trail could step across to it from a stem.
+fn has_border_near(ink: Band, x: Size, top: Measure, space: Measure) -> Bool {
+  require space > 0
+
+  for near in max(x - space, 0)..=min(x + space, 1 << 56) by leeway(space) {
+    line = follow(ink, near, top, :up, rows: 4 * space + 1, space)
+    if line.fills(max(top - 4 * space, ink.top), top) { return true }
+  }
+
+  false
 }
 
 pub spec fn Outline.covers(self, x: Int, y: Int) -> Bool {
@@ -71,6 +113,12 @@ pub spec fn Outline.reach(self, x: Int, guide: Outline) -> (Int, Int) {
 }
 
 pub fn Outline.length(self) -> Int { @right - @left + 1 }
+
+pub fn Outline.space(self) -> Measure {
+  claim 1 <= result <= 1 << 46
+
+  max(1, (@span + 2) / 4)
+}
 
 pub fn Outline.rows_at(self, x: Size, guide: Outline) -> (Position, Position) {
   require x < @tops.size == guide.tops.size

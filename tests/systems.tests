@@ -116,7 +116,7 @@ test "staves stay joined if each has an incipit outside the line" {
   expect summary(page) == "2"
 }
 
-test "a line only joins staves if it's near their left ends" {
+test "a line that runs past the staves only joins them if it's near their left ends" {
   var page = tilted_page(32.0)
   page.pen = anybody
   lines(edit page, 10.0, 70.0, 6.0)
@@ -124,6 +124,50 @@ test "a line only joins staves if it's near their left ends" {
   (x, expected) = each((6.5, "1~ ~1"), (7.6, "2"), (10.9, "2"), (12.0, "1~ ~1"))
   page.stroke([(x, 0.0), (x, 32.0)])
   expect summary(page) == expected
+}
+
+test "a streak that runs down the whole page doesn't join staves, though their stems are beside it" {
+  var page = tilted_page(64.0)
+  draw_staves(edit page, [6.0, 20.0, 34.0, 48.0], [anybody, anybody, anybody, anybody])
+  x = 13.0 + 0.7 * F64(each(0..28))
+  page.stroke([(x, -5.0), (x + each(-2.0, 1.0), 70.0)], 0.2)
+  expect summary(page) == "1~ ~1~ ~1~ ~1"
+}
+
+test "a streak doesn't join staves if it runs off the top of a tightly cropped scan" {
+  var page = Page.new(80.0, 24.0)
+  page.pen = anybody
+  for top in [1.0, 15.0] { lines(edit page, 10.0, 70.0, top) }
+  x = each(5.0, 20.0)
+  page.stroke([(x, -5.0), (x, 19.5)], 0.2)
+  expect summary(page) == "1~ ~1"
+}
+
+test "a line outside the staves only joins them if it begins and ends where they do" {
+  var page = tilted_page(36.0)
+  page.pen = anybody
+  for top in [8.0, 20.0] { lines(edit page, 10.0, 70.0, top) }
+  (top, bottom, expected) = each(
+    (7.0, 25.0, "2"),
+    (5.8, 24.0, "1~ ~1"),
+    (8.0, 26.5, "1~ ~1"),
+    (10.0, 24.0, "1~ ~1"),
+    (8.0, 22.0, "1~ ~1"),
+  )
+
+  page.stroke([(4.0, top), (4.0, bottom)], 0.2)
+  expect summary(page) == expected
+}
+
+test "long stems that meet don't join two staves" {
+  var page = tilted_page(30.0)
+  page.pen = anybody
+  for top in [6.0, 16.0] { lines(edit page, 10.0, 70.0, top) }
+  note_head(edit page, 20.0, 6.0, 0.0)
+  note_head(edit page, 20.0, 6.0, 5.0)
+  note_head(edit page, 20.0, 16.0, -2.0)
+  page.stroke([(19.4, 6.0), (19.4, 20.0)])
+  expect summary(page) == "1~ ~1"
 }
 
 test "a short staff between two joined ones doesn't part them" {
@@ -258,11 +302,12 @@ test "a staff is found right under the black edge of a tightly cropped scan" {
   expect summary(page) == "1 1"
 }
 
-test "bar lines alone don't join staves" {
+test "bar lines alone don't join staves, beyond their first third" {
   var page = tilted_page(32.0)
   draw_staves(edit page, [6.0, 20.0], [1, 2])
   page.pen = anybody
-  page.stroke([(70.0, 6.0), (70.0, 24.0)], 0.18)
+  x = each(32.0, 70.0)
+  page.stroke([(x, 6.0), (x, 24.0)], 0.18)
   expect summary(page) == "1~ ~1"
 }
 

@@ -1,0 +1,97 @@
+// Follows an upright line up or down the page, a row at a time.
+
+import ./band { Band, Position }
+import ./staff { Measure }
+
+// A line is hidden in a row where something wider is there, such as a note head.
+pub type Sight = missing | hidden | clear
+
+// Where a line is in one row, or where it would be if it's missing there.
+pub data Step { x: Int, y: Int, sight: Sight }
+
+// It has a step for each row, and ends in ink.
+pub data Trail { steps: List<Step> }
+
+pub type Direction = up | down
+
+// It has room for a few measurements beyond a Position.
+type Row = Int where -(1 << 52) <= it <= 1 << 52
+
+// A trail moves sideways at most once in this many rows, so that a slur can't lead it astray.
+const rows_per_turn = 6
+
+// Returns how many pixels a line may be from where it's expected.
+pub fn leeway(space: Measure) -> Size {
+  claim 1 <= result <= 1 << 48
+
+  max(1, space / 6)
+}
+
+// Follows a line from a pixel, for at most `rows` rows. It carries on across a break of up to a
+// space.
+pub fn follow(
+  ink: Band,
+  start_x: Size,
+  start_y: Position,
+  direction: Direction,
+  rows: Size,
+  space: Measure,
+) -> Trail {
+  var steps = List<Step>(), x: Int = start_x, length = 0
+  for at in 0..rows {
+    invariant start_x - at <= x <= start_x + at
+
+    y = if direction is :down { start_y + at } else { start_y - at }
+    if nearest_black(ink, x, y, leeway(space)) is some(black) {
+      steps.push(Step { x, y, sight: if is_thin(ink, black, y, space) { :clear } else { :hidden } })
+      length = at + 1
+      if at % rows_per_turn == 0 { x = black.clamp(x - 1, x + 1) }
+    } else {
+      if at - length >= space { break }
+      steps.push(Step { x, y, sight: :missing })
+    }
+  }
+
+  steps.truncate(length)
+  Trail { steps }
+}
+
+fn nearest_black(ink: Band, x: Int, y: Int, reach: Size) -> Int? {
+  require -(1 << 58) <= x <= 1 << 58
+
+  claim if result is some(column) { x - reach <= column <= x + reach }
+
+  for distance in 0..=reach {
+    if ink.is_black(x - distance, y) { return x - distance }
+    if ink.is_black(x + distance, y) { return x + distance }
+  }
+
+  none
+}
+
+// Says whether the run of black at a pixel is at most three quarters of a space wide.
+fn is_thin(ink: Band, x: Int, y: Int, space: Measure) -> Bool {
+  require -(1 << 60) <= x <= 1 << 60
+
+  limit = 3 * space / 4
+  var first = x, last = x
+  while last - first < limit and ink.is_black(first - 1, y) { first -= 1 }
+  while last - first < limit and ink.is_black(last + 1, y) { last += 1 }
+  last - first < limit
+}
+
+// Says whether it has ink in three quarters of the rows from `top` up to `bottom`.
+pub fn Trail.fills(self, top: Row, bottom: Row) -> Bool {
+  4 * @steps.count(step => top <= step.y < bottom and step.sight is not :missing)
+    >= 3 * (bottom - top)
+}
+
+// Says whether it's clear in seven eighths of those rows, as a stem with its notes isn't.
+pub fn Trail.is_bare(self, top: Row, bottom: Row) -> Bool {
+  8 * @steps.count(step => top <= step.y < bottom and step.sight is :clear) >= 7 * (bottom - top)
+}
+
+// Says whether it ends within a space and a half of row y.
+pub fn Trail.ends_near(self, y: Row, space: Measure) -> Bool {
+  @steps.last() is some(end) and y - 3 * space / 2 <= end.y <= y + 3 * space / 2
+}
