@@ -293,6 +293,19 @@ test "a one-line staff stays joined, though it's thinner than the pencil mark th
   expect summary(page) == "1~ ~1"
 }
 
+test "a one-line staff stays joined, though its line has a break that would spare a pencil mark" {
+  var page = tilted_page(46.0)
+  lines(edit page, 10.0, 70.0, 6.0)
+  lines(edit page, 10.0, 70.0, 18.0, count: 1)
+  left_line(edit page, 10.0, 6.0, 15.0)
+  page.erase(9.0, 13.0, 11.0, 13.15)
+  page.pen = 2
+  lines(edit page, 10.0, 70.0, 32.0)
+  page.pen = anybody
+  page.stroke([(40.0, 18.0), (42.0, 33.0)], 0.4)
+  expect summary(page) == "1~ ~1"
+}
+
 test "a staff is found right under the black edge of a tightly cropped scan" {
   var page = tilted_page(30.0)
   page.box(-5.0, -5.0, 85.0, 5.4)
