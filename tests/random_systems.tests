@@ -3,7 +3,7 @@
 import random { Rng }
 import ./outcome { summary }
 import /examples/engraver { brace, bracket, left_line, lines, staff, words }
-import /examples/page { Page, Scanner, Side }
+import /examples/page { Page, Scanner, Side, anybody }
 
 // Where a system was drawn: its left end, and the top of each staff.
 data System { left: F64, tops: List<F64> }
@@ -170,4 +170,41 @@ test "a left-hand line joins its staves wherever their own lines begin" {
   }
 
   expect_whole_systems(Score { page, systems }, edit rng)
+}
+
+// A staff that the finder passes over.
+type Stranger = one_line | struck_out
+
+test "a worn left-hand line keeps an unrecognized staff with its system" {
+  (kind, is_below, has_pencil) = (each(Stranger.all), each(true, false), each(true, false))
+  var rng = random.new(each(0..8))
+  scanner = Scanner {
+    pixels_per_space: between(edit rng, 7.0, 12.0),
+    tilt_degrees: between(edit rng, -4.0, 4.0),
+  }
+
+  // It's between two ordinary staves, and nearer to the one that it doesn't belong to.
+  var page = Page.new(120.0, 50.0, scanner)
+  (upper, lower) = (10.0, 36.0)
+  (own, stranger) = if is_below { (upper, 25.0) } else { (lower, 21.0) }
+  lines(edit page, 6.0, 114.0, upper)
+  page.pen = 2
+  lines(edit page, 6.0, 114.0, lower)
+
+  page.pen = if is_below { 1 } else { 2 }
+  if kind is :struck_out { lines(edit page, 6.0, 114.0, stranger) }
+  lines(edit page, 6.0, 114.0, stranger + 1.5, count: 1)
+  left_line(edit page, 6.0, min(own, stranger), max(own, stranger))
+  for at in 0..rng.between(1, 2) {
+    top = min(own, stranger) + 5.0 + 3.0 * F64(at) + rng.float()
+    page.erase(5.0, top, 7.0, top + between(edit rng, 0.15, 0.8))
+  }
+
+  if has_pencil {
+    page.pen = anybody
+    x = between(edit rng, 45.0, 100.0)
+    page.stroke([(x, stranger + 1.5), (x + 2.0, if is_below { lower } else { upper + 4.0 })], 0.3)
+  }
+
+  expect summary(page) == if has_pencil { "1~ ~1" } else { "1 1" }
 }
