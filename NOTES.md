@@ -10,7 +10,7 @@
 1. Every black pixel of the page is in exactly one strip, at the place where it was scanned, and no strip has ink that the page didn't.
 2. Staves that are joined by a line at their left are never separated, and no staff is ever cut.
 3. If a cut passes through ink, the strips on both sides of it are flagged, and no others are.
-4. A cut only passes through ink if the gap between the systems has no way around it.
+4. A cut only passes through ink if the gap between the systems has no way around it. A break in a left-hand line isn't a way.
 5. Each system gets a strip of its own, with the markings that lie close to it, even if the page is slightly tilted.
 6. Strips come out from top to bottom while the page is still being scanned.
 
@@ -24,7 +24,7 @@ A *space* is the distance from one line of a staff to the next.
 - Farther to the right, bar lines alone don't join staves. Nor does a brace that's outside the margin and has no line. They're cut, and the strips are flagged.
 - Staves that stand side by side, as a coda does, share a strip and count as one staff.
 - A gap runs the whole width of the page, as if each staff did, and beyond its ends a staff runs parallel to the longest one next to the gap. So a mark that reaches from one staff's level to the next one's is cut, even in the margin.
-- A cut that has to pass through ink crosses as little as it can. But it spares whatever a left-hand line leads to, such as a drum's one-line staff, which isn't counted as a staff.
+- A cut that has to pass through ink crosses as little as it can. But it spares whatever a left-hand line leads to, such as a drum's one-line staff, which isn't counted as a staff. If that line is at least 3 spaces long, a break of up to a space in it counts as ink too.
 - Rows are held until their strip comes out, so a long stretch with no staves, or one very long system, is all held.
 - Dust is ink, so it's kept, and it can make a strip's rectangle larger.
 - A page with ink but no staves is one strip, and a blank page has none.

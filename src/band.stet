@@ -77,6 +77,17 @@ pub fn Band.is_black(self, x: Int, y: Int) -> Bool {
   @top <= y < @bottom() and is_black_at(@rows[y - @top], x)
 }
 
+// A pixel that's outside the band stays white.
+pub fn Band.blacken(edit self, x: Int, y: Int) {
+  claim every other_x: Int, other_y: Int {
+    if other_x != x or other_y != y { @has(other_x, other_y) == (old self).has(other_x, other_y) }
+  }
+
+  if not (@top <= y < @bottom()) { return }
+  edit row = @rows[y - @top]
+  if 0 <= x < 8 * row.size and not is_black_at(row, x) { flip(edit row, x) }
+}
+
 // Divides a page in two. The upper side has all that's above `mask`, and the pixels that are black
 // in it, so the boundary can have any shape.
 pub data Cut { mask: Band }

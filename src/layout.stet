@@ -3,7 +3,9 @@
 import ./band { Band, Cut, Position, row_size }
 import ./finder { Finder }
 import ./grid { Gap }
-import ./left_line { Edge, is_joined_across, is_loose_across, leads_to, line_length, margin }
+import ./left_line {
+  Edge, is_joined_across, is_loose_across, leads_to, line_length, margin, mend_lines,
+}
 import ./outline { Outline }
 import ./route { find_cut }
 
@@ -185,10 +187,14 @@ fn cut_between(system: [Outline], level: [Outline], gap: Gap, ink: Band) -> Cut?
   if system.any(staff => leads_to(staff, level[0], gap, ink)) { return none }
 
   // A line that stops short may lead to a staff that wasn't recognized, such as a drum's one line.
-  spared_above = longest_line(system, gap, ink, from: :top)
-  spared_below = longest_line(level, gap, ink, from: :bottom)
+  // So the cut may neither slip through a break in that line, nor tear it for being thin.
+  var mended = copy ink
+  for staff in system { mend_lines(edit mended, staff, gap, :down) }
+  for staff in level { mend_lines(edit mended, staff, gap, :up) }
+  spared_above = longest_line(system, gap, mended, from: :top)
+  spared_below = longest_line(level, gap, mended, from: :bottom)
   cell_size = max(1, (level[0].span + 8) / 16)  // This is a quarter of a space.
-  find_cut(ink, Gap { ..gap, spared_above, spared_below }, cell_size)
+  find_cut(mended, Gap { ..gap, spared_above, spared_below }, cell_size)
 }
 
 // Returns how many rows the staves' left-hand lines reach into a gap.

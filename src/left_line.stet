@@ -3,7 +3,7 @@
 import ./band { Band, Position }
 import ./grid { Gap }
 import ./outline { Outline, lean_rows }
-import ./trail { follow }
+import ./trail { Direction, Step, follow, leeway }
 
 // The columns from `left` up to `right`, in the rows from `top` up to `bottom`.
 pub data Area { left: Int, right: Int, top: Position, bottom: Position }
@@ -65,6 +65,33 @@ pub fn leads_to(staff: Outline, next: Outline, gap: Gap, ink: Band) -> Bool {
       and line.fills(next_top, next_bottom)
       and (x >= staff.left or line.ends_near(next_bottom, space))
   })
+}
+
+// Fills in the breaks of any line that runs from the staff's margin into the gap.
+pub fn mend_lines(edit ink: Band, staff: Outline, gap: Gap, direction: Direction) {
+  proved require gap.is_open() and gap.tops.size == staff.tops.size and ink.is_within(gap.tops.size)
+
+  claim ink.is_within(gap.tops.size)
+
+  space = staff.space()
+  var steps = List<Step>()
+  for end in staff.left_ends {
+    area = margin(staff, end, gap)
+    y = if direction is :down { area.top } else { area.bottom - 1 }
+    for x in max(area.left, 0)..min(area.right, gap.tops.size) by leeway(space) {
+      line = follow(ink, x, y, direction, rows: area.bottom - area.top, space)
+
+      // Anything shorter may be a clef or a bar number, and leaves no room for another staff.
+      if line.steps.count(step => step.sight is :clear) >= 3 * space { steps.extend(line.steps) }
+    }
+  }
+
+  for step in steps {
+    invariant ink.is_within(gap.tops.size)
+
+    // A trail may run beside its line, and so off the page.
+    if step.x < gap.tops.size { ink.blacken(step.x, step.y) }
+  }
 }
 
 // Returns the part of a gap that a line at one of a staff's left ends would run through.
