@@ -332,6 +332,16 @@ test "six lines of tablature count as a staff" {
   expect summary(page) == "1 1"
 }
 
+test "a pencil mark that touches the sixth line of tablature doesn't take it away" {
+  var page = tilted_page(32.0)
+  lines(edit page, 10.0, 70.0, 6.0, count: 6)
+  page.pen = 2
+  lines(edit page, 10.0, 70.0, 20.0, count: 6)
+  page.pen = anybody
+  page.stroke([(40.0, 11.2), (42.0, 20.0)], 0.5)
+  expect summary(page) == "1~ ~1"
+}
+
 test "a short staff in the curl of a page isn't taken to run into its neighbors" {
   width = each(140.0, 260.0)
   var page = Page.new(width, 60.0, Scanner { tilt_degrees: each(-3.0, 0.0, 3.0) })
