@@ -19,13 +19,14 @@ fn blank_page() -> Page {
 test "an outline takes in all of a staff's lines, and little else" {
   var page = blank_page()
   thickness = each(0.1, 0.2, 0.3)
-  for y in 8..13 { page.stroke([(5.0, F64(y)), (55.0, F64(y))], thickness) }
+  (first, last) = each((8, 12), (7, 12), (8, 13))
+  for y in first..=last { page.stroke([(5.0, F64(y)), (55.0, F64(y))], thickness) }
   page.curl(:left, reach: 25.0, rise: each(-1.5, 0.0, 1.5))
 
   (staff, ink) = (outline_of(page, thickness), page.scan())
   expect staff.span == 48
   for x in 0..page.width {
-    expect staff.bottoms[x] - staff.tops[x] <= 55
+    expect staff.bottoms[x] - staff.tops[x] <= 12 * (last - first) + 7
     for y in 0..page.height {
       // A tilted staff's corners stick out past the columns that have all five lines.
       expect not ink.is_black(x, y)
