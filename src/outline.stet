@@ -26,7 +26,7 @@ pub data Outline {
   // third or anywhere to the left. Stems and bar lines are among them, and borders aren't.
   line_starts: List<Size>,
 
-  // The number of rows from its top line to its bottom one, which is four spaces.
+  // The number of rows in four spaces, which is the height of a staff of five lines.
   span: Measure,
   lean: Lean,
 }
@@ -41,11 +41,12 @@ pub fn Outline.of(staff: Staff, ink: Band, page_width: Size) -> Outline {
     and result.left == staff.left
     and result.right == staff.right()
 
+  (top_line, bottom_line) = staff.outer_lines(ink)
   Outline {
     left: staff.left,
     right: staff.right(),
-    tops: List.filled_by(page_width, x => staff.top(x)),
-    bottoms: List.filled_by(page_width, x => staff.bottom(x)),
+    tops: List.filled_by(page_width, x => staff.top(x, top_line)),
+    bottoms: List.filled_by(page_width, x => staff.bottom(x, bottom_line)),
     left_ends: staff.left_ends(ink),
     line_starts: line_starts(staff, ink),
     span: max(1, nearest(4.0 * staff.space())),

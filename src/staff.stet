@@ -8,6 +8,9 @@ import ./band { Band }
 // A staff is at least this many spaces long.
 const min_length = 10.0
 
+// On average, its lines have ink along at least this share of their length.
+const min_inked = 0.75
+
 // A staff carries on across a break of up to this many spaces.
 const max_break = 3.0
 
@@ -52,11 +55,15 @@ pub fn Staff.section(self, x: Size) -> Section {
   Section { ..section, middle: section.middle + @slope() * F64(x - end) }
 }
 
-// Returns the first row of column x that's part of the staff, allowing for a line's thickness.
-pub fn Staff.top(self, x: Size) -> Measure { nearest(@section(x).row_of(-0.2)) }
+// Returns the first row of column x that's part of a line, allowing for its thickness.
+pub fn Staff.top(self, x: Size, line: Int = 0) -> Measure {
+  nearest(@section(x).row_of(F64(line) - 0.2))
+}
 
-// Returns the first row of column x that's below the staff.
-pub fn Staff.bottom(self, x: Size) -> Measure { nearest(@section(x).row_of(4.2) + 1.0) }
+// Returns the first row of column x that's below a line.
+pub fn Staff.bottom(self, x: Size, line: Int = 4) -> Measure {
+  nearest(@section(x).row_of(F64(line) + 0.2) + 1.0)
+}
 
 // Follows five lines in both directions from column x. They may turn out not to be a staff.
 pub fn trace(ink: Band, page_width: Size, x: Size, start: Section) -> Staff {
@@ -158,9 +165,8 @@ pub fn Staff.is_real(self, ink: Band) -> Bool {
 
   // Rows of text are too broken, and noise never leaves the spaces white.
   own = List.filled_by(5, line => @inked_share(ink, line))
-  average = own.sum() / 5.0
   bare = @bare_share(ink)
-  if average < 0.75 or bare < 0.03 { return false }
+  if own.sum() / 5.0 < min_inked or bare < 0.03 { return false }
 
   // Ledger lines, a slur and a hairpin can line up by chance, but only briefly.
   if bare * F64(@sections.size) < 2.0 * @space() { return false }
@@ -169,13 +175,21 @@ pub fn Staff.is_real(self, ink: Band) -> Bool {
   (above, below) = (@inked_share(ink, -1), @inked_share(ink, 5))
   if above > own[4] + 0.05 or below > own[0] + 0.05 { return false }
 
-  // Seven or more equally good lines are shading. A black area beside the staff isn't lines.
-  clear_average = [0, 1, 2, 3, 4].sum(line => @clear_share(ink, line)) / 5.0
-  extra_lines = [-2, -1, 5, 6].count(line => {
-    @inked_share(ink, line) >= 0.95 * average and @clear_share(ink, line) >= 0.8 * clear_average
-  })
+  // Seven or more equally good lines are shading.
+  [-2, -1, 5, 6].count(line => @has_extra_line(ink, line)) < 2
+}
 
-  extra_lines < 2
+// Returns its top line and its bottom one. Tablature has a sixth, beside the five that were traced.
+pub fn Staff.outer_lines(self, ink: Band) -> (Int, Int) {
+  (if @has_extra_line(ink, -1) { -1 } else { 0 }, if @has_extra_line(ink, 5) { 5 } else { 4 })
+}
+
+// Says whether a line outside the five is as good as they are. A black area isn't a line.
+fn Staff.has_extra_line(self, ink: Band, line: Int) -> Bool {
+  inked = @inked_share(ink, line)
+  inked >= 0.95 * min_inked
+    and inked >= 0.95 * [0, 1, 2, 3, 4].sum(own => @inked_share(ink, own)) / 5.0
+    and @clear_share(ink, line) >= 0.8 * [0, 1, 2, 3, 4].sum(own => @clear_share(ink, own)) / 5.0
 }
 
 fn Staff.clear_share(self, ink: Band, line: Int) -> F64 {
