@@ -3,7 +3,7 @@
 // A panic costs the host its cutter, so every index, sum and contract in the library is proved.
 must only panic explicitly
 
-import ./src/band
+import ./src/band { Cut }
 import ./src/layout { Layout }
 import ./src/left_line { is_loose_across }
 import ./src/outline { Outline }
@@ -26,6 +26,10 @@ pub spec fn Cutter.is_at_top(self) -> Bool { @sheet.rows.is_empty() and @sheet.s
 pub spec fn Cutter.keeps_whole(self, staves: [Outline]) -> Bool {
   count = strips_sharing(staves, @sheet.strips)
   (@layout.holds_together(staves) and count == 0) or (@sheet.is_done_with(staves) and count <= 1)
+}
+
+spec fn is_proposed(cut: Cut) -> Bool {
+  last Layout.next_parting returned some(parting) and parting.cut == cut
 }
 
 // Fails if the width, in pixels, isn't positive or is more than any memory could hold.
@@ -61,6 +65,9 @@ export fn Cutter.push_row(edit self, row: [u8]) -> List<Strip> fails Problem {
     if (old self).keeps_whole(staves) { @keeps_whole(staves) }
   }
 
+  // The only cuts are the layout's, so its claims about left-hand lines cover them all.
+  claim before Sheet.cut_off(_, cut, _) { is_proposed(cut) }
+
   if row.size != @row_size() { fail :wrong_row_size }
   @sheet.add_row(row)
   @layout.look_at_row(@sheet.ink, is_page_over: false)
@@ -78,6 +85,11 @@ export fn Cutter.end_page(edit self) -> List<Strip> {
   }
 
   claim @is_at_top() and @sheet.width == old @sheet.width
+
+  // What's left only becomes one strip once the layout has no more cuts.
+  claim before Sheet.cut_off(_, cut, _) {
+    is_proposed(cut) or last Layout.next_parting returned none
+  }
 
   // A white row finishes any line that's in the last one.
   @sheet.add_white_row()

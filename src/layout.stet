@@ -63,6 +63,11 @@ pub fn Layout.look_at_row(edit self, ink: Band, is_page_over: Bool) {
   claim @system == old @system and @is_page_over == is_page_over and @page_width == old @page_width
   claim every staff in old @waiting { @waiting.has(staff) }
 
+  // Each staff that the finder reports gets an outline.
+  claim every Finder.look_at_row returned staves {
+    @waiting.size == old @waiting.size + staves.size
+  }
+
   @is_page_over = is_page_over
   found = @finder.look_at_row(ink, is_page_over)
   if found.is_empty() { return }
@@ -107,6 +112,11 @@ pub fn Layout.next_parting(edit self, ink: Band) -> Parting? {
     is_gap_between(parting.gap, parting.system, @staves())
       and not @system.is_empty()
       and every staff in parting.system + @system { is_loose_across(parting.gap, staff, ink) }
+  }
+
+  // That's only judged once the whole gap has been scanned, since a row to come would look white.
+  claim if result is some(parting) and not @is_page_over {
+    every bottom in parting.gap.bottoms { bottom <= ink.top + ink.rows.size }
   }
 
   while @waiting.first() is some(first) and @is_settled(first, ink) {
