@@ -5,6 +5,7 @@
 #include <chrono>
 #include <cstdlib>
 #include <iostream>
+#include <new>
 #include <random>
 
 #include "scorecut.hpp"
@@ -16,6 +17,18 @@
       std::exit(1);                                                         \
     }                                                                       \
   } while (false)
+
+// If this isn't negative, that many of the host's allocations succeed and the next one fails.
+static int allocations_left = -1;
+
+[[gnu::noinline]] void *operator new(std::size_t size) {
+  bool is_failing = allocations_left >= 0 && allocations_left-- == 0;
+  if (void *memory = is_failing ? nullptr : std::malloc(size)) return memory;
+  throw std::bad_alloc();
+}
+
+[[gnu::noinline]] void operator delete(void *memory) noexcept { std::free(memory); }
+[[gnu::noinline]] void operator delete(void *memory, std::size_t) noexcept { std::free(memory); }
 
 namespace {
 
@@ -99,6 +112,35 @@ void running_out_of_memory_throws() {
     Cutter cutter(std::int64_t{1} << 55);
     CHECK(false);
   } catch (const std::runtime_error &) {
+  }
+}
+
+// It fails each of the host's allocations in turn. A page can't go on once a strip has been lost.
+void running_out_of_the_hosts_memory_loses_the_cutter() {
+  Page page(600, 500);
+  for (int top : {50, 200, 350}) page.staff(top, 10);
+
+  for (int failing = 0;; ++failing) {
+    Cutter cutter(page.width);
+    std::size_t strips = 0;
+    bool is_lost = false;
+    allocations_left = failing;
+    for (int y = 0; y <= page.height; ++y) {
+      try {
+        strips += y < page.height ? cutter.push_row(page.rows[y].data(), cutter.row_size()).size()
+                                  : cutter.end_page().size();
+        CHECK(!is_lost);
+      } catch (const std::exception &problem) {
+        CHECK(dynamic_cast<const std::runtime_error *>(&problem));
+        is_lost = true;
+      }
+    }
+
+    allocations_left = -1;
+    if (!is_lost) {
+      CHECK(strips == 3 && failing >= 3);
+      return;
+    }
   }
 }
 
@@ -197,6 +239,7 @@ int main() {
   run("long scan", a_long_scan_takes_no_more_memory_than_a_short_one);
   run("bad arguments", bad_arguments_are_refused);
   run("out of memory", running_out_of_memory_throws);
+  run("out of the host's memory", running_out_of_the_hosts_memory_loses_the_cutter);
   run("noise", a_page_of_noise_is_one_strip);
   run("patterns", fine_patterns_are_not_staves);
   run("large page", [] { a_large_page_is_cut(false); });
