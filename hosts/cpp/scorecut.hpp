@@ -2,6 +2,7 @@
 #pragma once
 
 #include <cstdint>
+#include <new>
 #include <stdexcept>
 #include <string>
 #include <vector>
@@ -67,6 +68,7 @@ class Cutter {
   // A call that stops jumps straight out of `action`, so that can't hold anything with a destructor.
   template <typename Action>
   void call(Action action) {
+    if (has_lost_strips_) throw std::runtime_error("scorecut stopped: no memory to copy a strip");
     if (scorecut_TRY(&heap_, action()) != scorecut_RETURNED) {
       throw std::runtime_error(std::string("scorecut stopped: ") + scorecut_stopped());
     }
@@ -75,12 +77,17 @@ class Cutter {
   // Copies the strips, and frees the library's list of them.
   std::vector<Strip> adopt(scorecut_StripList &list) {
     std::vector<Strip> strips;
-    for (std::size_t i = 0; i < list.size; ++i) {
-      const scorecut_Strip &strip = list.data[i];
-      const scorecut_Picture &picture = strip.picture;
-      strips.push_back({picture.left, picture.top, picture.width, picture.height, picture.row_size,
-                        {picture.pixels.data, picture.pixels.data + picture.pixels.size},
-                        strip.staff_count, strip.is_torn_above, strip.is_torn_below});
+    try {
+      for (std::size_t i = 0; i < list.size; ++i) {
+        const scorecut_Strip &strip = list.data[i];
+        const scorecut_Picture &picture = strip.picture;
+        strips.push_back({picture.left, picture.top, picture.width, picture.height, picture.row_size,
+                          {picture.pixels.data, picture.pixels.data + picture.pixels.size},
+                          strip.staff_count, strip.is_torn_above, strip.is_torn_below});
+      }
+    } catch (const std::bad_alloc &) {
+      // The call below throws, and the list is freed with the heap.
+      has_lost_strips_ = true;
     }
 
     call([&] { scorecut_drop_StripList(&list); });
@@ -90,6 +97,7 @@ class Cutter {
   scorecut_Heap heap_{};
   scorecut_Cutter cutter_{};
   std::size_t row_size_ = 0;
+  bool has_lost_strips_ = false;
 };
 
 }  // namespace scorecut
