@@ -44,3 +44,9 @@ refuses 'P4\n8 x\n' 'the PBM header is damaged'
 refuses 'P4\n0 1\n' "a page can't be 0 pixels wide"
 refuses 'P4\n8 2\n\0' 'the page is cut short at row 1'
 refuses 'P4\n8 1\n\0P4' "there's more input after the page"
+
+# It reports a listing that can't be written, since that's the only record of where strips belong.
+status=0
+printf 'P4\n8 1\n\201' | ./cut_page unlisted 1< /dev/null 2> complaint || status=$?
+[ "$status" = 1 ]
+echo "cut_page: couldn't list unlisted-1.pbm" | diff - complaint
