@@ -38,6 +38,7 @@ void save(const scorecut::Strip &strip, const std::string &name) {
   std::cout << name << " left=" << strip.left << " top=" << strip.top
             << " staves=" << strip.staff_count << (strip.is_torn_above ? " torn-above" : "")
             << (strip.is_torn_below ? " torn-below" : "") << std::endl;
+  if (!std::cout) throw std::runtime_error("couldn't list " + name);
 }
 
 void cut_page(std::istream &in, const std::string &prefix) {
