@@ -2,8 +2,8 @@
 
 import ./band { Band, Position }
 import ./grid { Gap }
-import ./outline { Outline, lean_rows }
-import ./trail { Direction, Step, follow, leeway }
+import ./outline { Outline }
+import ./trail { Direction, Step, follow, lean_rows, leeway }
 
 // The columns from `left` up to `right`, in the rows from `top` up to `bottom`.
 pub data Area { left: Int, right: Int, top: Position, bottom: Position }
@@ -56,14 +56,16 @@ pub fn leads_to(staff: Outline, next: Outline, gap: Gap, ink: Band) -> Bool {
 
   space = staff.space()
   staff.line_starts.any(x => {
-    (next_top, next_bottom) = (gap.bottoms[x], gap.bottoms[x] + next.span)
+    (top, next_top, next_bottom) = (gap.tops[x], gap.bottoms[x], gap.bottoms[x] + next.span)
     rows = max(next_bottom + 4 * space - staff.bottoms[x], 0)
-    line = follow(ink, x, staff.bottoms[x], :down, rows, space)
+    line = follow(ink, x, staff.bottoms[x], :down, rows, space, staff.lean)
 
-    // Outside the staff it has to end there too, or it may be the shadow of the paper's edge.
-    line.is_bare(gap.tops[x], next_top)
-      and line.fills(next_top, next_bottom)
-      and (x >= staff.left or line.ends_near(next_bottom, space))
+    if not (line.fills(top, next_top) and line.fills(next_top, next_bottom)) { return false }
+    if x >= staff.left { return line.is_bare(top, next_top) }
+
+    // Outside the staff, the blots that hid its end may reach into the gap. But the line has to end
+    // where `next` does, or it may be the shadow of the paper's edge.
+    line.is_bare(top + space, next_top - space) and line.ends_near(next_bottom, space)
   })
 }
 
@@ -79,7 +81,7 @@ pub fn mend_lines(edit ink: Band, staff: Outline, gap: Gap, direction: Direction
     area = margin(staff, end, gap)
     y = if direction is :down { area.top } else { area.bottom - 1 }
     for x in max(area.left, 0)..min(area.right, gap.tops.size) by leeway(space) {
-      line = follow(ink, x, y, direction, rows: area.bottom - area.top, space)
+      line = follow(ink, x, y, direction, rows: area.bottom - area.top, space, staff.lean)
 
       // Anything shorter may be a clef or a bar number, and leaves no room for another staff.
       if line.steps.count(step => step.sight is :clear) >= 3 * space { steps.extend(line.steps) }

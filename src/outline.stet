@@ -3,13 +3,7 @@
 
 import ./band { Band, Cut, Position }
 import ./staff { Measure, Staff, nearest }
-import ./trail { follow, leeway }
-
-// A lean is the number of columns that an upright line moves to the right in this many rows.
-pub const lean_rows = 1024
-
-// No line is followed that leans by more than 45 degrees.
-type Lean = Int where -lean_rows <= it <= lean_rows
+import ./trail { Lean, follow, lean_rows, leeway }
 
 // The staff is in the columns from `left` to `right`. In column x, it has the rows from `tops[x]`
 // up to `bottoms[x]`. Those cover the page's whole width, as if the staff carried straight on.
@@ -42,21 +36,22 @@ pub fn Outline.of(staff: Staff, ink: Band, page_width: Size) -> Outline {
     and result.right == staff.right()
 
   (top_line, bottom_line) = staff.outer_lines(ink)
+  lean = nearest(-staff.slope() * F64(lean_rows)).clamp(-lean_rows, lean_rows)
   Outline {
     left: staff.left,
     right: staff.right(),
     tops: List.filled_by(page_width, x => staff.top(x, top_line)),
     bottoms: List.filled_by(page_width, x => staff.bottom(x, bottom_line)),
     left_ends: staff.left_ends(ink),
-    line_starts: line_starts(staff, ink),
+    line_starts: line_starts(staff, ink, lean),
     span: max(1, nearest(4.0 * staff.space())),
-    lean: nearest(-staff.slope() * F64(lean_rows)).clamp(-lean_rows, lean_rows),
+    lean,
   }
 }
 
 // This can't wait until the gap below is judged, since by then a cut may have ended a border just
 // above the staff.
-fn line_starts(staff: Staff, ink: Band) -> List<Size> {
+fn line_starts(staff: Staff, ink: Band, lean: Lean) -> List<Size> {
   require staff.right() < 1 << 56
 
   claim every start in result { start <= staff.right() }
@@ -65,12 +60,12 @@ fn line_starts(staff: Staff, ink: Band) -> List<Size> {
   var starts = List<Size>()
   for x in 0..(2 * staff.left + staff.right()) / 3 by leeway(space) {
     (top, bottom) = (staff.top(x), staff.bottom(x))
-    line = follow(ink, x, bottom, :up, rows: 8 * space, space)
+    line = follow(ink, x, bottom, :up, rows: 8 * space, space, lean)
 
     // Outside the staff a line has to fit more closely, since the shadow of the paper's edge comes
     // and goes.
     is_fitting = line.fills(top, bottom) and (x >= staff.left or line.ends_near(top, space))
-    if is_fitting and not has_border_near(ink, x, top, space) { starts.push(x) }
+    if is_fitting and not has_border_near(ink, x, top, space, lean) { starts.push(x) }
   }
 
   starts
@@ -78,11 +73,11 @@ fn line_starts(staff: Staff, ink: Band) -> List<Size> {
 
 // Says whether a line runs up from row `top` for four spaces, or as far as the scan does. It may be
 // a space away from column x, since a trail could step across to it from a stem.
-fn has_border_near(ink: Band, x: Size, top: Measure, space: Measure) -> Bool {
+fn has_border_near(ink: Band, x: Size, top: Measure, space: Measure, lean: Lean) -> Bool {
   require space > 0
 
   for near in max(x - space, 0)..=min(x + space, 1 << 56) by leeway(space) {
-    line = follow(ink, near, top, :up, rows: 4 * space + 1, space)
+    line = follow(ink, near, top, :up, rows: 4 * space + 1, space, lean)
     if line.fills(max(top - 4 * space, ink.top), top) { return true }
   }
 

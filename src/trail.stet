@@ -3,6 +3,12 @@
 import ./band { Band, Position }
 import ./staff { Measure }
 
+// A lean is the number of columns that an upright line moves to the right in this many rows.
+pub const lean_rows = 1024
+
+// No line is followed that leans by more than 45 degrees.
+pub type Lean = Int where -lean_rows <= it <= lean_rows
+
 // A line is hidden in a row where something wider is there, such as a note head.
 pub type Sight = missing | hidden | clear
 
@@ -17,14 +23,15 @@ pub type Direction = up | down
 // It has room for a few measurements beyond a Position.
 type Row = Int where -(1 << 52) <= it <= 1 << 52
 
-// A trail moves sideways at most once in this many rows, so that a slur can't lead it astray.
+// A trail departs from its lean by a pixel at most once in this many rows, so that a slur can't
+// lead it astray.
 const rows_per_turn = 6
 
 // Returns how many pixels a line may be from where it's expected.
 pub fn leeway(space: Measure) -> Size {
   claim 1 <= result <= 1 << 48
 
-  max(1, space / 6)
+  max(2, space / 6)
 }
 
 // Follows a line from a pixel, for at most `rows` rows. It carries on across a break of up to a
@@ -36,16 +43,24 @@ pub fn follow(
   direction: Direction,
   rows: Size,
   space: Measure,
+  lean: Lean,
 ) -> Trail {
-  var steps = List<Step>(), x: Int = start_x, length = 0
-  for at in 0..rows {
-    invariant start_x - at <= x <= start_x + at
+  require rows <= 1 << 52
 
-    y = if direction is :down { start_y + at } else { start_y - at }
+  var steps = List<Step>(), length = 0, detour = 0, next_turn = 0
+  for at in 0..rows {
+    invariant -at <= detour <= at
+
+    descent = if direction is :down { at } else { -at }
+    (x, y) = (start_x + lean * descent / lean_rows + detour, start_y + descent)
     if nearest_black(ink, x, y, leeway(space)) is some(black) {
-      steps.push(Step { x, y, sight: if is_thin(ink, black, y, space) { :clear } else { :hidden } })
+      is_clear = is_thin(ink, black, y, space)
+      steps.push(Step { x, y, sight: if is_clear { :clear } else { :hidden } })
       length = at + 1
-      if at % rows_per_turn == 0 { x = black.clamp(x - 1, x + 1) }
+      if is_clear and black != x and at >= next_turn {
+        detour += if black < x { -1 } else { 1 }
+        next_turn = at + rows_per_turn
+      }
     } else {
       if at - length >= space { break }
       steps.push(Step { x, y, sight: :missing })

@@ -2,7 +2,7 @@ import ./sketch { sketch }
 
 // Follows a line down a sketch, with 4 pixels to a space. The result has a character for each row.
 fn sights(lines: [Str], x: Size) -> Text {
-  trail = follow(sketch(0, lines), x, 0, :down, rows: lines.size, space: 4)
+  trail = follow(sketch(0, lines), x, 0, :down, rows: lines.size, space: 4, lean: 0)
   trail.steps
     .map(step => match step.sight {
       :clear => "|"
@@ -25,5 +25,5 @@ test "a line is hidden where something wide is on it" {
 test "a trail follows a slight lean, but not a slant" {
   leaning = List.filled_by(30, y => ".".repeat(y / 8) + "#" + ".".repeat(3 - y / 8))
   expect sights(leaning.map(line => line[..]), 0) == "|".repeat(30)
-  expect sights(["#....", ".#...", "..#..", "...#.", "....#"], 0) == "||"
+  expect sights(["#....", ".#...", "..#..", "...#.", "....#"], 0) == "||||"
 }

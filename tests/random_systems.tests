@@ -144,8 +144,17 @@ fn draw_opening(edit page: Page, edit rng: Rng, system: System, kind: Opening) {
 }
 
 test "a left-hand line joins its staves wherever their own lines begin" {
-  kind = each(Opening.all)
-  var rng = random.new(each(0..25))
+  expect_joined_despite(each(Opening.all), seed: each(0..25))
+}
+
+test "it does so if it's thin and leans, has a bar line beside it, or runs through large blots" {
+  (kind, seed) =
+    each((Opening.ruled_paper, 330), (Opening.incipit, 517), (Opening.tear_and_blots, 444))
+  expect_joined_despite(kind, seed)
+}
+
+fn expect_joined_despite(kind: Opening, seed: Int) {
+  var rng = random.new(seed)
   scanner = Scanner {
     pixels_per_space: between(edit rng, 7.0, 12.0),
     tilt_degrees: between(edit rng, -4.0, 4.0),
