@@ -4,7 +4,12 @@
 - **Should scanner borders be trimmed before the rows are pushed?** A black border, or a frame around the page, runs through every gap. It's ink like any other, so every cut passes through it and every strip is flagged. If it's within 2.5 spaces of the staves' left ends, it counts as joining them, and the page is one strip.
 - **Does a title deserve a strip of its own?** The spec speaks only of systems, so a title goes with the first system and a footer with the last.
 - **Should an ossia, or another small staff that no line joins to its system, stay with it?** For now it gets a strip of its own.
-- **Should a line join three or more staves that damage has cut off from it altogether?** If nothing of their five lines shows beside it, and it's more than 2.5 spaces from what's left of them, it only joins two staves, and only if it begins and ends where they do. A longer one can't yet be told from the shadow of the paper's edge when the first cut is due, so it's cut, and the strips are flagged. The alternative is to join them, and so to put more unjoined lines in one strip on pages that have such a shadow.
+- **Should a line join three or more staves that damage has cut off from it altogether?** If nothing of their five lines shows beside it, and it's more than 2.5 spaces from what's left of them, it only joins two staves, and only if it begins and ends within 1.5 spaces of where they do. A longer one can't yet be told from the shadow of the paper's edge when the first cut is due, so it's cut, and the strips are flagged. The alternative is to join them, and so to put more unjoined lines in one strip on pages that have such a shadow.
+- **How worn may a left-hand line be?** If more than a quarter of it is missing across a gap, as with a break of 2.2 spaces in 8, the staves are parted, and with no flag, since the cut goes through the break. Allowing more wear would join more of the lines in the next question.
+- **Is it all right for high notes under an indented line to join it to the next?** They do if they fill three quarters of the gap below its left end. With notes up to 4 ledger lines, that was a third of made-up pages with a gap of 5 spaces, an eighth with 6, and none with 7. The alternative is to ask more of a line there, which risks parting a staff that begins in the middle of a system.
+- **Should a stamp or a note in the margin be kept whole?** One that reaches from one staff's level to the next one's is cut and flagged, though a cut could go around it. Kept whole, it would make one strip much taller.
+- **Does the collection have staves that are struck out, creased or unevenly ruled?** A staff often isn't found if a stroke or a crease runs along its whole length, if it's hatched out, or if its lines are out of place by more than a sixth of a space. It then shares a neighbor's strip, with no flag, and isn't counted.
+- **Are facing pages ever scanned together?** Staves that stand side by side share a strip, so they have to be split first.
 
 ## Rules that must always hold
 1. Every black pixel of the page is in exactly one strip, at the place where it was scanned, and no strip has ink that the page didn't.
@@ -20,7 +25,7 @@ A *space* is the distance from one line of a staff to the next.
 - Six lines count as a staff, as in tablature, and seven or more are shading.
 - A line, bracket or brace joins staves if it's from 2.5 spaces outside to 1 space inside either one's left end, and at least three quarters of it is there. Any other ink that fills so much of that margin joins them too, since two lines of music in one strip do less harm than half a system.
 - If a staff's left end is in doubt, each possible one counts: under a blot, after a break in its first 15 spaces (as with an incipit), and at a loose piece of its five lines up to 15 spaces farther left.
-- A straight line also joins staves if it's farther in, up to a third of the way along, as on ruled paper. It has to begin at a staff's top, cross that staff and the next, and be bare of notes and whole for seven eighths of the gap. A bar line or an upright pencil stroke can do that too, but not a streak that runs on above the staff for 4 spaces.
+- A straight line also joins staves if it's farther in, up to a third of the way along, as on ruled paper. It has to begin at a staff's top, cross that staff and the next, and be whole and bare of notes for seven eighths of the gap. A bar line or an upright pencil stroke can do that too, but not a streak that runs on above the staff for 4 spaces.
 - Farther to the right, bar lines alone don't join staves. Nor does a brace that's outside the margin and has no line. They're cut, and the strips are flagged.
 - Staves that stand side by side, as a coda does, share a strip and count as one staff.
 - A gap runs the whole width of the page, as if each staff did, and beyond its ends a staff runs parallel to the longest one next to the gap. So a mark that reaches from one staff's level to the next one's is cut, even in the margin.

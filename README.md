@@ -40,7 +40,7 @@ void cut(std::int64_t width, const std::vector<std::vector<std::uint8_t>> &rows)
 - A strip's `pixels` are in the same format, with `row_size` bytes to a row. It's cropped to its ink, and belongs at `left` and `top` on the page. Since cuts wind, two strips' rectangles may overlap, but their ink never does.
 - `staff_count` is 0 if no staff was found on the page, and `is_torn_above` and `is_torn_below` are the flags.
 - A strip comes out just after the next system's first staff has been scanned, and the last one at `end_page`. The cutter is then ready for another page of the same width.
-- A bad width or row size throws `std::invalid_argument`. If the library runs out of memory or meets a bug, it throws `std::runtime_error`, and that cutter is lost.
+- A bad width or row size throws `std::invalid_argument`. If memory runs out or the library meets a bug, it throws `std::runtime_error`, and that cutter is lost.
 
 The sample page, which is A4 at 300 dpi, takes about 0.13 s, and a hundred of them end to end take under 20 MB. A3 at 600 dpi takes 0.2 s, or 3 s if every cut has to pass through ink.
 
@@ -54,7 +54,7 @@ These hold for every page and width. src/rules.stet and proved.stet state the on
 
 **Staves.** These are about the staves that have been found, as their outlines describe them (src/outline.stet). Finding them in time, and measuring their rows, tilt and left ends, are only tested.
 - No cut passes through a staff that's been found. Unless an earlier cut had already taken some of it, no two strips share its ink. The same goes for staves once they've been put in one system.
-- No cut is made through a gap that a left-hand line crosses, from any staff of the system above or from the first staff below. That's any line from 2.5 spaces outside to 1 space inside one of their left ends, allowing for tilt, that moves at most a pixel sideways in each row and is at least three quarters black across the gap. It's judged on the ink that no earlier strip has taken.
+- No cut is made through a gap that a left-hand line crosses, from any staff of the system above or from the first staff below. That's any line from 2.5 spaces outside to 1 space inside one of their left ends, allowing for tilt, that moves at most a pixel sideways in each row and is at least three quarters black across the gap. It's judged once the whole gap has been scanned, on the ink that no earlier strip has taken. A line that's farther from the left ends is only tested.
 
 A cutter that never cut at all would keep these too, so it's the tests that show that systems are parted.
 
@@ -65,7 +65,8 @@ A cutter that never cut at all would keep these too, so it's the tests that show
 The proofs trust Stet's standard library, including one assumed fact about its sort.
 
 ## What's only tested
-- Finding and measuring staves, and so that staves which a reader sees as joined are the ones that the proofs keep together. Random pages try lines, braces and brackets, staves of unequal length, curl, and tears, blots and missing pieces at the left ends.
+- Finding and measuring staves, and so that staves which a reader sees as joined are the ones that the proofs keep together. Random pages try lines, braces and brackets, staves of unequal length, curl, ruled paper, incipits, and tears, blots and missing pieces at the left ends.
+- That a staff which isn't found, such as a drum's one line, stays with the system that a line joins it to.
 - That each system gets its own strip, and that a line is only found where there is one.
 - That a cut goes around ink wherever the gap has a way, and leaves loose markings with the nearer system.
 - That strips come out in order and in time, and that a long scan holds few rows and takes no more memory than a short one.

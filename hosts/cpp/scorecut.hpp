@@ -25,8 +25,8 @@ struct Strip {
 
 // Cuts one page after another. Only one thread may use a Cutter at a time.
 //
-// A bad argument throws std::invalid_argument, and changes nothing. If the library runs out of
-// memory or meets a bug, that call and all later ones throw std::runtime_error.
+// A bad argument throws std::invalid_argument, and changes nothing. If memory runs out or the
+// library meets a bug, that call and all later ones throw std::runtime_error.
 class Cutter {
  public:
   explicit Cutter(std::int64_t width) {
