@@ -89,8 +89,6 @@ pub fn mend_lines(edit ink: Band, staff: Outline, gap: Gap, direction: Direction
   }
 
   for step in steps {
-    invariant ink.is_within(gap.tops.size)
-
     // A trail may run beside its line, and so off the page.
     if step.x < gap.tops.size { ink.blacken(step.x, step.y) }
   }

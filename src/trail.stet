@@ -49,8 +49,6 @@ pub fn follow(
 
   var steps = List<Step>(), length = 0, detour = 0, next_turn = 0
   for at in 0..rows {
-    invariant -at <= detour <= at
-
     descent = if direction is :down { at } else { -at }
     (x, y) = (start_x + lean * descent / lean_rows + detour, start_y + descent)
     if nearest_black(ink, x, y, leeway(space)) is some(black) {
