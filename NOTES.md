@@ -26,7 +26,7 @@ A *space* is the distance from one line of a staff to the next.
 - A line, bracket or brace joins staves if it's from 2.5 spaces outside to 1 space inside either one's left end, and at least three quarters of it is there. Any other ink that fills so much of that margin joins them too, since two lines of music in one strip do less harm than half a system.
 - If a staff's left end is in doubt, each possible one counts: under a blot, after a break in its first 15 spaces (as with an incipit), and at a loose piece of its five lines up to 15 spaces farther left.
 - A straight line also joins staves if it's farther in, up to a third of the way along, as on ruled paper. It has to begin at a staff's top, cross that staff and the next, and be whole and bare of notes for seven eighths of the gap. A bar line or an upright pencil stroke can do that too, but not a streak that runs on above the staff for 4 spaces.
-- Farther to the right, bar lines alone don't join staves. Nor does a brace that's outside the margin and has no line. They're cut, and the strips are flagged.
+- Farther to the right, bar lines alone don't join staves, and a brace that's outside the margin and has no line may not. They're cut, and the strips are flagged.
 - Staves that stand side by side, as a coda does, share a strip and count as one staff.
 - A gap runs the whole width of the page, as if each staff did, and beyond its ends a staff runs parallel to the longest one next to the gap. So a mark that reaches from one staff's level to the next one's is cut, even in the margin.
 - A cut that has to pass through ink crosses as little as it can. But it spares whatever a left-hand line leads to, such as a drum's one-line staff, which isn't counted as a staff. If that line is at least 3 spaces long, a break of up to a space in it counts as ink too.

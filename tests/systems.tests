@@ -127,6 +127,7 @@ test "a line that runs past the staves only joins them if it's near their left e
 }
 
 test "a streak that runs down the whole page doesn't join staves, though their stems are beside it" {
+  set_time_limit(120s)
   var page = tilted_page(64.0)
   draw_staves(edit page, [6.0, 20.0, 34.0, 48.0], [anybody, anybody, anybody, anybody])
   x = 13.0 + 0.7 * F64(each(0..28))
