@@ -44,6 +44,17 @@ void cut(std::int64_t width, const std::vector<std::vector<std::uint8_t>> &rows)
 
 The sample page, which is A4 at 300 dpi, takes about 0.13 s, and a hundred of them end to end take under 20 MB. A3 at 600 dpi takes 0.2 s, or 3 s if every cut has to pass through ink.
 
+## Limits
+A *space* is the distance from one line of a staff to the next.
+- A title goes with the first system, and a footer with the last.
+- An ossia, or another small staff that no line joins to its system, gets a strip of its own.
+- If damage has cut staves off from their line altogether, by more than 2.5 spaces, the line only joins two of them, and only if it begins and ends within 1.5 spaces of where they do. Three or more are parted, and flagged as torn.
+- If more than a quarter of a left-hand line is missing across a gap, its staves are parted with no flag.
+- High notes under an indented line join it to the next if they fill three quarters of the gap below its left end. With notes up to 4 ledger lines, that was a third of made-up pages with a gap of 5 spaces, an eighth with 6, and none with 7.
+- A stamp or a note in the margin that reaches from one staff's level to the next one's is cut, and flagged as torn.
+- A staff often isn't found if it's struck out, creased along its length, or ruled unevenly by more than a sixth of a space. It then shares a neighbor's strip, with no flag, and isn't counted.
+- Staves that stand side by side share a strip, so facing pages have to be split first.
+
 ## What's proved
 These hold for every page and width. src/rules.stet and proved.stet state the ones about a whole page.
 
