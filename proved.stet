@@ -7,9 +7,9 @@ import ./src/strip { Strip }
 
 // The cutter may be new, or may have just ended another page.
 pub fn cut_page(edit cutter: Cutter, rows: [List<u8>]) -> List<Strip> {
-  proved require cutter.is_at_top()
+  proved require cutter.music.is_at_top()
 
-  spec width = old cutter.sheet.width
+  spec width = old cutter.music.sheet.width
 
   claim fails == rows.any(row => row.size != width.ceil_div(8))
   claim if succeeds {
@@ -20,7 +20,7 @@ pub fn cut_page(edit cutter: Cutter, rows: [List<u8>]) -> List<Strip> {
 
   var strips = List<Strip>()
   for y, row in rows {
-    invariant cutter.sheet.rows == rows[..y] and cutter.sheet.strips == strips
+    invariant cutter.music.sheet.rows == rows[..y] and cutter.music.sheet.strips == strips
 
     strips.append(cutter.push_row(row))
   }
@@ -32,17 +32,17 @@ pub fn cut_page(edit cutter: Cutter, rows: [List<u8>]) -> List<Strip> {
 // in one system.
 pub fn finish_page(edit cutter: Cutter, rows: [List<u8>]) -> List<Strip> {
   claim every staves: List<Outline> {
-    is_uncut = strips_sharing(staves, old cutter.sheet.strips) == 0
-    if succeeds and is_uncut and (old cutter).layout.holds_together(staves) {
+    is_uncut = strips_sharing(staves, old cutter.music.sheet.strips) == 0
+    if succeeds and is_uncut and (old cutter).music.layout.holds_together(staves) {
       strips_sharing(staves, result) <= 1
     }
   }
 
   var strips = List<Strip>()
   for row in rows {
-    invariant cutter.sheet.strips == old cutter.sheet.strips + strips
+    invariant cutter.music.sheet.strips == old cutter.music.sheet.strips + strips
     invariant every staves: List<Outline> {
-      if (old cutter).keeps_whole(staves) { cutter.keeps_whole(staves) }
+      if (old cutter).music.keeps_whole(staves) { cutter.music.keeps_whole(staves) }
     }
 
     strips.append(cutter.push_row(row))

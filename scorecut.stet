@@ -3,47 +3,31 @@
 // A panic costs the host its cutter, so every index, sum and contract in the library is proved.
 must only panic explicitly
 
-import ./src/band { Cut }
-import ./src/layout { Layout }
-import ./src/left_line { is_loose_across }
+import ./src/band
+import ./src/music { Music }
 import ./src/outline { Outline }
-import ./src/rules {
-  flags_each_tear, flags_only_tears, has_each_pixel_once, has_ink_on, strips_sharing, was_scanned,
-}
-import ./src/sheet { Sheet }
+import ./src/rules { flags_each_tear, flags_only_tears, has_each_pixel_once, strips_sharing }
 import ./src/strip { Strip }
 
 pub type Problem = width_out_of_range | wrong_row_size
 
 // Cuts one page after another, all of the same width.
-pub type Cutter { pub readonly sheet: Sheet, pub readonly layout: Layout }
-  claim @layout.page_width == @sheet.width
-
-pub spec fn Cutter.is_at_top(self) -> Bool { @sheet.rows.is_empty() and @sheet.strips.is_empty() }
-
-// Either the layout holds the staves together and no strip has any of their ink, or one strip has
-// it all. This starts to hold once a staff is found or joins a system, unless it was cut before.
-pub spec fn Cutter.keeps_whole(self, staves: [Outline]) -> Bool {
-  count = strips_sharing(staves, @sheet.strips)
-  (@layout.holds_together(staves) and count == 0) or (@sheet.is_done_with(staves) and count <= 1)
-}
-
-spec fn is_proposed(cut: Cut) -> Bool {
-  last Layout.next_parting returned some(parting) and parting.cut == cut
-}
+pub type Cutter { pub readonly music: Music }
 
 // Fails if the width, in pixels, isn't positive or is more than any memory could hold.
 export fn Cutter.new(width: Int) -> Cutter fails Problem {
   claim fails == not (1 <= width <= 1 << 56)
-  claim if succeeds { result.is_at_top() and result.sheet.width == width }
+  claim if succeeds {
+    result.music.is_at_top() and result.music.sheet.width == width
+  }
 
   if width < 1 { fail :width_out_of_range }
   size = Size.of(width) else fail :width_out_of_range
-  Cutter { sheet: Sheet.new(size), layout: Layout.new(size) }
+  Cutter { music: Music.new(size) }
 }
 
 // Returns the number of bytes in a row.
-export fn Cutter.row_size(self) -> Int { band.row_size(@sheet.width) }
+export fn Cutter.row_size(self) -> Int { band.row_size(@music.sheet.width) }
 
 // Takes the page's next row, and returns the strips that it completes, from top to bottom. For most
 // rows there are none.
@@ -52,95 +36,45 @@ export fn Cutter.row_size(self) -> Int { band.row_size(@sheet.width) }
 // are ignored. A row of the wrong size fails, and changes nothing.
 export fn Cutter.push_row(edit self, row: [u8]) -> List<Strip> fails Problem {
   claim terminates
-  claim fails == (row.size != @sheet.width.ceil_div(8))
+  claim fails == (row.size != @music.sheet.width.ceil_div(8))
   claim if fails { identical(self, old self) }
-  claim @sheet.width == old @sheet.width
+  claim @music.sheet.width == old @music.sheet.width
 
   // The sheet's history, which end_page's claims are about, is just what went in and came out.
   claim if succeeds {
-    @sheet.rows == old @sheet.rows + [row] and @sheet.strips == old @sheet.strips + result
+    @music.sheet.rows == old @music.sheet.rows + [row]
+      and @music.sheet.strips == old @music.sheet.strips + result
   }
 
   claim every staves: List<Outline> {
-    if (old self).keeps_whole(staves) { @keeps_whole(staves) }
+    if (old @music).keeps_whole(staves) { @music.keeps_whole(staves) }
   }
 
-  // The only cuts are the layout's, so its claims about left-hand lines cover them all.
-  claim before Sheet.cut_off(_, cut, _) { is_proposed(cut) }
-
   if row.size != @row_size() { fail :wrong_row_size }
-  @sheet.add_row(row)
-  @layout.look_at_row(@sheet.ink, is_page_over: false)
-  @cut_finished_systems()
+  @music.push_row(row)
 }
 
 // Returns the page's remaining strips, from top to bottom. The next row starts a new page.
 export fn Cutter.end_page(edit self) -> List<Strip> {
   claim terminates
-  claim has_each_pixel_once(old @sheet.strips + result, old @sheet.rows, @sheet.width)
-  claim flags_each_tear(old @sheet.strips + result)
-  claim flags_only_tears(old @sheet.strips + result, old @sheet.rows, @sheet.width)
+  claim has_each_pixel_once(
+    old @music.sheet.strips + result,
+    old @music.sheet.rows,
+    @music.sheet.width,
+  )
+  claim flags_each_tear(old @music.sheet.strips + result)
+  claim flags_only_tears(
+    old @music.sheet.strips + result,
+    old @music.sheet.rows,
+    @music.sheet.width,
+  )
   claim every staves: List<Outline> {
-    if (old self).keeps_whole(staves) { strips_sharing(staves, old @sheet.strips + result) <= 1 }
-  }
-
-  claim @is_at_top() and @sheet.width == old @sheet.width
-
-  // What's left only becomes one strip once the layout has no more cuts.
-  claim before Sheet.cut_off(_, cut, _) {
-    is_proposed(cut) or last Layout.next_parting returned none
-  }
-
-  // A white row finishes any line that's in the last one.
-  @sheet.add_white_row()
-  @layout.look_at_row(@sheet.ink, is_page_over: true)
-  var strips = @cut_finished_systems()
-  if @sheet.cut_off_rest(@layout.staff_count) is some(strip) { strips.push(strip) }
-  @sheet = Sheet.new(@sheet.width)
-  @layout = Layout.new(@sheet.width)
-  strips
-}
-
-fn Cutter.cut_finished_systems(edit self) -> List<Strip> {
-  claim @sheet.strips == old @sheet.strips + result and @sheet.width == old @sheet.width
-  claim old @layout.is_page_over or @sheet.rows == old @sheet.rows
-  claim every x: Int, y: Int {
-    was_scanned(@sheet.rows, @sheet.width, x, y) == was_scanned(old @sheet.rows, @sheet.width, x, y)
-  }
-
-  claim every staves: List<Outline> {
-    if (old self).keeps_whole(staves) { @keeps_whole(staves) }
-  }
-
-  var strips = List<Strip>()
-  while @layout.next_parting(@sheet.ink) is some(parting) {
-    decreases @layout.waiting.size
-    invariant every staves: List<Outline> {
-      if (old self).keeps_whole(staves) { @keeps_whole(staves) }
+    if (old @music).keeps_whole(staves) {
+      strips_sharing(staves, old @music.sheet.strips + result) <= 1
     }
-
-    // It's the sheet's own ink that has no line across the gap.
-    prove every staff in parting.system + @layout.system {
-      is_loose_across(parting.gap, staff, @sheet.ink)
-    }
-
-    // The last gap of a tilted page may run off its bottom edge.
-    if @layout.is_page_over {
-      for _ in @sheet.ink.bottom()..=parting.cut.mask.bottom() { @sheet.add_white_row() }
-    }
-
-    if @sheet.cut_off(parting.cut, parting.staff_count) is some(strip) {
-      // The strip has none of the staves that remain.
-      prove every staves: List<Outline> {
-        if @layout.holds_together(staves) { not has_ink_on(staves, strip) }
-      }
-
-      strips.push(strip)
-    }
-
-    // And nothing is left of its own.
-    prove @sheet.is_done_with(parting.system)
   }
 
-  strips
+  claim @music.is_at_top() and @music.sheet.width == old @music.sheet.width
+
+  @music.end_page()
 }

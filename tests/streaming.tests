@@ -53,11 +53,11 @@ test "on a long scan, each strip comes out in its turn, and few rows are held" {
     }
 
     // At most, that's from the system before to the point where this one's strip is due.
-    expect cutter.sheet.ink.rows.size <= (2 * pitch + 10) * pixels_per_space
+    expect cutter.music.sheet.ink.rows.size <= (2 * pitch + 10) * pixels_per_space
   }
 
   expect system == system_count - 1 and cutter.end_page().size == 1
-  expect cutter.sheet.ink.rows.is_empty()
+  expect cutter.music.sheet.ink.rows.is_empty()
 }
 
 test "strips are in order on a page that's so wide and tilted that staves arrive out of order" {

@@ -1,0 +1,126 @@
+// Cuts a page's music into systems, by making the layout's cuts in the sheet.
+
+import ./band { Cut, row_size }
+import ./layout { Layout }
+import ./left_line { is_loose_across }
+import ./outline { Outline }
+import ./rules {
+  flags_each_tear, flags_only_tears, has_each_pixel_once, has_ink_on, strips_sharing, was_scanned,
+}
+import ./sheet { Sheet }
+import ./strip { Strip }
+
+pub type Music { pub readonly sheet: Sheet, pub readonly layout: Layout }
+  claim @layout.page_width == @sheet.width
+
+pub spec fn Music.is_at_top(self) -> Bool { @sheet.rows.is_empty() and @sheet.strips.is_empty() }
+
+// Either the layout holds the staves together and no strip has any of their ink, or one strip has
+// it all. This starts to hold once a staff is found or joins a system, unless it was cut before.
+pub spec fn Music.keeps_whole(self, staves: [Outline]) -> Bool {
+  count = strips_sharing(staves, @sheet.strips)
+  (@layout.holds_together(staves) and count == 0) or (@sheet.is_done_with(staves) and count <= 1)
+}
+
+spec fn is_proposed(cut: Cut) -> Bool {
+  last Layout.next_parting returned some(parting) and parting.cut == cut
+}
+
+pub fn Music.new(width: Size) -> Music {
+  require width > 0
+
+  claim result.is_at_top() and result.sheet.width == width
+
+  Music { sheet: Sheet.new(width), layout: Layout.new(width) }
+}
+
+// Takes the page's next row, and returns the strips that it completes, from top to bottom.
+pub fn Music.push_row(edit self, row: [u8]) -> List<Strip> {
+  require row.size == row_size(@sheet.width)
+
+  claim @sheet.width == old @sheet.width
+
+  // The sheet's history, which end_page's claims are about, is just what went in and came out.
+  claim @sheet.rows == old @sheet.rows + [row] and @sheet.strips == old @sheet.strips + result
+
+  claim every staves: List<Outline> {
+    if (old self).keeps_whole(staves) { @keeps_whole(staves) }
+  }
+
+  // The only cuts are the layout's, so its claims about left-hand lines cover them all.
+  claim before Sheet.cut_off(_, cut, _) { is_proposed(cut) }
+
+  @sheet.add_row(row)
+  @layout.look_at_row(@sheet.ink, is_page_over: false)
+  @cut_finished_systems()
+}
+
+// Returns the page's remaining strips, from top to bottom. The next row starts a new page.
+pub fn Music.end_page(edit self) -> List<Strip> {
+  claim has_each_pixel_once(old @sheet.strips + result, old @sheet.rows, @sheet.width)
+  claim flags_each_tear(old @sheet.strips + result)
+  claim flags_only_tears(old @sheet.strips + result, old @sheet.rows, @sheet.width)
+  claim every staves: List<Outline> {
+    if (old self).keeps_whole(staves) { strips_sharing(staves, old @sheet.strips + result) <= 1 }
+  }
+
+  claim @is_at_top() and @sheet.width == old @sheet.width
+
+  // What's left only becomes one strip once the layout has no more cuts.
+  claim before Sheet.cut_off(_, cut, _) {
+    is_proposed(cut) or last Layout.next_parting returned none
+  }
+
+  // A white row finishes any line that's in the last one.
+  @sheet.add_white_row()
+  @layout.look_at_row(@sheet.ink, is_page_over: true)
+  var strips = @cut_finished_systems()
+  if @sheet.cut_off_rest(@layout.staff_count) is some(strip) { strips.push(strip) }
+  @sheet = Sheet.new(@sheet.width)
+  @layout = Layout.new(@sheet.width)
+  strips
+}
+
+fn Music.cut_finished_systems(edit self) -> List<Strip> {
+  claim @sheet.strips == old @sheet.strips + result and @sheet.width == old @sheet.width
+  claim old @layout.is_page_over or @sheet.rows == old @sheet.rows
+  claim every x: Int, y: Int {
+    was_scanned(@sheet.rows, @sheet.width, x, y) == was_scanned(old @sheet.rows, @sheet.width, x, y)
+  }
+
+  claim every staves: List<Outline> {
+    if (old self).keeps_whole(staves) { @keeps_whole(staves) }
+  }
+
+  var strips = List<Strip>()
+  while @layout.next_parting(@sheet.ink) is some(parting) {
+    decreases @layout.waiting.size
+    invariant every staves: List<Outline> {
+      if (old self).keeps_whole(staves) { @keeps_whole(staves) }
+    }
+
+    // It's the sheet's own ink that has no line across the gap.
+    prove every staff in parting.system + @layout.system {
+      is_loose_across(parting.gap, staff, @sheet.ink)
+    }
+
+    // The last gap of a tilted page may run off its bottom edge.
+    if @layout.is_page_over {
+      for _ in @sheet.ink.bottom()..=parting.cut.mask.bottom() { @sheet.add_white_row() }
+    }
+
+    if @sheet.cut_off(parting.cut, parting.staff_count) is some(strip) {
+      // The strip has none of the staves that remain.
+      prove every staves: List<Outline> {
+        if @layout.holds_together(staves) { not has_ink_on(staves, strip) }
+      }
+
+      strips.push(strip)
+    }
+
+    // And nothing is left of its own.
+    prove @sheet.is_done_with(parting.system)
+  }
+
+  strips
+}
