@@ -63,6 +63,8 @@ fn is_short_run(at: Int, start: Position, end: Int, is_black: fn(Int) -> Bool) -
 pub type Rim { pub readonly reach: Size = 0, solid: List<Size> = [], near: List<Size> = [] }
   claim every depth in @solid + @near { depth <= @reach }
 
+pub fn Rim.empty() -> Rim { Rim {} }
+
 pub fn Rim.of(black_depths: [Size], reach: Size) -> Rim {
   proved require every depth in black_depths { depth <= reach }
 

@@ -1,0 +1,190 @@
+// Decides which ink is border, a few rows at a time: the solid black along each edge, and its
+// fringe.
+
+import ./band { Band, Pixel, Position, is_black_at, row_size }
+import ./rim { Rim, black_depth, influence, max_pinhole }
+
+// A piece of fringe is at most this many rows tall, so that a line beside a border isn't one.
+pub const max_piece = 32
+
+// A row's fringe depends on the black depths of this many rows above and below it.
+const context = max_piece + influence
+
+pub type BorderFinder {
+  pub readonly width: Size,
+  pub readonly reach: Size,
+
+  // How far the black comes in from the left and the right, in the rows from `first_row` on.
+  first_row: Position = 0,
+  lefts: List<Size> = [],
+  rights: List<Size> = [],
+
+  // The top edge is measured once, along with the page's first rows.
+  top: Rim = Rim.empty(),
+} where width > 0 and lefts.size == rights.size
+  claim every depth in @lefts + @rights { depth <= @reach }
+  claim @top.reach <= @reach
+
+pub fn BorderFinder.new(width: Size, reach: Size) -> BorderFinder {
+  require width > 0
+
+  BorderFinder { width, reach }
+}
+
+// Returns how many more rows have to have arrived before a row can be judged. Until then it may yet
+// be within reach of the page's bottom edge, or beside a border that's only just begun.
+pub fn BorderFinder.rows_ahead(self) -> Int { @reach + context + max_pinhole }
+
+// Returns the border ink in the rows from `start` up to `end`. Each call carries on from the last,
+// and `scan` has to have the `max_piece` rows above these too.
+pub fn BorderFinder.find(
+  edit self,
+  scan: Band,
+  start: Position,
+  end: Position,
+  is_page_over: Bool,
+) -> Band {
+  require start <= end
+
+  if start == 0 {
+    @top =
+      Rim.of(List.filled_by(@width, x => black_depth(scan, @width, x, 0, :top, @reach)), @reach)
+  }
+
+  @measure_sides(scan, start, end)
+  last_row = scan.bottom() - 1
+  bottom = if is_page_over {
+    Rim.of(
+      List.filled_by(@width, x => black_depth(scan, @width, x, last_row, :bottom, @reach)),
+      @reach,
+    )
+  } else {
+    Rim.empty()
+  }
+
+  frame = Frame {
+    width: @width,
+    first_row: @first_row,
+    last_row,
+    left: Rim.of(@lefts, @reach),
+    right: Rim.of(@rights, @reach),
+    top: @top,
+    bottom,
+  }
+
+  frame.border_ink(scan, start, end)
+}
+
+// Keeps the black depths of just the rows that those from `start` up to `end` depend on.
+fn BorderFinder.measure_sides(edit self, scan: Band, start: Position, end: Position) {
+  for y in @first_row + @lefts.size..min(end + context, scan.bottom()) {
+    @lefts.push(black_depth(scan, @width, 0, y, :left, @reach))
+    @rights.push(black_depth(scan, @width, @width - 1, y, :right, @reach))
+  }
+
+  unneeded = (start - context - @first_row).clamp(0, @lefts.size)
+  @lefts.remove_range(0, unneeded)
+  @rights.remove_range(0, unneeded)
+  @first_row += unneeded
+}
+
+// The borders of all four edges. Those at the sides begin in `first_row`, and the bottom one comes
+// up from `last_row`.
+data Frame {
+  width: Size,
+  first_row: Position,
+  last_row: Int,
+  left: Rim,
+  right: Rim,
+  top: read Rim,
+  bottom: Rim,
+}
+
+fn Frame.is_solid(self, x: Int, y: Int) -> Bool {
+  @left.is_solid(y - @first_row, x)
+    or @right.is_solid(y - @first_row, @width - 1 - x)
+    or @top.is_solid(x, y)
+    or @bottom.is_solid(x, @last_row - y)
+}
+
+fn Frame.is_near(self, x: Int, y: Int) -> Bool {
+  @left.is_near(y - @first_row, x)
+    or @right.is_near(y - @first_row, @width - 1 - x)
+    or @top.is_near(x, y)
+    or @bottom.is_near(x, @last_row - y)
+}
+
+fn Frame.border_ink(self, scan: Band, start: Position, end: Position) -> Band {
+  var border = Band {
+    top: start,
+    rows: List.filled(end - start, List.filled(row_size(@width), u8(0))),
+  }
+
+  var seen = Seen {
+    top: start - max_piece,
+    rows: List.filled(end - start + 2 * max_piece, List.filled(@width, false)),
+  }
+
+  for y in start..end {
+    row = scan.rows[y - scan.top]
+    for at, byte in row {
+      if byte == 0 { continue }
+      for x in 8 * at..8 * at + 8 {
+        if not is_black_at(row, x) { continue }
+        if @is_solid(x, y) {
+          border.blacken(x, y)
+        } else if @is_near(x, y) and seen.visit(x, y) {
+          for pixel in @fringe_at(scan, Pixel { x, y }, edit seen) {
+            border.blacken(pixel.x, pixel.y)
+          }
+        }
+      }
+    }
+  }
+
+  border
+}
+
+// Returns the piece of ink that a pixel is part of, leaving out what's solid, if that's fringe.
+// Otherwise returns no pixels.
+fn Frame.fringe_at(self, scan: Band, first: Pixel, edit seen: Seen) -> List<Pixel> {
+  var piece: List<Pixel> = [first], done = 0, is_all_near = true, is_loose = true
+  while done < piece.size {
+    pixel = piece[done]
+    done += 1
+    for y in pixel.y - 1..=pixel.y + 1 {
+      for x in pixel.x - 1..=pixel.x + 1 {
+        if not scan.is_black(x, y) { continue }
+        if @is_solid(x, y) {
+          is_loose = false
+        } else if not @is_near(x, y) {
+          is_all_near = false
+        } else if seen.visit(x, y) {
+          piece.push(Pixel { x, y })
+        }
+      }
+    }
+  }
+
+  // A loose piece that's wide is a line too, but an attached one may be a border's slanted end.
+  is_line = extent(piece, pixel => pixel.y) > max_piece
+    or (is_loose and extent(piece, pixel => pixel.x) > max_piece)
+  if is_all_near and not is_line { piece } else { [] }
+}
+
+fn extent(piece: [Pixel], position: fn(Pixel) -> Int) -> Int {
+  require piece.size > 0
+
+  positions = piece.map(pixel => position(pixel))
+  (positions.max() else never) - (positions.min() else never) + 1
+}
+
+// The pixels that have been put in a piece. A piece that goes beyond these rows is too tall anyway.
+data Seen { top: Int, rows: List<List<Bool>> }
+
+// Marks a pixel, and returns false if it was marked before or is beyond these rows.
+fn Seen.visit(edit self, x: Int, y: Int) -> Bool {
+  if not (@top <= y < @top + @rows.size) { return false }
+  edit row = @rows[y - @top]
+  0 <= x < row.size and not replace(edit row[x], true)
+}
