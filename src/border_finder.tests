@@ -62,6 +62,22 @@ test "a mark that runs into a border or off the page keeps all that can be seen 
   expect_apart(border, mark)
 }
 
+test "a note head that a border half hides loses at most 8 pixels of what shows" {
+  (side, (width, height), showing) = (each(Side.all), each((26, 20), (54, 44)), each(9..25))
+  var page = straight_border(side), kept = Canvas.new(size, size)
+  for at in 0..height {
+    across = (1.0 - (F64(2 * at + 1) / F64(height) - 1.0).powi(2)).sqrt()
+    end = 30 + showing - (F64(width) * (1.0 - across) / 2.0).round().to_int_clamped(0, width)
+    page.box_at(side, (200 + at, 201 + at), (30, end))
+    kept.box_at(side, (200 + at, 201 + at), (38, end))
+  }
+
+  border = border_of(page)
+  for y, row in kept.ink.rows {
+    for at, byte in row { expect (border.rows[y][at] & byte) == 0 }
+  }
+}
+
 test "a border's slanted end goes with it" {
   var page = Canvas.new(size, size)
   for x in 0..110 { page.box(x, 100 + x / 15, x + 1, 300 + x / 15) }

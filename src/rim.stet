@@ -17,6 +17,9 @@ pub const max_pinhole = 8
 // A pinhole can break a border that's no thicker than itself, for up to this many pixels.
 const max_break = 2
 
+// A note head's tip is this many pixels from the border on either side of it, at up to 600 dpi.
+const note_radius = 17
+
 // What a rim says of one place depends on the depths this far along the edge, either way.
 pub const influence = min_length + max_break + fringe_size
 
@@ -75,7 +78,8 @@ pub fn Rim.of(black_depths: [Size], reach: Size) -> Rim {
   depths = bridged(black_depths)
   core = long_parts(depths)
   (forward, backward) = (grown(core, depths), grown(core.reversed(), depths.reversed()).reversed())
-  solid: List<Size> = List.filled_by(depths.size, at => max(forward[at], backward[at]))
+  var solid: List<Size> = List.filled_by(depths.size, at => max(forward[at], backward[at]))
+  spare_notes(edit solid, depths)
   near: List<Size> = List.filled_by(solid.size, at => {
     depth = deepest(solid, at - fringe_size, at + fringe_size + 1)
     if depth == 0 { 0 } else { min(depth + fringe_size, reach) }
@@ -148,4 +152,21 @@ fn grown(core: [Size], depths: [Size]) -> List<Size> {
   }
 
   solid
+}
+
+// A note head that only just sticks out rises as gently as a crest does, but it's narrower. This
+// takes any such bump out of the solid part, if it's higher than a fringe.
+fn spare_notes(edit solid: [Size], depths: [Size]) {
+  require solid.size == depths.size
+
+  for middle in note_radius..depths.size - note_radius {
+    (start, end) = (middle - note_radius, middle + note_radius + 1)
+    (before, after) = (shallowest(depths[start..middle]), shallowest(depths[middle + 1..end]))
+    (base, tip) = (max(before, after), shallowest(depths[middle - 2..middle + 3]))
+
+    // A speck has too narrow a tip, and where a taper begins, one side falls right away.
+    if tip > base + fringe_size and (before - after).abs() <= fringe_size {
+      for at in start..end { solid[at] = min(solid[at], base) }
+    }
+  }
 }
