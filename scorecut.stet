@@ -4,46 +4,70 @@
 must only panic explicitly
 
 import ./src/band
+import ./src/border { Border }
 import ./src/music { Music }
 import ./src/outline { Outline }
-import ./src/rules { flags_each_tear, flags_only_tears, has_each_pixel_once, strips_sharing }
+import ./src/rules {
+  flags_each_tear, flags_only_tears, has_each_pixel_once, keeps_to_reach, music_in, strips_sharing,
+}
 import ./src/strip { Strip }
 
-pub type Problem = width_out_of_range | wrong_row_size
+pub type Problem = width_out_of_range | wrong_row_size | reach_out_of_range
 
 // Cuts one page after another, all of the same width.
-pub type Cutter { pub readonly music: Music }
+pub type Cutter {
+  pub readonly border: Border,
+  pub readonly music: Music,
+
+  // Every strip of this page that was handed out. Only the proofs have this.
+  pub readonly strips: ProofOnly<List<Strip>> = proof_only([]),
+}
+
+pub spec fn Cutter.width(self) -> Int { @border.finder.width }
+pub spec fn Cutter.reach(self) -> Int { @border.finder.reach }
+pub spec fn Cutter.is_at_top(self) -> Bool { @border.rows.is_empty() and @strips.is_empty() }
 
 // Fails if the width, in pixels, isn't positive or is more than any memory could hold.
 export fn Cutter.new(width: Int) -> Cutter fails Problem {
   claim fails == not (1 <= width <= 1 << 56)
   claim if succeeds {
-    result.music.is_at_top() and result.music.sheet.width == width
+    result.is_at_top() and result.width() == width and result.reach() == 0
+  }
+
+  Cutter.with_reach(width, 0)
+}
+
+// The same, for a cutter that sets borders aside. The reach is how many pixels a border can come in
+// from any edge of the page, and it has to be from 0 to a quarter of the width.
+export fn Cutter.with_reach(width: Int, reach: Int) -> Cutter fails Problem {
+  claim fails == not (1 <= width <= 1 << 56 and 0 <= 4 * reach <= width)
+  claim if succeeds {
+    result.is_at_top() and result.width() == width and result.reach() == reach
   }
 
   if width < 1 { fail :width_out_of_range }
   size = Size.of(width) else fail :width_out_of_range
-  Cutter { music: Music.new(size) }
+  if not (0 <= reach <= size / 4) { fail :reach_out_of_range }
+  Cutter { border: Border.new(size, reach), music: Music.new(size) }
 }
 
 // Returns the number of bytes in a row.
-export fn Cutter.row_size(self) -> Int { band.row_size(@music.sheet.width) }
+export fn Cutter.row_size(self) -> Int { band.row_size(@border.finder.width) }
 
-// Takes the page's next row, and returns the strips that it completes, from top to bottom. For most
-// rows there are none.
+// Takes the page's next row, and returns the strips that it completes. For most rows there are
+// none. Music strips come out from top to bottom, and so do border strips.
 //
 // The leftmost pixel of a byte is its highest bit, 1 is black, and any bits after the last pixel
 // are ignored. A row of the wrong size fails, and changes nothing.
 export fn Cutter.push_row(edit self, row: [u8]) -> List<Strip> fails Problem {
   claim terminates
-  claim fails == (row.size != @music.sheet.width.ceil_div(8))
+  claim fails == (row.size != @width().ceil_div(8))
   claim if fails { identical(self, old self) }
-  claim @music.sheet.width == old @music.sheet.width
+  claim @width() == (old self).width() and @reach() == (old self).reach()
 
-  // The sheet's history, which end_page's claims are about, is just what went in and came out.
+  // The history, which end_page's claims are about, is just what went in and came out.
   claim if succeeds {
-    @music.sheet.rows == old @music.sheet.rows + [row]
-      and @music.sheet.strips == old @music.sheet.strips + result
+    @border.rows == old @border.rows + [row] and @strips == old @strips + result
   }
 
   claim every staves: List<Outline> {
@@ -51,30 +75,31 @@ export fn Cutter.push_row(edit self, row: [u8]) -> List<Strip> fails Problem {
   }
 
   if row.size != @row_size() { fail :wrong_row_size }
-  @music.push_row(row)
+  var strips = @music.push_rows(@border.add_row(row))
+  if @border.hand_out(is_page_over: false) is some(strip) { strips.push(strip) }
+  @border.forget_above(@music.sheet.ink.top - 1)
+  @strips = proof_only(@strips + strips)
+  strips
 }
 
-// Returns the page's remaining strips, from top to bottom. The next row starts a new page.
+// Returns the page's remaining strips. The next row starts a new page.
 export fn Cutter.end_page(edit self) -> List<Strip> {
+  spec page = old @strips + result
+
   claim terminates
-  claim has_each_pixel_once(
-    old @music.sheet.strips + result,
-    old @music.sheet.rows,
-    @music.sheet.width,
-  )
-  claim flags_each_tear(old @music.sheet.strips + result)
-  claim flags_only_tears(
-    old @music.sheet.strips + result,
-    old @music.sheet.rows,
-    @music.sheet.width,
-  )
+  claim has_each_pixel_once(page, old @border.rows, @width())
+  claim keeps_to_reach(page, @width(), old @border.rows.size, @reach())
+  claim flags_each_tear(music_in(page)) and flags_only_tears(music_in(page))
   claim every staves: List<Outline> {
-    if (old @music).keeps_whole(staves) {
-      strips_sharing(staves, old @music.sheet.strips + result) <= 1
-    }
+    if (old @music).keeps_whole(staves) { strips_sharing(staves, music_in(page)) <= 1 }
   }
 
-  claim @music.is_at_top() and @music.sheet.width == old @music.sheet.width
+  claim @is_at_top() and @width() == (old self).width() and @reach() == (old self).reach()
 
-  @music.end_page()
+  var strips = @music.push_rows(@border.end_page())
+  strips.append(@music.end_page())
+  if @border.hand_out(is_page_over: true) is some(strip) { strips.push(strip) }
+  @border = Border.new(@border.finder.width, @border.finder.reach)
+  @strips = proof_only([])
+  strips
 }

@@ -2,6 +2,16 @@ test "a width that's out of range is refused" {
   expect Cutter.new(each(Int.min_value(), -1, 0, Int.max_value())) fails :width_out_of_range
 }
 
+test "a reach is from 0 to a quarter of the width, rounded down" {
+  width = each(2480, 2483)
+  _ = Cutter.with_reach(width, each(0, 620))
+  expect Cutter.with_reach(
+    width,
+    each(Int.min_value(), -1, 621, Int.max_value()),
+  ) fails :reach_out_of_range
+  expect Cutter.with_reach(0, 0) fails :width_out_of_range
+}
+
 test "a row of the wrong size is refused, and isn't counted" {
   var cutter = Cutter.new(9)
   expect cutter.push_row(List.filled(each(0, 1, 3), u8(0xff))) fails :wrong_row_size

@@ -8,7 +8,11 @@ import /src/rim { Side }
 pub type Canvas { pub readonly width: Size, pub readonly height: Size, pub readonly ink: Band }
 
 pub fn Canvas.new(width: Size, height: Size) -> Canvas {
-  Canvas { width, height, ink: Band { rows: List.filled(height, List.filled(row_size(width), u8(0))) } }
+  Canvas {
+    width,
+    height,
+    ink: Band { rows: List.filled(height, List.filled(row_size(width), u8(0))) },
+  }
 }
 
 // Paints the columns from `left` up to `right`, in the rows from `top` up to `bottom`.
@@ -22,7 +26,13 @@ pub fn Canvas.box(edit self, left: Int, top: Int, right: Int, bottom: Int, is_bl
 }
 
 // The same, for a box that's measured along one side of the page and in from it.
-pub fn Canvas.box_at(edit self, side: Side, along: (Int, Int), depths: (Int, Int), is_black: Bool = true) {
+pub fn Canvas.box_at(
+  edit self,
+  side: Side,
+  along: (Int, Int),
+  depths: (Int, Int),
+  is_black: Bool = true,
+) {
   ((start, end), (outer, inner)) = (along, depths)
   match side {
     :left => @box(outer, start, inner, end, is_black)
@@ -32,7 +42,9 @@ pub fn Canvas.box_at(edit self, side: Side, along: (Int, Int), depths: (Int, Int
   }
 }
 
-pub fn Canvas.length_of(self, side: Side) -> Size { if side is :left | :right { @height } else { @width } }
+pub fn Canvas.length_of(self, side: Side) -> Size {
+  if side is :left | :right { @height } else { @width }
+}
 
 pub fn Canvas.frame(edit self, thickness: Int) {
   for side in Side.all { @box_at(side, (0, @length_of(side)), (0, thickness)) }

@@ -38,6 +38,18 @@ pub fn flip(edit row: [u8], x: Size) {
   row[x / 8] ^= bit_for(x)
 }
 
+// Returns the row without any bits that are after its last pixel.
+pub fn without_padding(row: [u8], width: Size) -> List<u8> {
+  require row.size == row_size(width)
+
+  claim result.size == row.size
+  claim every x: Int { has_pixel(result, x) == (x < width and has_pixel(row, x)) }
+
+  var pixels = copy row
+  if width % 8 != 0 { pixels[row.size - 1] &= ~(u8(0xff) >> (width % 8)) }
+  pixels
+}
+
 // Some consecutive rows of a page. Everything above and below them counts as white.
 pub data Band { top: Position = 0, rows: List<List<u8>> = [] }
 
@@ -88,6 +100,13 @@ pub fn Band.blacken(edit self, x: Int, y: Int) {
   if 0 <= x < 8 * row.size and not is_black_at(row, x) { flip(edit row, x) }
 }
 
+// Discards any rows that are above row y.
+pub fn Band.drop_above(edit self, y: Position) {
+  count = (y - @top).clamp(0, @rows.size)
+  @rows.remove_range(0, count)
+  @top += count
+}
+
 // Divides a page in two. The upper side has all that's above `mask`, and the pixels that are black
 // in it, so the boundary can have any shape.
 pub data Cut { mask: Band }
@@ -129,7 +148,7 @@ pub fn Band.remove_above(edit self, cut: Cut) -> Band {
 }
 
 // Removes the pixels that are black in `mask` from `row`, and returns them.
-fn remove_masked(edit row: [u8], mask: [u8]) -> List<u8> {
+pub fn remove_masked(edit row: [u8], mask: [u8]) -> List<u8> {
   require mask.size == row.size
 
   claim result.size == row.size

@@ -46,6 +46,13 @@ pub fn BorderFinder.find(
 ) -> Band {
   require start <= end
 
+  var border = Band {
+    top: start,
+    rows: List.filled(end - start, List.filled(row_size(@width), u8(0))),
+  }
+
+  if @reach == 0 { return border }
+
   if start == 0 {
     @top =
       Rim.of(List.filled_by(@width, x => black_depth(scan, @width, x, 0, :top, @reach)), @reach)
@@ -72,7 +79,8 @@ pub fn BorderFinder.find(
     bottom,
   }
 
-  frame.border_ink(scan, start, end)
+  frame.mark(edit border, scan)
+  border
 }
 
 // Keeps the black depths of just the rows that those from `start` up to `end` depend on.
@@ -114,12 +122,9 @@ fn Frame.is_near(self, x: Int, y: Int) -> Bool {
     or @bottom.is_near(x, @last_row - y)
 }
 
-fn Frame.border_ink(self, scan: Band, start: Position, end: Position) -> Band {
-  var border = Band {
-    top: start,
-    rows: List.filled(end - start, List.filled(row_size(@width), u8(0))),
-  }
-
+// Blackens the pixels of `border` that are border in the scan.
+fn Frame.mark(self, edit border: Band, scan: Band) {
+  (start, end) = (border.top, border.bottom())
   var seen = Seen {
     top: start - max_piece,
     rows: List.filled(end - start + 2 * max_piece, List.filled(@width, false)),
@@ -141,8 +146,6 @@ fn Frame.border_ink(self, scan: Band, start: Position, end: Position) -> Band {
       }
     }
   }
-
-  border
 }
 
 // Returns the piece of ink that a pixel is part of, leaving out what's solid, if that's fringe.

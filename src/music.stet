@@ -5,7 +5,8 @@ import ./layout { Layout }
 import ./left_line { is_loose_across }
 import ./outline { Outline }
 import ./rules {
-  flags_each_tear, flags_only_tears, has_each_pixel_once, has_ink_on, strips_sharing, was_scanned,
+  flags_each_tear, has_right_tears_so_far, has_each_pixel_once, has_ink_on, strips_sharing,
+  was_scanned,
 }
 import ./sheet { Sheet }
 import ./strip { Strip }
@@ -34,14 +35,14 @@ pub fn Music.new(width: Size) -> Music {
   Music { sheet: Sheet.new(width), layout: Layout.new(width) }
 }
 
-// Takes the page's next row, and returns the strips that it completes, from top to bottom.
-pub fn Music.push_row(edit self, row: [u8]) -> List<Strip> {
-  require row.size == row_size(@sheet.width)
+// Takes the page's next rows, and returns the strips that they complete, from top to bottom.
+pub fn Music.push_rows(edit self, rows: [List<u8>]) -> List<Strip> {
+  proved require every row in rows { row.size == row_size(@sheet.width) }
 
   claim @sheet.width == old @sheet.width
 
   // The sheet's history, which end_page's claims are about, is just what went in and came out.
-  claim @sheet.rows == old @sheet.rows + [row] and @sheet.strips == old @sheet.strips + result
+  claim @sheet.rows == old @sheet.rows + rows and @sheet.strips == old @sheet.strips + result
 
   claim every staves: List<Outline> {
     if (old self).keeps_whole(staves) { @keeps_whole(staves) }
@@ -50,16 +51,21 @@ pub fn Music.push_row(edit self, row: [u8]) -> List<Strip> {
   // The only cuts are the layout's, so its claims about left-hand lines cover them all.
   claim before Sheet.cut_off(_, cut, _) { is_proposed(cut) }
 
-  @sheet.add_row(row)
-  @layout.look_at_row(@sheet.ink, is_page_over: false)
-  @cut_finished_systems()
+  var strips = List<Strip>()
+  for row in rows {
+    @sheet.add_row(row)
+    @layout.look_at_row(@sheet.ink, is_page_over: false)
+    strips.append(@cut_finished_systems())
+  }
+
+  strips
 }
 
 // Returns the page's remaining strips, from top to bottom. The next row starts a new page.
 pub fn Music.end_page(edit self) -> List<Strip> {
   claim has_each_pixel_once(old @sheet.strips + result, old @sheet.rows, @sheet.width)
   claim flags_each_tear(old @sheet.strips + result)
-  claim flags_only_tears(old @sheet.strips + result, old @sheet.rows, @sheet.width)
+  claim has_right_tears_so_far(old @sheet.strips + result, old @sheet.rows, @sheet.width)
   claim every staves: List<Outline> {
     if (old self).keeps_whole(staves) { strips_sharing(staves, old @sheet.strips + result) <= 1 }
   }

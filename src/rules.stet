@@ -29,9 +29,24 @@ pub spec fn flags_each_tear(strips: [Strip]) -> Bool {
   }
 }
 
+// A strip is only flagged above if it touches an earlier one, and below if it touches a later one.
+pub spec fn flags_only_tears(strips: [Strip]) -> Bool {
+  every at, strip in strips {
+    (not strip.is_torn_above or touches_any(strip, strips[..at]))
+      and (not strip.is_torn_below or touches_any(strip, strips[at + 1..]))
+  }
+}
+
+pub spec fn touches_any(strip: Strip, others: [Strip]) -> Bool {
+  any other in others, pixel: Pixel {
+    strip.picture.has(pixel.x, pixel.y) and other.picture.touches(pixel.x, pixel.y)
+  }
+}
+
+// The same, in a form that holds while the later strips are still to come.
 // A strip is only flagged above if it has ink that touches an earlier strip, and only below if it
 // touches ink that's neither its own nor an earlier strip's.
-pub spec fn flags_only_tears(strips: [Strip], rows: [List<u8>], width: Int) -> Bool {
+pub spec fn has_right_tears_so_far(strips: [Strip], rows: [List<u8>], width: Int) -> Bool {
   every at, strip in strips { is_rightly_flagged(strip, strips[..at], rows, width) }
 }
 
@@ -55,6 +70,28 @@ pub spec fn is_rightly_flagged(
   }
 
   (has_tear_above or not strip.is_torn_above) and (has_tear_below or not strip.is_torn_below)
+}
+
+pub spec fn music_in(strips: [Strip]) -> [Strip] { strips.filter(strip => not strip.is_border) }
+pub spec fn border_in(strips: [Strip]) -> [Strip] { strips.filter(strip => strip.is_border) }
+
+// A border strip has no staves and no flags.
+pub spec fn is_bare_border(strip: Strip) -> Bool {
+  strip.is_border and strip.staff_count == 0 and not (strip.is_torn_above or strip.is_torn_below)
+}
+
+// Says whether a pixel is within `reach` of an edge of a page that's `width` by `height`.
+pub spec fn is_within_reach(x: Int, y: Int, width: Int, height: Int, reach: Int) -> Bool {
+  x < reach or x >= width - reach or y < reach or y >= height - reach
+}
+
+// Each border strip is bare, and has no ink from beyond the reach.
+pub spec fn keeps_to_reach(strips: [Strip], width: Int, height: Int, reach: Int) -> Bool {
+  every strip in border_in(strips) {
+    is_bare_border(strip) and every x: Int, y: Int {
+      if strip.picture.has(x, y) { is_within_reach(x, y, width, height, reach) }
+    }
+  }
 }
 
 // Returns how many of the strips have ink that lies on any of the staves.

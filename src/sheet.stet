@@ -1,12 +1,13 @@
 // Holds a page's ink from when it's scanned until it's handed out in a strip.
 //
-// This is the only module that moves ink. The others just look at it and propose cuts, so no
+// Only this module and border.stet move ink. The others just look at it and propose cuts, so no
 // mistake of theirs can lose a pixel or hide a tear.
 
-import ./band { Band, Cut, Pixel, Position, has_pixel, row_size }
+import ./band { Band, Cut, Pixel, Position, row_size, without_padding }
 import ./outline { Outline }
 import ./rules {
-  copies, flags_each_tear, flags_only_tears, has_each_pixel_once, is_rightly_flagged, was_scanned,
+  copies, flags_each_tear, has_right_tears_so_far, has_each_pixel_once, is_rightly_flagged,
+  was_scanned,
 }
 import ./strip { Picture, Strip, crop }
 
@@ -32,7 +33,7 @@ pub type Sheet {
   }
 
   claim flags_each_tear(@strips)
-  claim flags_only_tears(@strips, @rows, @width)
+  claim has_right_tears_so_far(@strips, @rows, @width)
   claim every pixel in @torn_edge {
     @strips.any(strip => strip.picture.touches(pixel.x, pixel.y))
   }
@@ -68,17 +69,6 @@ pub fn Sheet.add_row(edit self, row: [u8]) {
   @rows = proof_only(@rows + [row])
 }
 
-fn without_padding(row: [u8], width: Size) -> List<u8> {
-  require row.size == row_size(width)
-
-  claim result.size == row.size
-  claim every x: Int { has_pixel(result, x) == (x < width and has_pixel(row, x)) }
-
-  var pixels = copy row
-  if width % 8 != 0 { pixels[row.size - 1] &= ~(u8(0xff) >> (width % 8)) }
-  pixels
-}
-
 pub fn Sheet.add_white_row(edit self) {
   claim every x: Int, y: Int {
     was_scanned(@rows, @width, x, y) == was_scanned(old @rows, @width, x, y)
@@ -110,7 +100,7 @@ pub fn Sheet.cut_off(edit self, cut: Cut, staff_count: Int) -> Strip? {
   upper = @ink.remove_above(cut)
   picture = try crop(upper, @width)
   (is_torn_above, is_torn_below) = note_tears(edit @torn_edge, upper, @ink)
-  strip = Strip { picture, staff_count, is_torn_above, is_torn_below }
+  strip = Strip { picture, staff_count, is_torn_above, is_torn_below, is_border: false }
 
   proof same_neighbors(strip.picture, upper)
   prove every x: Int, y: Int {

@@ -13,19 +13,22 @@ pub data Picture { left: Int, top: Int, width: Int, height: Int, row_size: Int, 
       and top <= Int.max_value() - height,
     row_size == width.ceil_div(8) and pixels.size == row_size * height
 
-// One line of music.
+// One line of music, or a piece of the page's border.
 pub data Strip {
   // It's cropped to its ink, and may overlap a neighbor's picture where that one is white.
   picture: Picture,
 
-  // This is 0 only if the page has no staves at all.
+  // This is 0 only for a border, or if the page has no staves at all.
   staff_count: Int,
 
-  // The cut above it passed through ink, so part of a mark is in an earlier strip.
+  // The cut above it passed through ink, so part of a mark is in an earlier music strip.
   is_torn_above: Bool,
 
-  // The cut below it passed through ink, so part of a mark is in a later strip.
+  // The cut below it passed through ink, so part of a mark is in a later music strip.
   is_torn_below: Bool,
+
+  // It's border, and so has no staves and no flags.
+  is_border: Bool,
 }
 
 // The claims' own statement of where a picture's pixels belong on the page.
@@ -115,7 +118,7 @@ fn joined(rows: [List<u8>], start: Int, end: Int) -> List<u8> {
   pixels
 }
 
-fn has_ink(row: [u8]) -> Bool { row.any(byte => byte != 0) }
+pub fn has_ink(row: [u8]) -> Bool { row.any(byte => byte != 0) }
 
 // Returns the start and the end of the range of bytes that has every row's ink.
 fn inked_bytes(rows: [List<u8>]) -> (Int, Int) {

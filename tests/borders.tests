@@ -1,0 +1,109 @@
+// Pages with black borders, which are cut with a reach.
+
+import random
+import ./bordered { cut, strips_of, ten_staves }
+import /examples/canvas { Canvas }
+import /examples/page { Scanner }
+import /examples/sample { sample_page }
+import /scorecut { Cutter }
+import /src/rim { Side }
+
+test "a frame is set aside, and the music is the same as on the clean page" {
+  var page = ten_staves(is_paired: false), frame = Canvas.new(2480, 3508)
+  frame.frame(30)
+  clean = strips_of(page, reach: 0)
+  page.add(frame)
+
+  outcome = cut(page)
+  expect outcome.summary() == "1 1 1 1 1 1 1 1 1 1"
+  expect outcome.music == clean and outcome.border == frame.ink
+  expect cut(frame).music.is_empty()
+}
+
+test "a shadow near the staves doesn't join them, unless there's no reach" {
+  var page = ten_staves(is_paired: true)
+  page.box(0, 0, 170, 3508)
+  expect cut(page).summary() == "2 2 2 2 2"
+  expect cut(page, reach: 0).summary() == "10"
+}
+
+test "a ragged, waving shadow with specks and pinholes leaves the music as on the clean page" {
+  var page = ten_staves(is_paired: true), rng = random.new(1)
+  clean = strips_of(page, reach: 0)
+  page.shadow(edit rng, each(Side.left, Side.right), mean_depth: 150, period: each(157.0, 700.0))
+  expect cut(page).music == clean
+}
+
+test "a border may lean, taper and stop partway" {
+  var page = ten_staves(is_paired: true)
+  clean = strips_of(page, reach: 0)
+  side = each(Side.all)
+  (start, end, first_depth, last_depth) =
+    each((0, 2480, 20, 175), (0, 1500, 170, 0), (700, 1130, 170, 100))
+  for at in start..end {
+    depth = first_depth + (last_depth - first_depth) * (at - start) / (end - start)
+    page.box_at(side, (at, at + 1), (0, depth))
+  }
+
+  expect cut(page).music == clean
+}
+
+test "black that's beyond the reach stays with the music" {
+  var page = ten_staves(is_paired: false), border = Canvas.new(2480, 3508)
+  page.box(0, 0, 100, 3508)
+  border.box(0, 0, 60, 3508)
+  for top in [0, 3448] { border.box(0, top, 100, top + 60) }
+
+  outcome = cut(page, reach: 60)
+  expect outcome.border == border.ink
+  expect outcome.summary() == "1~ " + "~1~ ".repeat(8) + "~1"
+}
+
+test "a clean page gives the same strips with any reach" {
+  page = ten_staves(is_paired: each(false, true))
+  expect strips_of(page, reach: 620) == strips_of(page, reach: 0)
+}
+
+test "a reach delays a music strip by at most the reach and 200 rows" {
+  rows = sample_page(Scanner {}).scan().rows
+  reach = each(1, 7, 100, 240)
+  var plain = Cutter.new(960), cutter = Cutter.with_reach(960, reach)
+  var due = List<Int>(), count = 0
+  for y, row in rows + List.filled(440, List.filled(120, u8(0))) {
+    for _ in plain.push_row(row) { due.push(y + reach + 200) }
+    count += cutter.push_row(row).size
+    expect count >= due.count(last_row => last_row <= y)
+  }
+
+  expect count == 4
+}
+
+test "on a long scan, both kinds of strip come out, and few rows are held" {
+  var page = ten_staves(is_paired: true), cutter = Cutter.with_reach(2480, 300)
+  page.box(0, 0, 170, 3508)
+  for count in 1..=3 {
+    var music = 0, borders = 0
+    for row in page.ink.rows {
+      for strip in cutter.push_row(row) {
+        if strip.is_border { borders += 1 } else { music += 1 }
+      }
+
+      expect max(cutter.border.ink.rows.size, cutter.music.sheet.ink.rows.size) < 2000
+    }
+
+    expect music == (if count == 1 { 4 } else { 5 }) and borders >= 11
+  }
+}
+
+test "no border carries over to the next page" {
+  var first = Canvas.new(400, each(0, 60, 700)), second = Canvas.new(400, 700)
+  first.frame(30)
+  second.box(0, 0, 30, 60)
+  second.box(200, 5, 202, 7)
+
+  var cutter = Cutter.with_reach(400, 100)
+  pages = [first, second, first].map(
+    page => page.ink.rows.flat_map(row => cutter.push_row(row)) + cutter.end_page()
+  )
+  expect pages[1] == strips_of(second, reach: 0) and pages[2] == pages[0]
+}
