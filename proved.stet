@@ -3,7 +3,8 @@
 import ./scorecut { Cutter }
 import ./src/outline { Outline }
 import ./src/rules {
-  flags_each_tear, flags_only_tears, has_each_pixel_once, keeps_to_reach, music_in, strips_sharing,
+  flags_each_tear, flags_just_contacts, flags_only_tears, has_each_pixel_once, keeps_to_reach,
+  music_in, strips_sharing,
 }
 import ./src/strip { Strip }
 
@@ -19,6 +20,7 @@ pub fn cut_page(edit cutter: Cutter, rows: [List<u8>]) -> List<Strip> {
       and keeps_to_reach(result, width, rows.size, (old cutter).reach())
       and flags_each_tear(music_in(result))
       and flags_only_tears(music_in(result))
+      and flags_just_contacts(result)
   }
 
   var strips = List<Strip>()

@@ -8,7 +8,8 @@ import ./src/border { Border }
 import ./src/music { Music }
 import ./src/outline { Outline }
 import ./src/rules {
-  flags_each_tear, flags_only_tears, has_each_pixel_once, keeps_to_reach, music_in, strips_sharing,
+  flags_each_tear, flags_just_contacts, flags_only_tears, has_each_pixel_once, keeps_to_reach,
+  music_in, strips_sharing,
 }
 import ./src/strip { Strip }
 
@@ -75,7 +76,8 @@ export fn Cutter.push_row(edit self, row: [u8]) -> List<Strip> fails Problem {
   }
 
   if row.size != @row_size() { fail :wrong_row_size }
-  var strips = @music.push_rows(@border.add_row(row))
+  rows = @border.add_row(row)
+  var strips = @music.push_rows(rows, @border.ink)
   if @border.hand_out(is_page_over: false) is some(strip) { strips.push(strip) }
   @border.forget_above(@music.sheet.ink.top - 1)
   @strips = proof_only(@strips + strips)
@@ -90,14 +92,16 @@ export fn Cutter.end_page(edit self) -> List<Strip> {
   claim has_each_pixel_once(page, old @border.rows, @width())
   claim keeps_to_reach(page, @width(), old @border.rows.size, @reach())
   claim flags_each_tear(music_in(page)) and flags_only_tears(music_in(page))
+  claim flags_just_contacts(page)
   claim every staves: List<Outline> {
     if (old @music).keeps_whole(staves) { strips_sharing(staves, music_in(page)) <= 1 }
   }
 
   claim @is_at_top() and @width() == (old self).width() and @reach() == (old self).reach()
 
-  var strips = @music.push_rows(@border.end_page())
-  strips.append(@music.end_page())
+  rows = @border.end_page()
+  var strips = @music.push_rows(rows, @border.ink)
+  strips.append(@music.end_page(@border.ink))
   if @border.hand_out(is_page_over: true) is some(strip) { strips.push(strip) }
   @border = Border.new(@border.finder.width, @border.finder.reach)
   @strips = proof_only([])

@@ -179,19 +179,50 @@ pub fn Band.pixels_touching(self, other: Band) -> List<Pixel> {
   var touching = List<Pixel>()
   for y in max(@top, other.top - 1)..min(@bottom(), other.bottom() + 1) {
     row = @rows[y - @top]
-    for x in 0..8 * row.size {
+    for at, byte in row {
       invariant every pixel: Pixel {
-        is_done = pixel.y < y or (pixel.y == y and pixel.x < x)
+        is_done = pixel.y < y or (pixel.y == y and pixel.x < 8 * at)
         if is_done and @has(pixel.x, pixel.y) and other.touches(pixel.x, pixel.y) {
           touching.has(pixel)
         }
       }
 
-      if is_black_at(row, x) and other.has_ink_around(x, y) { touching.push(Pixel { x, y }) }
+      if byte == 0 or other.is_blank_around(at, y) { continue }
+      for x in 8 * at..8 * at + 8 {
+        invariant every pixel: Pixel {
+          is_done = pixel.y < y or (pixel.y == y and pixel.x < x)
+          if is_done and @has(pixel.x, pixel.y) and other.touches(pixel.x, pixel.y) {
+            touching.has(pixel)
+          }
+        }
+
+        if is_black_at(row, x) and other.has_ink_around(x, y) { touching.push(Pixel { x, y }) }
+      }
     }
   }
 
   touching
+}
+
+// Says whether one byte of row y is white, along with the eight bytes around it.
+fn Band.is_blank_around(self, at: Size, y: Int) -> Bool {
+  require Int.min_value() < y < Int.max_value()
+
+  claim if result {
+    every x in 8 * at..8 * at + 8 { not @touches(x, y) }
+  }
+
+  @is_blank_beside(at, y - 1) and @is_blank_beside(at, y) and @is_blank_beside(at, y + 1)
+}
+
+fn Band.is_blank_beside(self, at: Size, y: Int) -> Bool {
+  claim if result {
+    every x in 8 * at - 8..8 * at + 16 { not @has(x, y) }
+  }
+
+  if not (@top <= y < @bottom()) { return true }
+  row = @rows[y - @top]
+  [at - 1, at, at + 1].all(near => not (0 <= near < row.size) or row[near] == 0)
 }
 
 fn Band.has_ink_around(self, x: Int, y: Int) -> Bool {

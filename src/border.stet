@@ -88,6 +88,7 @@ pub fn Border.hand_out(edit self, is_page_over: Bool) -> Strip? {
     is_torn_above: false,
     is_torn_below: false,
     is_border: true,
+    touches_border: false,
   }
 
   @strips = proof_only(@strips + [strip])

@@ -1,6 +1,6 @@
 // Cuts a page's music into systems, by making the layout's cuts in the sheet.
 
-import ./band { Cut, row_size }
+import ./band { Band, Cut, row_size }
 import ./layout { Layout }
 import ./left_line { is_loose_across }
 import ./outline { Outline }
@@ -36,7 +36,8 @@ pub fn Music.new(width: Size) -> Music {
 }
 
 // Takes the page's next rows, and returns the strips that they complete, from top to bottom.
-pub fn Music.push_rows(edit self, rows: [List<u8>]) -> List<Strip> {
+// `border` has the ink that was taken out of these rows, and of those that are still held.
+pub fn Music.push_rows(edit self, rows: [List<u8>], border: Band) -> List<Strip> {
   proved require every row in rows { row.size == row_size(@sheet.width) }
 
   claim @sheet.width == old @sheet.width
@@ -49,20 +50,20 @@ pub fn Music.push_rows(edit self, rows: [List<u8>]) -> List<Strip> {
   }
 
   // The only cuts are the layout's, so its claims about left-hand lines cover them all.
-  claim before Sheet.cut_off(_, cut, _) { is_proposed(cut) }
+  claim before Sheet.cut_off(_, cut, _, _) { is_proposed(cut) }
 
   var strips = List<Strip>()
   for row in rows {
     @sheet.add_row(row)
     @layout.look_at_row(@sheet.ink, is_page_over: false)
-    strips.append(@cut_finished_systems())
+    strips.append(@cut_finished_systems(border))
   }
 
   strips
 }
 
 // Returns the page's remaining strips, from top to bottom. The next row starts a new page.
-pub fn Music.end_page(edit self) -> List<Strip> {
+pub fn Music.end_page(edit self, border: Band) -> List<Strip> {
   claim has_each_pixel_once(old @sheet.strips + result, old @sheet.rows, @sheet.width)
   claim flags_each_tear(old @sheet.strips + result)
   claim has_right_tears_so_far(old @sheet.strips + result, old @sheet.rows, @sheet.width)
@@ -73,21 +74,21 @@ pub fn Music.end_page(edit self) -> List<Strip> {
   claim @is_at_top() and @sheet.width == old @sheet.width
 
   // What's left only becomes one strip once the layout has no more cuts.
-  claim before Sheet.cut_off(_, cut, _) {
+  claim before Sheet.cut_off(_, cut, _, _) {
     is_proposed(cut) or last Layout.next_parting returned none
   }
 
   // A white row finishes any line that's in the last one.
   @sheet.add_white_row()
   @layout.look_at_row(@sheet.ink, is_page_over: true)
-  var strips = @cut_finished_systems()
-  if @sheet.cut_off_rest(@layout.staff_count) is some(strip) { strips.push(strip) }
+  var strips = @cut_finished_systems(border)
+  if @sheet.cut_off_rest(@layout.staff_count, border) is some(strip) { strips.push(strip) }
   @sheet = Sheet.new(@sheet.width)
   @layout = Layout.new(@sheet.width)
   strips
 }
 
-fn Music.cut_finished_systems(edit self) -> List<Strip> {
+fn Music.cut_finished_systems(edit self, border: Band) -> List<Strip> {
   claim @sheet.strips == old @sheet.strips + result and @sheet.width == old @sheet.width
   claim old @layout.is_page_over or @sheet.rows == old @sheet.rows
   claim every x: Int, y: Int {
@@ -115,7 +116,7 @@ fn Music.cut_finished_systems(edit self) -> List<Strip> {
       for _ in @sheet.ink.bottom()..=parting.cut.mask.bottom() { @sheet.add_white_row() }
     }
 
-    if @sheet.cut_off(parting.cut, parting.staff_count) is some(strip) {
+    if @sheet.cut_off(parting.cut, parting.staff_count, border) is some(strip) {
       // The strip has none of the staves that remain.
       prove every staves: List<Outline> {
         if @layout.holds_together(staves) { not has_ink_on(staves, strip) }

@@ -77,7 +77,16 @@ pub spec fn border_in(strips: [Strip]) -> [Strip] { strips.filter(strip => strip
 
 // A border strip has no staves and no flags.
 pub spec fn is_bare_border(strip: Strip) -> Bool {
-  strip.is_border and strip.staff_count == 0 and not (strip.is_torn_above or strip.is_torn_below)
+  strip.is_border
+    and strip.staff_count == 0
+    and not (strip.is_torn_above or strip.is_torn_below or strip.touches_border)
+}
+
+// A music strip is flagged as touching border just if its ink touches a border strip's.
+pub spec fn flags_just_contacts(strips: [Strip]) -> Bool {
+  every strip in music_in(strips) {
+    strip.touches_border == touches_any(strip, border_in(strips))
+  }
 }
 
 // Says whether a pixel is within `reach` of an edge of a page that's `width` by `height`.

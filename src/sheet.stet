@@ -80,7 +80,8 @@ pub fn Sheet.add_white_row(edit self) {
 }
 
 // Removes the ink that's above the cut, and returns it as a strip, or none if there's no ink there.
-pub fn Sheet.cut_off(edit self, cut: Cut, staff_count: Int) -> Strip? {
+// `border` has the border ink that's beside this sheet's.
+pub fn Sheet.cut_off(edit self, cut: Cut, staff_count: Int, border: Band) -> Strip? {
   // A tear can only be seen once the row below the cut has arrived.
   require cut.mask.bottom() < @ink.bottom()
   proved require cut.mask.has_rows_of(row_size(@width))
@@ -100,7 +101,15 @@ pub fn Sheet.cut_off(edit self, cut: Cut, staff_count: Int) -> Strip? {
   upper = @ink.remove_above(cut)
   picture = try crop(upper, @width)
   (is_torn_above, is_torn_below) = note_tears(edit @torn_edge, upper, @ink)
-  strip = Strip { picture, staff_count, is_torn_above, is_torn_below, is_border: false }
+  touches_border = not upper.pixels_touching(border).is_empty()
+  strip = Strip {
+    picture,
+    staff_count,
+    is_torn_above,
+    is_torn_below,
+    is_border: false,
+    touches_border,
+  }
 
   proof same_neighbors(strip.picture, upper)
   prove every x: Int, y: Int {
@@ -167,7 +176,7 @@ proof fn one_more_strip(strips: [Strip], strip: Strip) {
 }
 
 // Ends the page, and returns all the ink that's left as a strip, or none if there's no ink left.
-pub fn Sheet.cut_off_rest(edit self, staff_count: Int) -> Strip? {
+pub fn Sheet.cut_off_rest(edit self, staff_count: Int, border: Band) -> Strip? {
   claim @strips == if result is some(strip) { old @strips + [strip] } else { old @strips }
   claim has_each_pixel_once(@strips, old @rows, old @width)
   claim every x: Int, y: Int {
@@ -176,5 +185,5 @@ pub fn Sheet.cut_off_rest(edit self, staff_count: Int) -> Strip? {
 
   end = Position.of(@ink.bottom()) else panic("a page has more than 2^50 rows")
   @add_white_row()
-  @cut_off(Cut.straight(end), staff_count)
+  @cut_off(Cut.straight(end), staff_count, border)
 }

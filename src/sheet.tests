@@ -22,28 +22,36 @@ test "a strip is cropped to its ink, and knows its place on the page" {
     pixels: [0x40, 0, 0, 0x40],
   }
 
-  expect sheet.cut_off_rest(0)?.picture == expected
+  expect sheet.cut_off_rest(0, Band {})?.picture == expected
 }
 
 test "the bits after a row's last pixel aren't ink" {
   var sheet = Sheet.new(3)
   sheet.add_row([0x1f])
-  expect sheet.cut_off_rest(0) is none
+  expect sheet.cut_off_rest(0, Band {}) is none
 }
 
 test "a cut between two corners flags the strips on both sides, and no others" {
   var sheet = sheet_of(["#..", "...", "#..", ".#.", "...", "..#"])
-  expect tears(sheet.cut_off(Cut.straight(1), 1)) == (false, false)
-  expect tears(sheet.cut_off(Cut.straight(3), 1)) == (false, true)
-  expect tears(sheet.cut_off(Cut.straight(5), 1)) == (true, false)
-  expect tears(sheet.cut_off_rest(1)) == (false, false)
+  expect tears(sheet.cut_off(Cut.straight(1), 1, Band {})) == (false, false)
+  expect tears(sheet.cut_off(Cut.straight(3), 1, Band {})) == (false, true)
+  expect tears(sheet.cut_off(Cut.straight(5), 1, Band {})) == (true, false)
+  expect tears(sheet.cut_off_rest(1, Band {})) == (false, false)
 }
 
 test "a tear flags the strip that gets the other part, even if it isn't the next" {
   var sheet = sheet_of(["#..#", "#...", "...."])
-  expect tears(sheet.cut_off(Cut { mask: sketch(0, ["#..."]) }, 1)) == (false, true)
-  expect tears(sheet.cut_off(Cut.straight(1), 1)) == (false, false)
-  expect tears(sheet.cut_off_rest(1)) == (true, false)
+  expect tears(sheet.cut_off(Cut { mask: sketch(0, ["#..."]) }, 1, Band {})) == (false, true)
+  expect tears(sheet.cut_off(Cut.straight(1), 1, Band {})) == (false, false)
+  expect tears(sheet.cut_off_rest(1, Band {})) == (true, false)
+}
+
+test "a strip is flagged just if it touches the border, by a side or a corner" {
+  (x, y) = (each(4..11), each(-1..5))
+  var sheet = sheet_of([".........", ".........", ".......#.", "........."])
+  border = sketch(y, [".".repeat(x) + "#"])
+  expect sheet.cut_off_rest(0, border)?.touches_border
+    == ((x - 7).abs() <= 1 and (y - 2).abs() <= 1)
 }
 
 type Step = scan([u8; 2]) | cut(u8, List<[u8; 2]>)
@@ -64,12 +72,12 @@ test "whatever the cuts, each pixel is in one strip, and just the torn ones are 
           rows: rows.map(row => copy row[..]),
         }
 
-        if sheet.cut_off(Cut { mask }, 1) is some(strip) { strips.push(strip) }
+        if sheet.cut_off(Cut { mask }, 1, Band {}) is some(strip) { strips.push(strip) }
       }
     }
   }
 
-  if sheet.cut_off_rest(1) is some(strip) { strips.push(strip) }
+  if sheet.cut_off_rest(1, Band {}) is some(strip) { strips.push(strip) }
 
   var flags = List.filled(strips.size, (false, false))
   for y in -1..=page.bottom() {

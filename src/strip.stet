@@ -29,6 +29,9 @@ pub data Strip {
 
   // It's border, and so has no staves and no flags.
   is_border: Bool,
+
+  // Its ink touches border ink, by a side or a corner, so some of its music may be hidden.
+  touches_border: Bool,
 }
 
 // The claims' own statement of where a picture's pixels belong on the page.

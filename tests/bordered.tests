@@ -33,7 +33,8 @@ pub fn cut(page: Canvas, reach: Int = 300) -> Outcome {
   borders = strips.filter(strip => strip.is_border)
   expect borders.map(strip => strip.picture.top).is_sorted()
   for strip in borders {
-    expect strip.staff_count == 0 and not (strip.is_torn_above or strip.is_torn_below)
+    expect strip.staff_count == 0
+      and not (strip.is_torn_above or strip.is_torn_below or strip.touches_border)
   }
 
   border = pasted(borders, page)
@@ -60,13 +61,15 @@ fn pasted(strips: [Strip], page: Canvas) -> Band {
   ink
 }
 
-// Describes the music strips by their staff counts, with ~ at each torn edge.
+// Describes the music strips by their staff counts, with ~ at each torn edge, and b if they
+// touch border.
 pub fn Outcome.summary(self) -> Text {
   @music
     .map(strip => {
       (above, below) =
         (if strip.is_torn_above { "~" } else { "" }, if strip.is_torn_below { "~" } else { "" })
-      "{above}{strip.staff_count}{below}"
+      contact = if strip.touches_border { "b" } else { "" }
+      "{above}{strip.staff_count}{contact}{below}"
     })
     .join(" ")
 }

@@ -2,6 +2,7 @@
 
 import random
 import ./bordered { cut, strips_of, ten_staves }
+import ./outcome { is_touching, true_tears }
 import /examples/canvas { Canvas }
 import /examples/page { Scanner }
 import /examples/sample { sample_page }
@@ -56,7 +57,62 @@ test "black that's beyond the reach stays with the music" {
 
   outcome = cut(page, reach: 60)
   expect outcome.border == border.ink
-  expect outcome.summary() == "1~ " + "~1~ ".repeat(8) + "~1"
+  expect outcome.summary() == "1b~ " + "~1b~ ".repeat(8) + "~1b"
+}
+
+test "a pencil stroke that runs into a frame stays with its system, which touches border" {
+  var page = ten_staves(is_paired: false)
+  page.frame(30)
+  page.box(10, 440, 151, 443)
+
+  outcome = cut(page)
+  expect outcome.summary() == "1b 1 1 1 1 1 1 1 1 1"
+  for y in 440..443 {
+    for x in 38..151 { expect outcome.music[0].picture.is_black(x, y) }
+  }
+}
+
+test "staves that run into a shadow on the right are parted, and keep their ends" {
+  var page = ten_staves(is_paired: true), shadow = Canvas.new(2480, 3508)
+  shadow.box(2250, 0, 2480, 3508)
+  page.add(shadow)
+
+  outcome = cut(page)
+  expect outcome.summary() == "2b 2b 2b 2b 2b" and outcome.border == shadow.ink
+}
+
+test "on a page of nonsense with borders, no pixel is lost and just the right flags are set" {
+  var rng = random.new(each(0..150))
+  var page = Canvas.new(rng.between(1, 420), rng.below(1000))
+  for side in Side.all {
+    if rng.chance(0.5) {
+      page.shadow(edit rng, side, rng.between(13, 60), F64(rng.between(30, 600)))
+    }
+  }
+
+  for top in rng.below(60)..page.height by rng.between(50, 150) {
+    (left, right) = (rng.between(-20, 140), rng.between(250, 440))
+    for line in 0..5 { page.box(left, top + 7 * line, right, top + 7 * line + 1) }
+  }
+
+  for _ in 0..rng.below(20) {
+    (x, y) = (rng.between(-20, page.width), rng.between(-20, page.height))
+    page.box(
+      x,
+      y,
+      x + rng.between(1, 5).pow(3),
+      y + rng.between(1, 6).pow(3),
+      is_black: rng.chance(0.8),
+    )
+  }
+
+  reach = rng.between(0, page.width / 4)
+  music = cut(page, reach).music
+  borders = strips_of(page, reach).filter(strip => strip.is_border)
+  expect music.map(strip => (strip.is_torn_above, strip.is_torn_below)) == true_tears(music)
+  for strip in music {
+    expect strip.touches_border == borders.any(border => is_touching(strip.picture, border.picture))
+  }
 }
 
 test "a clean page gives the same strips with any reach" {

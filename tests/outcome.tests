@@ -45,7 +45,7 @@ pub fn true_tears(strips: [Strip]) -> List<(Bool, Bool)> {
   })
 }
 
-fn is_touching(a: Picture, b: Picture) -> Bool {
+pub fn is_touching(a: Picture, b: Picture) -> Bool {
   for y in a.top..a.top + a.height {
     for x in a.left..a.left + a.width {
       if not a.is_black(x, y) { continue }
