@@ -2,17 +2,18 @@
 
 import math { tau }
 import random { Rng }
-import /src/band { Band, flip, is_black_at, row_size }
+import ./page { Page }
+import /src/band { Band, flip, is_black_at }
 import /src/rim { Side }
 
 pub type Canvas { pub readonly width: Size, pub readonly height: Size, pub readonly ink: Band }
 
 pub fn Canvas.new(width: Size, height: Size) -> Canvas {
-  Canvas {
-    width,
-    height,
-    ink: Band { rows: List.filled(height, List.filled(row_size(width), u8(0))) },
-  }
+  Canvas { width, height, ink: Band.blank(width, 0, height) }
+}
+
+pub fn Canvas.of(page: Page) -> Canvas {
+  Canvas { width: page.width, height: page.height, ink: page.scan() }
 }
 
 // Paints the columns from `left` up to `right`, in the rows from `top` up to `bottom`.
@@ -72,8 +73,4 @@ pub fn Canvas.shadow(edit self, edit rng: Rng, side: Side, mean_depth: Int, peri
 }
 
 // Adds the ink of another canvas.
-pub fn Canvas.add(edit self, other: Canvas) {
-  for y, row in other.ink.rows {
-    for at, byte in row { @ink.rows[y][at] |= byte }
-  }
-}
+pub fn Canvas.add(edit self, other: Canvas) { @ink.add(other.ink) }

@@ -53,6 +53,13 @@ pub fn without_padding(row: [u8], width: Size) -> List<u8> {
 // Some consecutive rows of a page. Everything above and below them counts as white.
 pub data Band { top: Position = 0, rows: List<List<u8>> = [] }
 
+// Returns the white rows from `top` up to `bottom`.
+pub fn Band.blank(width: Size, top: Position, bottom: Position) -> Band {
+  require top <= bottom
+
+  Band { top, rows: List.filled(bottom - top, List.filled(row_size(width), u8(0))) }
+}
+
 // Returns the first row after the band.
 pub fn Band.bottom(self) -> Int { @top + @rows.size }
 
@@ -98,6 +105,17 @@ pub fn Band.blacken(edit self, x: Int, y: Int) {
   if not (@top <= y < @bottom()) { return }
   edit row = @rows[y - @top]
   if 0 <= x < 8 * row.size and not is_black_at(row, x) { flip(edit row, x) }
+}
+
+// Blackens each of its pixels that's black in `other`.
+pub fn Band.add(edit self, other: Band) {
+  for y in max(@top, other.top)..min(@bottom(), other.bottom()) {
+    add_pixels(edit @rows[y - @top], other.rows[y - other.top])
+  }
+}
+
+fn add_pixels(edit row: [u8], other: [u8]) {
+  for at in 0..min(row.size, other.size) { row[at] |= other[at] }
 }
 
 // Discards any rows that are above row y.

@@ -1,7 +1,7 @@
 // Decides which ink is border, a few rows at a time: the solid black along each edge, and its
 // fringe.
 
-import ./band { Band, Pixel, Position, is_black_at, row_size }
+import ./band { Band, Pixel, Position, is_black_at }
 import ./rim { Rim, black_depth, influence, max_pinhole }
 
 // A piece of fringe is at most this many rows tall, so that a line beside a border isn't one.
@@ -46,11 +46,7 @@ pub fn BorderFinder.find(
 ) -> Band {
   require start <= end
 
-  var border = Band {
-    top: start,
-    rows: List.filled(end - start, List.filled(row_size(@width), u8(0))),
-  }
-
+  var border = Band.blank(@width, start, end)
   if @reach == 0 { return border }
 
   if start == 0 {

@@ -3,6 +3,7 @@
 import ./band { Band, Cut, Position, row_size }
 import ./finder { Finder }
 import ./grid { Gap }
+import ./hidden_line { is_joined_under, restore_lines }
 import ./left_line {
   Edge, is_joined_across, is_loose_across, leads_to, line_length, margin, mend_lines,
 }
@@ -79,8 +80,8 @@ pub fn Layout.look_at_row(edit self, ink: Band, is_page_over: Bool) {
 }
 
 // Returns the next cut, if the rows so far decide it. It has to be made before this is called
-// again.
-pub fn Layout.next_parting(edit self, ink: Band) -> Parting? {
+// again. `border` has what was set aside from the same rows as `ink`.
+pub fn Layout.next_parting(edit self, ink: Band, border: Band) -> Parting? {
   proved require ink.is_within(@page_width)
 
   claim @is_page_over == old @is_page_over and @page_width == old @page_width
@@ -127,7 +128,7 @@ pub fn Layout.next_parting(edit self, ink: Band) -> Parting? {
 
     rest = @waiting.split_off(level_size(@waiting))
     level = replace(edit @waiting, rest)
-    if gap is some(open) and cut_between(@system, level, open, ink) is some(cut) {
+    if gap is some(open) and cut_between(@system, level, open, ink, border) is some(cut) {
       proof spares_staves(cut, open, @system, level + @waiting)
       parting = Parting {
         cut,
@@ -180,7 +181,7 @@ fn level_size(staves: [Outline]) -> Size {
 }
 
 // Returns the cut between a system and the staves below it, or none if they belong together.
-fn cut_between(system: [Outline], level: [Outline], gap: Gap, ink: Band) -> Cut? {
+fn cut_between(system: [Outline], level: [Outline], gap: Gap, ink: Band, border: Band) -> Cut? {
   proved require gap.is_open() and have_width(system + level, gap.tops.size)
   proved require level.size > 0 and ink.is_within(gap.tops.size)
 
@@ -191,6 +192,9 @@ fn cut_between(system: [Outline], level: [Outline], gap: Gap, ink: Band) -> Cut?
       and every staff in system + level { is_loose_across(gap, staff, ink) }
   }
 
+  if level.any(staff => is_joined_under(border, gap, staff, ink)) { return none }
+  if system.any(staff => is_joined_under(border, gap, staff, ink)) { return none }
+
   // Any staff's line counts, since it may pass a short staff on its way to one that's farther down.
   if system.any(staff => is_joined_across(gap, staff, ink)) { return none }
   if level.any(staff => is_joined_across(gap, staff, ink)) { return none }
@@ -199,6 +203,8 @@ fn cut_between(system: [Outline], level: [Outline], gap: Gap, ink: Band) -> Cut?
   // A line that stops short may lead to a staff that wasn't recognized, such as a drum's one line.
   // So the cut may neither slip through a break in that line, nor tear it for being thin.
   var mended = copy ink
+  for staff in system { restore_lines(edit mended, border, gap, staff) }
+  for staff in level { restore_lines(edit mended, border, gap, staff) }
   for staff in system { mend_lines(edit mended, staff, gap, :down) }
   for staff in level { mend_lines(edit mended, staff, gap, :up) }
   spared_above = longest_line(system, gap, mended, from: :top)

@@ -100,7 +100,7 @@ fn Music.cut_finished_systems(edit self, border: Band) -> List<Strip> {
   }
 
   var strips = List<Strip>()
-  while @layout.next_parting(@sheet.ink) is some(parting) {
+  while @layout.next_parting(@sheet.ink, border) is some(parting) {
     decreases @layout.waiting.size
     invariant every staves: List<Outline> {
       if (old self).keeps_whole(staves) { @keeps_whole(staves) }
