@@ -31,6 +31,41 @@ line-4.pbm left=160 top=2227 staves=1 torn-below
 line-5.pbm left=152 top=2595 staves=1 torn-above
 END
 
+# With a reach, it numbers border strips separately. This page has 300 rows with a black left edge,
+# and a stroke that runs into that.
+bordered_page() {
+  printf 'P4\n32 300\n'
+  for row in $(seq 300); do
+    if [ "$row" = 150 ]; then printf '\377\377\377\0'; else printf '\377\0\0\0'; fi
+  done
+}
+
+bordered_page | ./cut_page --border 8 edge > listing
+diff - listing <<'END'
+edge-1.pbm left=8 top=149 staves=0 touches-border
+edge-border-1.pbm left=0 top=0 border
+END
+printf 'P4\n16 1\n\377\377' | cmp - edge-1.pbm
+bordered_page | ./cut_page --border 0 edge > listing
+echo 'edge-1.pbm left=0 top=0 staves=0' | diff - listing
+
+# It refuses a reach that's out of range as it does a width, and gives its usage for other mistakes.
+refuses_arguments() {
+  expected_status=$1 message=$2 status=0
+  shift 2
+  printf 'P4\n32 0\n' | ./cut_page "$@" 2> complaint || status=$?
+  [ "$status" = "$expected_status" ]
+  echo "$message" | diff - complaint
+}
+
+for reach in 9 -1; do
+  refuses_arguments 1 'cut_page: the reach has to be from 0 to 8 pixels' --border "$reach" bad
+done
+
+for arguments in '' '--border' '--border 8' '--border 8x bad' 'bad --border 8'; do
+  refuses_arguments 2 'usage: cut_page [--border N] PREFIX < PAGE.pbm' $arguments
+done
+
 # It reports bad input.
 refuses() {
   status=0

@@ -2,9 +2,11 @@
 // scanner would deliver it, and saves each strip as soon as it's complete.
 
 #include <cctype>
+#include <charconv>
 #include <fstream>
 #include <iostream>
 #include <limits>
+#include <optional>
 
 #include "scorecut.hpp"
 
@@ -36,22 +38,26 @@ void save(const scorecut::Strip &strip, const std::string &name) {
   if (!file) throw std::runtime_error("couldn't write " + name);
 
   std::cout << name << " left=" << strip.left << " top=" << strip.top
-            << " staves=" << strip.staff_count << (strip.is_torn_above ? " torn-above" : "")
-            << (strip.is_torn_below ? " torn-below" : "") << std::endl;
+            << (strip.is_border ? " border" : " staves=" + std::to_string(strip.staff_count))
+            << (strip.is_torn_above ? " torn-above" : "") << (strip.is_torn_below ? " torn-below" : "")
+            << (strip.touches_border ? " touches-border" : "") << std::endl;
   if (!std::cout) throw std::runtime_error("couldn't list " + name);
 }
 
-void cut_page(std::istream &in, const std::string &prefix) {
+void cut_page(std::istream &in, const std::string &prefix, std::int64_t reach) {
   if (in.get() != 'P' || in.get() != '4') throw std::runtime_error("the input isn't a binary PBM");
   std::int64_t width = read_number(in);
   std::int64_t height = read_number(in);
 
-  int saved = 0;
+  int music = 0, borders = 0;
   auto save_all = [&](const std::vector<scorecut::Strip> &strips) {
-    for (const auto &strip : strips) save(strip, prefix + "-" + std::to_string(++saved) + ".pbm");
+    for (const auto &strip : strips) {
+      std::string number = strip.is_border ? "border-" + std::to_string(++borders) : std::to_string(++music);
+      save(strip, prefix + "-" + number + ".pbm");
+    }
   };
 
-  scorecut::Cutter cutter(width);
+  scorecut::Cutter cutter(width, reach);
   std::vector<std::uint8_t> row(cutter.row_size());
   for (std::int64_t y = 0; y < height; ++y) {
     if (!in.read(reinterpret_cast<char *>(row.data()), static_cast<std::streamsize>(row.size()))) {
@@ -65,16 +71,29 @@ void cut_page(std::istream &in, const std::string &prefix) {
   if (!(in >> std::ws).eof()) throw std::runtime_error("there's more input after the page");
 }
 
+// Returns the reach that the arguments give, or nothing if they aren't as the usage says.
+std::optional<std::int64_t> parse_reach(const std::vector<std::string> &arguments) {
+  if (arguments.size() == 1 && arguments[0] != "--border") return 0;
+  if (arguments.size() != 3 || arguments[0] != "--border") return std::nullopt;
+
+  std::int64_t reach = 0;
+  const char *start = arguments[1].data(), *end = start + arguments[1].size();
+  auto [stop, error] = std::from_chars(start, end, reach);
+  if (error != std::errc() || stop != end) return std::nullopt;
+  return reach;
+}
+
 }  // namespace
 
 int main(int argc, char **argv) {
-  if (argc != 2) {
-    std::cerr << "usage: cut_page PREFIX < PAGE.pbm\n";
+  std::optional<std::int64_t> reach = parse_reach({argv + 1, argv + argc});
+  if (!reach) {
+    std::cerr << "usage: cut_page [--border N] PREFIX < PAGE.pbm\n";
     return 2;
   }
 
   try {
-    cut_page(std::cin, argv[1]);
+    cut_page(std::cin, argv[argc - 1], *reach);
   } catch (const std::exception &problem) {
     std::cerr << "cut_page: " << problem.what() << '\n';
     return 1;

@@ -63,8 +63,8 @@ struct Page {
 };
 
 // Cuts a page, and checks that the strips add up to it, with no pixel in two of them.
-std::vector<Strip> cut(const Page &page) {
-  Cutter cutter(page.width);
+std::vector<Strip> cut(const Page &page, int reach = 0) {
+  Cutter cutter(page.width, reach);
   std::vector<Strip> strips;
   for (const auto &row : page.rows) {
     for (auto &strip : cutter.push_row(row.data(), row.size())) strips.push_back(std::move(strip));
@@ -99,6 +99,9 @@ bool is_refused(Action action) {
 void bad_arguments_are_refused() {
   CHECK(is_refused([] { Cutter cutter(0); }));
   CHECK(is_refused([] { Cutter cutter(INT64_MAX); }));
+  CHECK(is_refused([] { Cutter cutter(2480, 621); }));
+  CHECK(is_refused([] { Cutter cutter(2480, -1); }));
+  CHECK(!is_refused([] { Cutter cutter(2480, 620); }));
 
   Cutter cutter(8);
   const std::uint8_t row[] = {0xff, 0xff};
@@ -168,6 +171,39 @@ void a_long_scan_takes_no_more_memory_than_a_short_one() {
   CHECK(peak_memory() < 2 * early_peak);
 }
 
+// It scans a hundred A4 pages end to end, with a shadow near the staves.
+void a_long_bordered_scan_takes_no_more_memory_than_a_short_one() {
+  Page page(2480, 3508);
+  page.fill(0, 0, 170, page.height);
+  for (int top = 400; top < 3000; top += 520) {
+    page.staff(top, 20);
+    page.staff(top + 260, 20);
+    page.fill(page.width / 12, top, 3, 342);
+  }
+
+  Cutter cutter(page.width, 300);
+  int music = 0, borders = 0;
+  auto tally = [&](const std::vector<Strip> &strips) {
+    for (const Strip &strip : strips) {
+      ++(strip.is_border ? borders : music);
+      CHECK(strip.staff_count == (strip.is_border ? 0 : 2));
+      CHECK(!strip.is_torn_above && !strip.is_torn_below && !strip.touches_border);
+    }
+  };
+
+  long early_peak = 0;
+  for (int count = 1; count <= 100; ++count) {
+    int earlier_borders = borders;
+    for (const auto &row : page.rows) tally(cutter.push_row(row.data(), row.size()));
+    CHECK(music == 5 * count - 1 && borders > earlier_borders);
+    if (count == 10) early_peak = peak_memory();
+  }
+
+  tally(cutter.end_page());
+  CHECK(music == 500);
+  CHECK(peak_memory() < early_peak + early_peak / 4);
+}
+
 void a_page_of_noise_is_one_strip() {
   for (int percent : {1, 10, 25, 40, 50, 90, 100}) {
     Page page(2481, 3508);
@@ -192,8 +228,8 @@ void fine_patterns_are_not_staves() {
   }
 }
 
-// This is A3 paper at 600 dots per inch. With a black border, every cut takes the slow search.
-void a_large_page_is_cut(bool has_border) {
+// This is A3 paper at 600 dots per inch.
+Page large_page() {
   Page page(7016, 9921);
   for (int system = 0; system < 8; ++system) {
     int top = 400 + 1150 * system;
@@ -201,6 +237,13 @@ void a_large_page_is_cut(bool has_border) {
     page.staff(top + 480, 42);
     page.fill(page.width / 12, top, 6, 480 + 4 * 42);
   }
+
+  return page;
+}
+
+// With a black border and no reach, every cut takes the slow search.
+void a_large_page_is_cut(bool has_border) {
+  Page page = large_page();
   if (has_border) page.fill(0, 0, 60, page.height);
 
   auto strips = cut(page);
@@ -209,6 +252,32 @@ void a_large_page_is_cut(bool has_border) {
     CHECK(strips[i].staff_count == 2);
     CHECK(strips[i].is_torn_above == (has_border && i > 0));
     CHECK(strips[i].is_torn_below == (has_border && i < 7));
+  }
+}
+
+void a_large_pages_frame_is_set_aside() {
+  Page page = large_page();
+  for (int left : {0, page.width - 500}) page.fill(left, 0, 500, page.height);
+  for (int top : {0, page.height - 300}) page.fill(0, top, page.width, 300);
+
+  int music = 0;
+  for (const Strip &strip : cut(page, page.width / 4)) {
+    if (strip.is_border) continue;
+    ++music;
+    CHECK(strip.staff_count == 2 && !strip.is_torn_above && !strip.is_torn_below && !strip.touches_border);
+  }
+
+  CHECK(music == 8);
+}
+
+// The densest noise is black with pinholes, and so is border as far as the reach.
+void noise_is_cut_with_the_largest_reach() {
+  for (int percent : {10, 40, 50, 90, 100}) {
+    Page page(2481, 3508);
+    page.scatter(percent, 0, 0, page.height);
+    int music = 0;
+    for (const Strip &strip : cut(page, page.width / 4)) music += !strip.is_border;
+    CHECK(music == 1);
   }
 }
 
@@ -235,7 +304,8 @@ void run(const char *name, Test test) {
 }  // namespace
 
 int main() {
-  // This has to be first, since it compares the process's peaks.
+  // These have to be first, since they compare the process's peaks.
+  run("long bordered scan", a_long_bordered_scan_takes_no_more_memory_than_a_short_one);
   run("long scan", a_long_scan_takes_no_more_memory_than_a_short_one);
   run("bad arguments", bad_arguments_are_refused);
   run("out of memory", running_out_of_memory_throws);
@@ -244,5 +314,7 @@ int main() {
   run("patterns", fine_patterns_are_not_staves);
   run("large page", [] { a_large_page_is_cut(false); });
   run("large page with a border", [] { a_large_page_is_cut(true); });
+  run("large page with a frame and a reach", a_large_pages_frame_is_set_aside);
+  run("noise with a reach", noise_is_cut_with_the_largest_reach);
   run("noise between staves", a_cut_gets_through_a_page_of_noise);
 }

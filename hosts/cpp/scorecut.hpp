@@ -15,12 +15,14 @@
 
 namespace scorecut {
 
-// One line of music. scorecut.h describes each field, under scorecut_Picture and scorecut_Strip.
+// One line of music, or a piece of the page's border. scorecut.h describes each field, under
+// scorecut_Picture and scorecut_Strip.
 struct Strip {
   std::int64_t left, top, width, height, row_size;
   std::vector<std::uint8_t> pixels;
   std::int64_t staff_count;
   bool is_torn_above, is_torn_below;
+  bool is_border = false, touches_border = false;
 };
 
 // Cuts one page after another. Only one thread may use a Cutter at a time.
@@ -29,11 +31,15 @@ struct Strip {
 // library meets a bug, that call and all later ones throw std::runtime_error.
 class Cutter {
  public:
-  explicit Cutter(std::int64_t width) {
+  // The reach is how many pixels a border can come in from any edge, up to a quarter of the width.
+  explicit Cutter(std::int64_t width, std::int64_t reach = 0) {
     scorecut_CutterOrProblem made;
-    call([&] { made = scorecut_Cutter_new(width); });
+    call([&] { made = scorecut_Cutter_with_reach(width, reach); });
     if (made.kind != scorecut_CutterOrProblem_ok) {
-      throw std::invalid_argument("a page can't be " + std::to_string(width) + " pixels wide");
+      throw std::invalid_argument(
+          made.failed == scorecut_Problem_reach_out_of_range
+              ? "the reach has to be from 0 to " + std::to_string(width / 4) + " pixels"
+              : "a page can't be " + std::to_string(width) + " pixels wide");
     }
 
     cutter_ = made.ok;
@@ -83,7 +89,8 @@ class Cutter {
         const scorecut_Picture &picture = strip.picture;
         strips.push_back({picture.left, picture.top, picture.width, picture.height, picture.row_size,
                           {picture.pixels.data, picture.pixels.data + picture.pixels.size},
-                          strip.staff_count, strip.is_torn_above, strip.is_torn_below});
+                          strip.staff_count, strip.is_torn_above, strip.is_torn_below,
+                          strip.is_border, strip.touches_border});
       }
     } catch (const std::bad_alloc &) {
       // The call below throws, and the list is freed with the heap.
