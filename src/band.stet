@@ -96,6 +96,22 @@ pub fn Band.is_black(self, x: Int, y: Int) -> Bool {
   @top <= y < @bottom() and is_black_at(@rows[y - @top], x)
 }
 
+// Returns the columns from `start` up to `end` that are black in row y.
+pub fn Band.black_columns(self, y: Int, start: Size, end: Size) -> List<Int> {
+  var columns = List<Int>()
+  if not (@top <= y < @bottom()) { return columns }
+
+  row = @rows[y - @top]
+  for at in start / 8..min(row_size(end), row.size) {
+    if row[at] == 0 { continue }
+    for x in 8 * at..8 * at + 8 {
+      if start <= x < end and is_black_at(row, x) { columns.push(x) }
+    }
+  }
+
+  columns
+}
+
 // A pixel that's outside the band stays white.
 pub fn Band.blacken(edit self, x: Int, y: Int) {
   claim every other_x: Int, other_y: Int {

@@ -34,3 +34,10 @@ test "pixels touch by a side or a corner, even across bytes" {
   expected: List<Pixel> = if is_touching { [Pixel { x, y }] } else { [] }
   expect dot.pixels_touching(sketch(3, [".......#.."])) == expected
 }
+
+test "the black columns of a row are those in the range" (row: [u8; 3], start: u8, end: u8) {
+  (picture, first, last) = (Band { top: 2, rows: [copy row[..]] }, start % 30, end % 30)
+  expected = List.filled_by(30, x => x).filter(x => first <= x < last and picture.is_black(x, 2))
+  expect picture.black_columns(2, first, last) == expected
+  expect picture.black_columns(each(1, 3), first, last).is_empty()
+}

@@ -46,11 +46,10 @@ fn cover_at(border: Band, gap: Gap, staff: Outline, end: Size) -> Cover? {
   limit = min(max(right, (2 * staff.left + staff.right) / 3), gap.tops.size)
 
   var ink = Band.blank(gap.tops.size, top, bottom), last_column = -1
-  for y in max(top, border.top)..min(bottom, border.bottom()) {
+  for y in top..bottom {
     // A border that's a space clear hides nothing, and the last quarter allows for measuring that.
     first = if is_end_hidden { 0 } else { max(column_outside(staff, end, y, quarters: 3), 0) }
-    for x in first..limit {
-      if not border.is_black(x, y) { continue }
+    for x in border.black_columns(y, min(first, limit), limit) {
       ink.blacken(x, y)
       last_column = max(last_column, x)
     }

@@ -73,7 +73,9 @@ pub fn Rim.of(black_depths: [Size], reach: Size) -> Rim {
 
   claim result.reach == reach
 
-  if black_depths.size < min_length { return Rim { reach } }
+  if black_depths.size < min_length or black_depths.all(depth => depth == 0) {
+    return Rim { reach }
+  }
 
   depths = bridged(black_depths)
   core = long_parts(depths)
