@@ -7,9 +7,13 @@ import ./src/band
 import ./src/border { Border }
 import ./src/music { Music }
 import ./src/outline { Outline }
+import ./src/promises {
+  contacts_of_more, contacts_outlast_rows, contacts_outlast_strips, has_right_contacts,
+  kinds_of_more, tears_of_page, whole_page,
+}
 import ./src/rules {
-  flags_each_tear, flags_just_contacts, flags_only_tears, has_each_pixel_once, keeps_to_reach,
-  music_in, strips_sharing,
+  border_in, flags_each_tear, flags_just_contacts, flags_only_tears, has_each_pixel_once,
+  keeps_to_reach, music_in, strips_sharing,
 }
 import ./src/strip { Strip }
 
@@ -23,6 +27,11 @@ pub type Cutter {
   // Every strip of this page that was handed out. Only the proofs have this.
   pub readonly strips: ProofOnly<List<Strip>> = proof_only([]),
 }
+  // The music is cut from just the rows that the border has passed on.
+  claim @music.sheet.width == @border.finder.width and @music.sheet.rows == @border.music_rows
+  claim not @border.is_page_over and @border.kept_from < @music.sheet.ink.top
+  claim music_in(@strips) == @music.sheet.strips and border_in(@strips) == @border.strips
+  claim has_right_contacts(@music.sheet.strips, @border)
 
 pub spec fn Cutter.width(self) -> Int { @border.finder.width }
 pub spec fn Cutter.reach(self) -> Int { @border.finder.reach }
@@ -77,9 +86,18 @@ export fn Cutter.push_row(edit self, row: [u8]) -> List<Strip> fails Problem {
 
   if row.size != @row_size() { fail :wrong_row_size }
   rows = @border.add_row(row)
-  var strips = @music.push_rows(rows, @border.ink)
-  if @border.hand_out(is_page_over: false) is some(strip) { strips.push(strip) }
+  proof contacts_outlast_rows(@music.sheet, old @border, @border, rows)
+
+  music = @music.push_rows(rows, @border.ink)
+  proof contacts_of_more(old @music.sheet.strips, music, @border, old @music.sheet.ink.top)
+
+  spec judged = @border
+  borders = @border.hand_out()
   @border.forget_above(@music.sheet.ink.top - 1)
+  proof contacts_outlast_strips(@music.sheet.strips, judged, @border)
+  proof kinds_of_more(@strips, music, borders)
+
+  strips = music + borders
   @strips = proof_only(@strips + strips)
   strips
 }
@@ -100,9 +118,26 @@ export fn Cutter.end_page(edit self) -> List<Strip> {
   claim @is_at_top() and @width() == (old self).width() and @reach() == (old self).reach()
 
   rows = @border.end_page()
-  var strips = @music.push_rows(rows, @border.ink)
-  strips.append(@music.end_page(@border.ink))
-  if @border.hand_out(is_page_over: true) is some(strip) { strips.push(strip) }
+  proof contacts_outlast_rows(@music.sheet, old @border, @border, rows)
+
+  music = @music.push_rows(rows, @border.ink)
+  proof contacts_of_more(old @music.sheet.strips, music, @border, old @music.sheet.ink.top)
+
+  spec sheet = @music.sheet
+  last_music = @music.end_page(@border.ink)
+  spec all_music = sheet.strips + last_music
+  proof contacts_of_more(sheet.strips, last_music, @border, sheet.ink.top)
+  proof tears_of_page(all_music, sheet.rows, sheet.width)
+
+  spec judged = @border
+  borders = @border.hand_out()
+  proof contacts_outlast_strips(all_music, judged, @border)
+  proof kinds_of_more(@strips, music + last_music, borders)
+
+  strips = music + last_music + borders
+  prove music_in(@strips + strips) == all_music
+  proof whole_page(@strips + strips, @border)
+
   @border = Border.new(@border.finder.width, @border.finder.reach)
   @strips = proof_only([])
   strips

@@ -57,6 +57,11 @@ pub data Band { top: Position = 0, rows: List<List<u8>> = [] }
 pub fn Band.blank(width: Size, top: Position, bottom: Position) -> Band {
   require top <= bottom
 
+  claim result.top == top
+    and result.rows.size == bottom - top
+    and result.has_rows_of(row_size(width))
+  claim every x: Int, y: Int { not result.has(x, y) }
+
   Band { top, rows: List.filled(bottom - top, List.filled(row_size(width), u8(0))) }
 }
 
@@ -98,13 +103,23 @@ pub fn Band.is_black(self, x: Int, y: Int) -> Bool {
 
 // Returns the columns from `start` up to `end` that are black in row y.
 pub fn Band.black_columns(self, y: Int, start: Size, end: Size) -> List<Int> {
+  claim every x: Int { result.has(x) == (start <= x < end and @has(x, y)) }
+
   var columns = List<Int>()
   if not (@top <= y < @bottom()) { return columns }
 
   row = @rows[y - @top]
   for at in start / 8..min(row_size(end), row.size) {
+    invariant every x: Int {
+      columns.has(x) == (start <= x < min(end, 8 * at) and has_pixel(row, x))
+    }
+
     if row[at] == 0 { continue }
     for x in 8 * at..8 * at + 8 {
+      invariant every done: Int {
+        columns.has(done) == (start <= done < min(end, x) and has_pixel(row, done))
+      }
+
       if start <= x < end and is_black_at(row, x) { columns.push(x) }
     }
   }
@@ -118,6 +133,13 @@ pub fn Band.blacken(edit self, x: Int, y: Int) {
     if other_x != x or other_y != y { @has(other_x, other_y) == (old self).has(other_x, other_y) }
   }
 
+  claim @top == old @top and @rows.size == old @rows.size
+  claim every size: Int {
+    if (old self).has_rows_of(size) {
+      @has_rows_of(size) and if @top <= y < @bottom() and 0 <= x < 8 * size { @has(x, y) }
+    }
+  }
+
   if not (@top <= y < @bottom()) { return }
   edit row = @rows[y - @top]
   if 0 <= x < 8 * row.size and not is_black_at(row, x) { flip(edit row, x) }
@@ -125,18 +147,46 @@ pub fn Band.blacken(edit self, x: Int, y: Int) {
 
 // Blackens each of its pixels that's black in `other`.
 pub fn Band.add(edit self, other: Band) {
+  claim @top == old @top and @rows.size == old @rows.size
+  claim every x: Int, y: Int {
+    is_inside = @top <= y < @top + @rows.size and x < 8 * (old @rows)[y - @top].size
+    @has(x, y) == ((old self).has(x, y) or (is_inside and other.has(x, y)))
+  }
+
   for y in max(@top, other.top)..min(@bottom(), other.bottom()) {
+    invariant @top == old @top and @rows.size == old @rows.size
+    invariant every at in 0..@rows.size, x: Int {
+      is_added = @top + at < y and x < 8 * (old @rows)[at].size and other.has(x, @top + at)
+      @rows[at].size == (old @rows)[at].size
+        and has_pixel(@rows[at], x) == (has_pixel((old @rows)[at], x) or is_added)
+    }
+
     add_pixels(edit @rows[y - @top], other.rows[y - other.top])
   }
 }
 
 fn add_pixels(edit row: [u8], other: [u8]) {
+  claim every x: Int {
+    has_pixel(row, x) == (has_pixel(old row, x) or (x < 8 * row.size and has_pixel(other, x)))
+  }
+
   for at in 0..min(row.size, other.size) { row[at] |= other[at] }
 }
 
 // Discards any rows that are above row y.
-pub fn Band.drop_above(edit self, y: Position) {
-  count = (y - @top).clamp(0, @rows.size)
+pub fn Band.drop_above(edit self, y: Int) {
+  require y <= 1 << 50
+
+  claim @top == y.clamp(old @top, (old self).bottom()) and @bottom() == (old self).bottom()
+  claim every size: Int {
+    if (old self).has_rows_of(size) { @has_rows_of(size) }
+  }
+
+  claim every column: Int, row: Int {
+    @has(column, row) == (row >= y and (old self).has(column, row))
+  }
+
+  count = y.clamp(@top, @bottom()) - @top
   @rows.remove_range(0, count)
   @top += count
 }
@@ -167,6 +217,7 @@ pub fn Band.remove_above(edit self, cut: Cut) -> Band {
   }
 
   claim @top + @rows.size == old @top + old @rows.size
+  claim @top >= old @top and result.top == old @top
 
   whole_rows = (cut.mask.top - @top).clamp(0, @rows.size)
   lower_rows = @rows.split_off(whole_rows)
@@ -236,6 +287,13 @@ pub fn Band.pixels_touching(self, other: Band) -> List<Pixel> {
   }
 
   touching
+}
+
+// Says whether any of this band's ink touches `other`'s.
+pub fn Band.is_touching(self, other: Band) -> Bool {
+  claim result == any pixel: Pixel { @has(pixel.x, pixel.y) and other.touches(pixel.x, pixel.y) }
+
+  not @pixels_touching(other).is_empty()
 }
 
 // Says whether one byte of row y is white, along with the eight bytes around it.

@@ -1,7 +1,7 @@
 // Decides which ink is border, a few rows at a time: the solid black along each edge, and its
 // fringe.
 
-import ./band { Band, Pixel, Position, is_black_at }
+import ./band { Band, Pixel, Position, is_black_at, row_size }
 import ./rim { Rim, black_depth, influence, max_pinhole }
 
 // A piece of fringe is at most this many rows tall, so that a line beside a border isn't one.
@@ -22,11 +22,12 @@ pub type BorderFinder {
   // The top edge is measured once, along with the page's first rows.
   top: Rim = Rim.empty(),
 } where width > 0 and lefts.size == rights.size
-  claim every depth in @lefts + @rights { depth <= @reach }
   claim @top.reach <= @reach
 
 pub fn BorderFinder.new(width: Size, reach: Size) -> BorderFinder {
   require width > 0
+
+  claim result.width == width and result.reach == reach
 
   BorderFinder { width, reach }
 }
@@ -34,6 +35,12 @@ pub fn BorderFinder.new(width: Size, reach: Size) -> BorderFinder {
 // Returns how many more rows have to have arrived before a row can be judged. Until then it may yet
 // be within reach of the page's bottom edge, or beside a border that's only just begun.
 pub fn BorderFinder.rows_ahead(self) -> Int { @reach + context + max_pinhole }
+
+// Says whether a pixel is within reach of an edge. The bottom one isn't known until the page is
+// over.
+pub spec fn BorderFinder.can_reach(self, x: Int, y: Int, height: Int, is_page_over: Bool) -> Bool {
+  x < @reach or x >= @width - @reach or y < @reach or (is_page_over and y >= height - @reach)
+}
 
 // Returns the border ink in the rows from `start` up to `end`. Each call carries on from the last,
 // and `scan` has to have the `max_piece` rows above these too.
@@ -44,7 +51,18 @@ pub fn BorderFinder.find(
   end: Position,
   is_page_over: Bool,
 ) -> Band {
-  require start <= end
+  require scan.top <= start <= end <= scan.bottom()
+  proved require scan.has_rows_of(row_size(@width))
+
+  claim @width == old @width and @reach == old @reach
+  claim result.top == start
+    and result.rows.size == end - start
+    and result.has_rows_of(row_size(@width))
+
+  // Nothing beyond the reach is border.
+  claim every x: Int, y: Int {
+    if result.has(x, y) { @can_reach(x, y, scan.top + scan.rows.size, is_page_over) }
+  }
 
   var border = Band.blank(@width, start, end)
   if @reach == 0 { return border }
@@ -81,6 +99,8 @@ pub fn BorderFinder.find(
 
 // Keeps the black depths of just the rows that those from `start` up to `end` depend on.
 fn BorderFinder.measure_sides(edit self, scan: Band, start: Position, end: Position) {
+  claim @width == old @width and @reach == old @reach
+
   for y in @first_row + @lefts.size..min(end + context, scan.bottom()) {
     @lefts.push(black_depth(scan, @width, 0, y, :left, @reach))
     @rights.push(black_depth(scan, @width, @width - 1, y, :right, @reach))
@@ -92,26 +112,46 @@ fn BorderFinder.measure_sides(edit self, scan: Band, start: Position, end: Posit
   @first_row += unneeded
 }
 
+// It has room for any number of rows beyond a Position.
+type Row = Int where -(1 << 58) <= it <= 1 << 58
+
 // The borders of all four edges. Those at the sides begin in `first_row`, and the bottom one comes
 // up from `last_row`.
 data Frame {
   width: Size,
   first_row: Position,
-  last_row: Int,
+  last_row: Row,
   left: Rim,
   right: Rim,
   top: read Rim,
   bottom: Rim,
 }
 
-fn Frame.is_solid(self, x: Int, y: Int) -> Bool {
+spec fn Frame.can_reach(self, x: Int, y: Int) -> Bool {
+  x < @left.reach
+    or @width - 1 - x < @right.reach
+    or y < @top.reach
+    or @last_row - y < @bottom.reach
+}
+
+spec fn Frame.can_reach_all(self, ink: Band) -> Bool {
+  every x: Int, y: Int {
+    if ink.has(x, y) { @can_reach(x, y) }
+  }
+}
+
+fn Frame.is_solid(self, x: Size, y: Row) -> Bool {
+  claim if result { @can_reach(x, y) }
+
   @left.is_solid(y - @first_row, x)
     or @right.is_solid(y - @first_row, @width - 1 - x)
     or @top.is_solid(x, y)
     or @bottom.is_solid(x, @last_row - y)
 }
 
-fn Frame.is_near(self, x: Int, y: Int) -> Bool {
+fn Frame.is_near(self, x: Size, y: Row) -> Bool {
+  claim if result { @can_reach(x, y) }
+
   @left.is_near(y - @first_row, x)
     or @right.is_near(y - @first_row, @width - 1 - x)
     or @top.is_near(x, y)
@@ -120,6 +160,14 @@ fn Frame.is_near(self, x: Int, y: Int) -> Bool {
 
 // Blackens the pixels of `border` that are border in the scan.
 fn Frame.mark(self, edit border: Band, scan: Band) {
+  require scan.top <= border.top and border.bottom() <= scan.bottom()
+  proved require scan.has_rows_of(row_size(@width))
+    and border.has_rows_of(row_size(@width))
+    and @can_reach_all(border)
+
+  claim border.top == old border.top and border.rows.size == old border.rows.size
+  claim border.has_rows_of(row_size(@width)) and @can_reach_all(border)
+
   (start, end) = (border.top, border.bottom())
   var seen = Seen {
     top: start - max_piece,
@@ -147,12 +195,27 @@ fn Frame.mark(self, edit border: Band, scan: Band) {
 // Returns the piece of ink that a pixel is part of, leaving out what's solid, if that's fringe.
 // Otherwise returns no pixels.
 fn Frame.fringe_at(self, scan: Band, first: Pixel, edit seen: Seen) -> List<Pixel> {
+  proved require scan.has_rows_of(row_size(@width))
+    and is_on_page(first)
+    and @can_reach(first.x, first.y)
+
+  claim every pixel in result { @can_reach(pixel.x, pixel.y) }
+
   var piece: List<Pixel> = [first], done = 0, is_all_near = true, is_loose = true
   while done < piece.size {
+    decreases seen.unmarked() + piece.size - done
+    invariant piece.size > 0
+      and every pixel in piece { is_on_page(pixel) and @can_reach(pixel.x, pixel.y) }
+
+    spec work = seen.unmarked() + piece.size
     pixel = piece[done]
     done += 1
     for y in pixel.y - 1..=pixel.y + 1 {
+      invariant seen.unmarked() + piece.size == work
+
       for x in pixel.x - 1..=pixel.x + 1 {
+        invariant seen.unmarked() + piece.size == work
+
         if not scan.is_black(x, y) { continue }
         if @is_solid(x, y) {
           is_loose = false
@@ -166,24 +229,34 @@ fn Frame.fringe_at(self, scan: Band, first: Pixel, edit seen: Seen) -> List<Pixe
   }
 
   // A loose piece that's wide is a line too, but an attached one may be a border's slanted end.
-  is_line = extent(piece, pixel => pixel.y) > max_piece
-    or (is_loose and extent(piece, pixel => pixel.x) > max_piece)
+  is_line =
+    is_long(piece.map(pixel => pixel.y)) or (is_loose and is_long(piece.map(pixel => pixel.x)))
   if is_all_near and not is_line { piece } else { [] }
 }
 
-fn extent(piece: [Pixel], position: fn(Pixel) -> Int) -> Int {
-  require piece.size > 0
+spec fn is_on_page(pixel: Pixel) -> Bool {
+  0 <= pixel.x < 1 << 56 and -(1 << 57) <= pixel.y <= 1 << 57
+}
 
-  positions = piece.map(pixel => position(pixel))
-  (positions.max() else never) - (positions.min() else never) + 1
+// Says whether some rows, or some columns, are spread too widely for a piece of fringe.
+fn is_long(positions: [Int]) -> Bool {
+  proved require positions.size > 0 and every at in positions { at <= 1 << 57 }
+
+  (positions.max() else never) >= (positions.min() else never) + max_piece
 }
 
 // The pixels that have been put in a piece. A piece that goes beyond these rows is too tall anyway.
-data Seen { top: Int, rows: List<List<Bool>> }
+data Seen { top: Row, rows: List<List<Bool>> }
+
+spec fn Seen.unmarked(self) -> Int { @rows.sum(row => row.count(is_marked => not is_marked)) }
 
 // Marks a pixel, and returns false if it was marked before or is beyond these rows.
 fn Seen.visit(edit self, x: Int, y: Int) -> Bool {
+  claim @unmarked() == (old self).unmarked() - Int(result)
+
   if not (@top <= y < @top + @rows.size) { return false }
-  edit row = @rows[y - @top]
-  0 <= x < row.size and not replace(edit row[x], true)
+  row = y - @top
+  if not (0 <= x < @rows[row].size) or @rows[row][x] { return false }
+  @rows[row][x] = true
+  true
 }

@@ -3,7 +3,7 @@
 import ./band { Band, Cut, Position, row_size }
 import ./finder { Finder }
 import ./grid { Gap }
-import ./hidden_line { is_joined_under, restore_lines }
+import ./hidden_line { is_joined_under, is_loose_under, restore_lines }
 import ./left_line {
   Edge, is_joined_across, is_loose_across, leads_to, line_length, margin, mend_lines,
 }
@@ -115,6 +115,11 @@ pub fn Layout.next_parting(edit self, ink: Band, border: Band) -> Parting? {
       and every staff in parting.system + @system { is_loose_across(parting.gap, staff, ink) }
   }
 
+  // Nor does one that the border hides, in whole or in part.
+  claim if result is some(parting) {
+    every staff in parting.system + @system { is_loose_under(border, parting.gap, staff, ink) }
+  }
+
   // That's only judged once the whole gap has been scanned, since a row to come would look white.
   claim if result is some(parting) and not @is_page_over {
     every bottom in parting.gap.bottoms { bottom <= ink.top + ink.rows.size }
@@ -190,6 +195,7 @@ fn cut_between(system: [Outline], level: [Outline], gap: Gap, ink: Band, border:
       and cut.mask.has_rows_of(row_size(gap.tops.size))
       and gap.reaches(cut.mask.top + cut.mask.rows.size)
       and every staff in system + level { is_loose_across(gap, staff, ink) }
+      and every staff in system + level { is_loose_under(border, gap, staff, ink) }
   }
 
   if level.any(staff => is_joined_under(border, gap, staff, ink)) { return none }

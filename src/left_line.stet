@@ -27,7 +27,7 @@ spec fn is_in_margin(x: Int, y: Int, staff: Outline, end: Int) -> Bool {
 }
 
 // It moves at most a pixel sideways in each row.
-spec fn is_steep(line: [Int]) -> Bool {
+pub spec fn is_steep(line: [Int]) -> Bool {
   every at in 1..line.size { -1 <= line[at] - line[at - 1] <= 1 }
 }
 
@@ -152,14 +152,14 @@ pub fn has_line(ink: Band, area: Area) -> Bool {
 }
 
 // A line is given as its column in each of the area's rows.
-spec fn runs_through(line: [Int], area: Area) -> Bool {
+pub spec fn runs_through(line: [Int], area: Area) -> Bool {
   line.size == area.bottom - area.top
     and every x in line { area.left <= x < area.right }
     and is_steep(line)
 }
 
 // Counts the white pixels in the first `length` rows of a line that starts in row `top`.
-spec fn whites_on(line: [Int], ink: Band, top: Int, length: Int) -> Int {
+pub spec fn whites_on(line: [Int], ink: Band, top: Int, length: Int) -> Int {
   if not (0 < length <= line.size) { return 0 }
   whites_on(line, ink, top, length - 1) + Int(not ink.has(line[length - 1], top + length - 1))
 }

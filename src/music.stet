@@ -1,12 +1,13 @@
 // Cuts a page's music into systems, by making the layout's cuts in the sheet.
 
 import ./band { Band, Cut, row_size }
+import ./hidden_line { is_loose_under }
 import ./layout { Layout }
 import ./left_line { is_loose_across }
 import ./outline { Outline }
 import ./rules {
-  flags_each_tear, has_right_tears_so_far, has_each_pixel_once, has_ink_on, strips_sharing,
-  was_scanned,
+  flags_each_tear, has_right_tears_so_far, is_music_beside, has_each_pixel_once, has_ink_on,
+  strips_sharing, was_scanned,
 }
 import ./sheet { Sheet }
 import ./strip { Strip }
@@ -14,7 +15,9 @@ import ./strip { Strip }
 pub type Music { pub readonly sheet: Sheet, pub readonly layout: Layout }
   claim @layout.page_width == @sheet.width
 
-pub spec fn Music.is_at_top(self) -> Bool { @sheet.rows.is_empty() and @sheet.strips.is_empty() }
+pub spec fn Music.is_at_top(self) -> Bool {
+  @sheet.rows.is_empty() and @sheet.strips.is_empty() and @sheet.ink.top == 0
+}
 
 // Either the layout holds the staves together and no strip has any of their ink, or one strip has
 // it all. This starts to hold once a staff is found or joins a system, unless it was cut before.
@@ -44,6 +47,8 @@ pub fn Music.push_rows(edit self, rows: [List<u8>], border: Band) -> List<Strip>
 
   // The sheet's history, which end_page's claims are about, is just what went in and came out.
   claim @sheet.rows == old @sheet.rows + rows and @sheet.strips == old @sheet.strips + result
+  claim @sheet.ink.top >= old @sheet.ink.top
+  claim every strip in result { is_music_beside(strip, border, old @sheet.ink.top) }
 
   claim every staves: List<Outline> {
     if (old self).keeps_whole(staves) { @keeps_whole(staves) }
@@ -53,7 +58,15 @@ pub fn Music.push_rows(edit self, rows: [List<u8>], border: Band) -> List<Strip>
   claim before Sheet.cut_off(_, cut, _, _) { is_proposed(cut) }
 
   var strips = List<Strip>()
-  for row in rows {
+  for at, row in rows {
+    invariant @sheet.width == old @sheet.width and @sheet.rows == old @sheet.rows + rows[..at]
+    invariant @sheet.strips == old @sheet.strips + strips
+    invariant @sheet.ink.top >= old @sheet.ink.top
+    invariant every strip in strips { is_music_beside(strip, border, old @sheet.ink.top) }
+    invariant every staves: List<Outline> {
+      if (old self).keeps_whole(staves) { @keeps_whole(staves) }
+    }
+
     @sheet.add_row(row)
     @layout.look_at_row(@sheet.ink, is_page_over: false)
     strips.append(@cut_finished_systems(border))
@@ -71,6 +84,7 @@ pub fn Music.end_page(edit self, border: Band) -> List<Strip> {
     if (old self).keeps_whole(staves) { strips_sharing(staves, old @sheet.strips + result) <= 1 }
   }
 
+  claim every strip in result { is_music_beside(strip, border, old @sheet.ink.top) }
   claim @is_at_top() and @sheet.width == old @sheet.width
 
   // What's left only becomes one strip once the layout has no more cuts.
@@ -90,6 +104,8 @@ pub fn Music.end_page(edit self, border: Band) -> List<Strip> {
 
 fn Music.cut_finished_systems(edit self, border: Band) -> List<Strip> {
   claim @sheet.strips == old @sheet.strips + result and @sheet.width == old @sheet.width
+  claim @sheet.ink.top >= old @sheet.ink.top
+  claim every strip in result { is_music_beside(strip, border, old @sheet.ink.top) }
   claim old @layout.is_page_over or @sheet.rows == old @sheet.rows
   claim every x: Int, y: Int {
     was_scanned(@sheet.rows, @sheet.width, x, y) == was_scanned(old @sheet.rows, @sheet.width, x, y)
@@ -102,6 +118,8 @@ fn Music.cut_finished_systems(edit self, border: Band) -> List<Strip> {
   var strips = List<Strip>()
   while @layout.next_parting(@sheet.ink, border) is some(parting) {
     decreases @layout.waiting.size
+    invariant @sheet.ink.top >= old @sheet.ink.top
+    invariant every strip in strips { is_music_beside(strip, border, old @sheet.ink.top) }
     invariant every staves: List<Outline> {
       if (old self).keeps_whole(staves) { @keeps_whole(staves) }
     }
@@ -109,6 +127,7 @@ fn Music.cut_finished_systems(edit self, border: Band) -> List<Strip> {
     // It's the sheet's own ink that has no line across the gap.
     prove every staff in parting.system + @layout.system {
       is_loose_across(parting.gap, staff, @sheet.ink)
+        and is_loose_under(border, parting.gap, staff, @sheet.ink)
     }
 
     // The last gap of a tilted page may run off its bottom edge.
@@ -116,7 +135,20 @@ fn Music.cut_finished_systems(edit self, border: Band) -> List<Strip> {
       for _ in @sheet.ink.bottom()..=parting.cut.mask.bottom() { @sheet.add_white_row() }
     }
 
+    spec before = @sheet
     if @sheet.cut_off(parting.cut, parting.staff_count, border) is some(strip) {
+      // The strip has none of the staves that were finished before.
+      prove every staves: List<Outline> {
+        if before.is_done_with(staves) {
+          not has_ink_on(staves, strip) and @sheet.is_done_with(staves)
+        }
+      }
+
+      prove every staves: List<Outline> {
+        strips_sharing(staves, @sheet.strips)
+          == strips_sharing(staves, before.strips) + Int(has_ink_on(staves, strip))
+      }
+
       // The strip has none of the staves that remain.
       prove every staves: List<Outline> {
         if @layout.holds_together(staves) { not has_ink_on(staves, strip) }

@@ -35,8 +35,6 @@ pub table Side | columns: i8 | rows: i8 {
 pub fn black_depth(scan: Band, width: Size, x: Size, y: Int, side: Side, reach: Size) -> Size {
   require -(1 << 58) <= y <= 1 << 58
 
-  claim result <= reach
-
   for depth in 0..reach {
     (column, row) = (x + depth * side.columns, y + depth * side.rows)
     if not scan.is_black(column, row) and not is_pinhole(scan, width, column, row) { return depth }
@@ -61,16 +59,17 @@ fn is_short_run(at: Int, start: Position, end: Int, is_black: fn(Int) -> Bool) -
   last - first < max_pinhole
 }
 
-// The border along one edge: at each place, the depth of its solid part, and of all that's near
-// enough to be its fringe.
+// The border along one edge: the depth of its solid part at each place, and the greatest depth
+// within a fringe's size of each place.
 pub type Rim { pub readonly reach: Size = 0, solid: List<Size> = [], near: List<Size> = [] }
-  claim every depth in @solid + @near { depth <= @reach }
 
-pub fn Rim.empty() -> Rim { Rim {} }
+pub fn Rim.empty() -> Rim {
+  claim result.reach == 0
+
+  Rim {}
+}
 
 pub fn Rim.of(black_depths: [Size], reach: Size) -> Rim {
-  proved require every depth in black_depths { depth <= reach }
-
   claim result.reach == reach
 
   if black_depths.size < min_length or black_depths.all(depth => depth == 0) {
@@ -82,30 +81,25 @@ pub fn Rim.of(black_depths: [Size], reach: Size) -> Rim {
   (forward, backward) = (grown(core, depths), grown(core.reversed(), depths.reversed()).reversed())
   var solid: List<Size> = List.filled_by(depths.size, at => max(forward[at], backward[at]))
   spare_notes(edit solid, depths)
-  near: List<Size> = List.filled_by(solid.size, at => {
-    depth = deepest(solid, at - fringe_size, at + fringe_size + 1)
-    if depth == 0 { 0 } else { min(depth + fringe_size, reach) }
-  })
-
+  near: List<Size> =
+    List.filled_by(solid.size, at => deepest(solid, at - fringe_size, at + fringe_size + 1))
   Rim { reach, solid, near }
 }
 
 pub fn Rim.is_solid(self, at: Int, depth: Int) -> Bool {
   claim if result { depth < @reach }
 
-  @solid.get(at) is some(end) and depth < end
+  depth < @reach and @solid.get(at) is some(end) and depth < end
 }
 
 pub fn Rim.is_near(self, at: Int, depth: Int) -> Bool {
   claim if result { depth < @reach }
 
-  @near.get(at) is some(end) and depth < end
+  depth < @reach and @near.get(at) is some(end) and end > 0 and depth < end + fringe_size
 }
 
 // Returns the greatest of the depths from `start` up to `end`. There's no black beyond the list.
 fn deepest(depths: [Size], start: Int, end: Int) -> Size {
-  claim result == 0 or depths.has(result)
-
   var greatest: Size = 0
   for at in max(start, 0)..min(end, depths.size) { greatest = max(greatest, depths[at]) }
   greatest
@@ -146,8 +140,12 @@ fn shallowest(depths: [Size]) -> Size {
 fn grown(core: [Size], depths: [Size]) -> List<Size> {
   require core.size == depths.size
 
+  claim result.size == depths.size
+
   var halves = 0, solid = List<Size>()
   for at, depth in depths {
+    invariant 0 <= halves <= (1 << 57) + 1
+
     if depth <= halves / 2 + fringe_size { halves += 1 }
     halves = if core[at] == 0 { 0 } else { max(min(halves, 2 * depth + 1), 2 * core[at]) }
     solid.push(halves / 2)

@@ -1,6 +1,6 @@
 // What has to be true of a page's strips, in terms that the claims can use.
 
-import ./band { Pixel, has_pixel }
+import ./band { Band, Pixel, has_pixel }
 import ./outline { Outline }
 import ./strip { Strip }
 
@@ -32,20 +32,23 @@ pub spec fn flags_each_tear(strips: [Strip]) -> Bool {
 // A strip is only flagged above if it touches an earlier one, and below if it touches a later one.
 pub spec fn flags_only_tears(strips: [Strip]) -> Bool {
   every at, strip in strips {
-    (not strip.is_torn_above or touches_any(strip, strips[..at]))
-      and (not strip.is_torn_below or touches_any(strip, strips[at + 1..]))
+    if strip.is_torn_above {
+      any earlier in 0..at { are_touching(strips[earlier], strip) }
+    }
+      and if strip.is_torn_below {
+        any later in at + 1..strips.size { are_touching(strip, strips[later]) }
+      }
   }
 }
 
-pub spec fn touches_any(strip: Strip, others: [Strip]) -> Bool {
-  any other in others, pixel: Pixel {
-    strip.picture.has(pixel.x, pixel.y) and other.picture.touches(pixel.x, pixel.y)
+pub spec fn are_touching(a: Strip, b: Strip) -> Bool {
+  any pixel: Pixel {
+    a.picture.touches(pixel.x, pixel.y) and b.picture.has(pixel.x, pixel.y)
   }
 }
 
-// The same, in a form that holds while the later strips are still to come.
-// A strip is only flagged above if it has ink that touches an earlier strip, and only below if it
-// touches ink that's neither its own nor an earlier strip's.
+// The same while later strips are still to come. A strip is then only flagged below if it touches
+// ink that's neither its own nor an earlier strip's.
 pub spec fn has_right_tears_so_far(strips: [Strip], rows: [List<u8>], width: Int) -> Bool {
   every at, strip in strips { is_rightly_flagged(strip, strips[..at], rows, width) }
 }
@@ -85,7 +88,21 @@ pub spec fn is_bare_border(strip: Strip) -> Bool {
 // A music strip is flagged as touching border just if its ink touches a border strip's.
 pub spec fn flags_just_contacts(strips: [Strip]) -> Bool {
   every strip in music_in(strips) {
-    strip.touches_border == touches_any(strip, border_in(strips))
+    strip.touches_border == any border in border_in(strips) { are_touching(strip, border) }
+  }
+}
+
+// Says whether it's a music strip from row `top` or below, which is flagged just if it touches
+// `border`.
+pub spec fn is_music_beside(strip: Strip, border: Band, top: Int) -> Bool {
+  opaque
+
+  is_touching = any pixel: Pixel {
+    strip.picture.touches(pixel.x, pixel.y) and border.has(pixel.x, pixel.y)
+  }
+
+  not strip.is_border and strip.touches_border == is_touching and every x: Int, y: Int {
+    if strip.picture.touches(x, y) { y >= top - 1 }
   }
 }
 

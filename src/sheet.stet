@@ -6,8 +6,8 @@
 import ./band { Band, Cut, Pixel, Position, row_size, without_padding }
 import ./outline { Outline }
 import ./rules {
-  copies, flags_each_tear, has_right_tears_so_far, has_each_pixel_once, is_rightly_flagged,
-  was_scanned,
+  copies, flags_each_tear, has_right_tears_so_far, has_each_pixel_once, is_music_beside,
+  is_rightly_flagged, was_scanned,
 }
 import ./strip { Picture, Strip, crop }
 
@@ -55,6 +55,7 @@ pub spec fn Sheet.is_done_with(self, staves: [Outline]) -> Bool {
 
 pub fn Sheet.new(width: Size) -> Sheet {
   claim result.width == width and result.rows.is_empty() and result.strips.is_empty()
+  claim result.ink.top == 0
 
   Sheet { width, ink: Band {}, torn_edge: [] }
 }
@@ -64,6 +65,7 @@ pub fn Sheet.add_row(edit self, row: [u8]) {
   require row.size == row_size(@width)
 
   claim @rows == old @rows + [row] and @strips == old @strips and @width == old @width
+  claim @ink.top == old @ink.top
 
   @ink.rows.push(without_padding(row, @width))
   @rows = proof_only(@rows + [row])
@@ -75,6 +77,7 @@ pub fn Sheet.add_white_row(edit self) {
   }
 
   claim @rows.size == old @rows.size + 1 and @strips == old @strips and @width == old @width
+  claim @ink.top == old @ink.top
 
   @add_row(List.filled(row_size(@width), u8(0)))
 }
@@ -98,10 +101,13 @@ pub fn Sheet.cut_off(edit self, cut: Cut, staff_count: Int, border: Band) -> Str
     if @ink.has(x, y) { y >= cut.mask.top }
   }
 
+  claim @ink.top >= old @ink.top
+  claim if result is some(strip) { is_music_beside(strip, border, old @ink.top) }
+
   upper = @ink.remove_above(cut)
   picture = try crop(upper, @width)
   (is_torn_above, is_torn_below) = note_tears(edit @torn_edge, upper, @ink)
-  touches_border = not upper.pixels_touching(border).is_empty()
+  touches_border = border.is_touching(upper)
   strip = Strip {
     picture,
     staff_count,
@@ -112,6 +118,7 @@ pub fn Sheet.cut_off(edit self, cut: Cut, staff_count: Int, border: Band) -> Str
   }
 
   proof same_neighbors(strip.picture, upper)
+  proof flags_contact(strip, upper, border, old @ink.top)
   prove every x: Int, y: Int {
     if upper.touches(x, y) { y < @rows.size }
   }
@@ -161,6 +168,16 @@ proof fn same_neighbors(picture: Picture, band: Band) {
   claim every x: Int, y: Int { picture.touches(x, y) == band.touches(x, y) }
 }
 
+proof fn flags_contact(strip: Strip, ink: Band, border: Band, top: Int) {
+  require every x: Int, y: Int { strip.picture.touches(x, y) == ink.touches(x, y) }
+  require not strip.is_border and ink.top >= top
+  require strip.touches_border == any pixel: Pixel {
+    border.has(pixel.x, pixel.y) and ink.touches(pixel.x, pixel.y)
+  }
+
+  claim is_music_beside(strip, border, top)
+}
+
 proof fn one_more_strip(strips: [Strip], strip: Strip) {
   require flags_each_tear(strips)
   require every earlier in strips, pixel: Pixel {
@@ -182,6 +199,8 @@ pub fn Sheet.cut_off_rest(edit self, staff_count: Int, border: Band) -> Strip? {
   claim every x: Int, y: Int {
     (result is some(strip) and strip.picture.has(x, y)) == (old @ink).has(x, y)
   }
+
+  claim if result is some(strip) { is_music_beside(strip, border, old @ink.top) }
 
   end = Position.of(@ink.bottom()) else panic("a page has more than 2^50 rows")
   @add_white_row()
