@@ -110,10 +110,6 @@ pub fn Band.black_columns(self, y: Int, start: Size, end: Size) -> List<Int> {
 
   row = @rows[y - @top]
   for at in start / 8..min(row_size(end), row.size) {
-    invariant every x: Int {
-      columns.has(x) == (start <= x < min(end, 8 * at) and has_pixel(row, x))
-    }
-
     if row[at] == 0 { continue }
     for x in 8 * at..8 * at + 8 {
       invariant every done: Int {
@@ -154,13 +150,6 @@ pub fn Band.add(edit self, other: Band) {
   }
 
   for y in max(@top, other.top)..min(@bottom(), other.bottom()) {
-    invariant @top == old @top and @rows.size == old @rows.size
-    invariant every at in 0..@rows.size, x: Int {
-      is_added = @top + at < y and x < 8 * (old @rows)[at].size and other.has(x, @top + at)
-      @rows[at].size == (old @rows)[at].size
-        and has_pixel(@rows[at], x) == (has_pixel((old @rows)[at], x) or is_added)
-    }
-
     add_pixels(edit @rows[y - @top], other.rows[y - other.top])
   }
 }
@@ -265,13 +254,6 @@ pub fn Band.pixels_touching(self, other: Band) -> List<Pixel> {
   for y in max(@top, other.top - 1)..min(@bottom(), other.bottom() + 1) {
     row = @rows[y - @top]
     for at, byte in row {
-      invariant every pixel: Pixel {
-        is_done = pixel.y < y or (pixel.y == y and pixel.x < 8 * at)
-        if is_done and @has(pixel.x, pixel.y) and other.touches(pixel.x, pixel.y) {
-          touching.has(pixel)
-        }
-      }
-
       if byte == 0 or other.is_blank_around(at, y) { continue }
       for x in 8 * at..8 * at + 8 {
         invariant every pixel: Pixel {

@@ -153,11 +153,6 @@ fn split(rows: [List<u8>], masks: [List<u8>]) -> (List<List<u8>>, List<List<u8>>
 
   var outside = List<List<u8>>(), inside = List<List<u8>>()
   for at, row in rows {
-    invariant outside.size == at and inside.size == at
-    invariant every done in 0..at {
-      is_split(rows[done], masks[done], outside[done], inside[done])
-    }
-
     var pixels = copy row
     inside.push(remove_masked(edit pixels, masks[at]))
     outside.push(pixels)

@@ -100,17 +100,7 @@ fn has_line_under(border: Band, gap: Gap, staff: Outline, end: Size, ink: Band) 
     }
   }
 
-  var cover = cover_at(border, gap, staff, end) else {
-    prove every line: List<Int> {
-      if is_hidden_line(line, border, gap, staff, end, ink) {
-        is_left_line(line, gap.tops[end], ink, staff, end)
-      }
-    } by {
-      no_whiter(line, ink, ink, border, gap.tops[end], line.size)
-    }
-
-    return false
-  }
+  var cover = cover_at(border, gap, staff, end) else return false
 
   cover.ink.add(ink)
   prove every line: List<Int> {
@@ -118,21 +108,9 @@ fn has_line_under(border: Band, gap: Gap, staff: Outline, end: Size, ink: Band) 
       runs_through(line, cover.area)
         and 4 * whites_on(line, cover.ink, cover.area.top, line.size) <= line.size
     }
-  } by {
-    no_whiter(line, cover.ink, ink, border, gap.tops[end], line.size)
   }
 
   has_line(cover.ink, cover.area)
-}
-
-proof fn no_whiter(line: [Int], both: Band, ink: Band, border: Band, top: Int, length: Int) {
-  require every at, x in line {
-    if ink.has(x, top + at) or border.has(x, top + at) { both.has(x, top + at) }
-  }
-
-  claim whites_on(line, both, top, length) <= bare_on(line, ink, border, top, length)
-
-  if length > 0 { no_whiter(line, both, ink, border, top, length - 1) }
 }
 
 // Puts back any border that could hide a line, if something in the gap runs into it. That may be a
@@ -199,9 +177,6 @@ fn cover_at(border: Band, gap: Gap, staff: Outline, end: Size) -> Cover? {
 
     // A border that's a space clear hides nothing, and the last quarter allows for measuring that.
     first = if is_end_hidden { 0 } else { max(column_outside(staff, end, y, quarters: 3), 0) }
-    prove every x: Int {
-      if 16 * inward(x, y, staff, end) >= -3 * staff.span * lean_rows { first <= max(x, 0) }
-    }
 
     columns = border.black_columns(y, min(first, limit), limit)
     blacken_all(edit ink, columns, y)

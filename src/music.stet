@@ -58,14 +58,8 @@ pub fn Music.push_rows(edit self, rows: [List<u8>], border: Band) -> List<Strip>
   claim before Sheet.cut_off(_, cut, _, _) { is_proposed(cut) }
 
   var strips = List<Strip>()
-  for at, row in rows {
-    invariant @sheet.width == old @sheet.width and @sheet.rows == old @sheet.rows + rows[..at]
-    invariant @sheet.strips == old @sheet.strips + strips
+  for row in rows {
     invariant @sheet.ink.top >= old @sheet.ink.top
-    invariant every strip in strips { is_music_beside(strip, border, old @sheet.ink.top) }
-    invariant every staves: List<Outline> {
-      if (old self).keeps_whole(staves) { @keeps_whole(staves) }
-    }
 
     @sheet.add_row(row)
     @layout.look_at_row(@sheet.ink, is_page_over: false)
@@ -118,8 +112,6 @@ fn Music.cut_finished_systems(edit self, border: Band) -> List<Strip> {
   var strips = List<Strip>()
   while @layout.next_parting(@sheet.ink, border) is some(parting) {
     decreases @layout.waiting.size
-    invariant @sheet.ink.top >= old @sheet.ink.top
-    invariant every strip in strips { is_music_beside(strip, border, old @sheet.ink.top) }
     invariant every staves: List<Outline> {
       if (old self).keeps_whole(staves) { @keeps_whole(staves) }
     }

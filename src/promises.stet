@@ -41,18 +41,12 @@ pub proof fn contacts_of_more(earlier: [Strip], strips: [Strip], border: Border,
 
   claim has_right_contacts(earlier + strips, border)
   claim every strip in strips { not strip.is_border }
-
-  prove every strip in strips {
-    not strip.is_border and strip.touches_border == touches_aside(strip, border)
-  }
 }
 
 pub proof fn contacts_outlast_strips(music: [Strip], before: Border, after: Border) {
   require has_right_contacts(music, before) and after.matches(before)
 
   claim has_right_contacts(music, after)
-
-  prove every strip in music { touches_aside(strip, before) == touches_aside(strip, after) }
 }
 
 pub proof fn kinds_of_more(earlier: [Strip], music: [Strip], borders: [Strip]) {

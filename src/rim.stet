@@ -144,8 +144,6 @@ fn grown(core: [Size], depths: [Size]) -> List<Size> {
 
   var halves = 0, solid = List<Size>()
   for at, depth in depths {
-    invariant 0 <= halves <= (1 << 57) + 1
-
     if depth <= halves / 2 + fringe_size { halves += 1 }
     halves = if core[at] == 0 { 0 } else { max(min(halves, 2 * depth + 1), 2 * core[at]) }
     solid.push(halves / 2)
