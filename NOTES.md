@@ -1,7 +1,7 @@
 # Notes
 
 ## Open questions
-- **What about a brace or bracket that a border hides, when the border is a space clear of the staves?** A border that far out has to join nothing, and yet a hidden line has to join its staves. A page with such a brace can look just like one without, so the first rule wins: only border within three quarters of a space counts as hiding a line. It matters only for a system that has no line at its staves' own left ends.
+- **What about a brace or bracket that a border hides in whole or in part, when the border is a space clear of the staves?** A border that far out has to join nothing, and yet a hidden line has to join its staves. A page with such a brace can look just like one without, so the first rule wins: only border within three quarters of a space counts as hiding a line. It matters only for a system that has no line at its staves' own left ends. Random shadows across the margin parted about 3% of made-up pages whose staves had only braces.
 
 ## Rules that must always hold
 1. Every black pixel of the page is in exactly one strip, music or border, at the place where it was scanned, and no strip has ink that the page didn't.
@@ -23,7 +23,9 @@ A *space* is the distance from one line of a staff to the next.
 - Staves that stand side by side, as a coda does, share a strip and count as one staff.
 - A gap runs the whole width of the page, as if each staff did, and beyond its ends a staff runs parallel to the longest one next to the gap. So a mark that reaches from one staff's level to the next one's is cut, even in the margin.
 - A cut that has to pass through ink crosses as little as it can. But it spares whatever a left-hand line leads to, such as a drum's one-line staff, which isn't counted as a staff. If that line is at least 3 spaces long, a break of up to a space in it counts as ink too.
-- Rows are held until their strip comes out, so a long stretch with no staves, or one very long system, is all held.
+- Rows are held until their strip comes out, so a long stretch with no staves, or one very long system, is all held. Its border strips still come out as it goes.
 - Dust is ink, so it's kept, and it can make a strip's rectangle larger.
 - A page with ink but no staves is one music strip, and one that's blank apart from its border has none.
-- Music is cut as if the border were white paper, except where the border may hide a left-hand line. A border that's at least a space clear of the staves' left ends joins nothing.
+- Music is cut as if the border were white paper, except where the border may hide a left-hand line. Border ink counts as line from three quarters of a space outside a left end of a staff that's next to the gap, or of one that the border reaches.
+- If the border reaches the left end of a staff that's next to the gap, that end may be anywhere under it. Any line from there out to the page's edge then joins the staves, so a thin border that carries on through the gap does, even if it's clear of the other staff.
+- If something in a gap runs into border that may hide a line, the cut treats that border as a line that stops short, and goes around it.

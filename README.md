@@ -1,7 +1,7 @@
 # scorecut
 Cuts scanned sheet music into whole lines of music as its rows of pixels arrive. It's a library for a C++ program, which keeps the scanner.
 
-It finds five-line staves at tilts of up to about 4°, groups those that are joined at the left into systems, and traces a winding cut between systems. Each system comes out as a strip, with its place on the page. A strip is flagged as *torn* where a cut had to pass through ink. There's nothing to set but the page's width.
+It finds five-line staves at tilts of up to about 4°, groups those that are joined at the left into systems, and traces a winding cut between systems. Each system comes out as a strip, with its place on the page. A strip is flagged as *torn* where a cut had to pass through ink. It needs only the page's width. Given a *reach* too, it sets the scanner's black borders aside, in strips of their own.
 
 ## Build it and try it
 ```sh
@@ -20,6 +20,7 @@ out/line-3.pbm left=40 top=1878 staves=1
 out/line-4.pbm left=160 top=2227 staves=1 torn-below
 out/line-5.pbm left=152 top=2595 staves=1 torn-above
 ```
+With `cut_page --border N PREFIX`, the reach is N pixels. A music strip's line then ends in ` touches-border` if that applies, and border strips are numbered separately, as in `PREFIX-border-1.pbm left=0 top=0 border`.
 
 ## Call it
 Add `-I hosts/cpp`, and link as above.
@@ -40,12 +41,33 @@ void cut(std::int64_t width, const std::vector<std::vector<std::uint8_t>> &rows)
 - A strip's `pixels` are in the same format, with `row_size` bytes to a row. It's cropped to its ink, and belongs at `left` and `top` on the page. Since cuts wind, two strips' rectangles may overlap, but their ink never does.
 - `staff_count` is 0 if no staff was found on the page, and `is_torn_above` and `is_torn_below` are the flags.
 - A strip comes out just after the next system's first staff has been scanned, and the last one at `end_page`. The cutter is then ready for another page of the same width.
-- A bad width or row size throws `std::invalid_argument`. If memory runs out or the library meets a bug, it throws `std::runtime_error`, and that cutter is lost.
+- `scorecut::Cutter cutter(width, reach)` sets borders aside. A border strip has `is_border`, and a music strip may have `touches_border`.
+- A bad width, reach or row size throws `std::invalid_argument`. If memory runs out or the library meets a bug, it throws `std::runtime_error`, and that cutter is lost.
 
-The sample page, which is A4 at 300 dpi, takes about 0.13 s, and a hundred of them end to end take under 20 MB. A3 at 600 dpi takes 0.2 s, or 3 s if every cut has to pass through ink.
+The sample page, which is A4 at 300 dpi, takes about 0.13 s, and a hundred of them end to end take under 20 MB. A3 at 600 dpi takes 0.2 s, or 3 s if every cut has to pass through ink. A reach adds about 10 ms to a bordered A4 page, or 20 ms with a deep frame.
 
-## Limits
-A *space* is the distance from one line of a staff to the next.
+## Borders
+A *space* is the distance from one line of a staff to the next. The *reach* is how many pixels a border can come in from any of the four edges, from 0 to a quarter of the width. With 0, which is the default, nothing is border.
+
+**The rule.** From each pixel of an edge, the black is followed straight in, past pinholes of up to 8 by 8, as far as the reach.
+- The *solid part* is as deep as that black stays for 100 pixels along the edge. It also takes in the crests of waves, which rise from there by up to a pixel in every two. It leaves out marks, which stick out by more than 8 pixels, either abruptly or in a bump as narrow as a note head.
+- The *fringe* is each piece of the remaining ink that lies wholly within 8 pixels of the solid part, and within the reach. A piece that's more than 32 pixels tall is a line and not fringe, and so is a loose one that's more than 32 wide.
+
+**The strips**
+- Border ink comes out about every 256 rows, in a strip that has all the border of those rows, and no staves or flags. Each kind of strip comes out from top to bottom, with the two kinds mixed.
+- Music is cut and cropped as if the border were white. *Torn* is only about two music strips, and `touches_border` says that a strip's ink touches border ink, by a side or a corner.
+- Where a left-hand line could run under the border, the border counts as that line. So a shadow that reaches the staves' left ends joins them, and one that's a space clear of them doesn't.
+- A music strip comes out up to the reach plus 182 rows later than it would with no reach.
+
+**The rule's limits**
+- Its sizes are in pixels, whatever the resolution.
+- Black that's beyond the reach, or that runs for less than 100 pixels along the edge, is music, and can tear or join strips as any ink does. So can the crest of a sharp wave: one of 12 pixels either way has to be at least 120 long.
+- Ink that lies along a border or an edge, touching it for 100 pixels, is border. That may be a bracket, or a staff's outer line, and then the staff isn't found. A round blot that's 60 pixels or more across can lose more than 8 pixels too.
+- A mark that's wholly within 8 pixels of the solid part is fringe, so it sets no flag.
+- Only border within three quarters of a space of the staves' left ends is taken to hide a line. A system that's joined only by a brace or bracket that's farther out is parted if the border hides over a quarter of that.
+- With fewer than about 12 pixels to a space, a speck of fringe can reach the staves from a border that's a space clear, and join them.
+
+## Other limits
 - A title goes with the first system, and a footer with the last.
 - An ossia, or another small staff that no line joins to its system, gets a strip of its own.
 - If damage has cut staves off from their line altogether, by more than 2.5 spaces, the line only joins two of them, and only if it begins and ends within 1.5 spaces of where they do. Three or more are parted, and flagged as torn.
@@ -56,18 +78,21 @@ A *space* is the distance from one line of a staff to the next.
 - Staves that stand side by side share a strip, so facing pages have to be split first.
 
 ## What's proved
-These hold for every page and width. src/rules.stet and proved.stet state the ones about a whole page.
+These hold for every page, width and reach. src/rules.stet and proved.stet state the ones about a whole page.
 
 **Ink and flags**
-- Every black pixel is in exactly one strip, at the place where it was scanned, and the strips' pictures have no other ink. Each picture has just the bytes that its width and height call for.
-- Whenever the ink of two strips touches, by a side or a corner, the earlier one is flagged below and the later one above. No flag is set otherwise.
-- A row is refused just if it has the wrong size, and then nothing changes.
+- Every black pixel is in exactly one strip, music or border, at the place where it was scanned, and the strips' pictures have no other ink. Each picture has just the bytes that its width and height call for.
+- Whenever the ink of two music strips touches, by a side or a corner, the earlier one is flagged as torn below and the later one above. Neither flag is set otherwise.
+- A music strip is flagged as touching border just if its ink touches a border strip's.
+- A border strip has no staves, no flags, and no ink from beyond the reach. That holds on each of a cutter's pages.
+- A width or a reach is refused just if it's out of range. A row is refused just if it has the wrong size, and then nothing changes.
 
 **Staves.** These are about the staves that have been found, as their outlines describe them (src/outline.stet). Finding them in time, and measuring their rows, tilt and left ends, are only tested.
-- No cut passes through a staff that's been found. Unless an earlier cut had already taken some of it, no two strips share its ink. The same goes for staves once they've been put in one system.
-- No cut is made through a gap that a left-hand line crosses, from any staff of the system above or from the first staff below. That's any line from 2.5 spaces outside to 1 space inside one of their left ends, allowing for tilt, that moves at most a pixel sideways in each row and is at least three quarters black across the gap. It's judged once the whole gap has been scanned, on the ink that no earlier strip has taken. A line that's farther from the left ends is only tested.
+- No cut passes through a staff that's been found. Unless an earlier cut had already taken some of it, no two music strips share its ink. The same goes for staves once they've been put in one system.
+- No cut is made through a gap that a left-hand line crosses, from any staff of the system above or from the first staff below. That's any line from 2.5 spaces outside to 1 space inside one of their left ends, allowing for tilt, that moves at most a pixel sideways in each row and is at least three quarters black across the gap. It's judged once the whole gap has been scanned, on the ink that isn't border and that no earlier strip has taken. A line that's farther from the left ends is only tested.
+- Nor is one made where such a line could run partly or wholly under the border, from a staff that's next to the gap. That's a line from three quarters of a space outside its left end to 1 space inside. If the border comes within a quarter of a space of the ends of its three inner lines, it's any line from there out to the page's edge.
 
-A cutter that never cut at all would keep these too, so it's the tests that show that systems are parted.
+A cutter that never cut at all, or never found a border, would keep these too, so it's the tests that show that systems are parted and borders set aside.
 
 **Calls return**
 - `push_row` and `end_page` always come to an end. That says nothing about how soon.
@@ -77,6 +102,8 @@ The proofs trust Stet's standard library, including one assumed fact about its s
 
 ## What's only tested
 - Finding and measuring staves, and so that staves which a reader sees as joined are the ones that the proofs keep together. Random pages try lines, braces and brackets, staves of unequal length, curl, ruled paper, incipits, and tears, blots and missing pieces at the left ends.
+- Which ink is border, and that the music is then as on a clean page. The tests try frames, and shadows that lean, taper, wave and stop, with fringe, pinholes and marks that run into them.
+- That a border which is a space clear joins nothing, and that a hidden line keeps its staves when it passes short ones, is on ruled paper, or leads to a staff that isn't found.
 - That a staff which isn't found, such as a drum's one line, stays with the system that a line joins it to.
 - That each system gets its own strip, and that a line is only found where there is one.
 - That a cut goes around ink wherever the gap has a way, and leaves loose markings with the nearer system.
@@ -89,10 +116,13 @@ All the test pages are drawn by a program, with tilt, curl, dust and wear, at 5 
 | Path | What it has |
 |-|-|
 | scorecut.stet | The exported calls |
-| proved.stet, src/rules.stet | The promises about a whole page |
+| proved.stet, src/rules.stet, promises.stet | The promises about a whole page |
+| src/border.stet | The proved code that sets the border aside |
+| src/border_finder.stet, rim.stet | Deciding which ink is border |
+| src/music.stet | Cutting what's left into systems |
 | src/sheet.stet, band.stet, strip.stet | The proved code that holds, splits and crops ink |
 | src/finder.stet, staff.stet | Finding and tracing staves |
-| src/layout.stet, outline.stet, left_line.stet, trail.stet | Grouping staves into systems |
+| src/layout.stet, outline.stet, left_line.stet, hidden_line.stet, trail.stet | Grouping staves into systems |
 | src/route.stet, grid.stet | The winding cut |
 | hosts/cpp/ | The C++ class, the small caller and their tests, which test/hosts.sh runs |
 | examples/, tests/ | The engraver of made-up pages, and the tests of whole pages |
