@@ -1,16 +1,18 @@
 # Notes
 
 ## Open questions
-- **What about a brace or bracket that a border hides in whole or in part, when the border is a space clear of the staves?** A border that far out has to join nothing, and yet a hidden line has to join its staves. A page with such a brace can look just like one without, so the first rule wins: only border within three quarters of a space counts as hiding a line. It matters only for a system that has no line at its staves' own left ends. Random shadows across the margin parted about 3% of made-up pages whose staves had only braces.
+- **Should a blank band be measured in spaces, and not in rows?** It's 40 rows at any resolution, as the ticket says. At 600 dpi that's about one space, so a strip that's too tall can lose lyrics or dynamics that lie close to its staff, to a piece of their own.
 
 ## Rules that must always hold
 1. Every black pixel of the page is in exactly one strip, music or border, at the place where it was scanned, and no strip has ink that the page didn't.
-2. Staves that are joined by a line at their left are never separated, even if a border touches or hides that line, and no staff is ever cut.
+2. Staves that are joined by a line at their left are never separated, even if a border touches or hides that line, and no staff is ever cut. That outranks the height limit.
 3. If the ink of two music strips touches, both are flagged as torn, and no others are. A music strip is flagged as touching border just if its ink touches border ink. A border strip has no staves and no flags.
 4. A cut only passes through ink if the gap between the systems has no way around it. A break in a left-hand line isn't a way.
-5. Each system gets a strip of its own, with the markings that lie close to it, even if the page is slightly tilted.
-6. Each kind of strip comes out from top to bottom while the page is still being scanned. A reach delays a music strip by at most the reach plus 200 rows.
+5. Each system gets a strip of its own, with the markings that lie close to it, even if the page is slightly tilted. Only a height limit parts them from it, and only at a blank band: 40 or more rows in succession in which that strip has no ink.
+6. Each kind of strip comes out from top to bottom while the page is still being scanned. A reach delays a music strip by at most the reach plus 200 rows. A strip's pieces come out together, from top to bottom, when the whole strip would have.
 7. No border strip has ink from beyond the reach, and no border carries over to the next page. With a reach of 0 there's no border.
+8. A strip that fits the height limit comes out just as it would with no limit, and so does every border strip.
+9. A strip's pieces together have just the ink that it had.
 
 ## Other rules
 A *space* is the distance from one line of a staff to the next.
@@ -25,7 +27,10 @@ A *space* is the distance from one line of a staff to the next.
 - A cut that has to pass through ink crosses as little as it can. But it spares whatever a left-hand line leads to, such as a drum's one-line staff, which isn't counted as a staff. If that line is at least 3 spaces long, a break of up to a space in it counts as ink too.
 - Rows are held until their strip comes out, so a long stretch with no staves, or one very long system, is all held. Its border strips still come out as it goes.
 - Dust is ink, so it's kept, and it can make a strip's rectangle larger.
-- A page with ink but no staves is one music strip, and one that's blank apart from its border has none.
+- A page with ink but no staves is one music strip, unless a height limit divides it, and one that's blank apart from its border has none.
 - Music is cut as if the border were white paper, except where the border may hide a left-hand line. Border ink counts as line from three quarters of a space outside a left end of a staff that's next to the gap, or of one that the border reaches.
 - If the border reaches the left end of a staff that's next to the gap, that end may be anywhere under it. Any line from there out to the page's edge then joins the staves, so a thin border that carries on through the gap does, even if it's clear of the other staff.
 - If something in a gap runs into border that may hide a line, the cut treats that border as a line that stops short, and goes around it.
+- A strip can't be divided at a blank band that's inside a staff, or between two staves of its system, as where their line is broken or hidden, or where they stand side by side on a tilted page. So one piece has all its staves, and the others have none.
+- Nor can it be divided between its system and a staff that wasn't found, if a left-hand line joins them. Any line counts as such a staff if it begins level with the system's left end, runs parallel to it, and has ink along three quarters of its first 10 spaces.
+- Since cuts wind, a strip's last piece may begin lower on the page than the next strip does.
