@@ -9,6 +9,11 @@ pub type Position = Int where -(1 << 50) <= it <= 1 << 50
 
 pub data Pixel { x: Int, y: Int }
 
+// The rows from `top` up to `bottom`. The range has room for those of any band.
+pub data Rows { top: Int, bottom: Int } where -(1 << 57) <= top <= bottom <= 1 << 57
+
+pub fn Rows.height(self) -> Int { @bottom - @top }
+
 // Returns the number of bytes in a row of `width` pixels.
 pub fn row_size(width: Size) -> Size { (width + 7) / 8 }
 

@@ -1,0 +1,69 @@
+// Chooses where to divide a strip that's taller than the height limit.
+
+import ./band { Band, Cut, Rows }
+import ./strip { has_ink }
+
+// A blank band has at least this many rows.
+const min_band = 40
+
+// A strip's rows, from its first ink to its last, and the blank bands among them, in order.
+pub data Profile { rows: Rows, bands: List<Rows> }
+
+// Returns the profile of the strip that a cut would take, or none if it would have no ink.
+pub fn Profile.of(ink: Band, cut: Cut) -> Profile? {
+  proved require every row in ink.rows { cut.mask.has_rows_of(row.size) }
+
+  var rows: Rows? = none, bands = List<Rows>()
+  for y in ink.top..min(ink.bottom(), cut.mask.bottom()) {
+    if not has_ink_above(ink, cut, y) { continue }
+    earlier = rows else Rows { top: y, bottom: y }
+    if y - earlier.bottom >= min_band { bands.push(Rows { top: earlier.bottom, bottom: y }) }
+    rows = Rows { top: earlier.top, bottom: y + 1 }
+  }
+
+  Profile { rows: try rows, bands }
+}
+
+// Says whether any of row y's ink is above the cut.
+fn has_ink_above(ink: Band, cut: Cut, y: Int) -> Bool {
+  require ink.top <= y < min(ink.bottom(), cut.mask.bottom())
+  proved require every row in ink.rows { cut.mask.has_rows_of(row.size) }
+
+  row = ink.rows[y - ink.top]
+  if y < cut.mask.top { return has_ink(row) }
+  mask = cut.mask.rows[y - cut.mask.top]
+  for at, byte in row {
+    if (byte & mask[at]) != 0 { return true }
+  }
+
+  false
+}
+
+// Returns the bands at which the strip is divided, in order. None of them is within `whole`.
+pub fn Profile.divisions(self, height_limit: Int, whole: Rows) -> List<Rows> {
+  bands = @bands.filter(band => band.top <= whole.top or band.bottom >= whole.bottom)
+  var chosen = List<Rows>()
+  for at, band in bands {
+    if is_needed(bands, at, @rows, height_limit) { chosen.push(band) }
+  }
+
+  chosen
+}
+
+// The tallest band is taken first, or the uppermost of equals. So by a band's turn, its piece runs
+// between the nearest ones that come before it, and it's needed just if that piece is too tall.
+fn is_needed(bands: [Rows], at: Size, strip: Rows, height_limit: Int) -> Bool {
+  require at < bands.size
+
+  // There's no need to look farther than the limit.
+  band = bands[at]
+  above = bands[..at].last_where(other => {
+    other.height() >= band.height() or band.top - other.bottom > height_limit
+  })
+
+  below = bands[at + 1..].first_where(other => {
+    other.height() > band.height() or other.top - band.bottom > height_limit
+  })
+
+  (below?.top else strip.bottom) - (above?.bottom else strip.top) > height_limit
+}
