@@ -7,6 +7,7 @@ import ./src/band
 import ./src/border { Border }
 import ./src/music { Music }
 import ./src/outline { Outline }
+import ./src/pieces { HeightLimit }
 import ./src/promises {
   contacts_of_more, contacts_outlast_rows, contacts_outlast_strips, has_right_contacts,
   kinds_of_more, tears_of_page, whole_page,
@@ -17,7 +18,7 @@ import ./src/rules {
 }
 import ./src/strip { Strip }
 
-pub type Problem = width_out_of_range | wrong_row_size | reach_out_of_range
+pub type Problem = width_out_of_range | wrong_row_size | reach_out_of_range | negative_height_limit
 
 // Cuts one page after another, all of the same width.
 pub type Cutter {
@@ -35,13 +36,17 @@ pub type Cutter {
 
 pub spec fn Cutter.width(self) -> Int { @border.finder.width }
 pub spec fn Cutter.reach(self) -> Int { @border.finder.reach }
+pub spec fn Cutter.height_limit(self) -> Int { @music.height_limit }
 pub spec fn Cutter.is_at_top(self) -> Bool { @border.rows.is_empty() and @strips.is_empty() }
 
 // Fails if the width, in pixels, isn't positive or is more than any memory could hold.
 export fn Cutter.new(width: Int) -> Cutter fails Problem {
   claim fails == not (1 <= width <= 1 << 56)
   claim if succeeds {
-    result.is_at_top() and result.width() == width and result.reach() == 0
+    result.is_at_top()
+      and result.width() == width
+      and result.reach() == 0
+      and result.height_limit() == 0
   }
 
   Cutter.with_reach(width, 0)
@@ -52,13 +57,32 @@ export fn Cutter.new(width: Int) -> Cutter fails Problem {
 export fn Cutter.with_reach(width: Int, reach: Int) -> Cutter fails Problem {
   claim fails == not (1 <= width <= 1 << 56 and 0 <= 4 * reach <= width)
   claim if succeeds {
-    result.is_at_top() and result.width() == width and result.reach() == reach
+    result.is_at_top()
+      and result.width() == width
+      and result.reach() == reach
+      and result.height_limit() == 0
+  }
+
+  Cutter.with_height_limit(width, reach, 0)
+}
+
+// The same, for a cutter that divides each music strip that's taller than `height_limit` rows, if
+// it can. A limit of 0 is none, and a negative one fails.
+export fn Cutter.with_height_limit(width: Int, reach: Int, height_limit: Int) -> Cutter
+    fails Problem {
+  claim fails == not (1 <= width <= 1 << 56 and 0 <= 4 * reach <= width and height_limit >= 0)
+  claim if succeeds {
+    result.is_at_top()
+      and result.width() == width
+      and result.reach() == reach
+      and result.height_limit() == height_limit
   }
 
   if width < 1 { fail :width_out_of_range }
   size = Size.of(width) else fail :width_out_of_range
   if not (0 <= reach <= size / 4) { fail :reach_out_of_range }
-  Cutter { border: Border.new(size, reach), music: Music.new(size) }
+  limit = HeightLimit.of(height_limit) else fail :negative_height_limit
+  Cutter { border: Border.new(size, reach), music: Music.new(size, limit) }
 }
 
 // Returns the number of bytes in a row.

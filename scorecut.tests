@@ -12,6 +12,16 @@ test "a reach is from 0 to a quarter of the width, rounded down" {
   expect Cutter.with_reach(0, 0) fails :width_out_of_range
 }
 
+test "a negative height limit is refused" {
+  reach = each(0, 300)
+  _ = Cutter.with_height_limit(2480, reach, each(0, 1, Int.max_value()))
+  expect Cutter.with_height_limit(
+    2480,
+    reach,
+    each(Int.min_value(), -1),
+  ) fails :negative_height_limit
+}
+
 test "a row of the wrong size is refused, and isn't counted" {
   var cutter = Cutter.new(9)
   expect cutter.push_row(List.filled(each(0, 1, 3), u8(0xff))) fails :wrong_row_size

@@ -226,6 +226,24 @@ pub fn Band.remove_above(edit self, cut: Cut) -> Band {
   upper
 }
 
+// The same for just some of its rows. They stay in the band, so that the rest don't have to move.
+pub fn Band.remove_within(edit self, cut: Cut, rows: Rows) -> Band {
+  require @top <= rows.top <= 1 << 50 and rows.bottom <= min(@bottom(), cut.mask.bottom())
+  proved require every row in @rows { cut.mask.has_rows_of(row.size) }
+
+  var removed = Band { top: rows.top }
+  for y in rows.top..rows.bottom {
+    edit row = @rows[y - @top]
+    if y < cut.mask.top {
+      removed.rows.push(replace(edit row, List.filled(row.size, u8(0))))
+    } else {
+      removed.rows.push(remove_masked(edit row, cut.mask.rows[y - cut.mask.top]))
+    }
+  }
+
+  removed
+}
+
 // Removes the pixels that are black in `mask` from `row`, and returns them.
 pub fn remove_masked(edit row: [u8], mask: [u8]) -> List<u8> {
   require mask.size == row.size

@@ -44,10 +44,10 @@ spec fn have_width(staves: [Outline], width: Int) -> Bool {
 // A system that's complete, and the cut below it.
 pub data Parting {
   cut: Cut,
+  system: List<Outline>,
   staff_count: Size,
 
-  // Its staves, and the gap that the cut runs through. Only the proofs have these.
-  system: ProofOnly<List<Outline>>,
+  // The gap that the cut runs through. Only the proofs have this.
   gap: ProofOnly<Gap>,
 }
 
@@ -137,12 +137,11 @@ pub fn Layout.next_parting(edit self, ink: Band, border: Band) -> Parting? {
       proof spares_staves(cut, open, @system, level + @waiting)
       parting = Parting {
         cut,
+        system: replace(edit @system, level),
         staff_count: @staff_count,
-        system: proof_only(@system),
         gap: proof_only(open),
       }
 
-      @system = level
       @staff_count = 1
       return parting
     }

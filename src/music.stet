@@ -5,14 +5,19 @@ import ./hidden_line { is_loose_under }
 import ./layout { Layout }
 import ./left_line { is_loose_across }
 import ./outline { Outline }
+import ./pieces { HeightLimit, cut_off_pieces }
 import ./rules {
-  flags_each_tear, has_right_tears_so_far, is_music_beside, has_each_pixel_once, has_ink_on,
-  strips_sharing, was_scanned,
+  flags_each_tear, has_right_tears_so_far, is_music_beside, has_each_pixel_once, strips_sharing,
+  was_scanned,
 }
 import ./sheet { Sheet }
 import ./strip { Strip }
 
-pub type Music { pub readonly sheet: Sheet, pub readonly layout: Layout }
+pub type Music {
+  pub readonly sheet: Sheet,
+  pub readonly layout: Layout,
+  pub readonly height_limit: HeightLimit,
+}
   claim @layout.page_width == @sheet.width
 
 pub spec fn Music.is_at_top(self) -> Bool {
@@ -30,12 +35,12 @@ spec fn is_proposed(cut: Cut) -> Bool {
   last Layout.next_parting returned some(parting) and parting.cut == cut
 }
 
-pub fn Music.new(width: Size) -> Music {
+pub fn Music.new(width: Size, height_limit: HeightLimit) -> Music {
   require width > 0
 
   claim result.is_at_top() and result.sheet.width == width
 
-  Music { sheet: Sheet.new(width), layout: Layout.new(width) }
+  Music { sheet: Sheet.new(width), layout: Layout.new(width), height_limit }
 }
 
 // Takes the page's next rows, and returns the strips that they complete, from top to bottom.
@@ -55,7 +60,7 @@ pub fn Music.push_rows(edit self, rows: [List<u8>], border: Band) -> List<Strip>
   }
 
   // The only cuts are the layout's, so its claims about left-hand lines cover them all.
-  claim before Sheet.cut_off(_, cut, _, _) { is_proposed(cut) }
+  claim before Sheet.cut_off(_, cut, _, _, _) { is_proposed(cut) }
 
   var strips = List<Strip>()
   for row in rows {
@@ -82,7 +87,7 @@ pub fn Music.end_page(edit self, border: Band) -> List<Strip> {
   claim @is_at_top() and @sheet.width == old @sheet.width
 
   // What's left only becomes one strip once the layout has no more cuts.
-  claim before Sheet.cut_off(_, cut, _, _) {
+  claim before Sheet.cut_off(_, cut, _, _, _) {
     is_proposed(cut) or last Layout.next_parting returned none
   }
 
@@ -90,7 +95,10 @@ pub fn Music.end_page(edit self, border: Band) -> List<Strip> {
   @sheet.add_white_row()
   @layout.look_at_row(@sheet.ink, is_page_over: true)
   var strips = @cut_finished_systems(border)
-  if @sheet.cut_off_rest(@layout.staff_count, border) is some(strip) { strips.push(strip) }
+  cut = @sheet.last_cut()
+  pieces =
+    cut_off_pieces(edit @sheet, cut, @layout.system, @layout.staff_count, border, @height_limit)
+  strips.append(pieces)
   @sheet = Sheet.new(@sheet.width)
   @layout = Layout.new(@sheet.width)
   strips
@@ -127,27 +135,15 @@ fn Music.cut_finished_systems(edit self, border: Band) -> List<Strip> {
       for _ in @sheet.ink.bottom()..=parting.cut.mask.bottom() { @sheet.add_white_row() }
     }
 
-    spec before = @sheet
-    if @sheet.cut_off(parting.cut, parting.staff_count, border) is some(strip) {
-      // The strip has none of the staves that were finished before.
-      prove every staves: List<Outline> {
-        if before.is_done_with(staves) {
-          not has_ink_on(staves, strip) and @sheet.is_done_with(staves)
-        }
-      }
-
-      prove every staves: List<Outline> {
-        strips_sharing(staves, @sheet.strips)
-          == strips_sharing(staves, before.strips) + Int(has_ink_on(staves, strip))
-      }
-
-      // The strip has none of the staves that remain.
-      prove every staves: List<Outline> {
-        if @layout.holds_together(staves) { not has_ink_on(staves, strip) }
-      }
-
-      strips.push(strip)
-    }
+    pieces = cut_off_pieces(
+      edit @sheet,
+      parting.cut,
+      parting.system,
+      parting.staff_count,
+      border,
+      @height_limit,
+    )
+    strips.append(pieces)
 
     // And nothing is left of its own.
     prove @sheet.is_done_with(parting.system)

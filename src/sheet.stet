@@ -3,11 +3,10 @@
 // Only this module and border.stet move ink. The others just look at it and propose cuts, so no
 // mistake of theirs can lose a pixel or hide a tear.
 
-import ./band { Band, Cut, Pixel, Position, row_size, without_padding }
+import ./band { Band, Cut, Pixel, Position, Rows, row_size, without_padding }
 import ./outline { Outline }
 import ./rules {
-  copies, flags_each_tear, has_right_tears_so_far, has_each_pixel_once, is_music_beside,
-  is_rightly_flagged, was_scanned,
+  copies, flags_each_tear, has_right_tears_so_far, is_music_beside, is_rightly_flagged, was_scanned,
 }
 import ./strip { Picture, Strip, crop }
 
@@ -83,8 +82,15 @@ pub fn Sheet.add_white_row(edit self) {
 }
 
 // Removes the ink that's above the cut, and returns it as a strip, or none if there's no ink there.
-// `border` has the border ink that's beside this sheet's.
-pub fn Sheet.cut_off(edit self, cut: Cut, staff_count: Int, border: Band) -> Strip? {
+// `border` has the border ink that's beside this sheet's. For a piece of a strip, it takes `only`
+// some rows of that ink.
+pub fn Sheet.cut_off(
+  edit self,
+  cut: Cut,
+  staff_count: Int,
+  border: Band,
+  only: Rows? = none,
+) -> Strip? {
   // A tear can only be seen once the row below the cut has arrived.
   require cut.mask.bottom() < @ink.bottom()
   proved require cut.mask.has_rows_of(row_size(@width))
@@ -104,7 +110,7 @@ pub fn Sheet.cut_off(edit self, cut: Cut, staff_count: Int, border: Band) -> Str
   claim @ink.top >= old @ink.top
   claim if result is some(strip) { is_music_beside(strip, border, old @ink.top) }
 
-  upper = @ink.remove_above(cut)
+  upper = if only is some(rows) { @ink.remove_within(cut, rows) } else { @ink.remove_above(cut) }
   picture = try crop(upper, @width)
   (is_torn_above, is_torn_below) = note_tears(edit @torn_edge, upper, @ink)
   touches_border = border.is_touching(upper)
@@ -192,17 +198,9 @@ proof fn one_more_strip(strips: [Strip], strip: Strip) {
   }
 }
 
-// Ends the page, and returns all the ink that's left as a strip, or none if there's no ink left.
-pub fn Sheet.cut_off_rest(edit self, staff_count: Int, border: Band) -> Strip? {
-  claim @strips == if result is some(strip) { old @strips + [strip] } else { old @strips }
-  claim has_each_pixel_once(@strips, old @rows, old @width)
-  claim every x: Int, y: Int {
-    (result is some(strip) and strip.picture.has(x, y)) == (old @ink).has(x, y)
-  }
-
-  claim if result is some(strip) { is_music_beside(strip, border, old @ink.top) }
-
+// Ends the page, and returns a cut that's below all of its ink.
+pub fn Sheet.last_cut(edit self) -> Cut {
   end = Position.of(@ink.bottom()) else panic("a page has more than 2^50 rows")
   @add_white_row()
-  @cut_off(Cut.straight(end), staff_count, border)
+  Cut.straight(end)
 }

@@ -8,6 +8,11 @@ fn sheet_of(lines: [Str]) -> Sheet {
   sheet
 }
 
+fn Sheet.cut_off_rest(edit self, staff_count: Int, border: Band) -> Strip? {
+  cut = @last_cut()
+  @cut_off(cut, staff_count, border)
+}
+
 fn tears(strip: Strip?) -> (Bool, Bool)? { strip.map(s => (s.is_torn_above, s.is_torn_below)) }
 
 test "a strip is cropped to its ink, and knows its place on the page" {

@@ -19,8 +19,8 @@ pub fn ten_staves(is_paired: Bool) -> Canvas {
   page
 }
 
-pub fn strips_of(page: Canvas, reach: Int) -> List<Strip> {
-  var cutter = Cutter.with_reach(page.width, reach)
+pub fn strips_of(page: Canvas, reach: Int, height_limit: Int = 0) -> List<Strip> {
+  var cutter = Cutter.with_height_limit(page.width, reach, height_limit)
   page.ink.rows.flat_map(row => cutter.push_row(row)) + cutter.end_page()
 }
 
@@ -61,10 +61,12 @@ fn pasted(strips: [Strip], page: Canvas) -> Band {
   ink
 }
 
-// Describes the music strips by their staff counts, with ~ at each torn edge, and b if they
+pub fn Outcome.summary(self) -> Text { describe(@music) }
+
+// Describes music strips by their staff counts, with ~ at each torn edge, and b if they
 // touch border.
-pub fn Outcome.summary(self) -> Text {
-  @music
+pub fn describe(music: [Strip]) -> Text {
+  music
     .map(strip => {
       (above, below) =
         (if strip.is_torn_above { "~" } else { "" }, if strip.is_torn_below { "~" } else { "" })

@@ -1,0 +1,121 @@
+// Pages that are cut with a height limit.
+
+import ./bordered { describe, strips_of }
+import /examples/canvas { Canvas }
+import /scorecut { Cutter }
+import /src/strip { Strip }
+
+// An A4 page with ten bare staves, in rows 400 to 481, 660 to 741 and so on, and a mark of 40 rows
+// at each of `marks`.
+fn marked_page(marks: [Int], staves: Int = 10) -> Canvas {
+  var page = Canvas.new(2480, 3508)
+  for line in 0..5 * staves {
+    top = 400 + 260 * (line / 5) + 20 * (line % 5)
+    page.box(200, top, 2280, top + 2)
+  }
+
+  for top in marks { page.box(1000, top, 1100, top + 40) }
+  page
+}
+
+// Gives each strip's first row and its last.
+fn rows(strips: [Strip]) -> List<(Int, Int)> {
+  strips.map(strip => (strip.picture.top, strip.picture.top + strip.picture.height - 1))
+}
+
+test "a title is divided off just if the strip is taller than the limit" {
+  page = marked_page([100])
+  strips = strips_of(page, reach: 0, height_limit: 381)
+  expect describe(strips[..1]) == "0" and rows(strips[..1]) == [(100, 139)]
+  expect strips[1..] == strips_of(marked_page([]), reach: 0)
+
+  fitting = strips_of(page, reach: 0, height_limit: each(382, Int.max_value()))
+  expect fitting.size == 10 and rows(fitting)[0] == (100, 481)
+  expect fitting == strips_of(page, reach: 0)
+}
+
+test "a strip is divided at its tallest band, and so is each piece that's still too tall" {
+  (marks, height_limit, expected) = each<([Int], Int, [(Int, Int)])>(
+    ([100, 300], 200, [(100, 139), (300, 481)]),
+    ([100, 300], 150, [(100, 139), (300, 339), (400, 481)]),
+    ([200, 300], 200, [(200, 239), (300, 481)]),
+    ([320], 100, [(320, 359), (400, 481)]),
+    ([321], 100, [(321, 481)]),
+  )
+
+  strips = strips_of(marked_page(marks), reach: 0, height_limit)
+  expect rows(strips[..expected.size]) == expected
+  expect describe(strips) == "0 ".repeat(expected.size - 1) + "1 1 1 1 1 1 1 1 1 1"
+}
+
+test "a footer is divided off, and so are marks on a page with no staves" {
+  strips = strips_of(marked_page([3300]), reach: 0, height_limit: 300)
+  expect describe(strips) == "1 1 1 1 1 1 1 1 1 1 0" and rows(strips)[10] == (3300, 3339)
+
+  marks = strips_of(marked_page([100, 3300], staves: 0), reach: 0, height_limit: 300)
+  expect describe(marks) == "0 0" and rows(marks) == [(100, 139), (3300, 3339)]
+}
+
+test "only the piece that touches border is flagged, and the border isn't divided" {
+  var page = marked_page([]), stroke = Canvas.new(2480, 3508)
+  page.frame(30)
+  page.box(10, 200, 151, 203)
+  stroke.box(30, 200, 151, 203)
+
+  strips = strips_of(page, reach: 300, height_limit: 200)
+  music = strips.filter(strip => not strip.is_border)
+  expect describe(music) == "0b 1 1 1 1 1 1 1 1 1 1"
+  expect music[0].picture == strips_of(stroke, reach: 0)[0].picture
+  expect strips.filter(strip => strip.is_border)
+    == strips_of(page, reach: 300).filter(strip => strip.is_border)
+}
+
+test "only the pieces that are torn are flagged" {
+  var page = marked_page([100])
+  page.box(1500, 440, 1503, 701)
+  strips = strips_of(page, reach: 0, height_limit: 300)
+  expect describe(strips) == "0 1~ ~1 1 1 1 1 1 1 1 1" and rows(strips)[0] == (100, 139)
+}
+
+test "a strip that can't be divided comes out too tall" {
+  page = marked_page([])
+  strips = strips_of(page, reach: 0, height_limit: 1)
+  expect strips.size == 10 and strips == strips_of(page, reach: 0)
+}
+
+test "a speck of dust ends a blank band" {
+  var page = marked_page([100])
+  for y in 179..400 by 40 { page.box(2400, y, 2401, y + 1) }
+  expect rows(strips_of(page, reach: 0, height_limit: 200))[0] == (100, 481)
+}
+
+test "the limit lasts from page to page" {
+  rows_of_page = marked_page([100, 3300]).ink.rows
+  var cutter = Cutter.with_height_limit(2480, each(0, 300), 300)
+  pages =
+    List.filled_by(2, _ => rows_of_page.flat_map(row => cutter.push_row(row)) + cutter.end_page())
+  expect pages[0].size == 12 and pages[0] == pages[1]
+}
+
+test "joined staves stay together, though a break in their line leaves a blank band" {
+  var page = marked_page([100], staves: 2)
+  page.box(200, 400, 203, 550)
+  page.box(200, 592, 203, 742)
+  strips = strips_of(page, reach: 0, height_limit: each(1, 400))
+  expect describe(strips) == "0 2" and rows(strips) == [(100, 139), (400, 741)]
+}
+
+test "joined staves stay together, though the border hides their line" {
+  var page = marked_page([100, 3300])
+  page.box(0, 0, 220, 3508)
+  music = strips_of(page, reach: 300, height_limit: 200).filter(strip => not strip.is_border)
+  expect describe(music) == "0 10b 0" and rows(music) == [(100, 139), (400, 2821), (3300, 3339)]
+}
+
+test "a staff isn't divided, though its spaces are blank bands" {
+  var page = marked_page([100], staves: 0)
+  line_count = each(5, 6)
+  for line in 0..line_count { page.box(200, 400 + 50 * line, 2280, 404 + 50 * line) }
+  strips = strips_of(page, reach: 0, height_limit: 1)
+  expect describe(strips) == "0 1" and rows(strips) == [(100, 139), (400, 353 + 50 * line_count)]
+}
