@@ -9,8 +9,8 @@ pub type Position = Int where -(1 << 50) <= it <= 1 << 50
 
 pub data Pixel { x: Int, y: Int }
 
-// The rows from `top` up to `bottom`. The range has room for those of any band.
-pub data Rows { top: Int, bottom: Int } where -(1 << 57) <= top <= bottom <= 1 << 57
+// The rows from `top` up to `bottom`.
+pub data Rows { top: Position, bottom: Position } where top <= bottom
 
 pub fn Rows.height(self) -> Int { @bottom - @top }
 
@@ -228,7 +228,7 @@ pub fn Band.remove_above(edit self, cut: Cut) -> Band {
 
 // The same for just some of its rows. They stay in the band, so that the rest don't have to move.
 pub fn Band.remove_within(edit self, cut: Cut, rows: Rows) -> Band {
-  require @top <= rows.top <= 1 << 50 and rows.bottom <= min(@bottom(), cut.mask.bottom())
+  require @top <= rows.top and rows.bottom <= min(@bottom(), cut.mask.bottom())
   proved require every row in @rows { cut.mask.has_rows_of(row.size) }
 
   var removed = Band { top: rows.top }

@@ -1,6 +1,6 @@
 // Chooses where to divide a strip that's taller than the height limit.
 
-import ./band { Band, Cut, Rows }
+import ./band { Band, Cut, Position, Rows }
 import ./strip { has_ink }
 
 // A blank band has at least this many rows.
@@ -13,8 +13,10 @@ pub data Profile { rows: Rows, bands: List<Rows> }
 pub fn Profile.of(ink: Band, cut: Cut) -> Profile? {
   proved require every row in ink.rows { cut.mask.has_rows_of(row.size) }
 
+  end = Position.of(min(ink.bottom(), cut.mask.bottom()))
+    else panic("a page has more than 2^50 rows")
   var rows: Rows? = none, bands = List<Rows>()
-  for y in ink.top..min(ink.bottom(), cut.mask.bottom()) {
+  for y in ink.top..end {
     if not has_ink_above(ink, cut, y) { continue }
     earlier = rows else Rows { top: y, bottom: y }
     if y - earlier.bottom >= min_band { bands.push(Rows { top: earlier.bottom, bottom: y }) }

@@ -2,6 +2,7 @@
 
 import ./band { Band, Cut, Rows, row_size }
 import ./division { Profile }
+import ./extent { system_rows }
 import ./outline { Outline }
 import ./sheet { Sheet }
 import ./strip { Strip }
@@ -23,8 +24,10 @@ pub fn cut_off_pieces(
   proved require cut.mask.has_rows_of(row_size(sheet.width))
 
   var pieces = List<Strip>(), uncounted = staff_count
-  if height_limit > 0 and Profile.of(sheet.ink, cut) is some(profile) {
-    whole = rows_of(system)
+  if height_limit > 0
+      and Profile.of(sheet.ink, cut) is some(profile)
+      and profile.rows.height() > height_limit {
+    whole = system_rows(system, profile.rows, sheet.ink, border)
     var top = profile.rows.top
     for band in profile.divisions(height_limit, whole) {
       count = if band.top > whole.top { replace(edit uncounted, 0) } else { 0 }
@@ -36,18 +39,4 @@ pub fn cut_off_pieces(
 
   if sheet.cut_off(cut, uncounted, border) is some(piece) { pieces.push(piece) }
   pieces
-}
-
-// Returns the rows from the highest point of the staves to the lowest.
-fn rows_of(staves: [Outline]) -> Rows {
-  first = staves.first() else return Rows { top: 0, bottom: 0 }
-  var top = first.tops[first.left], bottom = top
-  for staff in staves {
-    for x in staff.left..=staff.right {
-      top = min(top, staff.tops[x])
-      bottom = max(bottom, staff.bottoms[x])
-    }
-  }
-
-  Rows { top, bottom }
 }

@@ -6,7 +6,7 @@
 import ./band { Band }
 
 // A staff is at least this many spaces long.
-const min_length = 10.0
+pub const min_length = 10.0
 
 // On average, its lines have ink along at least this share of their length.
 const min_inked = 0.75
@@ -139,7 +139,9 @@ fn look_at_line(ink: Band, x: Int, section: Section, line: Int) -> Sight {
   if last - first >= limit { :hidden } else { :clear(F64(first + last) / 2.0 - expected) }
 }
 
-fn nearest_black(ink: Band, x: Int, y: Measure, reach: Size) -> Int? {
+pub fn nearest_black(ink: Band, x: Int, y: Int, reach: Size) -> Int? {
+  require -(1 << 52) <= y <= 1 << 52
+
   claim if result is some(row) { y - reach <= row <= y + reach }
 
   for distance in 0..=reach {

@@ -1,7 +1,10 @@
 // Pages that are cut with a height limit.
 
+import random
 import ./bordered { describe, strips_of }
 import /examples/canvas { Canvas }
+import /examples/engraver { left_line, lines, words }
+import /examples/page { Page, Scanner }
 import /scorecut { Cutter }
 import /src/strip { Strip }
 
@@ -118,4 +121,60 @@ test "a staff isn't divided, though its spaces are blank bands" {
   for line in 0..line_count { page.box(200, 400 + 50 * line, 2280, 404 + 50 * line) }
   strips = strips_of(page, reach: 0, height_limit: 1)
   expect describe(strips) == "0 1" and rows(strips) == [(100, 139), (400, 353 + 50 * line_count)]
+}
+
+// A page with a title and a footer that begin in the margin, and lines from 8 to 58 between them.
+fn titled_page(staff_tops: [F64], drum_tops: [F64]) -> Page {
+  scanner = Scanner { pixels_per_space: 20.0, tilt_degrees: each(-3.0, 0.0, 3.0) }
+  var page = Page.new(64.0, 64.0, scanner), rng = random.new(1)
+  for baseline in [4.0, 61.0] { words(edit page, edit rng, 10.0, 30.0, baseline) }
+  for top in staff_tops { lines(edit page, 8.0, 58.0, top) }
+  for top in drum_tops { lines(edit page, 8.0, 58.0, top, count: 1) }
+  page
+}
+
+fn music_of(page: Page, reach: Int) -> List<Strip> {
+  strips_of(Canvas.of(page), reach, height_limit: 1).filter(strip => not strip.is_border)
+}
+
+test "one-line staves stay with their system, though the border hides their line" {
+  var page = titled_page([30.0], [12.0, 21.0, 43.0, 52.0])
+  page.box(-9.0, -9.0, 8.5, 70.0)
+  expect describe(music_of(page, reach: 300)) == "0 1b 0"
+}
+
+test "a one-line staff is divided off if the border is a space clear" {
+  var page = titled_page([30.0], [21.0, 43.0])
+  page.box(-9.0, -9.0, 6.9, 70.0)
+  expect describe(music_of(page, reach: 300)) == "0 0 1 0 0"
+}
+
+test "a one-line staff stays with its system just if three quarters of their line is there" {
+  var page = titled_page([30.0], [12.0, 52.0])
+  left_line(edit page, 8.0, 12.0, 48.0)
+  (length, expected) = each((3.5, "0 1 0"), (5.5, "0 0 1 0 0"))
+  for top in [19.0, 40.0] { page.erase(7.0, top, 9.0, top + length) }
+  expect describe(music_of(page, reach: 0)) == expected
+}
+
+test "a hidden line may pass a short staff on its way to a one-line staff" {
+  var page = titled_page([14.0], [44.0])
+  lines(edit page, 30.0, 58.0, 28.0)
+  page.box(-9.0, -9.0, 8.5, 70.0)
+  expect describe(music_of(page, reach: 300)) == "0 2b 0"
+}
+
+test "a stroke that's too short for a staff is divided off, though it runs into such a border" {
+  var page = marked_page([])
+  page.box(0, 0, 220, 3508)
+  page.box(10, 200, 340, 203)
+  music = strips_of(page, reach: 300, height_limit: 200).filter(strip => not strip.is_border)
+  expect describe(music) == "0b 10b"
+}
+
+test "staves that stand side by side stay together, though tilt leaves a blank band between them" {
+  var page =
+    Page.new(120.0, 30.0, Scanner { pixels_per_space: 20.0, tilt_degrees: each(-4.0, 4.0) })
+  for left in [4.0, 104.0] { lines(edit page, left, left + 12.0, 13.0) }
+  expect describe(music_of(page, reach: 0)) == "1"
 }
