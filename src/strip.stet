@@ -13,12 +13,12 @@ pub data Picture { left: Int, top: Int, width: Int, height: Int, row_size: Int, 
       and top <= Int.max_value() - height,
     row_size == width.ceil_div(8) and pixels.size == row_size * height
 
-// One line of music, or a piece of the page's border.
+// One line of music, or a piece of one or of the page's border.
 pub data Strip {
   // It's cropped to its ink, and may overlap a neighbor's picture where that one is white.
   picture: Picture,
 
-  // This is 0 only for a border, or if the page has no staves at all.
+  // This is 0 only for a border, a piece such as a title, or a page that has no staves at all.
   staff_count: Int,
 
   // The cut above it passed through ink, so part of a mark is in an earlier music strip.

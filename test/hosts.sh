@@ -49,7 +49,32 @@ printf 'P4\n16 1\n\377\377' | cmp - edge-1.pbm
 bordered_page | ./cut_page --border 0 edge > listing
 echo 'edge-1.pbm left=0 top=0 staves=0' | diff - listing
 
-# It refuses a reach that's out of range as it does a width, and gives its usage for other mistakes.
+# With a height limit, it numbers and lists pieces as it does other strips. This page has two strokes
+# that run into a black left edge.
+tall_page() {
+  printf 'P4\n32 300\n'
+  for row in $(seq 300); do
+    case $row in 100 | 200) printf '\377\377\377\0' ;; *) printf '\377\0\0\0' ;; esac
+  done
+}
+
+for options in '--border 8 --height 100' '--height 100 --border 8'; do
+  tall_page | ./cut_page $options tall > listing
+  diff - listing <<'END'
+tall-1.pbm left=8 top=99 staves=0 touches-border
+tall-2.pbm left=8 top=199 staves=0 touches-border
+tall-border-1.pbm left=0 top=0 border
+END
+  printf 'P4\n16 1\n\377\377' | cmp - tall-2.pbm
+done
+
+for height in 0 101; do
+  tall_page | ./cut_page --border 8 --height "$height" tall > listing
+  printf 'tall-1.pbm left=8 top=99 staves=0 touches-border\ntall-border-1.pbm left=0 top=0 border\n' | diff - listing
+done
+
+# It refuses a reach or a height limit that's out of range as it does a width, and gives its usage for
+# other mistakes.
 refuses_arguments() {
   expected_status=$1 message=$2 status=0
   shift 2
@@ -62,8 +87,11 @@ for reach in 9 -1; do
   refuses_arguments 1 'cut_page: the reach has to be from 0 to 8 pixels' --border "$reach" bad
 done
 
-for arguments in '' '--border' '--border 8' '--border 8x bad' 'bad --border 8'; do
-  refuses_arguments 2 'usage: cut_page [--border N] PREFIX < PAGE.pbm' $arguments
+refuses_arguments 1 "cut_page: the height limit can't be negative" --height -1 bad
+
+for arguments in '' '--border' '--border 8' '--border 8x bad' 'bad --border 8' '--height' '--height 8' \
+  '--height 8x bad' 'bad --height 8' '--border 8 --height' '--height 8 --height 8 bad'; do
+  refuses_arguments 2 'usage: cut_page [--border N] [--height N] PREFIX < PAGE.pbm' $arguments
 done
 
 # It reports bad input.

@@ -12,6 +12,10 @@
 
 namespace {
 
+struct Options {
+  std::optional<std::int64_t> reach, height_limit;
+};
+
 void skip_comment(std::istream &in) { in.ignore(std::numeric_limits<std::streamsize>::max(), '\n'); }
 
 // Reads a number of the header, and the one space or comment after it.
@@ -44,7 +48,7 @@ void save(const scorecut::Strip &strip, const std::string &name) {
   if (!std::cout) throw std::runtime_error("couldn't list " + name);
 }
 
-void cut_page(std::istream &in, const std::string &prefix, std::int64_t reach) {
+void cut_page(std::istream &in, const std::string &prefix, const Options &options) {
   if (in.get() != 'P' || in.get() != '4') throw std::runtime_error("the input isn't a binary PBM");
   std::int64_t width = read_number(in);
   std::int64_t height = read_number(in);
@@ -57,7 +61,7 @@ void cut_page(std::istream &in, const std::string &prefix, std::int64_t reach) {
     }
   };
 
-  scorecut::Cutter cutter(width, reach);
+  scorecut::Cutter cutter(width, options.reach.value_or(0), options.height_limit.value_or(0));
   std::vector<std::uint8_t> row(cutter.row_size());
   for (std::int64_t y = 0; y < height; ++y) {
     if (!in.read(reinterpret_cast<char *>(row.data()), static_cast<std::streamsize>(row.size()))) {
@@ -71,29 +75,42 @@ void cut_page(std::istream &in, const std::string &prefix, std::int64_t reach) {
   if (!(in >> std::ws).eof()) throw std::runtime_error("there's more input after the page");
 }
 
-// Returns the reach that the arguments give, or nothing if they aren't as the usage says.
-std::optional<std::int64_t> parse_reach(const std::vector<std::string> &arguments) {
-  if (arguments.size() == 1 && arguments[0] != "--border") return 0;
-  if (arguments.size() != 3 || arguments[0] != "--border") return std::nullopt;
-
-  std::int64_t reach = 0;
-  const char *start = arguments[1].data(), *end = start + arguments[1].size();
-  auto [stop, error] = std::from_chars(start, end, reach);
+std::optional<std::int64_t> parse_number(const std::string &text) {
+  std::int64_t number = 0;
+  const char *start = text.data(), *end = start + text.size();
+  auto [stop, error] = std::from_chars(start, end, number);
   if (error != std::errc() || stop != end) return std::nullopt;
-  return reach;
+  return number;
+}
+
+// Returns the options that come before the prefix, or nothing if the arguments aren't as the usage says.
+std::optional<Options> parse_options(const std::vector<std::string> &arguments) {
+  Options options;
+  for (std::size_t at = 0; at < arguments.size(); at += 2) {
+    auto *option = arguments[at] == "--border"   ? &options.reach
+                   : arguments[at] == "--height" ? &options.height_limit
+                                                 : nullptr;
+    if (at + 1 == arguments.size() && !option) return options;
+    if (at + 1 == arguments.size() || !option || option->has_value()) break;
+
+    *option = parse_number(arguments[at + 1]);
+    if (!option->has_value()) break;
+  }
+
+  return std::nullopt;
 }
 
 }  // namespace
 
 int main(int argc, char **argv) {
-  std::optional<std::int64_t> reach = parse_reach({argv + 1, argv + argc});
-  if (!reach) {
-    std::cerr << "usage: cut_page [--border N] PREFIX < PAGE.pbm\n";
+  std::optional<Options> options = parse_options({argv + 1, argv + argc});
+  if (!options) {
+    std::cerr << "usage: cut_page [--border N] [--height N] PREFIX < PAGE.pbm\n";
     return 2;
   }
 
   try {
-    cut_page(std::cin, argv[argc - 1], *reach);
+    cut_page(std::cin, argv[argc - 1], *options);
   } catch (const std::exception &problem) {
     std::cerr << "cut_page: " << problem.what() << '\n';
     return 1;

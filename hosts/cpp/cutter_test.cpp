@@ -63,8 +63,8 @@ struct Page {
 };
 
 // Cuts a page, and checks that the strips add up to it, with no pixel in two of them.
-std::vector<Strip> cut(const Page &page, int reach = 0) {
-  Cutter cutter(page.width, reach);
+std::vector<Strip> cut(const Page &page, int reach = 0, int height_limit = 0) {
+  Cutter cutter(page.width, reach, height_limit);
   std::vector<Strip> strips;
   for (const auto &row : page.rows) {
     for (auto &strip : cutter.push_row(row.data(), row.size())) strips.push_back(std::move(strip));
@@ -102,6 +102,8 @@ void bad_arguments_are_refused() {
   CHECK(is_refused([] { Cutter cutter(2480, 621); }));
   CHECK(is_refused([] { Cutter cutter(2480, -1); }));
   CHECK(!is_refused([] { Cutter cutter(2480, 620); }));
+  CHECK(is_refused([] { Cutter cutter(2480, 0, -1); }));
+  CHECK(!is_refused([] { Cutter cutter(2480, 620, INT64_MAX); }));
 
   Cutter cutter(8);
   const std::uint8_t row[] = {0xff, 0xff};
@@ -270,6 +272,24 @@ void a_large_pages_frame_is_set_aside() {
   CHECK(music == 8);
 }
 
+void a_large_pages_title_and_footer_are_divided_off() {
+  Page page = large_page();
+  for (int top : {100, 9700}) page.fill(3000, top, 1000, 80);
+
+  auto strips = cut(page, 0, 1);
+  CHECK(strips.size() == 10);
+  for (std::size_t i = 0; i < strips.size(); ++i) CHECK(strips[i].staff_count == (i == 0 || i == 9 ? 0 : 2));
+}
+
+// It's all one strip, with as many blank bands as there can be, and each is as tall as the next.
+void a_very_long_strip_is_divided_at_every_band() {
+  Page page(8, 41 * 50000);
+  for (int top = 0; top < page.height; top += 41) page.fill(0, top, 1, 1);
+
+  auto strips = cut(page, 0, 42);
+  CHECK(strips.size() == 49999 && strips.back().height == 42);
+}
+
 // The densest noise is black with pinholes, and so is border as far as the reach.
 void noise_is_cut_with_the_largest_reach() {
   for (int percent : {10, 40, 50, 90, 100}) {
@@ -315,6 +335,8 @@ int main() {
   run("large page", [] { a_large_page_is_cut(false); });
   run("large page with a border", [] { a_large_page_is_cut(true); });
   run("large page with a frame and a reach", a_large_pages_frame_is_set_aside);
+  run("large page with a height limit", a_large_pages_title_and_footer_are_divided_off);
+  run("very long strip with a height limit", a_very_long_strip_is_divided_at_every_band);
   run("noise with a reach", noise_is_cut_with_the_largest_reach);
   run("noise between staves", a_cut_gets_through_a_page_of_noise);
 }

@@ -15,8 +15,8 @@
 
 namespace scorecut {
 
-// One line of music, or a piece of the page's border. scorecut.h describes each field, under
-// scorecut_Picture and scorecut_Strip.
+// One line of music, or a piece of one or of the page's border. scorecut.h describes each field,
+// under scorecut_Picture and scorecut_Strip.
 struct Strip {
   std::int64_t left, top, width, height, row_size;
   std::vector<std::uint8_t> pixels;
@@ -32,13 +32,16 @@ struct Strip {
 class Cutter {
  public:
   // The reach is how many pixels a border can come in from any edge, up to a quarter of the width.
-  explicit Cutter(std::int64_t width, std::int64_t reach = 0) {
+  // A music strip with more rows than the height limit is divided, if it can be. 0 is no limit.
+  explicit Cutter(std::int64_t width, std::int64_t reach = 0, std::int64_t height_limit = 0) {
     scorecut_CutterOrProblem made;
-    call([&] { made = scorecut_Cutter_with_reach(width, reach); });
+    call([&] { made = scorecut_Cutter_with_height_limit(width, reach, height_limit); });
     if (made.kind != scorecut_CutterOrProblem_ok) {
       throw std::invalid_argument(
           made.failed == scorecut_Problem_reach_out_of_range
               ? "the reach has to be from 0 to " + std::to_string(width / 4) + " pixels"
+          : made.failed == scorecut_Problem_negative_height_limit
+              ? "the height limit can't be negative"
               : "a page can't be " + std::to_string(width) + " pixels wide");
     }
 
