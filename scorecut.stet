@@ -98,6 +98,7 @@ export fn Cutter.push_row(edit self, row: [u8]) -> List<Strip> fails Problem {
   claim fails == (row.size != @width().ceil_div(8))
   claim if fails { identical(self, old self) }
   claim @width() == (old self).width() and @reach() == (old self).reach()
+  claim @height_limit() == (old self).height_limit()
 
   // The history, which end_page's claims are about, is just what went in and came out.
   claim if succeeds {
@@ -140,6 +141,7 @@ export fn Cutter.end_page(edit self) -> List<Strip> {
   }
 
   claim @is_at_top() and @width() == (old self).width() and @reach() == (old self).reach()
+  claim @height_limit() == (old self).height_limit()
 
   rows = @border.end_page()
   proof contacts_outlast_rows(@music.sheet, old @border, @border, rows)

@@ -12,6 +12,8 @@ pub data Pixel { x: Int, y: Int }
 // The rows from `top` up to `bottom`.
 pub data Rows { top: Position, bottom: Position } where top <= bottom
 
+pub spec fn Rows.has(self, y: Int) -> Bool { @top <= y < @bottom }
+
 pub fn Rows.height(self) -> Int { @bottom - @top }
 
 // Returns the number of bytes in a row of `width` pixels.
@@ -231,8 +233,28 @@ pub fn Band.remove_within(edit self, cut: Cut, rows: Rows) -> Band {
   require @top <= rows.top and rows.bottom <= min(@bottom(), cut.mask.bottom())
   proved require every row in @rows { cut.mask.has_rows_of(row.size) }
 
+  claim every size: Int {
+    if (old self).has_rows_of(size) { @has_rows_of(size) and result.has_rows_of(size) }
+  }
+
+  claim every x: Int, y: Int {
+    is_taken = cut.has_above(x, y) and rows.has(y)
+    result.has(x, y) == ((old self).has(x, y) and is_taken)
+      and @has(x, y) == ((old self).has(x, y) and not is_taken)
+  }
+
+  claim @top == old @top and @rows.size == old @rows.size
+  claim result.top == rows.top and result.rows.size == rows.height()
+
   var removed = Band { top: rows.top }
   for y in rows.top..rows.bottom {
+    invariant removed.top == rows.top and removed.rows.size == y - rows.top
+    invariant every x: Int, done: Int {
+      is_taken = cut.has_above(x, done) and rows.top <= done < y
+      removed.has(x, done) == ((old self).has(x, done) and is_taken)
+        and @has(x, done) == ((old self).has(x, done) and not is_taken)
+    }
+
     edit row = @rows[y - @top]
     if y < cut.mask.top {
       removed.rows.push(replace(edit row, List.filled(row.size, u8(0))))

@@ -12,6 +12,12 @@ import ./trail { Direction, lean_rows }
 // Returns the rows from a system's highest staff to its lowest, in a strip that has the rows
 // `strip`.
 pub fn system_rows(system: [Outline], strip: Rows, ink: Band, border: Band) -> Rows {
+  proved require every staff in system { staff.tops.size == system[0].tops.size }
+
+  claim every staff in system, x: Int, y: Int {
+    if staff.covers(x, y) { result.has(y) }
+  }
+
   leftmost = system.min_by(staff => staff.left) else return Rows { top: 0, bottom: 0 }
   var top = leftmost.tops[leftmost.left], bottom = top
   for staff in system {
@@ -55,6 +61,8 @@ fn farthest_joined(
   ink: Band,
   border: Band,
 ) -> Int? {
+  require end < staff.tops.size
+
   var previous = start, farthest: Int? = none
   for distance in 1..=if direction is :up { start - strip.top } else { strip.bottom - start } {
     y = if direction is :up { start - distance } else { start + distance }
@@ -77,6 +85,8 @@ fn farthest_joined(
 // Looks for a line that begins in row y, level with the staff's left end, and runs parallel to it.
 // Returns a row in which it has ink, if three quarters of it is there.
 fn staff_line_at(staff: Outline, end: Size, y: Position, ink: Band, border: Band) -> Int? {
+  require end < staff.tops.size
+
   drop = y - staff.tops[end]
   space = F64(staff.space())
   (length, reach) = (nearest(min_length * space), tolerance(space))

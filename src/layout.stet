@@ -87,6 +87,7 @@ pub fn Layout.next_parting(edit self, ink: Band, border: Band) -> Parting? {
   claim @is_page_over == old @is_page_over and @page_width == old @page_width
   claim if result is some(parting) {
     parting.cut.mask.has_rows_of(row_size(@page_width))
+      and have_width(parting.system, @page_width)
       and (@is_page_over
         or parting.cut.mask.top + parting.cut.mask.rows.size < ink.top + ink.rows.size)
   }

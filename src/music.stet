@@ -1,14 +1,14 @@
 // Cuts a page's music into systems, by making the layout's cuts in the sheet.
 
-import ./band { Band, Cut, row_size }
+import ./band { Band, Cut, Pixel, row_size }
 import ./hidden_line { is_loose_under }
 import ./layout { Layout }
 import ./left_line { is_loose_across }
 import ./outline { Outline }
 import ./pieces { HeightLimit, cut_off_pieces }
 import ./rules {
-  flags_each_tear, has_right_tears_so_far, is_music_beside, has_each_pixel_once, strips_sharing,
-  was_scanned,
+  copies, flags_each_tear, has_right_tears_so_far, is_music_beside, has_each_pixel_once,
+  strips_sharing, was_scanned,
 }
 import ./sheet { Sheet }
 import ./strip { Strip }
@@ -38,7 +38,7 @@ spec fn is_proposed(cut: Cut) -> Bool {
 pub fn Music.new(width: Size, height_limit: HeightLimit) -> Music {
   require width > 0
 
-  claim result.is_at_top() and result.sheet.width == width
+  claim result.is_at_top() and result.sheet.width == width and result.height_limit == height_limit
 
   Music { sheet: Sheet.new(width), layout: Layout.new(width), height_limit }
 }
@@ -48,7 +48,7 @@ pub fn Music.new(width: Size, height_limit: HeightLimit) -> Music {
 pub fn Music.push_rows(edit self, rows: [List<u8>], border: Band) -> List<Strip> {
   proved require every row in rows { row.size == row_size(@sheet.width) }
 
-  claim @sheet.width == old @sheet.width
+  claim @sheet.width == old @sheet.width and @height_limit == old @height_limit
 
   // The sheet's history, which end_page's claims are about, is just what went in and came out.
   claim @sheet.rows == old @sheet.rows + rows and @sheet.strips == old @sheet.strips + result
@@ -84,7 +84,7 @@ pub fn Music.end_page(edit self, border: Band) -> List<Strip> {
   }
 
   claim every strip in result { is_music_beside(strip, border, old @sheet.ink.top) }
-  claim @is_at_top() and @sheet.width == old @sheet.width
+  claim @is_at_top() and @sheet.width == old @sheet.width and @height_limit == old @height_limit
 
   // What's left only becomes one strip once the layout has no more cuts.
   claim before Sheet.cut_off(_, cut, _, _, _) {
@@ -95,10 +95,32 @@ pub fn Music.end_page(edit self, border: Band) -> List<Strip> {
   @sheet.add_white_row()
   @layout.look_at_row(@sheet.ink, is_page_over: true)
   var strips = @cut_finished_systems(border)
+  prove every staves: List<Outline> {
+    if (old self).keeps_whole(staves) { @keeps_whole(staves) }
+  }
+
   cut = @sheet.last_cut()
+  spec before = @sheet
+  prove every staves: List<Outline> {
+    if (old self).keeps_whole(staves) { @keeps_whole(staves) }
+  }
+
   pieces =
     cut_off_pieces(edit @sheet, cut, @layout.system, @layout.staff_count, border, @height_limit)
+  prove @layout.waiting.is_empty()
+  prove every x: Int, y: Int { not @sheet.ink.has(x, y) }
+  prove has_each_pixel_once(@sheet.strips, old @sheet.rows, @sheet.width)
+  proof staves_after_cut(before, @sheet, cut, pieces)
+  prove every staves: List<Outline> {
+    if @layout.holds_together(staves) { strips_sharing(staves, pieces) <= 1 }
+  }
+
+  prove every staves: List<Outline> {
+    if (old self).keeps_whole(staves) { strips_sharing(staves, @sheet.strips) <= 1 }
+  }
+
   strips.append(pieces)
+  prove @sheet.strips == old @sheet.strips + strips
   @sheet = Sheet.new(@sheet.width)
   @layout = Layout.new(@sheet.width)
   strips
@@ -108,6 +130,8 @@ fn Music.cut_finished_systems(edit self, border: Band) -> List<Strip> {
   claim @sheet.strips == old @sheet.strips + result and @sheet.width == old @sheet.width
   claim @sheet.ink.top >= old @sheet.ink.top
   claim every strip in result { is_music_beside(strip, border, old @sheet.ink.top) }
+  claim @height_limit == old @height_limit
+  claim if old @layout.is_page_over { @layout.waiting.is_empty() }
   claim old @layout.is_page_over or @sheet.rows == old @sheet.rows
   claim every x: Int, y: Int {
     was_scanned(@sheet.rows, @sheet.width, x, y) == was_scanned(old @sheet.rows, @sheet.width, x, y)
@@ -120,6 +144,7 @@ fn Music.cut_finished_systems(edit self, border: Band) -> List<Strip> {
   var strips = List<Strip>()
   while @layout.next_parting(@sheet.ink, border) is some(parting) {
     decreases @layout.waiting.size
+    invariant @layout.is_page_over == old @layout.is_page_over
     invariant every staves: List<Outline> {
       if (old self).keeps_whole(staves) { @keeps_whole(staves) }
     }
@@ -135,6 +160,7 @@ fn Music.cut_finished_systems(edit self, border: Band) -> List<Strip> {
       for _ in @sheet.ink.bottom()..=parting.cut.mask.bottom() { @sheet.add_white_row() }
     }
 
+    spec before = @sheet
     pieces = cut_off_pieces(
       edit @sheet,
       parting.cut,
@@ -143,11 +169,48 @@ fn Music.cut_finished_systems(edit self, border: Band) -> List<Strip> {
       border,
       @height_limit,
     )
+    proof staves_after_cut(before, @sheet, parting.cut, pieces)
+
+    // The pieces have none of the staves that remain.
+    prove every staves: List<Outline> {
+      if @layout.holds_together(staves) { strips_sharing(staves, pieces) == 0 }
+    }
+
     strips.append(pieces)
 
-    // And nothing is left of its own.
+    // And nothing is left of their own.
     prove @sheet.is_done_with(parting.system)
   }
 
   strips
+}
+
+proof fn staves_after_cut(before: Sheet, after: Sheet, cut: Cut, pieces: [Strip]) {
+  require after.strips == before.strips + pieces and after.rows.size == before.rows.size
+  require every x: Int, y: Int {
+    copies(pieces, x, y) == Int(before.ink.has(x, y) and cut.has_above(x, y))
+      and after.ink.has(x, y) == (before.ink.has(x, y) and not cut.has_above(x, y))
+  }
+
+  claim every staves: List<Outline> {
+    strips_sharing(staves, after.strips)
+      == strips_sharing(staves, before.strips) + strips_sharing(staves, pieces)
+  }
+
+  // The pieces have none of the staves that were finished before, or that are below the cut.
+  claim every staves: List<Outline> {
+    if before.is_done_with(staves) {
+      strips_sharing(staves, pieces) == 0 and after.is_done_with(staves)
+    }
+  }
+
+  claim every staves: List<Outline> {
+    if every staff in staves { staff.is_below(cut) } { strips_sharing(staves, pieces) == 0 }
+  }
+
+  prove every piece in pieces, pixel: Pixel {
+    if piece.picture.has(pixel.x, pixel.y) {
+      before.ink.has(pixel.x, pixel.y) and cut.has_above(pixel.x, pixel.y)
+    }
+  }
 }

@@ -94,21 +94,25 @@ pub fn Sheet.cut_off(
   // A tear can only be seen once the row below the cut has arrived.
   require cut.mask.bottom() < @ink.bottom()
   proved require cut.mask.has_rows_of(row_size(@width))
+  proved require if only is some(rows) { @ink.top <= rows.top and rows.bottom <= cut.mask.bottom() }
 
   claim @strips == if result is some(strip) { old @strips + [strip] } else { old @strips }
   claim @rows == old @rows and @width == old @width
   claim every x: Int, y: Int {
     is_taken = result is some(strip) and strip.picture.has(x, y)
-    is_taken == ((old @ink).has(x, y) and cut.has_above(x, y))
-      and @ink.has(x, y) == ((old @ink).has(x, y) and not cut.has_above(x, y))
+    is_meant = cut.has_above(x, y) and if only is some(rows) { rows.has(y) }
+    is_taken == ((old @ink).has(x, y) and is_meant)
+      and @ink.has(x, y) == ((old @ink).has(x, y) and not is_meant)
   }
 
   claim every x: Int, y: Int {
-    if @ink.has(x, y) { y >= cut.mask.top }
+    if only is none and @ink.has(x, y) { y >= cut.mask.top }
   }
 
-  claim @ink.top >= old @ink.top
-  claim if result is some(strip) { is_music_beside(strip, border, old @ink.top) }
+  claim @ink.top >= old @ink.top and (only is none or @ink.top == old @ink.top)
+  claim if result is some(strip) {
+    is_music_beside(strip, border, old @ink.top) and strip.staff_count == staff_count
+  }
 
   upper = if only is some(rows) { @ink.remove_within(cut, rows) } else { @ink.remove_above(cut) }
   picture = try crop(upper, @width)
@@ -135,6 +139,11 @@ pub fn Sheet.cut_off(
     }
   }
 
+  prove every pixel in @torn_edge {
+    strip.picture.touches(pixel.x, pixel.y) or (old @torn_edge).has(pixel)
+  }
+
+  proof edge_of_more(old @torn_edge, @torn_edge, @strips, strip)
   proof one_more_strip(@strips, strip)
   prove is_rightly_flagged(strip, @strips, @rows, @width)
 
@@ -184,6 +193,15 @@ proof fn flags_contact(strip: Strip, ink: Band, border: Band, top: Int) {
   claim is_music_beside(strip, border, top)
 }
 
+proof fn edge_of_more(before: [Pixel], after: [Pixel], strips: [Strip], strip: Strip) {
+  require every pixel in before { strips.any(other => other.picture.touches(pixel.x, pixel.y)) }
+  require every pixel in after { strip.picture.touches(pixel.x, pixel.y) or before.has(pixel) }
+
+  claim every pixel in after {
+    (strips + [strip]).any(other => other.picture.touches(pixel.x, pixel.y))
+  }
+}
+
 proof fn one_more_strip(strips: [Strip], strip: Strip) {
   require flags_each_tear(strips)
   require every earlier in strips, pixel: Pixel {
@@ -200,6 +218,14 @@ proof fn one_more_strip(strips: [Strip], strip: Strip) {
 
 // Ends the page, and returns a cut that's below all of its ink.
 pub fn Sheet.last_cut(edit self) -> Cut {
+  claim result.mask.rows.is_empty() and result.mask.top == old @rows.size
+  claim @rows.size == old @rows.size + 1 and @strips == old @strips and @width == old @width
+  claim @ink.top == old @ink.top
+  claim every x: Int, y: Int {
+    was_scanned(@rows, @width, x, y) == was_scanned(old @rows, @width, x, y)
+      and @ink.has(x, y) == (old @ink).has(x, y)
+  }
+
   end = Position.of(@ink.bottom()) else panic("a page has more than 2^50 rows")
   @add_white_row()
   Cut.straight(end)
