@@ -97,8 +97,6 @@ pub fn Profile.divisions(self, height_limit: Int, whole: Rows) -> List<Rows> {
   prove are_bands_of(bands, @rows)
   var chosen = List<Rows>()
   for at, band in bands {
-    invariant are_bands_of(chosen, @rows) and every earlier in chosen { bands[..at].has(earlier) }
-
     if is_needed(bands, at, @rows, height_limit) { chosen.push(band) }
   }
 

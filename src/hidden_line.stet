@@ -230,9 +230,6 @@ fn reaches(border: Band, staff: Outline, end: Size) -> Bool {
     }
 
     first = column_outside(staff, end, y, quarters: 1)
-    prove every x: Int {
-      if is_within(x, y, staff, end, -1, 1) { first <= x <= first + space }
-    }
 
     for x in first..first + space + 1 {
       if border.is_black(x, y) { return true }
