@@ -59,7 +59,7 @@ pub fn Music.push_rows(edit self, rows: [List<u8>], border: Band) -> List<Strip>
     if (old self).keeps_whole(staves) { @keeps_whole(staves) }
   }
 
-  // The only cuts are the layout's, so its claims about left-hand lines cover them all.
+  // The only cuts between systems are the layout's, so its claims about left-hand lines cover them.
   claim before Sheet.cut_off(_, cut, _, _, _) { is_proposed(cut) }
 
   var strips = List<Strip>()
@@ -86,7 +86,7 @@ pub fn Music.end_page(edit self, border: Band) -> List<Strip> {
   claim every strip in result { is_music_beside(strip, border, old @sheet.ink.top) }
   claim @is_at_top() and @sheet.width == old @sheet.width and @height_limit == old @height_limit
 
-  // What's left only becomes one strip once the layout has no more cuts.
+  // What's left is only cut off once the layout has no more cuts.
   claim before Sheet.cut_off(_, cut, _, _, _) {
     is_proposed(cut) or last Layout.next_parting returned none
   }
@@ -95,10 +95,6 @@ pub fn Music.end_page(edit self, border: Band) -> List<Strip> {
   @sheet.add_white_row()
   @layout.look_at_row(@sheet.ink, is_page_over: true)
   var strips = @cut_finished_systems(border)
-  prove every staves: List<Outline> {
-    if (old self).keeps_whole(staves) { @keeps_whole(staves) }
-  }
-
   cut = @sheet.last_cut()
   spec before = @sheet
   prove every staves: List<Outline> {
@@ -160,6 +156,16 @@ fn Music.cut_finished_systems(edit self, border: Band) -> List<Strip> {
       for _ in @sheet.ink.bottom()..=parting.cut.mask.bottom() { @sheet.add_white_row() }
     }
 
+    // Staves that were held together are either still held, or in this system, or finished.
+    prove every staves: List<Outline> {
+      count = strips_sharing(staves, @sheet.strips)
+      is_held = @layout.holds_together(staves)
+        or every staff in staves { parting.system.has(staff) }
+      if (old self).keeps_whole(staves) {
+        (is_held and count == 0) or (@sheet.is_done_with(staves) and count <= 1)
+      }
+    }
+
     spec before = @sheet
     pieces = cut_off_pieces(
       edit @sheet,
@@ -176,10 +182,15 @@ fn Music.cut_finished_systems(edit self, border: Band) -> List<Strip> {
       if @layout.holds_together(staves) { strips_sharing(staves, pieces) == 0 }
     }
 
-    strips.append(pieces)
-
-    // And nothing is left of their own.
+    // And one of them has all that there was of their own.
     prove @sheet.is_done_with(parting.system)
+    prove every staves: List<Outline> {
+      if every staff in staves { parting.system.has(staff) } {
+        @sheet.is_done_with(staves) and strips_sharing(staves, pieces) <= 1
+      }
+    }
+
+    strips.append(pieces)
   }
 
   strips

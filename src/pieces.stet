@@ -4,7 +4,7 @@ import ./band { Band, Cut, Pixel, Rows, row_size }
 import ./division { Profile, is_inked }
 import ./extent { system_rows }
 import ./outline { Outline }
-import ./rules { copies, has_ink_on, is_music_beside, strips_sharing }
+import ./rules { copies, is_music_beside, strips_sharing }
 import ./sheet { Sheet }
 import ./strip { Strip }
 
