@@ -1,7 +1,7 @@
 # scorecut
 Cuts scanned sheet music into whole lines of music as its rows of pixels arrive. It's a library for a C++ program, which keeps the scanner.
 
-It finds five-line staves at tilts of up to about 4°, groups those that are joined at the left into systems, and traces a winding cut between systems. Each system comes out as a strip, with its place on the page. A strip is flagged as *torn* where a cut had to pass through ink. It needs only the page's width. Given a *reach* too, it sets the scanner's black borders aside, in strips of their own.
+It finds five-line staves at tilts of up to about 4°, groups those that are joined at the left into systems, and traces a winding cut between systems. Each system comes out as a strip, with its place on the page. A strip is flagged as *torn* where a cut had to pass through ink. It needs only the page's width. Given a *reach* too, it sets the scanner's black borders aside, in strips of their own. Given a *height limit*, it divides the strips that are taller, where it can.
 
 ## Build it and try it
 ```sh
@@ -20,7 +20,7 @@ out/line-3.pbm left=40 top=1878 staves=1
 out/line-4.pbm left=160 top=2227 staves=1 torn-below
 out/line-5.pbm left=152 top=2595 staves=1 torn-above
 ```
-With `cut_page --border N PREFIX`, the reach is N pixels. A music strip's line then ends in ` touches-border` if that applies, and border strips are numbered separately, as in `PREFIX-border-1.pbm left=0 top=0 border`.
+With `cut_page --border N PREFIX`, the reach is N pixels. A music strip's line then ends in ` touches-border` if that applies, and border strips are numbered separately, as in `PREFIX-border-1.pbm left=0 top=0 border`. With `--height N`, on either side of `--border N`, the height limit is N rows, and pieces are numbered and listed like other music strips.
 
 ## Call it
 Add `-I hosts/cpp`, and link as above.
@@ -39,12 +39,13 @@ void cut(std::int64_t width, const std::vector<std::vector<std::uint8_t>> &rows)
 ```
 - A row has eight pixels in each byte, with the leftmost in the highest bit, and 1 for black.
 - A strip's `pixels` are in the same format, with `row_size` bytes to a row. It's cropped to its ink, and belongs at `left` and `top` on the page. Since cuts wind, two strips' rectangles may overlap, but their ink never does.
-- `staff_count` is 0 if no staff was found on the page, and `is_torn_above` and `is_torn_below` are the flags.
+- `staff_count` is 0 if no staff was found in the strip, and `is_torn_above` and `is_torn_below` are the flags.
 - A strip comes out just after the next system's first staff has been scanned, and the last one at `end_page`. The cutter is then ready for another page of the same width.
 - `scorecut::Cutter cutter(width, reach)` sets borders aside. A border strip has `is_border`, and a music strip may have `touches_border`.
-- A bad width, reach or row size throws `std::invalid_argument`. If memory runs out or the library meets a bug, it throws `std::runtime_error`, and that cutter is lost.
+- `scorecut::Cutter cutter(width, reach, height_limit)` divides tall strips too, and the reach may be 0. In C, that's `scorecut_Cutter_with_height_limit`.
+- A bad width, reach, height limit or row size throws `std::invalid_argument`. If memory runs out or the library meets a bug, it throws `std::runtime_error`, and that cutter is lost.
 
-The sample page, which is A4 at 300 dpi, takes about 0.13 s, and a hundred of them end to end take under 20 MB. A3 at 600 dpi takes 0.2 s, or 3 s if every cut has to pass through ink. A reach adds about 10 ms to a bordered A4 page, or 20 ms with a deep frame.
+The sample page, which is A4 at 300 dpi, takes about 0.13 s, and a hundred of them end to end take under 20 MB. A3 at 600 dpi takes 0.2 s, or 3 s if every cut has to pass through ink. A reach adds about 10 ms to a bordered A4 page, or 20 ms with a deep frame. A height limit adds a few milliseconds to a page.
 
 ## Borders
 A *space* is the distance from one line of a staff to the next. The *reach* is how many pixels a border can come in from any of the four edges, from 0 to a quarter of the width. With 0, which is the default, nothing is border.
@@ -67,8 +68,23 @@ A *space* is the distance from one line of a staff to the next. The *reach* is h
 - Only border within three quarters of a space of the staves' left ends is taken to hide a line. A system that's joined only by a brace or bracket that's farther out is parted if the border hides over a quarter of that.
 - With fewer than about 12 pixels to a space, a speck of fringe can reach the staves from a border that's a space clear, and join them.
 
+## Tall strips
+The *height limit* is a number of rows, and lasts from page to page. With 0, which is the default, nothing is divided, and a negative one is refused.
+
+**The rule.** A music strip that's taller than the limit is divided in two at a *blank band*: 40 or more rows in succession in which that strip has no ink. It takes the tallest band that it can, or the uppermost of equals, and then treats each piece in the same way.
+- It can't take a band that would cut a staff or part a system, as where a left-hand line is broken or hidden by the border. So one piece has all the strip's staves, and the others have none.
+- Each piece is a music strip like any other, cropped to its ink, with its own position and flags.
+- A strip's pieces come out together, from top to bottom, when the whole strip would have. Border strips are never divided.
+
+**The rule's limits**
+- A strip or piece that can't be divided comes out as it is, too tall.
+- A speck of dust ends a blank band, so a very dusty page may stay too tall.
+- A band is 40 rows at any resolution. At 600 dpi that's about a space, so lyrics or dynamics can become a piece of their own.
+- A staff that isn't found is only kept from being divided if a left-hand line joins it to one that is, and it begins level with that one. Otherwise it's treated like a title, and if it's bare and its spaces are over 40 rows, its lines can be parted.
+- A long rule that begins at a border which hides the system's left ends is taken for a one-line staff, and stays with the system.
+
 ## Other limits
-- A title goes with the first system, and a footer with the last.
+- A title goes with the first system, and a footer with the last, unless a height limit divides them off.
 - An ossia, or another small staff that no line joins to its system, gets a strip of its own.
 - If damage has cut staves off from their line altogether, by more than 2.5 spaces, the line only joins two of them, and only if it begins and ends within 1.5 spaces of where they do. Three or more are parted, and flagged as torn.
 - If more than a quarter of a left-hand line is missing across a gap, its staves are parted with no flag.
@@ -78,21 +94,27 @@ A *space* is the distance from one line of a staff to the next. The *reach* is h
 - Staves that stand side by side share a strip, so facing pages have to be split first.
 
 ## What's proved
-These hold for every page, width and reach. src/rules.stet and proved.stet state the ones about a whole page.
+These hold for every page, width, reach and height limit, and a piece counts as a music strip. src/rules.stet and proved.stet state the ones about a whole page.
 
 **Ink and flags**
 - Every black pixel is in exactly one strip, music or border, at the place where it was scanned, and the strips' pictures have no other ink. Each picture has just the bytes that its width and height call for.
 - Whenever the ink of two music strips touches, by a side or a corner, the earlier one is flagged as torn below and the later one above. Neither flag is set otherwise.
 - A music strip is flagged as touching border just if its ink touches a border strip's.
 - A border strip has no staves, no flags, and no ink from beyond the reach. That holds on each of a cutter's pages.
-- A width or a reach is refused just if it's out of range. A row is refused just if it has the wrong size, and then nothing changes.
+- A width, a reach or a height limit is refused just if it's out of range. A row is refused just if it has the wrong size, and then nothing changes.
 
 **Staves.** These are about the staves that have been found, as their outlines describe them (src/outline.stet). Finding them in time, and measuring their rows, tilt and left ends, are only tested.
 - No cut passes through a staff that's been found. Unless an earlier cut had already taken some of it, no two music strips share its ink. The same goes for staves once they've been put in one system.
 - No cut is made through a gap that a left-hand line crosses, from any staff of the system above or from the first staff below. That's any line from 2.5 spaces outside to 1 space inside one of their left ends, allowing for tilt, that moves at most a pixel sideways in each row and is at least three quarters black across the gap. It's judged once the whole gap has been scanned, on the ink that isn't border and that no earlier strip has taken. A line that's farther from the left ends is only tested.
 - Nor is one made where such a line could run partly or wholly under the border, from a staff that's next to the gap. That's a line from three quarters of a space outside its left end to 1 space inside. If the border comes within a quarter of a space of the ends of its three inner lines, it's any line from there out to the page's edge.
 
-A cutter that never cut at all, or never found a border, would keep these too, so it's the tests that show that systems are parted and borders set aside.
+**Pieces.** These are about each strip as it's cut off (src/pieces.stet).
+- Its pieces together have just the ink that it had, and the same ink is left for later strips whatever the limit.
+- If it fits the limit, or there's none, it comes out in one piece, with its staff count.
+- Its pieces come from top to bottom, with at least 40 rows between the ink of any two.
+- No two of them share a staff that's been found, or staves of one system.
+
+A cutter that never cut at all, never found a border or never divided a strip would keep all these too, so it's the tests that show that systems are parted, borders set aside and tall strips divided.
 
 **Calls return**
 - `push_row` and `end_page` always come to an end. That says nothing about how soon.
@@ -104,7 +126,8 @@ The proofs trust Stet's standard library, including one assumed fact about its s
 - Finding and measuring staves, and so that staves which a reader sees as joined are the ones that the proofs keep together. Random pages try lines, braces and brackets, staves of unequal length, curl, ruled paper, incipits, and tears, blots and missing pieces at the left ends.
 - Which ink is border, and that the music is then as on a clean page. The tests try frames, and shadows that lean, taper, wave and stop, with fringe, pinholes and marks that run into them.
 - That a border which is a space clear joins nothing, and that a hidden line keeps its staves when it passes short ones, is on ruled paper, or leads to a staff that isn't found.
-- That a staff which isn't found, such as a drum's one line, stays with the system that a line joins it to.
+- That a staff which isn't found, such as a drum's one line, stays with the system that a line joins it to, with a height limit or without.
+- That a tall strip is divided at the right bands, and that all else comes out just as with no limit, and at the same row. Random pages are compared with a slow model of the rule.
 - That each system gets its own strip, and that a line is only found where there is one.
 - That a cut goes around ink wherever the gap has a way, and leaves loose markings with the nearer system.
 - That strips come out in order and in time, and that a long scan holds few rows and takes no more memory than a short one.
@@ -120,6 +143,7 @@ All the test pages are drawn by a program, with tilt, curl, dust and wear, at 5 
 | src/border.stet | The proved code that sets the border aside |
 | src/border_finder.stet, rim.stet | Deciding which ink is border |
 | src/music.stet | Cutting what's left into systems |
+| src/pieces.stet, division.stet, extent.stet | Dividing a tall strip, choosing where, and the rows that have to stay whole |
 | src/sheet.stet, band.stet, strip.stet | The proved code that holds, splits and crops ink |
 | src/finder.stet, staff.stet | Finding and tracing staves |
 | src/layout.stet, outline.stet, left_line.stet, hidden_line.stet, trail.stet | Grouping staves into systems |
