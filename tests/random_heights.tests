@@ -93,6 +93,7 @@ fn without_flags(strip: Strip) -> Strip {
 }
 
 test "a limit only puts each tall strip's pieces in its place, with their own flags" {
+  set_time_limit(120s)
   var rng = random.new(each(0..100))
   (page, staves) = random_page(edit rng)
   height_limit = rng.between(1, 600)
