@@ -103,18 +103,23 @@ These hold for every page, width, reach and height limit, and a piece counts as 
 - A border strip has no staves, no flags, and no ink from beyond the reach. That holds on each of a cutter's pages.
 - A width, a reach or a height limit is refused just if it's out of range. A row is refused just if it has the wrong size, and then nothing changes.
 
-**Staves.** These are about the staves that have been found, as their outlines describe them (src/outline.stet). Finding them in time, and measuring their rows, tilt and left ends, are only tested.
-- No cut passes through a staff that's been found. Unless an earlier cut had already taken some of it, no two music strips share its ink. The same goes for staves once they've been put in one system.
-- No cut is made through a gap that a left-hand line crosses, from any staff of the system above or from the first staff below. That's any line from 2.5 spaces outside to 1 space inside one of their left ends, allowing for tilt, that moves at most a pixel sideways in each row and is at least three quarters black across the gap. It's judged once the whole gap has been scanned, on the ink that isn't border and that no earlier strip has taken. A line that's farther from the left ends is only tested.
-- Nor is one made where such a line could run partly or wholly under the border, from a staff that's next to the gap. That's a line from three quarters of a space outside its left end to 1 space inside. If the border comes within a quarter of a space of the ends of its three inner lines, it's any line from there out to the page's edge.
+**Staves.** These are only about staves that have been found, and where they were measured to be (src/outline.stet). Finding them in time, and measuring their rows, tilt and left ends, are only tested.
+- Once a staff has been found, no cut passes through it. So no two music strips share its ink, unless a cut took some before it was found. The same goes for staves once they've been put in one system.
+- No cut is made through a gap that a left-hand line crosses near a staff's left end. That's any staff of the system above, or the first staff below.
+  - *Near* is from 2.5 spaces outside to 1 space inside, allowing for tilt. A line that's farther away, as on ruled paper, is only tested.
+  - The line has to be at least three quarters black across the gap, and move at most a pixel sideways in each row.
+  - It's judged once the whole gap has been scanned, leaving out border and any ink that an earlier strip took.
+- Nor is a cut made if the border could be hiding all or part of such a line, beside a staff that's next to the gap.
+  - Here *near* is from three quarters of a space outside to 1 space inside.
+  - If the border comes within a quarter of a space of the ends of the staff's three inner lines, *near* goes out to the page's edge.
 
 **Pieces.** These are about each strip as it's cut off (src/pieces.stet).
 - Its pieces together have just the ink that it had, and the same ink is left for later strips whatever the limit.
-- If it fits the limit, or there's none, it comes out in one piece, with its staff count.
 - Its pieces come from top to bottom, with at least 40 rows between the ink of any two.
 - No two of them share a staff that's been found, or staves of one system.
+- If it fits the limit, or there's none, it comes out in one piece. That's proved of the code that divides a strip. That this code is handed the caller's limit is only tested.
 
-A cutter that never cut at all, never found a border or never divided a strip would keep all these too, so it's the tests that show that systems are parted, borders set aside and tall strips divided.
+A cutter that never cut at all, never found a border or never divided a strip would keep all these too. So would one that took music within the reach for border. It's the tests that show that systems are parted, just the borders set aside, and tall strips divided.
 
 **Calls return**
 - `push_row` and `end_page` always come to an end. That says nothing about how soon.
