@@ -51,3 +51,43 @@ Several lines of music share a strip, which may be too tall to read:
 - An upright pencil stroke, a stamp within 2.5 spaces of the staves, or a long stem under an indented line joins two lines.
 - One black pixel in every 35 rows keeps a title from being divided off.
 - Facing pages share their strips, or alternate if their staves aren't level.
+
+## 2027-01-09, at e0121ba
+A second review of the same code, which looks where the first didn't. All the pages were drawn again, and none was a real scan.
+- 1,000 random scores with a scanner's faults: blur, uneven light, shear, curl, waves, oblong pixels and tilts of up to 4.2°, at 6 to 84 pixels to a space. They had crowded beams, long runs on ledger lines and short lines, and some had a border and a height limit. 990 were right, and the other ten are under the limits below. No system was parted.
+- Whether dynamics and lyrics stay with their staff as dust is added. Dithered paper, noise, chord diagrams, bar codes, long rests, tablature, and text in seven real typefaces.
+- Wedges of border from a skewed sheet, streaks, pages that end in mid-staff, and widths from 1 up.
+- 300 pages of random heights through one C++ cutter, with a reach and a height limit. Each came out as from a new cutter, and memory stayed at 19 MB.
+
+### Bugs
+They're numbered on from the first review's. Pages and staves are as there, and "ten staves" are at 400 and then every 260 rows.
+
+**5. Dust hands a staff's dynamics or lyrics to the next line of music, with no flag.**
+- Input: staves at 400 and 660, and a mark in columns 1000 to 1039 and rows 532 to 561. That's 50 rows under the first staff and 98 above the second. There are three single black pixels in column 1020, at rows 586, 610 and 635.
+- Right: the mark is in the first strip, as it is without those three pixels (rows 400 to 561). SPEC.md keeps stray markings with their staves, as does rule 5 in NOTES.md. Of dust, the notes say only that it can enlarge a strip or end a blank band.
+- Seen: rows 400 to 481 and 532 to 741, with no flags. So a player sees the mark over the wrong line.
+- Random dust does it too. I put five such marks 40 rows under each of the first nine of ten staves, and scattered single pixels. With 4,000 to a page (0.05% of it), 9 pages of 10 had a mark in the wrong strip. With 2,000, 4 did, and with 1,000, none. Syllables of lyrics went the same way.
+
+**6. On lightly dithered paper, no staff is found.**
+- Input: ten staves, and a black pixel wherever the column and the row are both multiples of 8. That's the palest gray of an 8 by 8 ordered dither, as from tinted paper, and it blackens 1.6% of the page.
+- Right: ten strips of one staff, as when the same dots are 1 or 4 columns to the right. The staves are whole and plain to see, and meet all that NOTES.md asks. Random noise of 4% gives ten strips too.
+- Seen: one strip, rows 0 to 3504, with `staves=0` and no flag. It's the same with the dots moved down by 1 to 7 rows, with only every 32nd row dotted, or at 600 dpi.
+
+**7. Two guitar chord diagrams side by side become a line of music.**
+- Input: staves at 400 and 800. Above the second are two grids, whose top left corners are in row 660, at columns 800 and 940. Each has six level lines and six upright ones, 2 thick and 20 apart, so it's 102 pixels square.
+- Right: two strips, with the diagrams in the second, as when the second grid is at column 1000 (rows 660 to 881). They're markings 38 rows above that staff and 178 below the other (rule 5 in NOTES.md).
+- Seen: three strips, with no flags. The middle one has rows 660 to 761 and `staves=1`, so the song's line is shown without its chords. Any other diagrams in that row go there too.
+- It's the same with finger dots and chord names. Grids of five level lines did it when bare, but not with dots.
+
+**8. A line that's all one multi-bar rest isn't found.**
+- Input: staves at 400, 660 and 920. Each has a block for a clef in columns 215 to 270, from 20 rows above its first row to 100 below that row, and a bar line in columns 2276 to 2279. The second has a rest's thick bar in columns 290 to 2255 and rows 693 to 708, a space clear of both.
+- Right: three strips, as when the bar is in columns 300 to 2245. The staff is whole and evenly ruled, and such lines are ordinary in a part.
+- Seen: two strips, with no flags. The first has rows 380 to 760, with two lines of music, and `staves=1`.
+
+### More limits, for the owner to decide
+These follow from the rules in README.md and NOTES.md, but could hurt a reader.
+- **A border is missed if a white line lies between it and the edge,** even one pixel wide, as when a driver pads its rows. With a shadow in columns 1 to 60 and a reach of 300, the shadow stayed in the music, and the strips were torn. A dead white column inside a frame does the same to the black beyond it.
+- A streak in the first third of the staves' length makes all ten one strip, with no flag, if it begins at the first staff or a space above it.
+- A staff isn't found if it has a long line two spaces above it and another two spaces below, since that makes seven.
+- Of the ten random scores that went wrong, six lost a slur or a hairpin to a neighbor whose own ink came very close. Two lost staves whose lines had broken into dashes, at under 7 pixels to a space. In two, a speckled shadow joined systems. One of those had a reach, which left most of the shadow in the music.
+- A3 at 600 dpi took 15 s and over 600 MB, with one staff at the top, one at the bottom and a streak down the page. README.md gives 3 s for a page on which every cut passes through ink.
