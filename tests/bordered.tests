@@ -46,7 +46,7 @@ pub fn cut(page: Canvas, reach: Int = 300) -> Outcome {
 }
 
 // Puts strips back on a blank page, and checks that they share no pixel.
-fn pasted(strips: [Strip], page: Canvas) -> Band {
+pub fn pasted(strips: [Strip], page: Canvas) -> Band {
   var ink = Band.blank(page.width, 0, page.height)
   for strip in strips {
     picture = strip.picture

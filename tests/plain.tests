@@ -1,0 +1,35 @@
+// Draws plain A4 pages in whole pixels, and lists their strips.
+
+import ./bordered { describe, pasted, strips_of }
+import /examples/canvas { Canvas }
+import /src/strip { Strip }
+
+// Each staff is five bare lines, 2 thick and 20 apart, in columns 200 to 2279.
+pub fn staves_at(tops: [Int]) -> Canvas {
+  var page = Canvas.new(2480, 3508)
+  for top in tops { rule_lines(edit page, 200, 2280, top) }
+  page
+}
+
+pub fn rule_lines(edit page: Canvas, left: Int, right: Int, top: Int, count: Int = 5) {
+  for line in 0..count { page.box(left, top + 20 * line, right, top + 20 * line + 2) }
+}
+
+pub fn ten_tops() -> List<Int> { List.filled_by(10, at => 400 + 260 * at) }
+
+// Cuts a page with no reach or height limit, and checks that each black pixel is in just one strip.
+pub fn cut_plain(page: Canvas) -> List<Strip> {
+  strips = strips_of(page, reach: 0)
+  expect pasted(strips, page) == page.ink
+  strips
+}
+
+// Gives each strip's staff count and flags, and then its first row and its last.
+pub fn listing(page: Canvas) -> Text {
+  cut_plain(page)
+    .map(strip => {
+      (top, height) = (strip.picture.top, strip.picture.height)
+      "{describe([strip])} in {top}-{top + height - 1}"
+    })
+    .join(", ")
+}
