@@ -1,9 +1,13 @@
 // Left-hand lines on ruled paper, where the staves begin well before them, and streaks that aren't
 // such lines.
 
+import random { Rng }
 import ./bordered { describe }
+import ./outcome { summary }
 import ./plain { cut_plain, listing, staves_at, ten_tops }
 import /examples/canvas { Canvas }
+import /examples/engraver { bracket, lines, staff, words }
+import /examples/page { Page, Scanner, anybody }
 
 // Six staves that are joined in pairs, 10 spaces from their left ends.
 fn three_pairs(first_top: Int) -> Canvas {
@@ -35,10 +39,91 @@ test "cropping the page close above a left-hand line doesn't part its system" {
   expect listing(three_pairs(first_top)) == expected
 }
 
-const all_torn = "1~ ~1~ ~1~ ~1~ ~1~ ~1~ ~1~ ~1~ ~1~ ~1"
-
 test "a streak down the whole page is torn at each cut" {
   var page = staves_at(ten_tops())
   page.box(600, 0, 602, 3508)
-  expect describe(cut_plain(page)) == all_torn
+  expect describe(cut_plain(page)) == "1~ ~1~ ~1~ ~1~ ~1~ ~1~ ~1~ ~1~ ~1~ ~1"
+}
+
+test "a streak joins nothing, though it has a fine break a little above each staff" {
+  var page = staves_at(ten_tops())
+  page.box(600, 0, 602, 3508)
+  distance = each(12, 20, 30, 60)
+  for top in ten_tops() {
+    page.box(600, top - distance, 602, top - distance + 2, is_black: false)
+  }
+
+  expect describe(cut_plain(page)) == "1 1 1 1 1 1 1 1 1 1"
+}
+
+fn between(edit rng: Rng, low: F64, high: F64) -> F64 { low + (high - low) * rng.float() }
+
+fn random_page(edit rng: Rng, max_tilt: F64) -> Page {
+  Page.new(80.0, 66.0, Scanner {
+    pixels_per_space: between(edit rng, 8.0, 16.0),
+    tilt_degrees: between(edit rng, -max_tilt, max_tilt),
+  })
+}
+
+// Draws two staves 12 spaces apart, whose music begins at `left`. They're either on ruled paper, or
+// have lost all that was beside the line.
+fn draw_pair(edit page: Page, edit rng: Rng, left: F64, first_top: F64, is_ruled: Bool) {
+  for top in [first_top, first_top + 12.0] {
+    staff(edit page, edit rng, if is_ruled { left } else { left + 5.0 }, 75.0, top)
+    if is_ruled { lines(edit page, 5.0, left, top) }
+  }
+}
+
+// Draws a box, a bracket, a stroke, a blot or some words, with an edge at x.
+fn draw_mark(edit page: Page, edit rng: Rng, x: F64, top: F64, bottom: F64) {
+  far = x + between(edit rng, -4.0, 4.0)
+  match rng.below(5) {
+    0 => page.stroke([(x, top), (x, bottom), (far, bottom), (far, top), (x, top)])
+    1 => page.stroke([(x, bottom), (x, top), (x + 20.0, top)])
+    2 => page.stroke([(x, top), (x, bottom)])
+    3 => page.box(min(x, far), top, max(x, far), bottom)
+    else => for line in 0..3 {
+      words(edit page, edit rng, x, x + 8.0, bottom - 1.7 * F64(line))
+    }
+  }
+}
+
+test "a left-hand line joins its staves, whatever stands clear above it" {
+  var rng = random.new(each(0..120))
+  var page = random_page(edit rng, max_tilt: 4.0)
+  (left, is_ruled) = (between(edit rng, 10.0, 25.0), rng.chance(0.7))
+  for top in [14.0, 42.0] {
+    // A line that's drawn by hand may overshoot.
+    overshoot = if rng.chance(0.3) { between(edit rng, 0.0, 0.8) } else { 0.0 }
+    draw_pair(edit page, edit rng, left, top, is_ruled)
+    page.stroke([(left, top - overshoot), (left, top + 16.0)], 0.18)
+
+    pen = replace(edit page.pen, anybody)
+    x = left + if rng.chance(0.5) { 0.0 } else { between(edit rng, -1.5, 1.0) }
+    bottom = top - 0.4 - between(edit rng, 0.0, 1.0) - min(2.0 * overshoot, overshoot + 0.3)
+    draw_mark(edit page, edit rng, x, bottom - between(edit rng, 1.0, 7.0), bottom)
+    page.pen = pen + 1
+  }
+
+  expect summary(page) == "2 2"
+}
+
+test "a line outside its staves joins them, whatever stands clear below it" {
+  var rng = random.new(each(0..30))
+  var page = random_page(edit rng, max_tilt: 4.0)
+  draw_pair(edit page, edit rng, 15.0, 14.0, is_ruled: false)
+  page.stroke([(15.0, 14.0), (15.0, 30.0)], 0.18)
+  top = 30.4 + rng.float()
+  draw_mark(edit page, edit rng, 15.0, top, top + between(edit rng, 5.0, 7.0))
+  expect summary(page) == "2"
+}
+
+test "a left-hand line joins its staves, however close above it the page is cropped" {
+  var rng = random.new(each(0..60))
+  var page = random_page(edit rng, max_tilt: 0.0)
+  (left, top) = (between(edit rng, 10.0, 25.0), 0.07 + 3.0 * rng.float().powi(2))
+  draw_pair(edit page, edit rng, left, top, is_ruled: rng.chance(0.7))
+  page.stroke([(left, top), (left, top + 16.0)], 0.18)
+  if rng.chance(0.5) { bracket(edit page, left, top, top + 12.0) }
+  expect summary(page) == "2"
 }
