@@ -5,7 +5,7 @@
 
 ## Rules that must always hold
 1. Every black pixel of the page is in exactly one strip, music or border, at the place where it was scanned, and no strip has ink that the page didn't.
-2. Staves that are joined by a line at their left are never separated, even if a border touches or hides that line, and no staff is ever cut. That outranks the height limit.
+2. Staves that are joined by a line at their left are never separated, whatever is written above them and even if a border touches or hides that line, and no staff is ever cut. That outranks the height limit.
 3. If the ink of two music strips touches, both are flagged as torn, and no others are. A music strip is flagged as touching border just if its ink touches border ink. A border strip has no staves and no flags.
 4. A cut only passes through ink if the gap between the systems has no way around it. A break in a left-hand line isn't a way.
 5. Each system gets a strip of its own, with the markings that lie close to it, even if the page is slightly tilted. Only a height limit parts them from it, and only at a blank band: 40 or more rows in succession in which that strip has no ink.
@@ -20,7 +20,8 @@ A *space* is the distance from one line of a staff to the next.
 - Six lines count as a staff, as in tablature, and seven or more are shading.
 - A line, bracket or brace joins staves if it's from 2.5 spaces outside to 1 space inside either one's left end, and at least three quarters of it is there. Any other ink that fills so much of that margin joins them too, since two lines of music in one strip do less harm than half a system.
 - If a staff's left end is in doubt, each possible one counts: under a blot, after a break in its first 15 spaces (as with an incipit), and at a loose piece of its five lines up to 15 spaces farther left.
-- A straight line also joins staves if it's farther in, up to a third of the way along, as on ruled paper. It has to begin at a staff's top, cross that staff and the next, and be whole and bare of notes for seven eighths of the gap. A bar line or an upright pencil stroke can do that too, but not a streak that runs on above the staff for 4 spaces.
+- A straight line also joins staves if it's farther in, up to a third of the way along, as on ruled paper. It has to begin at a staff's top, cross that staff and the next, and be whole and bare of notes for seven eighths of the gap. A bar line or an upright pencil stroke can do that too, but not a streak that crosses the staff and runs on above it for about 4 spaces.
+- Such a line stops, whatever is beyond, at any break within a quarter of a space of the staff's top. In the next space and a half, it takes a break of over a sixth of a space, and at least 3 rows.
 - Farther to the right, bar lines alone don't join staves, and a brace that's outside the margin and has no line may not. They're cut, and the strips are flagged.
 - Staves that stand side by side, as a coda does, share a strip and count as one staff.
 - A gap runs the whole width of the page, as if each staff did, and beyond its ends a staff runs parallel to the longest one next to the gap. So a mark that reaches from one staff's level to the next one's is cut, even in the margin.

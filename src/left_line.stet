@@ -65,7 +65,7 @@ pub fn leads_to(staff: Outline, next: Outline, gap: Gap, ink: Band) -> Bool {
 
     // Outside the staff, the blots that hid its end may reach into the gap. But the line has to end
     // where `next` does, or it may be the shadow of the paper's edge.
-    line.is_bare(top + space, next_top - space) and line.ends_near(next_bottom, space)
+    line.is_bare(top + space, next_top - space) and line.stops_near(next_bottom, space)
   })
 }
 

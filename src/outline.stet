@@ -43,7 +43,7 @@ pub fn Outline.of(staff: Staff, ink: Band, page_width: Size) -> Outline {
     tops: List.filled_by(page_width, x => staff.top(x, top_line)),
     bottoms: List.filled_by(page_width, x => staff.bottom(x, bottom_line)),
     left_ends: staff.left_ends(ink),
-    line_starts: line_starts(staff, ink, lean),
+    line_starts: line_starts(staff, top_line, ink, lean),
     span: max(1, nearest(4.0 * staff.space())),
     lean,
   }
@@ -51,7 +51,7 @@ pub fn Outline.of(staff: Staff, ink: Band, page_width: Size) -> Outline {
 
 // This can't wait until the gap below is judged, since by then a cut may have ended a border just
 // above the staff.
-fn line_starts(staff: Staff, ink: Band, lean: Lean) -> List<Size> {
+fn line_starts(staff: Staff, top_line: Int, ink: Band, lean: Lean) -> List<Size> {
   require staff.right() < 1 << 56
 
   claim every start in result { start <= staff.right() }
@@ -59,26 +59,40 @@ fn line_starts(staff: Staff, ink: Band, lean: Lean) -> List<Size> {
   space: Measure = max(1, nearest(staff.space()))
   var starts = List<Size>()
   for x in 0..(2 * staff.left + staff.right()) / 3 by leeway(space) {
-    (top, bottom) = (staff.top(x), staff.bottom(x))
+    (top, bottom) = (staff.top(x, top_line), staff.bottom(x))
     line = follow(ink, x, bottom, :up, rows: 8 * space, space, lean)
 
     // Outside the staff a line has to fit more closely, since the shadow of the paper's edge comes
     // and goes.
-    is_fitting = line.fills(top, bottom) and (x >= staff.left or line.ends_near(top, space))
-    if is_fitting and not has_border_near(ink, x, top, space, lean) { starts.push(x) }
+    is_fitting = line.fills(top, bottom) and (x >= staff.left or line.stops_near(top, space))
+    if is_fitting and not has_streak_near(ink, x, top, bottom, space, lean) { starts.push(x) }
   }
 
   starts
 }
 
-// Says whether a line runs up from row `top` for four spaces, or as far as the scan does. It may be
-// a space away from column x, since a trail could step across to it from a stem.
-fn has_border_near(ink: Band, x: Size, top: Measure, space: Measure, lean: Lean) -> Bool {
+// Says whether a streak or a border crosses a staff's rows, and runs on above them for about four
+// spaces, or as far as the scan does. It may be a space away from column x, since a trail could
+// step across to it from a stem.
+fn has_streak_near(
+  ink: Band,
+  x: Size,
+  top: Measure,
+  bottom: Measure,
+  space: Measure,
+  lean: Lean,
+) -> Bool {
   require space > 0
 
+  // So close to the edge, a line or a bracket would look just the same.
+  if top - ink.top < space / 2 { return false }
+
   for near in max(x - space, 0)..=min(x + space, 1 << 56) by leeway(space) {
-    line = follow(ink, near, top, :up, rows: 4 * space + 1, space, lean)
-    if line.fills(max(top - 4 * space, ink.top), top) { return true }
+    above = follow(ink, near, top + space / 4, :up, rows: 6 * space, space, lean)
+    if above.fills(max(top - 5 * space, ink.top), top) and not above.breaks_off_near(top, space) {
+      across = follow(ink, near, top, :down, rows: 6 * space, space, lean)
+      if across.fills(top, bottom) { return true }
+    }
   }
 
   false

@@ -13,7 +13,7 @@ pub type Lean = Int where -lean_rows <= it <= lean_rows
 pub type Sight = missing | hidden | clear
 
 // Where a line is in one row, or where it would be if it's missing there.
-pub data Step { x: Int, y: Int, sight: Sight }
+pub data Step { x: Int, y: Row, sight: Sight }
 
 // It has a step for each row, and ends in ink.
 pub data Trail { steps: List<Step> }
@@ -21,7 +21,7 @@ pub data Trail { steps: List<Step> }
 pub type Direction = up | down
 
 // It has room for a few measurements beyond a Position.
-type Row = Int where -(1 << 52) <= it <= 1 << 52
+pub type Row = Int where -(1 << 53) <= it <= 1 << 53
 
 // A trail departs from its lean by a pixel at most once in this many rows, so that a slur can't
 // lead it astray.
@@ -104,7 +104,25 @@ pub fn Trail.is_bare(self, top: Row, bottom: Row) -> Bool {
   8 * @steps.count(step => top <= step.y < bottom and step.sight is :clear) >= 7 * (bottom - top)
 }
 
-// Says whether it ends within a space and a half of row y.
-pub fn Trail.ends_near(self, y: Row, space: Measure) -> Bool {
-  @steps.last() is some(end) and y - 3 * space / 2 <= end.y <= y + 3 * space / 2
+// Says whether the line stops within a space and a half of row y. The trail itself may have gone on
+// across a break, to a mark that stands clear of the line.
+pub fn Trail.stops_near(self, y: Row, space: Measure) -> Bool {
+  end = @steps.last() else return false
+  y - 3 * space / 2 <= end.y <= y + 3 * space / 2 or @breaks_off_near(y, space)
+}
+
+// Says whether it has a break that may be the end of the line. That's any break within a quarter of
+// a space of row y, or one that's too long for wear and begins in the space and a half beyond.
+pub fn Trail.breaks_off_near(self, y: Row, space: Measure) -> Bool {
+  start = @steps.first() else return false
+  at_y = (y - start.y).abs()
+  var break_size = 0
+  for at, step in @steps {
+    break_size = if step.sight is :missing { break_size + 1 } else { 0 }
+    is_at_y = break_size > 0 and (at - at_y).abs() <= space / 4
+    is_beyond = break_size > leeway(space) and 0 <= at - leeway(space) - at_y <= 3 * space / 2
+    if is_at_y or is_beyond { return true }
+  }
+
+  false
 }
