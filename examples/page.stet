@@ -136,6 +136,19 @@ pub fn Page.spoil(edit self, edit rng: random.Rng, dust: F64, holes: F64) {
   }
 }
 
+// Tints the paper with one of the four palest grays of an 8 by 8 ordered dither.
+pub fn Page.tint(edit self, edit rng: random.Rng, gray: Int) {
+  (first_x, first_y) = (rng.below(8), rng.below(8))
+  for (across, down) in [(0, 0), (4, 4), (4, 0), (0, 4)][..gray] {
+    for y in (first_y + down) % 8..@height by 8 {
+      for x in (first_x + across) % 8..@width by 8 {
+        edit owner = @owners[y * @width + x]
+        if owner == nobody { owner = anybody }
+      }
+    }
+  }
+}
+
 pub fn Page.scan(self) -> Band {
   rows = List.filled_by(@height, y => {
     var row = List.filled(row_size(@width), u8(0))

@@ -1,7 +1,7 @@
 // Tinted paper, which scans as a regular pattern of dots.
 
 import ./bordered { describe }
-import ./plain { cut_plain, staves_at, ten_tops }
+import ./plain { cut_plain, listing, rule_lines, staves_at, ten_tops }
 
 test "ten staves are found among dots, wherever those fall" {
   set_time_limit(120s)
@@ -19,4 +19,17 @@ test "ten staves are found among dots, wherever those fall" {
       expect strips[at].picture.is_black(x, top) and strips[at].picture.is_black(x, top + 81)
     }
   }
+}
+
+test "lines that have worn into dashes as small as dots are still staves" {
+  var page = staves_at([400, 660])
+  for x in 203..2279 by 4 { page.box(x, 0, x + 1, 3508, is_black: false) }
+  expect listing(page) == "1 in 400-481, 1 in 660-741"
+}
+
+test "a left-hand line that has worn into such dashes still keeps a one-line staff with its system" {
+  var page = staves_at([400, 860])
+  for y in 400..720 by 4 { page.box(200, y, 202, y + 3) }
+  rule_lines(edit page, 200, 2280, 720, count: 1)
+  expect listing(page) == "1 in 400-721, 1 in 860-941"
 }

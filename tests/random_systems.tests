@@ -1,7 +1,9 @@
 // Random pages with every way of joining staves, staves of every length, curl and large damage.
 
 import random { Rng }
+import ./bordered { strips_of }
 import ./outcome { summary }
+import /examples/canvas { Canvas }
 import /examples/engraver { brace, bracket, left_line, lines, staff, words }
 import /examples/page { Page, Scanner, Side, anybody }
 
@@ -103,6 +105,16 @@ test "on a wide page that curls, the systems are the same" {
   var score = random_score(edit rng, width: 120.0)
   curl(edit score.page, edit rng)
   expect_whole_systems(score, edit rng)
+}
+
+test "on dithered paper, the systems are the same, with a reach or without" {
+  gray = each(1..=4)
+  var rng = random.new(100 * gray + each(0..20))
+  var score = random_score(edit rng, width: 70.0)
+  score.page.tint(edit rng, gray)
+  strips = strips_of(Canvas.of(score.page), reach: if rng.chance(0.3) { 20 } else { 0 })
+  expect strips.filter(strip => not strip.is_border).map(strip => strip.staff_count)
+    == score.systems.map(system => system.tops.size)
 }
 
 test "damage at the staves' left ends doesn't part them" {
