@@ -27,6 +27,7 @@ A *space* is the distance from one line of a staff to the next.
 - A gap runs the whole width of the page, as if each staff did, and beyond its ends a staff runs parallel to the longest one next to the gap. So a mark that reaches from one staff's level to the next one's is cut, even in the margin.
 - A cut that has to pass through ink crosses as little as it can. But it spares whatever a left-hand line leads to, such as a drum's one-line staff, which isn't counted as a staff. If that line is at least 3 spaces long, a break of up to a space in it counts as ink too.
 - Rows are held until their strip comes out, so a long stretch with no staves, or one very long system, is all held. Its border strips still come out as it goes.
+- Staves are found and traced without the specks, and so are lines on ruled paper. But a speck counts as a dash of a worn line if there's ink at both its ends, beyond a break of up to 2 pixels to the left and right, or of 1 above and below.
 - Dust is ink, so it's kept, and it can make a strip's rectangle larger.
 - A page with ink but no staves is one music strip, unless a height limit divides it, and one that's blank apart from its border has none.
 - Music is cut as if the border were white paper, except where the border may hide a left-hand line. Border ink counts as line from three quarters of a space outside a left end of a staff that's next to the gap, or of one that the border reaches.

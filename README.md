@@ -83,6 +83,13 @@ The *height limit* is a number of rows, and lasts from page to page. With 0, whi
 - A staff that isn't found is only kept from being divided if a left-hand line joins it to one that is, and it begins level with that one. Otherwise it's treated like a title, and if it's bare and its spaces are over 40 rows, its lines can be parted.
 - A long rule that begins at a border which hides the system's left ends is taken for a one-line staff, and stays with the system.
 
+## Dust and dither
+**The rule.** A *speck* is a piece of ink that fits in 3 by 3 pixels, and touches no other ink by a side or a corner. Staves are looked for as if the specks weren't there, so lightly dithered paper gives the same systems as white. Specks are still kept.
+
+**The rule's limits**
+- Its size is in pixels, whatever the resolution. Specks that touch each other can make a larger mark.
+- Specks with only a pixel or two between them are taken for the dashes of a worn line, so staves may not be found in a darker dither.
+
 ## Other limits
 - A title goes with the first system, and a footer with the last, unless a height limit divides them off.
 - An ossia, or another small staff that no line joins to its system, gets a strip of its own.
@@ -129,7 +136,7 @@ A cutter that never cut at all, never found a border or never divided a strip wo
 The proofs trust Stet's standard library, including one assumed fact about its sort.
 
 ## What's only tested
-- Finding and measuring staves, and so that staves which a reader sees as joined are the ones that the proofs keep together. Random pages try lines, braces and brackets, staves of unequal length, curl, ruled paper, marks and crops above the line, incipits, and tears, blots and missing pieces at the left ends.
+- Finding and measuring staves, and so that staves which a reader sees as joined are the ones that the proofs keep together. Random pages try lines, braces and brackets, staves of unequal length, curl, dither, ruled paper, marks and crops above the line, incipits, and tears, blots and missing pieces at the left ends.
 - Which ink is border, and that the music is then as on a clean page. The tests try frames, and shadows that lean, taper, wave and stop, with fringe, pinholes and marks that run into them.
 - That a border which is a space clear joins nothing, and that a hidden line keeps its staves when it passes short ones, is on ruled paper, or leads to a staff that isn't found.
 - That a staff which isn't found, such as a drum's one line, stays with the system that a line joins it to, with a height limit or without.
@@ -151,6 +158,7 @@ All the test pages are drawn by a program, with tilt, curl, dust and wear, at 5 
 | src/music.stet | Cutting what's left into systems |
 | src/pieces.stet, division.stet, extent.stet | Dividing a tall strip, choosing where, and the rows that have to stay whole |
 | src/sheet.stet, band.stet, strip.stet | The proved code that holds, splits and crops ink |
+| src/speck.stet | Telling dust and dither from print |
 | src/finder.stet, staff.stet | Finding and tracing staves |
 | src/layout.stet, outline.stet, left_line.stet, hidden_line.stet, trail.stet | Grouping staves into systems |
 | src/route.stet, grid.stet | The winding cut |

@@ -148,6 +148,18 @@ pub fn Band.blacken(edit self, x: Int, y: Int) {
   if 0 <= x < 8 * row.size and not is_black_at(row, x) { flip(edit row, x) }
 }
 
+pub fn Band.whiten(edit self, x: Int, y: Int) {
+  claim every other_x: Int, other_y: Int {
+    @has(other_x, other_y) == ((old self).has(other_x, other_y) and (other_x != x or other_y != y))
+  }
+
+  claim every size: Int {
+    if (old self).has_rows_of(size) { @has_rows_of(size) }
+  }
+
+  if @is_black(x, y) { flip(edit @rows[y - @top], x) }
+}
+
 // Blackens each of its pixels that's black in `other`.
 pub fn Band.add(edit self, other: Band) {
   claim @top == old @top and @rows.size == old @rows.size

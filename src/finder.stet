@@ -3,7 +3,8 @@
 // It watches every eighth column for five thin, evenly spaced marks. Tilt makes no difference to
 // those. Each such clue is then traced, to see whether it's part of a staff.
 
-import ./band { Band, is_black_at }
+import ./band { Band }
+import ./speck { newly_judged }
 import ./staff { Section, Staff, nearest, tolerance, trace }
 
 const column_step = 8
@@ -33,18 +34,18 @@ pub fn Finder.new(page_width: Size) -> Finder {
   Finder { page_width, columns, clues: Deque(), rows_needed: 0 }
 }
 
-// Looks at the newest row of `ink`, and returns the staves that can now be told. It has to be
-// called once for each row. If the page is over, nothing waits for more rows.
+// Looks at the newest row of `ink` that's free of specks, and returns the staves that can now be
+// told. It has to be called once for each row. If the page is over, nothing waits for more rows.
 pub fn Finder.look_at_row(edit self, ink: Band, is_page_over: Bool = false) -> List<Staff> {
-  require ink.rows.size > 0
-
   claim @page_width == old @page_width and every staff in result { staff.right() < @page_width }
 
-  (y, row) = (ink.bottom() - 1, ink.rows[ink.rows.size - 1][..])
-  for at in 0..@columns.size {
-    x = at * column_step
-    if @columns[at].add_pixel(y, is_black_at(row, x)) is some(section) {
-      @clues.push_back(Clue { x, section })
+  (first, end) = newly_judged(ink, is_page_over)
+  for y in first..end {
+    for at in 0..@columns.size {
+      x = at * column_step
+      if @columns[at].add_pixel(y, ink.is_black(x, y)) is some(section) {
+        @clues.push_back(Clue { x, section })
+      }
     }
   }
 

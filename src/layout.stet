@@ -9,10 +9,15 @@ import ./left_line {
 }
 import ./outline { Outline }
 import ./route { find_cut }
+import ./speck { newly_judged, specks_from }
 
 pub type Layout {
   pub readonly page_width: Size,
   finder: Finder,
+
+  // The ink that isn't yet in a strip, without its specks, except for the dashes of worn lines.
+  // Staves and lines are traced in this, so that dust and dither can't lead them astray.
+  print: Band = Band {},
 
   // The staves of the system that the next strip will have.
   pub readonly system: List<Outline>,
@@ -27,6 +32,7 @@ pub type Layout {
   pub readonly is_page_over: Bool = false,
 }
   claim @page_width > 0 and @finder.page_width == @page_width
+  claim @print.has_rows_of(row_size(@page_width)) and @print.is_within(@page_width)
   claim have_width(@system, @page_width) and have_width(@waiting, @page_width)
 
 // The staves that have been found, and aren't yet in a strip.
@@ -60,6 +66,7 @@ pub fn Layout.new(page_width: Size) -> Layout {
 // Looks at the newest row of `ink`. It has to be called once for each row.
 pub fn Layout.look_at_row(edit self, ink: Band, is_page_over: Bool) {
   require ink.rows.size > 0
+  proved require ink.has_rows_of(row_size(@page_width)) and ink.is_within(@page_width)
 
   claim @system == old @system and @is_page_over == is_page_over and @page_width == old @page_width
   claim every staff in old @waiting { @waiting.has(staff) }
@@ -70,13 +77,30 @@ pub fn Layout.look_at_row(edit self, ink: Band, is_page_over: Bool) {
   }
 
   @is_page_over = is_page_over
-  found = @finder.look_at_row(ink, is_page_over)
+  add_to_print(edit @print, ink, @page_width, is_page_over)
+  found = @finder.look_at_row(@print, is_page_over)
   if found.is_empty() { return }
 
   // On a tilted page, staves aren't always found in order.
   center = @page_width / 2
-  @waiting.append(found.map(staff => Outline.of(staff, ink, @page_width)))
+  @waiting.append(found.map(staff => Outline.of(staff, @print, @page_width)))
   @waiting.sort_by(staff => staff.tops[center])
+}
+
+// Copies the newest row of `ink`, and erases the specks that can now be told.
+fn add_to_print(edit print: Band, ink: Band, width: Size, is_page_over: Bool) {
+  proved require ink.rows.size > 0 and ink.has_rows_of(row_size(width)) and ink.is_within(width)
+  proved require print.has_rows_of(row_size(width)) and print.is_within(width)
+
+  claim print.has_rows_of(row_size(width)) and print.is_within(width)
+
+  print.rows.push(ink.rows[ink.rows.size - 1])
+  (first, end) = newly_judged(ink, is_page_over)
+  for y in first..end {
+    for speck in specks_from(ink, y, width) {
+      if not speck.is_dash(ink) { speck.erase_from(edit print) }
+    }
+  }
 }
 
 // Returns the next cut, if the rows so far decide it. It has to be made before this is called
@@ -134,8 +158,9 @@ pub fn Layout.next_parting(edit self, ink: Band, border: Band) -> Parting? {
 
     rest = @waiting.split_off(level_size(@waiting))
     level = replace(edit @waiting, rest)
-    if gap is some(open) and cut_between(@system, level, open, ink, border) is some(cut) {
+    if gap is some(open) and cut_between(@system, level, open, ink, @print, border) is some(cut) {
       proof spares_staves(cut, open, @system, level + @waiting)
+      _ = @print.remove_above(cut)
       parting = Parting {
         cut,
         system: replace(edit @system, level),
@@ -186,9 +211,16 @@ fn level_size(staves: [Outline]) -> Size {
 }
 
 // Returns the cut between a system and the staves below it, or none if they belong together.
-fn cut_between(system: [Outline], level: [Outline], gap: Gap, ink: Band, border: Band) -> Cut? {
+fn cut_between(
+  system: [Outline],
+  level: [Outline],
+  gap: Gap,
+  ink: Band,
+  print: Band,
+  border: Band,
+) -> Cut? {
   proved require gap.is_open() and have_width(system + level, gap.tops.size)
-  proved require level.size > 0 and ink.is_within(gap.tops.size)
+  proved require level.size > 0 and ink.is_within(gap.tops.size) and print.is_within(gap.tops.size)
 
   claim if result is some(cut) {
     gap.contains(cut)
@@ -204,7 +236,7 @@ fn cut_between(system: [Outline], level: [Outline], gap: Gap, ink: Band, border:
   // Any staff's line counts, since it may pass a short staff on its way to one that's farther down.
   if system.any(staff => is_joined_across(gap, staff, ink)) { return none }
   if level.any(staff => is_joined_across(gap, staff, ink)) { return none }
-  if system.any(staff => leads_to(staff, level[0], gap, ink)) { return none }
+  if system.any(staff => leads_to(staff, level[0], gap, print)) { return none }
 
   // A line that stops short may lead to a staff that wasn't recognized, such as a drum's one line.
   // So the cut may neither slip through a break in that line, nor tear it for being thin.
