@@ -136,6 +136,19 @@ pub fn Page.spoil(edit self, edit rng: random.Rng, dust: F64, holes: F64) {
   }
 }
 
+// Tries to add some specks of up to 3 by 3 pixels, and leaves out any that would touch other ink.
+pub fn Page.scatter_specks(edit self, edit rng: random.Rng, count: Int) {
+  for _ in 0..count {
+    (width, height) = (rng.between(1, 3), rng.between(1, 3))
+    (left, top) = (rng.between(1, @width - width - 1), rng.between(1, @height - height - 1))
+    starts = List.filled_by(height + 2, row => (top - 1 + row) * @width + left - 1)
+    if starts.any(at => @owners[at..at + width + 2].any(owner => owner != nobody)) { continue }
+    for start in starts[1..height + 1] {
+      for at in start + 1..=start + width { @owners[at] = anybody }
+    }
+  }
+}
+
 // Tints the paper with one of the four palest grays of an 8 by 8 ordered dither.
 pub fn Page.tint(edit self, edit rng: random.Rng, gray: Int) {
   (first_x, first_y) = (rng.below(8), rng.below(8))
