@@ -4,7 +4,7 @@
 - **Should a blank band be measured in spaces, and not in rows?** It's 40 rows at any resolution, as the ticket says. At 600 dpi that's about one space, so a strip that's too tall can lose lyrics or dynamics that lie close to its staff, to a piece of their own.
 
 ## Rules that must always hold
-1. Every black pixel of the page is in exactly one strip, music or border, at the place where it was scanned, and no strip has ink that the page didn't.
+1. Every black pixel of the page, dust and dither included, is in exactly one strip, music or border, at the place where it was scanned, and no strip has ink that the page didn't.
 2. Staves that are joined by a line at their left are never separated, whatever is written above them and even if a border touches or hides that line, and no staff is ever cut. That outranks the height limit.
 3. If the ink of two music strips touches, both are flagged as torn, and no others are. A music strip is flagged as touching border just if its ink touches border ink. A border strip has no staves and no flags.
 4. A cut only passes through ink if the gap between the systems has no way around it. A break in a left-hand line isn't a way.
@@ -13,6 +13,7 @@
 7. No border strip has ink from beyond the reach, and no border carries over to the next page. With a reach of 0 there's no border.
 8. A strip that fits the height limit comes out just as it would with no limit, and so does every border strip.
 9. A strip's pieces together have just the ink that it had.
+10. Loose specks never move a larger mark to another line of music. README.md says what a speck is.
 
 ## Other rules
 A *space* is the distance from one line of a staff to the next.
@@ -27,7 +28,7 @@ A *space* is the distance from one line of a staff to the next.
 - A gap runs the whole width of the page, as if each staff did, and beyond its ends a staff runs parallel to the longest one next to the gap. So a mark that reaches from one staff's level to the next one's is cut, even in the margin.
 - A cut that has to pass through ink crosses as little as it can. But it spares whatever a left-hand line leads to, such as a drum's one-line staff, which isn't counted as a staff. If that line is at least 3 spaces long, a break of up to a space in it counts as ink too.
 - Rows are held until their strip comes out, so a long stretch with no staves, or one very long system, is all held. Its border strips still come out as it goes.
-- Staves are found and traced without the specks, and so are lines on ruled paper. But a speck counts as a dash of a worn line if there's ink at both its ends, beyond a break of up to 2 pixels to the left and right, or of 1 above and below.
+- A speck is a dash of a worn line if two thirds of the 15 columns around it have ink at its level. So is one in an upright line that's as full, with a break of just a pixel at each end. Dashes count when staves and lines are traced, but don't steer a cut.
 - Dust is ink, so it's kept, and it can make a strip's rectangle larger.
 - A page with ink but no staves is one music strip, unless a height limit divides it, and one that's blank apart from its border has none.
 - Music is cut as if the border were white paper, except where the border may hide a left-hand line. Border ink counts as line from three quarters of a space outside a left end of a staff that's next to the gap, or of one that the border reaches.

@@ -84,11 +84,12 @@ The *height limit* is a number of rows, and lasts from page to page. With 0, whi
 - A long rule that begins at a border which hides the system's left ends is taken for a one-line staff, and stays with the system.
 
 ## Dust and dither
-**The rule.** A *speck* is a piece of ink that fits in 3 by 3 pixels, and touches no other ink by a side or a corner. Staves are looked for as if the specks weren't there, so lightly dithered paper gives the same systems as white. Specks are still kept.
+**The rule.** A *speck* is a piece of ink that fits in 3 by 3 pixels, and touches no other ink by a side or a corner. Staves and cuts are found as if the specks weren't there. So dust doesn't decide which strip a larger mark goes to, and lightly dithered paper gives the same systems as white. Each speck is kept, whole, in the strip on its side of the cut.
 
 **The rule's limits**
-- Its size is in pixels, whatever the resolution. Specks that touch each other can make a larger mark.
-- Specks with only a pixel or two between them are taken for the dashes of a worn line, so staves may not be found in a darker dither.
+- Its size is in pixels, whatever the resolution. Specks that touch each other can make a larger mark, which does steer the cut. At a low resolution, a staccato dot may be a speck.
+- A speck that lies in a line of ink, like a dash of a worn staff line, counts as part of that line. That can change a measurement by a pixel, and so tip a mark that's just midway between two systems.
+- Specks count toward the three quarters of a line that joins staves at their left ends, so they can join two systems if other ink nearly does.
 
 ## Other limits
 - A title goes with the first system, and a footer with the last, unless a height limit divides them off.
@@ -143,6 +144,7 @@ The proofs trust Stet's standard library, including one assumed fact about its s
 - That a tall strip is divided at the right bands, and that all else comes out just as with no limit, and at the same row. Random pages are compared with a slow model of the rule.
 - That each system gets its own strip, and that a line is only found where there is one.
 - That a cut goes around ink wherever the gap has a way, and leaves loose markings with the nearer system.
+- That specks move no other ink, and aren't torn. Random pages are cut with them and without.
 - That strips come out in order and in time, and that a long scan holds few rows and takes no more memory than a short one.
 - How tightly strips are cropped, their staff counts, and the C++ class.
 

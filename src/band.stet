@@ -209,6 +209,24 @@ pub spec fn Cut.has_above(self, x: Int, y: Int) -> Bool { y < @mask.top or @mask
 
 pub fn Cut.is_above(self, x: Int, y: Int) -> Bool { y < @mask.top or @mask.is_black(x, y) }
 
+// Moves one pixel of a page to the other side of the cut.
+pub fn Cut.move_across(edit self, x: Size, y: Position, width: Size) {
+  proved require x < width and @mask.has_rows_of(row_size(width))
+
+  claim @mask.has_rows_of(row_size(width)) and @mask.bottom() == max((old @mask).bottom(), y + 1)
+  claim every column in 0..width, row: Int {
+    @has_above(column, row) == ((old self).has_above(column, row) != (column == x and row == y))
+  }
+
+  if y < @mask.top {
+    above = List.filled(@mask.top - y, List.filled(row_size(width), u8(0xff)))
+    @mask = Band { top: y, rows: above + @mask.rows }
+  }
+
+  @mask.rows.grow_to(y + 1 - @mask.top, List.filled(row_size(width), u8(0)))
+  flip(edit @mask.rows[y - @mask.top], x)
+}
+
 // Removes the ink that's above the cut, and returns it.
 pub fn Band.remove_above(edit self, cut: Cut) -> Band {
   proved require @rows.is_empty()

@@ -1,6 +1,6 @@
 // Divides the gap between two systems into cells, and turns a route through them into a cut.
 
-import ./band { Band, Cut, Position, flip, has_pixel, is_black_at, row_size }
+import ./band { Band, Cut, Pixel, Position, flip, has_pixel, is_black_at, row_size }
 
 // In column x, a cut may use the rows from `tops[x]` up to `bottoms[x]`.
 // Ink in the first `spared_above` and the last `spared_below` of those is only torn as a last
@@ -26,6 +26,10 @@ pub fn Gap.bottom(self) -> Position {
   claim @bottoms.has(result) and every bottom in @bottoms { bottom <= result }
 
   @bottoms.max() else never
+}
+
+pub fn Gap.has(self, pixel: Pixel) -> Bool {
+  0 <= pixel.x < @tops.size and @tops[pixel.x] <= pixel.y < @bottoms[pixel.x]
 }
 
 // Everything above the gap is above the cut, and nothing below the gap is.

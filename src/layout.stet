@@ -8,7 +8,7 @@ import ./left_line {
   Edge, is_joined_across, is_loose_across, leads_to, line_length, margin, mend_lines,
 }
 import ./outline { Outline }
-import ./route { find_cut }
+import ./route { find_cut_past_specks }
 import ./speck { newly_judged, specks_from }
 
 pub type Layout {
@@ -16,7 +16,7 @@ pub type Layout {
   finder: Finder,
 
   // The ink that isn't yet in a strip, without its specks, except for the dashes of worn lines.
-  // Staves and lines are traced in this, so that dust and dither can't lead them astray.
+  // Staves, lines and cuts are traced in this, so that dust and dither can't lead them astray.
   print: Band = Band {},
 
   // The staves of the system that the next strip will have.
@@ -240,7 +240,7 @@ fn cut_between(
 
   // A line that stops short may lead to a staff that wasn't recognized, such as a drum's one line.
   // So the cut may neither slip through a break in that line, nor tear it for being thin.
-  var mended = copy ink
+  var mended = copy print
   for staff in system { restore_lines(edit mended, border, gap, staff) }
   for staff in level { restore_lines(edit mended, border, gap, staff) }
   for staff in system { mend_lines(edit mended, staff, gap, :down) }
@@ -248,7 +248,7 @@ fn cut_between(
   spared_above = longest_line(system, gap, mended, from: :top)
   spared_below = longest_line(level, gap, mended, from: :bottom)
   cell_size = max(1, (level[0].span + 8) / 16)  // This is a quarter of a space.
-  find_cut(mended, Gap { ..gap, spared_above, spared_below }, cell_size)
+  find_cut_past_specks(mended, ink, Gap { ..gap, spared_above, spared_below }, cell_size)
 }
 
 // Returns how many rows the staves' left-hand lines reach into a gap.

@@ -6,19 +6,58 @@
 
 import ./band { Band, Cut, row_size }
 import ./grid { CellSize, Gap, Grid, Spot, straight_step }
+import ./speck { Speck, specks_reaching }
+
+// Returns the cut that `print` would have with no specks, except that it passes to one side of each
+// of the specks in `ink`. So they neither steer it nor get torn.
+pub fn find_cut_past_specks(take print: Band, ink: Band, gap: Gap, cell_size: CellSize) -> Cut? {
+  proved require print.is_within(gap.tops.size)
+
+  claim if result is some(cut) { is_cut_of(gap, cut) }
+
+  width = gap.tops.size
+  for speck in specks_reaching(print, gap.tops.min() else never, gap.bottom(), width) {
+    speck.erase_from(edit print)
+  }
+
+  var cut = try find_cut(print, gap, cell_size)
+  for speck in specks_reaching(ink, cut.mask.top, cut.mask.bottom(), width) {
+    pass_by(edit cut, speck, gap)
+  }
+
+  cut
+}
+
+// Puts all of a speck on one side of the cut, if the gap has room.
+fn pass_by(edit cut: Cut, speck: Speck, gap: Gap) {
+  proved require is_cut_of(gap, cut)
+
+  claim is_cut_of(gap, cut)
+
+  // If some of it is outside the gap, that part can't move, and so decides the side.
+  decider = speck.pixels.first_where(pixel => not gap.has(pixel)) else speck.pixels[0]
+  is_above = cut.is_above(decider.x, decider.y)
+  for pixel in speck.pixels {
+    if gap.has(pixel) and cut.is_above(pixel.x, pixel.y) != is_above {
+      cut.move_across(pixel.x, pixel.y, gap.tops.size)
+    }
+  }
+}
+
+spec fn is_cut_of(gap: Gap, cut: Cut) -> Bool {
+  gap.contains(cut)
+    and cut.mask.has_rows_of(row_size(gap.tops.size))
+    and gap.reaches(cut.mask.top + cut.mask.rows.size)
+}
 
 // Returns none if the gap is closed somewhere.
 //
 // Most gaps have a white route that's `cell_size` pixels wide, which is far quicker to find. So it
 // only searches pixel by pixel if there's none.
-pub fn find_cut(ink: Band, gap: Gap, cell_size: CellSize) -> Cut? {
+fn find_cut(ink: Band, gap: Gap, cell_size: CellSize) -> Cut? {
   proved require ink.is_within(gap.tops.size)
 
-  claim if result is some(cut) {
-    gap.contains(cut)
-      and cut.mask.has_rows_of(row_size(gap.tops.size))
-      and gap.reaches(cut.mask.top + cut.mask.rows.size)
-  }
+  claim if result is some(cut) { is_cut_of(gap, cut) }
 
   for x, top in gap.tops {
     if top >= gap.bottoms[x] { return none }

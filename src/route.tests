@@ -95,6 +95,7 @@ fn has_bridge(ink: Band, width: Int) -> Bool {
 }
 
 test "a cut stays in the gap, and only tears ink that bridges it" {
+  is_past_specks = each(false, true)
   var rng = random.new(1), bridges = 0
   for _ in 0..3000 {
     (width, height, density) = (rng.between(1, 30), rng.between(3, 20), rng.float() / 2.0)
@@ -105,7 +106,14 @@ test "a cut stays in the gap, and only tears ink that bridges it" {
 
     var lower = sketch(0, lines.map(line => line[..]))
     is_bridged = has_bridge(lower, width)
-    cut = find_cut(lower, level_gap(width, 1, height - 1), rng.between(1, 4)) else panic("no cut")
+    (gap, cell_size) = (level_gap(width, 1, height - 1), rng.between(1, 4))
+    found = if is_past_specks {
+      find_cut_past_specks(lower, lower, gap, cell_size)
+    } else {
+      find_cut(lower, gap, cell_size)
+    }
+
+    cut = found else panic("no cut")
     for x in 0..width {
       expect cut.is_above(x, 0) and not cut.is_above(x, height - 1)
     }

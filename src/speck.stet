@@ -3,7 +3,7 @@
 // A speck is a piece of ink that fits in 3 by 3 pixels, and touches no other ink by a side or a
 // corner.
 
-import ./band { Band, Pixel }
+import ./band { Band, Pixel, Position }
 
 const max_size = 3
 
@@ -12,6 +12,7 @@ const rows_to_judge = max_size + 1
 
 // It fits in the columns from `left` to `right`, and the rows from `top` to `bottom`.
 pub data Speck { pixels: List<Pixel>, left: Place, right: Place, top: Place, bottom: Place }
+  where pixels.size > 0
 
 // A row or a column that's in a band, or beside it.
 type Place = Int where -(1 << 60) <= it <= 1 << 60
@@ -24,6 +25,14 @@ pub fn specks_from(ink: Band, y: Int, width: Size) -> List<Speck> {
     if is_first and speck_at(ink, x, y) is some(speck) { specks.push(speck) }
   }
 
+  specks
+}
+
+// Returns all the specks that have ink in the rows from `top` up to `bottom`, and perhaps some that
+// end just above.
+pub fn specks_reaching(ink: Band, top: Position, bottom: Int, width: Size) -> List<Speck> {
+  var specks = List<Speck>()
+  for y in top - (max_size - 1)..bottom { specks.append(specks_from(ink, y, width)) }
   specks
 }
 
@@ -49,13 +58,17 @@ fn speck_at(ink: Band, x: Place, y: Place) -> Speck? {
   speck
 }
 
-// Says whether it may be what's left of a worn line. Then there's ink at both its ends, beyond a
-// break of up to 2 pixels to the left and right, or of 1 above and below. A dither's dots are
-// farther apart than that, and so are a staff's lines.
+// Says whether it may be what's left of a worn line, which has ink in two thirds of the 15 columns
+// or rows around it. Few rows below it have arrived, so an upright line also has to go on just a
+// pixel beyond each end.
 pub fn Speck.is_dash(self, ink: Band) -> Bool {
-  (@has_ink_in(ink, column: @left - 2) or @has_ink_in(ink, column: @left - 3))
-      and (@has_ink_in(ink, column: @right + 2) or @has_ink_in(ink, column: @right + 3))
-    or (@has_ink_along(ink, row: @top - 2) and @has_ink_along(ink, row: @bottom + 2))
+  var columns = 0, rows = 0
+  for at in 0..15 { columns += Int(@has_ink_in(ink, column: @left - 7 + at)) }
+  if @has_ink_along(ink, row: @top - 2) and @has_ink_along(ink, row: @bottom + 2) {
+    for at in 0..15 { rows += Int(@has_ink_along(ink, row: @bottom + 2 - at)) }
+  }
+
+  max(columns, rows) >= 10
 }
 
 fn Speck.has_ink_in(self, ink: Band, column: Int) -> Bool {

@@ -1,9 +1,7 @@
 import ./sketch { sketch }
 
 fn all_specks(lines: [Str]) -> List<Speck> {
-  List
-    .filled_by(lines.size, y => specks_from(sketch(0, lines), y, lines[0].size))
-    .flat_map(row => row)
+  specks_reaching(sketch(0, lines), 0, lines.size, lines[0].size)
 }
 
 fn sizes(lines: [Str]) -> List<Int> { all_specks(lines).map(speck => speck.pixels.size) }
@@ -23,9 +21,20 @@ fn dashes(lines: [Str]) -> List<Bool> {
   all_specks(lines).map(speck => speck.is_dash(sketch(0, lines)))
 }
 
-test "a dash has ink close to both its ends" {
-  expect dashes(["####.##..####"]) == [true]
-  expect dashes(["####.##...####"]) == [false]
-  expect dashes(["####", "....", ".#..", "....", "####"]) == [true]
-  expect dashes(["####", "....", ".#..", "....", "....", "####"]) == [false]
+test "a dash is part of a level line" {
+  expect dashes(["######.##..######"]) == [true]
+  expect dashes(["########.###......"]) == [false]
+  expect not dashes(["#.#.#.#.#.#.#.#.#"]).has(true)
+}
+
+// Turns a picture that's one pixel tall on its end.
+fn upright_dashes(line: Str) -> List<Bool> {
+  dashes(List.filled_by(line.size, y => line[y..y + 1]))
+}
+
+test "a dash is part of an upright line, with a pixel's break at each end" {
+  expect upright_dashes("##########.##.####") == [true]
+  expect upright_dashes("##########.##..####") == [false]
+  expect upright_dashes("##########..##.####") == [false]
+  expect upright_dashes("......####.#.####") == [false]
 }

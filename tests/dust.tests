@@ -50,7 +50,15 @@ fn marked_page(edit rng: Rng) -> Page {
 }
 
 test "however many loose specks there are, all other ink goes where it would without them" {
-  var rng = random.new(each(0..60))
+  expect_unmoved_by_specks(seed: each(0..60))
+}
+
+test "that's so even if a mark is just midway, and specks happen to line up like a worn line's" {
+  expect_unmoved_by_specks(seed: each(154, 3476, 4125))
+}
+
+fn expect_unmoved_by_specks(seed: Int) {
+  var rng = random.new(seed)
   var page = marked_page(edit rng)
   clean = cut_plain(Canvas.of(page))
   page.scatter_specks(edit rng, count: rng.between(10, 100).pow(2))
