@@ -127,3 +127,9 @@ test "a left-hand line joins its staves, however close above it the page is crop
   if rng.chance(0.5) { bracket(edit page, left, top, top + 12.0) }
   expect summary(page) == "2"
 }
+
+test "a left-hand line that's up to a space thick joins its staves" {
+  var page = staves_at([400, 660])
+  page.box(400, 400, 400 + each(15, 16, 20), 742)
+  expect listing(page) == "2 in 400-741"
+}
