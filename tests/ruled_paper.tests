@@ -133,3 +133,47 @@ test "a left-hand line that's up to a space thick joins its staves" {
   page.box(400, 400, 400 + each(15, 16, 20), 742)
   expect listing(page) == "2 in 400-741"
 }
+
+// Draws an upright line whose thickness changes evenly from top to bottom.
+fn draw_pen_line(edit page: Page, edit rng: Rng, x: F64, top: F64, bottom: F64) {
+  thick = between(edit rng, 0.5, 1.0)
+  other = if rng.chance(0.5) { thick } else { between(edit rng, 0.5, 1.0) }
+  for piece in 0..16 {
+    (from, to) = (F64(piece) / 16.0, F64(piece + 1) / 16.0)
+    thickness = thick + (other - thick) * from
+    page.box(x, top + (bottom - top) * from, x + thickness, top + (bottom - top) * to)
+  }
+}
+
+test "a left-hand line of any thickness up to a space joins its staves" {
+  var rng = random.new(each(0..60))
+  var page = random_page(edit rng, max_tilt: 4.0)
+  left = between(edit rng, 10.0, 25.0)
+  draw_pair(edit page, edit rng, left, 14.0, is_ruled: rng.chance(0.7))
+  draw_pen_line(edit page, edit rng, left, 14.0, 30.0)
+  if rng.chance(0.3) { page.tint(edit rng, gray: 4) }
+  expect summary(page) == "2"
+}
+
+test "a worn line of any such thickness keeps a one-line staff with its system" {
+  var rng = random.new(each(0..20))
+  var page = random_page(edit rng, max_tilt: 4.0)
+  lines(edit page, 6.0, 75.0, 14.0)
+  lines(edit page, 6.0, 75.0, 30.0, count: 1)
+  draw_pen_line(edit page, edit rng, 6.0, 14.0, 30.0)
+  page.erase(5.0, 24.0, 8.0, 24.7)
+  page.pen = 2
+  lines(edit page, 6.0, 75.0, 37.0)
+  page.pen = anybody
+  page.stroke([(40.0, 30.0), (42.0, 37.0)], 0.3)
+  expect summary(page) == "1~ ~1"
+}
+
+test "a streak of any such thickness joins nothing" {
+  var rng = random.new(each(0..20))
+  var page = random_page(edit rng, max_tilt: 4.0)
+  page.pen = anybody
+  draw_pair(edit page, edit rng, 10.0, 14.0, is_ruled: true)
+  draw_pen_line(edit page, edit rng, between(edit rng, 10.0, 25.0), -5.0, 70.0)
+  expect summary(page) == "1~ ~1"
+}
