@@ -95,6 +95,7 @@ The *height limit* is a number of rows, and lasts from page to page. With 0, whi
 - A title goes with the first system, and a footer with the last, unless a height limit divides them off.
 - An ossia, or another small staff that no line joins to its system, gets a strip of its own.
 - If damage has cut staves off from their line altogether, by more than 2.5 spaces, the line only joins two of them, and only if it begins and ends within 1.5 spaces of where they do. Three or more are parted, and flagged as torn.
+- On ruled paper, a left-hand line that's much over a space thick joins nothing, and is torn.
 - On ruled paper, a left-hand line is told from a streak by stopping at its staff's top. So a mark that touches the line's top and carries it on for 4 spaces, or off the page, parts the system, with flags. So does a streak within a space of the line. And a streak joins two staves if it has a break at the upper one's top, or the page is cropped within three quarters of a space of that.
 - If more than a quarter of a left-hand line is missing across a gap, its staves are parted with no flag.
 - High notes under an indented line join it to the next if they fill three quarters of the gap below its left end. With notes up to 4 ledger lines, that was a third of made-up pages with a gap of 5 spaces, an eighth with 6, and none with 7.
@@ -137,7 +138,7 @@ A cutter that never cut at all, never found a border or never divided a strip wo
 The proofs trust Stet's standard library, including one assumed fact about its sort.
 
 ## What's only tested
-- Finding and measuring staves, and so that staves which a reader sees as joined are the ones that the proofs keep together. Random pages try lines, braces and brackets, staves of unequal length, curl, dither, ruled paper, marks and crops above the line, incipits, and tears, blots and missing pieces at the left ends.
+- Finding and measuring staves, and so that staves which a reader sees as joined are the ones that the proofs keep together. Random pages try lines, braces and brackets, staves of unequal length, curl, dither, ruled paper, thick lines, marks and crops above the line, incipits, and tears, blots and missing pieces at the left ends.
 - Which ink is border, and that the music is then as on a clean page. The tests try frames, and shadows that lean, taper, wave and stop, with fringe, pinholes and marks that run into them.
 - That a border which is a space clear joins nothing, and that a hidden line keeps its staves when it passes short ones, is on ruled paper, or leads to a staff that isn't found.
 - That a staff which isn't found, such as a drum's one line, stays with the system that a line joins it to, with a height limit or without.

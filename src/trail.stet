@@ -47,26 +47,47 @@ pub fn follow(
 ) -> Trail {
   require rows <= 1 << 52
 
-  var steps = List<Step>(), length = 0, detour = 0, next_turn = 0
+  thickest = space + leeway(space)
+  var runs = List<Run>(), length = 0, detour = 0, next_turn = 0
   for at in 0..rows {
     descent = if direction is :down { at } else { -at }
     (x, y) = (start_x + lean * descent / lean_rows + detour, start_y + descent)
     if nearest_black(ink, x, y, leeway(space)) is some(black) {
-      is_clear = is_thin(ink, black, y, space)
-      steps.push(Step { x, y, sight: if is_clear { :clear } else { :hidden } })
+      width = run_width(ink, black, y, limit: thickest)
+      runs.push(Run { x, y, width })
       length = at + 1
-      if is_clear and black != x and at >= next_turn {
+      if width <= thickest and black != x and at >= next_turn {
         detour += if black < x { -1 } else { 1 }
         next_turn = at + rows_per_turn
       }
     } else {
       if at - length >= space { break }
-      steps.push(Step { x, y, sight: :missing })
+      runs.push(Run { x, y, width: 0 })
     }
   }
 
-  steps.truncate(length)
-  Trail { steps }
+  runs.truncate(length)
+
+  // On a fine line, anything over three quarters of a space wide is a note. But a broad pen's line,
+  // which is over half a space wide in most of its rows, can be a whole space wide by itself.
+  is_broad = 2 * runs.count(run => run.width > space / 2) > runs.size
+  widest_clear = if is_broad { thickest } else { 3 * space / 4 }
+  Trail { steps: runs.map(run => run.as_step(widest_clear)) }
+}
+
+// How wide the ink is where a trail crosses one row.
+data Run { x: Int, y: Row, width: Int }
+
+fn Run.as_step(self, widest_clear: Int) -> Step {
+  sight = if @width == 0 {
+    Sight.missing
+  } else if @width <= widest_clear {
+    :clear
+  } else {
+    :hidden
+  }
+
+  Step { x: @x, y: @y, sight }
 }
 
 fn nearest_black(ink: Band, x: Int, y: Int, reach: Size) -> Int? {
@@ -82,15 +103,15 @@ fn nearest_black(ink: Band, x: Int, y: Int, reach: Size) -> Int? {
   none
 }
 
-// Says whether the run of black at a pixel is at most three quarters of a space wide.
-fn is_thin(ink: Band, x: Int, y: Int, space: Measure) -> Bool {
-  require -(1 << 60) <= x <= 1 << 60
+// Returns the width of the run of black at a pixel, or one more than `limit` if it's wider than
+// that.
+fn run_width(ink: Band, x: Int, y: Int, limit: Int) -> Int {
+  require -(1 << 60) <= x <= 1 << 60 and limit <= 1 << 60
 
-  limit = 3 * space / 4
   var first = x, last = x
   while last - first < limit and ink.is_black(first - 1, y) { first -= 1 }
   while last - first < limit and ink.is_black(last + 1, y) { last += 1 }
-  last - first < limit
+  last - first + 1
 }
 
 // Says whether it has ink in three quarters of the rows from `top` up to `bottom`.
