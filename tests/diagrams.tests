@@ -1,6 +1,12 @@
 // Guitar chord diagrams, and staves that look a little like them.
 
-import ./plain { listing, rule_lines, staves_at }
+import random { Rng }
+import ./bordered { describe }
+import ./outcome { summary }
+import ./plain { cut_plain, listing, rule_lines, staves_at }
+import /examples/canvas { Canvas }
+import /examples/engraver { lines, staff, words }
+import /examples/page { Page, Scanner }
 
 test "chord diagrams that stand side by side stay with their staff" {
   var page = staves_at([400, 800])
@@ -23,4 +29,60 @@ test "a staff that's only as long as two diagrams is a staff" {
   var page = staves_at([400, 920])
   rule_lines(edit page, 200, 442, 660)
   expect listing(page) == "1 in 400-481, 1 in 660-741, 1 in 920-1001"
+}
+
+fn between(edit rng: Rng, low: F64, high: F64) -> F64 { low + (high - low) * rng.float() }
+
+// It has a staff for the first system at 6, and its pen is ready for the second.
+fn begin_page(edit rng: Rng) -> Page {
+  var page = Page.new(70.0, 48.0, Scanner {
+    pixels_per_space: between(edit rng, 8.0, 20.0),
+    tilt_degrees: between(edit rng, -4.0, 4.0),
+  })
+
+  staff(edit page, edit rng, 5.0, 65.0, 6.0)
+  page.pen = 2
+  page
+}
+
+// Draws a diagram whose frets are a space apart, with a name and some finger dots.
+fn draw_diagram(edit page: Page, edit rng: Rng, strings: [F64], top: F64, frets: Int) {
+  (left, right) = (strings[0], strings[strings.size - 1])
+  words(edit page, edit rng, left, right, top - 0.8)
+  lines(edit page, left, right, top, count: frets)
+  for x in strings {
+    page.stroke([(x, top), (x, top + F64(frets - 1))])
+    if rng.chance(0.3) {
+      page.oval(x, top + 0.5 + F64(rng.below(frets - 1)), 0.7, 0.7)
+    }
+  }
+}
+
+test "any row of chord diagrams stays with its staff" {
+  var rng = random.new(each(0..100))
+  var page = begin_page(edit rng), left = between(edit rng, 10.0, 20.0)
+  (string_count, frets, pitch) = (rng.between(4, 7), rng.between(5, 6), between(edit rng, 0.7, 1.2))
+  for _ in 0..rng.between(2, 5) {
+    strings = List.filled_by(string_count, at => left + pitch * F64(at))
+    draw_diagram(edit page, edit rng, strings, top: 25.0, frets)
+    left = strings[string_count - 1] + between(edit rng, 0.6, 2.5)
+  }
+
+  staff(edit page, edit rng, 5.0, 65.0, 34.5)
+  page.spoil(edit rng, dust: between(edit rng, 0.0, 0.0002), holes: between(edit rng, 0.0, 0.01))
+  expect summary(page) == "1 1"
+}
+
+test "a staff isn't taken for diagrams, whether it's full of breaks or of upright lines" {
+  var rng = random.new(each(0..30))
+  var page = begin_page(edit rng)
+  if rng.chance(0.5) {
+    staff(edit page, edit rng, 5.0, 65.0, 24.0)
+    for x in 10..62 by rng.between(6, 9) { page.erase(F64(x), 18.0, F64(x) + 0.6, 34.0) }
+  } else {
+    lines(edit page, 5.0, 65.0, 24.0)
+    for x in 5..=65 by rng.between(1, 3) { page.stroke([(F64(x), 24.0), (F64(x), 28.0)]) }
+  }
+
+  expect describe(cut_plain(Canvas.of(page))) == "1 1"
 }
