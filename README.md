@@ -91,6 +91,13 @@ The *height limit* is a number of rows, and lasts from page to page. With 0, whi
 - A speck that lies in a line of ink, like a dash of a worn staff line, counts as part of that line. That can change a measurement by a pixel, and so tip a mark that's just midway between two systems.
 - Specks count toward the three quarters of a line that joins staves at their left ends, so they can join two systems if other ink nearly does.
 
+## Chord diagrams
+**The rule.** A piece of staff lines that's under 10 spaces long from break to break, and that four or more upright lines cross, is a chord diagram. It doesn't count toward a staff's length, so a row of diagrams is a marking like any other, and goes with the nearer system.
+
+**The rule's limits**
+- Diagrams that touch each other, or one that's 10 spaces long, may be taken for a staff.
+- A staff isn't found if nearly all of it is in such pieces.
+
 ## Other limits
 - A title goes with the first system, and a footer with the last, unless a height limit divides them off.
 - An ossia, or another small staff that no line joins to its system, gets a strip of its own.
@@ -143,7 +150,7 @@ The proofs trust Stet's standard library, including one assumed fact about its s
 - That a border which is a space clear joins nothing, and that a hidden line keeps its staves when it passes short ones, is on ruled paper, or leads to a staff that isn't found.
 - That a staff which isn't found, such as a drum's one line, stays with the system that a line joins it to, with a height limit or without.
 - That a tall strip is divided at the right bands, and that all else comes out just as with no limit, and at the same row. Random pages are compared with a slow model of the rule.
-- That each system gets its own strip, and that a line is only found where there is one.
+- That each system gets its own strip, that a row of chord diagrams doesn't, and that a line is only found where there is one.
 - That a cut goes around ink wherever the gap has a way, and leaves loose markings with the nearer system.
 - That specks move no other ink, and aren't torn. Random pages are cut with them and without.
 - That strips come out in order and in time, and that a long scan holds few rows and takes no more memory than a short one.

@@ -14,6 +14,9 @@ const min_inked = 0.75
 // A staff carries on across a break of up to this many spaces.
 const max_break = 3.0
 
+// The fewest strings that a chord diagram has, as for a ukulele.
+const min_strings = 4
+
 // A staff's real start is looked for within this many spaces of where its trace ends.
 const left_end_reach = 15.0
 
@@ -161,7 +164,8 @@ pub fn Staff.rows_needed(self) -> Int {
   nearest(lowest)
 }
 
-// Says whether the lines that were traced are a staff's, and not text, shading or ledger lines.
+// Says whether the lines that were traced are a staff's, and not text, shading, ledger lines or
+// chord diagrams.
 pub fn Staff.is_real(self, ink: Band) -> Bool {
   if not @is_long_enough() { return false }
 
@@ -178,7 +182,54 @@ pub fn Staff.is_real(self, ink: Band) -> Bool {
   if above > own[4] + 0.05 or below > own[0] + 0.05 { return false }
 
   // Seven or more equally good lines are shading.
-  [-2, -1, 5, 6].count(line => @has_extra_line(ink, line)) < 2
+  if [-2, -1, 5, 6].count(line => @has_extra_line(ink, line)) >= 2 { return false }
+
+  // Chord diagrams only make up a staff's length by standing side by side.
+  F64(@length_without_diagrams(ink)) >= min_inked * min_length * @space()
+}
+
+// Counts its columns, leaving out breaks and chord diagrams. A diagram is a piece between breaks
+// that's too short for a staff, and has four or more strings across it.
+fn Staff.length_without_diagrams(self, ink: Band) -> Int {
+  var length = 0, start = 0
+  for at in 0..=@sections.size {
+    if at < @sections.size and look_at_column(ink, @left + at, @sections[at]).inked > 1 { continue }
+
+    is_short = F64(at - start) < min_length * @space()
+    if not (is_short and @string_count(ink, start, at) >= min_strings) { length += at - start }
+    start = at + 1
+  }
+
+  length
+}
+
+// Counts the upright lines that cross it, in the sections from `start` up to `end`.
+fn Staff.string_count(self, ink: Band, start: Size, end: Size) -> Int {
+  require end <= @sections.size
+
+  var count = 0, was_crossed = false
+  for at in start..end {
+    is_crossed = @is_crossed_at(ink, at)
+    if is_crossed and not was_crossed { count += 1 }
+    was_crossed = is_crossed
+  }
+
+  count
+}
+
+// Says whether three quarters of an upright line is there, within a pixel of one of its sections.
+fn Staff.is_crossed_at(self, ink: Band, at: Size) -> Bool {
+  require at < @sections.size
+
+  section = @sections[at]
+  (top, bottom) = (nearest(section.row_of(0.0)), nearest(section.row_of(4.0)))
+  var inked = 0
+  for y in top..bottom {
+    x = @left + at + nearest(@slope() * (section.middle - F64(y)))
+    inked += Int(ink.is_black(x - 1, y) or ink.is_black(x, y) or ink.is_black(x + 1, y))
+  }
+
+  4 * inked >= 3 * (bottom - top)
 }
 
 // Returns its top line and its bottom one. Tablature has a sixth, beside the five that were traced.
