@@ -97,7 +97,7 @@ fn add_to_print(edit print: Band, ink: Band, width: Size, is_page_over: Bool) {
   print.rows.push(ink.rows[ink.rows.size - 1])
   (first, end) = newly_judged(ink, is_page_over)
   for y in first..end {
-    for speck in specks_from(ink, y, width) {
+    for speck in specks_from(ink, y) {
       if not speck.is_dash(ink) { speck.erase_from(edit print) }
     }
   }

@@ -15,13 +15,12 @@ pub fn find_cut_past_specks(take print: Band, ink: Band, gap: Gap, cell_size: Ce
 
   claim if result is some(cut) { is_cut_of(gap, cut) }
 
-  width = gap.tops.size
-  for speck in specks_reaching(print, gap.tops.min() else never, gap.bottom(), width) {
+  for speck in specks_reaching(print, gap.tops.min() else never, gap.bottom()) {
     speck.erase_from(edit print)
   }
 
   var cut = try find_cut(print, gap, cell_size)
-  for speck in specks_reaching(ink, cut.mask.top, cut.mask.bottom(), width) {
+  for speck in specks_reaching(ink, cut.mask.top, cut.mask.bottom()) {
     pass_by(edit cut, speck, gap)
   }
 

@@ -18,11 +18,16 @@ pub data Speck { pixels: List<Pixel>, left: Place, right: Place, top: Place, bot
 type Place = Int where -(1 << 60) <= it <= 1 << 60
 
 // Returns the specks whose top is in row y.
-pub fn specks_from(ink: Band, y: Int, width: Size) -> List<Speck> {
+pub fn specks_from(ink: Band, y: Int) -> List<Speck> {
   var specks = List<Speck>()
-  for x in ink.black_columns(y, 0, width) {
-    is_first = not (ink.is_black(x - 1, y) or ink.is_black(x, y - 1))
-    if is_first and speck_at(ink, x, y) is some(speck) { specks.push(speck) }
+  if not (ink.top <= y < ink.bottom()) { return specks }
+
+  for at, byte in ink.rows[y - ink.top] {
+    if byte is 0 | 0xff { continue }
+    for x in 8 * at..8 * at + 8 {
+      is_first = ink.is_black(x, y) and not (ink.is_black(x - 1, y) or ink.is_black(x, y - 1))
+      if is_first and speck_at(ink, x, y) is some(speck) { specks.push(speck) }
+    }
   }
 
   specks
@@ -30,9 +35,9 @@ pub fn specks_from(ink: Band, y: Int, width: Size) -> List<Speck> {
 
 // Returns all the specks that have ink in the rows from `top` up to `bottom`, and perhaps some that
 // end just above.
-pub fn specks_reaching(ink: Band, top: Position, bottom: Int, width: Size) -> List<Speck> {
+pub fn specks_reaching(ink: Band, top: Position, bottom: Int) -> List<Speck> {
   var specks = List<Speck>()
-  for y in top - (max_size - 1)..bottom { specks.append(specks_from(ink, y, width)) }
+  for y in top - (max_size - 1)..bottom { specks.append(specks_from(ink, y)) }
   specks
 }
 

@@ -1,8 +1,6 @@
 import ./sketch { sketch }
 
-fn all_specks(lines: [Str]) -> List<Speck> {
-  specks_reaching(sketch(0, lines), 0, lines.size, lines[0].size)
-}
+fn all_specks(lines: [Str]) -> List<Speck> { specks_reaching(sketch(0, lines), 0, lines.size) }
 
 fn sizes(lines: [Str]) -> List<Int> { all_specks(lines).map(speck => speck.pixels.size) }
 
