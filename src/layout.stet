@@ -247,7 +247,10 @@ fn cut_between(
   // Any staff's line counts, since it may pass a short staff on its way to one that's farther down.
   if system.any(staff => is_joined_across(gap, staff, ink)) { return none }
   if level.any(staff => is_joined_across(gap, staff, ink)) { return none }
+
+  // Specks can lead a trail astray, but they may also be what's left of a worn line.
   if system.any(staff => leads_to(staff, level[0], gap, print)) { return none }
+  if system.any(staff => leads_to(staff, level[0], gap, ink)) { return none }
 
   // A line that stops short may lead to a staff that wasn't recognized, such as a drum's one line.
   // So the cut may neither slip through a break in that line, nor tear it for being thin.

@@ -177,3 +177,13 @@ test "a streak of any such thickness joins nothing" {
   draw_pen_line(edit page, edit rng, between(edit rng, 10.0, 25.0), -5.0, 70.0)
   expect summary(page) == "1~ ~1"
 }
+
+test "a worn left-hand line joins its staves, though some of what's left of it is specks" {
+  var page = staves_at([400, 660])
+  page.box(400, 400, 402, 742)
+  for top in 500..640 by 40 {
+    for y in [top, top + 5] { page.box(400, y, 402, y + 2, is_black: false) }
+  }
+
+  expect listing(page) == "2 in 400-741"
+}
