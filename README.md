@@ -103,7 +103,7 @@ The *height limit* is a number of rows, and lasts from page to page. With 0, whi
 - An ossia, or another small staff that no line joins to its system, gets a strip of its own.
 - If damage has cut staves off from their line altogether, by more than 2.5 spaces, the line only joins two of them, and only if it begins and ends within 1.5 spaces of where they do. Three or more are parted, and flagged as torn.
 - On ruled paper, a left-hand line that's much over a space thick joins nothing, and is torn.
-- On ruled paper, a left-hand line is told from a streak by stopping at its staff's top. So a mark that touches the line's top and carries it on for 4 spaces, or off the page, parts the system, with flags. So does a streak within a space of the line. And a streak joins two staves if it has a break at the upper one's top, or the page is cropped within three quarters of a space of that.
+- On ruled paper, a left-hand line is told from a streak by stopping at its staff's top. So a mark that touches the top of the line, or of a bracket beside it, and carries that on for 4 spaces or off the page, parts the system, with flags. So does a streak within a space of the line. And a streak joins two staves if it has a break at the upper one's top, or the page is cropped within about a space of that.
 - If more than a quarter of a left-hand line is missing across a gap, its staves are parted with no flag.
 - High notes under an indented line join it to the next if they fill three quarters of the gap below its left end. With notes up to 4 ledger lines, that was a third of made-up pages with a gap of 5 spaces, an eighth with 6, and none with 7.
 - A stamp or a note in the margin that reaches from one staff's level to the next one's is cut, and flagged as torn.

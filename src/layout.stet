@@ -5,7 +5,7 @@ import ./finder { Finder }
 import ./grid { Gap }
 import ./hidden_line { is_joined_under, is_loose_under, restore_lines }
 import ./left_line {
-  Edge, is_joined_across, is_loose_across, leads_to, line_length, margin, mend_lines,
+  Edge, has_line_ends, is_joined_across, is_loose_across, leads_to, line_length, margin, mend_lines,
 }
 import ./outline { Outline }
 import ./route { find_cut_past_specks }
@@ -155,7 +155,9 @@ pub fn Layout.next_parting(edit self, ink: Band, border: Band) -> Parting? {
 
     gap = if @system.is_empty() { none } else { gap_between(@system, @waiting) }
     if gap is some(open) and not @has_all_above(open.bottom(), ink) { return none }
-    if not @system.all(staff => @has_line_ends(staff, first, ink)) { return none }
+    if gap is some(open) and not @is_page_over {
+      if not @system.all(staff => has_line_ends(staff, first, open, ink)) { return none }
+    }
 
     rest = @waiting.split_off(level_size(@waiting))
     level = replace(edit @waiting, rest)
@@ -190,16 +192,6 @@ proof fn spares_staves(cut: Cut, gap: Gap, upper: [Outline], lower: [Outline]) {
 // Says whether every staff that's above or beside this one has been found.
 fn Layout.is_settled(self, staff: Outline, ink: Band) -> Bool {
   @has_all_above(max(staff.bottoms[0], staff.bottoms[staff.bottoms.size - 1]), ink)
-}
-
-// Says whether enough rows have arrived to tell if the lines outside a staff stop where `next`
-// does. Until then, a shadow that runs on would seem to stop too.
-fn Layout.has_line_ends(self, staff: Outline, next: Outline, ink: Band) -> Bool {
-  proved require staff.tops.size == next.tops.size
-
-  @is_page_over or staff.line_starts.all(x => {
-    x >= staff.left or next.bottoms[x] + 3 * staff.space() / 2 < ink.bottom()
-  })
 }
 
 // Says whether row y has arrived, and no staff that reaches above it is still being traced.

@@ -52,7 +52,7 @@ pub fn is_joined_across(gap: Gap, staff: Outline, ink: Band) -> Bool {
 // Says whether a line that begins at the staff's top runs down across the gap and then across
 // `next`. Ruled paper, an incipit or damage can leave such a line far outside the margin.
 pub fn leads_to(staff: Outline, next: Outline, gap: Gap, ink: Band) -> Bool {
-  proved require gap.is_open() and gap.tops.size == staff.tops.size
+  proved require gap.is_open() and gap.tops.size == staff.tops.size == next.tops.size
 
   space = staff.space()
   staff.line_starts.any(x => {
@@ -65,8 +65,25 @@ pub fn leads_to(staff: Outline, next: Outline, gap: Gap, ink: Band) -> Bool {
 
     // Outside the staff, the blots that hid its end may reach into the gap. But the line has to end
     // where `next` does, or it may be the shadow of the paper's edge.
-    line.is_bare(top + space, next_top - space) and line.stops_near(next_bottom, space)
+    line.is_bare(top + space, next_top - space) and line.stops_near(end_row(next, gap, x), space)
   })
+}
+
+// Says whether enough rows have arrived to tell if the lines outside a staff stop where `next`
+// does. Until then, a shadow that runs on would seem to stop too.
+pub fn has_line_ends(staff: Outline, next: Outline, gap: Gap, ink: Band) -> Bool {
+  proved require gap.tops.size == staff.tops.size == next.tops.size
+
+  staff.line_starts.all(x => {
+    x >= staff.left or end_row(next, gap, x) + 3 * staff.space() / 2 + 1 < ink.bottom()
+  })
+}
+
+// Returns the first row of column x that's below `next`, the staff under the gap.
+fn end_row(next: Outline, gap: Gap, x: Size) -> Int {
+  require x < next.tops.size == gap.tops.size
+
+  gap.bottoms[x] + next.bottoms[x] - next.tops[x]
 }
 
 // Fills in the breaks of any line that runs from the staff's margin into the gap.

@@ -85,7 +85,7 @@ fn has_streak_near(
   require space > 0
 
   // So close to the edge, a line or a bracket would look just the same.
-  if top - ink.top < space / 2 { return false }
+  if top - ink.top < 2 * space / 3 { return false }
 
   for near in max(x - space, 0)..=min(x + space, 1 << 56) by leeway(space) {
     above = follow(ink, near, top + space / 4, :up, rows: 6 * space, space, lean)

@@ -109,7 +109,13 @@ test "a left-hand line joins its staves, whatever stands clear above it" {
 }
 
 test "a line outside its staves joins them, whatever stands clear below it" {
-  var rng = random.new(each(0..30))
+  expect_joined_above_mark(seed: each(0..30))
+}
+
+test "it does so if the mark is only a few rows clear" { expect_joined_above_mark(seed: 96) }
+
+fn expect_joined_above_mark(seed: Int) {
+  var rng = random.new(seed)
   var page = random_page(edit rng, max_tilt: 4.0)
   draw_pair(edit page, edit rng, 15.0, 14.0, is_ruled: false)
   page.stroke([(15.0, 14.0), (15.0, 30.0)], 0.18)
@@ -119,7 +125,15 @@ test "a line outside its staves joins them, whatever stands clear below it" {
 }
 
 test "a left-hand line joins its staves, however close above it the page is cropped" {
-  var rng = random.new(each(0..60))
+  expect_joined_when_cropped(seed: each(0..60))
+}
+
+test "it does so if the crop runs through its bracket's hook" {
+  expect_joined_when_cropped(seed: 179)
+}
+
+fn expect_joined_when_cropped(seed: Int) {
+  var rng = random.new(seed)
   var page = random_page(edit rng, max_tilt: 0.0)
   (left, top) = (between(edit rng, 10.0, 25.0), 0.07 + 3.0 * rng.float().powi(2))
   draw_pair(edit page, edit rng, left, top, is_ruled: rng.chance(0.7))
