@@ -1,8 +1,5 @@
 # Notes
 
-## Open questions
-- **Should a blank band be measured in spaces, and not in rows?** It's 40 rows at any resolution, as the ticket says. At 600 dpi that's about one space, so a strip that's too tall can lose lyrics or dynamics that lie close to its staff, to a piece of their own.
-
 ## Rules that must always hold
 1. Every black pixel of the page, dust and dither included, is in exactly one strip, music or border, at the place where it was scanned, and no strip has ink that the page didn't.
 2. Staves that are joined by a line at their left are never separated, whatever is written above them and even if a border touches or hides that line, and no staff is ever cut. That outranks the height limit.
@@ -22,7 +19,7 @@ A *space* is the distance from one line of a staff to the next.
 - A line, bracket or brace joins staves if it's from 2.5 spaces outside to 1 space inside either one's left end, and at least three quarters of it is there. Any other ink that fills so much of that margin joins them too, since two lines of music in one strip do less harm than half a system.
 - If a staff's left end is in doubt, each possible one counts: under a blot, after a break in its first 15 spaces (as with an incipit), and at a loose piece of its five lines up to 15 spaces farther left.
 - A straight line also joins staves if it's farther in, up to a third of the way along, as on ruled paper. It has to begin at a staff's top, cross that staff and the next, and be whole and bare of notes for seven eighths of the gap. A bar line or an upright pencil stroke can do that too, but not a streak that crosses the staff and runs on above it for about 4 spaces.
-- A note on such a line is anything over three quarters of a space wide. If most of the line is over half a space thick, as from a broad pen, it's anything over a space and a sixth.
+- A note on such a line is anything over three quarters of a space wide. If most of the line is over half a space thick, as from a broad pen, it's anything over a space and a sixth, or a space and 2 pixels if that's more.
 - Such a line stops, whatever is beyond, at any break within a quarter of a space of the staff's top. In the next space and a half, it takes a break of over a sixth of a space, and at least 3 rows.
 - Farther to the right, bar lines alone don't join staves, and a brace that's outside the margin and has no line may not. They're cut, and the strips are flagged.
 - Staves that stand side by side, as a coda does, share a strip and count as one staff.

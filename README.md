@@ -45,7 +45,7 @@ void cut(std::int64_t width, const std::vector<std::vector<std::uint8_t>> &rows)
 - `scorecut::Cutter cutter(width, reach, height_limit)` divides tall strips too, and the reach may be 0. In C, that's `scorecut_Cutter_with_height_limit`.
 - A bad width, reach, height limit or row size throws `std::invalid_argument`. If memory runs out or the library meets a bug, it throws `std::runtime_error`, and that cutter is lost.
 
-The sample page, which is A4 at 300 dpi, takes about 0.13 s, and a hundred of them end to end take under 20 MB. A3 at 600 dpi takes 0.2 s, or 3 s if every cut has to pass through ink. A reach adds about 10 ms to a bordered A4 page, or 20 ms with a deep frame. A height limit adds a few milliseconds to a page.
+The sample page, which is A4 at 300 dpi, takes about 0.13 s, and a hundred of them end to end take under 20 MB. A3 at 600 dpi takes 0.2 s, or 3 s if every cut has to pass through ink. A reach adds about 10 ms to a bordered A4 page, or 20 ms with a deep frame. A height limit adds a few milliseconds to a page, and dither up to 0.1 s at A4. A very tall gap with ink right across it can take far more time and memory than these figures. A3 at 600 dpi, with a staff at the top, one at the bottom and a streak between them, took about 10 s and 650 MB.
 
 ## Borders
 A *space* is the distance from one line of a staff to the next. The *reach* is how many pixels a border can come in from any of the four edges, from 0 to a quarter of the width. With 0, which is the default, nothing is border.
@@ -63,6 +63,7 @@ A *space* is the distance from one line of a staff to the next. The *reach* is h
 **The rule's limits**
 - Its sizes are in pixels, whatever the resolution.
 - Black that's beyond the reach, or that runs for less than 100 pixels along the edge, is music, and can tear or join strips as any ink does. So can the crest of a sharp wave: one of 12 pixels either way has to be at least 120 long.
+- A border is missed if a white line lies between it and the edge, even one that's a pixel wide.
 - Ink that lies along a border or an edge, touching it for 100 pixels, is border. That may be a bracket, or a staff's outer line, and then the staff isn't found. A round blot that's 60 pixels or more across can lose more than 8 pixels too.
 - A mark that's wholly within 8 pixels of the solid part is fringe, so it sets no flag.
 - Only border within three quarters of a space of the staves' left ends is taken to hide a line. A system that's joined only by a brace or bracket that's farther out is parted if the border hides over a quarter of that.
@@ -79,7 +80,7 @@ The *height limit* is a number of rows, and lasts from page to page. With 0, whi
 **The rule's limits**
 - A strip or piece that can't be divided comes out as it is, too tall.
 - A speck of dust ends a blank band, so a very dusty page may stay too tall.
-- A band is 40 rows at any resolution. At 600 dpi that's about a space, so lyrics or dynamics can become a piece of their own.
+- A blank band is 40 rows at any resolution, which is about two spaces at 300 dpi and one at 600. So at either, a height limit can part lyrics or dynamics from their staff, as a piece of their own.
 - A staff that isn't found is only kept from being divided if a left-hand line joins it to one that is, and it begins level with that one. Otherwise it's treated like a title, and if it's bare and its spaces are over 40 rows, its lines can be parted.
 - A long rule that begins at a border which hides the system's left ends is taken for a one-line staff, and stays with the system.
 
@@ -89,7 +90,8 @@ The *height limit* is a number of rows, and lasts from page to page. With 0, whi
 **The rule's limits**
 - Its size is in pixels, whatever the resolution. Specks that touch each other can make a larger mark, which does steer the cut. At a low resolution, a staccato dot may be a speck.
 - A speck that lies in a line of ink, like a dash of a worn staff line, counts as part of that line. That can change a measurement by a pixel, and so tip a mark that's just midway between two systems.
-- Specks count toward the three quarters of a line that joins staves at their left ends, so they can join two systems if other ink nearly does.
+- Specks count toward a left-hand line, so they can join two systems if other ink nearly does.
+- A very faint staff can be missed if much of what's left of it is specks. With a quarter of the ink gone from lines a pixel thick, that was about one made-up page in a hundred.
 
 ## Chord diagrams
 **The rule.** A piece of staff lines that's under 10 spaces long from break to break, and that four or more upright lines cross, is a chord diagram. It doesn't count toward a staff's length, so a row of diagrams is a marking like any other, and goes with the nearer system.
@@ -108,6 +110,9 @@ The *height limit* is a number of rows, and lasts from page to page. With 0, whi
 - High notes under an indented line join it to the next if they fill three quarters of the gap below its left end. With notes up to 4 ledger lines, that was a third of made-up pages with a gap of 5 spaces, an eighth with 6, and none with 7.
 - A stamp or a note in the margin that reaches from one staff's level to the next one's is cut, and flagged as torn.
 - A staff often isn't found if it's struck out, creased along its length, or ruled unevenly by more than a sixth of a space. It then shares a neighbor's strip, with no flag, and isn't counted.
+- A line of music that's nearly all one multi-bar rest may not be found either.
+- Five evenly spaced one-line staves or rules may be taken for a staff, and put two systems in one strip.
+- A picture in line shading may be sliced into strips that each count a staff.
 - Staves that stand side by side share a strip, so facing pages have to be split first.
 
 ## What's proved
