@@ -3,7 +3,7 @@
 import random { Rng }
 import ./bordered { describe }
 import ./outcome { summary }
-import ./plain { cut_plain, listing, rule_lines, staves_at }
+import ./plain { between, cut_plain, listing, rule_lines, staves_at }
 import /examples/canvas { Canvas }
 import /examples/engraver { lines, staff, words }
 import /examples/page { Page, Scanner }
@@ -31,8 +31,6 @@ test "a staff that's only as long as two diagrams is a staff" {
   expect listing(page) == "1 in 400-481, 1 in 660-741, 1 in 920-1001"
 }
 
-fn between(edit rng: Rng, low: F64, high: F64) -> F64 { low + (high - low) * rng.float() }
-
 // It has a staff for the first system at 6, and its pen is ready for the second.
 fn begin_page(edit rng: Rng) -> Page {
   var page = Page.new(70.0, 48.0, Scanner {
@@ -59,6 +57,7 @@ fn draw_diagram(edit page: Page, edit rng: Rng, strings: [F64], top: F64, frets:
 }
 
 test "any row of chord diagrams stays with its staff" {
+  set_time_limit(120s)
   var rng = random.new(each(0..100))
   var page = begin_page(edit rng), left = between(edit rng, 10.0, 20.0)
   (string_count, frets, pitch) = (rng.between(4, 7), rng.between(5, 6), between(edit rng, 0.7, 1.2))

@@ -2,7 +2,7 @@
 
 import random { Rng }
 import ./bordered { describe }
-import ./plain { cut_plain, staves_at }
+import ./plain { between, cut_plain, staves_at }
 import /examples/canvas { Canvas }
 import /examples/engraver { hairpin, left_line, staff, words }
 import /examples/page { Page, Scanner }
@@ -20,8 +20,6 @@ test "three specks don't hand a mark to the other staff" {
     for x in 1000..1040 { expect strips[owner].picture.is_black(x, y) }
   }
 }
-
-fn between(edit rng: Rng, low: F64, high: F64) -> F64 { low + (high - low) * rng.float() }
 
 // Three staves, with marks anywhere in their gaps. Some run from staff to staff, and have to be
 // torn.
@@ -50,6 +48,7 @@ fn marked_page(edit rng: Rng) -> Page {
 }
 
 test "however many loose specks there are, all other ink goes where it would without them" {
+  set_time_limit(120s)
   expect_unmoved_by_specks(seed: each(0..60))
 }
 

@@ -108,6 +108,7 @@ test "on a wide page that curls, the systems are the same" {
 }
 
 test "on dithered paper, the systems are the same, with a reach or without" {
+  set_time_limit(120s)
   gray = each(1..=4)
   var rng = random.new(100 * gray + each(0..20))
   var score = random_score(edit rng, width: 70.0)

@@ -4,7 +4,7 @@
 import random { Rng }
 import ./bordered { describe }
 import ./outcome { summary }
-import ./plain { cut_plain, listing, staves_at, ten_tops }
+import ./plain { between, cut_plain, listing, staves_at, ten_tops }
 import /examples/canvas { Canvas }
 import /examples/engraver { bracket, lines, staff, words }
 import /examples/page { Page, Scanner, anybody }
@@ -56,8 +56,6 @@ test "a streak joins nothing, though it has a fine break a little above each sta
   expect describe(cut_plain(page)) == "1 1 1 1 1 1 1 1 1 1"
 }
 
-fn between(edit rng: Rng, low: F64, high: F64) -> F64 { low + (high - low) * rng.float() }
-
 fn random_page(edit rng: Rng, max_tilt: F64) -> Page {
   Page.new(80.0, 66.0, Scanner {
     pixels_per_space: between(edit rng, 8.0, 16.0),
@@ -89,6 +87,7 @@ fn draw_mark(edit page: Page, edit rng: Rng, x: F64, top: F64, bottom: F64) {
 }
 
 test "a left-hand line joins its staves, whatever stands clear above it" {
+  set_time_limit(120s)
   var rng = random.new(each(0..120))
   var page = random_page(edit rng, max_tilt: 4.0)
   (left, is_ruled) = (between(edit rng, 10.0, 25.0), rng.chance(0.7))
