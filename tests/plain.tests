@@ -20,6 +20,13 @@ pub fn rule_lines(edit page: Canvas, left: Int, right: Int, top: Int, count: Int
 
 pub fn ten_tops() -> List<Int> { List.filled_by(10, at => 400 + 260 * at) }
 
+// Six staves that are joined in pairs, 10 spaces from their left ends.
+pub fn three_pairs(first_top: Int) -> Canvas {
+  var page = staves_at(List.filled_by(6, at => first_top + 260 * at))
+  for top in first_top..first_top + 1560 by 520 { page.box(400, top, 403, top + 342) }
+  page
+}
+
 // Cuts a page with no reach or height limit, and checks that each black pixel is in just one strip.
 pub fn cut_plain(page: Canvas) -> List<Strip> {
   strips = strips_of(page, reach: 0)

@@ -4,17 +4,9 @@
 import random { Rng }
 import ./bordered { describe }
 import ./outcome { summary }
-import ./plain { between, cut_plain, listing, staves_at, ten_tops }
-import /examples/canvas { Canvas }
+import ./plain { between, cut_plain, listing, staves_at, ten_tops, three_pairs }
 import /examples/engraver { bracket, lines, staff, words }
 import /examples/page { Page, Scanner, anybody }
-
-// Six staves that are joined in pairs, 10 spaces from their left ends.
-fn three_pairs(first_top: Int) -> Canvas {
-  var page = staves_at(List.filled_by(6, at => first_top + 260 * at))
-  for top in first_top..first_top + 1560 by 520 { page.box(400, top, 403, top + 342) }
-  page
-}
 
 test "a rehearsal box above a left-hand line doesn't part its system" {
   var page = three_pairs(400)
