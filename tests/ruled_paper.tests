@@ -99,6 +99,75 @@ test "a left-hand line joins its staves, whatever stands clear above it" {
   expect summary(page) == "2 2"
 }
 
+// Draws a system on ruled paper under a mark of any height, which may run off the page. Returns the
+// bottom of its line.
+fn draw_marked_system(
+  edit page: Page,
+  edit rng: Rng,
+  left: F64,
+  count: Int,
+  last_lines: Int,
+) -> F64 {
+  first_top = between(edit rng, 3.0, 22.0)
+  var top = first_top - 10.0
+  for at in 1..=count {
+    top += 10.0
+    lines(edit page, 5.0, 45.0, top, count: if at == count { last_lines } else { 5 })
+  }
+
+  bottom = top + F64(last_lines - 1)
+  page.stroke([(left, first_top), (left, bottom)], 0.18)
+  mark_bottom = first_top - 0.4 - rng.float()
+  draw_mark(edit page, edit rng, left, mark_bottom - between(edit rng, 1.0, 30.0), mark_bottom)
+  bottom
+}
+
+fn tall_page(edit rng: Rng) -> Page {
+  Page.new(50.0, 140.0, Scanner {
+    pixels_per_space: between(edit rng, 8.0, 12.0),
+    tilt_degrees: between(edit rng, -2.0, 2.0),
+  })
+}
+
+test "a left-hand line joins any number of staves, however tall the mark above it is" {
+  set_time_limit(120s)
+  var rng = random.new(each(0..60))
+  var page = tall_page(edit rng)
+  (left, count) = (between(edit rng, 9.0, 16.0), rng.between(2, 10))
+  bottom = draw_marked_system(edit page, edit rng, left, count, last_lines: 5)
+  if rng.chance(0.5) {
+    top = bottom + 0.4 + rng.float()
+    draw_mark(edit page, edit rng, left, top, top + between(edit rng, 1.0, 7.0))
+  }
+
+  expect summary(page) == "{count}"
+}
+
+test "it does so if it goes on to a one-line staff, which isn't found" {
+  set_time_limit(120s)
+  var rng = random.new(each(0..20))
+  var page = tall_page(edit rng)
+  (left, count) = (between(edit rng, 9.0, 16.0), rng.between(2, 5))
+  _ = draw_marked_system(edit page, edit rng, left, count + 1, last_lines: 1)
+  expect summary(page) == "{count}"
+}
+
+test "a streak that's more than a space from a left-hand line doesn't part its system" {
+  set_time_limit(120s)
+  var rng = random.new(each(0..40))
+  var page = random_page(edit rng, max_tilt: 4.0)
+  left = between(edit rng, 14.0, 22.0)
+  page.pen = anybody
+  for top in [14.0, 42.0] {
+    draw_pair(edit page, edit rng, left, top, is_ruled: true)
+    page.stroke([(left, top), (left, top + 16.0)], 0.18)
+  }
+
+  x = left + between(edit rng, 1.4, 3.0) * if rng.chance(0.5) { 1.0 } else { -1.0 }
+  page.stroke([(x, -5.0), (x, 71.0)])
+  expect summary(page) == "2~ ~2"
+}
+
 test "a line outside its staves joins them, whatever stands clear below it" {
   expect_joined_above_mark(seed: each(0..30))
 }
