@@ -1,7 +1,7 @@
 // Streaks and creases, which join nothing though they have breaks or touch notes.
 
 import ./bordered { describe }
-import ./plain { cut_plain, listing, staves_at, ten_tops, three_pairs }
+import ./plain { cut_plain, listing, rule_lines, staves_at, ten_tops, three_pairs }
 import /examples/canvas { Canvas }
 
 // Draws a streak that's two columns wide, from the page's first row to its last.
@@ -52,4 +52,18 @@ test "a left-hand line under a box joins ten staves" {
   page.box(400, 324, 464, 388)
   page.box(403, 327, 461, 385, is_black: false)
   expect listing(page) == "10 in 324-2821"
+}
+
+test "a streak that meets a note on a tilted page is torn at each cut" {
+  var page = Canvas.new(2480, 3508)
+  for top in ten_tops() {
+    for step in 0..104 {
+      rule_lines(edit page, 200 + 20 * step, 220 + 20 * step, top - step)
+    }
+  }
+
+  page.box(600, 0, 601, 3508)
+  page.box(596, 330, 599, 401)
+  page.box(596, 320, 622, 340)
+  expect describe(cut_plain(page)) == "1~ ~1~ ~1~ ~1~ ~1~ ~1~ ~1~ ~1~ ~1~ ~1"
 }
