@@ -1,10 +1,10 @@
 // Random scores, which have the same systems whatever streak or crease runs down them.
 
 import random { Rng }
-import ./bordered { pasted, strips_of }
-import ./plain { between }
+import ./bordered { describe, pasted, strips_of }
+import ./plain { between, cut_plain }
 import /examples/canvas { Canvas }
-import /examples/engraver { left_line, lines, staff }
+import /examples/engraver { left_line, lines, note_head, staff }
 import /examples/page { Page, Scanner }
 import /scorecut { Cutter }
 
@@ -113,6 +113,28 @@ test "nor does one that runs into a black frame, with a reach or without" {
   var page = Canvas.of(score.page)
   page.frame(20)
   expect_same_systems(page, score.systems, reach: each(0, 40))
+}
+
+test "a streak joins nothing, whatever notes touch it" {
+  set_time_limit(120s)
+  var rng = random.new(each(0..100))
+  tilt_degrees = between(edit rng, 2.5, 4.0) * if rng.chance(0.5) { 1.0 } else { -1.0 }
+  scanner = Scanner { pixels_per_space: between(edit rng, 10.0, 20.0), tilt_degrees }
+  var page = Page.new(30.0, 56.0, scanner)
+
+  // It's upright in the scan, so it leans on the paper.
+  (x, lean) = (between(edit rng, 8.0, 9.0), tilt_degrees.to_radians())
+  page.stroke([(x - 33.0 * lean, -5.0), (x + 33.0 * lean, 61.0)], 0.05)
+  for top in [9.0, 23.0, 37.0] {
+    lines(edit page, 2.0, 28.0, top)
+    side = if rng.chance(0.5) { 1.0 } else { -1.0 }
+    stem = x + lean * (top - 28.0) + side * between(edit rng, 0.0, 0.3)
+    pitch = -F64(rng.between(3, 8)) / 2.0
+    note_head(edit page, stem - 0.6 * side, top, pitch)
+    page.stroke([(stem, top + pitch), (stem, top + max(pitch + 3.5, 0.0))])
+  }
+
+  expect describe(cut_plain(Canvas.of(page))) == "1~ ~1~ ~1"
 }
 
 test "a streak that's whole at the first staff delays no strip, whatever breaks it has later" {
