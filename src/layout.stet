@@ -5,11 +5,12 @@ import ./finder { Finder }
 import ./grid { Gap }
 import ./hidden_line { is_joined_under, is_loose_under, restore_lines }
 import ./left_line {
-  Edge, has_line_ends, is_joined_across, is_loose_across, leads_to, line_length, margin, mend_lines,
+  Edge, has_line_ends, is_joined_across, is_loose_across, line_length, margin, mend_lines,
 }
 import ./outline { Outline }
 import ./route { find_cut_past_specks }
 import ./speck { newly_judged, specks_from }
+import ./streak { Streaks }
 
 pub type Layout {
   pub readonly page_width: Size,
@@ -18,6 +19,9 @@ pub type Layout {
   // The ink that isn't yet in a strip, without its specks, except for the dashes of worn lines.
   // Staves, lines and cuts are traced in this, so that dust and dither can't lead them astray.
   print: Band = Band {},
+
+  // Which of the upright lines that cross the current system are streaks.
+  streaks: Streaks = Streaks.new(),
 
   // The staves of the system that the next strip will have.
   pub readonly system: List<Outline>,
@@ -159,11 +163,21 @@ pub fn Layout.next_parting(edit self, ink: Band, border: Band) -> Parting? {
       if not @system.all(staff => has_line_ends(staff, first, open, ink)) { return none }
     }
 
-    rest = @waiting.split_off(level_size(@waiting))
+    size = level_size(@waiting)
+    var proposed: Cut? = none
+    if gap is some(open) and not is_joined_in_margin(@system, @waiting[..size], open, ink, border) {
+      has_line = @streaks.has_line_across(open, @system, @waiting, ink, @print)
+      if not has_line {
+        proposed = cut_between(@system, @waiting[..size], open, ink, @print, border)
+      }
+    }
+
+    rest = @waiting.split_off(size)
     level = replace(edit @waiting, rest)
-    if gap is some(open) and cut_between(@system, level, open, ink, @print, border) is some(cut) {
+    if gap is some(open) and proposed is some(cut) {
       proof spares_staves(cut, open, @system, level + @waiting)
       _ = @print.remove_above(cut)
+      @streaks.begin_system(level)
       parting = Parting {
         cut,
         system: replace(edit @system, level),
@@ -175,6 +189,7 @@ pub fn Layout.next_parting(edit self, ink: Band, border: Band) -> Parting? {
       return parting
     }
 
+    if @system.is_empty() { @streaks.begin_system(level) }
     if @system.is_empty() or gap is not none { @staff_count += 1 }
     @system.append(level)
   }
@@ -213,7 +228,29 @@ fn level_size(staves: [Outline]) -> Size {
   size
 }
 
-// Returns the cut between a system and the staves below it, or none if they belong together.
+// Says whether a line at their left ends joins a system to the staves below it, or could if it ran
+// on under the border.
+fn is_joined_in_margin(
+  system: [Outline],
+  level: [Outline],
+  gap: Gap,
+  ink: Band,
+  border: Band,
+) -> Bool {
+  proved require gap.is_open() and have_width(system + level, gap.tops.size)
+
+  claim result or every staff in system + level { is_loose_across(gap, staff, ink) }
+  claim result or every staff in system + level { is_loose_under(border, gap, staff, ink) }
+
+  if level.any(staff => is_joined_under(border, gap, staff, ink)) { return true }
+  if system.any(staff => is_joined_under(border, gap, staff, ink)) { return true }
+
+  // Any staff's line counts, since it may pass a short staff on its way to one that's farther down.
+  system.any(staff => is_joined_across(gap, staff, ink))
+    or level.any(staff => is_joined_across(gap, staff, ink))
+}
+
+// Returns the cut between a system and the staves below it, or none if the gap is closed.
 fn cut_between(
   system: [Outline],
   level: [Outline],
@@ -229,20 +266,7 @@ fn cut_between(
     gap.contains(cut)
       and cut.mask.has_rows_of(row_size(gap.tops.size))
       and gap.reaches(cut.mask.top + cut.mask.rows.size)
-      and every staff in system + level { is_loose_across(gap, staff, ink) }
-      and every staff in system + level { is_loose_under(border, gap, staff, ink) }
   }
-
-  if level.any(staff => is_joined_under(border, gap, staff, ink)) { return none }
-  if system.any(staff => is_joined_under(border, gap, staff, ink)) { return none }
-
-  // Any staff's line counts, since it may pass a short staff on its way to one that's farther down.
-  if system.any(staff => is_joined_across(gap, staff, ink)) { return none }
-  if level.any(staff => is_joined_across(gap, staff, ink)) { return none }
-
-  // Specks can lead a trail astray, but they may also be what's left of a worn line.
-  if system.any(staff => leads_to(staff, level[0], gap, print)) { return none }
-  if system.any(staff => leads_to(staff, level[0], gap, ink)) { return none }
 
   // A line that stops short may lead to a staff that wasn't recognized, such as a drum's one line.
   // So the cut may neither slip through a break in that line, nor tear it for being thin.

@@ -49,24 +49,33 @@ pub fn is_joined_across(gap: Gap, staff: Outline, ink: Band) -> Bool {
   staff.left_ends.any(end => has_line(ink, margin(staff, end, gap)))
 }
 
-// Says whether a line that begins at the staff's top runs down across the gap and then across
-// `next`. Ruled paper, an incipit or damage can leave such a line far outside the margin.
-pub fn leads_to(staff: Outline, next: Outline, gap: Gap, ink: Band) -> Bool {
+// Follows the line that begins at the staff's top in column x. If it runs down across the gap and
+// then across `next`, returns its column at the bottom of the gap. Ruled paper, an incipit or
+// damage can leave such a line far outside the margin.
+pub fn arrival(staff: Outline, x: Size, next: Outline, gap: Gap, ink: Band) -> Size? {
   proved require gap.is_open() and gap.tops.size == staff.tops.size == next.tops.size
+  proved require x < gap.tops.size
+
+  claim if result is some(column) { column < gap.tops.size }
 
   space = staff.space()
-  staff.line_starts.any(x => {
-    (top, next_top, next_bottom) = (gap.tops[x], gap.bottoms[x], gap.bottoms[x] + next.span)
-    rows = max(next_bottom + 4 * space - staff.bottoms[x], 0)
-    line = follow(ink, x, staff.bottoms[x], :down, rows, space, staff.lean)
+  (top, next_top, next_bottom) = (gap.tops[x], gap.bottoms[x], gap.bottoms[x] + next.span)
+  rows = max(next_bottom + 4 * space - staff.bottoms[x], 0)
+  line = follow(ink, x, staff.bottoms[x], :down, rows, space, staff.lean)
+  if not (line.fills(top, next_top) and line.fills(next_top, next_bottom)) { return none }
 
-    if not (line.fills(top, next_top) and line.fills(next_top, next_bottom)) { return false }
-    if x >= staff.left { return line.is_bare(top, next_top) }
-
-    // Outside the staff, the blots that hid its end may reach into the gap. But the line has to end
-    // where `next` does, or it may be the shadow of the paper's edge.
+  // Outside the staff, the blots that hid its end may reach into the gap. But the line has to end
+  // where `next` does, or it may be the shadow of the paper's edge.
+  is_line = if x >= staff.left {
+    line.is_bare(top, next_top)
+  } else {
     line.is_bare(top + space, next_top - space) and line.stops_near(end_row(next, gap, x), space)
-  })
+  }
+
+  if not is_line { return none }
+
+  // A trail may run beside its line, and so off the page.
+  line.steps.first_where(step => step.y == next_top).map(step => step.x.clamp(0, gap.tops.size - 1))
 }
 
 // Says whether enough rows have arrived to tell if the lines outside a staff stop where `next`

@@ -20,13 +20,17 @@ pub data Outline {
   // third or anywhere to the left. Stems and bar lines are among them, and borders aren't.
   line_starts: List<Size>,
 
+  // The columns there at which a streak or a border crosses it, and runs on unbroken above it.
+  streaks: List<Size>,
+
   // The number of rows in four spaces, which is the height of a staff of five lines.
   span: Measure,
   lean: Lean,
 }
   where left <= right < tops.size == bottoms.size and span > 0,
     left_ends.has(left) and every end in left_ends { end <= right },
-    every start in line_starts { start <= right }
+    every start in line_starts { start <= right },
+    every streak in streaks { streak <= right }
 
 pub fn Outline.of(staff: Staff, ink: Band, page_width: Size) -> Outline {
   require staff.right() < page_width
@@ -37,65 +41,72 @@ pub fn Outline.of(staff: Staff, ink: Band, page_width: Size) -> Outline {
 
   (top_line, bottom_line) = staff.outer_lines(ink)
   lean = nearest(-staff.slope() * F64(lean_rows)).clamp(-lean_rows, lean_rows)
+  (line_starts, streaks) = upright_lines(staff, top_line, ink, lean)
   Outline {
     left: staff.left,
     right: staff.right(),
     tops: List.filled_by(page_width, x => staff.top(x, top_line)),
     bottoms: List.filled_by(page_width, x => staff.bottom(x, bottom_line)),
     left_ends: staff.left_ends(ink),
-    line_starts: line_starts(staff, top_line, ink, lean),
+    line_starts,
+    streaks,
     span: max(1, nearest(4.0 * staff.space())),
     lean,
   }
 }
 
-// This can't wait until the gap below is judged, since by then a cut may have ended a border just
-// above the staff.
-fn line_starts(staff: Staff, top_line: Int, ink: Band, lean: Lean) -> List<Size> {
+// Returns its line starts and its streaks. This can't wait until the gap below is judged, since by
+// then a cut may have ended a border just above the staff.
+fn upright_lines(staff: Staff, top_line: Int, ink: Band, lean: Lean) -> (List<Size>, List<Size>) {
   require staff.right() < 1 << 56
 
-  claim every start in result { start <= staff.right() }
+  claim every x in result.0 + result.1 { x <= staff.right() }
 
   space: Measure = max(1, nearest(staff.space()))
-  var starts = List<Size>()
+  var starts = List<Size>(), streaks = List<Size>()
   for x in 0..(2 * staff.left + staff.right()) / 3 by leeway(space) {
     (top, bottom) = (staff.top(x, top_line), staff.bottom(x))
     line = follow(ink, x, bottom, :up, rows: 8 * space, space, lean)
+    if not line.fills(top, bottom) { continue }
+
+    if streak_near(ink, x, top, bottom, space, lean) is some(streak) {
+      if streak <= staff.right() { streaks.push(streak) }
+      continue
+    }
 
     // Outside the staff a line has to fit more closely, since the shadow of the paper's edge comes
     // and goes.
-    is_fitting = line.fills(top, bottom) and (x >= staff.left or line.stops_near(top, space))
-    if is_fitting and not has_streak_near(ink, x, top, bottom, space, lean) { starts.push(x) }
+    if x >= staff.left or line.stops_near(top, space) { starts.push(x) }
   }
 
-  starts
+  (starts, streaks)
 }
 
-// Says whether a streak or a border crosses a staff's rows, and runs on above them for about four
-// spaces, or as far as the scan does. It may be a space away from column x, since a trail could
-// step across to it from a stem.
-fn has_streak_near(
+// Returns the column of a streak or a border that crosses a staff's rows, and runs on unbroken
+// above them for about four spaces, or as far as the scan does. It may be a space away from column
+// x, since a trail could step across to it from a stem.
+fn streak_near(
   ink: Band,
   x: Size,
   top: Measure,
   bottom: Measure,
   space: Measure,
   lean: Lean,
-) -> Bool {
+) -> Size? {
   require space > 0
 
   // So close to the edge, a line or a bracket would look just the same.
-  if top - ink.top < 2 * space / 3 { return false }
+  if top - ink.top < 2 * space / 3 { return none }
 
   for near in max(x - space, 0)..=min(x + space, 1 << 56) by leeway(space) {
     above = follow(ink, near, top + space / 4, :up, rows: 6 * space, space, lean)
     if above.fills(max(top - 5 * space, ink.top), top) and not above.breaks_off_near(top, space) {
       across = follow(ink, near, top, :down, rows: 6 * space, space, lean)
-      if across.fills(top, bottom) { return true }
+      if across.fills(top, bottom) { return near }
     }
   }
 
-  false
+  none
 }
 
 pub spec fn Outline.covers(self, x: Int, y: Int) -> Bool {
