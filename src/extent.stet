@@ -84,7 +84,7 @@ fn farthest_joined(
 
 // Looks for a line that begins in row y, level with the staff's left end, and runs parallel to it.
 // Returns a row in which it has ink, if three quarters of it is there.
-fn staff_line_at(staff: Outline, end: Size, y: Position, ink: Band, border: Band) -> Int? {
+pub fn staff_line_at(staff: Outline, end: Size, y: Position, ink: Band, border: Band) -> Int? {
   require end < staff.tops.size
 
   drop = y - staff.tops[end]

@@ -10,7 +10,7 @@ import ./left_line {
 import ./outline { Outline }
 import ./route { find_cut_past_specks }
 import ./speck { newly_judged, specks_from }
-import ./streak { Streaks }
+import ./streak { Scan, Streaks }
 
 pub type Layout {
   pub readonly page_width: Size,
@@ -157,6 +157,9 @@ pub fn Layout.next_parting(edit self, ink: Band, border: Band) -> Parting? {
   while @waiting.first() is some(first) and @is_settled(first, ink) {
     invariant @staves() == (old self).staves() and (old @system).is_prefix_of(@system)
 
+    scan = Scan { ink, print: @print, border, finder: @finder, is_page_over: @is_page_over }
+    if not @streaks.settle(@waiting, scan) { return none }
+
     gap = if @system.is_empty() { none } else { gap_between(@system, @waiting) }
     if gap is some(open) and not @has_all_above(open.bottom(), ink) { return none }
     if gap is some(open) and not @is_page_over {
@@ -166,7 +169,7 @@ pub fn Layout.next_parting(edit self, ink: Band, border: Band) -> Parting? {
     size = level_size(@waiting)
     var proposed: Cut? = none
     if gap is some(open) and not is_joined_in_margin(@system, @waiting[..size], open, ink, border) {
-      has_line = @streaks.has_line_across(open, @system, @waiting, ink, @print)
+      has_line = try @streaks.has_line_across(open, @system, @waiting, scan)
       if not has_line {
         proposed = cut_between(@system, @waiting[..size], open, ink, @print, border)
       }
@@ -176,8 +179,8 @@ pub fn Layout.next_parting(edit self, ink: Band, border: Band) -> Parting? {
     level = replace(edit @waiting, rest)
     if gap is some(open) and proposed is some(cut) {
       proof spares_staves(cut, open, @system, level + @waiting)
-      _ = @print.remove_above(cut)
-      @streaks.begin_system(level)
+      removed = @print.remove_above(cut)
+      @streaks.begin_system(level, removed, @print)
       parting = Parting {
         cut,
         system: replace(edit @system, level),
@@ -189,7 +192,7 @@ pub fn Layout.next_parting(edit self, ink: Band, border: Band) -> Parting? {
       return parting
     }
 
-    if @system.is_empty() { @streaks.begin_system(level) }
+    if @system.is_empty() { @streaks.begin_system(level, removed: Band {}, @print) }
     if @system.is_empty() or gap is not none { @staff_count += 1 }
     @system.append(level)
   }

@@ -3,7 +3,7 @@
 
 import ./band { Band, Cut, Position }
 import ./staff { Measure, Staff, nearest }
-import ./trail { Lean, follow, lean_rows, leeway }
+import ./trail { Direction, Lean, follow, lean_rows, leeway }
 
 // The staff is in the columns from `left` to `right`. In column x, it has the rows from `tops[x]`
 // up to `bottoms[x]`. Those cover the page's whole width, as if the staff carried straight on.
@@ -69,7 +69,7 @@ fn upright_lines(staff: Staff, top_line: Int, ink: Band, lean: Lean) -> (List<Si
     line = follow(ink, x, bottom, :up, rows: 8 * space, space, lean)
     if not line.fills(top, bottom) { continue }
 
-    if streak_near(ink, x, top, bottom, space, lean) is some(streak) {
+    if streak_near(ink, x, top, bottom, :up, space, lean) is some(streak) {
       if streak <= staff.right() { streaks.push(streak) }
       continue
     }
@@ -83,25 +83,32 @@ fn upright_lines(staff: Staff, top_line: Int, ink: Band, lean: Lean) -> (List<Si
 }
 
 // Returns the column of a streak or a border that crosses a staff's rows, and runs on unbroken
-// above them for about four spaces, or as far as the scan does. It may be a space away from column
+// beyond them for about four spaces, or as far as the scan does. It may be a space away from column
 // x, since a trail could step across to it from a stem.
-fn streak_near(
+pub fn streak_near(
   ink: Band,
   x: Size,
   top: Measure,
   bottom: Measure,
+  direction: Direction,
   space: Measure,
   lean: Lean,
 ) -> Size? {
   require space > 0
 
+  (edge, start, back, beyond_top, beyond_bottom) = match direction {
+    :up => (top, top + space / 4, Direction.down, max(top - 5 * space, ink.top), top)
+    :down =>
+      (bottom, bottom - space / 4, Direction.up, bottom, min(bottom + 5 * space, ink.bottom()))
+  }
+
   // So close to the edge, a line or a bracket would look just the same.
-  if top - ink.top < 2 * space / 3 { return none }
+  if beyond_bottom - beyond_top < 2 * space / 3 { return none }
 
   for near in max(x - space, 0)..=min(x + space, 1 << 56) by leeway(space) {
-    above = follow(ink, near, top + space / 4, :up, rows: 6 * space, space, lean)
-    if above.fills(max(top - 5 * space, ink.top), top) and not above.breaks_off_near(top, space) {
-      across = follow(ink, near, top, :down, rows: 6 * space, space, lean)
+    beyond = follow(ink, near, start, direction, rows: 6 * space, space, lean)
+    if beyond.fills(beyond_top, beyond_bottom) and not beyond.breaks_off_near(edge, space) {
+      across = follow(ink, near, edge, back, rows: 6 * space, space, lean)
       if across.fills(top, bottom) { return near }
     }
   }

@@ -85,7 +85,13 @@ test "a worn streak down the whole page joins nothing" {
 
 test "nor does one that stops short of the page's edges" {
   set_time_limit(120s)
-  var rng = random.new(each(0..30))
+  expect_no_join_by_short_streak(seed: each(0..30))
+}
+
+test "even if its last break is close to its end" { expect_no_join_by_short_streak(seed: 612) }
+
+fn expect_no_join_by_short_streak(seed: Int) {
+  var rng = random.new(seed)
   var score = tilted_score(edit rng)
   last = score.systems[score.systems.size - 1]
   (top, bottom) = (score.systems[0][0] - 5.0, last[last.size - 1] + 16.0)

@@ -1,8 +1,9 @@
 // Streaks and creases, which join nothing though they have breaks or touch notes.
 
-import ./bordered { describe }
+import ./bordered { cut, describe }
 import ./plain { cut_plain, listing, rule_lines, staves_at, ten_tops, three_pairs }
 import /examples/canvas { Canvas }
+import /scorecut { Cutter }
 
 // Draws a streak that's two columns wide, from the page's first row to its last.
 fn draw_streak(edit page: Canvas, x: Int, is_break: fn(Int) -> Bool) {
@@ -66,4 +67,45 @@ test "a streak that meets a note on a tilted page is torn at each cut" {
   page.box(596, 330, 599, 401)
   page.box(596, 320, 622, 340)
   expect describe(cut_plain(page)) == "1~ ~1~ ~1~ ~1~ ~1~ ~1~ ~1~ ~1~ ~1~ ~1"
+}
+
+test "a streak with a break above the first staff is told by how it runs on below the last" {
+  var page = staves_at([400, 660, 920])
+
+  // The last staff ends in row 1001. Each streak is given by its end, and whether it has a break
+  // there too.
+  (end, has_break, page_end, expected) = each(
+    (1020, false, 3508, "3"),
+    (1100, false, 3508, "1~ ~1~ ~1"),
+    (1180, true, 3508, "3"),
+    (1220, true, 3508, "1~ ~1~ ~1"),
+    (1020, false, 1020, "3"),
+    (1050, false, 1050, "1~ ~1~ ~1"),
+    (1080, true, 1080, "3"),
+    (1120, true, 1120, "1~ ~1~ ~1"),
+  )
+
+  draw_streak(edit page, 600, y => 396 <= y < 400 or (has_break and 1002 <= y < 1006) or y >= end)
+  var cropped = Canvas.new(page.width, page_end)
+  cropped.add(page)
+  expect describe(cut_plain(cropped)) == expected
+}
+
+test "the border hides a streak's ends, as the page's edges do" {
+  var page = staves_at([400, 660, 920])
+  draw_streak(edit page, 600, y => 396 <= y < 400 or 1002 <= y < 1006)
+  var framed = Canvas.new(page.width, 1400)
+  framed.add(page)
+  framed.box(0, 0, 2480, 360)
+  framed.box(0, 1140, 2480, 1400)
+  expect cut(framed, reach: 400).summary() == "1b~ ~1~ ~1b"
+}
+
+test "a system under a tall stroke comes out as soon as any other" {
+  var page = staves_at([400, 660, 920, 1180])
+  page.box(400, 400, 403, 1002)
+  page.box(400, 0, 403, 396)
+  var cutter = Cutter.new(page.width)
+  strips = page.ink.rows[..1262 + 6 * 20].flat_map(row => cutter.push_row(row))
+  expect describe(strips) == "3"
 }
