@@ -40,7 +40,7 @@ void cut(std::int64_t width, const std::vector<std::vector<std::uint8_t>> &rows)
 - A row has eight pixels in each byte, with the leftmost in the highest bit, and 1 for black.
 - A strip's `pixels` are in the same format, with `row_size` bytes to a row. It's cropped to its ink, and belongs at `left` and `top` on the page. Since cuts wind, two strips' rectangles may overlap, but their ink never does.
 - `staff_count` is 0 if no staff was found in the strip, and `is_torn_above` and `is_torn_below` are the flags.
-- A strip comes out just after the next system's first staff has been scanned, and the last one at `end_page`. The cutter is then ready for another page of the same width.
+- A strip comes out just after the next system's first staff has been scanned, and the last one at `end_page`. Some streaks hold strips back for longer (see Streaks and creases). The cutter is then ready for another page of the same width.
 - `scorecut::Cutter cutter(width, reach)` sets borders aside. A border strip has `is_border`, and a music strip may have `touches_border`.
 - `scorecut::Cutter cutter(width, reach, height_limit)` divides tall strips too, and the reach may be 0. In C, that's `scorecut_Cutter_with_height_limit`.
 - A bad width, reach, height limit or row size throws `std::invalid_argument`. If memory runs out or the library meets a bug, it throws `std::runtime_error`, and that cutter is lost.
@@ -93,6 +93,22 @@ The *height limit* is a number of rows, and lasts from page to page. With 0, whi
 - Specks count toward a left-hand line, so they can join two systems if other ink nearly does.
 - A very faint staff can be missed if much of what's left of it is specks. With a quarter of the ink gone from lines a pixel thick, that was about one made-up page in a hundred.
 
+## Streaks and creases
+**The rule.** A *streak* runs on past the staves, above and below, and a left-hand line doesn't. A streak joins nothing, though it has small breaks or touches notes. The cut goes through a break in the gap if there is one, and otherwise tears the streak and sets the flags.
+- A line that runs on unbroken above a staff, for about 4 spaces or off the page, is a streak from there down.
+- If it has a break there, or the page is cropped close, it could be a left-hand line under a mark. So it's followed to its lower end, and is a streak only if it runs on past its last staff too. That takes about 4 spaces or the page's edge if it's unbroken there. Across a break it takes 10 spaces, or 5 that reach the edge or the border.
+
+**The rule's limits**
+- A streak that doesn't run on at both ends can join **all the staves that it crosses, however many,** with no flag. That's one that begins within about 3 spaces of its first staff. It's also one with a break there that doesn't run on below, as when the page is cropped close under its last staff.
+- A break of over 2 spaces ends a streak, and so does a long stretch with over a quarter missing. Each part is then judged alone.
+- A streak within 2.5 spaces outside or 1 space inside the staves' left ends joins them all, as a line there does.
+- While a line is being followed to its lower end, the strips wait and their rows are held. So a streak with a break or a note just above the first staff can hold a page's strips until `end_page`. A hundred pages end to end, with one such streak through them all, took about 70 s and 650 MB.
+- On ruled paper, a real line that seems to run on is taken for a streak, and its system is parted, with flags. That takes one of these:
+  - A mark that touches the top of the line, or of a bracket beside it, and carries that on for 4 spaces or off the page.
+  - A mark or a close crop above the line, together with a mark below it that runs on as a streak would.
+  - A streak that comes within about a space of the line, or ends within 2 spaces above it. If there's a mark above the line, a bracket or a clef can bridge a little more.
+- A streak that runs into such a line farther down can carry it on to the staves below, and join them.
+
 ## Chord diagrams
 **The rule.** A piece of staff lines that's under 10 spaces long from break to break, and that four or more upright lines cross, is a chord diagram. It doesn't count toward a staff's length, so a row of diagrams is a marking like any other, and goes with the nearer system.
 
@@ -105,7 +121,6 @@ The *height limit* is a number of rows, and lasts from page to page. With 0, whi
 - An ossia, or another small staff that no line joins to its system, gets a strip of its own.
 - If damage has cut staves off from their line altogether, by more than 2.5 spaces, the line only joins two of them, and only if it begins and ends within 1.5 spaces of where they do. Three or more are parted, and flagged as torn.
 - On ruled paper, a left-hand line that's much over a space thick joins nothing, and is torn.
-- On ruled paper, a left-hand line is told from a streak by stopping at its staff's top. So a mark that touches the top of the line, or of a bracket beside it, and carries that on for 4 spaces or off the page, parts the system, with flags. So does a streak within a space of the line. And a streak joins two staves if it has a break at the upper one's top, or the page is cropped within about a space of that.
 - If more than a quarter of a left-hand line is missing across a gap, its staves are parted with no flag.
 - High notes under an indented line join it to the next if they fill three quarters of the gap below its left end. With notes up to 4 ledger lines, that was a third of made-up pages with a gap of 5 spaces, an eighth with 6, and none with 7.
 - A stamp or a note in the margin that reaches from one staff's level to the next one's is cut, and flagged as torn.
@@ -155,6 +170,7 @@ The proofs trust Stet's standard library, including one assumed fact about its s
 - That a border which is a space clear joins nothing, and that a hidden line keeps its staves when it passes short ones, is on ruled paper, or leads to a staff that isn't found.
 - That a staff which isn't found, such as a drum's one line, stays with the system that a line joins it to, with a height limit or without.
 - That a tall strip is divided at the right bands, and that all else comes out just as with no limit, and at the same row. Random pages are compared with a slow model of the rule.
+- That a streak or a crease joins nothing, and that a line under a mark isn't taken for one. Random pages try streaks that break, lean, waver and touch notes, with crops and frames, and lines of up to ten staves.
 - That each system gets its own strip, that a row of chord diagrams doesn't, and that a line is only found where there is one.
 - That a cut goes around ink wherever the gap has a way, and leaves loose markings with the nearer system.
 - That specks move no other ink, and aren't torn. Random pages are cut with them and without.
@@ -176,6 +192,7 @@ All the test pages are drawn by a program, with tilt, curl, dust and wear, at 5 
 | src/speck.stet | Telling dust and dither from print |
 | src/finder.stet, staff.stet | Finding and tracing staves |
 | src/layout.stet, outline.stet, left_line.stet, hidden_line.stet, trail.stet | Grouping staves into systems |
+| src/streak.stet, tracker.stet | Telling a streak from a left-hand line |
 | src/route.stet, grid.stet | The winding cut |
 | hosts/cpp/ | The C++ class, the small caller and their tests, which test/hosts.sh runs |
 | examples/, tests/ | The engraver of made-up pages, and the tests of whole pages |
