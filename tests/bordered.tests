@@ -19,6 +19,12 @@ pub fn ten_staves(is_paired: Bool) -> Canvas {
   page
 }
 
+// Gives a cutter a page. Returns the strips that came out at each row, and lastly at the page's
+// end.
+pub fn answers(edit cutter: Cutter, page: Canvas) -> List<List<Strip>> {
+  page.ink.rows.map(row => cutter.push_row(row)) + [cutter.end_page()]
+}
+
 pub fn strips_of(page: Canvas, reach: Int, height_limit: Int = 0) -> List<Strip> {
   var cutter = Cutter.with_height_limit(page.width, reach, height_limit)
   page.ink.rows.flat_map(row => cutter.push_row(row)) + cutter.end_page()

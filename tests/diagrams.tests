@@ -1,34 +1,47 @@
 // Guitar chord diagrams, and staves that look a little like them.
 
 import random { Rng }
-import ./bordered { describe }
+import ./bordered { describe, strips_of }
 import ./outcome { summary }
 import ./plain { between, cut_plain, listing, rule_lines, staves_at }
 import /examples/canvas { Canvas }
 import /examples/engraver { lines, staff, words }
 import /examples/page { Page, Scanner }
 
-test "chord diagrams that stand side by side stay with their staff" {
+// Staves at 400 and 800, and a row of diagrams that are each 102 pixels square.
+fn page_with_diagrams(lefts: [Int], top: Int) -> Canvas {
   var page = staves_at([400, 800])
-  for left in each<[Int]>([800, 940], [800, 940, 1080, 1600]) {
-    rule_lines(edit page, left, left + 102, 660, count: 6)
-    for x in left..=left + 100 by 20 { page.box(x, 660, x + 2, 762) }
+  for left in lefts {
+    rule_lines(edit page, left, left + 102, top, count: 6)
+    for x in left..=left + 100 by 20 { page.box(x, top, x + 2, top + 102) }
   }
 
-  expect listing(page) == "1 in 400-481, 1 in 660-881"
+  page
+}
+
+test "chord diagrams that stand side by side stay with their staff" {
+  page = page_with_diagrams(each<[Int]>([800, 940], [800, 940, 1080, 1600]), top: 660)
+  expect listing(cut_plain(page)) == "1 in 400-481, 1 in 660-881"
+}
+
+test "a height limit only parts chord diagrams from their staff at a blank band" {
+  (top, expected) =
+    each((660, "1 in 400-481, 1 in 660-881"), (650, "1 in 400-481, 0 in 650-751, 1 in 800-881"))
+  page = page_with_diagrams([800, 940], top)
+  expect listing(strips_of(page, reach: 0, height_limit: 150)) == expected
 }
 
 test "tablature with a break in it is a staff" {
   var page = staves_at([400, 920])
   rule_lines(edit page, 200, 2280, 660, count: 6)
   page.box(902, 660, 940, 762, is_black: false)
-  expect listing(page) == "1 in 400-481, 1 in 660-761, 1 in 920-1001"
+  expect listing(cut_plain(page)) == "1 in 400-481, 1 in 660-761, 1 in 920-1001"
 }
 
 test "a staff that's only as long as two diagrams is a staff" {
   var page = staves_at([400, 920])
   rule_lines(edit page, 200, 442, 660)
-  expect listing(page) == "1 in 400-481, 1 in 660-741, 1 in 920-1001"
+  expect listing(cut_plain(page)) == "1 in 400-481, 1 in 660-741, 1 in 920-1001"
 }
 
 // It has a staff for the first system at 6, and its pen is ready for the second.

@@ -1,7 +1,7 @@
 // Tinted paper, which scans as a regular pattern of dots.
 
 import ./bordered { describe }
-import ./plain { cut_plain, listing, rule_lines, staves_at, ten_tops }
+import ./plain { cut_plain, draw_box, listing, rule_lines, staves_at, ten_tops, three_pairs }
 
 test "ten staves are found among dots, wherever those fall" {
   set_time_limit(120s)
@@ -24,12 +24,28 @@ test "ten staves are found among dots, wherever those fall" {
 test "lines that have worn into dashes as small as dots are still staves" {
   var page = staves_at([400, 660])
   for x in 203..2279 by 4 { page.box(x, 0, x + 1, 3508, is_black: false) }
-  expect listing(page) == "1 in 400-481, 1 in 660-741"
+  expect listing(cut_plain(page)) == "1 in 400-481, 1 in 660-741"
 }
 
 test "a left-hand line that has worn into such dashes still keeps a one-line staff with its system" {
   var page = staves_at([400, 860])
   for y in 400..720 by 4 { page.box(200, y, 202, y + 3) }
   rule_lines(edit page, 200, 2280, 720, count: 1)
-  expect listing(page) == "1 in 400-721, 1 in 860-941"
+  expect listing(cut_plain(page)) == "1 in 400-721, 1 in 860-941"
+}
+
+test "among dots, a left-hand line under a box joins its staves, and the box stays with them" {
+  var page = three_pairs(400)
+  draw_box(edit page, 400, 844)
+  for y in 0..page.height by 8 {
+    for x in 0..page.width by 8 { page.box(x, y, x + 1, y + 1) }
+  }
+
+  strips = cut_plain(page)
+  expect describe(strips) == "2 2 2"
+  for y in 844..908 {
+    for x in 400..464 {
+      expect strips[1].picture.is_black(x, y) == page.ink.is_black(x, y)
+    }
+  }
 }

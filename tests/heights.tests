@@ -2,6 +2,7 @@
 
 import random
 import ./bordered { describe, strips_of }
+import ./plain { draw_box, listing, three_pairs }
 import /examples/canvas { Canvas }
 import /examples/engraver { left_line, lines, words }
 import /examples/page { Page, Scanner }
@@ -177,4 +178,13 @@ test "staves that stand side by side stay together, though tilt leaves a blank b
     Page.new(120.0, 30.0, Scanner { pixels_per_space: 20.0, tilt_degrees: each(-4.0, 4.0) })
   for left in [4.0, 104.0] { lines(edit page, left, left + 12.0, 13.0) }
   expect describe(music_of(page, reach: 0)) == "1"
+}
+
+test "beside a border, a title is divided off and a box that's close above its system isn't" {
+  var page = three_pairs(400)
+  draw_box(edit page, 400, 844)
+  page.box(1000, 100, 1100, 140)
+  page.box(0, 0, 60, 3508)
+  music = strips_of(page, reach: 300, height_limit: 400).filter(strip => not strip.is_border)
+  expect listing(music) == "0 in 100-139, 2 in 400-741, 2 in 844-1261, 2 in 1440-1781"
 }

@@ -27,6 +27,12 @@ pub fn three_pairs(first_top: Int) -> Canvas {
   page
 }
 
+// Draws a hollow box that's 64 pixels square, like a rehearsal mark's.
+pub fn draw_box(edit page: Canvas, left: Int, top: Int) {
+  page.box(left, top, left + 64, top + 64)
+  page.box(left + 3, top + 3, left + 61, top + 61, is_black: false)
+}
+
 // Cuts a page with no reach or height limit, and checks that each black pixel is in just one strip.
 pub fn cut_plain(page: Canvas) -> List<Strip> {
   strips = strips_of(page, reach: 0)
@@ -35,8 +41,8 @@ pub fn cut_plain(page: Canvas) -> List<Strip> {
 }
 
 // Gives each strip's staff count and flags, and then its first row and its last.
-pub fn listing(page: Canvas) -> Text {
-  cut_plain(page)
+pub fn listing(strips: [Strip]) -> Text {
+  strips
     .map(strip => {
       (top, height) = (strip.picture.top, strip.picture.height)
       "{describe([strip])} in {top}-{top + height - 1}"

@@ -1,6 +1,7 @@
 // Compares random pages that are cut with a height limit and without one.
 
 import random { Rng }
+import ./bordered { answers }
 import ./outcome { is_touching, true_tears }
 import /examples/canvas { Canvas }
 import /examples/engraver { left_line, staff }
@@ -41,10 +42,9 @@ fn random_page(edit rng: Rng) -> (Canvas, List<Pixel>) {
   (page, staves.map(((x, y)) => Pixel { x, y }))
 }
 
-// Returns what each call gave.
-fn answers(page: Canvas, height_limit: Int) -> List<List<Strip>> {
+fn answers_with(page: Canvas, height_limit: Int) -> List<List<Strip>> {
   var cutter = Cutter.with_height_limit(page.width, 30, height_limit)
-  page.ink.rows.map(row => cutter.push_row(row)) + [cutter.end_page()]
+  answers(edit cutter, page)
 }
 
 // The ticket's rule, for a strip that has ink in `rows`. Returns the first and last row of each
@@ -97,8 +97,8 @@ test "a limit only puts each tall strip's pieces in its place, with their own fl
   var rng = random.new(each(0..100))
   (page, staves) = random_page(edit rng)
   height_limit = rng.between(1, 600)
-  limited = answers(page, height_limit)
-  for call, strips in answers(page, 0) {
+  limited = answers_with(page, height_limit)
+  for call, strips in answers_with(page, 0) {
     expected = strips.flat_map(strip => {
       if strip.is_border { [strip] } else { expected_pieces(strip, page, staves, height_limit) }
     })

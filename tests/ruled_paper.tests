@@ -4,22 +4,21 @@
 import random { Rng }
 import ./bordered { describe }
 import ./outcome { summary }
-import ./plain { between, cut_plain, listing, staves_at, ten_tops, three_pairs }
+import ./plain { between, cut_plain, draw_box, listing, staves_at, ten_tops, three_pairs }
 import /examples/engraver { bracket, lines, staff, words }
 import /examples/page { Page, Scanner, anybody }
 
 test "a rehearsal box above a left-hand line doesn't part its system" {
   var page = three_pairs(400)
-  page.box(400, 844, 464, 908)
-  page.box(403, 847, 461, 905, is_black: false)
-  expect listing(page) == "2 in 400-741, 2 in 844-1261, 2 in 1440-1781"
+  draw_box(edit page, 400, 844)
+  expect listing(cut_plain(page)) == "2 in 400-741, 2 in 844-1261, 2 in 1440-1781"
 }
 
 test "a first-ending bracket above a left-hand line doesn't part its system" {
   var page = three_pairs(400)
   page.box(404, 844, 406, 904)
   page.box(404, 844, 804, 846)
-  expect listing(page) == "2 in 400-741, 2 in 844-1261, 2 in 1440-1781"
+  expect listing(cut_plain(page)) == "2 in 400-741, 2 in 844-1261, 2 in 1440-1781"
 }
 
 test "cropping the page close above a left-hand line doesn't part its system" {
@@ -28,7 +27,7 @@ test "cropping the page close above a left-hand line doesn't part its system" {
     (3, "2 in 3-344, 2 in 523-864, 2 in 1043-1384"),
   )
 
-  expect listing(three_pairs(first_top)) == expected
+  expect listing(cut_plain(three_pairs(first_top))) == expected
 }
 
 test "a streak down the whole page is torn at each cut" {
@@ -205,7 +204,7 @@ fn expect_joined_when_cropped(seed: Int) {
 test "a left-hand line that's up to a space thick joins its staves" {
   var page = staves_at([400, 660])
   page.box(400, 400, 400 + each(15, 16, 20), 742)
-  expect listing(page) == "2 in 400-741"
+  expect listing(cut_plain(page)) == "2 in 400-741"
 }
 
 // Draws an upright line whose thickness changes evenly from top to bottom.
@@ -259,5 +258,5 @@ test "a worn left-hand line joins its staves, though some of what's left of it i
     for y in [top, top + 5] { page.box(400, y, 402, y + 2, is_black: false) }
   }
 
-  expect listing(page) == "2 in 400-741"
+  expect listing(cut_plain(page)) == "2 in 400-741"
 }

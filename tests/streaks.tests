@@ -1,7 +1,7 @@
 // Streaks and creases, which join nothing though they have breaks or touch notes.
 
-import ./bordered { cut, describe }
-import ./plain { cut_plain, listing, rule_lines, staves_at, ten_tops, three_pairs }
+import ./bordered { answers, cut, describe }
+import ./plain { cut_plain, draw_box, listing, rule_lines, staves_at, ten_tops, three_pairs }
 import /examples/canvas { Canvas }
 import /scorecut { Cutter }
 
@@ -44,15 +44,14 @@ test "a streak with a break doesn't join one pair of staves to the next" {
 test "a tall stroke above a left-hand line doesn't part its system" {
   var page = three_pairs(400)
   page.box(400, 816, 403, 916)
-  expect listing(page) == "2 in 400-741, 2 in 816-1261, 2 in 1440-1781"
+  expect listing(cut_plain(page)) == "2 in 400-741, 2 in 816-1261, 2 in 1440-1781"
 }
 
 test "a left-hand line under a box joins ten staves" {
   var page = staves_at(ten_tops())
   page.box(400, 400, 403, 2822)
-  page.box(400, 324, 464, 388)
-  page.box(403, 327, 461, 385, is_black: false)
-  expect listing(page) == "10 in 324-2821"
+  draw_box(edit page, 400, 324)
+  expect listing(cut_plain(page)) == "10 in 324-2821"
 }
 
 test "a streak that meets a note on a tilted page is torn at each cut" {
@@ -108,4 +107,43 @@ test "a system under a tall stroke comes out as soon as any other" {
   var cutter = Cutter.new(page.width)
   strips = page.ink.rows[..1262 + 6 * 20].flat_map(row => cutter.push_row(row))
   expect describe(strips) == "3"
+}
+
+test "a streak with a break just above the first staff holds every strip until the page ends" {
+  var page = staves_at(ten_tops()), cutter = Cutter.new(2480)
+  draw_streak(edit page, 600, y => y == 399)
+  strips_at = answers(edit cutter, page)
+  expect strips_at[..page.height].all(strips => strips.is_empty())
+  expect describe(strips_at[page.height]) == "1~ ~1~ ~1~ ~1~ ~1~ ~1~ ~1~ ~1~ ~1~ ~1"
+}
+
+test "the strips that wait for a streak's end come out together, soon after it" {
+  var page = staves_at(ten_tops()), cutter = Cutter.new(2480)
+  draw_streak(edit page, 600, y => y == 399 or y > 3099)
+  strips_at = answers(edit cutter, page)
+  first_row = strips_at.find_where(strips => not strips.is_empty()) else panic("no strips")
+  expect 3099 < first_row <= 3200
+  expect describe(strips_at[first_row]) == "1~ ~1~ ~1~ ~1~ ~1~ ~1~ ~1~ ~1~ ~1~"
+  expect strips_at[first_row + 1..page.height].all(strips => strips.is_empty())
+  expect describe(strips_at[page.height]) == "~1"
+}
+
+test "a left-hand line isn't taken for a streak that was in its place on the page before" {
+  has_break = each(false, true)
+  var page = staves_at(ten_tops()), cutter = Cutter.new(2480)
+  draw_streak(edit page, 400, y => has_break and y == 399)
+  first = answers(edit cutter, page)
+  expect describe(first.flat_map(strips => strips)) == "1~ ~1~ ~1~ ~1~ ~1~ ~1~ ~1~ ~1~ ~1~ ~1"
+
+  second = answers(edit cutter, three_pairs(400))
+  expect listing(second.flat_map(strips => strips)) == "2 in 400-741, 2 in 920-1261, 2 in 1440-1781"
+  expect second[..page.height].sum(strips => strips.size) == 2
+}
+
+test "a broken streak, a whole one and a left-hand line under a box are told apart on one page" {
+  var page = three_pairs(400)
+  draw_box(edit page, 400, 844)
+  draw_streak(edit page, 700, y => y == 399)
+  draw_streak(edit page, 800, _ => false)
+  expect describe(cut_plain(page)) == "2~ ~2~ ~2"
 }
