@@ -4,13 +4,11 @@ import ./band { Band, Cut, Position, row_size }
 import ./finder { Finder }
 import ./grid { Gap }
 import ./hidden_line { is_joined_under, is_loose_under, restore_lines }
-import ./left_line {
-  Edge, has_line_ends, is_joined_across, is_loose_across, line_length, margin, mend_lines,
-}
+import ./left_line { Edge, is_joined_across, is_loose_across, line_length, margin, mend_lines }
 import ./outline { Outline }
 import ./route { find_cut_past_specks }
 import ./speck { newly_judged, specks_from }
-import ./streak { Scan, Streaks }
+import ./streak { Scan, Streaks, has_line_ends }
 
 pub type Layout {
   pub readonly page_width: Size,
@@ -162,9 +160,7 @@ pub fn Layout.next_parting(edit self, ink: Band, border: Band) -> Parting? {
 
     gap = if @system.is_empty() { none } else { gap_between(@system, @waiting) }
     if gap is some(open) and not @has_all_above(open.bottom(), ink) { return none }
-    if gap is some(open) and not @is_page_over {
-      if not @system.all(staff => has_line_ends(staff, first, open, ink)) { return none }
-    }
+    if gap is some(open) and not has_line_ends(@system, first, open, scan) { return none }
 
     size = level_size(@waiting)
     var proposed: Cut? = none

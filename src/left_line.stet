@@ -1,4 +1,5 @@
-// Looks for the line, bracket or brace that joins staves at their left.
+// Looks for the line, bracket or brace that joins staves in the margin at their left ends. A line
+// that's anywhere else could be a streak, and is left to streak.stet.
 
 import ./band { Band, Position }
 import ./grid { Gap }
@@ -47,52 +48,6 @@ pub fn is_joined_across(gap: Gap, staff: Outline, ink: Band) -> Bool {
   claim result or is_loose_across(gap, staff, ink)
 
   staff.left_ends.any(end => has_line(ink, margin(staff, end, gap)))
-}
-
-// Follows the line that begins at the staff's top in column x. If it runs down across the gap and
-// then across `next`, returns its column at the bottom of the gap. Ruled paper, an incipit or
-// damage can leave such a line far outside the margin.
-pub fn arrival(staff: Outline, x: Size, next: Outline, gap: Gap, ink: Band) -> Size? {
-  proved require gap.is_open() and gap.tops.size == staff.tops.size == next.tops.size
-  proved require x < gap.tops.size
-
-  claim if result is some(column) { column < gap.tops.size }
-
-  space = staff.space()
-  (top, next_top, next_bottom) = (gap.tops[x], gap.bottoms[x], gap.bottoms[x] + next.span)
-  rows = max(next_bottom + 4 * space - staff.bottoms[x], 0)
-  line = follow(ink, x, staff.bottoms[x], :down, rows, space, staff.lean)
-  if not (line.fills(top, next_top) and line.fills(next_top, next_bottom)) { return none }
-
-  // Outside the staff, the blots that hid its end may reach into the gap. But the line has to end
-  // where `next` does, or it may be the shadow of the paper's edge.
-  is_line = if x >= staff.left {
-    line.is_bare(top, next_top)
-  } else {
-    line.is_bare(top + space, next_top - space) and line.stops_near(end_row(next, gap, x), space)
-  }
-
-  if not is_line { return none }
-
-  // A trail may run beside its line, and so off the page.
-  line.steps.first_where(step => step.y == next_top).map(step => step.x.clamp(0, gap.tops.size - 1))
-}
-
-// Says whether enough rows have arrived to tell if the lines outside a staff stop where `next`
-// does. Until then, a shadow that runs on would seem to stop too.
-pub fn has_line_ends(staff: Outline, next: Outline, gap: Gap, ink: Band) -> Bool {
-  proved require gap.tops.size == staff.tops.size == next.tops.size
-
-  staff.line_starts.all(x => {
-    x >= staff.left or end_row(next, gap, x) + 3 * staff.space() / 2 + 1 < ink.bottom()
-  })
-}
-
-// Returns the first row of column x that's below `next`, the staff under the gap.
-fn end_row(next: Outline, gap: Gap, x: Size) -> Int {
-  require x < next.tops.size == gap.tops.size
-
-  gap.bottoms[x] + next.bottoms[x] - next.tops[x]
 }
 
 // Fills in the breaks of any line that runs from the staff's margin into the gap.

@@ -3,7 +3,8 @@
 
 import ./band { Band, Cut, Position }
 import ./staff { Measure, Staff, nearest }
-import ./trail { Direction, Lean, follow, lean_rows, leeway }
+import ./streak { upright_lines }
+import ./trail { Lean, lean_rows }
 
 // The staff is in the columns from `left` to `right`. In column x, it has the rows from `tops[x]`
 // up to `bottoms[x]`. Those cover the page's whole width, as if the staff carried straight on.
@@ -53,67 +54,6 @@ pub fn Outline.of(staff: Staff, ink: Band, page_width: Size) -> Outline {
     span: max(1, nearest(4.0 * staff.space())),
     lean,
   }
-}
-
-// Returns its line starts and its streaks. This can't wait until the gap below is judged, since by
-// then a cut may have ended a border just above the staff.
-fn upright_lines(staff: Staff, top_line: Int, ink: Band, lean: Lean) -> (List<Size>, List<Size>) {
-  require staff.right() < 1 << 56
-
-  claim every x in result.0 + result.1 { x <= staff.right() }
-
-  space: Measure = max(1, nearest(staff.space()))
-  var starts = List<Size>(), streaks = List<Size>()
-  for x in 0..(2 * staff.left + staff.right()) / 3 by leeway(space) {
-    (top, bottom) = (staff.top(x, top_line), staff.bottom(x))
-    line = follow(ink, x, bottom, :up, rows: 8 * space, space, lean)
-    if not line.fills(top, bottom) { continue }
-
-    if streak_near(ink, x, top, bottom, :up, space, lean) is some(streak) {
-      if streak <= staff.right() { streaks.push(streak) }
-      continue
-    }
-
-    // Outside the staff a line has to fit more closely, since the shadow of the paper's edge comes
-    // and goes.
-    if x >= staff.left or line.stops_near(top, space) { starts.push(x) }
-  }
-
-  (starts, streaks)
-}
-
-// Returns the column of a streak or a border that crosses a staff's rows, and runs on unbroken
-// beyond them for about four spaces, or as far as the scan does. It may be a space away from column
-// x, since a trail could step across to it from a stem.
-pub fn streak_near(
-  ink: Band,
-  x: Size,
-  top: Measure,
-  bottom: Measure,
-  direction: Direction,
-  space: Measure,
-  lean: Lean,
-) -> Size? {
-  require space > 0
-
-  (edge, start, back, beyond_top, beyond_bottom) = match direction {
-    :up => (top, top + space / 4, Direction.down, max(top - 5 * space, ink.top), top)
-    :down =>
-      (bottom, bottom - space / 4, Direction.up, bottom, min(bottom + 5 * space, ink.bottom()))
-  }
-
-  // So close to the edge, a line or a bracket would look just the same.
-  if beyond_bottom - beyond_top < 2 * space / 3 { return none }
-
-  for near in max(x - space, 0)..=min(x + space, 1 << 56) by leeway(space) {
-    beyond = follow(ink, near, start, direction, rows: 6 * space, space, lean)
-    if beyond.fills(beyond_top, beyond_bottom) and not beyond.breaks_off_near(edge, space) {
-      across = follow(ink, near, edge, back, rows: 6 * space, space, lean)
-      if across.fills(top, bottom) { return near }
-    }
-  }
-
-  none
 }
 
 pub spec fn Outline.covers(self, x: Int, y: Int) -> Bool {

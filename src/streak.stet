@@ -9,10 +9,10 @@ import ./band { Band, Pixel, Position }
 import ./extent { staff_line_at }
 import ./finder { Finder }
 import ./grid { Gap }
-import ./left_line { arrival }
-import ./outline { Outline, streak_near }
+import ./outline { Outline }
+import ./staff { Measure, Staff, nearest }
 import ./tracker { Tracker }
-import ./trail { Row, leeway }
+import ./trail { Direction, Lean, Row, Trail, follow, leeway }
 
 // Across a break, a line runs on past a staff if it gets this many spaces beyond it.
 const run_on = 5
@@ -20,6 +20,144 @@ const run_on = 5
 // But a marking can be that tall too, so below the staves it has to go on to the page's edge, or
 // else get this far.
 const long_run_on = 10
+
+// Returns a staff's line starts and its streaks, as an outline has them. This can't wait until the
+// gap below is judged, since by then a cut may have ended a border just above the staff.
+pub fn upright_lines(
+  staff: Staff,
+  top_line: Int,
+  ink: Band,
+  lean: Lean,
+) -> (List<Size>, List<Size>) {
+  require staff.right() < 1 << 56
+
+  claim every x in result.0 + result.1 { x <= staff.right() }
+
+  space: Measure = max(1, nearest(staff.space()))
+  var starts = List<Size>(), streaks = List<Size>()
+  for x in 0..(2 * staff.left + staff.right()) / 3 by leeway(space) {
+    (top, bottom) = (staff.top(x, top_line), staff.bottom(x))
+    line = follow(ink, x, bottom, :up, rows: 8 * space, space, lean)
+    if not line.fills(top, bottom) { continue }
+
+    if streak_near(ink, x, top, bottom, :up, space, lean) is some(streak) {
+      if streak <= staff.right() { streaks.push(streak) }
+      continue
+    }
+
+    // Outside the staff a line has to fit more closely, since the shadow of the paper's edge comes
+    // and goes.
+    if x >= staff.left or stops_near(line, top, space) { starts.push(x) }
+  }
+
+  (starts, streaks)
+}
+
+// Returns the column of a streak or a border that crosses a staff's rows, and runs on unbroken
+// beyond them for about four spaces, or as far as the scan does. It may be a space away from column
+// x, since a trail could step across to it from a stem.
+fn streak_near(
+  ink: Band,
+  x: Size,
+  top: Measure,
+  bottom: Measure,
+  direction: Direction,
+  space: Measure,
+  lean: Lean,
+) -> Size? {
+  require space > 0
+
+  (edge, start, back, beyond_top, beyond_bottom) = match direction {
+    :up => (top, top + space / 4, Direction.down, max(top - 5 * space, ink.top), top)
+    :down =>
+      (bottom, bottom - space / 4, Direction.up, bottom, min(bottom + 5 * space, ink.bottom()))
+  }
+
+  // So close to the edge, a line or a bracket would look just the same.
+  if beyond_bottom - beyond_top < 2 * space / 3 { return none }
+
+  for near in max(x - space, 0)..=min(x + space, 1 << 56) by leeway(space) {
+    beyond = follow(ink, near, start, direction, rows: 6 * space, space, lean)
+    if beyond.fills(beyond_top, beyond_bottom) and not breaks_off_near(beyond, edge, space) {
+      across = follow(ink, near, edge, back, rows: 6 * space, space, lean)
+      if across.fills(top, bottom) { return near }
+    }
+  }
+
+  none
+}
+
+// Says whether the line stops within a space and a half of row y. The trail itself may have gone on
+// across a break, to a mark that stands clear of the line.
+fn stops_near(line: Trail, y: Row, space: Measure) -> Bool {
+  end = line.steps.last() else return false
+  y - 3 * space / 2 <= end.y <= y + 3 * space / 2 or breaks_off_near(line, y, space)
+}
+
+// Says whether it has a break that may be the end of the line. That's any break within a quarter of
+// a space of row y, or one that's too long for wear and begins in the space and a half beyond.
+fn breaks_off_near(line: Trail, y: Row, space: Measure) -> Bool {
+  start = line.steps.first() else return false
+  at_y = (y - start.y).abs()
+  var break_size = 0
+  for at, step in line.steps {
+    break_size = if step.sight is :missing { break_size + 1 } else { 0 }
+    is_at_y = break_size > 0 and (at - at_y).abs() <= space / 4
+    is_beyond = break_size > leeway(space) and 0 <= at - leeway(space) - at_y <= 3 * space / 2
+    if is_at_y or is_beyond { return true }
+  }
+
+  false
+}
+
+// Follows the line that begins at the staff's top in column x. If it runs down across the gap and
+// then across `next`, returns its column at the bottom of the gap. Ruled paper, an incipit or
+// damage can leave such a line far outside the margin.
+fn arrival(staff: Outline, x: Size, next: Outline, gap: Gap, ink: Band) -> Size? {
+  proved require gap.is_open() and gap.tops.size == staff.tops.size == next.tops.size
+  proved require x < gap.tops.size
+
+  claim if result is some(column) { column < gap.tops.size }
+
+  space = staff.space()
+  (top, next_top, next_bottom) = (gap.tops[x], gap.bottoms[x], gap.bottoms[x] + next.span)
+  rows = max(next_bottom + 4 * space - staff.bottoms[x], 0)
+  line = follow(ink, x, staff.bottoms[x], :down, rows, space, staff.lean)
+  if not (line.fills(top, next_top) and line.fills(next_top, next_bottom)) { return none }
+
+  // Outside the staff, the blots that hid its end may reach into the gap. But the line has to end
+  // where `next` does, or it may be the shadow of the paper's edge.
+  is_line = if x >= staff.left {
+    line.is_bare(top, next_top)
+  } else {
+    line.is_bare(top + space, next_top - space) and stops_near(line, end_row(next, gap, x), space)
+  }
+
+  if not is_line { return none }
+
+  // A trail may run beside its line, and so off the page.
+  line.steps.first_where(step => step.y == next_top).map(step => step.x.clamp(0, gap.tops.size - 1))
+}
+
+// Says whether enough rows have arrived to tell if the lines outside a system's staves stop where
+// `next` does. Until then, a shadow that runs on would seem to stop too.
+pub fn has_line_ends(system: [Outline], next: Outline, gap: Gap, scan: Scan) -> Bool {
+  proved require next.tops.size == gap.tops.size
+  proved require every staff in system { staff.tops.size == gap.tops.size }
+
+  claim result or not scan.is_page_over
+
+  scan.is_page_over or system.all(staff => staff.line_starts.all(x => {
+    x >= staff.left or end_row(next, gap, x) + 3 * staff.space() / 2 + 1 < scan.ink.bottom()
+  }))
+}
+
+// Returns the first row of column x that's below `next`, the staff under the gap.
+fn end_row(next: Outline, gap: Gap, x: Size) -> Int {
+  require x < next.tops.size == gap.tops.size
+
+  gap.bottoms[x] + next.bottoms[x] - next.tops[x]
+}
 
 // What has been scanned so far. `print` is `ink` without its specks.
 pub data Scan {

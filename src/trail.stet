@@ -124,26 +124,3 @@ pub fn Trail.fills(self, top: Row, bottom: Row) -> Bool {
 pub fn Trail.is_bare(self, top: Row, bottom: Row) -> Bool {
   8 * @steps.count(step => top <= step.y < bottom and step.sight is :clear) >= 7 * (bottom - top)
 }
-
-// Says whether the line stops within a space and a half of row y. The trail itself may have gone on
-// across a break, to a mark that stands clear of the line.
-pub fn Trail.stops_near(self, y: Row, space: Measure) -> Bool {
-  end = @steps.last() else return false
-  y - 3 * space / 2 <= end.y <= y + 3 * space / 2 or @breaks_off_near(y, space)
-}
-
-// Says whether it has a break that may be the end of the line. That's any break within a quarter of
-// a space of row y, or one that's too long for wear and begins in the space and a half beyond.
-pub fn Trail.breaks_off_near(self, y: Row, space: Measure) -> Bool {
-  start = @steps.first() else return false
-  at_y = (y - start.y).abs()
-  var break_size = 0
-  for at, step in @steps {
-    break_size = if step.sight is :missing { break_size + 1 } else { 0 }
-    is_at_y = break_size > 0 and (at - at_y).abs() <= space / 4
-    is_beyond = break_size > leeway(space) and 0 <= at - leeway(space) - at_y <= 3 * space / 2
-    if is_at_y or is_beyond { return true }
-  }
-
-  false
-}
