@@ -6,6 +6,7 @@ import ./left_line {
   Area, has_line, is_left_line, is_loose_across, is_steep, margin, runs_through, whites_on,
 }
 import ./outline { Outline }
+import ./streak { first_third_end }
 import ./trail { lean_rows }
 
 // Says whether the staff has no left-hand line across a gap that's beside it, even if every pixel
@@ -161,7 +162,7 @@ fn cover_at(border: Band, gap: Gap, staff: Outline, end: Size) -> Cover? {
   // line could be anywhere in its first third.
   is_end_hidden = is_at_border and is_beside
   Area { left, right, top, bottom } = margin(staff, end, gap)
-  limit = min(max(right, (2 * staff.left + staff.right) / 3), gap.tops.size)
+  limit = min(max(right, first_third_end(staff.left, staff.right)), gap.tops.size)
 
   var ink = Band.blank(gap.tops.size, top, bottom), last_column = -1
   for y in top..bottom {

@@ -1,9 +1,15 @@
 // Tells a left-hand line that's outside the margin from a streak or a crease.
 //
-// A streak runs on past the staves, above and below, and a left-hand line doesn't. An outline
-// already knows a streak that runs on unbroken above it. But one that has a break there looks just
-// like a line with a mark above it. So each streak is followed down the page, and is known when it
-// gets to later staves. Any other such line is followed to its lower end.
+// A streak runs on past the staves, above and below, and a left-hand line doesn't. That's judged in
+// up to three stages:
+//
+// 1. When a staff is found, `upright_lines` lists the lines that cross it. One that runs on
+//    unbroken above it is a streak. It's followed down the page, and so is known at later staves.
+// 2. When a gap has been scanned, `arrival` tries each of the other lines, to see if it leads to
+//    the next staff. One that does is a left-hand line if it doesn't run on above, even across a
+//    break.
+// 3. A streak with a break looks just like a left-hand line under a mark. So any line that's still
+//    in doubt is followed to its lower end by `Streaks.settle`, and the cut waits for that.
 
 import ./band { Band, Pixel, Position }
 import ./extent { staff_line_at }
@@ -14,12 +20,42 @@ import ./staff { Measure, Staff, nearest }
 import ./tracker { Tracker }
 import ./trail { Direction, Lean, Row, Trail, follow, leeway }
 
-// Across a break, a line runs on past a staff if it gets this many spaces beyond it.
+// These distances are in spaces.
+
+// A line runs on unbroken if it fills three quarters of this distance beyond a staff. That's what
+// README.md calls about 4 spaces.
+const unbroken_run_on = 5
+
+// Across a break, a line runs on past a staff if it gets this far beyond it.
 const run_on = 5
 
 // But a marking can be that tall too, so below the staves it has to go on to the page's edge, or
 // else get this far.
 const long_run_on = 10
+
+// This takes in any staff, even one of six lines.
+const across_staff = 6
+
+// To see where a line ends, it's followed up this far from its staff's bottom, or down this far
+// beyond the next staff's. Either takes it past its overshoot.
+const look_up = across_staff + 2
+const look_down = 4
+
+// Returns how many rows from a staff's top or bottom a line may end, and still count as ending
+// there. That's a space and a half. The search for an end and the wait for its rows both go by
+// this, or a line could seem to end at the last row that has arrived.
+fn overshoot(space: Measure) -> Int { 3 * space / 2 }
+
+// Returns how many rows from a staff's top or bottom even the finest break may be a line's end.
+fn end_zone(space: Measure) -> Int { space / 4 }
+
+// Returns how many rows the scan has to have beyond a staff for a streak to show there. Any closer
+// to the edge, a line or a bracket would look just the same.
+fn min_room(space: Measure) -> Int { 2 * space / 3 }
+
+// Returns the column that's a third of the way along a staff. On ruled paper, its left-hand line
+// may be anywhere before that.
+pub fn first_third_end(left: Size, right: Size) -> Size { (2 * left + right) / 3 }
 
 // Returns a staff's line starts and its streaks, as an outline has them. This can't wait until the
 // gap below is judged, since by then a cut may have ended a border just above the staff.
@@ -35,9 +71,9 @@ pub fn upright_lines(
 
   space: Measure = max(1, nearest(staff.space()))
   var starts = List<Size>(), streaks = List<Size>()
-  for x in 0..(2 * staff.left + staff.right()) / 3 by leeway(space) {
+  for x in 0..first_third_end(staff.left, staff.right()) by leeway(space) {
     (top, bottom) = (staff.top(x, top_line), staff.bottom(x))
-    line = follow(ink, x, bottom, :up, rows: 8 * space, space, lean)
+    line = follow(ink, x, bottom, :up, rows: look_up * space, space, lean)
     if not line.fills(top, bottom) { continue }
 
     if streak_near(ink, x, top, bottom, :up, space, lean) is some(streak) {
@@ -54,7 +90,7 @@ pub fn upright_lines(
 }
 
 // Returns the column of a streak or a border that crosses a staff's rows, and runs on unbroken
-// beyond them for about four spaces, or as far as the scan does. It may be a space away from column
+// beyond them, by `unbroken_run_on` or as far as the scan does. It may be a space away from column
 // x, since a trail could step across to it from a stem.
 fn streak_near(
   ink: Band,
@@ -67,19 +103,19 @@ fn streak_near(
 ) -> Size? {
   require space > 0
 
+  // The trail starts a little inside the staff, so that it sees a break at the staff's very edge.
+  (inset, length) = (end_zone(space), unbroken_run_on * space)
   (edge, start, back, beyond_top, beyond_bottom) = match direction {
-    :up => (top, top + space / 4, Direction.down, max(top - 5 * space, ink.top), top)
-    :down =>
-      (bottom, bottom - space / 4, Direction.up, bottom, min(bottom + 5 * space, ink.bottom()))
+    :up => (top, top + inset, Direction.down, max(top - length, ink.top), top)
+    :down => (bottom, bottom - inset, Direction.up, bottom, min(bottom + length, ink.bottom()))
   }
 
-  // So close to the edge, a line or a bracket would look just the same.
-  if beyond_bottom - beyond_top < 2 * space / 3 { return none }
+  if beyond_bottom - beyond_top < min_room(space) { return none }
 
   for near in max(x - space, 0)..=min(x + space, 1 << 56) by leeway(space) {
-    beyond = follow(ink, near, start, direction, rows: 6 * space, space, lean)
+    beyond = follow(ink, near, start, direction, rows: length + space, space, lean)
     if beyond.fills(beyond_top, beyond_bottom) and not breaks_off_near(beyond, edge, space) {
-      across = follow(ink, near, edge, back, rows: 6 * space, space, lean)
+      across = follow(ink, near, edge, back, rows: across_staff * space, space, lean)
       if across.fills(top, bottom) { return near }
     }
   }
@@ -87,23 +123,23 @@ fn streak_near(
   none
 }
 
-// Says whether the line stops within a space and a half of row y. The trail itself may have gone on
+// Says whether the line stops within its overshoot of row y. The trail itself may have gone on
 // across a break, to a mark that stands clear of the line.
 fn stops_near(line: Trail, y: Row, space: Measure) -> Bool {
   end = line.steps.last() else return false
-  y - 3 * space / 2 <= end.y <= y + 3 * space / 2 or breaks_off_near(line, y, space)
+  (end.y - y).abs() <= overshoot(space) or breaks_off_near(line, y, space)
 }
 
-// Says whether it has a break that may be the end of the line. That's any break within a quarter of
-// a space of row y, or one that's too long for wear and begins in the space and a half beyond.
+// Says whether it has a break that may be the end of the line. That's any break in the end zone
+// around row y, or one that's too long for wear and begins in the overshoot beyond.
 fn breaks_off_near(line: Trail, y: Row, space: Measure) -> Bool {
   start = line.steps.first() else return false
   at_y = (y - start.y).abs()
   var break_size = 0
   for at, step in line.steps {
     break_size = if step.sight is :missing { break_size + 1 } else { 0 }
-    is_at_y = break_size > 0 and (at - at_y).abs() <= space / 4
-    is_beyond = break_size > leeway(space) and 0 <= at - leeway(space) - at_y <= 3 * space / 2
+    is_at_y = break_size > 0 and (at - at_y).abs() <= end_zone(space)
+    is_beyond = break_size > leeway(space) and 0 <= at - leeway(space) - at_y <= overshoot(space)
     if is_at_y or is_beyond { return true }
   }
 
@@ -121,7 +157,7 @@ fn arrival(staff: Outline, x: Size, next: Outline, gap: Gap, ink: Band) -> Size?
 
   space = staff.space()
   (top, next_top, next_bottom) = (gap.tops[x], gap.bottoms[x], gap.bottoms[x] + next.span)
-  rows = max(next_bottom + 4 * space - staff.bottoms[x], 0)
+  rows = max(next_bottom + look_down * space - staff.bottoms[x], 0)
   line = follow(ink, x, staff.bottoms[x], :down, rows, space, staff.lean)
   if not (line.fills(top, next_top) and line.fills(next_top, next_bottom)) { return none }
 
@@ -139,8 +175,9 @@ fn arrival(staff: Outline, x: Size, next: Outline, gap: Gap, ink: Band) -> Size?
   line.steps.first_where(step => step.y == next_top).map(step => step.x.clamp(0, gap.tops.size - 1))
 }
 
-// Says whether enough rows have arrived to tell if the lines outside a system's staves stop where
-// `next` does. Until then, a shadow that runs on would seem to stop too.
+// Says whether `arrival` can tell yet if the lines outside a system's staves stop where `next`
+// does. That takes the rows beyond the overshoot that `stops_near` allows. Until then, a shadow
+// that runs on would seem to stop too.
 pub fn has_line_ends(system: [Outline], next: Outline, gap: Gap, scan: Scan) -> Bool {
   proved require next.tops.size == gap.tops.size
   proved require every staff in system { staff.tops.size == gap.tops.size }
@@ -148,7 +185,7 @@ pub fn has_line_ends(system: [Outline], next: Outline, gap: Gap, scan: Scan) -> 
   claim result or not scan.is_page_over
 
   scan.is_page_over or system.all(staff => staff.line_starts.all(x => {
-    x >= staff.left or end_row(next, gap, x) + 3 * staff.space() / 2 + 1 < scan.ink.bottom()
+    x >= staff.left or end_row(next, gap, x) + overshoot(staff.space()) + 1 < scan.ink.bottom()
   }))
 }
 
@@ -290,7 +327,7 @@ fn runs_on_below(line: Tracker, staves: [Outline], scan: Scan) -> Bool {
     else return false
   (top, bottom, space) = (last.tops[x], last.bottoms[x], last.space())
 
-  if end <= bottom + 3 * space / 2 or has_staff_line_near(last, x, end, scan) { return false }
+  if end <= bottom + overshoot(space) or has_staff_line_near(last, x, end, scan) { return false }
   is_long =
     line.tip.y >= bottom + long_run_on * space or line.is_at_edge(scan.print.bottom(), scan.border)
   (is_long and end >= bottom + run_on * space)
@@ -303,7 +340,7 @@ fn has_staff_line_near(guide: Outline, x: Size, end: Row, scan: Scan) -> Bool {
   require x < guide.tops.size
 
   space = guide.space()
-  for y in end - 3 * space / 2..=end + leeway(space) {
+  for y in end - overshoot(space)..=end + leeway(space) {
     rows = [y - space / 2, y, y + space / 2]
     if rows.map(row => has_level_ink(guide, x, row, scan)) == [false, true, false] { return true }
   }
