@@ -165,9 +165,10 @@ pub fn Layout.next_parting(edit self, ink: Band, border: Band) -> Parting? {
     size = level_size(@waiting)
     var proposed: Cut? = none
     if gap is some(open) and not is_joined_in_margin(@system, @waiting[..size], open, ink, border) {
-      has_line = try @streaks.has_line_across(open, @system, @waiting, scan)
-      if not has_line {
-        proposed = cut_between(@system, @waiting[..size], open, ink, @print, border)
+      match @streaks.judge_gap(open, @system, @waiting, scan) {
+        :undecided => return none
+        :joined => {}
+        :loose => proposed = cut_between(@system, @waiting[..size], open, ink, @print, border)
       }
     }
 

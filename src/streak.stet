@@ -236,32 +236,60 @@ pub fn Streaks.begin_system(edit self, staves: [Outline], take removed: Band, pr
   }
 }
 
-// Says whether a left-hand line leads from the system to the first of the staves below the gap.
-// Returns none if that depends on a line whose end hasn't been scanned yet.
-pub fn Streaks.has_line_across(
+// Whether a left-hand line crosses a gap. It's undecided while that depends on a line whose end
+// hasn't been scanned yet.
+pub type Verdict = joined | loose | undecided
+
+// Brings the streaks and the lines up to date with a gap, and then judges whether a left-hand line
+// leads from the system to the first of the staves below it.
+pub fn Streaks.judge_gap(
   edit self,
   gap: Gap,
   system: [Outline],
   below: [Outline],
   scan: Scan,
-) -> Bool? {
+) -> Verdict {
   proved require gap.is_open() and below.size > 0 and below[0].tops.size == gap.tops.size
   proved require every staff in system { staff.tops.size == gap.tops.size }
 
-  claim result is not none or not scan.is_page_over
+  claim result is not :undecided or not scan.is_page_over
 
+  @advance_known(gap, scan)
+  starts = @record_lines_across(gap, system, below[0], scan)
+
+  // One left-hand line is enough, so the others needn't be waited for.
+  if starts.any(start => @is_left_line(start)) { return :joined }
+  if not @settle(below, scan) { return :undecided }
+  if starts.any(start => @is_left_line(start)) { :joined } else { :loose }
+}
+
+// Follows the known streaks to the bottom of a gap, and drops those that have ended.
+fn Streaks.advance_known(edit self, gap: Gap, scan: Scan) {
   for edit streak in @known {
     if gap.bottoms.get(streak.tip.x) is some(y) { streak.advance(scan.print, y) }
   }
 
   @known.retain(streak => not streak.has_ended())
+}
 
-  var crossing = List<Pixel>()
+// Gives a standing to each line that leads from the system to `next`, if it has none yet, and
+// returns where they start. It stops at the first that's known to be a left-hand line.
+fn Streaks.record_lines_across(
+  edit self,
+  gap: Gap,
+  system: [Outline],
+  next: Outline,
+  scan: Scan,
+) -> List<Pixel> {
+  proved require gap.is_open() and next.tops.size == gap.tops.size
+  proved require every staff in system { staff.tops.size == gap.tops.size }
+
+  var starts = List<Pixel>()
   for staff in system {
     for x in staff.line_starts {
       // Specks can lead a trail astray, but they may also be what's left of a worn line.
-      column = (arrival(staff, x, below[0], gap, scan.print)
-          else arrival(staff, x, below[0], gap, scan.ink))
+      column = (arrival(staff, x, next, gap, scan.print)
+          else arrival(staff, x, next, gap, scan.ink))
         else continue
 
       start = Pixel { x, y: staff.tops[x] }
@@ -269,13 +297,12 @@ pub fn Streaks.has_line_across(
         @standings[start] = @first_standing(staff, column, gap, scan)
       }
 
-      if @is_left_line(start) { return true }
-      crossing.push(start)
+      starts.push(start)
+      if @is_left_line(start) { return starts }
     }
   }
 
-  if not @settle(below, scan) { return none }
-  crossing.any(start => @is_left_line(start))
+  starts
 }
 
 // Judges a line from the staff by what's above column x of the gap's bottom. It goes by where the
