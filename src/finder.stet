@@ -4,7 +4,6 @@
 // those. Each such clue is then traced, to see whether it's part of a staff.
 
 import ./band { Band }
-import ./speck { newly_judged }
 import ./staff { Section, Staff, nearest, tolerance, trace }
 
 const column_step = 8
@@ -34,13 +33,18 @@ pub fn Finder.new(page_width: Size) -> Finder {
   Finder { page_width, columns, clues: Deque(), rows_needed: 0 }
 }
 
-// Looks at the newest row of `ink` that's free of specks, and returns the staves that can now be
-// told. It has to be called once for each row. If the page is over, nothing waits for more rows.
-pub fn Finder.look_at_row(edit self, ink: Band, is_page_over: Bool = false) -> List<Staff> {
+// Looks at some more rows of the print, given by their first and their end, and returns the staves
+// that can now be told. It has to be given each row once. If the page is over, nothing waits for
+// more rows.
+pub fn Finder.look_at_rows(
+  edit self,
+  ink: Band,
+  rows: (Int, Int),
+  is_page_over: Bool,
+) -> List<Staff> {
   claim @page_width == old @page_width and every staff in result { staff.right() < @page_width }
 
-  (first, end) = newly_judged(ink, is_page_over)
-  for y in first..end {
+  for y in rows.0..rows.1 {
     for at in 0..@columns.size {
       x = at * column_step
       if @columns[at].add_pixel(y, ink.is_black(x, y)) is some(section) {

@@ -1,4 +1,5 @@
 import random
+import ./speck { newly_judged }
 import /examples/engraver
 import /examples/page { Page, Scanner }
 import /examples/sample { sample_page }
@@ -7,7 +8,7 @@ fn find_all(page: Page) -> List<Staff> {
   var finder = Finder.new(page.width), ink = Band {}, staves = List<Staff>()
   for row in page.scan().rows {
     ink.rows.push(row)
-    staves.append(finder.look_at_row(ink))
+    staves.append(finder.look_at_rows(ink, newly_judged(ink, false), is_page_over: false))
   }
 
   expect not finder.has_clues()

@@ -6,17 +6,16 @@ import ./grid { Gap }
 import ./hidden_line { is_joined_under, is_loose_under, restore_lines }
 import ./left_line { Edge, is_joined_across, is_loose_across, line_length, margin, mend_lines }
 import ./outline { Outline }
+import ./print { Print }
 import ./route { find_cut_past_specks }
-import ./speck { newly_judged, specks_from }
 import ./streak { Scan, Streaks, has_line_ends }
 
 pub type Layout {
   pub readonly page_width: Size,
   finder: Finder,
 
-  // The ink that isn't yet in a strip, without its specks, except for the dashes of worn lines.
-  // Staves, lines and cuts are traced in this, so that dust and dither can't lead them astray.
-  print: Band = Band {},
+  // The print of the ink that isn't yet in a strip.
+  print: Print,
 
   // Which of the upright lines that cross the current system are streaks.
   streaks: Streaks = Streaks.new(),
@@ -34,7 +33,7 @@ pub type Layout {
   pub readonly is_page_over: Bool = false,
 }
   claim @page_width > 0 and @finder.page_width == @page_width
-  claim @print.has_rows_of(row_size(@page_width)) and @print.is_within(@page_width)
+  claim @print.width == @page_width
   claim have_width(@system, @page_width) and have_width(@waiting, @page_width)
 
 // The staves that have been found, and aren't yet in a strip.
@@ -62,7 +61,14 @@ pub data Parting {
 pub fn Layout.new(page_width: Size) -> Layout {
   require page_width > 0
 
-  Layout { page_width, finder: Finder.new(page_width), system: [], staff_count: 0, waiting: [] }
+  Layout {
+    page_width,
+    finder: Finder.new(page_width),
+    print: Print.new(page_width),
+    system: [],
+    staff_count: 0,
+    waiting: [],
+  }
 }
 
 // Looks at the newest row of `ink`. It has to be called once for each row.
@@ -74,35 +80,19 @@ pub fn Layout.look_at_row(edit self, ink: Band, is_page_over: Bool) {
   claim every staff in old @waiting { @waiting.has(staff) }
 
   // Each staff that the finder reports gets an outline.
-  claim every Finder.look_at_row returned staves {
+  claim every Finder.look_at_rows returned staves {
     @waiting.size == old @waiting.size + staves.size
   }
 
   @is_page_over = is_page_over
-  add_to_print(edit @print, ink, @page_width, is_page_over)
-  found = @finder.look_at_row(@print, is_page_over)
+  cleared_rows = @print.add_row(ink, is_page_over)
+  found = @finder.look_at_rows(@print.band, cleared_rows, is_page_over)
   if found.is_empty() { return }
 
   // On a tilted page, staves aren't always found in order.
   center = @page_width / 2
-  @waiting.append(found.map(staff => Outline.of(staff, @print, @page_width)))
+  @waiting.append(found.map(staff => Outline.of(staff, @print.band, @page_width)))
   @waiting.sort_by(staff => staff.tops[center])
-}
-
-// Copies the newest row of `ink`, and erases the specks that can now be told.
-fn add_to_print(edit print: Band, ink: Band, width: Size, is_page_over: Bool) {
-  proved require ink.rows.size > 0 and ink.has_rows_of(row_size(width)) and ink.is_within(width)
-  proved require print.has_rows_of(row_size(width)) and print.is_within(width)
-
-  claim print.has_rows_of(row_size(width)) and print.is_within(width)
-
-  print.rows.push(ink.rows[ink.rows.size - 1])
-  (first, end) = newly_judged(ink, is_page_over)
-  for y in first..end {
-    for speck in specks_from(ink, y) {
-      if not speck.is_dash(ink) { speck.erase_from(edit print) }
-    }
-  }
 }
 
 // Returns the next cut, if the rows so far decide it. It has to be made before this is called
@@ -155,7 +145,7 @@ pub fn Layout.next_parting(edit self, ink: Band, border: Band) -> Parting? {
   while @waiting.first() is some(first) and @is_settled(first, ink) {
     invariant @staves() == (old self).staves() and (old @system).is_prefix_of(@system)
 
-    scan = Scan { ink, print: @print, border, finder: @finder, is_page_over: @is_page_over }
+    scan = Scan { ink, print: @print.band, border, finder: @finder, is_page_over: @is_page_over }
     if not @streaks.settle(@waiting, scan) { return none }
 
     gap = if @system.is_empty() { none } else { gap_between(@system, @waiting) }
@@ -168,7 +158,7 @@ pub fn Layout.next_parting(edit self, ink: Band, border: Band) -> Parting? {
       match @streaks.judge_gap(open, @system, @waiting, scan) {
         :undecided => return none
         :joined => {}
-        :loose => proposed = cut_between(@system, @waiting[..size], open, ink, @print, border)
+        :loose => proposed = cut_between(@system, @waiting[..size], open, ink, @print.band, border)
       }
     }
 
@@ -177,7 +167,7 @@ pub fn Layout.next_parting(edit self, ink: Band, border: Band) -> Parting? {
     if gap is some(open) and proposed is some(cut) {
       proof spares_staves(cut, open, @system, level + @waiting)
       removed = @print.remove_above(cut)
-      @streaks.begin_system(level, removed, @print)
+      @streaks.begin_system(level, removed, @print.band)
       parting = Parting {
         cut,
         system: replace(edit @system, level),
@@ -189,7 +179,7 @@ pub fn Layout.next_parting(edit self, ink: Band, border: Band) -> Parting? {
       return parting
     }
 
-    if @system.is_empty() { @streaks.begin_system(level, removed: Band {}, @print) }
+    if @system.is_empty() { @streaks.begin_system(level, removed: Band {}, @print.band) }
     if @system.is_empty() or gap is not none { @staff_count += 1 }
     @system.append(level)
   }

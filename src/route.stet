@@ -15,6 +15,8 @@ pub fn find_cut_past_specks(take print: Band, ink: Band, gap: Gap, cell_size: Ce
 
   claim if result is some(cut) { is_cut_of(gap, cut) }
 
+  // The print still has the dashes of worn lines, and the specks of its newest rows. Dashes help to
+  // trace a line, but they mustn't steer a cut.
   for speck in specks_reaching(print, gap.tops.min() else never, gap.bottom()) {
     speck.erase_from(edit print)
   }
