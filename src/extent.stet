@@ -84,7 +84,7 @@ fn farthest_joined(
 
 // Looks for a line that begins in row y, level with the staff's left end, and runs parallel to it.
 // Returns a row in which it has ink, if three quarters of it is there.
-pub fn staff_line_at(staff: Outline, end: Size, y: Position, ink: Band, border: Band) -> Int? {
+pub fn staff_line_at(staff: Outline, end: Size, y: Position, layer: Band, border: Band) -> Int? {
   require end < staff.tops.size
 
   drop = y - staff.tops[end]
@@ -94,7 +94,7 @@ pub fn staff_line_at(staff: Outline, end: Size, y: Position, ink: Band, border: 
   for x in max(end + staff.lean * drop / lean_rows, 0)..staff.tops.size {
     expected = staff.tops[x] + drop
     if border.is_black(x, expected) { continue }
-    if nearest_black(ink, x, expected, reach) is some(row) {
+    if nearest_black(layer, x, expected, reach) is some(row) {
       inked += 1
       if 4 * inked >= 3 * length { return row }
     } else {

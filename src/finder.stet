@@ -38,7 +38,7 @@ pub fn Finder.new(page_width: Size) -> Finder {
 // more rows.
 pub fn Finder.look_at_rows(
   edit self,
-  ink: Band,
+  print: Band,
   rows: (Int, Int),
   is_page_over: Bool,
 ) -> List<Staff> {
@@ -47,13 +47,13 @@ pub fn Finder.look_at_rows(
   for y in rows.0..rows.1 {
     for at in 0..@columns.size {
       x = at * column_step
-      if @columns[at].add_pixel(y, ink.is_black(x, y)) is some(section) {
+      if @columns[at].add_pixel(y, print.is_black(x, y)) is some(section) {
         @clues.push_back(Clue { x, section })
       }
     }
   }
 
-  @follow_clues(ink, is_page_over)
+  @follow_clues(print, is_page_over)
 }
 
 // Says whether there's still a clue to a staff whose top line is above row y.
@@ -63,22 +63,24 @@ pub fn Finder.may_find_more_above(self, y: Int) -> Bool {
 
 pub fn Finder.has_clues(self) -> Bool { not @clues.is_empty() }
 
-fn Finder.follow_clues(edit self, ink: Band, is_page_over: Bool) -> List<Staff> {
+fn Finder.follow_clues(edit self, print: Band, is_page_over: Bool) -> List<Staff> {
   claim @page_width == old @page_width and every staff in result { staff.right() < @page_width }
 
   var staves = List<Staff>()
-  while is_page_over or @rows_needed <= ink.bottom() {
+  while is_page_over or @rows_needed <= print.bottom() {
     clue = @clues.first() else break
-    candidate = trace(ink, @page_width, clue.x, clue.section)
+    candidate = trace(print, @page_width, clue.x, clue.section)
 
     // A tilted staff's low end may not have arrived yet.
-    if not is_page_over and candidate.is_long_enough() and candidate.rows_needed() > ink.bottom() {
+    if not is_page_over
+        and candidate.is_long_enough()
+        and candidate.rows_needed() > print.bottom() {
       @rows_needed = candidate.rows_needed()
       break
     }
 
     _ = @clues.pop_front()
-    if candidate.is_real(ink) {
+    if candidate.is_real(print) {
       @clues.retain(other => not other.is_within(candidate, spaces: 4.5))
       staves.push(candidate)
     } else if candidate.is_long_enough() {

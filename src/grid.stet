@@ -89,8 +89,8 @@ spec fn is_step(from: Spot, to: Spot) -> Bool {
   from.column == to.column or (from.row == to.row and -1 <= to.column - from.column <= 1)
 }
 
-pub fn Grid.new(ink: Band, gap: Gap, cell_size: CellSize) -> Grid {
-  proved require gap.is_open() and ink.is_within(gap.tops.size)
+pub fn Grid.new(print: Band, gap: Gap, cell_size: CellSize) -> Grid {
+  proved require gap.is_open() and print.is_within(gap.tops.size)
 
   claim result.gap == gap
 
@@ -100,10 +100,10 @@ pub fn Grid.new(ink: Band, gap: Gap, cell_size: CellSize) -> Grid {
   rows = (bottom - top) / cell_size + 1
 
   var cells = List.filled(rows, List.filled(columns, Cell.white))
-  for y in max(top, ink.top)..min(bottom, ink.bottom()) {
+  for y in max(top, print.top)..min(bottom, print.bottom()) {
     invariant cells.size == rows and every row in cells { row.size == columns }
 
-    pixels = ink.rows[y - ink.top]
+    pixels = print.rows[y - print.top]
     mark_ink(edit cells[(y - top) / cell_size], pixels, y, gap, cell_size)
   }
 

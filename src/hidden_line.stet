@@ -116,14 +116,16 @@ fn has_line_under(border: Band, gap: Gap, staff: Outline, end: Size, ink: Band) 
 
 // Puts back any border that could hide a line, if something in the gap runs into it. That may be a
 // staff that wasn't recognized.
-pub fn restore_lines(edit ink: Band, border: Band, gap: Gap, staff: Outline) {
-  proved require gap.is_open() and gap.tops.size == staff.tops.size and ink.is_within(gap.tops.size)
+pub fn restore_lines(edit print: Band, border: Band, gap: Gap, staff: Outline) {
+  proved require gap.is_open()
+    and gap.tops.size == staff.tops.size
+    and print.is_within(gap.tops.size)
 
-  claim ink.is_within(gap.tops.size)
+  claim print.is_within(gap.tops.size)
 
   for end in staff.left_ends {
     cover = cover_at(border, gap, staff, end) else continue
-    if cover.ink.is_touching(ink) { ink.add(cover.ink) }
+    if cover.ink.is_touching(print) { print.add(cover.ink) }
   }
 }
 

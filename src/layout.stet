@@ -272,13 +272,13 @@ fn cut_between(
 }
 
 // Returns how many rows the staves' left-hand lines reach into a gap.
-fn longest_line(staves: [Outline], gap: Gap, ink: Band, from: Edge) -> Size {
+fn longest_line(staves: [Outline], gap: Gap, print: Band, from: Edge) -> Size {
   proved require gap.is_open() and have_width(staves, gap.tops.size)
 
   var rows = 0
   for staff in staves {
     for end in staff.left_ends {
-      rows = max(rows, line_length(ink, margin(staff, end, gap), from, max_whites: staff.space()))
+      rows = max(rows, line_length(print, margin(staff, end, gap), from, max_whites: staff.space()))
     }
   }
 

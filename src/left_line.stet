@@ -51,10 +51,12 @@ pub fn is_joined_across(gap: Gap, staff: Outline, ink: Band) -> Bool {
 }
 
 // Fills in the breaks of any line that runs from the staff's margin into the gap.
-pub fn mend_lines(edit ink: Band, staff: Outline, gap: Gap, direction: Direction) {
-  proved require gap.is_open() and gap.tops.size == staff.tops.size and ink.is_within(gap.tops.size)
+pub fn mend_lines(edit print: Band, staff: Outline, gap: Gap, direction: Direction) {
+  proved require gap.is_open()
+    and gap.tops.size == staff.tops.size
+    and print.is_within(gap.tops.size)
 
-  claim ink.is_within(gap.tops.size)
+  claim print.is_within(gap.tops.size)
 
   space = staff.space()
   var steps = List<Step>()
@@ -62,7 +64,7 @@ pub fn mend_lines(edit ink: Band, staff: Outline, gap: Gap, direction: Direction
     area = margin(staff, end, gap)
     y = if direction is :down { area.top } else { area.bottom - 1 }
     for x in max(area.left, 0)..min(area.right, gap.tops.size) by leeway(space) {
-      line = follow(ink, x, y, direction, rows: area.bottom - area.top, space, staff.lean)
+      line = follow(print, x, y, direction, rows: area.bottom - area.top, space, staff.lean)
 
       // Anything shorter may be a clef or a bar number, and leaves no room for another staff.
       if line.steps.count(step => step.sight is :clear) >= 3 * space { steps.extend(line.steps) }
@@ -71,7 +73,7 @@ pub fn mend_lines(edit ink: Band, staff: Outline, gap: Gap, direction: Direction
 
   for step in steps {
     // A trail may run beside its line, and so off the page.
-    if step.x < gap.tops.size { ink.blacken(step.x, step.y) }
+    if step.x < gap.tops.size { print.blacken(step.x, step.y) }
   }
 }
 
@@ -149,13 +151,13 @@ pub type Edge = top | bottom
 
 // Returns how many rows a line runs into the area from one edge, before it has too many white
 // pixels.
-pub fn line_length(ink: Band, area: Area, from: Edge, max_whites: Int) -> Size {
+pub fn line_length(print: Band, area: Area, from: Edge, max_whites: Int) -> Size {
   var whites = List.filled(area.right - area.left, 0)
   for length in 0..area.bottom - area.top {
     invariant every count in whites { count <= length }
 
     y = if from is :top { area.top + length } else { area.bottom - 1 - length }
-    whites = lengthened(whites, ink, area.left, y)
+    whites = lengthened(whites, print, area.left, y)
     if whites.all(count => count > max_whites) { return length }
   }
 
@@ -164,7 +166,7 @@ pub fn line_length(ink: Band, area: Area, from: Edge, max_whites: Int) -> Size {
 
 // For each column from `left` on, `whites` has the fewest white pixels of any line that ends there.
 // Returns the same for lines that go on into row y.
-fn lengthened(whites: [Int], ink: Band, left: Int, y: Int) -> List<Int> {
+fn lengthened(whites: [Int], layer: Band, left: Int, y: Int) -> List<Int> {
   proved require left <= 1 << 56 and every count in whites { count < Int.max_value() }
 
   claim every count in result {
@@ -173,11 +175,13 @@ fn lengthened(whites: [Int], ink: Band, left: Int, y: Int) -> List<Int> {
 
   claim result.size == whites.size
   claim every at in 0..whites.size, from in 0..whites.size {
-    if -1 <= at - from <= 1 { result[at] <= whites[from] + Int(not ink.has(left + at, y)) }
+    if -1 <= at - from <= 1 {
+      result[at] <= whites[from] + Int(not layer.has(left + at, y))
+    }
   }
 
   List.filled_by(whites.size, at => {
     fewest = min(whites[at], min(whites[max(at - 1, 0)], whites[min(at + 1, whites.size - 1)]))
-    fewest + Int(not ink.is_black(left + at, y))
+    fewest + Int(not layer.is_black(left + at, y))
   })
 }

@@ -33,22 +33,22 @@ pub data Outline {
     every start in line_starts { start <= right },
     every streak in streaks { streak <= right }
 
-pub fn Outline.of(staff: Staff, ink: Band, page_width: Size) -> Outline {
+pub fn Outline.of(staff: Staff, print: Band, page_width: Size) -> Outline {
   require staff.right() < page_width
 
   claim result.tops.size == page_width
     and result.left == staff.left
     and result.right == staff.right()
 
-  (top_line, bottom_line) = staff.outer_lines(ink)
+  (top_line, bottom_line) = staff.outer_lines(print)
   lean = nearest(-staff.slope() * F64(lean_rows)).clamp(-lean_rows, lean_rows)
-  (line_starts, streaks) = upright_lines(staff, top_line, ink, lean)
+  (line_starts, streaks) = upright_lines(staff, top_line, print, lean)
   Outline {
     left: staff.left,
     right: staff.right(),
     tops: List.filled_by(page_width, x => staff.top(x, top_line)),
     bottoms: List.filled_by(page_width, x => staff.bottom(x, bottom_line)),
-    left_ends: staff.left_ends(ink),
+    left_ends: staff.left_ends(print),
     line_starts,
     streaks,
     span: max(1, nearest(4.0 * staff.space())),

@@ -55,8 +55,8 @@ spec fn is_cut_of(gap: Gap, cut: Cut) -> Bool {
 //
 // Most gaps have a white route that's `cell_size` pixels wide, which is far quicker to find. So it
 // only searches pixel by pixel if there's none.
-fn find_cut(ink: Band, gap: Gap, cell_size: CellSize) -> Cut? {
-  proved require ink.is_within(gap.tops.size)
+fn find_cut(print: Band, gap: Gap, cell_size: CellSize) -> Cut? {
+  proved require print.is_within(gap.tops.size)
 
   claim if result is some(cut) { is_cut_of(gap, cut) }
 
@@ -65,13 +65,13 @@ fn find_cut(ink: Band, gap: Gap, cell_size: CellSize) -> Cut? {
   }
 
   if cell_size > 1 {
-    coarse = Grid.new(ink, gap, cell_size)
+    coarse = Grid.new(print, gap, cell_size)
     if cheapest_route(coarse, may_cross_ink: false) is some(route) {
       return coarse.cut_along(route)
     }
   }
 
-  fine = Grid.new(ink, gap, 1)
+  fine = Grid.new(print, gap, 1)
   fine.cut_along(try cheapest_route(fine, may_cross_ink: true))
 }
 

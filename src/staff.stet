@@ -69,18 +69,18 @@ pub fn Staff.bottom(self, x: Size, line: Int = 4) -> Measure {
 }
 
 // Follows five lines in both directions from column x. They may turn out not to be a staff.
-pub fn trace(ink: Band, page_width: Size, x: Size, start: Section) -> Staff {
+pub fn trace(print: Band, page_width: Size, x: Size, start: Section) -> Staff {
   require x < page_width
 
   claim result.right() < page_width
 
-  leftward = follow(ink, x, start, step: -1, columns: x)
-  rightward = follow(ink, x, start, step: 1, columns: page_width - 1 - x)
+  leftward = follow(print, x, start, step: -1, columns: x)
+  rightward = follow(print, x, start, step: 1, columns: page_width - 1 - x)
   Staff { left: x - leftward.size, sections: leftward.reversed() + [start] + rightward }
 }
 
 // Returns the sections in one direction from `start_x`, as far as the lines go.
-fn follow(ink: Band, start_x: Size, start: Section, step: i8, columns: Size) -> List<Section> {
+fn follow(print: Band, start_x: Size, start: Section, step: i8, columns: Size) -> List<Section> {
   require step is -1 | 1
 
   claim result.size <= columns
@@ -89,7 +89,7 @@ fn follow(ink: Band, start_x: Size, start: Section, step: i8, columns: Size) -> 
   for distance in 1..=columns {
     // The slope so far carries it through chords and breaks. It counts for little at first.
     section.middle += (section.middle - start.middle) / (F64(distance) + min_length * start.space)
-    column = look_at_column(ink, start_x + step * distance, section)
+    column = look_at_column(print, start_x + step * distance, section)
     section = copy column.corrected
     if (section.space - start.space).abs() > start.space / 4.0 { break }
     sections.push(section)
@@ -108,10 +108,10 @@ fn follow(ink: Band, start_x: Size, start: Section, step: i8, columns: Size) -> 
 // How many of the five lines have ink in a column, and how many of those are clear of symbols.
 data Column { inked: Int, clear: Int, corrected: Section }
 
-fn look_at_column(ink: Band, x: Int, section: Section) -> Column {
+fn look_at_column(print: Band, x: Int, section: Section) -> Column {
   var inked = 0, clear = 0, shift = 0.0, spread = 0.0
   for line in 0..5 {
-    sight = look_at_line(ink, x, section, line)
+    sight = look_at_line(print, x, section, line)
     if sight is not :missing { inked += 1 }
     if sight is :clear(offset) {
       clear += 1
@@ -131,25 +131,25 @@ fn look_at_column(ink: Band, x: Int, section: Section) -> Column {
 // it is.
 type Sight = missing | hidden | clear(F64)
 
-fn look_at_line(ink: Band, x: Int, section: Section, line: Int) -> Sight {
+fn look_at_line(print: Band, x: Int, section: Section, line: Int) -> Sight {
   expected = section.row_of(F64(line))
-  row = nearest_black(ink, x, nearest(expected), tolerance(section.space)) else return :missing
+  row = nearest_black(print, x, nearest(expected), tolerance(section.space)) else return :missing
 
   limit = section.thickness + tolerance(section.space)
   var first = row, last = row
-  while last - first < limit and ink.is_black(x, first - 1) { first -= 1 }
-  while last - first < limit and ink.is_black(x, last + 1) { last += 1 }
+  while last - first < limit and print.is_black(x, first - 1) { first -= 1 }
+  while last - first < limit and print.is_black(x, last + 1) { last += 1 }
   if last - first >= limit { :hidden } else { :clear(F64(first + last) / 2.0 - expected) }
 }
 
-pub fn nearest_black(ink: Band, x: Int, y: Int, reach: Size) -> Int? {
+pub fn nearest_black(layer: Band, x: Int, y: Int, reach: Size) -> Int? {
   require -(1 << 52) <= y <= 1 << 52
 
   claim if result is some(row) { y - reach <= row <= y + reach }
 
   for distance in 0..=reach {
-    if ink.is_black(x, y - distance) { return y - distance }
-    if ink.is_black(x, y + distance) { return y + distance }
+    if layer.is_black(x, y - distance) { return y - distance }
+    if layer.is_black(x, y + distance) { return y + distance }
   }
 
   none
@@ -166,37 +166,39 @@ pub fn Staff.rows_needed(self) -> Int {
 
 // Says whether the lines that were traced are a staff's, and not text, shading, ledger lines or
 // chord diagrams.
-pub fn Staff.is_real(self, ink: Band) -> Bool {
+pub fn Staff.is_real(self, print: Band) -> Bool {
   if not @is_long_enough() { return false }
 
   // Rows of text are too broken, and noise never leaves the spaces white.
-  own = List.filled_by(5, line => @inked_share(ink, line))
-  bare = @bare_share(ink)
+  own = List.filled_by(5, line => @inked_share(print, line))
+  bare = @bare_share(print)
   if own.sum() / 5.0 < min_inked or bare < 0.03 { return false }
 
   // Ledger lines, a slur and a hairpin can line up by chance, but only briefly.
   if bare * F64(@sections.size) < 2.0 * @space() { return false }
 
   // If there's a better line just outside, the trace has some ledger lines in place of real ones.
-  (above, below) = (@inked_share(ink, -1), @inked_share(ink, 5))
+  (above, below) = (@inked_share(print, -1), @inked_share(print, 5))
   if above > own[4] + 0.05 or below > own[0] + 0.05 { return false }
 
   // Seven or more equally good lines are shading.
-  if [-2, -1, 5, 6].count(line => @has_extra_line(ink, line)) >= 2 { return false }
+  if [-2, -1, 5, 6].count(line => @has_extra_line(print, line)) >= 2 { return false }
 
   // Chord diagrams only make up a staff's length by standing side by side.
-  F64(@length_without_diagrams(ink)) >= min_inked * min_length * @space()
+  F64(@length_without_diagrams(print)) >= min_inked * min_length * @space()
 }
 
 // Counts its columns, leaving out breaks and chord diagrams. A diagram is a piece between breaks
 // that's too short for a staff, and has four or more strings across it.
-fn Staff.length_without_diagrams(self, ink: Band) -> Int {
+fn Staff.length_without_diagrams(self, print: Band) -> Int {
   var length = 0, start = 0
   for at in 0..=@sections.size {
-    if at < @sections.size and look_at_column(ink, @left + at, @sections[at]).inked > 1 { continue }
+    if at < @sections.size and look_at_column(print, @left + at, @sections[at]).inked > 1 {
+      continue
+    }
 
     is_short = F64(at - start) < min_length * @space()
-    if not (is_short and @string_count(ink, start, at) >= min_strings) { length += at - start }
+    if not (is_short and @string_count(print, start, at) >= min_strings) { length += at - start }
     start = at + 1
   }
 
@@ -204,12 +206,12 @@ fn Staff.length_without_diagrams(self, ink: Band) -> Int {
 }
 
 // Counts the upright lines that cross it, in the sections from `start` up to `end`.
-fn Staff.string_count(self, ink: Band, start: Size, end: Size) -> Int {
+fn Staff.string_count(self, print: Band, start: Size, end: Size) -> Int {
   require end <= @sections.size
 
   var count = 0, was_crossed = false
   for at in start..end {
-    is_crossed = @is_crossed_at(ink, at)
+    is_crossed = @is_crossed_at(print, at)
     if is_crossed and not was_crossed { count += 1 }
     was_crossed = is_crossed
   }
@@ -218,7 +220,7 @@ fn Staff.string_count(self, ink: Band, start: Size, end: Size) -> Int {
 }
 
 // Says whether three quarters of an upright line is there, within a pixel of one of its sections.
-fn Staff.is_crossed_at(self, ink: Band, at: Size) -> Bool {
+fn Staff.is_crossed_at(self, print: Band, at: Size) -> Bool {
   require at < @sections.size
 
   section = @sections[at]
@@ -226,49 +228,50 @@ fn Staff.is_crossed_at(self, ink: Band, at: Size) -> Bool {
   var inked = 0
   for y in top..bottom {
     x = @left + at + nearest(@slope() * (section.middle - F64(y)))
-    inked += Int(ink.is_black(x - 1, y) or ink.is_black(x, y) or ink.is_black(x + 1, y))
+    inked += Int(print.is_black(x - 1, y) or print.is_black(x, y) or print.is_black(x + 1, y))
   }
 
   4 * inked >= 3 * (bottom - top)
 }
 
 // Returns its top line and its bottom one. Tablature has a sixth, beside the five that were traced.
-pub fn Staff.outer_lines(self, ink: Band) -> (Int, Int) {
-  (if @has_extra_line(ink, -1) { -1 } else { 0 }, if @has_extra_line(ink, 5) { 5 } else { 4 })
+pub fn Staff.outer_lines(self, print: Band) -> (Int, Int) {
+  (if @has_extra_line(print, -1) { -1 } else { 0 }, if @has_extra_line(print, 5) { 5 } else { 4 })
 }
 
 // Says whether a line outside the five is as good as they are. A black area isn't a line.
-fn Staff.has_extra_line(self, ink: Band, line: Int) -> Bool {
-  inked = @inked_share(ink, line)
+fn Staff.has_extra_line(self, print: Band, line: Int) -> Bool {
+  inked = @inked_share(print, line)
   inked >= 0.95 * min_inked
-    and inked >= 0.95 * [0, 1, 2, 3, 4].sum(own => @inked_share(ink, own)) / 5.0
-    and @clear_share(ink, line) >= 0.8 * [0, 1, 2, 3, 4].sum(own => @clear_share(ink, own)) / 5.0
+    and inked >= 0.95 * [0, 1, 2, 3, 4].sum(own => @inked_share(print, own)) / 5.0
+    and @clear_share(print, line)
+      >= 0.8 * [0, 1, 2, 3, 4].sum(own => @clear_share(print, own)) / 5.0
 }
 
-fn Staff.clear_share(self, ink: Band, line: Int) -> F64 {
-  @share_of_columns((x, section) => look_at_line(ink, x, section, line) is :clear(_))
+fn Staff.clear_share(self, print: Band, line: Int) -> F64 {
+  @share_of_columns((x, section) => look_at_line(print, x, section, line) is :clear(_))
 }
 
 // Returns the share of the staff's columns in which a line has ink.
-fn Staff.inked_share(self, ink: Band, line: Int) -> F64 {
-  @share_of_columns((x, section) => look_at_line(ink, x, section, line) is not :missing)
+fn Staff.inked_share(self, print: Band, line: Int) -> F64 {
+  @share_of_columns((x, section) => look_at_line(print, x, section, line) is not :missing)
 }
 
-fn Staff.bare_share(self, ink: Band) -> F64 {
-  @share_of_columns((x, section) => is_bare(ink, x, section))
+fn Staff.bare_share(self, print: Band) -> F64 {
+  @share_of_columns((x, section) => is_bare(print, x, section))
 }
 
 // Says whether a column has five clear lines and nothing between them.
-fn is_bare(ink: Band, x: Int, section: Section) -> Bool {
-  [0, 1, 2, 3, 4].all(line => look_at_line(ink, x, section, line) is :clear(_))
-    and mark_count(ink, x, section) == 5
+fn is_bare(print: Band, x: Int, section: Section) -> Bool {
+  [0, 1, 2, 3, 4].all(line => look_at_line(print, x, section, line) is :clear(_))
+    and mark_count(print, x, section) == 5
 }
 
 // Returns how many runs of black a column has between just above the staff and just below it.
-fn mark_count(ink: Band, x: Int, section: Section) -> Int {
+fn mark_count(print: Band, x: Int, section: Section) -> Int {
   var count = 0, was_black = false
   for y in nearest(section.row_of(-0.3))..=nearest(section.row_of(4.3)) {
-    is_black = ink.is_black(x, y)
+    is_black = print.is_black(x, y)
     if is_black and not was_black { count += 1 }
     was_black = is_black
   }
@@ -284,7 +287,7 @@ fn Staff.share_of_columns(self, is_counted: fn(Int, Section) -> Bool) -> F64 {
 
 // Returns the columns at which a left-hand line could meet it. Damage can make its real start
 // uncertain, and then there are several.
-pub fn Staff.left_ends(self, ink: Band) -> List<Size> {
+pub fn Staff.left_ends(self, print: Band) -> List<Size> {
   require @right() < 1 << 56
 
   claim result.has(@left) and every end in result { end <= @right() }
@@ -292,7 +295,7 @@ pub fn Staff.left_ends(self, ink: Band) -> List<Size> {
   (space, reach) = (max(1, nearest(@space())), nearest(left_end_reach * @space()))
   var ends: List<Size> = [@left], has_been_clear = false, break_size = 0
   for x in @left + 1..min(@left + reach, @right()) {
-    column = look_at_column(ink, x, @section(x))
+    column = look_at_column(print, x, @section(x))
 
     // A blot over its start carries the trace too far, so it could start anywhere under that.
     if column.clear >= 3 { has_been_clear = true }
@@ -306,7 +309,7 @@ pub fn Staff.left_ends(self, ink: Band) -> List<Size> {
 
   // A tear or a sticker can leave its start too far away to be traced.
   for x in max(@left - reach, 0)..@left {
-    if @has_loose_end_at(ink, x) {
+    if @has_loose_end_at(print, x) {
       ends.push(x)
       break
     }
@@ -317,11 +320,11 @@ pub fn Staff.left_ends(self, ink: Band) -> List<Size> {
 
 // Says whether there are five lines like its own at column x and the next. The paper may have
 // curled since they were lost, so they can be up to a space and a half out of line.
-fn Staff.has_loose_end_at(self, ink: Band, x: Size) -> Bool {
+fn Staff.has_loose_end_at(self, print: Band, x: Size) -> Bool {
   expected = @section(x)
   for sixths in -9..=9 {
     section = Section { ..expected, middle: expected.middle + F64(sixths) * expected.space / 6.0 }
-    if is_bare(ink, x, section) and is_bare(ink, x + 1, section) { return true }
+    if is_bare(print, x, section) and is_bare(print, x + 1, section) { return true }
   }
 
   false

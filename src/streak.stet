@@ -62,7 +62,7 @@ pub fn first_third_end(left: Size, right: Size) -> Size { (2 * left + right) / 3
 pub fn upright_lines(
   staff: Staff,
   top_line: Int,
-  ink: Band,
+  print: Band,
   lean: Lean,
 ) -> (List<Size>, List<Size>) {
   require staff.right() < 1 << 56
@@ -73,10 +73,10 @@ pub fn upright_lines(
   var starts = List<Size>(), streaks = List<Size>()
   for x in 0..first_third_end(staff.left, staff.right()) by leeway(space) {
     (top, bottom) = (staff.top(x, top_line), staff.bottom(x))
-    line = follow(ink, x, bottom, :up, rows: look_up * space, space, lean)
+    line = follow(print, x, bottom, :up, rows: look_up * space, space, lean)
     if not line.fills(top, bottom) { continue }
 
-    if streak_near(ink, x, top, bottom, :up, space, lean) is some(streak) {
+    if streak_near(print, x, top, bottom, :up, space, lean) is some(streak) {
       if streak <= staff.right() { streaks.push(streak) }
       continue
     }
@@ -93,7 +93,7 @@ pub fn upright_lines(
 // beyond them, by `unbroken_run_on` or as far as the scan does. It may be a space away from column
 // x, since a trail could step across to it from a stem.
 fn streak_near(
-  ink: Band,
+  print: Band,
   x: Size,
   top: Measure,
   bottom: Measure,
@@ -106,16 +106,16 @@ fn streak_near(
   // The trail starts a little inside the staff, so that it sees a break at the staff's very edge.
   (inset, length) = (end_zone(space), unbroken_run_on * space)
   (edge, start, back, beyond_top, beyond_bottom) = match direction {
-    :up => (top, top + inset, Direction.down, max(top - length, ink.top), top)
-    :down => (bottom, bottom - inset, Direction.up, bottom, min(bottom + length, ink.bottom()))
+    :up => (top, top + inset, Direction.down, max(top - length, print.top), top)
+    :down => (bottom, bottom - inset, Direction.up, bottom, min(bottom + length, print.bottom()))
   }
 
   if beyond_bottom - beyond_top < min_room(space) { return none }
 
   for near in max(x - space, 0)..=min(x + space, 1 << 56) by leeway(space) {
-    beyond = follow(ink, near, start, direction, rows: length + space, space, lean)
+    beyond = follow(print, near, start, direction, rows: length + space, space, lean)
     if beyond.fills(beyond_top, beyond_bottom) and not breaks_off_near(beyond, edge, space) {
-      across = follow(ink, near, edge, back, rows: across_staff * space, space, lean)
+      across = follow(print, near, edge, back, rows: across_staff * space, space, lean)
       if across.fills(top, bottom) { return near }
     }
   }
@@ -149,7 +149,7 @@ fn breaks_off_near(line: Trail, y: Row, space: Measure) -> Bool {
 // Follows the line that begins at the staff's top in column x. If it runs down across the gap and
 // then across `next`, returns its column at the bottom of the gap. Ruled paper, an incipit or
 // damage can leave such a line far outside the margin.
-fn arrival(staff: Outline, x: Size, next: Outline, gap: Gap, ink: Band) -> Size? {
+fn arrival(staff: Outline, x: Size, next: Outline, gap: Gap, layer: Band) -> Size? {
   proved require gap.is_open() and gap.tops.size == staff.tops.size == next.tops.size
   proved require x < gap.tops.size
 
@@ -158,7 +158,7 @@ fn arrival(staff: Outline, x: Size, next: Outline, gap: Gap, ink: Band) -> Size?
   space = staff.space()
   (top, next_top, next_bottom) = (gap.tops[x], gap.bottoms[x], gap.bottoms[x] + next.span)
   rows = max(next_bottom + look_down * space - staff.bottoms[x], 0)
-  line = follow(ink, x, staff.bottoms[x], :down, rows, space, staff.lean)
+  line = follow(layer, x, staff.bottoms[x], :down, rows, space, staff.lean)
   if not (line.fills(top, next_top) and line.fills(next_top, next_bottom)) { return none }
 
   // Outside the staff, the blots that hid its end may reach into the gap. But the line has to end

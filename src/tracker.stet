@@ -72,28 +72,28 @@ fn full_strength(space: Measure) -> Strength {
 pub fn Tracker.has_ended(self) -> Bool { @strengths.is_empty() }
 
 // Follows the line as far as row y, leaving that one out, unless it ends first.
-pub fn Tracker.advance(edit self, ink: Band, y: Row) {
+pub fn Tracker.advance(edit self, print: Band, y: Row) {
   (start, is_down) = (@next_row, @direction is :down)
   for at in 0..if is_down { y - start } else { start - y } {
     if @has_ended() { return }
-    @take_row(ink, if is_down { start + at } else { start - at })
+    @take_row(print, if is_down { start + at } else { start - at })
     @next_row = if is_down { start + at + 1 } else { start - at - 1 }
   }
 }
 
-fn Tracker.take_row(edit self, ink: Band, y: Row) {
+fn Tracker.take_row(edit self, print: Band, y: Row) {
   if y % rows_per_turn == 0 { @turn() }
 
   // A course has ink if there's any within its leeway, so the search for that runs ahead.
   (left, reach, full) = (@left, leeway(@space), full_strength(@space))
   var inked_until = -1, best = 0
   for x in left - reach..left + reach {
-    if ink.is_black(x, y) { inked_until = x + reach }
+    if print.is_black(x, y) { inked_until = x + reach }
   }
 
   for at, edit strength in @strengths {
     x = left + at
-    if ink.is_black(x + reach, y) { inked_until = x + 2 * reach }
+    if print.is_black(x + reach, y) { inked_until = x + 2 * reach }
     if strength > 0 and x <= inked_until {
       strength = min(strength + 1, full)
       if strength > best { @tip = Place { x, y } }

@@ -37,7 +37,7 @@ pub fn leeway(space: Measure) -> Size {
 // Follows a line from a pixel, for at most `rows` rows. It carries on across a break of up to a
 // space.
 pub fn follow(
-  ink: Band,
+  layer: Band,
   start_x: Size,
   start_y: Position,
   direction: Direction,
@@ -52,8 +52,8 @@ pub fn follow(
   for at in 0..rows {
     descent = if direction is :down { at } else { -at }
     (x, y) = (start_x + lean * descent / lean_rows + detour, start_y + descent)
-    if nearest_black(ink, x, y, leeway(space)) is some(black) {
-      width = run_width(ink, black, y, limit: thickest)
+    if nearest_black(layer, x, y, leeway(space)) is some(black) {
+      width = run_width(layer, black, y, limit: thickest)
       runs.push(Run { x, y, width })
       length = at + 1
       if width <= thickest and black != x and at >= next_turn {
@@ -90,14 +90,14 @@ fn Run.as_step(self, widest_clear: Int) -> Step {
   Step { x: @x, y: @y, sight }
 }
 
-fn nearest_black(ink: Band, x: Int, y: Int, reach: Size) -> Int? {
+fn nearest_black(layer: Band, x: Int, y: Int, reach: Size) -> Int? {
   require -(1 << 58) <= x <= 1 << 58
 
   claim if result is some(column) { x - reach <= column <= x + reach }
 
   for distance in 0..=reach {
-    if ink.is_black(x - distance, y) { return x - distance }
-    if ink.is_black(x + distance, y) { return x + distance }
+    if layer.is_black(x - distance, y) { return x - distance }
+    if layer.is_black(x + distance, y) { return x + distance }
   }
 
   none
@@ -105,12 +105,12 @@ fn nearest_black(ink: Band, x: Int, y: Int, reach: Size) -> Int? {
 
 // Returns the width of the run of black at a pixel, or one more than `limit` if it's wider than
 // that.
-fn run_width(ink: Band, x: Int, y: Int, limit: Int) -> Int {
+fn run_width(layer: Band, x: Int, y: Int, limit: Int) -> Int {
   require -(1 << 60) <= x <= 1 << 60 and limit <= 1 << 60
 
   var first = x, last = x
-  while last - first < limit and ink.is_black(first - 1, y) { first -= 1 }
-  while last - first < limit and ink.is_black(last + 1, y) { last += 1 }
+  while last - first < limit and layer.is_black(first - 1, y) { first -= 1 }
+  while last - first < limit and layer.is_black(last + 1, y) { last += 1 }
   last - first + 1
 }
 
