@@ -2,7 +2,7 @@
 // such as a drum's one line, if a left-hand line joins it to the others.
 
 import ./band { Band, Position, Rows }
-import ./grid { Gap }
+import ./gap { Gap }
 import ./hidden_line { is_joined_under }
 import ./left_line { is_joined_across }
 import ./outline { Outline }

@@ -1,43 +1,7 @@
 // Divides the gap between two systems into cells, and turns a route through them into a cut.
 
-import ./band { Band, Cut, Pixel, Position, flip, has_pixel, is_black_at, row_size }
-
-// In column x, a cut may use the rows from `tops[x]` up to `bottoms[x]`.
-// Ink in the first `spared_above` and the last `spared_below` of those is only torn as a last
-// resort.
-pub data Gap {
-  tops: List<Position>,
-  bottoms: List<Position>,
-  spared_above: Size = 0,
-  spared_below: Size = 0,
-} where 0 < tops.size == bottoms.size
-
-pub spec fn Gap.is_open(self) -> Bool {
-  every x in 0..@tops.size { @tops[x] < @bottoms[x] }
-}
-
-// Says whether it goes down as far as row y, in some column.
-pub spec fn Gap.reaches(self, y: Int) -> Bool {
-  any bottom in @bottoms { y <= bottom }
-}
-
-// Returns the first row that's below all of it.
-pub fn Gap.bottom(self) -> Position {
-  claim @bottoms.has(result) and every bottom in @bottoms { bottom <= result }
-
-  @bottoms.max() else never
-}
-
-pub fn Gap.has(self, pixel: Pixel) -> Bool {
-  0 <= pixel.x < @tops.size and @tops[pixel.x] <= pixel.y < @bottoms[pixel.x]
-}
-
-// Everything above the gap is above the cut, and nothing below the gap is.
-pub spec fn Gap.contains(self, cut: Cut) -> Bool {
-  every x in 0..@tops.size, y: Int {
-    if y < @tops[x] { cut.has_above(x, y) } and if y >= @bottoms[x] { not cut.has_above(x, y) }
-  }
-}
+import ./band { Band, Cut, flip, has_pixel, is_black_at, row_size }
+import ./gap { Gap }
 
 // A cell is a wall if any of it is outside the gap, or else ink if any of it is black.
 pub type Cell = white | ink | spared_ink | wall

@@ -1,7 +1,7 @@
 // Looks for a left-hand line that the border may hide, in whole or in part.
 
 import ./band { Band, Pixel, Position, row_size }
-import ./grid { Gap }
+import ./gap { Gap }
 import ./left_line {
   Area, has_line, is_left_line, is_loose_across, is_steep, margin, runs_through, whites_on,
 }

@@ -1,11 +1,11 @@
 // Groups staves into systems, and decides when and where to cut between them.
 
-import ./band { Band, Cut, Position, row_size }
+import ./band { Band, Cut, row_size }
 import ./finder { Finder }
-import ./grid { Gap }
+import ./gap { Gap, gap_between, is_gap_between, spares_staves }
 import ./hidden_line { is_joined_under, is_loose_under, restore_lines }
 import ./left_line { Edge, is_joined_across, is_loose_across, line_length, margin, mend_lines }
-import ./outline { Outline }
+import ./outline { Outline, have_width }
 import ./print { Print }
 import ./route { find_cut_past_specks }
 import ./streak { Scan, Streaks, has_line_ends }
@@ -42,10 +42,6 @@ pub spec fn Layout.staves(self) -> [Outline] { @system + @waiting }
 // Says whether some of those are bound to share a strip: one alone, or any of the current system's.
 pub spec fn Layout.holds_together(self, staves: [Outline]) -> Bool {
   every staff in staves { @system.has(staff) } or (staves.size == 1 and @waiting.has(staves[0]))
-}
-
-spec fn have_width(staves: [Outline], width: Int) -> Bool {
-  every staff in staves { staff.tops.size == width }
 }
 
 // A system that's complete, and the cut below it.
@@ -187,13 +183,6 @@ pub fn Layout.next_parting(edit self, ink: Band, border: Band) -> Parting? {
   none
 }
 
-proof fn spares_staves(cut: Cut, gap: Gap, upper: [Outline], lower: [Outline]) {
-  require is_gap_between(gap, upper, lower) and gap.contains(cut)
-
-  claim every staff in upper { staff.is_above(cut) }
-  claim every staff in lower { staff.is_below(cut) }
-}
-
 // Says whether every staff that's above or beside this one has been found.
 fn Layout.is_settled(self, staff: Outline, ink: Band) -> Bool {
   @has_all_above(max(staff.bottoms[0], staff.bottoms[staff.bottoms.size - 1]), ink)
@@ -283,75 +272,4 @@ fn longest_line(staves: [Outline], gap: Gap, print: Band, from: Edge) -> Size {
   }
 
   rows
-}
-
-// In each column, the gap has all the rows from the lowest of `upper` to the highest of `lower`.
-// Beyond their ends, those run parallel to one of them.
-pub spec fn is_gap_between(gap: Gap, upper: [Outline], lower: [Outline]) -> Bool {
-  have_width(upper + lower, gap.tops.size) and any guide in upper + lower {
-    every x in 0..gap.tops.size {
-      is_space_between(gap.tops[x], gap.bottoms[x], upper, lower, x, guide)
-    }
-  }
-}
-
-spec fn is_space_between(
-  top: Int,
-  bottom: Int,
-  upper: [Outline],
-  lower: [Outline],
-  x: Int,
-  guide: Outline,
-) -> Bool {
-  every staff in upper { staff.reach(x, guide).1 <= top }
-    and any staff in upper { staff.reach(x, guide).1 == top }
-    and every staff in lower { staff.reach(x, guide).0 >= bottom }
-    and any staff in lower { staff.reach(x, guide).0 == bottom }
-}
-
-// Returns none if some column has no row that's below all of `upper` and above all of `lower`.
-fn gap_between(upper: [Outline], lower: [Outline]) -> Gap? {
-  proved require upper.size > 0 and lower.size > 0 and have_width(upper + lower, upper[0].tops.size)
-
-  claim if result is some(gap) { gap.is_open() and is_gap_between(gap, upper, lower) }
-
-  // A short staff's own slope may be that of a curl, so it follows the longest one.
-  (above, below) = (longest(upper), longest(lower))
-  guide = if above.length() >= below.length() { above } else { below }
-  var tops = List<Position>(), bottoms = List<Position>()
-  for x in 0..guide.tops.size {
-    invariant tops.size == x and bottoms.size == x
-
-    (top, bottom) = space_between(upper, lower, x, guide)
-    if top >= bottom { return none }
-    tops.push(top)
-    bottoms.push(bottom)
-  }
-
-  Gap { tops, bottoms }
-}
-
-fn space_between(
-  upper: [Outline],
-  lower: [Outline],
-  x: Size,
-  guide: Outline,
-) -> (Position, Position) {
-  proved require upper.size > 0
-    and lower.size > 0
-    and x < guide.tops.size
-    and have_width(upper + lower, guide.tops.size)
-
-  claim is_space_between(result.0, result.1, upper, lower, x, guide)
-
-  var top = upper[0].rows_at(x, guide).1, bottom = lower[0].rows_at(x, guide).0
-  for staff in upper[1..] { top = max(top, staff.rows_at(x, guide).1) }
-  for staff in lower[1..] { bottom = min(bottom, staff.rows_at(x, guide).0) }
-  (top, bottom)
-}
-
-fn longest(staves: [Outline]) -> read Outline {
-  require staves.size > 0
-
-  staves.max_by(staff => staff.length()) else never
 }

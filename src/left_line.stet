@@ -2,7 +2,7 @@
 // that's anywhere else could be a streak, and is left to streak.stet.
 
 import ./band { Band, Position }
-import ./grid { Gap }
+import ./gap { Gap }
 import ./outline { Outline }
 import ./trail { Direction, Step, follow, lean_rows, leeway }
 

@@ -56,6 +56,11 @@ pub fn Outline.of(staff: Staff, print: Band, page_width: Size) -> Outline {
   }
 }
 
+// Says whether the staves are all of a page that's this wide.
+pub spec fn have_width(staves: [Outline], width: Int) -> Bool {
+  every staff in staves { staff.tops.size == width }
+}
+
 pub spec fn Outline.covers(self, x: Int, y: Int) -> Bool {
   @left <= x <= @right and @tops[x] <= y < @bottoms[x]
 }

@@ -5,7 +5,8 @@
 // farthest from ink, which leaves each loose marking on the side that it's closer to.
 
 import ./band { Band, Cut, row_size }
-import ./grid { CellSize, Gap, Grid, Spot, straight_step }
+import ./gap { Gap }
+import ./grid { CellSize, Grid, Spot, straight_step }
 import ./speck { Speck, specks_reaching }
 
 // Returns the cut that `print` would have with no specks, except that it passes to one side of each

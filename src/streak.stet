@@ -14,8 +14,8 @@
 import ./band { Band, Pixel, Position }
 import ./extent { staff_line_at }
 import ./finder { Finder }
-import ./grid { Gap }
-import ./outline { Outline }
+import ./gap { Gap }
+import ./outline { Outline, have_width }
 import ./staff { Measure, Staff, nearest }
 import ./tracker { Tracker }
 import ./trail { Direction, Lean, Row, Trail, follow, leeway }
@@ -180,7 +180,7 @@ fn arrival(staff: Outline, x: Size, next: Outline, gap: Gap, layer: Band) -> Siz
 // that runs on would seem to stop too.
 pub fn has_line_ends(system: [Outline], next: Outline, gap: Gap, scan: Scan) -> Bool {
   proved require next.tops.size == gap.tops.size
-  proved require every staff in system { staff.tops.size == gap.tops.size }
+  proved require have_width(system, gap.tops.size)
 
   claim result or not scan.is_page_over
 
@@ -250,7 +250,7 @@ pub fn Streaks.judge_gap(
   scan: Scan,
 ) -> Verdict {
   proved require gap.is_open() and below.size > 0 and below[0].tops.size == gap.tops.size
-  proved require every staff in system { staff.tops.size == gap.tops.size }
+  proved require have_width(system, gap.tops.size)
 
   claim result is not :undecided or not scan.is_page_over
 
@@ -282,7 +282,7 @@ fn Streaks.record_lines_across(
   scan: Scan,
 ) -> List<Pixel> {
   proved require gap.is_open() and next.tops.size == gap.tops.size
-  proved require every staff in system { staff.tops.size == gap.tops.size }
+  proved require have_width(system, gap.tops.size)
 
   var starts = List<Pixel>()
   for staff in system {
