@@ -1,14 +1,15 @@
-// Groups staves into systems, and decides when and where to cut between them.
+// Groups staves into systems, and decides when to cut between them.
 
 import ./band { Band, Cut, row_size }
 import ./finder { Finder }
 import ./gap { Gap, gap_between, is_gap_between, spares_staves }
-import ./hidden_line { is_joined_under, is_loose_under, restore_lines }
-import ./left_line { Edge, is_joined_across, is_loose_across, line_length, margin, mend_lines }
+import ./hidden_line { is_joined_under, is_loose_under }
+import ./left_line { is_joined_across, is_loose_across }
 import ./outline { Outline, have_width }
+import ./parting { Parting, cut_between }
 import ./print { Print }
-import ./route { find_cut_past_specks }
-import ./streak { Scan, Streaks, has_line_ends }
+import ./scan { Scan }
+import ./streak { Streaks, has_line_ends }
 
 pub type Layout {
   pub readonly page_width: Size,
@@ -42,16 +43,6 @@ pub spec fn Layout.staves(self) -> [Outline] { @system + @waiting }
 // Says whether some of those are bound to share a strip: one alone, or any of the current system's.
 pub spec fn Layout.holds_together(self, staves: [Outline]) -> Bool {
   every staff in staves { @system.has(staff) } or (staves.size == 1 and @waiting.has(staves[0]))
-}
-
-// A system that's complete, and the cut below it.
-pub data Parting {
-  cut: Cut,
-  system: List<Outline>,
-  staff_count: Size,
-
-  // The gap that the cut runs through. Only the proofs have this.
-  gap: ProofOnly<Gap>,
 }
 
 pub fn Layout.new(page_width: Size) -> Layout {
@@ -138,23 +129,23 @@ pub fn Layout.next_parting(edit self, ink: Band, border: Band) -> Parting? {
     every bottom in parting.gap.bottoms { bottom <= ink.top + ink.rows.size }
   }
 
-  while @waiting.first() is some(first) and @is_settled(first, ink) {
+  while @waiting.first() is some(first) {
     invariant @staves() == (old self).staves() and (old @system).is_prefix_of(@system)
 
     scan = Scan { ink, print: @print.band, border, finder: @finder, is_page_over: @is_page_over }
-    if not @streaks.settle(@waiting, scan) { return none }
+    if not (scan.has_all_beside(first) and @streaks.settle(@waiting, scan)) { return none }
 
     gap = if @system.is_empty() { none } else { gap_between(@system, @waiting) }
-    if gap is some(open) and not @has_all_above(open.bottom(), ink) { return none }
+    if gap is some(open) and not scan.has_all_above(open.bottom()) { return none }
     if gap is some(open) and not has_line_ends(@system, first, open, scan) { return none }
 
     size = level_size(@waiting)
     var proposed: Cut? = none
-    if gap is some(open) and not is_joined_in_margin(@system, @waiting[..size], open, ink, border) {
+    if gap is some(open) and not is_joined_in_margin(@system, @waiting[..size], open, scan) {
       match @streaks.judge_gap(open, @system, @waiting, scan) {
         :undecided => return none
         :joined => {}
-        :loose => proposed = cut_between(@system, @waiting[..size], open, ink, @print.band, border)
+        :loose => proposed = cut_between(@system, @waiting[..size], open, scan)
       }
     }
 
@@ -183,16 +174,6 @@ pub fn Layout.next_parting(edit self, ink: Band, border: Band) -> Parting? {
   none
 }
 
-// Says whether every staff that's above or beside this one has been found.
-fn Layout.is_settled(self, staff: Outline, ink: Band) -> Bool {
-  @has_all_above(max(staff.bottoms[0], staff.bottoms[staff.bottoms.size - 1]), ink)
-}
-
-// Says whether row y has arrived, and no staff that reaches above it is still being traced.
-fn Layout.has_all_above(self, y: Int, ink: Band) -> Bool {
-  @is_page_over or (y < ink.bottom() and not @finder.may_find_more_above(y))
-}
-
 // Counts the first staff and any that stand beside it, as a coda does.
 fn level_size(staves: [Outline]) -> Size {
   proved require staves.size > 0 and have_width(staves, staves[0].tops.size)
@@ -209,67 +190,17 @@ fn level_size(staves: [Outline]) -> Size {
 
 // Says whether a line at their left ends joins a system to the staves below it, or could if it ran
 // on under the border.
-fn is_joined_in_margin(
-  system: [Outline],
-  level: [Outline],
-  gap: Gap,
-  ink: Band,
-  border: Band,
-) -> Bool {
+fn is_joined_in_margin(system: [Outline], level: [Outline], gap: Gap, scan: Scan) -> Bool {
   proved require gap.is_open() and have_width(system + level, gap.tops.size)
 
-  claim result or every staff in system + level { is_loose_across(gap, staff, ink) }
-  claim result or every staff in system + level { is_loose_under(border, gap, staff, ink) }
+  claim result or every staff in system + level { is_loose_across(gap, staff, scan.ink) }
+  claim result
+    or every staff in system + level { is_loose_under(scan.border, gap, staff, scan.ink) }
 
-  if level.any(staff => is_joined_under(border, gap, staff, ink)) { return true }
-  if system.any(staff => is_joined_under(border, gap, staff, ink)) { return true }
+  if level.any(staff => is_joined_under(scan.border, gap, staff, scan.ink)) { return true }
+  if system.any(staff => is_joined_under(scan.border, gap, staff, scan.ink)) { return true }
 
   // Any staff's line counts, since it may pass a short staff on its way to one that's farther down.
-  system.any(staff => is_joined_across(gap, staff, ink))
-    or level.any(staff => is_joined_across(gap, staff, ink))
-}
-
-// Returns the cut between a system and the staves below it, or none if the gap is closed.
-fn cut_between(
-  system: [Outline],
-  level: [Outline],
-  gap: Gap,
-  ink: Band,
-  print: Band,
-  border: Band,
-) -> Cut? {
-  proved require gap.is_open() and have_width(system + level, gap.tops.size)
-  proved require level.size > 0 and ink.is_within(gap.tops.size) and print.is_within(gap.tops.size)
-
-  claim if result is some(cut) {
-    gap.contains(cut)
-      and cut.mask.has_rows_of(row_size(gap.tops.size))
-      and gap.reaches(cut.mask.top + cut.mask.rows.size)
-  }
-
-  // A line that stops short may lead to a staff that wasn't recognized, such as a drum's one line.
-  // So the cut may neither slip through a break in that line, nor tear it for being thin.
-  var mended = copy print
-  for staff in system { restore_lines(edit mended, border, gap, staff) }
-  for staff in level { restore_lines(edit mended, border, gap, staff) }
-  for staff in system { mend_lines(edit mended, staff, gap, :down) }
-  for staff in level { mend_lines(edit mended, staff, gap, :up) }
-  spared_above = longest_line(system, gap, mended, from: :top)
-  spared_below = longest_line(level, gap, mended, from: :bottom)
-  cell_size = max(1, (level[0].span + 8) / 16)  // This is a quarter of a space.
-  find_cut_past_specks(mended, ink, Gap { ..gap, spared_above, spared_below }, cell_size)
-}
-
-// Returns how many rows the staves' left-hand lines reach into a gap.
-fn longest_line(staves: [Outline], gap: Gap, print: Band, from: Edge) -> Size {
-  proved require gap.is_open() and have_width(staves, gap.tops.size)
-
-  var rows = 0
-  for staff in staves {
-    for end in staff.left_ends {
-      rows = max(rows, line_length(print, margin(staff, end, gap), from, max_whites: staff.space()))
-    }
-  }
-
-  rows
+  system.any(staff => is_joined_across(gap, staff, scan.ink))
+    or level.any(staff => is_joined_across(gap, staff, scan.ink))
 }

@@ -13,9 +13,9 @@
 
 import ./band { Band, Pixel, Position }
 import ./extent { staff_line_at }
-import ./finder { Finder }
 import ./gap { Gap }
 import ./outline { Outline, have_width }
+import ./scan { Scan }
 import ./staff { Measure, Staff, nearest }
 import ./tracker { Tracker }
 import ./trail { Direction, Lean, Row, Trail, follow, leeway }
@@ -196,15 +196,6 @@ fn end_row(next: Outline, gap: Gap, x: Size) -> Int {
   gap.bottoms[x] + next.bottoms[x] - next.tops[x]
 }
 
-// What has been scanned so far. `print` is `ink` without its specks.
-pub data Scan {
-  ink: read Band,
-  print: read Band,
-  border: read Band,
-  finder: read Finder,
-  is_page_over: Bool,
-}
-
 // What's known of a line that starts at a staff's top, and has been seen to cross a gap.
 type Standing = left_line | streak | followed(Tracker)
 
@@ -317,9 +308,7 @@ fn Streaks.first_standing(self, staff: Outline, x: Size, gap: Gap, scan: Scan) -
   goal = staff.tops[x] - run_on * space
   line.advance(scan.print, max(goal, @above.bottom() - 1))
   line.advance(@above, goal)
-  if line.has_ended() and not line.is_at_edge(scan.print.bottom(), scan.border) {
-    return :left_line
-  }
+  if line.has_ended() and not line.is_at_edge(scan) { return :left_line }
 
   :followed(Tracker.new(width, x, gap.bottoms[x], :down, space))
 }
@@ -355,8 +344,7 @@ fn runs_on_below(line: Tracker, staves: [Outline], scan: Scan) -> Bool {
   (top, bottom, space) = (last.tops[x], last.bottoms[x], last.space())
 
   if end <= bottom + overshoot(space) or has_staff_line_near(last, x, end, scan) { return false }
-  is_long =
-    line.tip.y >= bottom + long_run_on * space or line.is_at_edge(scan.print.bottom(), scan.border)
+  is_long = line.tip.y >= bottom + long_run_on * space or line.is_at_edge(scan)
   (is_long and end >= bottom + run_on * space)
     or streak_near(scan.print, x, top, bottom, :down, space, last.lean) is not none
 }

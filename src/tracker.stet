@@ -4,6 +4,7 @@
 // every course open, and only says where the line has got to.
 
 import ./band { Band, Position }
+import ./scan { Scan }
 import ./staff { Measure }
 import ./trail { Direction, Row, leeway }
 
@@ -142,7 +143,7 @@ pub fn Tracker.is_near(self, x: Size, distance: Size) -> Bool {
 }
 
 // Says whether its ink has come within a space of the border, or of the page's top or bottom.
-pub fn Tracker.is_at_edge(self, page_bottom: Int, border: Band) -> Bool {
+pub fn Tracker.is_at_edge(self, scan: Scan) -> Bool {
   y = if @direction is :down { @tip.y + @space } else { @tip.y - @space }
-  not (0 <= y < page_bottom) or border.is_black(@tip.x, y)
+  not (0 <= y < scan.print.bottom()) or scan.border.is_black(@tip.x, y)
 }
