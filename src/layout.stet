@@ -8,6 +8,7 @@ import ./left_line { is_joined_across, is_loose_across }
 import ./outline { Outline, have_width }
 import ./parting { Parting, cut_between }
 import ./print { Print }
+import ./route { is_cut_of }
 import ./scan { Scan }
 import ./streak { Streaks, has_line_ends }
 
@@ -78,7 +79,7 @@ pub fn Layout.look_at_row(edit self, ink: Band, is_page_over: Bool) {
 
   // On a tilted page, staves aren't always found in order.
   center = @page_width / 2
-  @waiting.append(found.map(staff => Outline.of(staff, @print.band, @page_width)))
+  for staff in found { @waiting.push(Outline.of(staff, @print.band, @page_width)) }
   @waiting.sort_by(staff => staff.tops[center])
 }
 
@@ -129,49 +130,117 @@ pub fn Layout.next_parting(edit self, ink: Band, border: Band) -> Parting? {
     every bottom in parting.gap.bottoms { bottom <= ink.top + ink.rows.size }
   }
 
-  while @waiting.first() is some(first) {
+  while not @waiting.is_empty() {
     invariant @staves() == (old self).staves() and (old @system).is_prefix_of(@system)
 
     scan = Scan { ink, print: @print.band, border, finder: @finder, is_page_over: @is_page_over }
-    if not (scan.has_all_beside(first) and @streaks.settle(@waiting, scan)) { return none }
+    next = try ready_level(@system, @waiting, edit @streaks, scan)
+    placement = try place(next, @system, @waiting, edit @streaks, scan)
 
-    gap = if @system.is_empty() { none } else { gap_between(@system, @waiting) }
-    if gap is some(open) and not scan.has_all_above(open.bottom()) { return none }
-    if gap is some(open) and not has_line_ends(@system, first, open, scan) { return none }
-
-    size = level_size(@waiting)
-    var proposed: Cut? = none
-    if gap is some(open) and not is_joined_in_margin(@system, @waiting[..size], open, scan) {
-      match @streaks.judge_gap(open, @system, @waiting, scan) {
-        :undecided => return none
-        :joined => {}
-        :loose => proposed = cut_between(@system, @waiting[..size], open, scan)
-      }
-    }
-
-    rest = @waiting.split_off(size)
+    rest = @waiting.split_off(next.size)
     level = replace(edit @waiting, rest)
-    if gap is some(open) and proposed is some(cut) {
-      proof spares_staves(cut, open, @system, level + @waiting)
-      removed = @print.remove_above(cut)
-      @streaks.begin_system(level, removed, @print.band)
-      parting = Parting {
-        cut,
-        system: replace(edit @system, level),
-        staff_count: @staff_count,
-        gap: proof_only(open),
+    match take placement {
+      :first => _ = @begin_system(level, removed: Band {})
+      :beside => @system.append(level)
+      :joined => {
+        @system.append(level)
+        @staff_count += 1
       }
-
-      @staff_count = 1
-      return parting
+      :parted(cut, gap) => {
+        proof spares_staves(cut, gap, @system, level + @waiting)
+        (staff_count, removed) = (@staff_count, @print.remove_above(cut))
+        return Parting { cut, system: @begin_system(level, removed), staff_count, gap }
+      }
     }
-
-    if @system.is_empty() { @streaks.begin_system(level, removed: Band {}, @print.band) }
-    if @system.is_empty() or gap is not none { @staff_count += 1 }
-    @system.append(level)
   }
 
   none
+}
+
+// Begins a system with its first staves, and returns the one before. `removed` is what the cut
+// between them took from the print.
+fn Layout.begin_system(edit self, take level: List<Outline>, take removed: Band) -> List<Outline> {
+  proved require have_width(level, @page_width)
+
+  claim @system == level and result == old @system
+
+  @streaks.begin_system(level, removed, @print.band)
+  @staff_count = 1
+  replace(edit @system, level)
+}
+
+// The first `size` of the waiting staves, which stand side by side, and the gap above them. There's
+// no gap if they're the page's first, or if they stand beside the system.
+data Level { size: Size, gap: Gap? }
+
+// Returns the next level, or none while it has to wait for more rows.
+fn ready_level(system: [Outline], waiting: [Outline], edit streaks: Streaks, scan: Scan) -> Level? {
+  proved require waiting.size > 0 and have_width(system + waiting, waiting[0].tops.size)
+
+  claim result is not none or not scan.is_page_over
+  claim if result is some(level) { is_ready(level, system, waiting, scan) }
+
+  // Another staff may yet turn up before this one, or a line may still be followed to its end.
+  if not scan.has_all_beside(waiting[0]) { return none }
+  if not streaks.settle(waiting, scan) { return none }
+
+  // The whole gap has to have been scanned, and so have the ends of the lines that may cross it.
+  gap = if system.is_empty() { none } else { gap_between(system, waiting) }
+  if gap is some(open) {
+    if not scan.has_all_above(open.bottom()) { return none }
+    if not has_line_ends(system, waiting[0], open, scan) { return none }
+  }
+
+  Level { size: level_size(waiting), gap }
+}
+
+spec fn is_ready(level: Level, system: [Outline], waiting: [Outline], scan: Scan) -> Bool {
+  1 <= level.size <= waiting.size
+    and if level.gap is some(gap) {
+      gap.is_open()
+        and is_gap_between(gap, system, waiting)
+        and (scan.is_page_over or every bottom in gap.bottoms { bottom < scan.ink.bottom() })
+    }
+}
+
+// Where a level belongs. It's the page's first, or it's in the current system, beside its last
+// staves or joined below them, or else a cut through the gap parts it from that system.
+type Placement = first | beside | joined | parted(Cut, ProofOnly<Gap>)
+
+// Returns none if the gap has a line that has to be followed to its end first.
+fn place(
+  level: Level,
+  system: [Outline],
+  waiting: [Outline],
+  edit streaks: Streaks,
+  scan: Scan,
+) -> Placement? {
+  proved require is_ready(level, system, waiting, scan)
+  proved require scan.print.is_within(waiting[0].tops.size)
+
+  claim result is not none or not scan.is_page_over
+  claim (result is some(:first)) == system.is_empty()
+  claim if result is some(:parted(cut, gap)) {
+    level.gap == some(gap)
+      and is_cut_of(gap, cut)
+      and every staff in system + waiting[..level.size] {
+        is_loose_across(gap, staff, scan.ink) and is_loose_under(scan.border, gap, staff, scan.ink)
+      }
+  }
+
+  if system.is_empty() { return :first }
+  gap = level.gap else return :beside
+  staves = waiting[..level.size]
+  if is_joined_in_margin(system, staves, gap, scan) { return :joined }
+  match streaks.judge_gap(gap, system, waiting, scan) {
+    :undecided => none
+    :joined => :joined
+    :loose => {
+      // If the gap leaves no way for a cut, the staves stay together.
+      cut = cut_between(system, staves, gap, scan) else return :joined
+      :parted(cut, proof_only(gap))
+    }
+  }
 }
 
 // Counts the first staff and any that stand beside it, as a coda does.

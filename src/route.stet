@@ -46,7 +46,7 @@ fn pass_by(edit cut: Cut, speck: Speck, gap: Gap) {
   }
 }
 
-spec fn is_cut_of(gap: Gap, cut: Cut) -> Bool {
+pub spec fn is_cut_of(gap: Gap, cut: Cut) -> Bool {
   gap.contains(cut)
     and cut.mask.has_rows_of(row_size(gap.tops.size))
     and gap.reaches(cut.mask.top + cut.mask.rows.size)
