@@ -7,6 +7,9 @@
 // million rows a second would take 35 years to reach its end.
 pub type Position = Int where -(1 << 50) <= it <= 1 << 50
 
+// A row that may be a few measurements beyond a Position.
+pub type Row = Int where -(1 << 53) <= it <= 1 << 53
+
 pub data Pixel { x: Int, y: Int }
 
 // The rows from `top` up to `bottom`.

@@ -1,7 +1,7 @@
 // Decides which ink is border, a few rows at a time: the solid black along each edge, and its
 // fringe.
 
-import ./band { Band, Pixel, Position, is_black_at, row_size }
+import ./band { Band, Pixel, Position, Row, is_black_at, row_size }
 import ./rim { Rim, black_depth, influence, max_pinhole }
 
 // A piece of fringe is at most this many rows tall, so that a line beside a border isn't one.
@@ -111,9 +111,6 @@ fn BorderFinder.measure_sides(edit self, scan: Band, start: Position, end: Posit
   @rights.remove_range(0, unneeded)
   @first_row += unneeded
 }
-
-// It has room for any number of rows beyond a Position.
-type Row = Int where -(1 << 58) <= it <= 1 << 58
 
 // The borders of all four edges. Those at the sides begin in `first_row`, and the bottom one comes
 // up from `last_row`.

@@ -147,16 +147,14 @@ pub spec fn whites_on(line: [Int], ink: Band, top: Int, length: Int) -> Int {
   whites_on(line, ink, top, length - 1) + Int(not ink.has(line[length - 1], top + length - 1))
 }
 
-pub type Edge = top | bottom
-
-// Returns how many rows a line runs into the area from one edge, before it has too many white
-// pixels.
-pub fn line_length(print: Band, area: Area, from: Edge, max_whites: Int) -> Size {
+// Returns how many rows a line runs down from the area's top, or up from its bottom, before it has
+// too many white pixels.
+pub fn line_length(print: Band, area: Area, direction: Direction, max_whites: Int) -> Size {
   var whites = List.filled(area.right - area.left, 0)
   for length in 0..area.bottom - area.top {
     invariant every count in whites { count <= length }
 
-    y = if from is :top { area.top + length } else { area.bottom - 1 - length }
+    y = if direction is :down { area.top + length } else { area.bottom - 1 - length }
     whites = lengthened(whites, print, area.left, y)
     if whites.all(count => count > max_whites) { return length }
   }

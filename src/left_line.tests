@@ -34,8 +34,8 @@ test "a tilted staff's line is looked for where it has leaned to" {
 test "a line that stops short is measured from either edge" {
   ink = sketch(0, ["#.", ".#", "..", "#.", "..", "..", ".#"])
   area = Area { left: 0, right: 2, top: 0, bottom: 7 }
-  expect [0, 1, 9].map(whites => line_length(ink, area, :top, whites)) == [2, 4, 7]
-  expect line_length(ink, area, :bottom, 0) == 1
+  expect [0, 1, 9].map(whites => line_length(ink, area, :down, whites)) == [2, 4, 7]
+  expect line_length(ink, area, :up, 0) == 1
 }
 
 // The plain way: tries every line that starts at a pixel, and returns the fewest white pixels.

@@ -3,10 +3,11 @@
 import ./band { Band, Cut, row_size }
 import ./gap { Gap }
 import ./hidden_line { restore_lines }
-import ./left_line { Edge, line_length, margin, mend_lines }
+import ./left_line { line_length, margin, mend_lines }
 import ./outline { Outline, have_width }
 import ./route { find_cut_past_specks }
 import ./scan { Scan }
+import ./trail { Direction }
 
 // A system that's complete, and the cut below it.
 pub data Parting {
@@ -36,20 +37,21 @@ pub fn cut_between(system: [Outline], level: [Outline], gap: Gap, scan: Scan) ->
   for staff in level { restore_lines(edit mended, scan.border, gap, staff) }
   for staff in system { mend_lines(edit mended, staff, gap, :down) }
   for staff in level { mend_lines(edit mended, staff, gap, :up) }
-  spared_above = longest_line(system, gap, mended, from: :top)
-  spared_below = longest_line(level, gap, mended, from: :bottom)
+  spared_above = longest_line(system, gap, mended, :down)
+  spared_below = longest_line(level, gap, mended, :up)
   cell_size = max(1, (level[0].span + 8) / 16)  // This is a quarter of a space.
   find_cut_past_specks(mended, scan.ink, Gap { ..gap, spared_above, spared_below }, cell_size)
 }
 
-// Returns how many rows the staves' left-hand lines reach into a gap.
-fn longest_line(staves: [Outline], gap: Gap, print: Band, from: Edge) -> Size {
+// Returns how many rows the staves' left-hand lines reach into a gap, going down or up.
+fn longest_line(staves: [Outline], gap: Gap, print: Band, direction: Direction) -> Size {
   proved require gap.is_open() and have_width(staves, gap.tops.size)
 
   var rows = 0
   for staff in staves {
     for end in staff.left_ends {
-      rows = max(rows, line_length(print, margin(staff, end, gap), from, max_whites: staff.space()))
+      rows =
+        max(rows, line_length(print, margin(staff, end, gap), direction, max_whites: staff.space()))
     }
   }
 

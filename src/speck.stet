@@ -11,11 +11,16 @@ const max_size = 3
 const rows_to_judge = max_size + 1
 
 // It fits in the columns from `left` to `right`, and the rows from `top` to `bottom`.
-pub data Speck { pixels: List<Pixel>, left: Place, right: Place, top: Place, bottom: Place }
-  where pixels.size > 0
+pub data Speck {
+  pixels: List<Pixel>,
+  left: Coordinate,
+  right: Coordinate,
+  top: Coordinate,
+  bottom: Coordinate,
+} where pixels.size > 0
 
 // A row or a column that's in a band, or beside it.
-type Place = Int where -(1 << 60) <= it <= 1 << 60
+type Coordinate = Int where -(1 << 60) <= it <= 1 << 60
 
 // Returns the specks whose top is in row y.
 pub fn specks_from(ink: Band, y: Int) -> List<Speck> {
@@ -42,7 +47,7 @@ pub fn specks_reaching(ink: Band, top: Position, bottom: Int) -> List<Speck> {
 }
 
 // Returns none unless the pixel is the leftmost in a speck's top row.
-fn speck_at(ink: Band, x: Place, y: Place) -> Speck? {
+fn speck_at(ink: Band, x: Coordinate, y: Coordinate) -> Speck? {
   var speck = Speck { pixels: [Pixel { x, y }], left: x, right: x, top: y, bottom: y }
   for at in 0..max_size * max_size {
     pixel = speck.pixels.get(at) else break

@@ -11,14 +11,14 @@
 // 3. A streak with a break looks just like a left-hand line under a mark. So any line that's still
 //    in doubt is followed to its lower end by `Streaks.settle`, and the cut waits for that.
 
-import ./band { Band, Pixel, Position }
+import ./band { Band, Pixel, Position, Row }
 import ./extent { staff_line_at }
 import ./gap { Gap }
 import ./outline { Outline, have_width }
 import ./scan { Scan }
 import ./staff { Measure, Staff, nearest }
 import ./tracker { Tracker }
-import ./trail { Direction, Lean, Row, Trail, follow, leeway }
+import ./trail { Direction, Lean, Trail, follow, leeway }
 
 // These distances are in spaces.
 

@@ -3,13 +3,10 @@
 // A trail takes one course, so a note that touches the line can lead it astray. A tracker keeps
 // every course open, and only says where the line has got to.
 
-import ./band { Band, Position }
+import ./band { Band, Pixel, Position, Row }
 import ./scan { Scan }
 import ./staff { Measure }
-import ./trail { Direction, Row, leeway }
-
-// A course moves sideways by a pixel at most once in this many rows.
-const rows_per_turn = 6
+import ./trail { Direction, leeway, rows_per_turn }
 
 // A course gains 1 in a row with ink, and loses this much in a row without. So it keeps its
 // strength as long as three quarters of the line is there.
@@ -19,9 +16,6 @@ const break_cost = 3
 const max_break = 2
 
 type Strength = Int where 0 <= it <= 1 << 52
-
-// A pixel on the line, or within its leeway.
-pub data Place { x: Size, y: Row }
 
 pub type Tracker {
   page_width: Size,
@@ -34,12 +28,14 @@ pub type Tracker {
   left: Size,
   strengths: List<Strength>,
 
-  // The last place that had ink.
-  pub readonly tip: Place,
+  // The last pixel at which it had ink. That's on the line, or within its leeway.
+  pub readonly tip: Pixel,
 
   // The last row in which it had its full strength, which scattered marks don't give it.
   pub readonly last_sound_row: Row,
-} where space > 0 and left + strengths.size <= page_width and tip.x < page_width
+}
+  where space > 0 and left + strengths.size <= page_width,
+    0 <= tip.x < page_width and Row.of(tip.y) is not none
 
 // The line may be anywhere within its leeway of column x.
 pub fn Tracker.new(
@@ -59,7 +55,7 @@ pub fn Tracker.new(
     next_row: y,
     left,
     strengths: List.filled(right - left, full_strength(space)),
-    tip: Place { x, y },
+    tip: Pixel { x, y },
     last_sound_row: y,
   }
 }
@@ -97,7 +93,7 @@ fn Tracker.take_row(edit self, print: Band, y: Row) {
     if print.is_black(x + reach, y) { inked_until = x + 2 * reach }
     if strength > 0 and x <= inked_until {
       strength = min(strength + 1, full)
-      if strength > best { @tip = Place { x, y } }
+      if strength > best { @tip = Pixel { x, y } }
       best = max(best, strength)
     } else {
       strength = max(strength - break_cost, 0)

@@ -1,6 +1,6 @@
 // Follows an upright line up or down the page, a row at a time.
 
-import ./band { Band, Position }
+import ./band { Band, Position, Row }
 import ./staff { Measure }
 
 // A lean is the number of columns that an upright line moves to the right in this many rows.
@@ -20,12 +20,9 @@ pub data Trail { steps: List<Step> }
 
 pub type Direction = up | down
 
-// It has room for a few measurements beyond a Position.
-pub type Row = Int where -(1 << 53) <= it <= 1 << 53
-
-// A trail departs from its lean by a pixel at most once in this many rows, so that a slur can't
-// lead it astray.
-const rows_per_turn = 6
+// An upright line is followed sideways by a pixel at most once in this many rows, so that a slur
+// can't lead it astray. For a trail, that's on top of its lean.
+pub const rows_per_turn = 6
 
 // Returns how many pixels a line may be from where it's expected.
 pub fn leeway(space: Measure) -> Size {
