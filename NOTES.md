@@ -21,7 +21,7 @@ README.md explains the terms.
 
 **Joining staves**
 - A line, bracket or brace joins staves if it's from 2.5 spaces outside to 1 space inside either one's left end, and at least three quarters of it is there. Any other ink that fills so much of that margin joins them too, since two lines of music in one strip do less harm than half a system.
-- If a staff's left end is in doubt, each possible one counts: under a blot, after a break in its first 15 spaces (as with an incipit), and at a loose piece of its five lines up to 15 spaces farther left.
+- If a staff's left end is in doubt, each possible one counts: under a blot, after a break in its first 15 spaces (as with an incipit), and at a loose stretch of its five lines up to 15 spaces farther left.
 - A straight line also joins staves if it's farther in, up to a third of the way along, as on ruled paper. It has to begin at a staff's top, cross that staff and the next, and be whole and bare of notes for seven eighths of the gap. A bar line or an upright pencil stroke can do that too, but not a streak.
 - A note on such a line is anything over three quarters of a space wide. If most of the line is over half a space thick, as from a broad pen, it's anything over a space and a sixth, or a space and 2 pixels if that's more.
 - Such a line has a break at a staff's top or bottom if there's any within a quarter of a space of it. In the next space and a half, it takes a break of over a sixth of a space, and at least 3 rows.

@@ -52,7 +52,7 @@ A *space* is the distance from one line of a staff to the next. The *reach* is h
 
 **The rule.** From each pixel of an edge, the black is followed straight in, past pinholes of up to 8 by 8, as far as the reach.
 - The *solid part* is as deep as that black stays for 100 pixels along the edge. It also takes in the crests of waves, which rise from there by up to a pixel in every two. It leaves out marks, which stick out by more than 8 pixels, either abruptly or in a bump as narrow as a note head.
-- The *fringe* is each piece of the remaining ink that lies wholly within 8 pixels of the solid part, and within the reach. A piece that's more than 32 pixels tall is a line and not fringe, and so is a loose one that's more than 32 wide.
+- The *fringe* is each blob of the remaining ink that lies wholly within 8 pixels of the solid part, and within the reach. A blob that's more than 32 pixels tall is a line and not fringe, and so is a loose one that's more than 32 wide.
 
 **The strips**
 - Border ink comes out about every 256 rows, in a strip that has all the border of those rows, and no staves or flags. Each kind of strip comes out from top to bottom, with the two kinds mixed.
@@ -85,7 +85,7 @@ The *height limit* is a number of rows, and lasts from page to page. With 0, whi
 - A long rule that begins at a border which hides the system's left ends is taken for a one-line staff, and stays with the system.
 
 ## Dust and dither
-**The rule.** A *speck* is a piece of ink that fits in 3 by 3 pixels, and touches no other ink by a side or a corner. Staves and cuts are found as if the specks weren't there. So dust doesn't decide which strip a larger mark goes to, and lightly dithered paper gives the same systems as white. Each speck is kept, whole, in the strip on its side of the cut.
+**The rule.** A *speck* is a blob of ink that fits in 3 by 3 pixels, and touches no other ink by a side or a corner. Staves and cuts are found as if the specks weren't there. So dust doesn't decide which strip a larger mark goes to, and lightly dithered paper gives the same systems as white. Each speck is kept, whole, in the strip on its side of the cut.
 
 **The rule's limits**
 - Its size is in pixels, whatever the resolution. Specks that touch each other can make a larger mark, which does steer the cut. At a low resolution, a staccato dot may be a speck.
@@ -110,11 +110,11 @@ The *height limit* is a number of rows, and lasts from page to page. With 0, whi
 - A streak that runs into such a line farther down can carry it on to the staves below, and join them.
 
 ## Chord diagrams
-**The rule.** A piece of staff lines that's under 10 spaces long from break to break, and that four or more upright lines cross, is a chord diagram. It doesn't count toward a staff's length, so a row of diagrams is a marking like any other, and goes with the nearer system.
+**The rule.** A stretch of staff lines that's under 10 spaces long from break to break, and that four or more upright lines cross, is a chord diagram. It doesn't count toward a staff's length, so a row of diagrams is a marking like any other, and goes with the nearer system.
 
 **The rule's limits**
 - Diagrams that touch each other, or one that's 10 spaces long, may be taken for a staff.
-- A staff isn't found if nearly all of it is in such pieces.
+- A staff isn't found if nearly all of it is in such stretches.
 
 ## Other limits
 - A title goes with the first system, and a footer with the last, unless a height limit divides them off.
@@ -165,7 +165,7 @@ A cutter that never cut at all, never found a border or never divided a strip wo
 The proofs trust Stet's standard library, including one assumed fact about its sort.
 
 ## What's only tested
-- Finding and measuring staves, and so that staves which a reader sees as joined are the ones that the proofs keep together. Random pages try lines, braces and brackets, staves of unequal length, curl, dither, ruled paper, thick lines, marks and crops above the line, incipits, and tears, blots and missing pieces at the left ends.
+- Finding and measuring staves, and so that staves which a reader sees as joined are the ones that the proofs keep together. Random pages try lines, braces and brackets, staves of unequal length, curl, dither, ruled paper, thick lines, marks and crops above the line, incipits, and tears, blots and missing parts at the left ends.
 - Which ink is border, and that the music is then as on a clean page. The tests try frames, and shadows that lean, taper, wave and stop, with fringe, pinholes and marks that run into them.
 - That a border which is a space clear joins nothing, and that a hidden line keeps its staves when it passes short ones, is on ruled paper, or leads to a staff that isn't found.
 - That a staff which isn't found, such as a drum's one line, stays with the system that a line joins it to, with a height limit or without.

@@ -3,7 +3,7 @@
 // The finder only proposes which ink is border, so no mistake of its own can lose a pixel.
 
 import ./band { Band, Position, has_pixel, remove_masked, row_size, without_padding }
-import ./border_finder { BorderFinder, max_piece }
+import ./border_finder { BorderFinder, max_fringe_length }
 import ./rules { copies, is_bare_border, was_scanned }
 import ./strip { Strip, crop, has_ink }
 
@@ -140,7 +140,7 @@ fn Border.judge_up_to(edit self, row: Int) -> List<List<u8>> {
   (music, found) = split(@scan.rows[start - @scan.top..end - @scan.top], proposed.rows)
   @ink.rows.append(found)
   @music_rows = proof_only(@music_rows + music)
-  @scan.drop_above(end - max_piece)
+  @scan.drop_above(end - max_fringe_length)
   music
 }
 

@@ -4,11 +4,12 @@
 import ./band { Band, Pixel, Position, Row, is_black_at, row_size }
 import ./rim { Rim, black_depth, influence, max_pinhole }
 
-// A piece of fringe is at most this many rows tall, so that a line beside a border isn't one.
-pub const max_piece = 32
+// A blob is some ink that's all connected. One that's fringe is at most this many rows tall, so
+// that a line beside a border isn't.
+pub const max_fringe_length = 32
 
 // A row's fringe depends on the black depths of this many rows above and below it.
-const context = max_piece + influence
+const context = max_fringe_length + influence
 
 pub type BorderFinder {
   pub readonly width: Size,
@@ -43,7 +44,7 @@ pub spec fn BorderFinder.can_reach(self, x: Int, y: Int, height: Int, is_page_ov
 }
 
 // Returns the border ink in the rows from `start` up to `end`. Each call carries on from the last,
-// and `scan` has to have the `max_piece` rows above these too.
+// and `scan` has to have the `max_fringe_length` rows above these too.
 pub fn BorderFinder.find(
   edit self,
   scan: Band,
@@ -167,8 +168,8 @@ fn Frame.mark(self, edit border: Band, scan: Band) {
 
   (start, end) = (border.top, border.bottom())
   var seen = Seen {
-    top: start - max_piece,
-    rows: List.filled(end - start + 2 * max_piece, List.filled(@width, false)),
+    top: start - max_fringe_length,
+    rows: List.filled(end - start + 2 * max_fringe_length, List.filled(@width, false)),
   }
 
   for y in start..end {
@@ -189,7 +190,7 @@ fn Frame.mark(self, edit border: Band, scan: Band) {
   }
 }
 
-// Returns the piece of ink that a pixel is part of, leaving out what's solid, if that's fringe.
+// Returns the blob of ink that a pixel is part of, leaving out what's solid, if that's fringe.
 // Otherwise returns no pixels.
 fn Frame.fringe_at(self, scan: Band, first: Pixel, edit seen: Seen) -> List<Pixel> {
   proved require scan.has_rows_of(row_size(@width))
@@ -198,20 +199,20 @@ fn Frame.fringe_at(self, scan: Band, first: Pixel, edit seen: Seen) -> List<Pixe
 
   claim every pixel in result { @can_reach(pixel.x, pixel.y) }
 
-  var piece: List<Pixel> = [first], done = 0, is_all_near = true, is_loose = true
-  while done < piece.size {
-    decreases seen.unmarked() + piece.size - done
-    invariant piece.size > 0
-      and every pixel in piece { is_on_page(pixel) and @can_reach(pixel.x, pixel.y) }
+  var blob: List<Pixel> = [first], done = 0, is_all_near = true, is_loose = true
+  while done < blob.size {
+    decreases seen.unmarked() + blob.size - done
+    invariant blob.size > 0
+      and every pixel in blob { is_on_page(pixel) and @can_reach(pixel.x, pixel.y) }
 
-    spec work = seen.unmarked() + piece.size
-    pixel = piece[done]
+    spec work = seen.unmarked() + blob.size
+    pixel = blob[done]
     done += 1
     for y in pixel.y - 1..=pixel.y + 1 {
-      invariant seen.unmarked() + piece.size == work
+      invariant seen.unmarked() + blob.size == work
 
       for x in pixel.x - 1..=pixel.x + 1 {
-        invariant seen.unmarked() + piece.size == work
+        invariant seen.unmarked() + blob.size == work
 
         if not scan.is_black(x, y) { continue }
         if @is_solid(x, y) {
@@ -219,30 +220,30 @@ fn Frame.fringe_at(self, scan: Band, first: Pixel, edit seen: Seen) -> List<Pixe
         } else if not @is_near(x, y) {
           is_all_near = false
         } else if seen.visit(x, y) {
-          piece.push(Pixel { x, y })
+          blob.push(Pixel { x, y })
         }
       }
     }
   }
 
-  // A loose piece that's wide is a line too, but an attached one may be a border's slanted end.
+  // A loose blob that's wide is a line too, but an attached one may be a border's slanted end.
   is_line =
-    is_long(piece.map(pixel => pixel.y)) or (is_loose and is_long(piece.map(pixel => pixel.x)))
-  if is_all_near and not is_line { piece } else { [] }
+    is_long(blob.map(pixel => pixel.y)) or (is_loose and is_long(blob.map(pixel => pixel.x)))
+  if is_all_near and not is_line { blob } else { [] }
 }
 
 spec fn is_on_page(pixel: Pixel) -> Bool {
   0 <= pixel.x < 1 << 56 and -(1 << 57) <= pixel.y <= 1 << 57
 }
 
-// Says whether some rows, or some columns, are spread too widely for a piece of fringe.
+// Says whether some rows, or some columns, are spread too widely for a blob of fringe.
 fn is_long(positions: [Int]) -> Bool {
   proved require positions.size > 0 and every at in positions { at <= 1 << 57 }
 
-  (positions.max() else never) >= (positions.min() else never) + max_piece
+  (positions.max() else never) >= (positions.min() else never) + max_fringe_length
 }
 
-// The pixels that have been put in a piece. A piece that goes beyond these rows is too tall anyway.
+// The pixels that have been put in a blob. A blob that goes beyond these rows is too tall anyway.
 data Seen { top: Row, rows: List<List<Bool>> }
 
 spec fn Seen.unmarked(self) -> Int { @rows.sum(row => row.count(is_marked => not is_marked)) }

@@ -8,7 +8,7 @@ const size = 500
 fn border_of(page: Canvas, reach: Size = 120, batch: Int = 32) -> Band {
   var finder = BorderFinder.new(page.width, reach), border = Band {}
   while border.bottom() < page.height {
-    (start, top) = (border.bottom(), max(border.bottom() - max_piece, 0))
+    (start, top) = (border.bottom(), max(border.bottom() - max_fringe_length, 0))
     needed = start + batch + finder.rows_ahead()
     is_page_over = needed > page.height
     scan = Band { top, rows: copy page.ink.rows[top..min(needed, page.height)] }

@@ -6,7 +6,7 @@ import ./gap { Gap }
 import ./hidden_line { is_joined_under }
 import ./left_line { is_joined_across }
 import ./outline { Outline }
-import ./staff { min_length, nearest, nearest_black, tolerance }
+import ./staff { min_length, nearest, nearest_black_row, row_leeway }
 import ./trail { Direction, lean_rows }
 
 // Returns the rows from a system's highest staff to its lowest, in a strip that has the rows
@@ -89,12 +89,12 @@ pub fn staff_line_at(staff: Outline, end: Size, y: Position, layer: Band, border
 
   drop = y - staff.tops[end]
   space = F64(staff.space())
-  (length, reach) = (nearest(min_length * space), tolerance(space))
+  (length, reach) = (nearest(min_length * space), row_leeway(space))
   var inked = 0, missing = 0
   for x in max(end + staff.lean * drop / lean_rows, 0)..staff.tops.size {
     expected = staff.tops[x] + drop
     if border.is_black(x, expected) { continue }
-    if nearest_black(layer, x, expected, reach) is some(row) {
+    if nearest_black_row(layer, x, expected, reach) is some(row) {
       inked += 1
       if 4 * inked >= 3 * length { return row }
     } else {

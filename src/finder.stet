@@ -4,7 +4,7 @@
 // those. Each such clue is then traced, to see whether it's part of a staff.
 
 import ./band { Band }
-import ./staff { Section, Staff, nearest, tolerance, trace }
+import ./staff { Section, Staff, nearest, row_leeway, trace }
 
 const column_step = 8
 
@@ -133,7 +133,9 @@ fn as_section(marks: [Mark]) -> Section? {
   if space < min_space { return none }
   for line, mark in marks {
     error = mark.middle - marks[0].middle - F64(line) * space
-    if mark.thickness > max_thickness * space or error.abs() > F64(tolerance(space)) { return none }
+    if mark.thickness > max_thickness * space or error.abs() > F64(row_leeway(space)) {
+      return none
+    }
   }
 
   thickness = marks.map(mark => nearest(mark.thickness)).sorted()[2]

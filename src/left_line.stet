@@ -4,7 +4,7 @@
 import ./band { Band, Position }
 import ./gap { Gap }
 import ./outline { Outline }
-import ./trail { Direction, Step, follow, lean_rows, leeway }
+import ./trail { Direction, Step, follow_upright, lean_rows, column_leeway }
 
 // The columns from `left` up to `right`, in the rows from `top` up to `bottom`.
 pub data Area { left: Int, right: Int, top: Position, bottom: Position }
@@ -63,8 +63,8 @@ pub fn mend_lines(edit print: Band, staff: Outline, gap: Gap, direction: Directi
   for end in staff.left_ends {
     area = margin(staff, end, gap)
     y = if direction is :down { area.top } else { area.bottom - 1 }
-    for x in max(area.left, 0)..min(area.right, gap.tops.size) by leeway(space) {
-      line = follow(print, x, y, direction, rows: area.bottom - area.top, space, staff.lean)
+    for x in max(area.left, 0)..min(area.right, gap.tops.size) by column_leeway(space) {
+      line = follow_upright(print, x, y, direction, rows: area.bottom - area.top, space, staff.lean)
 
       // Anything shorter may be a clef or a bar number, and leaves no room for another staff.
       if line.steps.count(step => step.sight is :clear) >= 3 * space { steps.extend(line.steps) }

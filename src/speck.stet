@@ -1,6 +1,6 @@
 // Tells dust and dither from print.
 //
-// A speck is a piece of ink that fits in 3 by 3 pixels, and touches no other ink by a side or a
+// A speck is a blob of ink that fits in 3 by 3 pixels, and touches no other ink by a side or a
 // corner.
 
 import ./band { Band, Pixel, Position }

@@ -27,8 +27,8 @@ pub data Section { middle: F64, space: F64, thickness: Measure }
 // Line 0 is the top one, and 4 is the bottom one.
 fn Section.row_of(self, line: F64) -> F64 { @middle + (line - 2.0) * @space }
 
-// Returns how many pixels a line may be from where it's expected.
-pub fn tolerance(space: F64) -> Size { max(1, nearest(space / 6.0)) }
+// Returns how many rows a staff line may be from where it's expected.
+pub fn row_leeway(space: F64) -> Size { max(1, nearest(space / 6.0)) }
 
 // A measurement in pixels. A sum of three of them is still a Position.
 pub type Measure = Int where -(1 << 48) <= it <= 1 << 48
@@ -74,13 +74,19 @@ pub fn trace(print: Band, page_width: Size, x: Size, start: Section) -> Staff {
 
   claim result.right() < page_width
 
-  leftward = follow(print, x, start, step: -1, columns: x)
-  rightward = follow(print, x, start, step: 1, columns: page_width - 1 - x)
+  leftward = follow_staff_lines(print, x, start, step: -1, columns: x)
+  rightward = follow_staff_lines(print, x, start, step: 1, columns: page_width - 1 - x)
   Staff { left: x - leftward.size, sections: leftward.reversed() + [start] + rightward }
 }
 
 // Returns the sections in one direction from `start_x`, as far as the lines go.
-fn follow(print: Band, start_x: Size, start: Section, step: i8, columns: Size) -> List<Section> {
+fn follow_staff_lines(
+  print: Band,
+  start_x: Size,
+  start: Section,
+  step: i8,
+  columns: Size,
+) -> List<Section> {
   require step is -1 | 1
 
   claim result.size <= columns
@@ -129,20 +135,21 @@ fn look_at_column(print: Band, x: Int, section: Section) -> Column {
 
 // A line is hidden if something thicker is there. A clear one says how far below its expected place
 // it is.
-type Sight = missing | hidden | clear(F64)
+type StaffLineSight = missing | hidden | clear(F64)
 
-fn look_at_line(print: Band, x: Int, section: Section, line: Int) -> Sight {
+fn look_at_line(print: Band, x: Int, section: Section, line: Int) -> StaffLineSight {
   expected = section.row_of(F64(line))
-  row = nearest_black(print, x, nearest(expected), tolerance(section.space)) else return :missing
+  row = nearest_black_row(print, x, nearest(expected), row_leeway(section.space))
+    else return :missing
 
-  limit = section.thickness + tolerance(section.space)
+  limit = section.thickness + row_leeway(section.space)
   var first = row, last = row
   while last - first < limit and print.is_black(x, first - 1) { first -= 1 }
   while last - first < limit and print.is_black(x, last + 1) { last += 1 }
   if last - first >= limit { :hidden } else { :clear(F64(first + last) / 2.0 - expected) }
 }
 
-pub fn nearest_black(layer: Band, x: Int, y: Int, reach: Size) -> Int? {
+pub fn nearest_black_row(layer: Band, x: Int, y: Int, reach: Size) -> Int? {
   require -(1 << 52) <= y <= 1 << 52
 
   claim if result is some(row) { y - reach <= row <= y + reach }
@@ -188,7 +195,7 @@ pub fn Staff.is_real(self, print: Band) -> Bool {
   F64(@length_without_diagrams(print)) >= min_inked * min_length * @space()
 }
 
-// Counts its columns, leaving out breaks and chord diagrams. A diagram is a piece between breaks
+// Counts its columns, leaving out breaks and chord diagrams. A diagram is a stretch between breaks
 // that's too short for a staff, and has four or more strings across it.
 fn Staff.length_without_diagrams(self, print: Band) -> Int {
   var length = 0, start = 0

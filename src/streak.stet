@@ -18,7 +18,7 @@ import ./outline { Outline, have_width }
 import ./scan { Scan }
 import ./staff { Measure, Staff, nearest }
 import ./tracker { Tracker }
-import ./trail { Direction, Lean, Trail, follow, leeway }
+import ./trail { Direction, Lean, Trail, follow_upright, column_leeway }
 
 // These distances are in spaces.
 
@@ -71,9 +71,9 @@ pub fn upright_lines(
 
   space: Measure = max(1, nearest(staff.space()))
   var starts = List<Size>(), streaks = List<Size>()
-  for x in 0..first_third_end(staff.left, staff.right()) by leeway(space) {
+  for x in 0..first_third_end(staff.left, staff.right()) by column_leeway(space) {
     (top, bottom) = (staff.top(x, top_line), staff.bottom(x))
-    line = follow(print, x, bottom, :up, rows: look_up * space, space, lean)
+    line = follow_upright(print, x, bottom, :up, rows: look_up * space, space, lean)
     if not line.fills(top, bottom) { continue }
 
     if streak_near(print, x, top, bottom, :up, space, lean) is some(streak) {
@@ -112,10 +112,10 @@ fn streak_near(
 
   if beyond_bottom - beyond_top < min_room(space) { return none }
 
-  for near in max(x - space, 0)..=min(x + space, 1 << 56) by leeway(space) {
-    beyond = follow(print, near, start, direction, rows: length + space, space, lean)
+  for near in max(x - space, 0)..=min(x + space, 1 << 56) by column_leeway(space) {
+    beyond = follow_upright(print, near, start, direction, rows: length + space, space, lean)
     if beyond.fills(beyond_top, beyond_bottom) and not breaks_off_near(beyond, edge, space) {
-      across = follow(print, near, edge, back, rows: across_staff * space, space, lean)
+      across = follow_upright(print, near, edge, back, rows: across_staff * space, space, lean)
       if across.fills(top, bottom) { return near }
     }
   }
@@ -139,7 +139,8 @@ fn breaks_off_near(line: Trail, y: Row, space: Measure) -> Bool {
   for at, step in line.steps {
     break_size = if step.sight is :missing { break_size + 1 } else { 0 }
     is_at_y = break_size > 0 and (at - at_y).abs() <= end_zone(space)
-    is_beyond = break_size > leeway(space) and 0 <= at - leeway(space) - at_y <= overshoot(space)
+    is_beyond = break_size > column_leeway(space)
+      and 0 <= at - column_leeway(space) - at_y <= overshoot(space)
     if is_at_y or is_beyond { return true }
   }
 
@@ -158,7 +159,7 @@ fn arrival(staff: Outline, x: Size, next: Outline, gap: Gap, layer: Band) -> Siz
   space = staff.space()
   (top, next_top, next_bottom) = (gap.tops[x], gap.bottoms[x], gap.bottoms[x] + next.span)
   rows = max(next_bottom + look_down * space - staff.bottoms[x], 0)
-  line = follow(layer, x, staff.bottoms[x], :down, rows, space, staff.lean)
+  line = follow_upright(layer, x, staff.bottoms[x], :down, rows, space, staff.lean)
   if not (line.fills(top, next_top) and line.fills(next_top, next_bottom)) { return none }
 
   // Outside the staff, the blots that hid its end may reach into the gap. But the line has to end
@@ -302,7 +303,7 @@ fn Streaks.first_standing(self, staff: Outline, x: Size, gap: Gap, scan: Scan) -
   require x < staff.tops.size == gap.tops.size
 
   (width, space) = (gap.tops.size, staff.space())
-  if @known.any(streak => streak.is_near(x, leeway(space))) { return :streak }
+  if @known.any(streak => streak.is_near(x, column_leeway(space))) { return :streak }
 
   var line = Tracker.new(width, x, gap.bottoms[x], :up, space)
   goal = staff.tops[x] - run_on * space
@@ -355,7 +356,7 @@ fn has_staff_line_near(guide: Outline, x: Size, end: Row, scan: Scan) -> Bool {
   require x < guide.tops.size
 
   space = guide.space()
-  for y in end - overshoot(space)..=end + leeway(space) {
+  for y in end - overshoot(space)..=end + column_leeway(space) {
     rows = [y - space / 2, y, y + space / 2]
     if rows.map(row => has_level_ink(guide, x, row, scan)) == [false, true, false] { return true }
   }

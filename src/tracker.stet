@@ -6,7 +6,7 @@
 import ./band { Band, Pixel, Position, Row }
 import ./scan { Scan }
 import ./staff { Measure }
-import ./trail { Direction, leeway, rows_per_turn }
+import ./trail { Direction, column_leeway, rows_per_turn }
 
 // A course gains 1 in a row with ink, and loses this much in a row without. So it keeps its
 // strength as long as three quarters of the line is there.
@@ -47,7 +47,7 @@ pub fn Tracker.new(
 ) -> Tracker {
   require x < page_width and space > 0
 
-  (left, right) = (max(x - leeway(space), 0), min(x + leeway(space) + 1, page_width))
+  (left, right) = (max(x - column_leeway(space), 0), min(x + column_leeway(space) + 1, page_width))
   Tracker {
     page_width,
     space,
@@ -82,7 +82,7 @@ fn Tracker.take_row(edit self, print: Band, y: Row) {
   if y % rows_per_turn == 0 { @turn() }
 
   // A course has ink if there's any within its leeway, so the search for that runs ahead.
-  (left, reach, full) = (@left, leeway(@space), full_strength(@space))
+  (left, reach, full) = (@left, column_leeway(@space), full_strength(@space))
   var inked_until = -1, best = 0
   for x in left - reach..left + reach {
     if print.is_black(x, y) { inked_until = x + reach }

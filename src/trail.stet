@@ -10,10 +10,10 @@ pub const lean_rows = 1024
 pub type Lean = Int where -lean_rows <= it <= lean_rows
 
 // A line is hidden in a row where something wider is there, such as a note head.
-pub type Sight = missing | hidden | clear
+pub type UprightSight = missing | hidden | clear
 
 // Where a line is in one row, or where it would be if it's missing there.
-pub data Step { x: Int, y: Row, sight: Sight }
+pub data Step { x: Int, y: Row, sight: UprightSight }
 
 // It has a step for each row, and ends in ink.
 pub data Trail { steps: List<Step> }
@@ -24,8 +24,8 @@ pub type Direction = up | down
 // can't lead it astray. For a trail, that's on top of its lean.
 pub const rows_per_turn = 6
 
-// Returns how many pixels a line may be from where it's expected.
-pub fn leeway(space: Measure) -> Size {
+// Returns how many columns an upright line may be from where it's expected.
+pub fn column_leeway(space: Measure) -> Size {
   claim 1 <= result <= 1 << 48
 
   max(2, space / 6)
@@ -33,7 +33,7 @@ pub fn leeway(space: Measure) -> Size {
 
 // Follows a line from a pixel, for at most `rows` rows. It carries on across a break of up to a
 // space.
-pub fn follow(
+pub fn follow_upright(
   layer: Band,
   start_x: Size,
   start_y: Position,
@@ -44,12 +44,12 @@ pub fn follow(
 ) -> Trail {
   require rows <= 1 << 52
 
-  thickest = space + leeway(space)
+  thickest = space + column_leeway(space)
   var runs = List<Run>(), length = 0, detour = 0, next_turn = 0
   for at in 0..rows {
     descent = if direction is :down { at } else { -at }
     (x, y) = (start_x + lean * descent / lean_rows + detour, start_y + descent)
-    if nearest_black(layer, x, y, leeway(space)) is some(black) {
+    if nearest_black_column(layer, x, y, column_leeway(space)) is some(black) {
       width = run_width(layer, black, y, limit: thickest)
       runs.push(Run { x, y, width })
       length = at + 1
@@ -77,7 +77,7 @@ data Run { x: Int, y: Row, width: Int }
 
 fn Run.as_step(self, widest_clear: Int) -> Step {
   sight = if @width == 0 {
-    Sight.missing
+    UprightSight.missing
   } else if @width <= widest_clear {
     :clear
   } else {
@@ -87,7 +87,7 @@ fn Run.as_step(self, widest_clear: Int) -> Step {
   Step { x: @x, y: @y, sight }
 }
 
-fn nearest_black(layer: Band, x: Int, y: Int, reach: Size) -> Int? {
+fn nearest_black_column(layer: Band, x: Int, y: Int, reach: Size) -> Int? {
   require -(1 << 58) <= x <= 1 << 58
 
   claim if result is some(column) { x - reach <= column <= x + reach }

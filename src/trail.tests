@@ -2,7 +2,7 @@ import ./sketch { sketch }
 
 // Follows a line down a sketch, with 4 pixels to a space. The result has a character for each row.
 fn sights(lines: [Str], x: Size) -> Text {
-  trail = follow(sketch(0, lines), x, 0, :down, rows: lines.size, space: 4, lean: 0)
+  trail = follow_upright(sketch(0, lines), x, 0, :down, rows: lines.size, space: 4, lean: 0)
   trail.steps
     .map(step => match step.sight {
       :clear => "|"

@@ -79,7 +79,7 @@ fn damage(edit page: Page, edit rng: Rng, system: System, kind: Damage) {
       top = tops[rng.below(tops.size)]
       page.erase(left + 0.3, top - 1.5, left + between(edit rng, 1.0, 8.0), top + 6.0)
     }
-    // With fine wear on top, a piece of this size still leaves three quarters of the line.
+    // With fine wear on top, a break of this size still leaves three quarters of the line.
     :worn_line => for at in 1..tops.size {
       (top, length) = (tops[at - 1] + 4.0, tops[at] - tops[at - 1] - 4.0)
       start = top + 0.88 * length * rng.float()

@@ -211,8 +211,8 @@ test "a left-hand line that's up to a space thick joins its staves" {
 fn draw_pen_line(edit page: Page, edit rng: Rng, x: F64, top: F64, bottom: F64) {
   thick = between(edit rng, 0.5, 1.0)
   other = if rng.chance(0.5) { thick } else { between(edit rng, 0.5, 1.0) }
-  for piece in 0..16 {
-    (from, to) = (F64(piece) / 16.0, F64(piece + 1) / 16.0)
+  for step in 0..16 {
+    (from, to) = (F64(step) / 16.0, F64(step + 1) / 16.0)
     thickness = thick + (other - thick) * from
     page.box(x, top + (bottom - top) * from, x + thickness, top + (bottom - top) * to)
   }
