@@ -1,8 +1,9 @@
 // Pages with black borders, which are cut with a reach.
 
 import random
-import ./bordered { cut, strips_of, ten_staves }
-import ./outcome { is_touching, true_tears }
+import ./helpers/cutting { cut_bordered, cut_with, strips_of }
+import ./helpers/strips { borders_of, describe, is_touching, true_tears }
+import ./plain { ten_staves }
 import /examples/canvas { Canvas }
 import /examples/page { Scanner }
 import /examples/sample { sample_page }
@@ -12,32 +13,32 @@ import /src/rim { Side }
 test "a frame is set aside, and the music is the same as on the clean page" {
   var page = ten_staves(is_paired: false), frame = Canvas.new(2480, 3508)
   frame.frame(30)
-  clean = strips_of(page, reach: 0)
+  clean = strips_of(page)
   page.add(frame)
 
-  outcome = cut(page)
-  expect outcome.summary() == "1 1 1 1 1 1 1 1 1 1"
+  outcome = cut_bordered(page)
+  expect describe(outcome.music) == "1 1 1 1 1 1 1 1 1 1"
   expect outcome.music == clean and outcome.border == frame.ink
-  expect cut(frame).music.is_empty()
+  expect cut_bordered(frame).music.is_empty()
 }
 
 test "a shadow near the staves doesn't join them, unless there's no reach" {
   var page = ten_staves(is_paired: true)
   page.box(0, 0, 170, 3508)
-  expect cut(page).summary() == "2 2 2 2 2"
-  expect cut(page, reach: 0).summary() == "10"
+  expect describe(cut_bordered(page).music) == "2 2 2 2 2"
+  expect describe(cut_bordered(page, reach: 0).music) == "10"
 }
 
 test "a ragged, waving shadow with specks and pinholes leaves the music as on the clean page" {
   var page = ten_staves(is_paired: true), rng = random.new(1)
-  clean = strips_of(page, reach: 0)
+  clean = strips_of(page)
   page.shadow(edit rng, each(Side.left, Side.right), mean_depth: 150, period: each(157.0, 700.0))
-  expect cut(page).music == clean
+  expect cut_bordered(page).music == clean
 }
 
 test "a border may lean, taper and stop partway" {
   var page = ten_staves(is_paired: true)
-  clean = strips_of(page, reach: 0)
+  clean = strips_of(page)
   side = each(Side.all)
   (start, end, first_depth, last_depth) =
     each((0, 2480, 20, 175), (0, 1500, 170, 0), (700, 1130, 170, 100))
@@ -46,7 +47,7 @@ test "a border may lean, taper and stop partway" {
     page.box_at(side, (at, at + 1), (0, depth))
   }
 
-  expect cut(page).music == clean
+  expect cut_bordered(page).music == clean
 }
 
 test "black that's beyond the reach stays with the music" {
@@ -55,9 +56,9 @@ test "black that's beyond the reach stays with the music" {
   border.box(0, 0, 60, 3508)
   for top in [0, 3448] { border.box(0, top, 100, top + 60) }
 
-  outcome = cut(page, reach: 60)
+  outcome = cut_bordered(page, reach: 60)
   expect outcome.border == border.ink
-  expect outcome.summary() == "1b~ " + "~1b~ ".repeat(8) + "~1b"
+  expect describe(outcome.music) == "1b~ " + "~1b~ ".repeat(8) + "~1b"
 }
 
 test "a pencil stroke that runs into a frame stays with its system, which touches border" {
@@ -65,8 +66,8 @@ test "a pencil stroke that runs into a frame stays with its system, which touche
   page.frame(30)
   page.box(10, 440, 151, 443)
 
-  outcome = cut(page)
-  expect outcome.summary() == "1b 1 1 1 1 1 1 1 1 1"
+  outcome = cut_bordered(page)
+  expect describe(outcome.music) == "1b 1 1 1 1 1 1 1 1 1"
   for y in 440..443 {
     for x in 38..151 { expect outcome.music[0].picture.is_black(x, y) }
   }
@@ -77,8 +78,8 @@ test "staves that run into a shadow on the right are parted, and keep their ends
   shadow.box(2250, 0, 2480, 3508)
   page.add(shadow)
 
-  outcome = cut(page)
-  expect outcome.summary() == "2b 2b 2b 2b 2b" and outcome.border == shadow.ink
+  outcome = cut_bordered(page)
+  expect describe(outcome.music) == "2b 2b 2b 2b 2b" and outcome.border == shadow.ink
 }
 
 test "on a page of nonsense with borders, no pixel is lost and just the right flags are set" {
@@ -107,8 +108,8 @@ test "on a page of nonsense with borders, no pixel is lost and just the right fl
   }
 
   reach = rng.between(0, page.width / 4)
-  music = cut(page, reach).music
-  borders = strips_of(page, reach).filter(strip => strip.is_border)
+  music = cut_bordered(page, reach).music
+  borders = borders_of(strips_of(page, reach))
   expect music.map(strip => (strip.is_torn_above, strip.is_torn_below)) == true_tears(music)
   for strip in music {
     expect strip.touches_border == borders.any(border => is_touching(strip.picture, border.picture))
@@ -117,7 +118,7 @@ test "on a page of nonsense with borders, no pixel is lost and just the right fl
 
 test "a clean page gives the same strips with any reach" {
   page = ten_staves(is_paired: each(false, true))
-  expect strips_of(page, reach: 620) == strips_of(page, reach: 0)
+  expect strips_of(page, reach: 620) == strips_of(page)
 }
 
 test "a reach delays a music strip by at most the reach and 200 rows" {
@@ -158,8 +159,6 @@ test "no border carries over to the next page" {
   second.box(200, 5, 202, 7)
 
   var cutter = Cutter.with_reach(400, 100)
-  pages = [first, second, first].map(
-    page => page.ink.rows.flat_map(row => cutter.push_row(row)) + cutter.end_page()
-  )
-  expect pages[1] == strips_of(second, reach: 0) and pages[2] == pages[0]
+  pages = [first, second, first].map(page => cut_with(edit cutter, page))
+  expect pages[1] == strips_of(second) and pages[2] == pages[0]
 }

@@ -1,9 +1,9 @@
 // Guitar chord diagrams, and staves that look a little like them.
 
 import random { Rng }
-import ./bordered { describe, strips_of }
-import ./outcome { summary }
-import ./plain { between, cut_plain, listing, rule_lines, staves_at }
+import ./helpers/cutting { cut_by_system, strips_of }
+import ./helpers/strips { describe, listing }
+import ./plain { between, rule_lines, staves_at }
 import /examples/canvas { Canvas }
 import /examples/engraver { lines, staff, words }
 import /examples/page { Page, Scanner }
@@ -21,27 +21,27 @@ fn page_with_diagrams(lefts: [Int], top: Int) -> Canvas {
 
 test "chord diagrams that stand side by side stay with their staff" {
   page = page_with_diagrams(each<[Int]>([800, 940], [800, 940, 1080, 1600]), top: 660)
-  expect listing(cut_plain(page)) == "1 in 400-481, 1 in 660-881"
+  expect listing(strips_of(page)) == "1 in 400-481, 1 in 660-881"
 }
 
 test "a height limit only parts chord diagrams from their staff at a blank band" {
   (top, expected) =
     each((660, "1 in 400-481, 1 in 660-881"), (650, "1 in 400-481, 0 in 650-751, 1 in 800-881"))
   page = page_with_diagrams([800, 940], top)
-  expect listing(strips_of(page, reach: 0, height_limit: 150)) == expected
+  expect listing(strips_of(page, height_limit: 150)) == expected
 }
 
 test "tablature with a break in it is a staff" {
   var page = staves_at([400, 920])
   rule_lines(edit page, 200, 2280, 660, count: 6)
   page.box(902, 660, 940, 762, is_black: false)
-  expect listing(cut_plain(page)) == "1 in 400-481, 1 in 660-761, 1 in 920-1001"
+  expect listing(strips_of(page)) == "1 in 400-481, 1 in 660-761, 1 in 920-1001"
 }
 
 test "a staff that's only as long as two diagrams is a staff" {
   var page = staves_at([400, 920])
   rule_lines(edit page, 200, 442, 660)
-  expect listing(cut_plain(page)) == "1 in 400-481, 1 in 660-741, 1 in 920-1001"
+  expect listing(strips_of(page)) == "1 in 400-481, 1 in 660-741, 1 in 920-1001"
 }
 
 // It has a staff for the first system at 6, and its pen is ready for the second.
@@ -82,7 +82,7 @@ test "any row of chord diagrams stays with its staff" {
 
   staff(edit page, edit rng, 5.0, 65.0, 34.5)
   page.spoil(edit rng, dust: between(edit rng, 0.0, 0.0002), holes: between(edit rng, 0.0, 0.01))
-  expect summary(page) == "1 1"
+  expect describe(cut_by_system(page)) == "1 1"
 }
 
 test "a staff isn't taken for diagrams, whether it's full of breaks or of upright lines" {
@@ -96,5 +96,5 @@ test "a staff isn't taken for diagrams, whether it's full of breaks or of uprigh
     for x in 5..=65 by rng.between(1, 3) { page.stroke([(F64(x), 24.0), (F64(x), 28.0)]) }
   }
 
-  expect describe(cut_plain(Canvas.of(page))) == "1 1"
+  expect describe(strips_of(Canvas.of(page))) == "1 1"
 }

@@ -1,7 +1,8 @@
 // Tinted paper, which scans as a regular pattern of dots.
 
-import ./bordered { describe }
-import ./plain { cut_plain, draw_box, listing, rule_lines, staves_at, ten_tops, three_pairs }
+import ./helpers/cutting { strips_of }
+import ./helpers/strips { describe, listing }
+import ./plain { draw_box, rule_lines, staves_at, ten_tops, three_pairs }
 
 test "ten staves are found among dots, wherever those fall" {
   set_time_limit(120s)
@@ -12,7 +13,7 @@ test "ten staves are found among dots, wherever those fall" {
     for x in shift..page.width by period { page.box(x, y, x + 1, y + 1) }
   }
 
-  strips = cut_plain(page)
+  strips = strips_of(page)
   expect describe(strips) == "1 1 1 1 1 1 1 1 1 1"
   for at, top in ten_tops() {
     for x in 200..2280 {
@@ -24,14 +25,14 @@ test "ten staves are found among dots, wherever those fall" {
 test "lines that have worn into dashes as small as dots are still staves" {
   var page = staves_at([400, 660])
   for x in 203..2279 by 4 { page.box(x, 0, x + 1, 3508, is_black: false) }
-  expect listing(cut_plain(page)) == "1 in 400-481, 1 in 660-741"
+  expect listing(strips_of(page)) == "1 in 400-481, 1 in 660-741"
 }
 
 test "a left-hand line that has worn into such dashes still keeps a one-line staff with its system" {
   var page = staves_at([400, 860])
   for y in 400..720 by 4 { page.box(200, y, 202, y + 3) }
   rule_lines(edit page, 200, 2280, 720, count: 1)
-  expect listing(cut_plain(page)) == "1 in 400-721, 1 in 860-941"
+  expect listing(strips_of(page)) == "1 in 400-721, 1 in 860-941"
 }
 
 test "among dots, a left-hand line under a box joins its staves, and the box stays with them" {
@@ -41,7 +42,7 @@ test "among dots, a left-hand line under a box joins its staves, and the box sta
     for x in 0..page.width by 8 { page.box(x, y, x + 1, y + 1) }
   }
 
-  strips = cut_plain(page)
+  strips = strips_of(page)
   expect describe(strips) == "2 2 2"
   for y in 844..908 {
     for x in 400..464 {

@@ -1,8 +1,9 @@
 // Loose specks, and the larger marks that they mustn't move.
 
 import random { Rng }
-import ./bordered { describe }
-import ./plain { between, cut_plain, staves_at }
+import ./helpers/cutting { strips_of }
+import ./helpers/strips { describe }
+import ./plain { between, staves_at }
 import /examples/canvas { Canvas }
 import /examples/engraver { hairpin, left_line, staff, words }
 import /examples/page { Page, Scanner }
@@ -14,7 +15,7 @@ test "three specks don't hand a mark to the other staff" {
   page.box(1000, top, 1040, top + 30)
   for y in speck_rows { page.box(1020, y, 1020 + size, y + size) }
 
-  strips = cut_plain(page)
+  strips = strips_of(page)
   expect describe(strips) == "1 1"
   for y in top..top + 30 {
     for x in 1000..1040 { expect strips[owner].picture.is_black(x, y) }
@@ -59,9 +60,9 @@ test "that's so even if a mark is just midway, and specks happen to line up like
 fn expect_unmoved_by_specks(seed: Int) {
   var rng = random.new(seed)
   var page = marked_page(edit rng)
-  clean = cut_plain(Canvas.of(page))
+  clean = strips_of(Canvas.of(page))
   page.scatter_specks(edit rng, count: rng.between(10, 100).pow(2))
-  dusty = cut_plain(Canvas.of(page))
+  dusty = strips_of(Canvas.of(page))
 
   // No speck is torn either, since the flags are the same.
   expect describe(dusty) == describe(clean)

@@ -1,9 +1,7 @@
 // Draws plain A4 pages in whole pixels, and lists their strips.
 
 import random { Rng }
-import ./bordered { describe, pasted, strips_of }
 import /examples/canvas { Canvas }
-import /src/strip { Strip }
 
 pub fn between(edit rng: Rng, low: F64, high: F64) -> F64 { low + (high - low) * rng.float() }
 
@@ -33,19 +31,14 @@ pub fn draw_box(edit page: Canvas, left: Int, top: Int) {
   page.box(left + 3, top + 3, left + 61, top + 61, is_black: false)
 }
 
-// Cuts a page with no reach or height limit, and checks that each black pixel is in just one strip.
-pub fn cut_plain(page: Canvas) -> List<Strip> {
-  strips = strips_of(page, reach: 0)
-  expect pasted(strips, page) == page.ink
-  strips
-}
+// An A4 page with ten bare staves, whose spaces are 20 pixels.
+pub fn ten_staves(is_paired: Bool) -> Canvas {
+  var page = Canvas.new(2480, 3508)
+  for staff in 0..10 {
+    top = 400 + 260 * staff
+    for line in 0..5 { page.box(200, top + 20 * line, 2281, top + 20 * line + 3) }
+    if is_paired and staff % 2 == 1 { page.box(200, top - 260, 203, top + 83) }
+  }
 
-// Gives each strip's staff count and flags, and then its first row and its last.
-pub fn listing(strips: [Strip]) -> Text {
-  strips
-    .map(strip => {
-      (top, height) = (strip.picture.top, strip.picture.height)
-      "{describe([strip])} in {top}-{top + height - 1}"
-    })
-    .join(", ")
+  page
 }

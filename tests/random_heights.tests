@@ -1,8 +1,8 @@
 // Compares random pages that are cut with a height limit and without one.
 
 import random { Rng }
-import ./bordered { answers }
-import ./outcome { is_touching, true_tears }
+import ./helpers/cutting { answers }
+import ./helpers/strips { is_touching, music_of, true_tears }
 import /examples/canvas { Canvas }
 import /examples/engraver { left_line, staff }
 import /examples/page { Page, Scanner }
@@ -110,7 +110,7 @@ test "a limit only puts each tall strip's pieces in its place, with their own fl
   }
 
   all = limited.flat_map(strips => strips)
-  music = all.filter(strip => not strip.is_border)
+  music = music_of(all)
   expect music.map(strip => (strip.is_torn_above, strip.is_torn_below)) == true_tears(music)
   for strip in music {
     expect strip.touches_border

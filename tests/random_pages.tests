@@ -1,6 +1,7 @@
 import random { Rng }
-import ./outcome { cut_by_system, summary, true_tears }
-import /examples/engraver { hairpin, left_line, lines, staff, words }
+import ./helpers/cutting { cut_by_system }
+import ./helpers/strips { describe, true_tears }
+import /examples/engraver { hairpin, left_line, staff, words }
 import /examples/page { Page, Scanner, anybody }
 
 fn between(edit rng: Rng, low: F64, high: F64) -> F64 { low + (high - low) * rng.float() }
@@ -39,7 +40,7 @@ test "random music is cut into its systems" {
   }
 
   page.spoil(edit rng, dust: between(edit rng, 0.0, 0.0002), holes: between(edit rng, 0.0, 0.01))
-  expect summary(page) == staff_counts.join(" ")
+  expect describe(cut_by_system(page)) == staff_counts.join(" ")
 }
 
 test "on a page of nonsense, no pixel is lost and just the torn strips are flagged" {

@@ -1,8 +1,9 @@
 // Random scores, which have the same systems whatever streak or crease runs down them.
 
 import random { Rng }
-import ./bordered { describe, pasted, strips_of }
-import ./plain { between, cut_plain }
+import ./helpers/cutting { strips_of }
+import ./helpers/strips { describe, music_of, staff_counts }
+import ./plain { between }
 import /examples/canvas { Canvas }
 import /examples/engraver { left_line, lines, note_head, staff }
 import /examples/page { Page, Scanner }
@@ -67,10 +68,7 @@ fn draw_worn_streak(edit page: Page, edit rng: Rng, x: F64, top: F64, bottom: F6
 }
 
 fn expect_same_systems(page: Canvas, systems: [List<F64>], reach: Int = 0) {
-  strips = strips_of(page, reach)
-  expect pasted(strips, page) == page.ink
-  expect strips.filter(strip => not strip.is_border).map(strip => strip.staff_count)
-    == systems.map(tops => tops.size)
+  expect staff_counts(music_of(strips_of(page, reach))) == systems.map(tops => tops.size)
 }
 
 test "a worn streak down the whole page joins nothing" {
@@ -140,7 +138,7 @@ test "a streak joins nothing, whatever notes touch it" {
     page.stroke([(stem, top + pitch), (stem, top + max(pitch + 3.5, 0.0))])
   }
 
-  expect describe(cut_plain(Canvas.of(page))) == "1~ ~1~ ~1"
+  expect describe(strips_of(Canvas.of(page))) == "1~ ~1~ ~1"
 }
 
 test "a streak that's whole at the first staff delays no strip, whatever breaks it has later" {

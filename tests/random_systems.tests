@@ -1,8 +1,8 @@
 // Random pages with every way of joining staves, staves of every length, curl and large damage.
 
 import random { Rng }
-import ./bordered { strips_of }
-import ./outcome { summary }
+import ./helpers/cutting { cut_by_system, strips_of }
+import ./helpers/strips { describe, music_of, staff_counts }
 import /examples/canvas { Canvas }
 import /examples/engraver { brace, bracket, left_line, lines, staff, words }
 import /examples/page { Page, Scanner, Side, anybody }
@@ -92,7 +92,8 @@ fn damage(edit page: Page, edit rng: Rng, system: System, kind: Damage) {
 fn expect_whole_systems(take score: Score, edit rng: Rng) {
   var page = take score.page
   page.spoil(edit rng, dust: between(edit rng, 0.0, 0.0002), holes: between(edit rng, 0.0, 0.01))
-  expect summary(page) == score.systems.map(system => "{system.tops.size}").join(" ")
+  expect describe(cut_by_system(page))
+    == score.systems.map(system => "{system.tops.size}").join(" ")
 }
 
 test "lines, braces and brackets join staves of any length" {
@@ -114,8 +115,7 @@ test "on dithered paper, the systems are the same, with a reach or without" {
   var score = random_score(edit rng, width: 70.0)
   score.page.tint(edit rng, gray)
   strips = strips_of(Canvas.of(score.page), reach: if rng.chance(0.3) { 20 } else { 0 })
-  expect strips.filter(strip => not strip.is_border).map(strip => strip.staff_count)
-    == score.systems.map(system => system.tops.size)
+  expect staff_counts(music_of(strips)) == score.systems.map(system => system.tops.size)
 }
 
 test "damage at the staves' left ends doesn't part them" {
@@ -228,5 +228,5 @@ test "a worn left-hand line keeps an unrecognized staff with its system" {
     page.stroke([(x, stranger + 1.5), (x + 2.0, if is_below { lower } else { upper + 4.0 })], 0.3)
   }
 
-  expect summary(page) == if has_pencil { "1~ ~1" } else { "1 1" }
+  expect describe(cut_by_system(page)) == if has_pencil { "1~ ~1" } else { "1 1" }
 }

@@ -2,23 +2,23 @@
 // such lines.
 
 import random { Rng }
-import ./bordered { describe }
-import ./outcome { summary }
-import ./plain { between, cut_plain, draw_box, listing, staves_at, ten_tops, three_pairs }
+import ./helpers/cutting { cut_by_system, strips_of }
+import ./helpers/strips { describe, listing }
+import ./plain { between, draw_box, staves_at, ten_tops, three_pairs }
 import /examples/engraver { bracket, lines, staff, words }
 import /examples/page { Page, Scanner, anybody }
 
 test "a rehearsal box above a left-hand line doesn't part its system" {
   var page = three_pairs(400)
   draw_box(edit page, 400, 844)
-  expect listing(cut_plain(page)) == "2 in 400-741, 2 in 844-1261, 2 in 1440-1781"
+  expect listing(strips_of(page)) == "2 in 400-741, 2 in 844-1261, 2 in 1440-1781"
 }
 
 test "a first-ending bracket above a left-hand line doesn't part its system" {
   var page = three_pairs(400)
   page.box(404, 844, 406, 904)
   page.box(404, 844, 804, 846)
-  expect listing(cut_plain(page)) == "2 in 400-741, 2 in 844-1261, 2 in 1440-1781"
+  expect listing(strips_of(page)) == "2 in 400-741, 2 in 844-1261, 2 in 1440-1781"
 }
 
 test "cropping the page close above a left-hand line doesn't part its system" {
@@ -27,13 +27,13 @@ test "cropping the page close above a left-hand line doesn't part its system" {
     (3, "2 in 3-344, 2 in 523-864, 2 in 1043-1384"),
   )
 
-  expect listing(cut_plain(three_pairs(first_top))) == expected
+  expect listing(strips_of(three_pairs(first_top))) == expected
 }
 
 test "a streak down the whole page is torn at each cut" {
   var page = staves_at(ten_tops())
   page.box(600, 0, 602, 3508)
-  expect describe(cut_plain(page)) == "1~ ~1~ ~1~ ~1~ ~1~ ~1~ ~1~ ~1~ ~1~ ~1"
+  expect describe(strips_of(page)) == "1~ ~1~ ~1~ ~1~ ~1~ ~1~ ~1~ ~1~ ~1~ ~1"
 }
 
 test "a streak joins nothing, though it has a fine break a little above each staff" {
@@ -44,7 +44,7 @@ test "a streak joins nothing, though it has a fine break a little above each sta
     page.box(600, top - distance, 602, top - distance + 2, is_black: false)
   }
 
-  expect describe(cut_plain(page)) == "1 1 1 1 1 1 1 1 1 1"
+  expect describe(strips_of(page)) == "1 1 1 1 1 1 1 1 1 1"
 }
 
 fn random_page(edit rng: Rng, max_tilt: F64) -> Page {
@@ -95,7 +95,7 @@ test "a left-hand line joins its staves, whatever stands clear above it" {
     page.pen = pen + 1
   }
 
-  expect summary(page) == "2 2"
+  expect describe(cut_by_system(page)) == "2 2"
 }
 
 // Draws a system on ruled paper under a mark of any height, which may run off the page. Returns the
@@ -139,7 +139,7 @@ test "a left-hand line joins any number of staves, however tall the mark above i
     draw_mark(edit page, edit rng, left, top, top + between(edit rng, 1.0, 7.0))
   }
 
-  expect summary(page) == "{count}"
+  expect describe(cut_by_system(page)) == "{count}"
 }
 
 test "it does so if it goes on to a one-line staff, which isn't found" {
@@ -148,7 +148,7 @@ test "it does so if it goes on to a one-line staff, which isn't found" {
   var page = tall_page(edit rng)
   (left, count) = (between(edit rng, 9.0, 16.0), rng.between(2, 5))
   _ = draw_marked_system(edit page, edit rng, left, count + 1, last_lines: 1)
-  expect summary(page) == "{count}"
+  expect describe(cut_by_system(page)) == "{count}"
 }
 
 test "a streak that's more than a space from a left-hand line doesn't part its system" {
@@ -164,7 +164,7 @@ test "a streak that's more than a space from a left-hand line doesn't part its s
 
   x = left + between(edit rng, 1.4, 3.0) * if rng.chance(0.5) { 1.0 } else { -1.0 }
   page.stroke([(x, -5.0), (x, 71.0)])
-  expect summary(page) == "2~ ~2"
+  expect describe(cut_by_system(page)) == "2~ ~2"
 }
 
 test "a line outside its staves joins them, whatever stands clear below it" {
@@ -180,7 +180,7 @@ fn expect_joined_above_mark(seed: Int) {
   page.stroke([(15.0, 14.0), (15.0, 30.0)], 0.18)
   top = 30.4 + rng.float()
   draw_mark(edit page, edit rng, 15.0, top, top + between(edit rng, 5.0, 7.0))
-  expect summary(page) == "2"
+  expect describe(cut_by_system(page)) == "2"
 }
 
 test "a left-hand line joins its staves, however close above it the page is cropped" {
@@ -198,13 +198,13 @@ fn expect_joined_when_cropped(seed: Int) {
   draw_pair(edit page, edit rng, left, top, is_ruled: rng.chance(0.7))
   page.stroke([(left, top), (left, top + 16.0)], 0.18)
   if rng.chance(0.5) { bracket(edit page, left, top, top + 12.0) }
-  expect summary(page) == "2"
+  expect describe(cut_by_system(page)) == "2"
 }
 
 test "a left-hand line that's up to a space thick joins its staves" {
   var page = staves_at([400, 660])
   page.box(400, 400, 400 + each(15, 16, 20), 742)
-  expect listing(cut_plain(page)) == "2 in 400-741"
+  expect listing(strips_of(page)) == "2 in 400-741"
 }
 
 // Draws an upright line whose thickness changes evenly from top to bottom.
@@ -225,7 +225,7 @@ test "a left-hand line of any thickness up to a space joins its staves" {
   draw_pair(edit page, edit rng, left, 14.0, is_ruled: rng.chance(0.7))
   draw_pen_line(edit page, edit rng, left, 14.0, 30.0)
   if rng.chance(0.3) { page.tint(edit rng, gray: 4) }
-  expect summary(page) == "2"
+  expect describe(cut_by_system(page)) == "2"
 }
 
 test "a worn line of any such thickness keeps a one-line staff with its system" {
@@ -239,7 +239,7 @@ test "a worn line of any such thickness keeps a one-line staff with its system" 
   lines(edit page, 6.0, 75.0, 37.0)
   page.pen = anybody
   page.stroke([(40.0, 30.0), (42.0, 37.0)], 0.3)
-  expect summary(page) == "1~ ~1"
+  expect describe(cut_by_system(page)) == "1~ ~1"
 }
 
 test "a streak of any such thickness joins nothing" {
@@ -248,7 +248,7 @@ test "a streak of any such thickness joins nothing" {
   page.pen = anybody
   draw_pair(edit page, edit rng, 10.0, 14.0, is_ruled: true)
   draw_pen_line(edit page, edit rng, between(edit rng, 10.0, 25.0), -5.0, 70.0)
-  expect summary(page) == "1~ ~1"
+  expect describe(cut_by_system(page)) == "1~ ~1"
 }
 
 test "a worn left-hand line joins its staves, though some of what's left of it is specks" {
@@ -258,5 +258,5 @@ test "a worn left-hand line joins its staves, though some of what's left of it i
     for y in [top, top + 5] { page.box(400, y, 402, y + 2, is_black: false) }
   }
 
-  expect listing(cut_plain(page)) == "2 in 400-741"
+  expect listing(strips_of(page)) == "2 in 400-741"
 }

@@ -1,7 +1,8 @@
 // Streaks and creases, which join nothing though they have breaks or touch notes.
 
-import ./bordered { answers, cut, describe }
-import ./plain { cut_plain, draw_box, listing, rule_lines, staves_at, ten_tops, three_pairs }
+import ./helpers/cutting { answers, cut_bordered, cut_with, strips_of }
+import ./helpers/strips { describe, listing }
+import ./plain { draw_box, rule_lines, staves_at, ten_tops, three_pairs }
 import /examples/canvas { Canvas }
 import /scorecut { Cutter }
 
@@ -16,13 +17,13 @@ test "a streak with a break just above the first staff is torn at each cut" {
   var page = staves_at(ten_tops())
   (first, last) = each((399, 399), (390, 393), (370, 373))
   draw_streak(edit page, 600, y => first <= y <= last)
-  expect describe(cut_plain(page)) == "1~ ~1~ ~1~ ~1~ ~1~ ~1~ ~1~ ~1~ ~1~ ~1"
+  expect describe(strips_of(page)) == "1~ ~1~ ~1~ ~1~ ~1~ ~1~ ~1~ ~1~ ~1~ ~1"
 }
 
 test "a streak with a break just above a later staff is cut through that break" {
   var page = staves_at(ten_tops())
   draw_streak(edit page, 600, y => 1160 <= y <= 1163)
-  strips = cut_plain(page)
+  strips = strips_of(page)
   expect describe(strips) == "1~ ~1~ ~1 1~ ~1~ ~1~ ~1~ ~1~ ~1~ ~1"
   expect strips[2].picture.top + strips[2].picture.height == 1160 and strips[3].picture.top == 1164
 }
@@ -30,13 +31,13 @@ test "a streak with a break just above a later staff is cut through that break" 
 test "a streak with a break in every 100 rows joins nothing, on the staves or in the margin" {
   var page = staves_at(ten_tops())
   draw_streak(edit page, each(600, 100), y => y % 100 >= 96)
-  expect describe(cut_plain(page)) == "1 1 1 1 1 1 1 1 1 1"
+  expect describe(strips_of(page)) == "1 1 1 1 1 1 1 1 1 1"
 }
 
 test "a streak with a break doesn't join one pair of staves to the next" {
   var page = three_pairs(400)
   draw_streak(edit page, 700, y => 910 <= y <= 913)
-  strips = cut_plain(page)
+  strips = strips_of(page)
   expect describe(strips) == "2 2~ ~2"
   expect (strips[0].picture.top, strips[0].picture.height, strips[1].picture.top) == (0, 910, 914)
 }
@@ -44,14 +45,14 @@ test "a streak with a break doesn't join one pair of staves to the next" {
 test "a tall stroke above a left-hand line doesn't part its system" {
   var page = three_pairs(400)
   page.box(400, 816, 403, 916)
-  expect listing(cut_plain(page)) == "2 in 400-741, 2 in 816-1261, 2 in 1440-1781"
+  expect listing(strips_of(page)) == "2 in 400-741, 2 in 816-1261, 2 in 1440-1781"
 }
 
 test "a left-hand line under a box joins ten staves" {
   var page = staves_at(ten_tops())
   page.box(400, 400, 403, 2822)
   draw_box(edit page, 400, 324)
-  expect listing(cut_plain(page)) == "10 in 324-2821"
+  expect listing(strips_of(page)) == "10 in 324-2821"
 }
 
 test "a streak that meets a note on a tilted page is torn at each cut" {
@@ -65,7 +66,7 @@ test "a streak that meets a note on a tilted page is torn at each cut" {
   page.box(600, 0, 601, 3508)
   page.box(596, 330, 599, 401)
   page.box(596, 320, 622, 340)
-  expect describe(cut_plain(page)) == "1~ ~1~ ~1~ ~1~ ~1~ ~1~ ~1~ ~1~ ~1~ ~1"
+  expect describe(strips_of(page)) == "1~ ~1~ ~1~ ~1~ ~1~ ~1~ ~1~ ~1~ ~1~ ~1"
 }
 
 test "a streak with a break above the first staff is told by how it runs on below the last" {
@@ -87,7 +88,7 @@ test "a streak with a break above the first staff is told by how it runs on belo
   draw_streak(edit page, 600, y => 396 <= y < 400 or (has_break and 1002 <= y < 1006) or y >= end)
   var cropped = Canvas.new(page.width, page_end)
   cropped.add(page)
-  expect describe(cut_plain(cropped)) == expected
+  expect describe(strips_of(cropped)) == expected
 }
 
 test "the border hides a streak's ends, as the page's edges do" {
@@ -97,7 +98,7 @@ test "the border hides a streak's ends, as the page's edges do" {
   framed.add(page)
   framed.box(0, 0, 2480, 360)
   framed.box(0, 1140, 2480, 1400)
-  expect cut(framed, reach: 400).summary() == "1b~ ~1~ ~1b"
+  expect describe(cut_bordered(framed, reach: 400).music) == "1b~ ~1~ ~1b"
 }
 
 test "a system under a tall stroke comes out as soon as any other" {
@@ -132,8 +133,7 @@ test "a left-hand line isn't taken for a streak that was in its place on the pag
   has_break = each(false, true)
   var page = staves_at(ten_tops()), cutter = Cutter.new(2480)
   draw_streak(edit page, 400, y => has_break and y == 399)
-  first = answers(edit cutter, page)
-  expect describe(first.flat_map(strips => strips)) == "1~ ~1~ ~1~ ~1~ ~1~ ~1~ ~1~ ~1~ ~1~ ~1"
+  expect describe(cut_with(edit cutter, page)) == "1~ ~1~ ~1~ ~1~ ~1~ ~1~ ~1~ ~1~ ~1~ ~1"
 
   second = answers(edit cutter, three_pairs(400))
   expect listing(second.flat_map(strips => strips)) == "2 in 400-741, 2 in 920-1261, 2 in 1440-1781"
@@ -145,5 +145,5 @@ test "a broken streak, a whole one and a left-hand line under a box are told apa
   draw_box(edit page, 400, 844)
   draw_streak(edit page, 700, y => y == 399)
   draw_streak(edit page, 800, _ => false)
-  expect describe(cut_plain(page)) == "2~ ~2~ ~2"
+  expect describe(strips_of(page)) == "2~ ~2~ ~2"
 }

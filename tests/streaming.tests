@@ -1,7 +1,8 @@
 // Long scans, whose strips have to come out in order while the rows are still arriving.
 
 import random
-import ./outcome { summary }
+import ./helpers/cutting { cut_by_system }
+import ./helpers/strips { describe }
 import /examples/engraver { left_line, lines, staff, words }
 import /examples/page { Page, Scanner }
 import /scorecut { Cutter }
@@ -70,5 +71,5 @@ test "strips are in order on a page that's so wide and tilted that staves arrive
     lines(edit page, left, right, 13.0 + 10.0 * F64(system))
   }
 
-  expect summary(page) == "1 1 1 1 1 1"
+  expect describe(cut_by_system(page)) == "1 1 1 1 1 1"
 }

@@ -1,7 +1,8 @@
 // Layouts that are easy to get wrong.
 
 import random
-import ./outcome { summary }
+import ./helpers/cutting { cut_by_system }
+import ./helpers/strips { describe }
 import /examples/engraver { left_line, lines, note_head, staff, words }
 import /examples/page { Page, Scanner, anybody }
 
@@ -23,7 +24,7 @@ test "joined staves stay together, even if they're farther apart than the system
   draw_staves(edit page, [6.0, 46.0, 58.0], [1, 1, 2])
   page.pen = 1
   left_line(edit page, 10.0, 6.0, 46.0)
-  expect summary(page) == "2 1"
+  expect describe(cut_by_system(page)) == "2 1"
 }
 
 test "a worn left-hand line still joins its staves" {
@@ -32,7 +33,7 @@ test "a worn left-hand line still joins its staves" {
   left_line(edit page, 10.0, 6.0, 20.0)
   page.erase(9.0, 12.0, 11.0, 13.0)
   page.erase(9.0, 16.0, 11.0, 16.8)
-  expect summary(page) == "2"
+  expect describe(cut_by_system(page)) == "2"
 }
 
 test "a brace joins staves without a line" {
@@ -42,7 +43,7 @@ test "a brace joins staves without a line" {
     [(9.5, 6.0), (8.5, 8.0), (9.0, 12.5), (8.0, 14.0), (9.0, 15.5), (8.5, 20.0), (9.5, 22.0)],
     0.3,
   )
-  expect summary(page) == "2"
+  expect describe(cut_by_system(page)) == "2"
 }
 
 test "staves stay joined if one has lost its left end" {
@@ -51,7 +52,7 @@ test "staves stay joined if one has lost its left end" {
   left_line(edit page, 10.0, 6.0, 20.0)
   top = each(6.0, 20.0)
   page.erase(10.3, top - 1.0, 20.0, top + 5.0)
-  expect summary(page) == "2"
+  expect describe(cut_by_system(page)) == "2"
 }
 
 test "staves stay joined if a tear has parted them both from their left ends" {
@@ -59,7 +60,7 @@ test "staves stay joined if a tear has parted them both from their left ends" {
   draw_staves(edit page, [6.0, 20.0], [1, 1])
   left_line(edit page, 10.0, 6.0, 20.0)
   page.erase(11.0, 0.0, each(15.0, 24.0), 32.0)
-  expect summary(page) == "2"
+  expect describe(cut_by_system(page)) == "2"
 }
 
 test "two staves stay joined if nothing is left of either beside the line" {
@@ -67,7 +68,7 @@ test "two staves stay joined if nothing is left of either beside the line" {
   draw_staves(edit page, [6.0, 20.0], [1, 1])
   page.erase(9.0, 0.0, 15.0, 32.0)
   left_line(edit page, 10.0, 6.0, 20.0)
-  expect summary(page) == "2"
+  expect describe(cut_by_system(page)) == "2"
 }
 
 test "if nothing is left of any of three staves beside the line, the cut through it is flagged" {
@@ -76,7 +77,7 @@ test "if nothing is left of any of three staves beside the line, the cut through
   page.erase(9.0, 0.0, 15.0, 46.0)
   page.pen = anybody
   left_line(edit page, 10.0, 6.0, 34.0)
-  expect summary(page) == "1~ ~1~ ~1"
+  expect describe(cut_by_system(page)) == "1~ ~1~ ~1"
 }
 
 test "staves stay joined on ruled paper, whose lines begin before the system does" {
@@ -85,7 +86,7 @@ test "staves stay joined on ruled paper, whose lines begin before the system doe
   left_line(edit page, 10.0, 6.0, 20.0)
   left = each(8.5, 2.0)
   for top in [6.0, 20.0] { lines(edit page, left, 10.0, top) }
-  expect summary(page) == "2"
+  expect describe(cut_by_system(page)) == "2"
 }
 
 test "staves stay joined after a long incipit" {
@@ -96,7 +97,7 @@ test "staves stay joined after a long incipit" {
   }
 
   left_line(edit page, 22.0, 6.0, 20.0)
-  expect summary(page) == "2"
+  expect describe(cut_by_system(page)) == "2"
 }
 
 test "staves stay joined if blots hide their left ends" {
@@ -104,7 +105,7 @@ test "staves stay joined if blots hide their left ends" {
   draw_staves(edit page, [6.0, 20.0], [1, 1])
   left_line(edit page, 10.0, 6.0, 20.0)
   for top in [6.0, 20.0] { page.box(6.0, top - 0.5, 11.0, top + 4.5) }
-  expect summary(page) == "2"
+  expect describe(cut_by_system(page)) == "2"
 }
 
 test "staves stay joined if each has an incipit outside the line" {
@@ -113,7 +114,7 @@ test "staves stay joined if each has an incipit outside the line" {
   left_line(edit page, 10.0, 6.0, 20.0)
   end = each(6.0, 8.0, 9.0)
   for top in [6.0, 20.0] { lines(edit page, 2.0, end, top) }
-  expect summary(page) == "2"
+  expect describe(cut_by_system(page)) == "2"
 }
 
 test "a line that runs past the staves only joins them if it's near their left ends" {
@@ -123,7 +124,7 @@ test "a line that runs past the staves only joins them if it's near their left e
   lines(edit page, 10.0, 70.0, 20.0)
   (x, expected) = each((6.5, "1~ ~1"), (7.6, "2"), (10.9, "2"), (12.0, "1~ ~1"))
   page.stroke([(x, 0.0), (x, 32.0)])
-  expect summary(page) == expected
+  expect describe(cut_by_system(page)) == expected
 }
 
 test "a streak that runs down the whole page doesn't join staves, though their stems are beside it" {
@@ -132,7 +133,7 @@ test "a streak that runs down the whole page doesn't join staves, though their s
   draw_staves(edit page, [6.0, 20.0, 34.0, 48.0], [anybody, anybody, anybody, anybody])
   x = 13.0 + 0.7 * F64(each(0..28))
   page.stroke([(x, -5.0), (x + each(-2.0, 1.0), 70.0)], 0.2)
-  expect summary(page) == "1~ ~1~ ~1~ ~1"
+  expect describe(cut_by_system(page)) == "1~ ~1~ ~1~ ~1"
 }
 
 test "a streak doesn't join staves if it runs off the top of a tightly cropped scan" {
@@ -141,7 +142,7 @@ test "a streak doesn't join staves if it runs off the top of a tightly cropped s
   for top in [1.0, 15.0] { lines(edit page, 10.0, 70.0, top) }
   x = each(5.0, 20.0)
   page.stroke([(x, -5.0), (x, 19.5)], 0.2)
-  expect summary(page) == "1~ ~1"
+  expect describe(cut_by_system(page)) == "1~ ~1"
 }
 
 test "a line outside the staves only joins them if it begins and ends where they do" {
@@ -157,7 +158,7 @@ test "a line outside the staves only joins them if it begins and ends where they
   )
 
   page.stroke([(4.0, top), (4.0, bottom)], 0.2)
-  expect summary(page) == expected
+  expect describe(cut_by_system(page)) == expected
 }
 
 test "long stems that meet don't join two staves" {
@@ -168,7 +169,7 @@ test "long stems that meet don't join two staves" {
   note_head(edit page, 20.0, 6.0, 5.0)
   note_head(edit page, 20.0, 16.0, -2.0)
   page.stroke([(19.4, 6.0), (19.4, 20.0)])
-  expect summary(page) == "1~ ~1"
+  expect describe(cut_by_system(page)) == "1~ ~1"
 }
 
 test "a short staff between two joined ones doesn't part them" {
@@ -176,7 +177,7 @@ test "a short staff between two joined ones doesn't part them" {
   draw_staves(edit page, [6.0, 32.0], [1, 1])
   lines(edit page, 45.0, 65.0, 19.0)
   left_line(edit page, 10.0, 6.0, 32.0)
-  expect summary(page) == "3"
+  expect describe(cut_by_system(page)) == "3"
 }
 
 test "a coda stays on the line that it shares" {
@@ -185,7 +186,7 @@ test "a coda stays on the line that it shares" {
   page.pen = 2
   staff(edit page, edit rng, 10.0, 40.0, 22.0)
   staff(edit page, edit rng, 48.0, 70.0, 22.0)
-  expect summary(page) == "1 1 1"
+  expect describe(cut_by_system(page)) == "1 1 1"
 }
 
 test "a coda doesn't hide the line that joins the staff beside it" {
@@ -194,14 +195,14 @@ test "a coda doesn't hide the line that joins the staff beside it" {
   lines(edit page, 10.0, 40.0, 20.0)
   lines(edit page, 48.0, 70.0, each(18.0, 19.5, 20.5, 22.0))
   left_line(edit page, 10.0, 6.0, 20.0)
-  expect summary(page) == "2"
+  expect describe(cut_by_system(page)) == "2"
 }
 
 test "a full score is one system" {
   var page = tilted_page(150.0)
   for at in 0..14 { lines(edit page, 10.0, 70.0, 6.0 + 10.0 * F64(at)) }
   left_line(edit page, 10.0, 6.0, 136.0)
-  expect summary(page) == "14"
+  expect describe(cut_by_system(page)) == "14"
 }
 
 test "a bar number and a rehearsal mark in the margin don't join two systems" {
@@ -209,7 +210,7 @@ test "a bar number and a rehearsal mark in the margin don't join two systems" {
   draw_staves(edit page, [6.0, 19.0], [1, 2])
   words(edit page, edit rng, 9.0, 11.5, 18.3)
   page.stroke([(8.0, 14.0), (10.5, 14.0), (10.5, 16.4), (8.0, 16.4), (8.0, 14.0)])
-  expect summary(page) == "1 1"
+  expect describe(cut_by_system(page)) == "1 1"
 }
 
 test "a line of lyrics stays with its staff, though a note from below comes closer" {
@@ -220,7 +221,7 @@ test "a line of lyrics stays with its staff, though a note from below comes clos
   lines(edit page, 10.0, 70.0, 19.0)
   note_head(edit page, 40.0, 19.0, -3.5)
   page.stroke([(39.4, 15.5), (39.4, 21.0)])
-  expect summary(page) == "1 1"
+  expect describe(cut_by_system(page)) == "1 1"
 }
 
 test "a pencil mark that's attached to one system goes with it, however far it reaches" {
@@ -230,7 +231,7 @@ test "a pencil mark that's attached to one system goes with it, however far it r
   page.pen = 2
   lines(edit page, 10.0, 70.0, 22.0)
   page.stroke([(50.0, 24.0), (50.0, 13.0), (37.0, 13.0), (37.0, 18.0)], 0.3)
-  expect summary(page) == "1 1"
+  expect describe(cut_by_system(page)) == "1 1"
 }
 
 test "a black border is torn at each cut, and doesn't join the systems" {
@@ -238,7 +239,7 @@ test "a black border is torn at each cut, and doesn't join the systems" {
   draw_staves(edit page, [6.0, 22.0, 38.0], [1, 2, 3])
   page.pen = anybody
   page.box(-5.0, -5.0, 3.0, 55.0)
-  expect summary(page) == "1~ ~1~ ~1"
+  expect describe(cut_by_system(page)) == "1~ ~1~ ~1"
 }
 
 test "a speckled border isn't taken for loose ends of the staves" {
@@ -251,7 +252,7 @@ test "a speckled border isn't taken for loose ends of the staves" {
     page.box(x, y, x + 0.15, y + 0.15)
   }
 
-  expect summary(page) == "1~ ~1"
+  expect describe(cut_by_system(page)) == "1~ ~1"
 }
 
 test "staves may run off every edge of the page" {
@@ -259,7 +260,7 @@ test "staves may run off every edge of the page" {
   lines(edit page, -1.0, 41.0, 0.1)
   page.pen = 2
   lines(edit page, -1.0, 41.0, 10.15)
-  expect summary(page) == "1 1"
+  expect describe(cut_by_system(page)) == "1 1"
 }
 
 test "a staff is found however soon the page ends after it" {
@@ -267,14 +268,14 @@ test "a staff is found however soon the page ends after it" {
   lines(edit page, 5.0, 35.0, 6.0)
   page.pen = 2
   lines(edit page, 5.0, 35.0, 20.0)
-  expect summary(page) == "1 1"
+  expect describe(cut_by_system(page)) == "1 1"
 }
 
 test "a page without staves is one strip" {
   var page = tilted_page(40.0), rng = random.new(1)
   words(edit page, edit rng, 10.0, 70.0, 10.0, size: 3.0)
   words(edit page, edit rng, 10.0, 70.0, 30.0)
-  expect summary(page) == "0"
+  expect describe(cut_by_system(page)) == "0"
 }
 
 test "a one-line staff stays joined, though it's thinner than the pencil mark that has to be cut" {
@@ -291,7 +292,7 @@ test "a one-line staff stays joined, though it's thinner than the pencil mark th
   left_line(edit page, 10.0, line.0, line.1)
   page.pen = anybody
   page.stroke([(40.0, pencil.0), (42.0, pencil.1)], 0.6)
-  expect summary(page) == "1~ ~1"
+  expect describe(cut_by_system(page)) == "1~ ~1"
 }
 
 test "a one-line staff stays joined, though its line has a break that would spare a pencil mark" {
@@ -304,7 +305,7 @@ test "a one-line staff stays joined, though its line has a break that would spar
   lines(edit page, 10.0, 70.0, 32.0)
   page.pen = anybody
   page.stroke([(40.0, 18.0), (42.0, 33.0)], 0.4)
-  expect summary(page) == "1~ ~1"
+  expect describe(cut_by_system(page)) == "1~ ~1"
 }
 
 test "a staff is found right under the black edge of a tightly cropped scan" {
@@ -313,7 +314,7 @@ test "a staff is found right under the black edge of a tightly cropped scan" {
   lines(edit page, 10.0, 70.0, 6.0)
   page.pen = 2
   lines(edit page, 10.0, 70.0, 20.0)
-  expect summary(page) == "1 1"
+  expect describe(cut_by_system(page)) == "1 1"
 }
 
 test "bar lines alone don't join staves, beyond their first third" {
@@ -322,7 +323,7 @@ test "bar lines alone don't join staves, beyond their first third" {
   page.pen = anybody
   x = each(32.0, 70.0)
   page.stroke([(x, 6.0), (x, 24.0)], 0.18)
-  expect summary(page) == "1~ ~1"
+  expect describe(cut_by_system(page)) == "1~ ~1"
 }
 
 test "six lines of tablature count as a staff" {
@@ -330,7 +331,7 @@ test "six lines of tablature count as a staff" {
   lines(edit page, 10.0, 70.0, 6.0, count: 6)
   page.pen = 2
   lines(edit page, 10.0, 70.0, 20.0, count: 6)
-  expect summary(page) == "1 1"
+  expect describe(cut_by_system(page)) == "1 1"
 }
 
 test "a pencil mark that touches the sixth line of tablature doesn't take it away" {
@@ -340,7 +341,7 @@ test "a pencil mark that touches the sixth line of tablature doesn't take it awa
   lines(edit page, 10.0, 70.0, 20.0, count: 6)
   page.pen = anybody
   page.stroke([(40.0, 11.2), (42.0, 20.0)], 0.5)
-  expect summary(page) == "1~ ~1"
+  expect describe(cut_by_system(page)) == "1~ ~1"
 }
 
 test "a short staff in the curl of a page isn't taken to run into its neighbors" {
@@ -353,7 +354,7 @@ test "a short staff in the curl of a page isn't taken to run into its neighbors"
   }
 
   page.curl(:left, reach: 28.0, rise: each(-2.5, 2.5))
-  expect summary(page) == "1 1 1"
+  expect describe(cut_by_system(page)) == "1 1 1"
 }
 
 test "the last gap may run off the bottom of a tilted page" {
@@ -361,7 +362,7 @@ test "the last gap may run off the bottom of a tilted page" {
   lines(edit page, 5.0, 40.0, 13.0)
   page.pen = 2
   lines(edit page, 5.0, 40.0, 24.0)
-  expect summary(page) == "1 1"
+  expect describe(cut_by_system(page)) == "1 1"
 }
 
 test "two short staves in the curl of a page are parted along the long one above them" {
@@ -372,5 +373,5 @@ test "two short staves in the curl of a page are parted along the long one above
   page.pen = 2
   lines(edit page, 5.0, 22.0, 30.0)
   page.curl(:left, reach: 28.0, rise: each(-2.5, 2.5))
-  expect summary(page) == "2 1"
+  expect describe(cut_by_system(page)) == "2 1"
 }

@@ -1,10 +1,11 @@
 // Scans that are far from perfect.
 
 import random
+import ./helpers/cutting { strips_of }
+import ./helpers/strips { staff_counts }
+import /examples/canvas { Canvas }
 import /examples/engraver { left_line, staff }
 import /examples/page { Page, Scanner }
-import /scorecut { Cutter }
-import /src/band { Band, flip, row_size }
 
 const width = 1120
 
@@ -23,53 +24,48 @@ fn three_staves(line_thickness: F64 = 0.14) -> Page {
   page
 }
 
-fn staff_counts(ink: Band) -> List<Int> {
-  var cutter = Cutter.new(width)
-  strips = ink.rows.flat_map(row => cutter.push_row(row)) + cutter.end_page()
-  strips.map(strip => strip.staff_count)
-}
+fn counts_of(page: Canvas) -> List<Int> { staff_counts(strips_of(page)) }
 
 // Moves each pixel up by the number of rows that `shift` gives for its column and row.
-fn warped(ink: Band, shift: fn(Int, Int) -> Int) -> Band {
-  rows = List.filled_by(ink.rows.size, y => {
-    var row = List.filled(row_size(width), u8(0))
-    for x in 0..width {
-      if ink.is_black(x, y + shift(x, y)) { flip(edit row, x) }
+fn warped(page: Page, shift: fn(Int, Int) -> Int) -> Canvas {
+  ink = page.scan()
+  var moved = Canvas.new(page.width, page.height)
+  for y in 0..page.height {
+    for x in 0..page.width {
+      if ink.is_black(x, y + shift(x, y)) { moved.box(x, y, x + 1, y + 1) }
     }
+  }
 
-    row
-  })
-
-  Band { rows }
+  moved
 }
 
 test "heavy print" {
-  expect staff_counts(three_staves(line_thickness: each(0.25, 0.33, 0.4)).scan()) == [2, 1]
+  expect counts_of(Canvas.of(three_staves(line_thickness: each(0.25, 0.33, 0.4)))) == [2, 1]
 }
 
 test "faded print and dirty paper" {
   var page = three_staves(), rng = random.new(1)
   (dust, holes) = each((0.02, 0.0), (0.0, 0.3), (0.01, 0.2))
   page.spoil(edit rng, dust, holes)
-  expect staff_counts(page.scan()) == [2, 1]
+  expect counts_of(Canvas.of(page)) == [2, 1]
 }
 
 test "ragged lines" {
   var rng = random.new(1)
-  expect staff_counts(warped(three_staves().scan(), (_, _) => rng.between(-1, 1))) == [2, 1]
+  expect counts_of(warped(three_staves(), (_, _) => rng.between(-1, 1))) == [2, 1]
 }
 
 test "a page that curls toward the binding" {
   side = each(0, width)
-  curled = warped(three_staves().scan(), (x, _) => max(300 - (x - side).abs(), 0).pow(2) / 4500)
-  expect staff_counts(curled) == [2, 1]
+  curled = warped(three_staves(), (x, _) => max(300 - (x - side).abs(), 0).pow(2) / 4500)
+  expect counts_of(curled) == [2, 1]
 }
 
 test "a staff that has lost most of a line" {
   var page = three_staves()
   line = 37.0 + F64(each(0..5))
   page.erase(10.0, line - 0.2, 60.0, line + 0.2)
-  expect staff_counts(page.scan()) == [2, 1]
+  expect counts_of(Canvas.of(page)) == [2, 1]
 }
 
 test "a staff that's crowded with chords and beams" {
@@ -80,5 +76,5 @@ test "a staff that's crowded with chords and beams" {
     }
   }
 
-  expect staff_counts(page.scan()) == [2, 1]
+  expect counts_of(Canvas.of(page)) == [2, 1]
 }
