@@ -3,6 +3,7 @@ import ./speck { newly_judged }
 import /examples/engraver
 import /examples/page { Page, Scanner }
 import /examples/sample { sample_page }
+import /tests/helpers/chance { random_scanner }
 
 fn find_all(page: Page) -> List<Staff> {
   var finder = Finder.new(page.width), ink = Band {}, staves = List<Staff>()
@@ -73,11 +74,7 @@ test "five specks in the margin don't make five whole staves into the lines of a
 test "a badly measured clue doesn't hide the staff that it's on" {
   // With this seed, the fifth staff's first clue has spaces of 12.4 pixels, and not 14.
   var rng = random.new(1627)
-  scanner = Scanner {
-    pixels_per_space: 6.0 + 16.0 * rng.float(),
-    tilt_degrees: 8.0 * rng.float() - 4.0,
-  }
-
+  scanner = random_scanner(edit rng, spaces: (6.0, 22.0))
   (dust, holes) = (rng.float().powi(3) * 0.003, rng.float().powi(2) * 0.08)
   var page = sample_page(scanner, 1627)
   page.spoil(edit rng, dust, holes)

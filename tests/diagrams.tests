@@ -1,12 +1,13 @@
 // Guitar chord diagrams, and staves that look a little like them.
 
 import random { Rng }
+import ./helpers/chance { between, random_scanner }
 import ./helpers/cutting { cut_by_system, strips_of }
 import ./helpers/strips { describe, listing }
-import ./plain { between, rule_lines, staves_at }
+import ./plain { rule_lines, staves_at }
 import /examples/canvas { Canvas }
 import /examples/engraver { lines, staff, words }
-import /examples/page { Page, Scanner }
+import /examples/page { Page }
 
 // Staves at 400 and 800, and a row of diagrams that are each 102 pixels square.
 fn page_with_diagrams(lefts: [Int], top: Int) -> Canvas {
@@ -46,10 +47,7 @@ test "a staff that's only as long as two diagrams is a staff" {
 
 // It has a staff for the first system at 6, and its pen is ready for the second.
 fn begin_page(edit rng: Rng) -> Page {
-  var page = Page.new(70.0, 48.0, Scanner {
-    pixels_per_space: between(edit rng, 8.0, 20.0),
-    tilt_degrees: between(edit rng, -4.0, 4.0),
-  })
+  var page = Page.new(70.0, 48.0, random_scanner(edit rng, spaces: (8.0, 20.0)))
 
   staff(edit page, edit rng, 5.0, 65.0, 6.0)
   page.pen = 2

@@ -1,12 +1,13 @@
 // Loose specks, and the larger marks that they mustn't move.
 
 import random { Rng }
+import ./helpers/chance { between, random_scanner }
 import ./helpers/cutting { strips_of }
 import ./helpers/strips { describe }
-import ./plain { between, staves_at }
+import ./plain { staves_at }
 import /examples/canvas { Canvas }
 import /examples/engraver { hairpin, left_line, staff, words }
-import /examples/page { Page, Scanner }
+import /examples/page { Page }
 
 test "three specks don't hand a mark to the other staff" {
   (top, speck_rows, owner) = each((532, [586, 610, 635], 0), (580, [506, 531, 555], 1))
@@ -25,10 +26,7 @@ test "three specks don't hand a mark to the other staff" {
 // Three staves, with marks anywhere in their gaps. Some run from staff to staff, and have to be
 // torn.
 fn marked_page(edit rng: Rng) -> Page {
-  var page = Page.new(60.0, 56.0, Scanner {
-    pixels_per_space: between(edit rng, 10.0, 20.0),
-    tilt_degrees: between(edit rng, -4.0, 4.0),
-  })
+  var page = Page.new(60.0, 56.0, random_scanner(edit rng, spaces: (10.0, 20.0)))
 
   for top in [7.0, 25.0, 43.0] { staff(edit page, edit rng, 5.0, 55.0, top) }
   for _ in 0..8 {

@@ -1,6 +1,7 @@
 // Borders that touch or hide a left-hand line, and borders that only come near one.
 
-import random
+import random { Rng }
+import ./helpers/chance { random_scanner }
 import ./helpers/cutting { cut_bordered, strips_of }
 import ./helpers/strips { describe, staff_counts }
 import ./plain { ten_staves }
@@ -95,12 +96,8 @@ test "a border that's clear of a tall system doesn't join it to the next, though
 const tops = [8.0, 20.0, 34.0, 46.0]
 
 // Two pairs of staves on a tilted page, whose left ends are 9 spaces from the paper's edge.
-fn two_pairs(edit rng: random.Rng) -> Page {
-  scanner = Scanner {
-    pixels_per_space: 12.0 + 9.0 * rng.float(),
-    tilt_degrees: 8.0 * rng.float() - 4.0,
-  }
-
+fn two_pairs(edit rng: Rng) -> Page {
+  scanner = random_scanner(edit rng, spaces: (12.0, 21.0))
   var page = Page.new(64.0, 58.0, scanner)
   for top in tops { staff(edit page, edit rng, 9.0, 58.0, top) }
   for first in [8.0, 34.0] {

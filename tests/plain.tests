@@ -1,9 +1,6 @@
 // Draws plain A4 pages in whole pixels, and lists their strips.
 
-import random { Rng }
 import /examples/canvas { Canvas }
-
-pub fn between(edit rng: Rng, low: F64, high: F64) -> F64 { low + (high - low) * rng.float() }
 
 // Each staff is five bare lines, 2 thick and 20 apart, in columns 200 to 2279.
 pub fn staves_at(tops: [Int]) -> Canvas {

@@ -1,11 +1,12 @@
 // Compares random pages that are cut with a height limit and without one.
 
 import random { Rng }
+import ./helpers/chance { with_random_tilt }
 import ./helpers/cutting { answers }
 import ./helpers/strips { is_touching, music_of, true_tears }
 import /examples/canvas { Canvas }
 import /examples/engraver { left_line, staff }
-import /examples/page { Page, Scanner }
+import /examples/page { Page }
 import /scorecut { Cutter }
 import /src/band { Band, Pixel }
 import /src/strip { Strip, crop }
@@ -13,7 +14,7 @@ import /src/strip { Strip, crop }
 // Draws tilted systems, often with a break in their line, and marks and strokes all over the page.
 // It also returns a black pixel of each staff.
 fn random_page(edit rng: Rng) -> (Canvas, List<Pixel>) {
-  scanner = Scanner { pixels_per_space: 12.0, tilt_degrees: 8.0 * rng.float() - 4.0 }
+  scanner = with_random_tilt(edit rng, pixels_per_space: 12.0)
   var drawn = Page.new(50.0, 160.0, scanner), staves = List<(Int, Int)>()
   for system in 0..rng.below(4) {
     first = 20.0 + 45.0 * F64(system)

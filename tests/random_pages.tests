@@ -1,18 +1,13 @@
-import random { Rng }
+import random
+import ./helpers/chance { between, random_scanner, with_random_tilt }
 import ./helpers/cutting { cut_by_system }
 import ./helpers/strips { describe, true_tears }
 import /examples/engraver { hairpin, left_line, staff, words }
-import /examples/page { Page, Scanner, anybody }
-
-fn between(edit rng: Rng, low: F64, high: F64) -> F64 { low + (high - low) * rng.float() }
+import /examples/page { Page, anybody }
 
 test "random music is cut into its systems" {
   var rng = random.new(each(0..60))
-  scanner = Scanner {
-    pixels_per_space: between(edit rng, 7.0, 14.0),
-    tilt_degrees: between(edit rng, -4.0, 4.0),
-  }
-
+  scanner = random_scanner(edit rng, spaces: (7.0, 14.0))
   var page = Page.new(70.0, 100.0, scanner), top = 8.0, staff_counts = List<Text>()
   while top < 65.0 {
     (left, right) = (between(edit rng, 6.0, 12.0), between(edit rng, 40.0, 64.0))
@@ -46,10 +41,7 @@ test "random music is cut into its systems" {
 test "on a page of nonsense, no pixel is lost and just the torn strips are flagged" {
   var rng = random.new(each(0..300))
   (width, height) = (between(edit rng, 1.0, 50.0), between(edit rng, 1.0, 70.0))
-  var page = Page.new(width, height, Scanner {
-    pixels_per_space: 6.0,
-    tilt_degrees: between(edit rng, -10.0, 10.0),
-  })
+  var page = Page.new(width, height, with_random_tilt(edit rng, 6.0, max_tilt: 10.0))
 
   page.pen = anybody
 

@@ -1,57 +1,13 @@
 // Random pages with every way of joining staves, staves of every length, curl and large damage.
 
 import random { Rng }
+import ./helpers/chance { between, random_scanner }
 import ./helpers/cutting { cut_by_system, strips_of }
+import ./helpers/scores { Score, System, varied_score }
 import ./helpers/strips { describe, music_of, staff_counts }
 import /examples/canvas { Canvas }
-import /examples/engraver { brace, bracket, left_line, lines, staff, words }
-import /examples/page { Page, Scanner, Side, anybody }
-
-// Where a system was drawn: its left end, and the top of each staff.
-data System { left: F64, tops: List<F64> }
-
-data Score { page: Page, systems: List<System> }
-
-fn between(edit rng: Rng, low: F64, high: F64) -> F64 { low + (high - low) * rng.float() }
-
-fn random_score(edit rng: Rng, width: F64) -> Score {
-  scanner = Scanner {
-    pixels_per_space: between(edit rng, 7.0, 12.0),
-    tilt_degrees: between(edit rng, -4.0, 4.0),
-  }
-
-  var page = Page.new(width, 80.0, scanner), systems = List<System>(), top = 10.0
-  while top < 42.0 {
-    var system = System { left: between(edit rng, 7.0, 12.0), tops: [top] }
-    for _ in 0..rng.below(3) {
-      top += between(edit rng, 8.0, 12.0)
-      system.tops.push(top)
-    }
-
-    draw(edit page, edit rng, system, right: width - 6.0)
-    systems.push(system)
-    page.pen += 1
-
-    // Any closer, and one system's slur could be nearer to the other's notes.
-    top += between(edit rng, 13.5, 17.0)
-  }
-
-  Score { page, systems }
-}
-
-fn draw(edit page: Page, edit rng: Rng, system: System, right: F64) {
-  (left, first, last) = (system.left, system.tops[0], system.tops[system.tops.size - 1])
-  for top in system.tops {
-    end = if rng.chance(0.5) { right } else { between(edit rng, left + 20.0, right) }
-    staff(edit page, edit rng, left, end, top)
-  }
-
-  if system.tops.size == 1 { return }
-  kind = rng.below(5)
-  if kind <= 2 { left_line(edit page, left, first, last) }
-  if kind is 1 | 3 { brace(edit page, left, first, last) }
-  if kind is 2 | 4 { bracket(edit page, left, first, last) }
-}
+import /examples/engraver { bracket, left_line, lines, staff, words }
+import /examples/page { Page, Side, anybody }
 
 fn curl(edit page: Page, edit rng: Rng) {
   side = if rng.chance(0.7) { Side.left } else { :right }
@@ -98,12 +54,12 @@ fn expect_whole_systems(take score: Score, edit rng: Rng) {
 
 test "lines, braces and brackets join staves of any length" {
   var rng = random.new(each(0..40))
-  expect_whole_systems(random_score(edit rng, width: 70.0), edit rng)
+  expect_whole_systems(varied_score(edit rng, width: 70.0), edit rng)
 }
 
 test "on a wide page that curls, the systems are the same" {
   var rng = random.new(each(0..40))
-  var score = random_score(edit rng, width: 120.0)
+  var score = varied_score(edit rng, width: 120.0)
   curl(edit score.page, edit rng)
   expect_whole_systems(score, edit rng)
 }
@@ -112,16 +68,16 @@ test "on dithered paper, the systems are the same, with a reach or without" {
   set_time_limit(120s)
   gray = each(1..=4)
   var rng = random.new(100 * gray + each(0..20))
-  var score = random_score(edit rng, width: 70.0)
+  var score = varied_score(edit rng, width: 70.0)
   score.page.tint(edit rng, gray)
   strips = strips_of(Canvas.of(score.page), reach: if rng.chance(0.3) { 20 } else { 0 })
-  expect staff_counts(music_of(strips)) == score.systems.map(system => system.tops.size)
+  expect staff_counts(music_of(strips)) == score.staff_counts()
 }
 
 test "damage at the staves' left ends doesn't part them" {
   kind = each(Damage.all)
   var rng = random.new(each(0..25))
-  var score = random_score(edit rng, width: 60.0)
+  var score = varied_score(edit rng, width: 60.0)
   for at, system in score.systems {
     score.page.pen = u8(at + 1)
     damage(edit score.page, edit rng, system, kind)
@@ -168,11 +124,7 @@ test "it does so if it's thin and leans, has a bar line beside it, or runs throu
 
 fn expect_joined_despite(kind: Opening, seed: Int) {
   var rng = random.new(seed)
-  scanner = Scanner {
-    pixels_per_space: between(edit rng, 7.0, 12.0),
-    tilt_degrees: between(edit rng, -4.0, 4.0),
-  }
-
+  scanner = random_scanner(edit rng, spaces: (7.0, 12.0))
   var page = Page.new(100.0, 90.0, scanner), systems = List<System>(), top = 10.0
   for _ in 0..2 {
     // A line that stands alone outside the staves is only known to join two, as NOTES.md says.
@@ -200,10 +152,7 @@ type Stranger = one_line | struck_out
 test "a worn left-hand line keeps an unrecognized staff with its system" {
   (kind, is_below, has_pencil) = (each(Stranger.all), each(true, false), each(true, false))
   var rng = random.new(each(0..8))
-  scanner = Scanner {
-    pixels_per_space: between(edit rng, 7.0, 12.0),
-    tilt_degrees: between(edit rng, -4.0, 4.0),
-  }
+  scanner = random_scanner(edit rng, spaces: (7.0, 12.0))
 
   // It's between two ordinary staves, and nearer to the one that it doesn't belong to.
   var page = Page.new(120.0, 50.0, scanner)

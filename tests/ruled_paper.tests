@@ -2,11 +2,12 @@
 // such lines.
 
 import random { Rng }
+import ./helpers/chance { between, random_scanner }
 import ./helpers/cutting { cut_by_system, strips_of }
 import ./helpers/strips { describe, listing }
-import ./plain { between, draw_box, staves_at, ten_tops, three_pairs }
+import ./plain { draw_box, staves_at, ten_tops, three_pairs }
 import /examples/engraver { bracket, lines, staff, words }
-import /examples/page { Page, Scanner, anybody }
+import /examples/page { Page, anybody }
 
 test "a rehearsal box above a left-hand line doesn't part its system" {
   var page = three_pairs(400)
@@ -48,10 +49,7 @@ test "a streak joins nothing, though it has a fine break a little above each sta
 }
 
 fn random_page(edit rng: Rng, max_tilt: F64) -> Page {
-  Page.new(80.0, 66.0, Scanner {
-    pixels_per_space: between(edit rng, 8.0, 16.0),
-    tilt_degrees: between(edit rng, -max_tilt, max_tilt),
-  })
+  Page.new(80.0, 66.0, random_scanner(edit rng, spaces: (8.0, 16.0), max_tilt))
 }
 
 // Draws two staves 12 spaces apart, whose music begins at `left`. They're either on ruled paper, or
@@ -122,10 +120,7 @@ fn draw_marked_system(
 }
 
 fn tall_page(edit rng: Rng) -> Page {
-  Page.new(50.0, 140.0, Scanner {
-    pixels_per_space: between(edit rng, 8.0, 12.0),
-    tilt_degrees: between(edit rng, -2.0, 2.0),
-  })
+  Page.new(50.0, 140.0, random_scanner(edit rng, spaces: (8.0, 12.0), max_tilt: 2.0))
 }
 
 test "a left-hand line joins any number of staves, however tall the mark above it is" {
