@@ -2,8 +2,8 @@
 
 import random
 import ./helpers/cutting { cut_bordered, cut_with, strips_of }
+import ./helpers/plain_pages { heavy_staves }
 import ./helpers/strips { borders_of, describe, is_touching, true_tears }
-import ./plain { ten_staves }
 import /examples/canvas { Canvas }
 import /examples/page { Scanner }
 import /examples/sample { sample_page }
@@ -11,7 +11,7 @@ import /scorecut { Cutter }
 import /src/rim { Side }
 
 test "a frame is set aside, and the music is the same as on the clean page" {
-  var page = ten_staves(is_paired: false), frame = Canvas.new(2480, 3508)
+  var page = heavy_staves(is_paired: false), frame = Canvas.new(2480, 3508)
   frame.frame(30)
   clean = strips_of(page)
   page.add(frame)
@@ -23,21 +23,21 @@ test "a frame is set aside, and the music is the same as on the clean page" {
 }
 
 test "a shadow near the staves doesn't join them, unless there's no reach" {
-  var page = ten_staves(is_paired: true)
+  var page = heavy_staves(is_paired: true)
   page.box(0, 0, 170, 3508)
   expect describe(cut_bordered(page).music) == "2 2 2 2 2"
   expect describe(cut_bordered(page, reach: 0).music) == "10"
 }
 
 test "a ragged, waving shadow with specks and pinholes leaves the music as on the clean page" {
-  var page = ten_staves(is_paired: true), rng = random.new(1)
+  var page = heavy_staves(is_paired: true), rng = random.new(1)
   clean = strips_of(page)
   page.shadow(edit rng, each(Side.left, Side.right), mean_depth: 150, period: each(157.0, 700.0))
   expect cut_bordered(page).music == clean
 }
 
 test "a border may lean, taper and stop partway" {
-  var page = ten_staves(is_paired: true)
+  var page = heavy_staves(is_paired: true)
   clean = strips_of(page)
   side = each(Side.all)
   (start, end, first_depth, last_depth) =
@@ -51,7 +51,7 @@ test "a border may lean, taper and stop partway" {
 }
 
 test "black that's beyond the reach stays with the music" {
-  var page = ten_staves(is_paired: false), border = Canvas.new(2480, 3508)
+  var page = heavy_staves(is_paired: false), border = Canvas.new(2480, 3508)
   page.box(0, 0, 100, 3508)
   border.box(0, 0, 60, 3508)
   for top in [0, 3448] { border.box(0, top, 100, top + 60) }
@@ -62,7 +62,7 @@ test "black that's beyond the reach stays with the music" {
 }
 
 test "a pencil stroke that runs into a frame stays with its system, which touches border" {
-  var page = ten_staves(is_paired: false)
+  var page = heavy_staves(is_paired: false)
   page.frame(30)
   page.box(10, 440, 151, 443)
 
@@ -74,7 +74,7 @@ test "a pencil stroke that runs into a frame stays with its system, which touche
 }
 
 test "staves that run into a shadow on the right are parted, and keep their ends" {
-  var page = ten_staves(is_paired: true), shadow = Canvas.new(2480, 3508)
+  var page = heavy_staves(is_paired: true), shadow = Canvas.new(2480, 3508)
   shadow.box(2250, 0, 2480, 3508)
   page.add(shadow)
 
@@ -117,7 +117,7 @@ test "on a page of nonsense with borders, no pixel is lost and just the right fl
 }
 
 test "a clean page gives the same strips with any reach" {
-  page = ten_staves(is_paired: each(false, true))
+  page = heavy_staves(is_paired: each(false, true))
   expect strips_of(page, reach: 620) == strips_of(page)
 }
 
@@ -136,7 +136,7 @@ test "a reach delays a music strip by at most the reach and 200 rows" {
 }
 
 test "on a long scan, both kinds of strip come out, and few rows are held" {
-  var page = ten_staves(is_paired: true), cutter = Cutter.with_reach(2480, 300)
+  var page = heavy_staves(is_paired: true), cutter = Cutter.with_reach(2480, 300)
   page.box(0, 0, 170, 3508)
   for count in 1..=3 {
     var music = 0, borders = 0

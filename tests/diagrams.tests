@@ -3,8 +3,8 @@
 import random { Rng }
 import ./helpers/chance { between, random_scanner }
 import ./helpers/cutting { cut_by_system, strips_of }
+import ./helpers/plain_pages { rule_lines, staves_at }
 import ./helpers/strips { describe, listing }
-import ./plain { rule_lines, staves_at }
 import /examples/canvas { Canvas }
 import /examples/engraver { lines, staff, words }
 import /examples/page { Page }

@@ -1,14 +1,14 @@
 // Tinted paper, which scans as a regular pattern of dots.
 
 import ./helpers/cutting { strips_of }
+import ./helpers/plain_pages { draw_box, rule_lines, staves_at, ten_staves, ten_tops, three_pairs }
 import ./helpers/strips { describe, listing }
-import ./plain { draw_box, rule_lines, staves_at, ten_tops, three_pairs }
 
 test "ten staves are found among dots, wherever those fall" {
   set_time_limit(120s)
   period = each(8, 4)
   shift = each(0..period)
-  var page = staves_at(ten_tops())
+  var page = ten_staves()
   for y in 0..page.height by period {
     for x in shift..page.width by period { page.box(x, y, x + 1, y + 1) }
   }

@@ -3,8 +3,8 @@
 import random { Rng }
 import ./helpers/chance { between, random_scanner }
 import ./helpers/cutting { strips_of }
+import ./helpers/plain_pages { staves_at }
 import ./helpers/strips { describe }
-import ./plain { staves_at }
 import /examples/canvas { Canvas }
 import /examples/engraver { hairpin, left_line, staff, words }
 import /examples/page { Page }
@@ -25,7 +25,7 @@ test "three specks don't hand a mark to the other staff" {
 
 // Three staves, with marks anywhere in their gaps. Some run from staff to staff, and have to be
 // torn.
-fn marked_page(edit rng: Rng) -> Page {
+fn cluttered_page(edit rng: Rng) -> Page {
   var page = Page.new(60.0, 56.0, random_scanner(edit rng, spaces: (10.0, 20.0)))
 
   for top in [7.0, 25.0, 43.0] { staff(edit page, edit rng, 5.0, 55.0, top) }
@@ -57,7 +57,7 @@ test "that's so even if a mark is just midway, and specks happen to line up like
 
 fn expect_unmoved_by_specks(seed: Int) {
   var rng = random.new(seed)
-  var page = marked_page(edit rng)
+  var page = cluttered_page(edit rng)
   clean = strips_of(Canvas.of(page))
   page.scatter_specks(edit rng, count: rng.between(10, 100).pow(2))
   dusty = strips_of(Canvas.of(page))

@@ -2,22 +2,16 @@
 
 import random
 import ./helpers/cutting { cut_with, strips_of }
+import ./helpers/plain_pages { draw_box, staves_at, ten_tops, three_pairs }
 import ./helpers/strips { borders_of, describe, listing, music_of }
-import ./plain { draw_box, three_pairs }
 import /examples/canvas { Canvas }
 import /examples/engraver { left_line, lines, words }
 import /examples/page { Page, Scanner }
 import /scorecut { Cutter }
 
-// An A4 page with ten bare staves, in rows 400 to 481, 660 to 741 and so on, and a mark of 40 rows
-// at each of `marks`.
+// The first few of the ten staves, and a mark of 40 rows at each of `marks`.
 fn marked_page(marks: [Int], staves: Int = 10) -> Canvas {
-  var page = Canvas.new(2480, 3508)
-  for line in 0..5 * staves {
-    top = 400 + 260 * (line / 5) + 20 * (line % 5)
-    page.box(200, top, 2280, top + 2)
-  }
-
+  var page = staves_at(ten_tops()[..staves])
   for top in marks { page.box(1000, top, 1100, top + 40) }
   page
 }

@@ -3,28 +3,28 @@
 import random { Rng }
 import ./helpers/chance { random_scanner }
 import ./helpers/cutting { cut_bordered, strips_of }
+import ./helpers/plain_pages { heavy_staves }
 import ./helpers/strips { describe, staff_counts }
-import ./plain { ten_staves }
 import /examples/canvas { Canvas }
 import /examples/engraver { brace, bracket, left_line, lines, staff }
 import /examples/page { Page, Scanner }
 
 test "a border that hides the staves' left ends joins them all" {
-  var page = ten_staves(is_paired: each(true, false))
+  var page = heavy_staves(is_paired: each(true, false))
   page.box(0, 0, each(200, 220, 290), 3508)
   expect describe(cut_bordered(page).music) == "10b"
 }
 
 test "a border that's a space clear of their left ends joins nothing" {
   is_paired = each(true, false)
-  var page = ten_staves(is_paired)
+  var page = heavy_staves(is_paired)
   clean = strips_of(page)
   page.box(0, 0, 180, 3508)
   expect cut_bordered(page).music == clean
 }
 
 test "a border that stops or recedes only joins the staves that it reaches" {
-  var page = ten_staves(is_paired: true)
+  var page = heavy_staves(is_paired: true)
   page.box(0, 0, 220, 1300)
   (depth, expected) = each((0, "4b 2 2 2"), (100, "6b 2 2"))
   page.box(0, 0, depth, 3508)
@@ -32,21 +32,21 @@ test "a border that stops or recedes only joins the staves that it reaches" {
 }
 
 test "a line still joins its staves if the border hides their ends, and leaves it bare" {
-  var page = ten_staves(is_paired: true)
+  var page = heavy_staves(is_paired: true)
   for top in [380, 640] { page.box(0, top, 290, top + 120) }
   expect describe(cut_bordered(page).music) == "2b 2 2 2 2"
 }
 
 test "a bulge in a gap only joins the staves if the rest of a line is there" {
   (is_paired, expected) = each((true, "2b 2 2 2 2"), (false, "1 1 1 1 1 1 1 1 1 1"))
-  var page = ten_staves(is_paired)
+  var page = heavy_staves(is_paired)
   page.box(0, 0, 100, 3508)
   page.box(0, 520, 240, 625)
   expect describe(cut_bordered(page).music) == expected
 }
 
 test "on ruled paper, a line joins its staves though a bulge hides its middle" {
-  var page = ten_staves(is_paired: false)
+  var page = heavy_staves(is_paired: false)
   page.box(260, 400, 263, 743)
   page.box(0, 520, 290, 625)
   expect describe(cut_bordered(page).music) == "2b 1 1 1 1 1 1 1 1"
@@ -78,7 +78,7 @@ test "a hidden line may pass short staves on its way" {
 }
 
 test "a border along the top doesn't join staves, though it all but touches the first" {
-  var page = ten_staves(is_paired: false)
+  var page = heavy_staves(is_paired: false)
   page.frame(30)
   page.box(0, 0, 2480, 399)
   expect describe(cut_bordered(page, reach: 450).music) == "1 1 1 1 1 1 1 1 1 1"

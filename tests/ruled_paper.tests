@@ -4,8 +4,8 @@
 import random { Rng }
 import ./helpers/chance { between, random_scanner }
 import ./helpers/cutting { cut_by_system, strips_of }
+import ./helpers/plain_pages { draw_box, staves_at, ten_staves, ten_tops, three_pairs }
 import ./helpers/strips { describe, listing }
-import ./plain { draw_box, staves_at, ten_tops, three_pairs }
 import /examples/engraver { bracket, lines, staff, words }
 import /examples/page { Page, anybody }
 
@@ -32,13 +32,13 @@ test "cropping the page close above a left-hand line doesn't part its system" {
 }
 
 test "a streak down the whole page is torn at each cut" {
-  var page = staves_at(ten_tops())
+  var page = ten_staves()
   page.box(600, 0, 602, 3508)
   expect describe(strips_of(page)) == "1~ ~1~ ~1~ ~1~ ~1~ ~1~ ~1~ ~1~ ~1~ ~1"
 }
 
 test "a streak joins nothing, though it has a fine break a little above each staff" {
-  var page = staves_at(ten_tops())
+  var page = ten_staves()
   page.box(600, 0, 602, 3508)
   distance = each(12, 20, 30, 60)
   for top in ten_tops() {

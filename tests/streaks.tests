@@ -1,8 +1,8 @@
 // Streaks and creases, which join nothing though they have breaks or touch notes.
 
 import ./helpers/cutting { answers, cut_bordered, cut_with, strips_of }
+import ./helpers/plain_pages { draw_box, rule_lines, staves_at, ten_staves, ten_tops, three_pairs }
 import ./helpers/strips { describe, listing }
-import ./plain { draw_box, rule_lines, staves_at, ten_tops, three_pairs }
 import /examples/canvas { Canvas }
 import /scorecut { Cutter }
 
@@ -14,14 +14,14 @@ fn draw_streak(edit page: Canvas, x: Int, is_break: fn(Int) -> Bool) {
 }
 
 test "a streak with a break just above the first staff is torn at each cut" {
-  var page = staves_at(ten_tops())
+  var page = ten_staves()
   (first, last) = each((399, 399), (390, 393), (370, 373))
   draw_streak(edit page, 600, y => first <= y <= last)
   expect describe(strips_of(page)) == "1~ ~1~ ~1~ ~1~ ~1~ ~1~ ~1~ ~1~ ~1~ ~1"
 }
 
 test "a streak with a break just above a later staff is cut through that break" {
-  var page = staves_at(ten_tops())
+  var page = ten_staves()
   draw_streak(edit page, 600, y => 1160 <= y <= 1163)
   strips = strips_of(page)
   expect describe(strips) == "1~ ~1~ ~1 1~ ~1~ ~1~ ~1~ ~1~ ~1~ ~1"
@@ -29,7 +29,7 @@ test "a streak with a break just above a later staff is cut through that break" 
 }
 
 test "a streak with a break in every 100 rows joins nothing, on the staves or in the margin" {
-  var page = staves_at(ten_tops())
+  var page = ten_staves()
   draw_streak(edit page, each(600, 100), y => y % 100 >= 96)
   expect describe(strips_of(page)) == "1 1 1 1 1 1 1 1 1 1"
 }
@@ -49,7 +49,7 @@ test "a tall stroke above a left-hand line doesn't part its system" {
 }
 
 test "a left-hand line under a box joins ten staves" {
-  var page = staves_at(ten_tops())
+  var page = ten_staves()
   page.box(400, 400, 403, 2822)
   draw_box(edit page, 400, 324)
   expect listing(strips_of(page)) == "10 in 324-2821"
@@ -111,7 +111,7 @@ test "a system under a tall stroke comes out as soon as any other" {
 }
 
 test "a streak with a break just above the first staff holds every strip until the page ends" {
-  var page = staves_at(ten_tops()), cutter = Cutter.new(2480)
+  var page = ten_staves(), cutter = Cutter.new(2480)
   draw_streak(edit page, 600, y => y == 399)
   strips_at = answers(edit cutter, page)
   expect strips_at[..page.height].all(strips => strips.is_empty())
@@ -119,7 +119,7 @@ test "a streak with a break just above the first staff holds every strip until t
 }
 
 test "the strips that wait for a streak's end come out together, soon after it" {
-  var page = staves_at(ten_tops()), cutter = Cutter.new(2480)
+  var page = ten_staves(), cutter = Cutter.new(2480)
   draw_streak(edit page, 600, y => y == 399 or y > 3099)
   strips_at = answers(edit cutter, page)
   first_row = strips_at.find_where(strips => not strips.is_empty()) else panic("no strips")
@@ -131,7 +131,7 @@ test "the strips that wait for a streak's end come out together, soon after it" 
 
 test "a left-hand line isn't taken for a streak that was in its place on the page before" {
   has_break = each(false, true)
-  var page = staves_at(ten_tops()), cutter = Cutter.new(2480)
+  var page = ten_staves(), cutter = Cutter.new(2480)
   draw_streak(edit page, 400, y => has_break and y == 399)
   expect describe(cut_with(edit cutter, page)) == "1~ ~1~ ~1~ ~1~ ~1~ ~1~ ~1~ ~1~ ~1~ ~1"
 
