@@ -13,7 +13,7 @@ import /src/strip { Strip, crop }
 
 // Draws tilted systems, often with a break in their line, and marks and strokes all over the page.
 // It also returns a black pixel of each staff.
-fn random_page(edit rng: Rng) -> (Canvas, List<Pixel>) {
+fn random_marked_page(edit rng: Rng) -> (Canvas, List<Pixel>) {
   scanner = with_random_tilt(edit rng, pixels_per_space: 12.0)
   var drawn = Page.new(50.0, 160.0, scanner), staves = List<(Int, Int)>()
   for system in 0..rng.below(4) {
@@ -96,7 +96,7 @@ fn without_flags(strip: Strip) -> Strip {
 test "a limit only puts each tall strip's pieces in its place, with their own flags" {
   set_time_limit(120s)
   var rng = random.new(each(0..100))
-  (page, staves) = random_page(edit rng)
+  (page, staves) = random_marked_page(edit rng)
   height_limit = rng.between(1, 600)
   limited = answers_with(page, height_limit)
   for call, strips in answers_with(page, 0) {

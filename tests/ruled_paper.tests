@@ -1,13 +1,15 @@
-// Left-hand lines on ruled paper, where the staves begin well before them, and streaks that aren't
-// such lines.
+// Left-hand lines that aren't in the margin. On ruled paper the staves begin well before the line,
+// and after damage they may begin well after it.
 
 import random { Rng }
 import ./helpers/chance { between, random_scanner }
 import ./helpers/cutting { cut_by_system, strips_of }
-import ./helpers/plain_pages { draw_box, staves_at, ten_staves, ten_tops, three_pairs }
+import ./helpers/engraved_pages { draw_pair, draw_pen_line, random_page }
+import ./helpers/plain_pages { draw_box, staves_at, ten_staves, three_pairs }
 import ./helpers/strips { describe, listing }
-import /examples/engraver { bracket, lines, staff, words }
+import /examples/engraver { bracket, lines, words }
 import /examples/page { Page, anybody }
+import /scorecut { Cutter }
 
 test "a rehearsal box above a left-hand line doesn't part its system" {
   var page = three_pairs(400)
@@ -29,36 +31,6 @@ test "cropping the page close above a left-hand line doesn't part its system" {
   )
 
   expect listing(strips_of(three_pairs(first_top))) == expected
-}
-
-test "a streak down the whole page is torn at each cut" {
-  var page = ten_staves()
-  page.box(600, 0, 602, 3508)
-  expect describe(strips_of(page)) == "1~ ~1~ ~1~ ~1~ ~1~ ~1~ ~1~ ~1~ ~1~ ~1"
-}
-
-test "a streak joins nothing, though it has a fine break a little above each staff" {
-  var page = ten_staves()
-  page.box(600, 0, 602, 3508)
-  distance = each(12, 20, 30, 60)
-  for top in ten_tops() {
-    page.box(600, top - distance, 602, top - distance + 2, is_black: false)
-  }
-
-  expect describe(strips_of(page)) == "1 1 1 1 1 1 1 1 1 1"
-}
-
-fn random_page(edit rng: Rng, max_tilt: F64) -> Page {
-  Page.new(80.0, 66.0, random_scanner(edit rng, spaces: (8.0, 16.0), max_tilt))
-}
-
-// Draws two staves 12 spaces apart, whose music begins at `left`. They're either on ruled paper, or
-// have lost all that was beside the line.
-fn draw_pair(edit page: Page, edit rng: Rng, left: F64, first_top: F64, is_ruled: Bool) {
-  for top in [first_top, first_top + 12.0] {
-    staff(edit page, edit rng, if is_ruled { left } else { left + 5.0 }, 75.0, top)
-    if is_ruled { lines(edit page, 5.0, left, top) }
-  }
 }
 
 // Draws a box, a bracket, a stroke, a blot or some words, with an edge at x.
@@ -146,22 +118,6 @@ test "it does so if it goes on to a one-line staff, which isn't found" {
   expect describe(cut_by_system(page)) == "{count}"
 }
 
-test "a streak that's more than a space from a left-hand line doesn't part its system" {
-  set_time_limit(120s)
-  var rng = random.new(each(0..40))
-  var page = random_page(edit rng, max_tilt: 4.0)
-  left = between(edit rng, 14.0, 22.0)
-  page.pen = anybody
-  for top in [14.0, 42.0] {
-    draw_pair(edit page, edit rng, left, top, is_ruled: true)
-    page.stroke([(left, top), (left, top + 16.0)], 0.18)
-  }
-
-  x = left + between(edit rng, 1.4, 3.0) * if rng.chance(0.5) { 1.0 } else { -1.0 }
-  page.stroke([(x, -5.0), (x, 71.0)])
-  expect describe(cut_by_system(page)) == "2~ ~2"
-}
-
 test "a line outside its staves joins them, whatever stands clear below it" {
   expect_joined_above_mark(seed: each(0..30))
 }
@@ -202,17 +158,6 @@ test "a left-hand line that's up to a space thick joins its staves" {
   expect listing(strips_of(page)) == "2 in 400-741"
 }
 
-// Draws an upright line whose thickness changes evenly from top to bottom.
-fn draw_pen_line(edit page: Page, edit rng: Rng, x: F64, top: F64, bottom: F64) {
-  thick = between(edit rng, 0.5, 1.0)
-  other = if rng.chance(0.5) { thick } else { between(edit rng, 0.5, 1.0) }
-  for step in 0..16 {
-    (from, to) = (F64(step) / 16.0, F64(step + 1) / 16.0)
-    thickness = thick + (other - thick) * from
-    page.box(x, top + (bottom - top) * from, x + thickness, top + (bottom - top) * to)
-  }
-}
-
 test "a left-hand line of any thickness up to a space joins its staves" {
   var rng = random.new(each(0..60))
   var page = random_page(edit rng, max_tilt: 4.0)
@@ -237,15 +182,6 @@ test "a worn line of any such thickness keeps a one-line staff with its system" 
   expect describe(cut_by_system(page)) == "1~ ~1"
 }
 
-test "a streak of any such thickness joins nothing" {
-  var rng = random.new(each(0..20))
-  var page = random_page(edit rng, max_tilt: 4.0)
-  page.pen = anybody
-  draw_pair(edit page, edit rng, 10.0, 14.0, is_ruled: true)
-  draw_pen_line(edit page, edit rng, between(edit rng, 10.0, 25.0), -5.0, 70.0)
-  expect describe(cut_by_system(page)) == "1~ ~1"
-}
-
 test "a worn left-hand line joins its staves, though some of what's left of it is specks" {
   var page = staves_at([400, 660])
   page.box(400, 400, 402, 742)
@@ -254,4 +190,26 @@ test "a worn left-hand line joins its staves, though some of what's left of it i
   }
 
   expect listing(strips_of(page)) == "2 in 400-741"
+}
+
+test "a tall stroke above a left-hand line doesn't part its system" {
+  var page = three_pairs(400)
+  page.box(400, 816, 403, 916)
+  expect listing(strips_of(page)) == "2 in 400-741, 2 in 816-1261, 2 in 1440-1781"
+}
+
+test "a left-hand line under a box joins ten staves" {
+  var page = ten_staves()
+  page.box(400, 400, 403, 2822)
+  draw_box(edit page, 400, 324)
+  expect listing(strips_of(page)) == "10 in 324-2821"
+}
+
+test "a system under a tall stroke comes out as soon as any other" {
+  var page = staves_at([400, 660, 920, 1180])
+  page.box(400, 400, 403, 1002)
+  page.box(400, 0, 403, 396)
+  var cutter = Cutter.new(page.width)
+  strips = page.ink.rows[..1262 + 6 * 20].flat_map(row => cutter.push_row(row))
+  expect describe(strips) == "3"
 }

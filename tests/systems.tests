@@ -2,22 +2,10 @@
 
 import random
 import ./helpers/cutting { cut_by_system }
+import ./helpers/engraved_pages { draw_staves, tilted_page }
 import ./helpers/strips { describe }
 import /examples/engraver { left_line, lines, note_head, staff, words }
 import /examples/page { Page, Scanner, anybody }
-
-fn tilted_page(height: F64) -> Page {
-  Page.new(80.0, height, Scanner { tilt_degrees: each(-3.0, 0.0, 3.0) })
-}
-
-// Draws a staff from 10 to 70 at each of `tops`, for the system at the same index of `owners`.
-fn draw_staves(edit page: Page, tops: [F64], owners: [u8]) {
-  var rng = random.new(1)
-  for at, top in tops {
-    page.pen = owners[at]
-    staff(edit page, edit rng, 10.0, 70.0, top)
-  }
-}
 
 test "joined staves stay together, even if they're farther apart than the systems are" {
   var page = tilted_page(70.0)
@@ -115,34 +103,6 @@ test "staves stay joined if each has an incipit outside the line" {
   end = each(6.0, 8.0, 9.0)
   for top in [6.0, 20.0] { lines(edit page, 2.0, end, top) }
   expect describe(cut_by_system(page)) == "2"
-}
-
-test "a line that runs past the staves only joins them if it's near their left ends" {
-  var page = tilted_page(32.0)
-  page.pen = anybody
-  lines(edit page, 10.0, 70.0, 6.0)
-  lines(edit page, 10.0, 70.0, 20.0)
-  (x, expected) = each((6.5, "1~ ~1"), (7.6, "2"), (10.9, "2"), (12.0, "1~ ~1"))
-  page.stroke([(x, 0.0), (x, 32.0)])
-  expect describe(cut_by_system(page)) == expected
-}
-
-test "a streak that runs down the whole page doesn't join staves, though their stems are beside it" {
-  set_time_limit(120s)
-  var page = tilted_page(64.0)
-  draw_staves(edit page, [6.0, 20.0, 34.0, 48.0], [anybody, anybody, anybody, anybody])
-  x = 13.0 + 0.7 * F64(each(0..28))
-  page.stroke([(x, -5.0), (x + each(-2.0, 1.0), 70.0)], 0.2)
-  expect describe(cut_by_system(page)) == "1~ ~1~ ~1~ ~1"
-}
-
-test "a streak doesn't join staves if it runs off the top of a tightly cropped scan" {
-  var page = Page.new(80.0, 24.0)
-  page.pen = anybody
-  for top in [1.0, 15.0] { lines(edit page, 10.0, 70.0, top) }
-  x = each(5.0, 20.0)
-  page.stroke([(x, -5.0), (x, 19.5)], 0.2)
-  expect describe(cut_by_system(page)) == "1~ ~1"
 }
 
 test "a line outside the staves only joins them if it begins and ends where they do" {
