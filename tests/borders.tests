@@ -1,11 +1,12 @@
-// Pages with black borders, which are cut with a reach.
+// Pages with black borders, which a reach sets aside.
 
 import random
-import ./helpers/cutting { cut_bordered, cut_with, strips_of }
+import ./helpers/cutting { cut_bordered, cut_by_system, cut_with, strips_of }
+import ./helpers/engraved_pages { draw_staves, tilted_page }
 import ./helpers/plain_pages { heavy_staves }
 import ./helpers/strips { borders_of, describe, is_touching, true_tears }
 import /examples/canvas { Canvas }
-import /examples/page { Scanner }
+import /examples/page { Scanner, anybody }
 import /examples/sample { sample_page }
 import /scorecut { Cutter }
 import /src/rim { Side }
@@ -161,4 +162,25 @@ test "no border carries over to the next page" {
   var cutter = Cutter.with_reach(400, 100)
   pages = [first, second, first].map(page => cut_with(edit cutter, page))
   expect pages[1] == strips_of(second) and pages[2] == pages[0]
+}
+
+test "with no reach, a black border is torn at each cut, and doesn't join the systems" {
+  var page = tilted_page(50.0)
+  draw_staves(edit page, [6.0, 22.0, 38.0], [1, 2, 3])
+  page.pen = anybody
+  page.box(-5.0, -5.0, 3.0, 55.0)
+  expect describe(cut_by_system(page)) == "1~ ~1~ ~1"
+}
+
+test "with no reach, a speckled border isn't taken for loose ends of the staves" {
+  var page = tilted_page(36.0), rng = random.new(1)
+  draw_staves(edit page, [6.0, 22.0], [1, 2])
+  page.pen = anybody
+  page.box(-5.0, -5.0, 2.0, 40.0)
+  for _ in 0..each(300, 1000, 3000) {
+    (x, y) = (2.0 + 3.0 * rng.float(), 36.0 * rng.float())
+    page.box(x, y, x + 0.15, y + 0.15)
+  }
+
+  expect describe(cut_by_system(page)) == "1~ ~1"
 }

@@ -1,8 +1,11 @@
 // Tinted paper, which scans as a regular pattern of dots.
 
+import random
 import ./helpers/cutting { strips_of }
 import ./helpers/plain_pages { draw_box, rule_lines, staves_at, ten_staves, ten_tops, three_pairs }
-import ./helpers/strips { describe, listing }
+import ./helpers/scores { varied_score }
+import ./helpers/strips { describe, listing, music_of, staff_counts }
+import /examples/canvas { Canvas }
 
 test "ten staves are found among dots, wherever those fall" {
   set_time_limit(120s)
@@ -49,4 +52,14 @@ test "among dots, a left-hand line under a box joins its staves, and the box sta
       expect strips[1].picture.is_black(x, y) == page.ink.is_black(x, y)
     }
   }
+}
+
+test "on dithered paper, the systems are the same, with a reach or without" {
+  set_time_limit(120s)
+  gray = each(1..=4)
+  var rng = random.new(100 * gray + each(0..20))
+  var score = varied_score(edit rng, width: 70.0)
+  score.page.tint(edit rng, gray)
+  strips = strips_of(Canvas.of(score.page), reach: if rng.chance(0.3) { 20 } else { 0 })
+  expect staff_counts(music_of(strips)) == score.staff_counts()
 }

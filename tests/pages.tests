@@ -1,3 +1,5 @@
+// The sample page, from top to bottom.
+
 import random
 import ./helpers/cutting { cut_by_system, cut_with }
 import ./helpers/strips { describe }

@@ -1,3 +1,5 @@
+// Random pages of ordinary music, and of nonsense.
+
 import random
 import ./helpers/chance { between, random_scanner, with_random_tilt }
 import ./helpers/cutting { cut_by_system }

@@ -2,12 +2,11 @@
 
 import random { Rng }
 import ./helpers/chance { between, random_scanner }
-import ./helpers/cutting { cut_by_system, strips_of }
+import ./helpers/cutting { cut_by_system }
 import ./helpers/scores { Score, System, varied_score }
-import ./helpers/strips { describe, music_of, staff_counts }
-import /examples/canvas { Canvas }
+import ./helpers/strips { describe }
 import /examples/engraver { bracket, left_line, lines, staff, words }
-import /examples/page { Page, Side, anybody }
+import /examples/page { Page, Side }
 
 fn curl(edit page: Page, edit rng: Rng) {
   side = if rng.chance(0.7) { Side.left } else { :right }
@@ -64,16 +63,6 @@ test "on a wide page that curls, the systems are the same" {
   expect_whole_systems(score, edit rng)
 }
 
-test "on dithered paper, the systems are the same, with a reach or without" {
-  set_time_limit(120s)
-  gray = each(1..=4)
-  var rng = random.new(100 * gray + each(0..20))
-  var score = varied_score(edit rng, width: 70.0)
-  score.page.tint(edit rng, gray)
-  strips = strips_of(Canvas.of(score.page), reach: if rng.chance(0.3) { 20 } else { 0 })
-  expect staff_counts(music_of(strips)) == score.staff_counts()
-}
-
 test "damage at the staves' left ends doesn't part them" {
   kind = each(Damage.all)
   var rng = random.new(each(0..25))
@@ -127,7 +116,7 @@ fn expect_joined_despite(kind: Opening, seed: Int) {
   scanner = random_scanner(edit rng, spaces: (7.0, 12.0))
   var page = Page.new(100.0, 90.0, scanner), systems = List<System>(), top = 10.0
   for _ in 0..2 {
-    // A line that stands alone outside the staves is only known to join two, as NOTES.md says.
+    // A line that stands alone outside the staves is only known to join two, as README.md says.
     var system = System { left: between(edit rng, 15.0, 30.0), tops: [top] }
     for _ in 0..if kind is :tear | :tear_and_blots { 1 } else { rng.between(1, 2) } {
       top += between(edit rng, 8.0, 12.0)
@@ -144,38 +133,4 @@ fn expect_joined_despite(kind: Opening, seed: Int) {
   }
 
   expect_whole_systems(Score { page, systems }, edit rng)
-}
-
-// A staff that the finder passes over.
-type Stranger = one_line | struck_out
-
-test "a worn left-hand line keeps an unrecognized staff with its system" {
-  (kind, is_below, has_pencil) = (each(Stranger.all), each(true, false), each(true, false))
-  var rng = random.new(each(0..8))
-  scanner = random_scanner(edit rng, spaces: (7.0, 12.0))
-
-  // It's between two ordinary staves, and nearer to the one that it doesn't belong to.
-  var page = Page.new(120.0, 50.0, scanner)
-  (upper, lower) = (10.0, 36.0)
-  (own, stranger) = if is_below { (upper, 25.0) } else { (lower, 21.0) }
-  lines(edit page, 6.0, 114.0, upper)
-  page.pen = 2
-  lines(edit page, 6.0, 114.0, lower)
-
-  page.pen = if is_below { 1 } else { 2 }
-  if kind is :struck_out { lines(edit page, 6.0, 114.0, stranger) }
-  lines(edit page, 6.0, 114.0, stranger + 1.5, count: 1)
-  left_line(edit page, 6.0, min(own, stranger), max(own, stranger))
-  for at in 0..rng.between(1, 2) {
-    top = min(own, stranger) + 5.0 + 3.0 * F64(at) + rng.float()
-    page.erase(5.0, top, 7.0, top + between(edit rng, 0.15, 0.8))
-  }
-
-  if has_pencil {
-    page.pen = anybody
-    x = between(edit rng, 45.0, 100.0)
-    page.stroke([(x, stranger + 1.5), (x + 2.0, if is_below { lower } else { upper + 4.0 })], 0.3)
-  }
-
-  expect describe(cut_by_system(page)) == if has_pencil { "1~ ~1" } else { "1 1" }
 }

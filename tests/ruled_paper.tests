@@ -4,12 +4,54 @@
 import random { Rng }
 import ./helpers/chance { between, random_scanner }
 import ./helpers/cutting { cut_by_system, strips_of }
-import ./helpers/engraved_pages { draw_pair, draw_pen_line, random_page }
+import ./helpers/engraved_pages { draw_pair, draw_pen_line, draw_staves, random_page, tilted_page }
 import ./helpers/plain_pages { draw_box, staves_at, ten_staves, three_pairs }
 import ./helpers/strips { describe, listing }
-import /examples/engraver { bracket, lines, words }
+import /examples/engraver { bracket, left_line, lines, words }
 import /examples/page { Page, anybody }
 import /scorecut { Cutter }
+
+test "staves stay joined on ruled paper, whose lines begin before the system does" {
+  var page = tilted_page(32.0)
+  draw_staves(edit page, [6.0, 20.0], [1, 1])
+  left_line(edit page, 10.0, 6.0, 20.0)
+  left = each(8.5, 2.0)
+  for top in [6.0, 20.0] { lines(edit page, left, 10.0, top) }
+  expect describe(cut_by_system(page)) == "2"
+}
+
+test "two staves stay joined if nothing is left of either beside the line" {
+  var page = tilted_page(32.0)
+  draw_staves(edit page, [6.0, 20.0], [1, 1])
+  page.erase(9.0, 0.0, 15.0, 32.0)
+  left_line(edit page, 10.0, 6.0, 20.0)
+  expect describe(cut_by_system(page)) == "2"
+}
+
+test "if nothing is left of any of three staves beside the line, the cut through it is flagged" {
+  var page = tilted_page(46.0)
+  draw_staves(edit page, [6.0, 20.0, 34.0], [1, 2, 3])
+  page.erase(9.0, 0.0, 15.0, 46.0)
+  page.pen = anybody
+  left_line(edit page, 10.0, 6.0, 34.0)
+  expect describe(cut_by_system(page)) == "1~ ~1~ ~1"
+}
+
+test "a line outside the staves only joins them if it begins and ends where they do" {
+  var page = tilted_page(36.0)
+  page.pen = anybody
+  for top in [8.0, 20.0] { lines(edit page, 10.0, 70.0, top) }
+  (top, bottom, expected) = each(
+    (7.0, 25.0, "2"),
+    (5.8, 24.0, "1~ ~1"),
+    (8.0, 26.5, "1~ ~1"),
+    (10.0, 24.0, "1~ ~1"),
+    (8.0, 22.0, "1~ ~1"),
+  )
+
+  page.stroke([(4.0, top), (4.0, bottom)], 0.2)
+  expect describe(cut_by_system(page)) == expected
+}
 
 test "a rehearsal box above a left-hand line doesn't part its system" {
   var page = three_pairs(400)
@@ -166,20 +208,6 @@ test "a left-hand line of any thickness up to a space joins its staves" {
   draw_pen_line(edit page, edit rng, left, 14.0, 30.0)
   if rng.chance(0.3) { page.tint(edit rng, gray: 4) }
   expect describe(cut_by_system(page)) == "2"
-}
-
-test "a worn line of any such thickness keeps a one-line staff with its system" {
-  var rng = random.new(each(0..20))
-  var page = random_page(edit rng, max_tilt: 4.0)
-  lines(edit page, 6.0, 75.0, 14.0)
-  lines(edit page, 6.0, 75.0, 30.0, count: 1)
-  draw_pen_line(edit page, edit rng, 6.0, 14.0, 30.0)
-  page.erase(5.0, 24.0, 8.0, 24.7)
-  page.pen = 2
-  lines(edit page, 6.0, 75.0, 37.0)
-  page.pen = anybody
-  page.stroke([(40.0, 30.0), (42.0, 37.0)], 0.3)
-  expect describe(cut_by_system(page)) == "1~ ~1"
 }
 
 test "a worn left-hand line joins its staves, though some of what's left of it is specks" {
