@@ -58,7 +58,7 @@ fn slow_divisions(piece: Rows, bands: [Rows], height_limit: Int) -> List<Rows> {
     + slow_divisions(Rows { ..piece, top: bands[at].bottom }, bands[at + 1..], height_limit)
 }
 
-test "it divides as taking one band at a time would" {
+test "a strip is divided just as if one band were taken at a time" {
   var rng = random.new(each(0..500))
   runs = List.filled_by(2 * rng.below(15) + 1, at => {
     if at % 2 == 0 { rng.between(1, 30) } else { rng.between(38, 44) }

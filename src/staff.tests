@@ -24,7 +24,7 @@ test "a staff full of notes is followed from end to end, at any slight tilt" {
   }
 }
 
-test "it crosses a short break, but not a long one" {
+test "a staff is followed across a short break, but not a long one" {
   (size, end) = each((2.0, 55.0), (5.0, 25.0))
   var page = Page.new(60.0, 20.0)
   engraver.lines(edit page, 5.0, 55.0, 8.0)

@@ -31,7 +31,7 @@ test "lines that have worn into dashes as small as dots are still staves" {
   expect listing(strips_of(page)) == "1 in 400-481, 1 in 660-741"
 }
 
-test "a left-hand line that has worn into such dashes still keeps a one-line staff with its system" {
+test "a left-hand line that has worn into dots still keeps a one-line staff with its system" {
   var page = staves_at([400, 860])
   for y in 400..720 by 4 { page.box(200, y, 202, y + 3) }
   rule_lines(edit page, 200, 2280, 720, count: 1)
@@ -54,7 +54,7 @@ test "among dots, a left-hand line under a box joins its staves, and the box sta
   }
 }
 
-test "on dithered paper, the systems are the same, with a reach or without" {
+test "dithered paper has the same systems as white, with a reach or without" {
   set_time_limit(120s)
   gray = each(1..=4)
   var rng = random.new(100 * gray + each(0..20))

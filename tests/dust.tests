@@ -51,7 +51,9 @@ test "however many loose specks there are, all other ink goes where it would wit
   expect_unmoved_by_specks(seed: each(0..60))
 }
 
-test "that's so even if a mark is just midway, and specks happen to line up like a worn line's" {
+test "specks that happen to line up don't move a mark that's just midway between two staves" {
+  // With each of these seeds, a few specks lie in a row, as the dashes of a worn line do. If they
+  // passed for dashes, they would tip the mark.
   expect_unmoved_by_specks(seed: each(154, 3476, 4125))
 }
 

@@ -82,7 +82,7 @@ test "a speck of dust ends a blank band" {
   expect listing(strips_of(page, height_limit: 200)[..1]) == "1 in 100-481"
 }
 
-test "the limit lasts from page to page" {
+test "the height limit lasts from page to page" {
   page = marked_page([100, 3300])
   var cutter = Cutter.with_height_limit(2480, each(0, 300), 300)
   pages = List.filled_by(2, _ => cut_with(edit cutter, page))
@@ -154,7 +154,7 @@ test "a hidden line may pass a short staff on its way to a one-line staff" {
   expect describe_divided(page, reach: 300) == "0 2b 0"
 }
 
-test "a stroke that's too short for a staff is divided off, though it runs into such a border" {
+test "a stroke that's too short for a staff is divided off, though the border could hide a line" {
   var page = marked_page([])
   page.box(0, 0, 220, 3508)
   page.box(10, 200, 340, 203)

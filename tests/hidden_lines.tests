@@ -15,7 +15,7 @@ test "a border that hides the staves' left ends joins them all" {
   expect describe(cut_bordered(page).music) == "10b"
 }
 
-test "a border that's a space clear of their left ends joins nothing" {
+test "a border that's a space clear of the staves' left ends joins nothing" {
   is_paired = each(true, false)
   var page = heavy_staves(is_paired)
   clean = strips_of(page)
@@ -138,7 +138,7 @@ test "wherever a border lies, it never parts joined staves" {
     and owners[2] == owners[3]
 }
 
-test "on a tilted page too, a border that's a space clear joins nothing" {
+test "on a tilted page, a border that's a space clear of the staves joins nothing" {
   var rng = random.new(each(0..40))
   var page = two_pairs(edit rng)
   page.box(-9.0, -9.0, 7.9, 70.0)

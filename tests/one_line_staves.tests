@@ -39,7 +39,7 @@ test "a one-line staff stays joined, though its line has a break that would spar
   expect describe(cut_by_system(page)) == "1~ ~1"
 }
 
-test "a worn line of any such thickness keeps a one-line staff with its system" {
+test "a worn line of any thickness up to a space keeps a one-line staff with its system" {
   var rng = random.new(each(0..20))
   var page = random_page(edit rng, max_tilt: 4.0)
   lines(edit page, 6.0, 75.0, 14.0)

@@ -56,7 +56,7 @@ test "lines, braces and brackets join staves of any length" {
   expect_whole_systems(varied_score(edit rng, width: 70.0), edit rng)
 }
 
-test "on a wide page that curls, the systems are the same" {
+test "lines, braces and brackets join their staves on a wide page that curls" {
   var rng = random.new(each(0..40))
   var score = varied_score(edit rng, width: 120.0)
   curl(edit score.page, edit rng)
@@ -105,10 +105,20 @@ test "a left-hand line joins its staves wherever their own lines begin" {
   expect_joined_despite(each(Opening.all), seed: each(0..25))
 }
 
-test "it does so if it's thin and leans, has a bar line beside it, or runs through large blots" {
-  (kind, seed) =
-    each((Opening.ruled_paper, 330), (Opening.incipit, 517), (Opening.tear_and_blots, 444))
-  expect_joined_despite(kind, seed)
+test "on ruled paper, a left-hand line joins its staves though it's thin and leans" {
+  // With this seed, the page tilts by 4 degrees and has only 7 pixels to a space, so a trail that
+  // lags behind the line soon loses it.
+  expect_joined_despite(:ruled_paper, seed: 330)
+}
+
+test "after an incipit, a left-hand line joins its staves though a bar line is beside it" {
+  // With this seed, a trail that lags behind the line takes the incipit's bar line for it.
+  expect_joined_despite(:incipit, seed: 517)
+}
+
+test "beside a tear, a left-hand line joins its staves though it runs through large blots" {
+  // With this seed, the blots reach into the gap, and make the line look like a stem with notes.
+  expect_joined_despite(:tear_and_blots, seed: 444)
 }
 
 fn expect_joined_despite(kind: Opening, seed: Int) {

@@ -151,7 +151,7 @@ test "a left-hand line joins any number of staves, however tall the mark above i
   expect describe(cut_by_system(page)) == "{count}"
 }
 
-test "it does so if it goes on to a one-line staff, which isn't found" {
+test "a left-hand line under a mark joins its staves, though it goes on to a one-line staff" {
   set_time_limit(120s)
   var rng = random.new(each(0..20))
   var page = tall_page(edit rng)
@@ -164,7 +164,11 @@ test "a line outside its staves joins them, whatever stands clear below it" {
   expect_joined_above_mark(seed: each(0..30))
 }
 
-test "it does so if the mark is only a few rows clear" { expect_joined_above_mark(seed: 96) }
+test "a line outside its staves joins them, though a mark below it is only a few rows clear" {
+  // With this seed, the break before the mark is missed if the line's end is looked for even a
+  // little above the staff's last row.
+  expect_joined_above_mark(seed: 96)
+}
 
 fn expect_joined_above_mark(seed: Int) {
   var rng = random.new(seed)
@@ -180,7 +184,8 @@ test "a left-hand line joins its staves, however close above it the page is crop
   expect_joined_when_cropped(seed: each(0..60))
 }
 
-test "it does so if the crop runs through its bracket's hook" {
+test "a left-hand line joins its staves, though the page's top runs through its bracket's hook" {
+  // With this seed, the bracket runs off the top of the page, as a streak would.
   expect_joined_when_cropped(seed: 179)
 }
 

@@ -194,7 +194,7 @@ test "a streak that's more than a space from a left-hand line doesn't part its s
   expect describe(cut_by_system(page)) == "2~ ~2"
 }
 
-test "a streak of any such thickness joins nothing" {
+test "a streak of any thickness up to a space joins nothing" {
   var rng = random.new(each(0..20))
   var page = random_page(edit rng, max_tilt: 4.0)
   page.pen = anybody
@@ -246,12 +246,15 @@ test "a worn streak down the whole page joins nothing" {
   expect_same_systems(score)
 }
 
-test "nor does one that stops short of the page's edges" {
+test "a worn streak that stops short of the page's edges joins nothing" {
   set_time_limit(120s)
   expect_no_join_by_short_streak(seed: each(0..30))
 }
 
-test "even if its last break is close to its end" { expect_no_join_by_short_streak(seed: 612) }
+test "a worn streak that stops short joins nothing, even if its last break is close to its end" {
+  // With this seed, too little of the streak follows that break to bring it back to full strength.
+  expect_no_join_by_short_streak(seed: 612)
+}
 
 fn expect_no_join_by_short_streak(seed: Int) {
   var rng = random.new(seed)
@@ -263,7 +266,7 @@ fn expect_no_join_by_short_streak(seed: Int) {
   expect_same_systems(score)
 }
 
-test "nor does one on a page that's cropped close above its first staff" {
+test "a worn streak joins nothing on a page that's cropped close above its first staff" {
   set_time_limit(120s)
   var rng = random.new(each(0..30))
   first_top = 0.1 + 3.0 * rng.float().powi(2)
@@ -273,7 +276,7 @@ test "nor does one on a page that's cropped close above its first staff" {
   expect_same_systems(score)
 }
 
-test "nor does one that runs into a black frame, with a reach or without" {
+test "a worn streak that runs into a black frame joins nothing, with a reach or without" {
   set_time_limit(120s)
   var rng = random.new(each(0..20))
   var score = tilted_score(edit rng)

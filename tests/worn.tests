@@ -39,36 +39,36 @@ fn warped(page: Page, shift: fn(Int, Int) -> Int) -> Canvas {
   moved
 }
 
-test "heavy print" {
+test "staves are found in heavy print" {
   expect counts_of(Canvas.of(three_staves(line_thickness: each(0.25, 0.33, 0.4)))) == [2, 1]
 }
 
-test "faded print and dirty paper" {
+test "staves are found in faded print and on dirty paper" {
   var page = three_staves(), rng = random.new(1)
   (dust, holes) = each((0.02, 0.0), (0.0, 0.3), (0.01, 0.2))
   page.spoil(edit rng, dust, holes)
   expect counts_of(Canvas.of(page)) == [2, 1]
 }
 
-test "ragged lines" {
+test "staves are found though their lines are ragged" {
   var rng = random.new(1)
   expect counts_of(warped(three_staves(), (_, _) => rng.between(-1, 1))) == [2, 1]
 }
 
-test "a page that curls toward the binding" {
+test "staves are found on a page that curls toward the binding" {
   side = each(0, width)
   curled = warped(three_staves(), (x, _) => max(300 - (x - side).abs(), 0).pow(2) / 4500)
   expect counts_of(curled) == [2, 1]
 }
 
-test "a staff that has lost most of a line" {
+test "a staff is found though it has lost most of a line" {
   var page = three_staves()
   line = 37.0 + F64(each(0..5))
   page.erase(10.0, line - 0.2, 60.0, line + 0.2)
   expect counts_of(Canvas.of(page)) == [2, 1]
 }
 
-test "a staff that's crowded with chords and beams" {
+test "a staff is found though it's crowded with chords and beams" {
   var page = three_staves()
   for chord in 0..32 {
     for pitch in [0.5, 1.5, 2.5, 3.5] {
