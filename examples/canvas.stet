@@ -1,4 +1,5 @@
-// Draws made-up scans in whole pixels, for the tests of borders, whose sizes are in pixels.
+// Draws made-up scans in whole pixels, for tests that need exact rows and columns. page.stet draws
+// in staff spaces instead.
 
 import math { tau }
 import random { Rng }

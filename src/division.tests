@@ -45,7 +45,7 @@ test "a shorter band is taken if the tallest is within what has to stay whole" {
   expect division_tops([10, 40, 10, 90, 10], 150, whole: Rows { top: 46, bottom: 164 }) == [10]
 }
 
-// The ticket's rule, step by step.
+// The rule under "Tall strips" in README.md, step by step.
 fn slow_divisions(piece: Rows, bands: [Rows], height_limit: Int) -> List<Rows> {
   if piece.height() <= height_limit or bands.is_empty() { return [] }
   var at = 0

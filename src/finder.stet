@@ -61,8 +61,6 @@ pub fn Finder.may_find_more_above(self, y: Int) -> Bool {
   @clues.any(clue => clue.section.middle - 2.0 * clue.section.space <= F64(y))
 }
 
-pub fn Finder.has_clues(self) -> Bool { not @clues.is_empty() }
-
 fn Finder.follow_clues(edit self, print: Band, is_page_over: Bool) -> List<Staff> {
   claim @page_width == old @page_width and every staff in result { staff.right() < @page_width }
 

@@ -12,7 +12,7 @@ fn find_all(page: Page) -> List<Staff> {
     staves.append(finder.look_at_rows(ink, newly_judged(ink, false), is_page_over: false))
   }
 
-  expect not finder.has_clues()
+  expect finder.clues.is_empty()
   staves
 }
 

@@ -48,8 +48,8 @@ fn answers_with(page: Canvas, height_limit: Int) -> List<List<Strip>> {
   answers(edit cutter, page)
 }
 
-// The ticket's rule, for a strip that has ink in `rows`. Returns the first and last row of each
-// piece.
+// The rule under "Tall strips" in README.md, for a strip that has ink in `rows`. Returns the first
+// and last row of each piece.
 fn slow_pieces(rows: [Int], staff_rows: [Int], height_limit: Int) -> List<(Int, Int)> {
   (first, last) = (rows[0], rows[rows.size - 1])
   var tallest = 39, division = 0
