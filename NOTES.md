@@ -2,7 +2,7 @@
 
 ## Rules that must always hold
 1. Every black pixel of the page, dust and dither included, is in exactly one strip, music or border, at the place where it was scanned, and no strip has ink that the page didn't.
-2. Staves that are joined by a line at their left are never separated, whatever is written above them and even if a border touches or hides that line, and no staff is ever cut. That outranks the height limit. README.md gives this rule's limits, under "Streaks and creases", "Borders", "Tall strips" and "Other limits".
+2. Staves that are joined by a line at their left are never separated, whatever is written above them and even if a border touches or hides that line, and no staff is ever cut. That outranks the height limit. README.md gives this rule's limits, under "Finding staves", "Joining staves", "Streaks and creases", "Borders" and "Tall strips".
 3. If the ink of two music strips touches, both are flagged as torn, and no others are. A music strip is flagged as touching border just if its ink touches border ink. A border strip has no staves and no flags.
 4. A cut only passes through ink if the gap between the systems has no way around it. A break in a left-hand line isn't a way.
 5. Each system gets a strip of its own, with the markings that lie close to it, even if the page is slightly tilted. Only a height limit parts them from it.
@@ -17,12 +17,12 @@ README.md explains the terms.
 
 **Finding staves**
 - A staff is at least 10 spaces long, with at least 4.5 pixels to a space. Its lines are at most 0.45 spaces thick, and have ink along three quarters of their length on average. It carries on across a break of up to 3 spaces. Leaving out breaks and chord diagrams, it has to have 7.5 spaces left.
-- Six lines count as a staff, as in tablature, and seven or more are shading.
+- Seven or more lines are shading, and not a staff.
 
 **Joining staves**
-- A line, bracket or brace joins staves if it's from 2.5 spaces outside to 1 space inside either one's left end, and at least three quarters of it is there. Any other ink that fills so much of that margin joins them too, since two lines of music in one strip do less harm than half a system.
+- Any ink that fills the margin at the staves' left ends as a line would joins them too, since two lines of music in one strip do less harm than half a system.
 - If a staff's left end is in doubt, each possible one counts: under a blot, after a break in its first 15 spaces (as with an incipit), and at a loose stretch of its five lines up to 15 spaces farther left.
-- A straight line also joins staves if it's farther in, up to a third of the way along, as on ruled paper. It has to begin at a staff's top, cross that staff and the next, and be whole and bare of notes for seven eighths of the gap. A bar line or an upright pencil stroke can do that too, but not a streak.
+- A line that's farther in, as on ruled paper, has to begin at a staff's top, cross that staff and the next, and be whole and bare of notes for seven eighths of the gap. A bar line or an upright pencil stroke can do that too, but not a streak.
 - A note on such a line is anything over three quarters of a space wide. If most of the line is over half a space thick, as from a broad pen, it's anything over a space and a sixth, or a space and 2 pixels if that's more.
 - Such a line has a break at a staff's top or bottom if there's any within a quarter of a space of it. In the next space and a half, it takes a break of over a sixth of a space, and at least 3 rows.
 - A line that ends within a space and a half of a staff's bottom never runs on below. Nor does one that ends at a staff that wasn't found, such as a drum's one line.

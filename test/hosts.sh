@@ -8,13 +8,25 @@ trap 'rm -rf "$work"' EXIT
 stet build --lib c scorecut.stet -o "$work/c"
 cc -O2 -c "$work/c/scorecut_rt.c" -o "$work/c/scorecut_rt.o"
 stet build examples/write_sample.stet -o "$work/write_sample"
-for program in cutter_test cut_page; do
-  c++ -std=c++17 -O2 -Wall -Wextra -Werror -I "$work/c" "hosts/cpp/$program.cpp" \
-    "$work/c/scorecut_rt.o" "$work/c/libscorecut.a" -pthread -o "$work/$program"
+
+# Prints README.md's first block of code in a language.
+readme_block() {
+  awk -v fence='```'"$1" 'inside && $0 == "```" { exit } inside; $0 == fence { inside = 1 }' README.md
+}
+
+readme_block cpp > "$work/example.cpp"
+readme_block text > "$work/example_output"
+for source in hosts/cpp/cutter_test.cpp hosts/cpp/cut_page.cpp "$work/example.cpp"; do
+  c++ -std=c++17 -O2 -Wall -Wextra -Werror -I "$work/c" -I hosts/cpp "$source" \
+    "$work/c/scorecut_rt.o" "$work/c/libscorecut.a" -pthread -o "$work/$(basename "$source" .cpp)"
 done
 
 cd "$work"
 ./cutter_test
+
+# README.md's example prints what it shows.
+./example > listing
+diff example_output listing
 
 # The caller saves a strip with its position.
 printf 'P4\n# a comment\n16 3\n\0\0\0\201\0\0' | ./cut_page dots > listing
