@@ -22,13 +22,11 @@ README.md explains the terms.
 **Joining staves**
 - Any ink that fills the margin at the staves' left ends as a line would joins them too, since two lines of music in one strip do less harm than half a system.
 - If a staff's left end is in doubt, each possible one counts: under a blot, after a break in its first 15 spaces (as with an incipit), and at a loose stretch of its five lines up to 15 spaces farther left.
-- A line that's farther in, as on ruled paper, has to begin at a staff's top, cross that staff and the next, and be whole and bare of notes for seven eighths of the gap. A bar line or an upright pencil stroke can do that too, but not a streak.
+- A line that's farther in, as on ruled paper, has to begin at a staff's top, cross that staff and the next, and be whole and bare of notes for seven eighths of the gap. A bar line can do that too.
 - A note on such a line is anything over three quarters of a space wide. If most of the line is over half a space thick, as from a broad pen, it's anything over a space and a sixth, or a space and 2 pixels if that's more.
 - Such a line has a break at a staff's top or bottom if there's any within a quarter of a space of it. In the next space and a half, it takes a break of over a sixth of a space, and at least 3 rows.
 - A line that ends within a space and a half of a staff's bottom never runs on below. Nor does one that ends at a staff that wasn't found, such as a drum's one line.
 - A streak is followed if it leans by up to a pixel in 6 rows.
-- Farther to the right, bar lines alone don't join staves, and a brace that's outside the margin and has no line may not. They're cut, and the strips are flagged.
-- Staves that stand side by side, as a coda does, share a strip and count as one staff.
 
 **Cuts and strips**
 - A gap runs the whole width of the page, as if each staff did, and beyond its ends a staff runs parallel to the longest one next to the gap.
@@ -36,7 +34,7 @@ README.md explains the terms.
 - Rows are held until their strip comes out, so a long stretch with no staves, or one very long system, is all held. Its border strips still come out as it goes.
 - A speck is a dash of a worn line if two thirds of the 15 columns around it have ink at its level. So is one in an upright line that's as full, with a break of just a pixel at each end. Dashes count when staves and lines are traced, but don't steer a cut.
 - Dust can make a strip's rectangle larger.
-- A page with ink but no staves is one music strip, unless a height limit divides it, and one that's blank apart from its border has none.
+- A page that's blank apart from its border has no music strip.
 
 **Borders**
 - Border ink counts as line from three quarters of a space outside a left end of a staff that's next to the gap, or of one that the border reaches.

@@ -174,6 +174,9 @@ You can skip the rest of this page until a scan comes out wrong. Each part gives
 
 **The rule's limits**
 - A staff often isn't found if it's struck out, creased along its length, or ruled unevenly by more than a sixth of a space. It then shares a neighbor's strip, with no flag, and isn't counted.
+- Nor is a staff found if it has a long line two spaces above it and another two spaces below, since that makes seven.
+- With under 7 pixels to a space, a staff may be missed if its lines have broken into dashes.
+- If no staff on a page is found, as in a part that has only one-line staves, its music is one strip with no staves, unless a height limit divides it.
 - A line of music that's nearly all one multi-bar rest may not be found either.
 - Five evenly spaced one-line staves or rules may be taken for a staff, and put two systems in one strip.
 - A picture in line shading may be sliced into strips that each count a staff.
@@ -183,11 +186,13 @@ You can skip the rest of this page until a scan comes out wrong. Each part gives
 
 **The rule's limits**
 - If more than a quarter of a left-hand line is missing across a gap, its staves are parted with no flag.
+- Beyond a staff's first third, bar lines alone don't join staves, and a brace that's farther from their ends than the rule allows may not, if it has no line. They're cut, and the strips are flagged.
 - If damage has cut staves off from their line altogether, by more than 2.5 spaces, the line only joins two of them, and only if it begins and ends within 1.5 spaces of where they do. Three or more are parted, and flagged as torn.
 - On ruled paper, a left-hand line that's much over a space thick joins nothing, and is torn.
 - An ossia, or another small staff that no line joins to its system, gets a strip of its own.
+- An upright pencil stroke in the staves' first third, or a stamp within 2.5 spaces of their left ends, can join two lines of music. So can a long stem under an indented line.
 - High notes under an indented line join it to the next if they fill three quarters of the gap below its left end. With notes up to 4 ledger lines, that was a third of made-up pages with a gap of 5 spaces, an eighth with 6, and none with 7.
-- Staves that stand side by side share a strip, so facing pages have to be split first.
+- Staves that stand side by side share a strip, as a coda does, and count as one staff. So facing pages have to be split first, or they share their strips, or alternate if their staves aren't level.
 
 ### Streaks and creases
 **The rule.** A *streak* is an upright line from the scanner, or from a crease in the paper. It runs on past the staves, above and below, and a left-hand line doesn't. A streak joins nothing, though it has small breaks or touches notes. The cut goes through a break in the gap if there is one, and otherwise tears the streak and sets the flags.
@@ -211,6 +216,7 @@ You can skip the rest of this page until a scan comes out wrong. Each part gives
 
 **The rule's limits**
 - A title goes with the first system, and a footer with the last, unless a height limit divides them off.
+- A slur or a hairpin can go to the next system, or the one before, if that one's own ink comes very close to it.
 - A stamp or a note in the margin that reaches from one staff's level to the next one's is cut, and flagged as torn.
 
 ### Chord diagrams
@@ -247,10 +253,12 @@ The reach is how many pixels a border can come in from any of the four edges, fr
 **The rule's limits**
 - Its sizes are in pixels, whatever the resolution.
 - Black that's beyond the reach, or that runs for less than 100 pixels along the edge, is music, and can tear or join strips as any ink does. So can the crest of a sharp wave: one of 12 pixels either way has to be at least 120 long.
-- A border is missed if a white line lies between it and the edge, even one that's a pixel wide.
-- Ink that lies along a border or an edge, touching it for 100 pixels, is border. That may be a bracket, or a staff's outer line, and then the staff isn't found. A round blot that's 60 pixels or more across can lose more than 8 pixels too.
+- A border is missed if a white line lies between it and the edge, even one that's a pixel wide, as when a driver pads its rows. A dead white column inside a frame does the same to the black beyond it.
+- A shadow that's more speckled than solid can stay in the music, and join systems, even with a reach.
+- Ink that lies along a border or an edge, touching it for 100 pixels, is border. That may be a bracket, or a staff's outer line, and then the staff isn't found and shares its neighbor's strip. `touches_border` isn't set unless some other ink touches the border.
+- A round blot that's 60 pixels or more across can lose more than 8 pixels too.
 - A mark that's wholly within 8 pixels of the solid part is fringe, so it sets no flag.
-- Only border within three quarters of a space of the staves' left ends is taken to hide a line. A system that's joined only by a brace or bracket that's farther out is parted if the border hides over a quarter of that.
+- Only border within three quarters of a space of the staves' left ends is taken to hide a line. A system that's joined only by a line, brace or bracket that's farther out is parted, with no flag, if the border hides over a quarter of that.
 - With fewer than about 12 pixels to a space, a speck of fringe can reach the staves from a border that's a space clear, and join them.
 
 
@@ -273,4 +281,4 @@ The height limit is a number of rows, and lasts from page to page. With 0, which
 ### Time and memory
 The sample page, which is A4 at 300 dpi, takes about 0.13 s, and a hundred of them end to end take under 20 MB. A3 at 600 dpi takes 0.2 s, or 3 s if every cut has to pass through ink. A reach adds about 10 ms to a bordered A4 page, or 20 ms with a deep frame. A height limit adds a few milliseconds to a page, and dither up to 0.1 s at A4.
 
-A very tall gap with ink right across it can take far more time and memory than these figures. A3 at 600 dpi, with a staff at the top, one at the bottom and a streak between them, took about 10 s and 650 MB.
+A very tall gap with ink right across it can take far more time and memory than these figures. A3 at 600 dpi, with a staff at the top, one at the bottom and a streak between them, took 10 to 15 s and about 650 MB.
