@@ -126,7 +126,6 @@ A cutter that never cut at all, never found a border or never divided a strip wo
 
 The proofs trust Stet's standard library, including one assumed fact about its sort.
 
-
 ## What's only tested
 The rest is tested on made-up pages. [Rules and limits](#rules-and-limits) explains the terms that are new here.
 - Finding and measuring staves, and so that staves which a reader sees as joined are the ones that the proofs keep together. Random pages try lines, braces and brackets, staves of unequal length, curl, dither, ruled paper, thick lines, marks and crops above the line, incipits, and tears, blots and missing parts at the left ends.
@@ -142,7 +141,6 @@ The rest is tested on made-up pages. [Rules and limits](#rules-and-limits) expla
 - How tightly strips are cropped, their staff counts, and the C++ class.
 
 All the test pages are drawn by a program, with tilt, curl, dust and wear, at 5 to 42 pixels between a staff's lines. None is a real scan, so try it on some of the collection first. NOTES.md lists more of the thresholds that might need tuning.
-
 
 ## Where things are
 | Path | What it has |
@@ -210,7 +208,6 @@ You can skip the rest of this page until a scan comes out wrong. Each part gives
   - A streak that comes within about a space of the line, or ends within 2 spaces above it. If there's a mark above the line, a bracket or a clef can bridge a little more.
 - A streak that runs into such a line farther down can carry it on to the staves below, and join them.
 
-
 ### Markings
 **The rule.** A cut goes around ink wherever the gap has a way, and leaves each loose marking with the nearer system.
 
@@ -226,7 +223,6 @@ You can skip the rest of this page until a scan comes out wrong. Each part gives
 - Diagrams that touch each other, or one that's 10 spaces long, may be taken for a staff.
 - A staff isn't found if nearly all of it is in such stretches.
 
-
 ### Dust and dither
 **The rule.** A *speck* is a blob of ink that fits in 3 by 3 pixels, and touches no other ink by a side or a corner. Staves and cuts are found as if the specks weren't there. So dust doesn't decide which strip a larger mark goes to, and lightly dithered paper gives the same systems as white. Each speck is kept, whole, in the strip on its side of the cut.
 
@@ -235,7 +231,6 @@ You can skip the rest of this page until a scan comes out wrong. Each part gives
 - A speck that lies in a line of ink, like a dash of a worn staff line, counts as part of that line. That can change a measurement by a pixel, and so tip a mark that's just midway between two systems.
 - Specks count toward a left-hand line, so they can join two systems if other ink nearly does.
 - A very faint staff can be missed if much of what's left of it is specks. With a quarter of the ink gone from lines a pixel thick, that was about one made-up page in a hundred.
-
 
 ### Borders
 The reach is how many pixels a border can come in from any of the four edges, from 0 to a quarter of the width. With 0, which is the default, nothing is border.
@@ -261,7 +256,6 @@ The reach is how many pixels a border can come in from any of the four edges, fr
 - Only border within three quarters of a space of the staves' left ends is taken to hide a line. A system that's joined only by a line, brace or bracket that's farther out is parted, with no flag, if the border hides over a quarter of that.
 - With fewer than about 12 pixels to a space, a speck of fringe can reach the staves from a border that's a space clear, and join them.
 
-
 ### Tall strips
 The height limit is a number of rows, and lasts from page to page. With 0, which is the default, nothing is divided, and a negative one is refused.
 
@@ -276,7 +270,6 @@ The height limit is a number of rows, and lasts from page to page. With 0, which
 - A blank band is 40 rows at any resolution, which is about two spaces at 300 dpi and one at 600. So at either, a height limit can part lyrics or dynamics from their staff, as a piece of their own.
 - A staff that isn't found is only kept from being divided if a left-hand line joins it to one that is, and it begins level with that one. Otherwise it's treated like a title, and if it's bare and its spaces are over 40 rows, its lines can be parted.
 - A long rule that begins at a border which hides the system's left ends is taken for a one-line staff, and stays with the system.
-
 
 ### Time and memory
 The sample page, which is A4 at 300 dpi, takes about 0.13 s, and a hundred of them end to end take under 20 MB. A3 at 600 dpi takes 0.2 s, or 3 s if every cut has to pass through ink. A reach adds about 10 ms to a bordered A4 page, or 20 ms with a deep frame. A height limit adds a few milliseconds to a page, and dither up to 0.1 s at A4.
